@@ -1,0 +1,76 @@
+// A headline and its photograph. When the headline changes, the photograph swarms apart, takes on
+// the new scene while nothing can be made out, and settles again.
+import ./headline { Gap, Headline, Mark, Scene, gap_count }
+
+// How many ticks a photograph takes to come apart, and again to settle.
+pub const full_swarm = 80
+
+pub type Unrest = Int where 0 <= it <= full_swarm
+
+pub type Story {
+  pub readonly headline: Headline,
+  pub readonly pictured: Scene,
+  pub readonly unrest: Unrest = 0,
+}
+  // Once a picture settles, it matches its headline as that's now punctuated.
+  claim @unrest > 0 or @pictured == @headline.scene()
+
+pub fn Story.new(headline: Headline) -> Story { Story { headline, pictured: headline.scene() } }
+
+pub fn Story.has_room(self, gap: Gap, mark: Mark) -> Bool {
+  @headline.marks[gap] is none and mark.fits(gap)
+}
+
+// Puts a mark in a gap. Returns false if the gap is taken, or the mark doesn't belong there.
+pub fn Story.punctuate(edit self, gap: Gap, mark: Mark) -> Bool {
+  claim result == old @has_room(gap, mark)
+  claim if result { @headline.marks[gap] == some(mark) } else { identical(self, old self) }
+  claim every other in 0..gap_count {
+    other == gap or @headline.marks[other] == (old @headline).marks[other]
+  }
+
+  if not @has_room(gap, mark) { return false }
+  @unrest = max(@unrest, 1)
+  @headline.marks[gap] = mark
+  true
+}
+
+pub fn Story.vacate(edit self, gap: Gap) {
+  claim @headline.marks[gap] is none
+  claim every other in 0..gap_count {
+    other == gap or @headline.marks[other] == (old @headline).marks[other]
+  }
+
+  @unrest = max(@unrest, 1)
+  @headline.marks[gap] = none
+}
+
+pub fn Story.reprint(edit self, headline: Headline) {
+  claim @headline == headline
+
+  @unrest = max(@unrest, 1)
+  @headline = headline
+}
+
+pub fn Story.tick(edit self) {
+  // A picture that's left alone always settles, and then stays settled.
+  claim @ticks_to_settle() == max(old @ticks_to_settle() - 1, 0)
+  claim @headline == old @headline
+
+  if @unrest == 0 { return }
+  scene = @headline.scene()
+  if @pictured == scene {
+    @unrest -= 1
+  } else if @unrest < full_swarm {
+    @unrest += 1
+  } else {
+    @pictured = scene
+  }
+}
+
+pub spec fn Story.ticks_to_settle(self) -> Int {
+  claim 0 <= result <= 2 * full_swarm
+  claim (result == 0) == (@unrest == 0)
+
+  if @pictured == @headline.scene() { @unrest } else { 2 * full_swarm + 1 - @unrest }
+}

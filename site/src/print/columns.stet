@@ -23,14 +23,13 @@ pub data SmallPrint {
 
 pub fn SmallPrint.new(edit rng: Rng, layout: Layout) -> SmallPrint {
   var print = SmallPrint {}
-  for column in 0..column_count {
+  for column, heading in copy_desk.headings(edit rng, column_count) {
     top = vec2(column_left(column), layout.text_top + line_height)
     if layout == :page_three and column == 1 {
       first_nook = print.nooks.size
       print.set_column(edit rng, "CORRECTIONS", correction, top, layout.text_bottom)
       print.misprint = print.nooks[first_nook + 2]
     } else {
-      heading = copy_desk.crosshead(edit rng)
       print.set_column(edit rng, heading, "", top, layout.text_bottom)
     }
   }

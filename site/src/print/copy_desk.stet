@@ -26,7 +26,9 @@ const remarks: [Str; _] = [
   "The panda eats shoots and leaves.", "Slow children are at play.",
 ]
 
-pub fn crosshead(edit rng: Rng) -> Text { pick(edit rng, crossheads) }
+pub fn headings(edit rng: Rng, count: Size) -> List<Text> {
+  rng.sample(crossheads, count).map(heading => "{heading}")
+}
 
 pub fn sentence(edit rng: Rng) -> Text {
   if rng.chance(0.3) { return pick(edit rng, remarks) }

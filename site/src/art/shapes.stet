@@ -5,25 +5,25 @@ import shading { Rgb, Vec2, abs, direction, mix, sign, srgb, vec2 }
 import ../geometry { box_distance, line_distance, share_along }
 
 pub table Paint | hex: u32 {
-  ink | 0x16151c
-  white | 0xffffff
-  silver | 0xc4ccd6
-  slate | 0x5f7f9e
-  navy | 0x1f3466
-  blue | 0x1c74d0
-  water | 0x8adcf0
-  green | 0x2c9a3c
-  forest | 0x17632f
-  olive | 0x66782c
-  yellow | 0xffd21a
-  gold | 0xe8a318
-  orange | 0xff7a10
-  red | 0xd81e24
-  pink | 0xff8fb0
-  purple | 0x7a34a8
-  brown | 0x82481e
-  tan | 0xd9a462
-  skin | 0xffcfa6
+  ink           | 0x16151c
+  white         | 0xffffff
+  silver        | 0xc4ccd6
+  slate         | 0x5f7f9e
+  navy          | 0x1f3466
+  blue          | 0x1c74d0
+  water         | 0x8adcf0
+  green         | 0x2c9a3c
+  forest        | 0x17632f
+  olive         | 0x66782c
+  yellow        | 0xffd21a
+  gold          | 0xe8a318
+  orange        | 0xff7a10
+  red           | 0xd81e24
+  pink          | 0xff8fb0
+  purple        | 0x7a34a8
+  brown         | 0x82481e
+  tan           | 0xd9a462
+  skin          | 0xffcfa6
 }
 
 // An oval is centered on `a`, and `b` is its tilt. A limb runs from `a` to `b`, and a block has
@@ -46,15 +46,29 @@ pub data Bounds { low: Vec2, high: Vec2 }
 
 pub fn toward(degrees: F32) -> Vec2 { direction(degrees * tau / 360) }
 
-pub fn disc(paint: Paint, x: F32, y: F32, radius: F32) -> Shape { oval(paint, x, y, radius, radius) }
+pub fn disc(paint: Paint, x: F32, y: F32, radius: F32) -> Shape {
+  oval(paint, x, y, radius, radius)
+}
 
 pub fn oval(paint: Paint, x: F32, y: F32, wide: F32, high: F32, tilt: F32 = 0) -> Shape {
-  Shape { form: :oval, color: srgb(paint.hex), a: vec2(x, y), b: toward(tilt), radii: vec2(wide, high) }
+  Shape {
+    form: :oval,
+    color: srgb(paint.hex),
+    a: vec2(x, y),
+    b: toward(tilt),
+    radii: vec2(wide, high),
+  }
 }
 
 // A stroke that tapers from one circle to another.
 pub fn limb(paint: Paint, x1: F32, y1: F32, r1: F32, x2: F32, y2: F32, r2: F32) -> Shape {
-  Shape { form: :limb, color: srgb(paint.hex), a: vec2(x1, y1), b: vec2(x2, y2), radii: vec2(r1, r2) }
+  Shape {
+    form: :limb,
+    color: srgb(paint.hex),
+    a: vec2(x1, y1),
+    b: vec2(x2, y2),
+    radii: vec2(r1, r2),
+  }
 }
 
 pub fn block(paint: Paint, left: F32, bottom: F32, right: F32, top: F32) -> Shape {
@@ -67,7 +81,14 @@ pub fn wedge(paint: Paint, x1: F32, y1: F32, x2: F32, y2: F32, x3: F32, y3: F32)
 
 pub fn arc(paint: Paint, x: F32, y: F32, radius: F32, girth: F32, from: F32, to: F32) -> Shape {
   (middle, half_turn) = (toward((from + to) / 2), toward((to - from) / 2))
-  Shape { form: :arc, color: srgb(paint.hex), a: vec2(x, y), b: middle, c: half_turn, radii: vec2(radius, girth) }
+  Shape {
+    form: :arc,
+    color: srgb(paint.hex),
+    a: vec2(x, y),
+    b: middle,
+    c: half_turn,
+    radii: vec2(radius, girth),
+  }
 }
 
 // Scales about the origin, and then moves.
@@ -103,9 +124,13 @@ fn Shape.nearest_on_arc(self, outward: Vec2) -> Vec2 {
   @a + (if outward.dot(@b) >= @c.x { outward } else { end }) * @radii.x
 }
 
-fn around(a: Vec2, b: Vec2, room: Vec2) -> Bounds { Bounds { low: a.min(b) - room, high: a.max(b) + room } }
+fn around(a: Vec2, b: Vec2, room: Vec2) -> Bounds {
+  Bounds { low: a.min(b) - room, high: a.max(b) + room }
+}
 
-pub fn Bounds.joined(self, other: Bounds) -> Bounds { Bounds { low: @low.min(other.low), high: @high.max(other.high) } }
+pub fn Bounds.joined(self, other: Bounds) -> Bounds {
+  Bounds { low: @low.min(other.low), high: @high.max(other.high) }
+}
 
 pub fn Bounds.center(self) -> Vec2 { @low.mix(@high, 0.5) }
 
@@ -131,6 +156,7 @@ fn oval_distance(offset: Vec2, radii: Vec2) -> F32 {
 
 fn Shape.wedge_distance(self, at: Vec2) -> F32 {
   edge = min(line_distance(at, @a, @b), min(line_distance(at, @b, @c), line_distance(at, @c, @a)))
-  sides = sign((@b - @a).cross(at - @a)) + sign((@c - @b).cross(at - @b)) + sign((@a - @c).cross(at - @c))
+  sides =
+    sign((@b - @a).cross(at - @a)) + sign((@c - @b).cross(at - @b)) + sign((@a - @c).cross(at - @c))
   if abs(sides) > 2.5 { -edge } else { edge }
 }

@@ -24,6 +24,11 @@ pub table Paint | hex: u32 {
   brown         | 0x82481e
   tan           | 0xd9a462
   skin          | 0xffcfa6
+  sky           | 0xe0edf8
+  cream         | 0xfaf0da
+  blush         | 0xfae2e8
+  meadow        | 0xc8dfb8
+  lemon         | 0xffe66e
 }
 
 // An oval is centered on `a`, and `b` is its tilt. A limb runs from `a` to `b`, and a block has

@@ -1,0 +1,102 @@
+// Arranges a scene as a photograph: the person on the left, and then each thing in its order.
+import shading { Vec2, vec2 }
+import ../print/layout { photo_size }
+import ../rules/headline { Scene }
+import ../rules/words { Verb }
+import ./figure { Figure, both_sides, moved, outlined, path, stood }
+import ./people
+import ./shapes { Bounds, Paint, block, disc, limb, oval, toward, wedge }
+import ./things
+
+const person_at = vec2(11.5, 3)
+const person_scale: F32 = 0.43
+const hand = person_at + vec2(24, 48) * person_scale
+const stage_left: F32 = 26
+const horizon: F32 = 11
+const skies: [Paint; _] = [:sky, :cream, :blush]
+
+pub fn compose(scene: Scene) -> Figure {
+  var picture = backdrop(scene)
+  var is_involved = true
+  for index, sitter in scene.sitters {
+    if sitter.starts_panel { is_involved = false }
+    posed = pose(scene, index)
+    if is_involved and scene.verb == :walks { picture.append(lead_to(figure.bounds(posed))) }
+    picture.append(posed)
+    if is_involved { picture.append(token(scene.verb, figure.bounds(posed))) }
+  }
+
+  person = outlined(people.portrait(scene.person, scene.verb))
+  picture + moved(person, person_scale, person_at.x, person_at.y)
+}
+
+// One of the scene's things, in its place in the picture.
+pub fn pose(scene: Scene, index: Size) -> Figure {
+  thing = things.figure_of(scene.sitters[index].thing)
+  if has_hill(scene) {
+    return if index == 1 {
+      stood(thing, 65, 24, 40, 26)
+    } else {
+      stood(thing, 43 + 22.5 * F32(index), 2, 33, 30)
+    }
+  }
+
+  (left, right) = (berth_left(scene, index), berth_left(scene, index + 1))
+  stood(thing, (left + right) / 2, 3, right - left - 3.5, 45)
+}
+
+// Three things in one panel would be small side by side, so the middle one stands behind on a hill.
+fn has_hill(scene: Scene) -> Bool { scene.sitters.count(sitter => not sitter.starts_panel) == 3 }
+
+fn berth_left(scene: Scene, index: Int) -> F32 {
+  stage_left + (photo_size.x - stage_left) * F32(index) / F32(scene.sitters.size)
+}
+
+fn backdrop(scene: Scene) -> Figure {
+  var sky: Figure = [block(skies[0], 0, 0, photo_size.x, photo_size.y)], dividers = Figure()
+  for index, sitter in scene.sitters {
+    if not sitter.starts_panel { continue }
+    left = berth_left(scene, index)
+    sky.push(block(skies[sky.size], left, 0, photo_size.x, photo_size.y))
+    dividers.push(block(:ink, left - 0.7, 0, left + 0.7, photo_size.y))
+  }
+
+  if scene.is_sensational { sky.append(sunburst()) }
+  if has_hill(scene) { sky.push(oval(:meadow, 65, 4, 36, 22)) }
+  sky + [block(:meadow, 0, 0, photo_size.x, horizon)] + dividers
+}
+
+fn sunburst() -> Figure {
+  List.filled_by(9, k => {
+    center = vec2(62, horizon)
+    (from, to) = (center + toward(F32(k) * 20 + 5) * 99, center + toward(F32(k) * 20 + 15) * 99)
+    wedge(:lemon, center.x, center.y, from.x, from.y, to.x, to.y)
+  })
+}
+
+fn lead_to(thing: Bounds) -> Figure {
+  (end, sag) = (thing.center(), hand.mix(thing.center(), 0.5) + vec2(0, 7))
+  path(:red, 0.6, 0.6, [(hand.x, hand.y), (sag.x, sag.y), (end.x, end.y)])
+}
+
+// Each thing that the verb applies to gets its own tag, rosette, heart or note, so they can be
+// counted.
+fn token(verb: Verb, thing: Bounds) -> Figure {
+  emblem: Figure = match verb {
+    :buys => [
+      limb(:yellow, -1.5, 1, 1.6, 1.6, -1, 2.2),
+      disc(:ink, -1.4, 0.9, 0.7),
+      limb(:red, 0.6, -0.4, 0.6, 2, -1.3, 0.6),
+    ]
+    :wins => both_sides([limb(:blue, 0, 0, 0.9, 1.8, -5, 0.9)])
+      + [disc(:blue, 0, 0, 2.8), disc(:yellow, 0, 0, 1.6)]
+    :loves => both_sides([limb(:red, 1.6, 1, 1.9, 0, -2.8, 0.2)])
+    :serenades => [
+      disc(:ink, -1, -2.4, 1.2), limb(:ink, 0.2, -2.4, 0, 0.2, 3, 0),
+      limb(:ink, 0.2, 3, 0.2, 2.6, 1.4, 0),
+    ]
+    :walks | :flees => []
+  }
+
+  moved(outlined(emblem), 1, thing.low.x + 3, min(thing.high.y + 1, photo_size.y - 5))
+}

@@ -32,7 +32,7 @@ test "a browser with no GPU is told so" {
   expect open_tab("/").is_visible("This page needs WebGPU.")
 }
 
-test "the papers lie on a wooden table" {
+test "the papers lie on a wooden table, and page three has a tank of water" {
   set_time_limit(120s)
   tab = open_table()
   develop(tab)
@@ -42,4 +42,7 @@ test "the papers lie on a wooden table" {
     color_at(tab, view.to_window(Edition(1).sheets[page_three].placement.to_table(vec2(60, 3))))
   expect wood.r > wood.b + 60 and wood.b < 110
   expect paper.r > 190 and paper.b > 170
+  water =
+    color_at(tab, view.to_window(Edition(1).sheets[page_three].photo().to_table(vec2(78, 14))))
+  expect water.b > water.r + 30
 }

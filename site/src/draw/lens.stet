@@ -1,11 +1,8 @@
 // What every shader needs to know about the frame that it's drawing.
-import shading { Camera2d, Quad, Vec2, srgb }
+import shading { Camera2d, Vec2, srgb }
 import ../geometry
 
 pub const printers_ink = srgb(0x17161d)
-
-// A quad that covers no pixels, for an item that shouldn't be drawn.
-pub const nowhere = Quad.square(Vec2.zero(), 0)
 
 // `pixel_size` is in the table's units, and `time` is in seconds since dawn.
 pub data Lens { area: Camera2d, pixel_size: F32, time: F32 }

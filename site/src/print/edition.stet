@@ -92,6 +92,10 @@ pub fn Edition.nearest_sheet(self, point: Vec2) -> Size {
 
 pub fn Sheet.center(self) -> Vec2 { @placement.to_table(page_size / 2) }
 
+pub fn Sheet.photo(self) -> Placement {
+  Placement { ..@placement, origin: @placement.to_table(@layout.photo_corner()) }
+}
+
 pub fn Sheet.name(self) -> Text {
   match @layout {
     :front => @title

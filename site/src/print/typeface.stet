@@ -13,6 +13,8 @@ pub table Face | thick: F32 | thin: F32 | slant: F32 | spacing: F32 {
 // One straight piece of a letter's skeleton.
 pub data Segment { from: Vec2, to: Vec2 }
 
+pub data Nib { radii: Vec2, turn: Vec2 }
+
 data Point { at: Vec2, is_control: Bool, has_serif: Bool }
 
 const curve_pieces = 8
@@ -51,12 +53,10 @@ pub fn Face.skeleton(self, glyph: Size) -> List<Segment> {
   segments
 }
 
-// How far a point is from a segment, in nib radii, so that the ink ends at 1.
-pub fn Segment.nib_distance(self, point: Vec2, radii: Vec2, slant: F32) -> F32 {
-  offset = (point - @from).rotate(direction(-slant)) / radii
-  span = (@to - @from).rotate(direction(-slant)) / radii
-  (offset - span * (offset.dot(span) / max(span.length_squared(), 1e-6)).clamp(0, 1)).length()
-}
+pub fn Face.nib(self) -> Nib { Nib { radii: vec2(@thick, @thin), turn: direction(-@slant) } }
+
+// Stretches the plane so that the nib is a circle of radius 1.
+pub fn Nib.measure(self, point: Vec2) -> Vec2 { point.rotate(@turn) / @radii }
 
 // Turns a stroke's curves into corners. Between two control points, the pen passes halfway.
 fn Face.flatten(self, points: [Point]) -> List<Vec2> {

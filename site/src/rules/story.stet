@@ -68,6 +68,16 @@ pub fn Story.tick(edit self) {
   }
 }
 
+// How far apart the picture is, from 0 to 1.
+pub fn Story.swarm(self) -> F32 { F32(@unrest) / full_swarm }
+
+// The same, a tick from now.
+pub fn Story.swarm_ahead(self) -> F32 {
+  var next = copy self
+  next.tick()
+  next.swarm()
+}
+
 pub spec fn Story.ticks_to_settle(self) -> Int {
   claim 0 <= result <= 2 * full_swarm
   claim (result == 0) == (@unrest == 0)

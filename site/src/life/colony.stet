@@ -1,0 +1,85 @@
+// All the marks that are loose on the table, and the record of where each was born.
+import shading { Vec2, direction, random, vec2 }
+import ../print/edition { Edition, page_three, sheet_count }
+import ../rules/headline { Mark }
+import ../rules/lineage { Lineage, misprint }
+import ./swimmer { Errand, Glide, Pose, Swimmer }
+
+pub const most_commas = 24_000
+
+pub data Birth { at: Vec2, time: F32 }
+
+// `by_sheet` counts only commas.
+pub data Census { by_mark: [Int; 3] = [0; 3], by_sheet: [Int; sheet_count] = [0; sheet_count] }
+
+// A swimmer keeps its slot in `swimmers` for life, and `vacancies` has the slots of those that have
+// gone. `births` is in the order of the lineage.
+pub type Colony {
+  pub swimmers: List<Swimmer>,
+  pub readonly lineage: Lineage = Lineage(),
+  pub readonly births: List<Birth>,
+  pub readonly census: Census = Census {},
+  vacancies: List<Size> = [],
+}
+
+pub fn Colony.new(edition: Edition) -> Colony {
+  pose = Pose {
+    at: edition.misprint(),
+    facing: edition.sheets[page_three].placement.up(),
+    radius: 0.26,
+    wag: 0,
+  }
+
+  first = Swimmer {
+    id: misprint,
+    mark: :comma,
+    sheet: page_three,
+    luck: vec2(0.5, 1),
+    glide: Glide.still(pose, 0),
+    errand: :misprinted,
+  }
+
+  var colony = Colony { swimmers: [first], births: [Birth { at: pose.at, time: 0 }] }
+  colony.take_census()
+  colony
+}
+
+pub fn Colony.register(edit self, parent: Size, birth: Birth) -> Size {
+  @births.push(birth)
+  @lineage.register(parent)
+}
+
+// The child has no size until its first beat.
+pub fn Colony.bear(
+  edit self,
+  parent: Swimmer,
+  mark: Mark,
+  birth: Birth,
+  errand: Errand = :straying,
+) {
+  id = @register(parent.id, birth)
+  luck = vec2(random(2 * id), random(2 * id + 1))
+  glide = Glide.still(Pose { at: birth.at, facing: direction(luck.x * 99) }, birth.time)
+  child = Swimmer { id, mark, sheet: parent.sheet, luck, glide, errand }
+  @census.include(child)
+  if @vacancies.pop() is some(slot) { @swimmers[slot] = child } else { @swimmers.push(child) }
+}
+
+// Births are counted as they happen. This catches up with those who have moved or gone.
+pub fn Colony.take_census(edit self) {
+  (@census, @vacancies) = (Census {}, [])
+  for slot, swimmer in @swimmers {
+    if swimmer.errand is :gone { @vacancies.push(slot) } else { @census.include(swimmer) }
+  }
+}
+
+fn Census.include(edit self, swimmer: Swimmer) {
+  @by_mark[Int(swimmer.mark)] += 1
+  if swimmer.mark == :comma { @by_sheet[swimmer.sheet] += 1 }
+}
+
+pub fn Census.count(self, mark: Mark) -> Int { @by_mark[Int(mark)] }
+
+pub fn Census.has_room(self, sheet: Size) -> Bool {
+  @count(:comma) < most_commas and @by_sheet[sheet] < most_commas / sheet_count
+}

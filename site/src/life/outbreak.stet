@@ -1,0 +1,88 @@
+// Everything that lives on the table. It needs no GPU, and the same seed always runs the same way.
+import random { Rng }
+import shading { Vec2 }
+import ../print/edition { Edition, Seed }
+import ./breeding
+import ./colony { Colony }
+import ./gutters { Course, Gutters }
+import ./swimmer { Errand, Swimmer, ticks_per_beat }
+
+// For this long, most commas take the same turning at a junction, which gathers them into shoals.
+const fashion_ticks = 5 * ticks_per_beat
+
+pub data Outbreak { edition: Edition, gutters: Gutters, colony: Colony, rng: Rng, ticks: Size = 0 }
+
+pub fn Outbreak.new(seed: Seed) -> Outbreak {
+  edition = Edition(seed)
+  Outbreak {
+    gutters: Gutters(edition),
+    colony: Colony(edition),
+    rng: random.stream(seed, 1),
+    edition,
+  }
+}
+
+// Seconds since dawn.
+pub fn Outbreak.time(self) -> F32 { F32(@ticks) / ticks_per_beat }
+
+pub fn Outbreak.up(self, sheet: Size) -> Vec2 { @edition.sheets[sheet].placement.up() }
+
+// The swimmers take turns by their slots, so a sixtieth of them have their beat on each tick.
+pub fn Outbreak.tick(edit self) {
+  @ticks += 1
+  cohort = @ticks % ticks_per_beat
+  if cohort == 0 { @colony.take_census() }
+  for slot in cohort..@colony.swimmers.size by ticks_per_beat {
+    var swimmer = @colony.swimmers[slot]
+    swimmer.wake(@time())
+    @run_errand(edit swimmer)
+    @colony.swimmers[slot] = swimmer
+  }
+}
+
+fn Outbreak.run_errand(edit self, edit swimmer: Swimmer) {
+  match swimmer.errand {
+    :misprinted => {
+      swimmer.stand(@up(swimmer.sheet), 0.3)
+      breeding.colonize(edit self, swimmer)
+    }
+    :straying => @cruise(edit swimmer, @way_back(swimmer))
+    :cruising(course) => {
+      @cruise(edit swimmer, course)
+      if @temptation(swimmer) is some(errand) { swimmer.begin(errand) }
+    }
+    :nesting(nook) => breeding.nest(edit self, edit swimmer, nook)
+    :drying | :gone => fade(edit swimmer)
+  }
+}
+
+// What, if anything, draws a swimmer out of the gutter on this beat.
+fn Outbreak.temptation(edit self, swimmer: Swimmer) -> Errand? {
+  breeding.urge(edit self, swimmer) else breeding.old_age(edit self, swimmer)
+}
+
+fn Outbreak.way_back(self, swimmer: Swimmer) -> Course {
+  @gutters.nearest(@edition.nearest_sheet(swimmer.at()), swimmer.at(), swimmer.glide.to.facing)
+}
+
+fn Outbreak.cruise(self, edit swimmer: Swimmer, course: Course) {
+  is_loner = swimmer.id % 5 == 0
+  whim = @ticks / fashion_ticks + (if is_loner { swimmer.id } else { 0 })
+  next = @gutters.advance(course, swimmer.pace(), whim)
+  goal = @gutters.place(next, swimmer.luck.x * 2 - 1, @time())
+  swimmer.sheet = @gutters.all[next.gutter].sheet
+
+  // One that's still far from its gutter has to get there before it can move along it.
+  if (goal - swimmer.at()).length() > swimmer.pace() * 2 {
+    _ = swimmer.reach(goal, swimmer.pace() * 1.3)
+    swimmer.errand = :cruising(course)
+  } else {
+    swimmer.swim_to(goal, @gutters.all[next.gutter].heading, swimmer.pace())
+    swimmer.errand = :cruising(next)
+  }
+}
+
+fn fade(edit swimmer: Swimmer) {
+  swimmer.glide.to.radius = 0
+  if swimmer.glide.from.radius == 0 { swimmer.errand = :gone }
+}

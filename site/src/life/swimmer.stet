@@ -1,0 +1,111 @@
+// A mark that's loose on the table. Once a second, on its own beat, it decides where it will be a
+// second later. The GPU draws the glide in between, and the CPU can work out the same curve.
+import shading { Vec2, direction, mix, saturate, sin }
+import ../rules/headline { Mark }
+import ./gutters { Course }
+
+pub const ticks_per_beat = 60
+
+// `radius` is that of the head, and `wag` is how hard the tail beats.
+pub data Pose { at: Vec2, facing: Vec2, speed: F32 = 0, radius: F32 = 0, wag: F32 = 1 }
+
+pub data Glide { from: Pose, to: Pose, start: F32 }
+
+// A swimmer that's `straying` is about to look for a gutter.
+pub type Errand = misprinted | straying | cruising(Course) | nesting(nook: Vec2) | drying | gone
+
+// `id` is its number in the register of births. `beats` counts how long it has been at the place
+// of its errand, and `luck` is two random numbers that give it a size, a pace and a lane.
+pub data Swimmer {
+  id: Size,
+  mark: Mark,
+  sheet: Size,
+  luck: Vec2,
+  glide: Glide,
+  errand: Errand = :straying,
+  beats: Int = 0,
+}
+
+pub fn Glide.still(pose: Pose, time: F32) -> Glide { Glide { from: pose, to: pose, start: time } }
+
+// A cubic curve, which leaves and arrives at the poses' own speeds so that glides join smoothly.
+pub fn Glide.pose_at(self, time: F32) -> Pose {
+  t = saturate(time - @start)
+  (leaving, arriving, span) =
+    (@from.facing * @from.speed, @to.facing * @to.speed, @to.at - @from.at)
+  (square, cube) = (span * 3 - leaving * 2 - arriving, leaving + arriving - span * 2)
+  velocity = leaving + (square * 2 + cube * (3 * t)) * t
+  Pose {
+    at: @from.at + (leaving + (square + cube * t) * t) * t,
+    facing: (velocity + @from.facing.mix(@to.facing, t)).normalize_or_zero(),
+    speed: velocity.length(),
+    radius: mix(@from.radius, @to.radius, t),
+    wag: mix(@from.wag, @to.wag, t),
+  }
+}
+
+// Where it will be at its next beat.
+pub fn Swimmer.at(self) -> Vec2 { @glide.to.at }
+
+pub fn Swimmer.is_alive(self) -> Bool { @errand is not :drying | :gone }
+
+// How far it swims in a beat.
+pub fn Swimmer.pace(self) -> F32 { 4 + @luck.y * 1.2 }
+
+pub fn Swimmer.grown_radius(self) -> F32 { 0.15 + @luck.y * 0.06 + @luck.y.powi(60) * 0.2 }
+
+pub fn Swimmer.begin(edit self, errand: Errand) { (@errand, @beats) = (errand, 0) }
+
+// Starts a new glide. Unless its errand says otherwise, it rests where it is and grows a little.
+pub fn Swimmer.wake(edit self, time: F32) {
+  pose = @glide.to
+  radius = mix(pose.radius, @grown_radius(), 0.45)
+  @glide = Glide { from: pose, to: Pose { ..pose, speed: 0, radius, wag: 1 }, start: time }
+}
+
+// Swims a beat's way toward a goal, weaving a little. Returns true if it was already there.
+pub fn Swimmer.reach(edit self, goal: Vec2, pace: F32) -> Bool {
+  offset = goal - @at()
+  if offset.length() < 0.01 { return true }
+
+  beats_left = (offset.length() / pace).ceil()
+  if beats_left <= 1 {
+    @swim_to(goal, offset.normalize_or_zero(), 0)
+  } else {
+    step = offset.rotate(direction(sin(@glide.start * 1.9 + @luck.x * 40) * 0.35)) / beats_left
+    @swim_to(@at() + step, offset.normalize_or_zero(), step.length())
+  }
+
+  false
+}
+
+pub fn Swimmer.swim_to(edit self, at: Vec2, facing: Vec2, speed: F32) {
+  @glide.to = Pose { ..@glide.to, at, facing, speed }
+}
+
+// Passes itself off as printed type.
+pub fn Swimmer.stand(edit self, up: Vec2, radius: F32) {
+  @glide.to = Pose { ..@glide.to, facing: up, radius, wag: 0.14 }
+}
+
+test "a glide starts and ends at its poses, and a swimmer stops exactly on its goal" {
+  pose = Pose { at: Vec2.zero(), facing: direction(0) }
+  var swimmer = Swimmer {
+    id: 0,
+    mark: :comma,
+    sheet: 0,
+    luck: Vec2.zero(),
+    glide: Glide.still(pose, 0),
+  }
+
+  goal = shading.vec2(6, 8)
+  for beat in 0..3 {
+    before = swimmer.at()
+    swimmer.wake(F32(beat))
+    expect not swimmer.reach(goal, 4)
+    expect swimmer.glide.pose_at(F32(beat)).at == before
+    expect (swimmer.glide.pose_at(F32(beat + 1)).at - swimmer.at()).length() < 0.001
+  }
+
+  expect swimmer.reach(goal, 4) and swimmer.at() == goal
+}

@@ -7,6 +7,8 @@ import ./swimmer { Errand, Glide, Pose, Swimmer }
 
 pub const most_commas = 24_000
 
+const longest_glide: F32 = 20
+
 pub data Birth { at: Vec2, time: F32 }
 
 // `by_sheet` counts only commas.
@@ -63,6 +65,21 @@ pub fn Colony.bear(
   child = Swimmer { id, mark, sheet: parent.sheet, luck, glide, errand }
   @census.include(child)
   if @vacancies.pop() is some(slot) { @swimmers[slot] = child } else { @swimmers.push(child) }
+}
+
+// The slot of the nearest swimmer that passes the test.
+pub fn Colony.nearest(self, point: Vec2, time: F32, is_wanted: fn(Swimmer) -> Bool) -> Size? {
+  var nearest: Size? = none, least: F32 = 1e9
+  for slot, swimmer in @swimmers {
+    if not is_wanted(swimmer) or (swimmer.at() - point).length() > least + longest_glide {
+      continue
+    }
+
+    distance = (swimmer.glide.pose_at(time).at - point).length()
+    if distance < least { (nearest, least) = (slot, distance) }
+  }
+
+  nearest
 }
 
 // Births are counted as they happen. This catches up with those who have moved or gone.

@@ -1,22 +1,33 @@
 // Everything that lives on the table. It needs no GPU, and the same seed always runs the same way.
 import random { Rng }
 import shading { Vec2 }
-import ../print/edition { Edition, Seed }
+import ../print/edition { Edition, Seed, page_three, sheet_count }
 import ./breeding
 import ./colony { Colony }
 import ./gutters { Course, Gutters }
+import ./lodging { Desk }
 import ./swimmer { Errand, Swimmer, ticks_per_beat }
 
 // For this long, most commas take the same turning at a junction, which gathers them into shoals.
 const fashion_ticks = 5 * ticks_per_beat
 
-pub data Outbreak { edition: Edition, gutters: Gutters, colony: Colony, rng: Rng, ticks: Size = 0 }
+// `latest_news` is the sheet whose headline changed last.
+pub data Outbreak {
+  edition: Edition,
+  gutters: Gutters,
+  colony: Colony,
+  desks: List<Desk>,
+  latest_news: Size = page_three,
+  rng: Rng,
+  ticks: Size = 0,
+}
 
 pub fn Outbreak.new(seed: Seed) -> Outbreak {
   edition = Edition(seed)
   Outbreak {
     gutters: Gutters(edition),
     colony: Colony(edition),
+    desks: List.filled_by(sheet_count, sheet => Desk(sheet, edition.news[sheet])),
     rng: random.stream(seed, 1),
     edition,
   }
@@ -32,6 +43,7 @@ pub fn Outbreak.tick(edit self) {
   @ticks += 1
   cohort = @ticks % ticks_per_beat
   if cohort == 0 { @colony.take_census() }
+  for sheet in 0..sheet_count { lodging.tend_desk(edit self, sheet) }
   for slot in cohort..@colony.swimmers.size by ticks_per_beat {
     var swimmer = @colony.swimmers[slot]
     swimmer.wake(@time())
@@ -52,6 +64,8 @@ fn Outbreak.run_errand(edit self, edit swimmer: Swimmer) {
       if @temptation(swimmer) is some(errand) { swimmer.begin(errand) }
     }
     :nesting(nook) => breeding.nest(edit self, edit swimmer, nook)
+    :applying(berth) => lodging.apply(edit self, edit swimmer, berth)
+    :lodged(berth) => lodging.stay(edit self, edit swimmer, berth)
     :drying | :gone => fade(edit swimmer)
   }
 }

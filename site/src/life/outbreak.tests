@@ -10,7 +10,7 @@ test "by breakfast tens of thousands are on every page, and then their number ho
   var outbreak = Outbreak(each(1, 2, 77))
   run(edit outbreak, 120)
   expect outbreak.colony.census.count(:comma) >= 20_000
-  expect outbreak.colony.census.by_sheet.all(count => count > 0)
+  expect outbreak.colony.census.by_sheet.all(count => count > 2000)
 
   run(edit outbreak, 50)
   born = outbreak.colony.births.size

@@ -1,7 +1,7 @@
 // A mark that's loose on the table. Once a second, on its own beat, it decides where it will be a
 // second later. The GPU draws the glide in between, and the CPU can work out the same curve.
 import shading { Vec2, direction, mix, saturate, sin }
-import ../rules/headline { Mark }
+import ../rules/headline { Gap, Mark }
 import ./gutters { Course }
 
 pub const ticks_per_beat = 60
@@ -11,8 +11,20 @@ pub data Pose { at: Vec2, facing: Vec2, speed: F32 = 0, radius: F32 = 0, wag: F3
 
 pub data Glide { from: Pose, to: Pose, start: F32 }
 
-// A swimmer that's `straying` is about to look for a gutter.
-pub type Errand = misprinted | straying | cruising(Course) | nesting(nook: Vec2) | drying | gone
+// A gap in one sheet's headline.
+pub data Berth { sheet: Size, gap: Gap }
+
+// A swimmer that's `straying` is about to look for a gutter, and one that's `applying` is on its
+// way to a headline.
+pub type Errand =
+  | misprinted
+  | straying
+  | cruising(Course)
+  | nesting(nook: Vec2)
+  | applying(Berth)
+  | lodged(Berth)
+  | drying
+  | gone
 
 // `id` is its number in the register of births. `beats` counts how long it has been at the place
 // of its errand, and `luck` is two random numbers that give it a size, a pace and a lane.

@@ -1,0 +1,123 @@
+// How marks come to settle in headlines, and leave them again.
+import shading { Vec2 }
+import ../print/display
+import ../print/edition { page_three, sheet_count }
+import ../rules/headline { Gap, Headline, Mark, gap_count }
+import ../rules/story { Story }
+import ./breeding
+import ./outbreak { Outbreak }
+import ./shoal { Shoal }
+import ./swimmer { Berth, Swimmer, ticks_per_beat }
+
+pub const headline_radius: F32 = 1.02
+const hurry: F32 = 13
+const calls_per_story = 7
+
+// One sheet's news. Now and then a gap calls to the nearest mark that would suit it. `calls` counts
+// those since the story was printed, and `reprints` counts the stories before it.
+pub data Desk {
+  story: Story,
+  shoal: Shoal = Shoal(),
+  next_call: Int,
+  calls: Int = 0,
+  reprints: Int = 0,
+}
+
+// Page three calls first, and the others follow as there get to be commas to spare.
+pub fn Desk.new(sheet: Size, headline: Headline) -> Desk {
+  seconds = if sheet == page_three { 3 } else { 16 + 2 * sheet }
+  Desk { story: Story(headline), next_call: seconds * ticks_per_beat }
+}
+
+pub fn place_of(outbreak: Outbreak, berth: Berth) -> Vec2 {
+  sheet = outbreak.edition.sheets[berth.sheet]
+  sheet.placement.to_table(
+    display.gap_place(sheet.layout, outbreak.desks[berth.sheet].story.headline, berth.gap)
+  )
+}
+
+pub fn tend_desk(edit outbreak: Outbreak, sheet: Size) {
+  outbreak.desks[sheet].story.tick()
+  outbreak.desks[sheet].shoal.hatch_row(
+    edit outbreak.colony,
+    outbreak.edition.sheets[sheet],
+    outbreak.time(),
+  )
+  if outbreak.ticks < outbreak.desks[sheet].next_call { return }
+
+  outbreak.desks[sheet].next_call += outbreak.rng.between(10, 15) * ticks_per_beat + 7
+  if outbreak.desks[sheet].calls < calls_per_story {
+    call_for_mark(edit outbreak, sheet)
+  } else if outbreak.desks[sheet].story.headline.marks.all(mark => mark is none) {
+    reprint(edit outbreak, sheet)
+  }
+}
+
+fn reprint(edit outbreak: Outbreak, sheet: Size) {
+  edit desk = outbreak.desks[sheet]
+  (desk.calls, desk.reprints) = (0, desk.reprints + 1)
+  news = outbreak.edition.news
+  desk.story.reprint(news[(desk.reprints * sheet_count + sheet) % news.size])
+  outbreak.latest_news = sheet
+}
+
+// A story begins with a comma in each gap in turn, and after that anything may happen.
+fn call_for_mark(edit outbreak: Outbreak, sheet: Size) {
+  calls = outbreak.desks[sheet].calls
+  gap: Gap = if calls < 2 { calls } else { outbreak.rng.below(gap_count) }
+  mark: Mark = if gap == 2 {
+    :exclamation
+  } else if calls >= 2 and outbreak.rng.chance(0.45) {
+    :semicolon
+  } else {
+    :comma
+  }
+
+  outbreak.desks[sheet].calls += 1
+  if not outbreak.desks[sheet].story.has_room(gap, mark) { return }
+
+  berth = Berth { sheet, gap }
+  slot = outbreak.colony.nearest(
+    place_of(outbreak, berth),
+    outbreak.time(),
+    swimmer => swimmer.mark == mark and swimmer.errand is :cruising(_),
+  ) else return
+  outbreak.colony.swimmers[slot].begin(:applying(berth))
+}
+
+// It swells toward the headline's size on the way. If the gap is taken when it arrives, it leaves.
+pub fn apply(edit outbreak: Outbreak, edit swimmer: Swimmer, berth: Berth) {
+  swimmer.glide.to.radius = min(swimmer.glide.from.radius + 0.2, headline_radius)
+  if swimmer.reach(place_of(outbreak, berth), hurry) { settle(edit outbreak, edit swimmer, berth) }
+}
+
+pub fn settle(edit outbreak: Outbreak, edit swimmer: Swimmer, berth: Berth) {
+  if not outbreak.desks[berth.sheet].story.punctuate(berth.gap, swimmer.mark) {
+    swimmer.begin(:straying)
+    return
+  }
+
+  swimmer.begin(:lodged(berth))
+  swimmer.sheet = berth.sheet
+  swimmer.stand(outbreak.up(berth.sheet), headline_radius)
+  outbreak.latest_news = berth.sheet
+  if swimmer.mark == :comma { outbreak.desks[berth.sheet].shoal.infect(swimmer.id) }
+}
+
+pub fn stay(edit outbreak: Outbreak, edit swimmer: Swimmer, berth: Berth) {
+  swimmer.beats += 1
+  if F32(swimmer.beats) < 26 + swimmer.luck.x * 10 {
+    swimmer.stand(outbreak.up(berth.sheet), headline_radius)
+    breeding.colonize(edit outbreak, swimmer)
+  } else {
+    leave(edit outbreak, edit swimmer, berth)
+    down = outbreak.up(berth.sheet) * -1
+    swimmer.swim_to(swimmer.at() + down * 5, down, swimmer.pace())
+  }
+}
+
+pub fn leave(edit outbreak: Outbreak, edit swimmer: Swimmer, berth: Berth) {
+  outbreak.desks[berth.sheet].story.vacate(berth.gap)
+  outbreak.latest_news = berth.sheet
+  swimmer.begin(:straying)
+}

@@ -1,0 +1,45 @@
+import ../rules/lineage { misprint }
+import ./halftone { dot_count }
+import ./morning { outbreak_after, run }
+
+test "left alone, page three tells the mayor's story a comma at a time" {
+  var outbreak = Outbreak(1), told = List<Text>()
+  for _ in 0..30 {
+    story = outbreak.desks[page_three].story
+    if story.unrest == 0 and not told.has(story.pictured.caption()) {
+      told.push(story.pictured.caption())
+    }
+
+    run(edit outbreak, 1)
+  }
+
+  expect told == [
+    "The mayor now owns a tiger shark tank.",
+    "The mayor now owns a tiger and a shark tank.",
+    "The mayor now owns a tiger and a shark and a tank.",
+  ]
+}
+
+test "a headline's marks are just the swimmers that sit in it, and every story is replaced in time" {
+  set_time_limit(120s)
+  var outbreak = Outbreak(each(1, 2))
+  for _ in 0..200 {
+    run(edit outbreak, 1)
+    morning.expect_headlines_match_lodgers(outbreak)
+  }
+
+  for sheet, desk in outbreak.desks {
+    expect desk.story.headline.pair != outbreak.edition.news[sheet].pair
+  }
+}
+
+test "a photograph hatches once a comma is in its headline, and all its commas descend from that one" {
+  outbreak = outbreak_after(15)
+  lodger = outbreak.colony.swimmers.first_where(swimmer => swimmer.errand is :lodged(_))
+    else panic("no comma has settled")
+  expect outbreak.desks.map(desk => desk.shoal.members.size) == [0, dot_count, 0, 0, 0, 0]
+  for member in outbreak.desks[page_three].shoal.members {
+    trail = outbreak.colony.lineage.trail(member)
+    expect trail.has(lodger.id) and trail.last() == misprint
+  }
+}

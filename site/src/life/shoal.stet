@@ -1,0 +1,29 @@
+// The family of commas that makes up one photograph. A photograph is printed in plain dots. The
+// first comma to settle in its headline infects it, and the dots then hatch a row at a time.
+import ../print/edition { Sheet }
+import ./colony { Birth, Colony }
+import ./halftone { Dot, columns, dot_count }
+
+// `members` has the number in the register of births of each dot that has hatched.
+pub type Shoal { founder: Size? = none, pub readonly members: List<Size> = [] }
+
+pub fn Shoal.new() -> Shoal { Shoal {} }
+
+pub fn Shoal.infect(edit self, comma: Size) { @founder = @founder else comma }
+
+pub fn Shoal.share_hatched(self) -> F32 { F32(@members.size) / dot_count }
+
+pub fn Shoal.hatch_row(edit self, edit colony: Colony, sheet: Sheet, time: F32) {
+  founder = @founder else return
+  for index in @members.size..min(@members.size + columns, dot_count) {
+    parent = if index < columns { founder } else { @members[parent_of(index)] }
+    at = sheet.photo().to_table(Dot(index).place(0, time))
+    @members.push(colony.register(parent, Birth { at, time }))
+  }
+}
+
+// The family fans out from under the headline, so a parent is higher up and nearer the middle.
+fn parent_of(index: Size) -> Size {
+  (column, row) = (index % columns, index / columns)
+  row / 2 * columns + (column * 4 + columns / 2) / 5
+}

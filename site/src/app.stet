@@ -28,7 +28,7 @@ task play {
   run while @has_gpu == true and @screen is some(canvas)
 
   var world = World(1, vec2(F32(canvas.client_width), F32(canvas.client_height)))
-  var painter = Painter(world)
+  var painter = Painter(world.outbreak)
   var last_frame = await Window.next_frame(), unspent = tick_ms / 4.0
   loop {
     now = await Window.next_frame()

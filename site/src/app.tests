@@ -3,6 +3,9 @@
 import shading { Vec2 }
 import test_tabs { BrowserTab, TestColor, css, open_blank_tab, open_tab, wait }
 import ./camera { Camera, whole_table }
+import ./life/lodging
+import ./life/outbreak { Outbreak }
+import ./life/swimmer { Berth }
 import ./print/edition { Edition, page_three }
 
 with test_tabs
@@ -45,4 +48,13 @@ test "the papers lie on a wooden table, and page three has a tank of water" {
   water =
     color_at(tab, view.to_window(Edition(1).sheets[page_three].photo().to_table(vec2(78, 14))))
   expect water.b > water.r + 30
+}
+
+test "a comma settles in the mayor's headline" {
+  set_time_limit(120s)
+  tab = open_table()
+  wait(14s)
+  develop(tab)
+  gap = lodging.place_of(Outbreak(1), Berth { sheet: page_three, gap: 0 })
+  expect color_at(tab, Camera(whole_table, window_size).to_window(gap)).r < 90
 }

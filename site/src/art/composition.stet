@@ -98,5 +98,5 @@ fn token(verb: Verb, thing: Bounds) -> Figure {
     :walks | :flees => []
   }
 
-  moved(outlined(emblem), 1, thing.low.x + 3, min(thing.high.y + 1, photo_size.y - 5))
+  moved(outlined(emblem), 1, thing.high.x - 4, thing.low.y + 4)
 }

@@ -4,76 +4,77 @@ import browser
 import gpu
 import graphics { Frame, RenderPass, Texture }
 import shading { black }
+import ../life/outbreak { Outbreak }
 import ../print/display
-import ../print/edition { Edition, Sheet }
-import ../rules/story { Story }
+import ../print/edition { Edition, sheet_count }
 import ../world { World }
+import ./feature { Feature }
 import ./lens { Lens }
 import ./lettering { Sort }
 import ./paper { Piles }
-import ./photograph { Exposure, Plate }
+import ./photograph { Exposure }
 import ./room
+import ./swimmers { Cohorts }
 
 pub type Painter {
   atlas: Texture,
   piles: Piles,
   standing_type: gpu.Buffer<Sort>,
-
-  plates: List<Plate>,
+  features: List<Feature>,
+  cohorts: Cohorts,
 }
 
-pub fn Painter.new(world: World) -> Painter {
-  edition = world.edition
-  standing_type = edition.sheets.flat_map(
+pub fn Painter.new(outbreak: Outbreak) -> Painter {
+  Painter {
+    atlas: lettering.make_atlas(),
+    piles: Piles(outbreak.edition),
+    standing_type: gpu.Buffer.of(standing_type(outbreak.edition)),
+    features: List.filled_by(
+      sheet_count,
+      k => Feature(outbreak.edition.sheets[k], outbreak.desks[k].story),
+    ),
+    cohorts: Cohorts(outbreak),
+  }
+}
+
+// The print that stays the same all morning.
+fn standing_type(edition: Edition) -> List<Sort> {
+  edition.sheets.flat_map(
     sheet => lettering.place(
       sheet.print.letters + display.nameplate(sheet, edition.seed),
       sheet.placement,
     )
   )
-  Painter {
-    atlas: lettering.make_atlas(),
-    piles: Piles(edition),
-    standing_type: gpu.Buffer.of(standing_type),
-    plates: world.stories.map(story => Plate(story.pictured)),
-  }
 }
 
 pub fn Painter.draw(edit self, world: World, canvas: HTMLCanvasElement) {
-  for index, story in world.stories {
-    if @plates[index].scene != story.pictured { @plates[index] = Plate(story.pictured) }
-  }
-
+  @catch_up(world)
   var frame = Frame.new(canvas)
   area = world.camera.area()
-  lens = Lens { area, pixel_size: area.size.y / F32(frame.height), time: world.time() }
+  lens = Lens { area, pixel_size: area.size.y / F32(frame.height), time: world.outbreak.time() }
   light = room.render_light(edit frame, lens)
   frame.render_to_screen(black, (edit pass) => {
     pass.camera = area
     room.draw_table(edit pass, lens)
-    @piles.draw(edit pass, lens)
-    lettering.draw(edit pass, lens, @atlas, @standing_type, 1)
-    for index, sheet in world.edition.sheets {
-      story = world.stories[index]
-      @draw_headline(edit pass, lens, sheet, story)
-      exposure = Exposure {
-        placement: sheet.photo(),
-        swarm: story.swarm(),
-        swarm_ahead: story.swarm_ahead(),
-        hatched: 1,
-      }
-
-      @plates[index].draw(edit pass, lens, exposure)
-    }
-
+    @draw_papers(edit pass, lens, world.outbreak)
+    @cohorts.draw(edit pass, lens)
     pass.fill_with_alpha(:multiply, pixel => light.sample(pixel.uv))
   })
 }
 
-// The caption fades while the photograph swarms, and comes back with the new scene.
-fn Painter.draw_headline(self, edit pass: RenderPass, lens: Lens, sheet: Sheet, story: Story) {
-  headline =
-    lettering.place(display.headline_letters(sheet.layout, story.headline), sheet.placement)
-  caption = lettering.place(display.caption_letters(sheet.layout, story.pictured), sheet.placement)
-  lettering.draw(edit pass, lens, @atlas, gpu.Buffer.of(headline), 1)
-  lettering.draw(edit pass, lens, @atlas, gpu.Buffer.of(caption), 1 - story.swarm())
+fn Painter.catch_up(edit self, world: World) {
+  outbreak = world.outbreak
+  for index, sheet in outbreak.edition.sheets {
+    @features[index].catch_up(sheet, outbreak.desks[index].story)
+  }
+
+  @cohorts.catch_up(outbreak)
+}
+
+fn Painter.draw_papers(self, edit pass: RenderPass, lens: Lens, outbreak: Outbreak) {
+  @piles.draw(edit pass, lens)
+  lettering.draw(edit pass, lens, @atlas, @standing_type, 1)
+  for index, sheet in outbreak.edition.sheets {
+    @features[index].draw(edit pass, lens, @atlas, Exposure(sheet, outbreak.desks[index]))
+  }
 }

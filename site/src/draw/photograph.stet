@@ -6,6 +6,8 @@ import ../art/composition
 import ../art/shapes { Shape }
 import ../geometry
 import ../life/halftone { Dot }
+import ../life/lodging { Desk }
+import ../print/edition { Sheet }
 import ../print/layout { Placement, photo_size }
 import ../rules/headline { Scene }
 import ./anatomy { Body }
@@ -20,6 +22,15 @@ pub type Plate { pub readonly scene: Scene, dots: gpu.Buffer<InkedDot> }
 // `swarm_ahead` is what `swarm` will be in a moment. The dots that are above `hatched` have become
 // commas.
 pub data Exposure { placement: Placement, swarm: F32, swarm_ahead: F32, hatched: F32 }
+
+pub fn Exposure.new(sheet: Sheet, desk: Desk) -> Exposure {
+  Exposure {
+    placement: sheet.photo(),
+    swarm: desk.story.swarm(),
+    swarm_ahead: desk.story.swarm_ahead(),
+    hatched: desk.shoal.share_hatched(),
+  }
+}
 
 pub fn Plate.new(scene: Scene) -> Plate {
   shapes = gpu.Buffer.of(composition.compose(scene))
@@ -57,7 +68,7 @@ fn Exposure.body_of(self, dot: Dot, color: Rgb, lens: Lens) -> Body {
   ripple = sin(lens.time * 1.3 - dot.home.x * 14 + dot.home.y * 5)
 
   // On white paper, a dot of this ink that covers `tone` of its cell gives the plate's color.
-  tone = max(1 - min(color.r, min(color.g, color.b)), 0.04)
+  tone = max(1 - min(color.r, min(color.g, color.b)), least_tone(lens))
   ink = (white - (white - color * 0.97) / (tone * 0.97 + 0.03)) * 0.88
 
   // All the commas look alike at the height of the swarm, which is when the plate is changed.
@@ -73,6 +84,10 @@ fn Exposure.body_of(self, dot: Dot, color: Rgb, lens: Lens) -> Body {
     tail: life,
   }
 }
+
+// From afar, tiny dark dots would beat against the screen's pixels, so larger and paler ones are
+// used.
+fn least_tone(lens: Lens) -> F32 { mix(0.04, 0.7, smoothstep(0.08, 0.4, lens.pixel_size)) }
 
 // Dark dots swell until they touch when they're too far away to be told apart.
 fn radius_for(tone: F32, lens: Lens) -> F32 {

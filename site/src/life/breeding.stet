@@ -4,19 +4,21 @@ import ./colony { Birth, most_commas }
 import ./outbreak { Outbreak }
 import ./swimmer { Errand, Swimmer }
 
-const litter = 2
+const litter = 3
+const farthest_nest: F32 = 26
 
 // A comma is keenest to breed where there are fewest.
 pub fn urge(edit outbreak: Outbreak, swimmer: Swimmer) -> Errand? {
   crowd = F64(outbreak.colony.census.by_sheet[swimmer.sheet])
   keenness = if outbreak.colony.census.has_room(swimmer.sheet) {
-    0.7 / (1 + crowd / 80)
+    0.7 / (1 + crowd / 75)
   } else {
     0.0
   }
 
   if swimmer.mark != :comma or not outbreak.rng.chance(keenness + 0.006) { return none }
-  :nesting(nearby_nook(edit outbreak, swimmer))
+  nook = nearby_nook(edit outbreak, swimmer)
+  if (nook - swimmer.at()).length() < farthest_nest { :nesting(nook) } else { none }
 }
 
 // The nearest of a few that are picked at random, so that neighbors don't all choose the same one.

@@ -7,12 +7,14 @@ import ../print/layout { column_count, gutter_x, margin, page_size }
 const longest_crossing: F32 = 26
 
 // A gutter runs one way. `exits` are the gutters that lead on from its end, without turning back.
+// A downspout runs between two columns. Commas like those best, so one is listed several times.
 pub data Gutter {
   from: Vec2,
   to: Vec2,
   heading: Vec2,
   length: F32,
   sheet: Size,
+  is_downspout: Bool = false,
   exits: List<Size> = [],
 }
 
@@ -57,7 +59,10 @@ fn gutters_on(sheet: Sheet, index: Size) -> List<Gutter> {
       if level < 2 and column % column_count == 0 {
         gutters.append(both_ways(here, junction(sheet, column, level + 1), index))
       } else if level == text_level {
-        gutters.push(Gutter(here, junction(sheet, column, level + 1), index))
+        gutters.push(Gutter {
+          ..Gutter(here, junction(sheet, column, level + 1), index),
+          is_downspout: true,
+        })
       }
     }
   }
@@ -85,7 +90,9 @@ fn landings(sheet: Sheet) -> List<Vec2> {
 fn exits_from(gutter: Gutter, all: [Gutter]) -> List<Size> {
   var exits = List<Size>()
   for index, next in all {
-    if next.from == gutter.to and next.to != gutter.from { exits.push(index) }
+    if next.from == gutter.to and next.to != gutter.from {
+      exits.grow_by(if next.is_downspout { 3 } else { 1 }, index)
+    }
   }
 
   exits

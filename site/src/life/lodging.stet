@@ -9,7 +9,7 @@ import ./outbreak { Outbreak }
 import ./shoal { Shoal }
 import ./swimmer { Berth, Swimmer, ticks_per_beat }
 
-pub const headline_radius: F32 = 1.02
+pub const headline_radius: F32 = 1.15
 const hurry: F32 = 13
 const calls_per_story = 7
 

@@ -13,7 +13,7 @@ const opening = Style { face: :bold, size: 5.2, squeeze: 0.95 }
 const caption = Style { face: :text, size: 1.9 }
 
 // The room that's left after each noun, for a mark to settle in.
-const gap_width: F32 = 4.2
+const gap_width: F32 = 5.2
 
 pub fn nameplate(sheet: Sheet, seed: Seed) -> List<Letter> {
   match sheet.layout {
@@ -53,7 +53,7 @@ pub fn caption_letters(page: Layout, scene: Scene) -> List<Letter> {
 
 // Where a mark's head rests when it has settled in this gap.
 pub fn gap_place(page: Layout, headline: Headline, gap: Gap) -> Vec2 {
-  noun_end(page, headline, gap) + vec2(1.5, -0.8)
+  noun_end(page, headline, gap) + vec2(1.6, -0.85)
 }
 
 fn noun_style(headline: Headline) -> Style {

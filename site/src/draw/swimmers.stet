@@ -1,0 +1,72 @@
+// Draws the loose marks. They're kept on the GPU in sixty cohorts, one for each tick of a beat, so
+// a frame only has to send those that have just chosen a new glide.
+import gpu
+import graphics { RenderPass }
+import shading { Rgb, srgb }
+import ../life/outbreak { Outbreak }
+import ../life/swimmer { Glide, Swimmer, ticks_per_beat }
+import ../rules/headline { Mark }
+import ./anatomy { Body }
+import ./lens { Lens, printers_ink }
+
+const inks: [Rgb; 3] = [printers_ink, srgb(0x1546c4), srgb(0xd81c2c)]
+
+pub data Sprite { glide: Glide, mark: Mark, color: Rgb, luck: F32 }
+
+// `sent_until` is the last tick whose cohort is up to date.
+pub type Cohorts { buffers: List<gpu.Buffer<Sprite>>, sent_until: Size }
+
+pub fn Cohorts.new(outbreak: Outbreak) -> Cohorts {
+  buffers = List.filled_by(ticks_per_beat, cohort => send(outbreak.colony.swimmers, cohort))
+  Cohorts { buffers, sent_until: outbreak.ticks }
+}
+
+pub fn Cohorts.catch_up(edit self, outbreak: Outbreak) {
+  for tick in max(@sent_until, outbreak.ticks - ticks_per_beat) + 1..=outbreak.ticks {
+    @refresh(outbreak, tick)
+  }
+
+  @sent_until = outbreak.ticks
+}
+
+// Sends the cohort that this slot is in.
+pub fn Cohorts.refresh(edit self, outbreak: Outbreak, slot: Int) {
+  @buffers[slot % ticks_per_beat] = send(outbreak.colony.swimmers, slot % ticks_per_beat)
+}
+
+fn send(swimmers: [Swimmer], cohort: Int) -> gpu.Buffer<Sprite> {
+  var sprites = List<Sprite>()
+  for slot in cohort..swimmers.size by ticks_per_beat { sprites.push(Sprite(swimmers[slot])) }
+  gpu.Buffer.of(sprites)
+}
+
+pub fn Cohorts.draw(self, edit pass: RenderPass, lens: Lens) {
+  for sprites in @buffers { draw(edit pass, lens, sprites) }
+}
+
+pub fn draw(edit pass: RenderPass, lens: Lens, sprites: gpu.Buffer<Sprite>) {
+  anatomy.draw(edit pass, lens, sprites, sprite => sprite.body(lens.time))
+}
+
+pub fn Sprite.new(swimmer: Swimmer) -> Sprite {
+  Sprite {
+    glide: swimmer.glide,
+    mark: swimmer.mark,
+    color: inks[Int(swimmer.mark)],
+    luck: swimmer.luck.x,
+  }
+}
+
+fn Sprite.body(self, time: F32) -> Body {
+  pose = @glide.pose_at(time)
+  Body {
+    at: pose.at,
+    facing: pose.facing,
+    radius: pose.radius,
+    color: @color,
+    wag: pose.wag,
+    stroke: anatomy.stroke_at(time, 2.5 + @luck, @luck * 40),
+    dot: if @mark == :semicolon { 1 } else { 0 },
+    bar: if @mark == :exclamation { 1 } else { 0 },
+  }
+}

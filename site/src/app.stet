@@ -1,15 +1,27 @@
-// The page: it steps the world 60 times a second, and draws it on each frame.
+// The page: it passes commands to the world, steps it 60 times a second, and draws it.
 import browser
 import gpu
 import graphics
-import shading { vec2 }
+import router
+import shading { Vec2, vec2 }
+import extra/zoomable/buttons { Buttons }
+import widgets/tooltips { Tooltips }
+import ./bulletin { Bulletin }
+import ./controls { Bar, Table }
 import ./draw/painter { Painter }
+import ./print/edition { Seed }
 import ./world { World }
 
 const tick_ms = 1000.0 / 60.0
 
-var screen: HTMLCanvasElement? = none
+// A hidden tab gets no frames, and shouldn't have to make up for them all.
+const longest_frame_ms = 250.0
+
 var has_gpu: Bool? = none
+var latest: Bulletin? = none
+live seed = parse_seed(router.query("seed")) else 1
+
+fn parse_seed(text: Text?) -> Seed? { Seed.of(try (try text).to_int()) }
 
 // A browser may take its GPU away, as after a long sleep, and then have none for a while.
 task find_gpu {
@@ -24,16 +36,25 @@ task find_gpu {
   }
 }
 
+// The world waits while there's no GPU, and then goes on from where it was.
 task play {
-  run while @has_gpu == true and @screen is some(canvas)
+  run while controls.screen is some(canvas)
+  restart on @seed
 
-  var world = World(1, vec2(F32(canvas.client_width), F32(canvas.client_height)))
-  var painter = Painter(world.outbreak)
-  var last_frame = await Window.next_frame(), unspent = tick_ms / 4.0
+  var world = World(@seed, size_of(canvas))
   loop {
-    now = await Window.next_frame()
-    unspent = min(unspent + now - last_frame, 250.0)
-    last_frame = now
+    _ = await Window.next_frame()
+    _ = controls.take_commands()
+    if @has_gpu == true { await animate(edit world, canvas) }
+  }
+}
+
+fn animate(edit world: World, canvas: HTMLCanvasElement) {
+  var painter = Painter(world.outbreak)
+  var now = await Window.next_frame(), unspent = tick_ms / 4
+  while @has_gpu == true {
+    world.resize(size_of(canvas))
+    for command in controls.take_commands() { world.obey(command) }
     while unspent >= tick_ms {
       world.tick()
       unspent -= tick_ms
@@ -41,16 +62,33 @@ task play {
 
     graphics.resize_to_display(canvas)
     painter.draw(world, canvas)
+    @latest = Bulletin(world)
+
+    before = now
+    now = await Window.next_frame()
+    unspent = min(unspent + now - before, longest_frame_ms)
   }
 }
 
+fn size_of(canvas: HTMLCanvasElement) -> Vec2 {
+  vec2(F32(max(canvas.client_width, 1)), F32(max(canvas.client_height, 1)))
+}
+
 view Page() {
-  <main>
-    <canvas
-      role="img"
-      aria-label="A table spread with newspapers."
-      on.mount={@screen = element}
-    ></canvas>
-    if @has_gpu == false { <p>"This page needs WebGPU."</p> }
+  <main class="light">
+    <h1 class="sr-only">"The Comma Outbreak"</h1>
+    <div class="stage">
+      <Table/>
+      if @has_gpu == false { <p class="clipping">"This page needs WebGPU."</p> }
+      if @latest is some(news) {
+        <Buttons
+          can_zoom_in={news.can_zoom_in}
+          can_zoom_out={news.can_zoom_out}
+          on.zoom={controls.send(if value == 0 { :show_table } else { :zoom(F32(value)) })}
+        />
+      }
+    </div>
+    if @latest is some(news) { <Bar news={news}/> }
+    <Tooltips/>
   </main>
 }

@@ -1,60 +1,108 @@
-// These open the page on a GPU that's drawn in software, which is slow. So they draw only the
-// frames that they look at.
-import shading { Vec2 }
-import test_tabs { BrowserTab, TestColor, css, open_blank_tab, open_tab, wait }
-import ./camera { Camera, whole_table }
+import shading { vec2 }
+import test_tabs { css, open_tab, wait }
+import ./camera { whole_table }
 import ./life/lodging
 import ./life/outbreak { Outbreak }
 import ./life/swimmer { Berth }
 import ./print/edition { Edition, page_three }
+import ./rules/headline { Gap }
+import ./viewer {
+  color_at, colors_along, colors_near, in_photo, in_shot, is_blue, is_ink, is_orange, is_paper,
+  is_red, is_wood, look_after, on_page_three, on_screen, open_table, point_at,
+}
 
 with test_tabs
 
-const window_size = vec2(800, 500)
-
-fn open_table() -> BrowserTab {
-  tab = open_blank_tab()
-  tab.add_gpu()
-  tab.resize(800, 500)
-  tab.set_gpu_drawing(false)
-  tab.set_frame_rate(5)
-  tab.visit("/")
-  tab
-}
-
-fn develop(tab: BrowserTab) {
-  tab.set_gpu_drawing(true)
-  wait(400ms)
-}
-
-fn color_at(tab: BrowserTab, at: Vec2) -> TestColor {
-  tab.color_at(css("canvas"), F64(at.x), F64(at.y))
+fn gap_on_screen(gap: Gap) -> Vec2 {
+  on_screen(lodging.place_of(Outbreak(1), Berth { sheet: page_three, gap }))
 }
 
 test "a browser with no GPU is told so" {
   expect open_tab("/").is_visible("This page needs WebGPU.")
 }
 
-test "the papers lie on a wooden table, and page three has a tank of water" {
-  set_time_limit(120s)
+test "at dawn page three lies on the table, with the mayor, a tiger shark tank and one comma" {
+  set_time_limit(180s)
   tab = open_table()
-  develop(tab)
-  view = Camera(whole_table, window_size)
-  wood = color_at(tab, vec2(20, 250))
-  paper =
-    color_at(tab, view.to_window(Edition(1).sheets[page_three].placement.to_table(vec2(60, 3))))
-  expect wood.r > wood.b + 60 and wood.b < 110
-  expect paper.r > 190 and paper.b > 170
-  water =
-    color_at(tab, view.to_window(Edition(1).sheets[page_three].photo().to_table(vec2(78, 14))))
-  expect water.b > water.r + 30
+  look_after(tab, 200ms)
+  expect tab.texts(css(".census > *")) == ["5:30 am", "One comma too many"]
+  expect tab.texts(css(".latest")) == ["MAYOR BUYS TIGER SHARK TANK"]
+
+  expect is_wood(color_at(tab, on_page_three(129, 40)))
+    and is_paper(color_at(tab, on_page_three(116, 40)))
+  expect is_ink(color_at(tab, on_screen(Edition(1).misprint())))
+  expect is_paper(color_at(tab, gap_on_screen(0)))
+  for y in [26, 103.2] {
+    line = colors_along(tab, on_page_three(10, F32(y)), on_page_three(29, F32(y)), 24)
+    expect line.count(color => not is_paper(color)) >= 4 and line.count(is_paper) >= 4
+  }
+
+  expect colors_near(tab, in_photo(11, 35)).any(is_red)
+  expect colors_near(tab, in_photo(78, 14)).any(is_blue)
+  expect colors_near(tab, in_photo(68, 16)).any(is_orange)
 }
 
-test "a comma settles in the mayor's headline" {
-  set_time_limit(120s)
+test "commas settle in the headline, and the picture swarms apart and follows them" {
+  set_time_limit(180s)
   tab = open_table()
-  wait(14s)
-  develop(tab)
-  gap = lodging.place_of(Outbreak(1), Berth { sheet: page_three, gap: 0 })
-  expect color_at(tab, Camera(whole_table, window_size).to_window(gap)).r < 90
+  expect test_tabs.becomes_true(15s, () => tab.is_visible("MAYOR BUYS TIGER, SHARK TANK"))
+  look_after(tab, 1200ms)
+  expect colors_near(tab, in_photo(1, 50)).all(is_paper)
+  expect colors_along(tab, in_photo(8, 25), in_photo(98, 25), 40).any(is_ink)
+
+  look_after(tab, 2s)
+  expect is_ink(color_at(tab, gap_on_screen(0))) and is_paper(color_at(tab, gap_on_screen(1)))
+  expect colors_near(tab, in_photo(40, 42)).any(is_orange)
+  expect colors_near(tab, in_photo(80, 28)).any(is_blue)
+
+  // The army's tank has black tracks, where the aquarium had sand.
+  look_after(tab, 14s)
+  expect tab.is_visible("MAYOR BUYS TIGER, SHARK, TANK") and is_ink(color_at(tab, gap_on_screen(1)))
+  expect colors_near(tab, in_photo(62, 15)).any(is_blue)
+  expect colors_near(tab, in_photo(88, 40)).any(color => color.g > color.b + 40 and color.r < 110)
+}
+
+test "the table can be dragged, and shown whole" {
+  set_time_limit(180s)
+  tab = open_table()
+  expect tab.attribute("Tour", "aria-pressed") == "true"
+  point_at(tab, vec2(400, 200))
+  tab.pointer_down()
+  point_at(tab, vec2(100, 200))
+  tab.pointer_up()
+  look_after(tab, 200ms)
+  expect is_wood(color_at(tab, on_page_three(129, 40) - vec2(300, 0)))
+  expect tab.attribute("Tour", "aria-pressed") == "false"
+
+  tab.click("Show all")
+  look_after(tab, 2s)
+  for sheet in Edition(1).sheets {
+    grass = color_at(tab, in_shot(whole_table, sheet.photo().to_table(vec2(24, 47))))
+    expect grass.g > grass.b + 15 and grass.g >= grass.r - 10
+  }
+}
+
+test "the seed in the address prints the edition, and a new edition starts again at dawn" {
+  set_time_limit(180s)
+  tab = open_table("/?seed=42")
+  expect tab.texts(css(".latest")) == [Edition(42).news[page_three].text()]
+  wait(3s)
+  expect not tab.is_visible("One comma too many")
+
+  tab.click("New edition")
+  wait(600ms)
+  printed = parse_seed(tab.address().strip_prefix("/?seed=")) else panic("the address has no seed")
+  expect printed != 42 and tab.texts(css(".latest")) == [Edition(printed).news[page_three].text()]
+  expect tab.is_visible("One comma too many")
+}
+
+expect parse_seed(each("0", "-3", "tea", "1000000", "")) is none
+
+test "the morning carries on after the browser takes the GPU away" {
+  set_time_limit(180s)
+  tab = open_table()
+  wait(13s)
+  tab.lose_gpu(1s)
+  look_after(tab, 4s)
+  expect is_ink(color_at(tab, gap_on_screen(0))) and is_paper(color_at(tab, gap_on_screen(1)))
 }

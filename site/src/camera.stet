@@ -1,10 +1,13 @@
 // Which part of the table the window shows.
-import shading { Camera2d, Vec2, vec2 }
+import shading { Camera2d, Vec2, mix, vec2 }
 
 // A part of the table, all of which should be in view whatever the window's shape.
 pub data Shot { center: Vec2, size: Vec2 }
 
-pub const whole_table = Shot { center: vec2(0, 6), size: vec2(420, 345) }
+pub const whole_table = Shot { center: vec2(0, 2), size: vec2(410, 330) }
+
+const closest_zoom: F32 = 110
+const farthest_center = vec2(260, 165)
 
 // `window` is in CSS pixels, and `zoom` is how many of those there are to one of the table's units.
 pub data Camera { center: Vec2, zoom: F32, window: Vec2 }
@@ -20,3 +23,33 @@ pub fn Camera.area(self) -> Camera2d {
 pub fn Camera.to_table(self, point: Vec2) -> Vec2 { @center + (point - @window / 2) / @zoom }
 
 pub fn Camera.to_window(self, point: Vec2) -> Vec2 { (point - @center) * @zoom + @window / 2 }
+
+// What was under the pointer stays under it, as it moves by `shift` to `pointer` and zooms.
+pub fn Camera.dragged(self, pointer: Vec2, shift: Vec2, scale: F32) -> Camera {
+  zoom = max(min(@zoom * scale, closest_zoom), Camera(whole_table, @window).zoom * 0.7)
+  center = @to_table(pointer - shift) - (pointer - @window / 2) / zoom
+  Camera { center: center.min(farthest_center).max(farthest_center * -1), zoom, window: @window }
+}
+
+// Blending the widths of the views, and not their zooms, makes the camera fly in a straight line.
+pub fn Camera.toward(self, goal: Camera, share: F32) -> Camera {
+  Camera {
+    center: @center.mix(goal.center, share),
+    zoom: 1 / mix(1 / @zoom, 1 / goal.zoom, share),
+    window: @window,
+  }
+}
+
+pub fn Camera.shot(self) -> Shot { Shot { center: @center, size: @window / @zoom } }
+
+pub fn Camera.can_zoom_in(self) -> Bool { @zoom < closest_zoom * 0.95 }
+
+pub fn Camera.can_zoom_out(self) -> Bool { @zoom > Camera(whole_table, @window).zoom * 1.05 }
+
+test "a zoom keeps the same spot under the pointer, and no drag can lose the table" {
+  camera = Camera(whole_table, vec2(800, 500))
+  zoomed = camera.dragged(vec2(320, 100), vec2(20, 0), 3)
+  expect (zoomed.to_table(vec2(320, 100)) - camera.to_table(vec2(300, 100))).length() < 0.001
+  expect zoomed.zoom == camera.zoom * 3
+  expect camera.dragged(Vec2.zero(), vec2(-9000, -9000), 1).center == farthest_center
+}

@@ -1,13 +1,63 @@
-// The outbreak, and the camera that looks at it.
+// The outbreak, and the viewer's part in it: where they look and what they do.
 import shading { Vec2 }
-import ./camera { Camera, whole_table }
+import ./camera { Camera, Shot, whole_table }
 import ./life/outbreak { Outbreak }
 import ./print/edition { Seed }
+import ./tour
 
-pub type World { pub readonly outbreak: Outbreak, pub readonly camera: Camera }
+// What the viewer asks for. Places are in the window's CSS pixels.
+pub type Command =
+  | pan(at: Vec2, shift: Vec2, scale: F32)
+  | zoom(scale: F32)
+  | show_table
+  | show_latest_news
+  | toggle_tour
 
-pub fn World.new(seed: Seed, window: Vec2) -> World {
-  World { outbreak: Outbreak(seed), camera: Camera(whole_table, window) }
+// `ease` grows from nothing, so that the camera sets off gently.
+data Flight { shot: Shot, ease: F32 = 0 }
+
+pub type World {
+  pub readonly outbreak: Outbreak,
+  pub readonly camera: Camera,
+  pub readonly is_touring: Bool = true,
+  flight: Flight?,
 }
 
-pub fn World.tick(edit self) { @outbreak.tick() }
+pub fn World.new(seed: Seed, window: Vec2) -> World {
+  outbreak = Outbreak(seed)
+  shot = tour.opening(outbreak)
+  World { outbreak, camera: Camera(shot, window), flight: Flight { shot } }
+}
+
+pub fn World.resize(edit self, window: Vec2) { @camera.window = window }
+
+pub fn World.tick(edit self) {
+  @outbreak.tick()
+  if @is_touring and tour.cut(@outbreak) is some(shot) { @flight = Flight { shot } }
+  if edit @flight is some(flight) {
+    top_speed: F32 = if @is_touring { 0.022 } else { 0.14 }
+    flight.ease += (top_speed - flight.ease) * top_speed
+    @camera = @camera.toward(Camera(flight.shot, @camera.window), flight.ease)
+  }
+}
+
+pub fn World.obey(edit self, command: Command) {
+  match command {
+    :pan(at, shift, scale) => {
+      @take_the_wheel()
+      @camera = @camera.dragged(at, shift, scale)
+    }
+    :zoom(scale) => @fly_to(@camera.dragged(@camera.window / 2, Vec2.zero(), scale).shot())
+    :show_table => @fly_to(whole_table)
+    :show_latest_news => @fly_to(tour.story_shot(@outbreak.edition.sheets[@outbreak.latest_news]))
+    :toggle_tour => if @is_touring {
+      @take_the_wheel()
+    } else {
+      (@is_touring, @flight) = (true, Flight { shot: whole_table })
+    }
+  }
+}
+
+fn World.take_the_wheel(edit self) { (@is_touring, @flight) = (false, none) }
+
+fn World.fly_to(edit self, shot: Shot) { (@is_touring, @flight) = (false, Flight { shot }) }

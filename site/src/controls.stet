@@ -1,0 +1,75 @@
+// The canvas and the bar under it. They turn the viewer's doings into commands for the world.
+import browser
+import icons { Icon }
+import router
+import shading { Vec2, vec2 }
+import extra/gestures { Motion, Pointers }
+import ./bulletin { Bulletin }
+import ./world { Command }
+
+pub var screen: HTMLCanvasElement? = none
+var commands: List<Command> = []
+var pointers = Pointers()
+
+pub fn send(command: Command) { @commands.push(command) }
+
+// What has been asked for since the last frame.
+pub fn take_commands() -> List<Command> { replace(edit @commands, []) }
+
+fn point(x: F64, y: F64) -> Vec2 { vec2(F32(x), F32(y)) }
+
+fn pan(motion: Motion) {
+  send(:pan(point(motion.x, motion.y), point(motion.dx, motion.dy), F32(motion.scale)))
+}
+
+fn steer(event: KeyEvent) {
+  canvas = @screen else return
+  motion = gestures.key(event, F64(canvas.client_width), F64(canvas.client_height)) else return
+  event.prevent_default()
+  if motion.scale == 0 { send(:show_table) } else { pan(motion) }
+}
+
+pub view Table() {
+  <canvas
+    role="img"
+    aria-label="A table of newspapers, overrun by commas. Use the arrow keys to move, and plus or minus to zoom."
+    tabindex="0"
+    on.mount={@screen = element}
+    on.keydown={steer(event)}
+    on.wheel.prevent={pan(gestures.wheel(event, always_zooms: true))}
+    on.pointerdown={@pointers.press(event)}
+    on.pointermove={if @pointers.move(event) is some(motion) { pan(motion) }}
+    on.pointerup={@pointers.lift(event)}
+    on.pointercancel={@pointers.cancel(event)}
+  ></canvas>
+}
+
+pub view Bar(news: Bulletin) {
+  <footer>
+    <p class="census"><time>{news.clock}</time><span>{news.census}</span></p>
+    <button class="plain latest" data-tip="Go to this story" on.click={send(:show_latest_news)}>
+      {news.headline}
+    </button>
+    <div class="actions">
+      <Action
+        label="Tour"
+        icon={icons.video}
+        aria-pressed={news.is_touring}
+        data-tip="Let the camera wander"
+        on.click={send(:toggle_tour)}
+      />
+      <Action
+        label="New edition"
+        icon={icons.newspaper}
+        data-tip="Print another morning's papers"
+        on.click={router.push("/?seed={2 + Random.below(9998)}")}
+      />
+    </div>
+  </footer>
+}
+
+view Action(label: Str, icon: icons.Drawing, ...button) {
+  <button class="ghost small" aria-label={label} ...>
+    <Icon name={icon}/><span>{label}</span>
+  </button>
+}

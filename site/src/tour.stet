@@ -1,0 +1,33 @@
+// Where the camera goes while nobody is steering it.
+import shading { vec2 }
+import ./camera { Shot, whole_table }
+import ./life/outbreak { Outbreak }
+import ./life/swimmer { ticks_per_beat }
+import ./print/edition { Sheet, page_three, sheet_count }
+import ./print/layout { page_size }
+
+const opening_seconds = 32
+const round_seconds = 70
+
+pub fn opening(outbreak: Outbreak) -> Shot { story_shot(outbreak.edition.sheets[page_three]) }
+
+// The shot that begins on this tick, if one does. Each round shows the table, and then one story.
+pub fn cut(outbreak: Outbreak) -> Shot? {
+  seconds = outbreak.ticks / ticks_per_beat - opening_seconds
+  if outbreak.ticks % ticks_per_beat != 0 or seconds < 0 { return none }
+
+  sheet = (page_three + 1 + seconds / round_seconds) % sheet_count
+  match seconds % round_seconds {
+    0 => whole_table
+    36 => story_shot(outbreak.edition.sheets[sheet])
+    else => none
+  }
+}
+
+// A headline and its photograph, with the first lines of whatever is under them.
+pub fn story_shot(sheet: Sheet) -> Shot {
+  Shot {
+    center: sheet.placement.to_table(vec2(page_size.x / 2, sheet.layout.feature_top + 43)),
+    size: vec2(126, 106),
+  }
+}

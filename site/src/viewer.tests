@@ -1,0 +1,68 @@
+// Helpers for the tests that look at the page. Its GPU is drawn in software, which is slow, so they
+// draw only the frames that they look at.
+import shading { Vec2, vec2 }
+import test_tabs { BrowserTab, TestColor, css, open_blank_tab, wait }
+import ./camera { Camera, Shot }
+import ./life/outbreak { Outbreak }
+import ./print/edition { Edition, page_three }
+import ./tour
+
+pub const canvas_size = vec2(720, 452)
+
+pub fn open_table(address: Str = "/") -> BrowserTab {
+  tab = open_blank_tab()
+  tab.add_gpu()
+  tab.resize(720, 500)
+  tab.set_gpu_drawing(false)
+  tab.set_frame_rate(5)
+  tab.visit(address)
+  wait(400ms)
+  tab
+}
+
+// Lets time pass, and draws the last frame of it.
+pub fn look_after(tab: BrowserTab, time: Duration) {
+  tab.set_gpu_drawing(false)
+  wait(time - 200ms)
+  tab.set_gpu_drawing(true)
+  wait(200ms)
+}
+
+pub fn in_shot(shot: Shot, point: Vec2) -> Vec2 { Camera(shot, canvas_size).to_window(point) }
+
+// Where a place on the table is on the first screen.
+pub fn on_screen(point: Vec2) -> Vec2 { in_shot(tour.opening(Outbreak(1)), point) }
+
+pub fn on_page_three(x: F32, y: F32) -> Vec2 {
+  on_screen(Edition(1).sheets[page_three].placement.to_table(vec2(x, y)))
+}
+
+pub fn in_photo(x: F32, y: F32) -> Vec2 {
+  on_screen(Edition(1).sheets[page_three].photo().to_table(vec2(x, y)))
+}
+
+pub fn color_at(tab: BrowserTab, at: Vec2) -> TestColor {
+  tab.color_at(css("canvas"), F64(at.x), F64(at.y))
+}
+
+pub fn colors_along(tab: BrowserTab, from: Vec2, to: Vec2, count: Size = 12) -> List<TestColor> {
+  List.filled_by(count, k => color_at(tab, from.mix(to, F32(k) / F32(count - 1))))
+}
+
+// A short row of pixels, since any one of them may fall between a photograph's dots.
+pub fn colors_near(tab: BrowserTab, at: Vec2) -> List<TestColor> {
+  colors_along(tab, at - vec2(2, 1), at + vec2(2, 1), 5)
+}
+
+pub fn point_at(tab: BrowserTab, at: Vec2) { tab.point_at(css("canvas"), F64(at.x), F64(at.y)) }
+
+pub fn is_ink(color: TestColor) -> Bool { max(color.r, max(color.g, color.b)) < 110 }
+pub fn is_paper(color: TestColor) -> Bool { min(color.r, min(color.g, color.b)) > 165 }
+
+pub fn is_wood(color: TestColor) -> Bool {
+  color.r > color.g + 20 and color.g > color.b + 20 and color.b < 100
+}
+
+pub fn is_orange(color: TestColor) -> Bool { color.r > 160 and 70 < color.g < 140 and color.b < 80 }
+pub fn is_blue(color: TestColor) -> Bool { color.b > color.r + 40 }
+pub fn is_red(color: TestColor) -> Bool { color.r > color.g + 80 and color.r > color.b + 70 }

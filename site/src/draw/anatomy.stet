@@ -7,8 +7,6 @@ import shading { Quad, Rgb, Vec2, fract, mix, saturate, sin, vec2 }
 import ./batch
 import ./lens { Lens, dot_gain, printers_ink }
 
-const tail_length: F32 = 3.1
-
 // `facing` is a direction. `wag` is how hard the tail beats, and `stroke` is where it is in its
 // beat. `tail`, `dot` and `bar` are 1 for the parts that it has, and 0 for those that it lacks.
 pub data Body {
@@ -49,7 +47,7 @@ pub inline fn draw<T: Plain>(
 }
 
 fn Body.quad(self, lens: Lens) -> Quad {
-  (ahead, behind) = (1 + @dot * 3 + @bar * 5.6, mix(1, tail_length + 0.2, @tail))
+  (ahead, behind) = (1 + @dot * 3 + @bar * 5.6, mix(1, @tail_length() + 0.2, @tail))
   Quad {
     center: @at + @facing * ((ahead - behind) / 2 * @radius),
     across: @facing.perpendicular() * ((1.1 + @wag * 0.6) * @radius + lens.pixel_size * 0.6),
@@ -76,13 +74,15 @@ fn Body.distance(self, at: Vec2) -> F32 {
   if @dot > 0.5 { min(comma, (at - vec2(sway, -3)).length() - 0.95) } else { comma }
 }
 
-// The tail leaves the head on the right and curls left. It straightens out to swim.
+// The tail leaves the head on the right and curls left. It straightens and stretches to swim.
 fn Body.tail_distance(self, at: Vec2) -> F32 {
-  along = min(saturate(at.y / tail_length), @tail)
+  along = min(saturate(at.y / @tail_length()), @tail)
   curl = (0.45 + along * (0.85 - along * 1.95)) * (1 - @wag * 0.45)
   wave = sin(@stroke - along * 4.5) * along * @wag * 0.9
-  (at - vec2(curl + wave, along * tail_length)).length() - mix(0.55, 0.13, along)
+  (at - vec2(curl + wave, along * @tail_length())).length() - mix(0.55, 0.16, along)
 }
+
+fn Body.tail_length(self) -> F32 { 3 + @wag * @wag * 1.7 }
 
 test "a comma at rest has its tail below it, curling to the left" {
   comma = Body { at: Vec2.zero(), facing: vec2(0, -1), radius: 1 }

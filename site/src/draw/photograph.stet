@@ -78,7 +78,7 @@ fn Exposure.body_of(self, dot: Dot, color: Rgb, lens: Lens) -> Body {
     facing: (vec2(ripple * life * 0.16, -1) + motion * 25).normalize_or_zero()
       .rotate(@placement.across),
     radius: mix(radius_for(tone, lens), 0.15 + dot.luck.y * 0.08, disguise),
-    color: ink.mix(printers_ink, max(disguise, (1 - life) * 0.55)),
+    color: ink.mix(printers_ink, max(disguise, (1 - life) * 0.3)),
     wag: life * mix(0.25, 1, wildness),
     stroke: anatomy.stroke_at(lens.time, 1.5, dot.luck.x * 0.3 + dot.home.x * 6),
     tail: life,

@@ -39,7 +39,7 @@ pub fn nest(edit outbreak: Outbreak, edit swimmer: Swimmer, nook: Vec2) {
   if not swimmer.reach(nook, swimmer.pace() * 1.5) { return }
   swimmer.beats += 1
   match swimmer.beats {
-    1 => swimmer.stand(outbreak.up(swimmer.sheet), swimmer.grown_radius() * 1.5)
+    1 => swimmer.stand(outbreak.up(swimmer.sheet), 0.3)
     2 => for _ in 0..litter { spawn(edit outbreak, swimmer) }
     else => swimmer.begin(:straying)
   }

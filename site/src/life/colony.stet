@@ -28,7 +28,7 @@ pub fn Colony.new(edition: Edition) -> Colony {
   pose = Pose {
     at: edition.misprint(),
     facing: edition.sheets[page_three].placement.up(),
-    radius: 0.26,
+    radius: 0.32,
     wag: 0,
   }
 

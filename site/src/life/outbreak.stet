@@ -55,7 +55,7 @@ pub fn Outbreak.tick(edit self) {
 fn Outbreak.run_errand(edit self, edit swimmer: Swimmer) {
   match swimmer.errand {
     :misprinted => {
-      swimmer.stand(@up(swimmer.sheet), 0.3)
+      swimmer.stand(@up(swimmer.sheet), 0.32)
       breeding.colonize(edit self, swimmer)
     }
     :straying => @cruise(edit swimmer, @way_back(swimmer))

@@ -64,7 +64,10 @@ pub fn Swimmer.is_alive(self) -> Bool { @errand is not :drying | :gone }
 // How far it swims in a beat.
 pub fn Swimmer.pace(self) -> F32 { 4 + @luck.y * 1.2 }
 
-pub fn Swimmer.grown_radius(self) -> F32 { 0.15 + @luck.y * 0.06 + @luck.y.powi(60) * 0.2 }
+// The first to be born have the most ink to feed on, and a few of the rest are giants.
+pub fn Swimmer.grown_radius(self) -> F32 {
+  0.19 + @luck.y * 0.07 + (if @id < 40 or @luck.y > 0.985 { 0.16 } else { 0 })
+}
 
 pub fn Swimmer.begin(edit self, errand: Errand) { (@errand, @beats) = (errand, 0) }
 

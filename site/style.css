@@ -53,6 +53,9 @@ footer {
   rotate: -1deg;
 }
 
+.clipping h2 { margin: 0; font-size: 1.05rem; border-bottom: 1px solid var(--ink); }
+.clipping p { margin: 0.4rem 0; font-size: 0.9rem; line-height: 1.3; }
+
 @media (max-width: 1050px) {
   .actions span { display: none; }
 }

@@ -7,7 +7,7 @@ import shading { Vec2, vec2 }
 import extra/zoomable/buttons { Buttons }
 import widgets/tooltips { Tooltips }
 import ./bulletin { Bulletin }
-import ./controls { Bar, Table }
+import ./controls { Bar, Notice, Table }
 import ./draw/painter { Painter }
 import ./print/edition { Seed }
 import ./world { World }
@@ -81,6 +81,7 @@ view Page() {
       <Table/>
       if @has_gpu == false { <p class="clipping">"This page needs WebGPU."</p> }
       if @latest is some(news) {
+        if news.notice is some(notice) { <Notice notice={notice}/> }
         <Buttons
           can_zoom_in={news.can_zoom_in}
           can_zoom_out={news.can_zoom_out}

@@ -31,6 +31,8 @@ test "at dawn page three lies on the table, with the mayor, a tiger shark tank a
   expect is_wood(color_at(tab, on_page_three(129, 40)))
     and is_paper(color_at(tab, on_page_three(116, 40)))
   expect is_ink(color_at(tab, on_screen(Edition(1).misprint())))
+  ring = on_screen(Edition(1).misprint() + vec2(0, 1.7))
+  expect colors_along(tab, ring - vec2(0, 2), ring + vec2(0, 2), 5).any(is_red)
   expect is_paper(color_at(tab, gap_on_screen(0)))
   for y in [26, 103.2] {
     line = colors_along(tab, on_page_three(10, F32(y)), on_page_three(29, F32(y)), 24)
@@ -105,4 +107,29 @@ test "the morning carries on after the browser takes the GPU away" {
   tab.lose_gpu(1s)
   look_after(tab, 4s)
   expect is_ink(color_at(tab, gap_on_screen(0))) and is_paper(color_at(tab, gap_on_screen(1)))
+}
+
+test "touching a comma of the photograph lights its trail, by way of the headline, to the misprint" {
+  set_time_limit(180s)
+  tab = open_table()
+  wait(13s)
+  point_at(tab, in_photo(100, 45))
+  tab.pointer_down()
+  tab.pointer_up()
+  look_after(tab, 2s)
+
+  // The dot is in row 70, and its ancestors are in rows 35, 17, 8, 4, 2, 1 and 0, then the
+  // headline.
+  expect tab.has_text(css(".clipping h2"), "Comma no. 10,2")
+  expect tab.has_text(css(".clipping p"), "Born to no. 5,1")
+  expect tab.has_text(css(".clipping p"), "am on page three, 9 generations from the misprint.")
+  for lit in [gap_on_screen(0), on_screen(Edition(1).misprint())] {
+    expect color_at(tab, lit).g > 225
+  }
+
+  expect color_at(tab, on_page_three(116, 40)).r < 170
+
+  tab.click("Close")
+  look_after(tab, 200ms)
+  expect is_ink(color_at(tab, gap_on_screen(0))) and not tab.is_visible("Close")
 }

@@ -1,14 +1,19 @@
 // What the page says in words about the world.
+import ./life/outbreak { Outbreak }
+import ./life/trail { Trail }
 import ./world { World }
 
 const dawn_minute = 5 * 60 + 30
 const breakfast_minute = 8 * 60
 const breakfast_seconds = 120
 
+pub data BirthNotice { title: Text, details: Text }
+
 pub data Bulletin {
   clock: Text,
   census: Text,
   headline: Text,
+  notice: BirthNotice?,
   is_touring: Bool,
   can_zoom_in: Bool,
   can_zoom_out: Bool,
@@ -26,10 +31,26 @@ pub fn Bulletin.new(world: World) -> Bulletin {
       "{commas.with_commas()} commas too many"
     },
     headline: outbreak.desks[outbreak.latest_news].story.headline.text(),
+    notice: world.trail.map(trail => BirthNotice(outbreak, trail)),
     is_touring: world.is_touring,
     can_zoom_in: world.camera.can_zoom_in(),
     can_zoom_out: world.camera.can_zoom_out(),
   }
+}
+
+// The register counts from 0, and people count from 1.
+fn BirthNotice.new(outbreak: Outbreak, trail: Trail) -> BirthNotice {
+  title = "{trail.mark.title} no. {(trail.ancestry[0] + 1).with_commas()}"
+  parent = trail.ancestry.get(1) else return BirthNotice {
+    title,
+    details: "The first misprint. All the others descend from it.",
+  }
+
+  birth = outbreak.colony.births[trail.ancestry[0]]
+  place = outbreak.edition.sheets[outbreak.edition.nearest_sheet(birth.at)].name()
+  descent = (trail.ancestry.size - 1).with_noun("generation", "generations")
+  born = "Born to no. {(parent + 1).with_commas()} at {clock_at(birth.time)} on {place}"
+  BirthNotice { title, details: "{born}, {descent} from the misprint." }
 }
 
 // The clock hurries from dawn to breakfast, and then keeps ordinary time.

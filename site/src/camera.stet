@@ -12,6 +12,12 @@ const farthest_center = vec2(260, 165)
 // `window` is in CSS pixels, and `zoom` is how many of those there are to one of the table's units.
 pub data Camera { center: Vec2, zoom: F32, window: Vec2 }
 
+pub fn Shot.around(points: [Vec2]) -> Shot {
+  var low = points[0], high = points[0]
+  for point in points { (low, high) = (low.min(point), high.max(point)) }
+  Shot { center: low.mix(high, 0.5), size: (high - low) * 1.25 + 30 }
+}
+
 pub fn Camera.new(shot: Shot, window: Vec2) -> Camera {
   Camera { center: shot.center, zoom: min(window.x / shot.size.x, window.y / shot.size.y), window }
 }

@@ -4,7 +4,7 @@ import icons { Icon }
 import router
 import shading { Vec2, vec2 }
 import extra/gestures { Motion, Pointers }
-import ./bulletin { Bulletin }
+import ./bulletin { BirthNotice, Bulletin }
 import ./world { Command }
 
 pub var screen: HTMLCanvasElement? = none
@@ -22,7 +22,14 @@ fn pan(motion: Motion) {
   send(:pan(point(motion.x, motion.y), point(motion.dx, motion.dy), F32(motion.scale)))
 }
 
+fn press(event: PointerEvent) {
+  if event.button != 0 { return }
+  @pointers.press(event)
+  send(:press(point(event.x, event.y)))
+}
+
 fn steer(event: KeyEvent) {
+  if event.key == "Escape" { send(:put_out_trail) }
   canvas = @screen else return
   motion = gestures.key(event, F64(canvas.client_width), F64(canvas.client_height)) else return
   event.prevent_default()
@@ -37,9 +44,9 @@ pub view Table() {
     on.mount={@screen = element}
     on.keydown={steer(event)}
     on.wheel.prevent={pan(gestures.wheel(event, always_zooms: true))}
-    on.pointerdown={@pointers.press(event)}
+    on.pointerdown={press(event)}
     on.pointermove={if @pointers.move(event) is some(motion) { pan(motion) }}
-    on.pointerup={@pointers.lift(event)}
+    on.pointerup={send(:release(@pointers.lift(event)))}
     on.pointercancel={@pointers.cancel(event)}
   ></canvas>
 }
@@ -66,6 +73,17 @@ pub view Bar(news: Bulletin) {
       />
     </div>
   </footer>
+}
+
+pub view Notice(notice: BirthNotice) {
+  <aside class="clipping" aria-label="Birth notice">
+    <h2>{notice.title}</h2>
+    <p>{notice.details}</p>
+    <div class="row">
+      <button class="link" on.click={send(:show_trail)}>"Show its whole trail"</button>
+      <button class="link end" on.click={send(:put_out_trail)}>"Close"</button>
+    </div>
+  </aside>
 }
 
 view Action(label: Str, icon: icons.Drawing, ...button) {

@@ -2,24 +2,34 @@
 import shading { Vec2 }
 import ./camera { Camera, Shot, whole_table }
 import ./life/outbreak { Outbreak }
+import ./life/trail { Subject, Trail, subject_at }
 import ./print/edition { Seed }
 import ./tour
 
+const fingertip_pixels: F32 = 20
+
 // What the viewer asks for. Places are in the window's CSS pixels.
 pub type Command =
+  | press(at: Vec2)
+  | release(is_tap: Bool)
   | pan(at: Vec2, shift: Vec2, scale: F32)
   | zoom(scale: F32)
   | show_table
   | show_latest_news
+  | show_trail
+  | put_out_trail
   | toggle_tour
 
 // `ease` grows from nothing, so that the camera sets off gently.
 data Flight { shot: Shot, ease: F32 = 0 }
 
+// `touched` is the mark that the pointer came down on.
 pub type World {
   pub readonly outbreak: Outbreak,
   pub readonly camera: Camera,
   pub readonly is_touring: Bool = true,
+  pub readonly trail: Trail? = none,
+  touched: Subject? = none,
   flight: Flight?,
 }
 
@@ -33,6 +43,7 @@ pub fn World.resize(edit self, window: Vec2) { @camera.window = window }
 
 pub fn World.tick(edit self) {
   @outbreak.tick()
+  if @trail is some(lit) and lit.is_cold(@outbreak) { @trail = none }
   if @is_touring and tour.cut(@outbreak) is some(shot) { @flight = Flight { shot } }
   if edit @flight is some(flight) {
     top_speed: F32 = if @is_touring { 0.022 } else { 0.14 }
@@ -43,6 +54,8 @@ pub fn World.tick(edit self) {
 
 pub fn World.obey(edit self, command: Command) {
   match command {
+    :press(at) => @press(@camera.to_table(at))
+    :release(is_tap) => if is_tap { @trail = @touched.map(subject => Trail(@outbreak, subject)) }
     :pan(at, shift, scale) => {
       @take_the_wheel()
       @camera = @camera.dragged(at, shift, scale)
@@ -50,12 +63,19 @@ pub fn World.obey(edit self, command: Command) {
     :zoom(scale) => @fly_to(@camera.dragged(@camera.window / 2, Vec2.zero(), scale).shot())
     :show_table => @fly_to(whole_table)
     :show_latest_news => @fly_to(tour.story_shot(@outbreak.edition.sheets[@outbreak.latest_news]))
+    :show_trail => if @trail is some(lit) { @fly_to(Shot.around(lit.points(@outbreak))) }
+    :put_out_trail => @trail = none
     :toggle_tour => if @is_touring {
       @take_the_wheel()
     } else {
       (@is_touring, @flight) = (true, Flight { shot: whole_table })
     }
   }
+}
+
+fn World.press(edit self, point: Vec2) {
+  @take_the_wheel()
+  @touched = subject_at(@outbreak, point, min(fingertip_pixels / @camera.zoom, 2.5))
 }
 
 fn World.take_the_wheel(edit self) { (@is_touring, @flight) = (false, none) }

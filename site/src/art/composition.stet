@@ -83,7 +83,11 @@ fn lead_to(thing: Bounds) -> Figure {
 // counted.
 fn token(verb: Verb, thing: Bounds) -> Figure {
   emblem: Figure = match verb {
-    :buys => [wedge(:white, -3.4, 0, -1.4, 1.7, -1.4, -1.7), block(:white, -1.5, -1.7, 3.2, 1.7), block(:red, -0.6, -0.6, 2.4, 0.6)]
+    :buys => [
+      wedge(:white, -3.4, 0, -1.4, 1.7, -1.4, -1.7),
+      block(:white, -1.5, -1.7, 3.2, 1.7),
+      block(:red, -0.6, -0.6, 2.4, 0.6),
+    ]
     :wins => both_sides([limb(:blue, 0, 0, 0.9, 1.8, -5, 0.9)])
       + [disc(:blue, 0, 0, 2.8), disc(:yellow, 0, 0, 1.6)]
     :loves => both_sides([limb(:red, 1.6, 1, 1.9, 0, -2.8, 0.2)])

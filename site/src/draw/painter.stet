@@ -3,11 +3,13 @@
 import browser
 import gpu
 import graphics { Frame, RenderPass, Texture }
-import shading { black }
+import shading { black, gray }
 import ../life/outbreak { Outbreak }
+import ../life/trail { Trail }
 import ../print/display
 import ../print/edition { Edition, sheet_count }
 import ../world { World }
+import ./annotations
 import ./feature { Feature }
 import ./lens { Lens }
 import ./lettering { Sort }
@@ -59,6 +61,7 @@ pub fn Painter.draw(edit self, world: World, canvas: HTMLCanvasElement) {
     @draw_papers(edit pass, lens, world.outbreak)
     @cohorts.draw(edit pass, lens)
     pass.fill_with_alpha(:multiply, pixel => light.sample(pixel.uv))
+    if world.trail is some(trail) { draw_trail(edit pass, lens, world.outbreak, trail) }
   })
 }
 
@@ -74,7 +77,20 @@ fn Painter.catch_up(edit self, world: World) {
 fn Painter.draw_papers(self, edit pass: RenderPass, lens: Lens, outbreak: Outbreak) {
   @piles.draw(edit pass, lens)
   lettering.draw(edit pass, lens, @atlas, @standing_type, 1)
+  annotations.draw_rings(edit pass, lens, [outbreak.edition.misprint()], 1.7)
   for index, sheet in outbreak.edition.sheets {
     @features[index].draw(edit pass, lens, @atlas, Exposure(sheet, outbreak.desks[index]))
   }
+}
+
+// The room goes dim, so that the trail shines. The mark itself is shown magnified.
+fn draw_trail(edit pass: RenderPass, lens: Lens, outbreak: Outbreak, trail: Trail) {
+  (points, seconds_lit) = (trail.points(outbreak), lens.time - trail.lit_at)
+  dimness = gray(annotations.house_lights(seconds_lit)).opaque()
+  pass.fill_with_alpha(:multiply, _ => dimness)
+  annotations.draw_trail(edit pass, lens, points, seconds_lit)
+
+  radius = max((lens.area.size.x + lens.area.size.y) / 480, 0.25)
+  annotations.draw_spotlight(edit pass, points[0], radius * 6)
+  swimmers.draw_specimen(edit pass, lens, trail.mark, points[0], radius)
 }

@@ -2,16 +2,16 @@
 // a frame only has to send those that have just chosen a new glide.
 import gpu
 import graphics { RenderPass }
-import shading { Rgb, srgb }
+import shading { Rgb, Vec2, srgb, vec2 }
 import ../life/outbreak { Outbreak }
-import ../life/swimmer { Glide, Swimmer, ticks_per_beat }
+import ../life/swimmer { Glide, Pose, Swimmer, ticks_per_beat }
 import ../rules/headline { Mark }
 import ./anatomy { Body }
 import ./lens { Lens, printers_ink }
 
 const inks: [Rgb; 3] = [printers_ink, srgb(0x1546c4), srgb(0xd81c2c)]
 
-pub data Sprite { glide: Glide, mark: Mark, color: Rgb, luck: F32 }
+data Sprite { glide: Glide, mark: Mark, color: Rgb, luck: F32 }
 
 // `sent_until` is the last tick whose cohort is up to date.
 pub type Cohorts { buffers: List<gpu.Buffer<Sprite>>, sent_until: Size }
@@ -44,11 +44,17 @@ pub fn Cohorts.draw(self, edit pass: RenderPass, lens: Lens) {
   for sprites in @buffers { draw(edit pass, lens, sprites) }
 }
 
-pub fn draw(edit pass: RenderPass, lens: Lens, sprites: gpu.Buffer<Sprite>) {
+// One mark by itself, upright and wriggling.
+pub fn draw_specimen(edit pass: RenderPass, lens: Lens, mark: Mark, at: Vec2, radius: F32) {
+  glide = Glide.still(Pose { at, facing: vec2(0, -1), radius, wag: 0.5 }, lens.time)
+  draw(edit pass, lens, gpu.Buffer.of([Sprite { glide, mark, color: inks[Int(mark)], luck: 0 }]))
+}
+
+fn draw(edit pass: RenderPass, lens: Lens, sprites: gpu.Buffer<Sprite>) {
   anatomy.draw(edit pass, lens, sprites, sprite => sprite.body(lens.time))
 }
 
-pub fn Sprite.new(swimmer: Swimmer) -> Sprite {
+fn Sprite.new(swimmer: Swimmer) -> Sprite {
   Sprite {
     glide: swimmer.glide,
     mark: swimmer.mark,

@@ -75,7 +75,7 @@ pub fn Colony.nearest(self, point: Vec2, time: F32, is_wanted: fn(Swimmer) -> Bo
       continue
     }
 
-    distance = (swimmer.glide.pose_at(time).at - point).length()
+    distance = swimmer.glide.pose_at(time).distance(point)
     if distance < least { (nearest, least) = (slot, distance) }
   }
 

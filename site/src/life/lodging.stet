@@ -101,7 +101,7 @@ pub fn settle(edit outbreak: Outbreak, edit swimmer: Swimmer, berth: Berth) {
   swimmer.sheet = berth.sheet
   swimmer.stand(outbreak.up(berth.sheet), headline_radius)
   outbreak.latest_news = berth.sheet
-  if swimmer.mark == :comma { outbreak.desks[berth.sheet].shoal.infect(swimmer.id) }
+  if swimmer.mark == :comma { outbreak.desks[berth.sheet].shoal.infect(swimmer) }
 }
 
 pub fn stay(edit outbreak: Outbreak, edit swimmer: Swimmer, berth: Berth) {

@@ -1,23 +1,34 @@
 // The family of commas that makes up one photograph. A photograph is printed in plain dots. The
 // first comma to settle in its headline infects it, and the dots then hatch a row at a time.
+import shading { Vec2 }
 import ../print/edition { Sheet }
 import ./colony { Birth, Colony }
 import ./halftone { Dot, columns, dot_count }
+import ./swimmer { Swimmer }
+
+data Founder { id: Size, at: Vec2 }
 
 // `members` has the number in the register of births of each dot that has hatched.
-pub type Shoal { founder: Size? = none, pub readonly members: List<Size> = [] }
+pub type Shoal { founder: Founder? = none, pub readonly members: List<Size> = [] }
 
 pub fn Shoal.new() -> Shoal { Shoal {} }
 
-pub fn Shoal.infect(edit self, comma: Size) { @founder = @founder else comma }
+pub fn Shoal.infect(edit self, comma: Swimmer) {
+  @founder = @founder else Founder { id: comma.id, at: comma.at() }
+}
 
 pub fn Shoal.share_hatched(self) -> F32 { F32(@members.size) / dot_count }
 
+// The top row is born to the founder, in the headline. The others are born in their own places.
 pub fn Shoal.hatch_row(edit self, edit colony: Colony, sheet: Sheet, time: F32) {
   founder = @founder else return
   for index in @members.size..min(@members.size + columns, dot_count) {
-    parent = if index < columns { founder } else { @members[parent_of(index)] }
-    at = sheet.photo().to_table(Dot(index).place(0, time))
+    (parent, at) = if index < columns {
+      (founder.id, founder.at)
+    } else {
+      (@members[parent_of(index)], sheet.photo().to_table(Dot(index).place(0, time)))
+    }
+
     @members.push(colony.register(parent, Birth { at, time }))
   }
 }

@@ -38,6 +38,9 @@ pub data Swimmer {
   beats: Int = 0,
 }
 
+// About how far a point is from the body, and not from the middle of its head.
+pub fn Pose.distance(self, point: Vec2) -> F32 { (point - @at).length() - @radius * 2 }
+
 pub fn Glide.still(pose: Pose, time: F32) -> Glide { Glide { from: pose, to: pose, start: time } }
 
 // A cubic curve, which leaves and arrives at the poses' own speeds so that glides join smoothly.

@@ -1,0 +1,72 @@
+// The way from a mark that was touched back to the misprint. It leads to where the mark was born,
+// then to where its parent was born, and so on.
+import shading { Vec2 }
+import ../geometry { box_distance }
+import ../print/layout { photo_size }
+import ../rules/headline { Mark }
+import ./halftone { Dot }
+import ./outbreak { Outbreak }
+
+pub type Subject = swimmer(slot: Size) | dot(sheet: Size, index: Size)
+
+// `ancestry` begins with the subject's own number. `lit_at` is the time of the touch.
+pub data Trail { subject: Subject, mark: Mark, ancestry: List<Size>, lit_at: F32 }
+
+pub fn Trail.new(outbreak: Outbreak, subject: Subject) -> Trail {
+  (id, mark) = match subject {
+    :swimmer(slot) => (outbreak.colony.swimmers[slot].id, outbreak.colony.swimmers[slot].mark)
+    :dot(sheet, index) => (outbreak.desks[sheet].shoal.members[index], Mark.comma)
+  }
+
+  Trail { subject, mark, ancestry: outbreak.colony.lineage.trail(id), lit_at: outbreak.time() }
+}
+
+// A swimmer can dry up, and its slot then goes to another.
+pub fn Trail.is_cold(self, outbreak: Outbreak) -> Bool {
+  :swimmer(slot) = @subject else return false
+  swimmer = outbreak.colony.swimmers[slot]
+  swimmer.errand is :gone or swimmer.id != @ancestry[0]
+}
+
+pub fn Trail.points(self, outbreak: Outbreak) -> List<Vec2> {
+  [place_of(outbreak, @subject)] + @ancestry.map(id => outbreak.colony.births[id].at)
+}
+
+fn place_of(outbreak: Outbreak, subject: Subject) -> Vec2 {
+  match subject {
+    :swimmer(slot) => outbreak.colony.swimmers[slot].glide.pose_at(outbreak.time()).at
+    :dot(sheet, index) => {
+      at = Dot(index).place(outbreak.desks[sheet].story.swarm(), outbreak.time())
+      outbreak.edition.sheets[sheet].photo().to_table(at)
+    }
+  }
+}
+
+// The mark under a finger, which may miss by as much as `slack`.
+pub fn subject_at(outbreak: Outbreak, point: Vec2, slack: F32) -> Subject? {
+  swimmer_at(outbreak, point, slack) else dot_at(outbreak, point, slack)
+}
+
+fn swimmer_at(outbreak: Outbreak, point: Vec2, slack: F32) -> Subject? {
+  slot = try outbreak.colony.nearest(
+    point,
+    outbreak.time(),
+    swimmer => swimmer.is_alive() and swimmer.glide.to.radius > 0,
+  )
+  pose = outbreak.colony.swimmers[slot].glide.pose_at(outbreak.time())
+  if pose.distance(point) < slack { :swimmer(slot) } else { none }
+}
+
+fn dot_at(outbreak: Outbreak, point: Vec2, slack: F32) -> Subject? {
+  sheet = outbreak.edition.nearest_sheet(point)
+  in_photo = outbreak.edition.sheets[sheet].photo().from_table(point)
+  if box_distance(in_photo - photo_size / 2, photo_size / 2) > slack { return none }
+
+  var nearest: Subject? = none, least = slack + 0.5
+  for index in 0..outbreak.desks[sheet].shoal.members.size {
+    distance = (place_of(outbreak, :dot(sheet, index)) - point).length()
+    if distance < least { (nearest, least) = (Subject.dot(sheet, index), distance) }
+  }
+
+  nearest
+}

@@ -133,3 +133,23 @@ test "touching a comma of the photograph lights its trail, by way of the headlin
   look_after(tab, 200ms)
   expect is_ink(color_at(tab, gap_on_screen(0))) and not tab.is_visible("Close")
 }
+
+test "the misprint is ferried to the headline, and the tiger shark leaves its tank" {
+  set_time_limit(180s)
+  tab = open_table()
+  point_at(tab, on_screen(Edition(1).misprint()))
+  tab.pointer_down()
+  point_at(tab, on_page_three(116, 50))
+  look_after(tab, 400ms)
+  expect tab.texts(css(".clipping h2, .clipping p"))
+    == ["Comma no. 1", "The first misprint. All the others descend from it."]
+  expect is_ink(color_at(tab, on_page_three(116, 50)))
+  expect colors_along(tab, gap_on_screen(1), gap_on_screen(1) + vec2(0, 15), 16).any(is_red)
+
+  point_at(tab, gap_on_screen(1) + vec2(20, -10))
+  tab.pointer_up()
+  look_after(tab, 3400ms)
+  expect tab.is_visible("MAYOR BUYS TIGER SHARK, TANK") and is_ink(color_at(tab, gap_on_screen(1)))
+  expect colors_near(tab, in_photo(47, 37)).any(is_orange)
+  expect colors_near(tab, in_photo(88, 38)).any(color => color.g > color.b + 40 and color.r < 110)
+}

@@ -37,6 +37,13 @@ pub fn Camera.dragged(self, pointer: Vec2, shift: Vec2, scale: F32) -> Camera {
   Camera { center: center.min(farthest_center).max(farthest_center * -1), zoom, window: @window }
 }
 
+// A pointer that's carrying something near the window's edge pushes the view along.
+pub fn Camera.nudged_by(self, pointer: Vec2) -> Camera {
+  border = vec2(30, 30)
+  inside = pointer.max(Vec2.zero()).min(@window)
+  @dragged(inside, (inside.max(border).min(@window - border) - inside) * 0.35, 1)
+}
+
 // Blending the widths of the views, and not their zooms, makes the camera fly in a straight line.
 pub fn Camera.toward(self, goal: Camera, share: F32) -> Camera {
   Camera {

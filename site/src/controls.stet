@@ -25,7 +25,23 @@ fn pan(motion: Motion) {
 fn press(event: PointerEvent) {
   if event.button != 0 { return }
   @pointers.press(event)
-  send(:press(point(event.x, event.y)))
+
+  // A second finger begins a pinch, so whatever the first one held is let go.
+  send(if @pointers.count() == 1 { :press(point(event.x, event.y)) } else { :release(false) })
+}
+
+fn drag(event: PointerEvent) {
+  motion = @pointers.move(event) else return
+  if motion.pointer_count > 1 {
+    pan(motion)
+  } else {
+    send(:drag(point(motion.x, motion.y), point(motion.dx, motion.dy)))
+  }
+}
+
+fn cancel(event: PointerEvent) {
+  @pointers.cancel(event)
+  send(:release(false))
 }
 
 fn steer(event: KeyEvent) {
@@ -45,9 +61,9 @@ pub view Table() {
     on.keydown={steer(event)}
     on.wheel.prevent={pan(gestures.wheel(event, always_zooms: true))}
     on.pointerdown={press(event)}
-    on.pointermove={if @pointers.move(event) is some(motion) { pan(motion) }}
+    on.pointermove={drag(event)}
     on.pointerup={send(:release(@pointers.lift(event)))}
-    on.pointercancel={@pointers.cancel(event)}
+    on.pointercancel={cancel(event)}
   ></canvas>
 }
 

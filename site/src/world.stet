@@ -1,8 +1,9 @@
 // The outbreak, and the viewer's part in it: where they look and what they do.
 import shading { Vec2 }
 import ./camera { Camera, Shot, whole_table }
+import ./life/ferry
 import ./life/outbreak { Outbreak }
-import ./life/trail { Subject, Trail, subject_at }
+import ./life/trail { Trail, subject_at }
 import ./print/edition { Seed }
 import ./tour
 
@@ -11,6 +12,7 @@ const fingertip_pixels: F32 = 20
 // What the viewer asks for. Places are in the window's CSS pixels.
 pub type Command =
   | press(at: Vec2)
+  | drag(at: Vec2, shift: Vec2)
   | release(is_tap: Bool)
   | pan(at: Vec2, shift: Vec2, scale: F32)
   | zoom(scale: F32)
@@ -23,13 +25,16 @@ pub type Command =
 // `ease` grows from nothing, so that the camera sets off gently.
 data Flight { shot: Shot, ease: F32 = 0 }
 
-// `touched` is the mark that the pointer came down on.
+// What the pointer has hold of. It's only `touching` a mark until it moves.
+pub type Grip = nothing | touching(Trail) | swimmer(slot: Size)
+
 pub type World {
   pub readonly outbreak: Outbreak,
   pub readonly camera: Camera,
   pub readonly is_touring: Bool = true,
   pub readonly trail: Trail? = none,
-  touched: Subject? = none,
+  pub readonly grip: Grip = :nothing,
+  pointer: Vec2 = Vec2.zero(),
   flight: Flight?,
 }
 
@@ -45,6 +50,11 @@ pub fn World.tick(edit self) {
   @outbreak.tick()
   if @trail is some(lit) and lit.is_cold(@outbreak) { @trail = none }
   if @is_touring and tour.cut(@outbreak) is some(shot) { @flight = Flight { shot } }
+  if @is_carrying() {
+    @camera = @camera.nudged_by(@pointer)
+    @carry()
+  }
+
   if edit @flight is some(flight) {
     top_speed: F32 = if @is_touring { 0.022 } else { 0.14 }
     flight.ease += (top_speed - flight.ease) * top_speed
@@ -55,7 +65,8 @@ pub fn World.tick(edit self) {
 pub fn World.obey(edit self, command: Command) {
   match command {
     :press(at) => @press(@camera.to_table(at))
-    :release(is_tap) => if is_tap { @trail = @touched.map(subject => Trail(@outbreak, subject)) }
+    :drag(at, shift) => @drag(at, shift)
+    :release(is_tap) => @release(is_tap)
     :pan(at, shift, scale) => {
       @take_the_wheel()
       @camera = @camera.dragged(at, shift, scale)
@@ -74,8 +85,41 @@ pub fn World.obey(edit self, command: Command) {
 }
 
 fn World.press(edit self, point: Vec2) {
+  @release(false)
   @take_the_wheel()
-  @touched = subject_at(@outbreak, point, min(fingertip_pixels / @camera.zoom, 2.5))
+  slack = min(fingertip_pixels / @camera.zoom, 2.5)
+  if subject_at(@outbreak, point, slack) is some(subject) {
+    @grip = :touching(Trail(@outbreak, subject))
+  }
+}
+
+fn World.drag(edit self, at: Vec2, shift: Vec2) {
+  @pointer = at
+  if @grip is :touching(touched)
+      and touched.subject is :swimmer(slot)
+      and not touched.is_cold(@outbreak) {
+    ferry.lift(edit @outbreak, slot)
+    (@grip, @trail) = (:swimmer(slot), Trail(@outbreak, :swimmer(slot)))
+  }
+
+  if @is_carrying() { @carry() } else { @camera = @camera.dragged(at, shift, 1) }
+}
+
+fn World.is_carrying(self) -> Bool { @grip is :swimmer(_) }
+
+fn World.carry(edit self) {
+  if @grip is :swimmer(slot) {
+    ferry.carry(edit @outbreak, slot, @camera.to_table(@pointer))
+  }
+}
+
+fn World.release(edit self, is_tap: Bool) {
+  match replace(edit @grip, :nothing) {
+    :nothing => if is_tap { @trail = none }
+    :touching(touched) => if is_tap { @trail = Trail { ..touched, lit_at: @outbreak.time() } }
+    // The lights come up again, to show the picture changing.
+    :swimmer(slot) => if ferry.set_down(edit @outbreak, slot) { @trail = none }
+  }
 }
 
 fn World.take_the_wheel(edit self) { (@is_touring, @flight) = (false, none) }

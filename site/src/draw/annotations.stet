@@ -2,7 +2,9 @@
 import gpu
 import graphics { RenderPass }
 import math { tau }
-import shading { Quad, Rgba, Vec2, abs, exp, fract, saturate, sin, smoothstep, srgb, vec2 }
+import shading {
+  Quad, Rgb, Rgba, Vec2, abs, exp, fract, saturate, sin, smoothstep, srgb, vec2, white,
+}
 import ../geometry { line_distance }
 import ./anatomy { Body }
 import ./lens { Lens }
@@ -10,6 +12,7 @@ import ./lens { Lens }
 const red_pencil = srgb(0xe0242c)
 const amber = srgb(0xff9a10)
 const candlelight = srgb(0xfff7cf)
+const dusk = srgb(0xa4aad0)
 const pieces_per_leg = 10
 const seconds_to_light: F32 = 1.2
 
@@ -34,7 +37,9 @@ pub fn draw_rings(edit pass: RenderPass, lens: Lens, centers: [Vec2], radius: F3
 }
 
 // How much of the room's light is left while a trail has been lit for this long.
-pub fn house_lights(seconds_lit: F32) -> F32 { 1 - smoothstep(0, 0.4, seconds_lit) * 0.62 }
+pub fn house_lights(seconds_lit: F32) -> Rgb {
+  white.mix(dusk, smoothstep(0, 0.4, seconds_lit) - smoothstep(5, 9, seconds_lit) * 0.45)
+}
 
 // The light runs from the first point to the last, and leaves a ghost of each ancestor on its way.
 pub fn draw_trail(edit pass: RenderPass, lens: Lens, points: [Vec2], seconds_lit: F32) {

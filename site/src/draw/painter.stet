@@ -3,11 +3,14 @@
 import browser
 import gpu
 import graphics { Frame, RenderPass, Texture }
-import shading { black, gray }
+import shading { black, sin }
+import ../life/ferry
+import ../life/lodging
 import ../life/outbreak { Outbreak }
 import ../life/trail { Trail }
 import ../print/display
 import ../print/edition { Edition, sheet_count }
+import ../rules/headline { Mark }
 import ../world { World }
 import ./annotations
 import ./feature { Feature }
@@ -61,7 +64,10 @@ pub fn Painter.draw(edit self, world: World, canvas: HTMLCanvasElement) {
     @draw_papers(edit pass, lens, world.outbreak)
     @cohorts.draw(edit pass, lens)
     pass.fill_with_alpha(:multiply, pixel => light.sample(pixel.uv))
-    if world.trail is some(trail) { draw_trail(edit pass, lens, world.outbreak, trail) }
+    if world.trail is some(trail) {
+      draw_trail(edit pass, lens, world.outbreak, trail)
+      if world.grip is :swimmer(_) { ring_vacancies(edit pass, lens, world.outbreak, trail.mark) }
+    }
   })
 }
 
@@ -86,11 +92,17 @@ fn Painter.draw_papers(self, edit pass: RenderPass, lens: Lens, outbreak: Outbre
 // The room goes dim, so that the trail shines. The mark itself is shown magnified.
 fn draw_trail(edit pass: RenderPass, lens: Lens, outbreak: Outbreak, trail: Trail) {
   (points, seconds_lit) = (trail.points(outbreak), lens.time - trail.lit_at)
-  dimness = gray(annotations.house_lights(seconds_lit)).opaque()
+  dimness = annotations.house_lights(seconds_lit).opaque()
   pass.fill_with_alpha(:multiply, _ => dimness)
   annotations.draw_trail(edit pass, lens, points, seconds_lit)
 
   radius = max((lens.area.size.x + lens.area.size.y) / 480, 0.25)
   annotations.draw_spotlight(edit pass, points[0], radius * 6)
   swimmers.draw_specimen(edit pass, lens, trail.mark, points[0], radius)
+}
+
+// Shows where the mark that's being carried could go.
+fn ring_vacancies(edit pass: RenderPass, lens: Lens, outbreak: Outbreak, mark: Mark) {
+  gaps = ferry.vacancies(outbreak, mark).map(berth => lodging.place_of(outbreak, berth))
+  annotations.draw_rings(edit pass, lens, gaps, 2.6 + sin(lens.time * 5) * 0.2)
 }

@@ -66,6 +66,7 @@ fn Outbreak.run_errand(edit self, edit swimmer: Swimmer) {
     :nesting(nook) => breeding.nest(edit self, edit swimmer, nook)
     :applying(berth) => lodging.apply(edit self, edit swimmer, berth)
     :lodged(berth) => lodging.stay(edit self, edit swimmer, berth)
+    :carried => {}
     :drying | :gone => fade(edit swimmer)
   }
 }

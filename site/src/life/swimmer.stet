@@ -21,6 +21,7 @@ pub type Errand =
   | straying
   | cruising(Course)
   | nesting(nook: Vec2)
+  | carried
   | applying(Berth)
   | lodged(Berth)
   | drying

@@ -1,0 +1,61 @@
+// Picking a swimmer up, and setting it down somewhere else.
+import shading { Vec2, vec2 }
+import ../geometry { box_distance }
+import ../print/layout { page_size }
+import ../rules/headline { Mark, gap_count }
+import ./lodging
+import ./outbreak { Outbreak }
+import ./swimmer { Berth, Glide, Pose }
+
+// A mark that's lifted out of a headline stops punctuating it at once.
+pub fn lift(edit outbreak: Outbreak, slot: Size) {
+  var swimmer = outbreak.colony.swimmers[slot]
+  if swimmer.errand is :lodged(berth) { lodging.leave(edit outbreak, edit swimmer, berth) }
+  swimmer.begin(:carried)
+  outbreak.colony.swimmers[slot] = swimmer
+}
+
+pub fn carry(edit outbreak: Outbreak, slot: Size, to: Vec2) {
+  time = outbreak.time()
+  edit swimmer = outbreak.colony.swimmers[slot]
+  swimmer.glide =
+    Glide.still(Pose { at: to, facing: vec2(0, -1), radius: swimmer.grown_radius() }, time)
+}
+
+// Returns true if it was over a headline that had a gap for it.
+pub fn set_down(edit outbreak: Outbreak, slot: Size) -> Bool {
+  var swimmer = outbreak.colony.swimmers[slot]
+  swimmer.begin(:straying)
+  if berth_under(outbreak, swimmer.mark, swimmer.at()) is some(berth) {
+    swimmer.glide.to.at = lodging.place_of(outbreak, berth)
+    lodging.settle(edit outbreak, edit swimmer, berth)
+    swimmer.glide = Glide.still(swimmer.glide.to, outbreak.time())
+  }
+
+  outbreak.colony.swimmers[slot] = swimmer
+  swimmer.errand is :lodged(_)
+}
+
+// All the gaps on the table that would take this mark.
+pub fn vacancies(outbreak: Outbreak, mark: Mark) -> List<Berth> {
+  var berths = List<Berth>()
+  for sheet, desk in outbreak.desks {
+    for gap in 0..gap_count {
+      if desk.story.has_room(gap, mark) { berths.push(Berth { sheet, gap }) }
+    }
+  }
+
+  berths
+}
+
+// Anywhere on a headline will do, and the mark goes to the nearest of its free gaps.
+fn berth_under(outbreak: Outbreak, mark: Mark, point: Vec2) -> Berth? {
+  index = outbreak.edition.nearest_sheet(point)
+  sheet = outbreak.edition.sheets[index]
+  offset = sheet.placement.from_table(point) - vec2(page_size.x / 2, sheet.layout.feature_top + 12)
+  if box_distance(offset, vec2(page_size.x / 2 - 2, 12)) > 0 { return none }
+
+  vacancies(outbreak, mark)
+    .filter(berth => berth.sheet == index)
+    .min_by(berth => (lodging.place_of(outbreak, berth) - point).length())
+}

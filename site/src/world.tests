@@ -1,0 +1,90 @@
+import shading { vec2 }
+import ./life/lodging
+import ./life/morning { expect_headlines_match_lodgers }
+import ./life/swimmer { Berth }
+import ./print/edition { page_three }
+
+fn dawn() -> World { World(1, vec2(800, 500)) }
+
+fn pass_ticks(edit world: World, ticks: Int) {
+  for _ in 0..ticks { world.tick() }
+}
+
+// These take places on the table.
+fn press_at(edit world: World, point: Vec2) { world.obey(:press(world.camera.to_window(point))) }
+
+fn drag_to(edit world: World, point: Vec2) {
+  world.obey(:drag(world.camera.to_window(point), Vec2.zero()))
+}
+
+fn move_between(edit world: World, from: Vec2, to: Vec2) {
+  press_at(edit world, from)
+  drag_to(edit world, to)
+  world.obey(:release(false))
+}
+
+fn gap_of(world: World, sheet: Size, gap: Int) -> Vec2 {
+  lodging.place_of(world.outbreak, Berth { sheet, gap })
+}
+
+test "a comma is ferried into a headline, and from there to another paper, which it then infests" {
+  var world = dawn()
+  move_between(
+    edit world,
+    world.outbreak.edition.misprint(),
+    gap_of(world, page_three, 1) + vec2(9, -5),
+  )
+  expect world.outbreak.desks[page_three].story.headline.text() == "MAYOR BUYS TIGER SHARK, TANK"
+
+  move_between(edit world, gap_of(world, page_three, 1), gap_of(world, 5, 0))
+  pass_ticks(edit world, 170)
+  expect world.outbreak.desks[page_three].story.pictured.caption()
+    == "The mayor now owns a tiger shark tank."
+  expect world.outbreak.desks[5].story.headline.marks == [some(:comma), none, none]
+  expect world.outbreak.colony.census.by_sheet[5] > 1
+}
+
+test "a comma that's let go anywhere else swims off, with its trail still lit" {
+  var world = dawn()
+  move_between(edit world, world.outbreak.edition.misprint(), vec2(0, -90))
+  expect world.outbreak.colony.swimmers[0].errand is :straying and world.trail is not none
+  pass_ticks(edit world, 120)
+  expect 3 < (world.outbreak.colony.swimmers[0].at() - vec2(0, -90)).length() < 20
+}
+
+test "carrying a comma to the edge of the window moves the camera along" {
+  var world = dawn()
+  start = world.camera.center
+  press_at(edit world, world.outbreak.edition.misprint())
+  world.obey(:drag(vec2(795, 250), Vec2.zero()))
+  pass_ticks(edit world, 30)
+  expect world.camera.center.x > start.x + 10 and (world.camera.center.y - start.y).abs() < 0.01
+}
+
+type Meddling = press(spot: u8) | drag(spot: u8) | release(is_tap: Bool) | wait(ticks: u8)
+
+// Mostly the gaps of two headlines, so that steps get in each other's way.
+fn spot_of(world: World, spot: u8) -> Vec2 {
+  if spot % 7 == 0 { world.outbreak.edition.misprint() } else { gap_of(world, spot % 2, spot % 3) }
+}
+
+test "whatever the viewer does, headlines match their marks and none is left in the air" (
+  steps: List<Meddling>,
+) {
+  set_time_limit(120s)
+  var world = dawn()
+  move_between(edit world, world.outbreak.edition.misprint(), gap_of(world, 1, 1))
+  for step in steps {
+    match step {
+      :press(spot) => press_at(edit world, spot_of(world, spot))
+      :drag(spot) => drag_to(edit world, spot_of(world, spot))
+      :release(is_tap) => world.obey(:release(is_tap))
+      :wait(ticks) => pass_ticks(edit world, ticks)
+    }
+
+    expect_headlines_match_lodgers(world.outbreak)
+  }
+
+  world.obey(:release(false))
+  expect world.outbreak.colony.swimmers.all(swimmer => swimmer.errand is not :carried)
+}

@@ -148,8 +148,9 @@ test "the misprint is ferried to the headline, and the tiger shark leaves its ta
 
   point_at(tab, gap_on_screen(1) + vec2(20, -10))
   tab.pointer_up()
-  look_after(tab, 3400ms)
+  look_after(tab, 200ms)
   expect tab.is_visible("MAYOR BUYS TIGER SHARK, TANK") and is_ink(color_at(tab, gap_on_screen(1)))
+  look_after(tab, 3s)
   expect colors_near(tab, in_photo(47, 37)).any(is_orange)
   expect colors_near(tab, in_photo(88, 38)).any(color => color.g > color.b + 40 and color.r < 110)
 }

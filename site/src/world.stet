@@ -34,6 +34,7 @@ pub type World {
   pub readonly is_touring: Bool = true,
   pub readonly trail: Trail? = none,
   pub readonly grip: Grip = :nothing,
+  pub readonly last_carried: Size? = none,
   pointer: Vec2 = Vec2.zero(),
   flight: Flight?,
 }
@@ -99,6 +100,7 @@ fn World.drag(edit self, at: Vec2, shift: Vec2) {
       and touched.subject is :swimmer(slot)
       and not touched.is_cold(@outbreak) {
     ferry.lift(edit @outbreak, slot)
+    @last_carried = slot
     (@grip, @trail) = (:swimmer(slot), Trail(@outbreak, :swimmer(slot)))
   }
 

@@ -78,6 +78,9 @@ fn Painter.catch_up(edit self, world: World) {
   }
 
   @cohorts.catch_up(outbreak)
+
+  // The viewer can move a swimmer between its beats.
+  if world.last_carried is some(slot) { @cohorts.refresh(outbreak, slot) }
 }
 
 fn Painter.draw_papers(self, edit pass: RenderPass, lens: Lens, outbreak: Outbreak) {

@@ -7,8 +7,8 @@ import ./life/swimmer { Berth }
 import ./print/edition { Edition, page_three }
 import ./rules/headline { Gap }
 import ./viewer {
-  color_at, colors_along, colors_near, in_photo, in_shot, is_blue, is_ink, is_orange, is_paper,
-  is_red, is_wood, look_after, on_page_three, on_screen, open_table, point_at,
+  color_at, colors_along, colors_around, colors_near, in_photo, in_shot, is_blue, is_ink, is_orange,
+  is_paper, is_red, is_wood, look_after, on_page_three, on_screen, open_table, point_at,
 }
 
 with test_tabs
@@ -153,4 +153,21 @@ test "the misprint is ferried to the headline, and the tiger shark leaves its ta
   look_after(tab, 3s)
   expect colors_near(tab, in_photo(47, 37)).any(is_orange)
   expect colors_near(tab, in_photo(88, 38)).any(color => color.g > color.b + 40 and color.r < 110)
+}
+
+test "close up, a comma dances around a blushing stop, and they raise a blue semicolon" {
+  set_time_limit(180s)
+  tab = open_table()
+  expect tab.is_disabled("Courtship")
+  expect test_tabs.becomes_true(40s, () => tab.is_enabled("Courtship"))
+  tab.click("Courtship")
+  look_after(tab, 3s)
+  (stop, unit) = (viewer.canvas_size / 2, viewer.canvas_size.y / 14)
+  expect is_red(color_at(tab, stop))
+  expect colors_around(tab, stop, 1.1 * unit).any(is_red)
+  expect not colors_around(tab, stop, 1.05 * unit).any(is_blue)
+
+  look_after(tab, 6s)
+  expect colors_around(tab, stop, 1.05 * unit).any(is_blue)
+  expect colors_around(tab, stop, 2 * unit).any(is_red)
 }

@@ -1,4 +1,5 @@
 // What the page says in words about the world.
+import ./life/courtship
 import ./life/outbreak { Outbreak }
 import ./life/trail { Trail }
 import ./world { World }
@@ -14,6 +15,7 @@ pub data Bulletin {
   census: Text,
   headline: Text,
   notice: BirthNotice?,
+  has_courtship: Bool,
   is_touring: Bool,
   can_zoom_in: Bool,
   can_zoom_out: Bool,
@@ -32,6 +34,7 @@ pub fn Bulletin.new(world: World) -> Bulletin {
     },
     headline: outbreak.desks[outbreak.latest_news].story.headline.text(),
     notice: world.trail.map(trail => BirthNotice(outbreak, trail)),
+    has_courtship: courtship.newest(outbreak) is not none,
     is_touring: world.is_touring,
     can_zoom_in: world.camera.can_zoom_in(),
     can_zoom_out: world.camera.can_zoom_out(),

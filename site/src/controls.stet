@@ -75,6 +75,13 @@ pub view Bar(news: Bulletin) {
     </button>
     <div class="actions">
       <Action
+        label="Courtship"
+        icon={icons.heart}
+        disabled={not news.has_courtship}
+        data-tip="Zoom in on a comma and a full stop"
+        on.click={send(:show_courtship)}
+      />
+      <Action
         label="Tour"
         icon={icons.video}
         aria-pressed={news.is_touring}

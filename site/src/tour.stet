@@ -1,6 +1,7 @@
 // Where the camera goes while nobody is steering it.
 import shading { vec2 }
 import ./camera { Shot, whole_table }
+import ./life/courtship
 import ./life/outbreak { Outbreak }
 import ./life/swimmer { ticks_per_beat }
 import ./print/edition { Sheet, page_three, sheet_count }
@@ -11,7 +12,7 @@ const round_seconds = 70
 
 pub fn opening(outbreak: Outbreak) -> Shot { story_shot(outbreak.edition.sheets[page_three]) }
 
-// The shot that begins on this tick, if one does. Each round shows the table, and then one story.
+// The shot that begins on this tick, if one does. Each round shows the table, a story and a dance.
 pub fn cut(outbreak: Outbreak) -> Shot? {
   seconds = outbreak.ticks / ticks_per_beat - opening_seconds
   if outbreak.ticks % ticks_per_beat != 0 or seconds < 0 { return none }
@@ -20,6 +21,7 @@ pub fn cut(outbreak: Outbreak) -> Shot? {
   match seconds % round_seconds {
     0 => whole_table
     36 => story_shot(outbreak.edition.sheets[sheet])
+    56 => courtship_shot(outbreak)
     else => none
   }
 }
@@ -30,4 +32,8 @@ pub fn story_shot(sheet: Sheet) -> Shot {
     center: sheet.placement.to_table(vec2(page_size.x / 2, sheet.layout.feature_top + 43)),
     size: vec2(126, 106),
   }
+}
+
+pub fn courtship_shot(outbreak: Outbreak) -> Shot? {
+  Shot { center: try courtship.newest(outbreak), size: vec2(16, 14) }
 }

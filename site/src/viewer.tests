@@ -1,5 +1,6 @@
 // Helpers for the tests that look at the page. Its GPU is drawn in software, which is slow, so they
 // draw only the frames that they look at.
+import math
 import shading { Vec2, vec2 }
 import test_tabs { BrowserTab, TestColor, css, open_blank_tab, wait }
 import ./camera { Camera, Shot }
@@ -47,6 +48,13 @@ pub fn color_at(tab: BrowserTab, at: Vec2) -> TestColor {
 
 pub fn colors_along(tab: BrowserTab, from: Vec2, to: Vec2, count: Size = 12) -> List<TestColor> {
   List.filled_by(count, k => color_at(tab, from.mix(to, F32(k) / F32(count - 1))))
+}
+
+pub fn colors_around(tab: BrowserTab, center: Vec2, radius: F32) -> List<TestColor> {
+  List.filled_by(
+    40,
+    k => color_at(tab, center + shading.direction(F32(k) * math.tau / 40) * radius),
+  )
 }
 
 // A short row of pixels, since any one of them may fall between a photograph's dots.

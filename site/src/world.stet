@@ -18,6 +18,7 @@ pub type Command =
   | zoom(scale: F32)
   | show_table
   | show_latest_news
+  | show_courtship
   | show_trail
   | put_out_trail
   | toggle_tour
@@ -75,6 +76,7 @@ pub fn World.obey(edit self, command: Command) {
     :zoom(scale) => @fly_to(@camera.dragged(@camera.window / 2, Vec2.zero(), scale).shot())
     :show_table => @fly_to(whole_table)
     :show_latest_news => @fly_to(tour.story_shot(@outbreak.edition.sheets[@outbreak.latest_news]))
+    :show_courtship => if tour.courtship_shot(@outbreak) is some(shot) { @fly_to(shot) }
     :show_trail => if @trail is some(lit) { @fly_to(Shot.around(lit.points(@outbreak))) }
     :put_out_trail => @trail = none
     :toggle_tour => if @is_touring {

@@ -3,7 +3,7 @@
 import gpu
 import graphics { RenderPass }
 import math { tau }
-import shading { Quad, Rgb, Vec2, fract, mix, saturate, sin, vec2 }
+import shading { Quad, Rgb, Rgba, Vec2, fract, mix, saturate, sin, vec2, white }
 import ./batch
 import ./lens { Lens, dot_gain, printers_ink }
 
@@ -40,9 +40,7 @@ pub inline fn draw<T: Plain>(
       body = body_of(item)
       (body.quad(lens), Body { ..body, at: Vec2.zero(), facing: vec2(0, -1) })
     },
-    (_, uv, upright) => upright.color.with_alpha(
-      upright.ink(batch.point_in(upright.quad(lens), uv), lens)
-    ),
+    (_, uv, upright) => upright.color_at(batch.point_in(upright.quad(lens), uv), lens),
   )
 }
 
@@ -53,6 +51,13 @@ fn Body.quad(self, lens: Lens) -> Quad {
     across: @facing.perpendicular() * ((1.1 + @wag * 0.6) * @radius + lens.pixel_size * 0.6),
     down: @facing * -((ahead + behind) / 2 * @radius + lens.pixel_size * 0.6),
   }
+}
+
+// Living ink is still wet, so close up there's a glint on the head.
+fn Body.color_at(self, offset: Vec2, lens: Lens) -> Rgba {
+  glint = lens.coverage((offset + @radius * 0.36).length() - @radius * 0.2)
+  wetness = saturate(@radius / lens.pixel_size / 3 - 1) * @wag * 0.7
+  @color.mix(white, glint * wetness).with_alpha(@ink(offset, lens))
 }
 
 // How much ink an upright body puts on a pixel this far from its head. One that's smaller than a

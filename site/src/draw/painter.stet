@@ -18,6 +18,7 @@ import ./lens { Lens }
 import ./lettering { Sort }
 import ./paper { Piles }
 import ./photograph { Exposure }
+import ./romance
 import ./room
 import ./swimmers { Cohorts }
 
@@ -62,6 +63,7 @@ pub fn Painter.draw(edit self, world: World, canvas: HTMLCanvasElement) {
     pass.camera = area
     room.draw_table(edit pass, lens)
     @draw_papers(edit pass, lens, world.outbreak)
+    romance.draw(edit pass, lens, world.outbreak)
     @cohorts.draw(edit pass, lens)
     pass.fill_with_alpha(:multiply, pixel => light.sample(pixel.uv))
     if world.trail is some(trail) {

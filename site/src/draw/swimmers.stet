@@ -11,6 +11,9 @@ import ./lens { Lens, printers_ink }
 
 const inks: [Rgb; 3] = [printers_ink, srgb(0x1546c4), srgb(0xd81c2c)]
 
+const thin_ink = srgb(0x505878)
+const flush = srgb(0xa01238)
+
 data Sprite { glide: Glide, mark: Mark, color: Rgb, luck: F32 }
 
 // `sent_until` is the last tick whose cohort is up to date.
@@ -55,11 +58,15 @@ fn draw(edit pass: RenderPass, lens: Lens, sprites: gpu.Buffer<Sprite>) {
 }
 
 fn Sprite.new(swimmer: Swimmer) -> Sprite {
-  Sprite {
-    glide: swimmer.glide,
-    mark: swimmer.mark,
-    color: inks[Int(swimmer.mark)],
-    luck: swimmer.luck.x,
+  Sprite { glide: swimmer.glide, mark: swimmer.mark, color: ink_of(swimmer), luck: swimmer.luck.x }
+}
+
+// No two are quite the same shade, which keeps a crowd from running into one blot.
+fn ink_of(swimmer: Swimmer) -> Rgb {
+  match swimmer.errand {
+    :courting(_) => flush
+    :misprinted | :applying(_) | :lodged(_) => inks[Int(swimmer.mark)]
+    else => inks[Int(swimmer.mark)].mix(thin_ink, (1 - swimmer.luck.y).powi(3))
   }
 }
 

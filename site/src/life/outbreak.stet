@@ -4,6 +4,7 @@ import shading { Vec2 }
 import ../print/edition { Edition, Seed, page_three, sheet_count }
 import ./breeding
 import ./colony { Colony }
+import ./courtship { Stop }
 import ./gutters { Course, Gutters }
 import ./lodging { Desk }
 import ./swimmer { Errand, Swimmer, ticks_per_beat }
@@ -11,11 +12,13 @@ import ./swimmer { Errand, Swimmer, ticks_per_beat }
 // For this long, most commas take the same turning at a junction, which gathers them into shoals.
 const fashion_ticks = 5 * ticks_per_beat
 
-// `latest_news` is the sheet whose headline changed last.
+// `stops` and `desks` have an entry for each sheet. `latest_news` is the sheet whose headline
+// changed last.
 pub data Outbreak {
   edition: Edition,
   gutters: Gutters,
   colony: Colony,
+  stops: List<List<Stop>>,
   desks: List<Desk>,
   latest_news: Size = page_three,
   rng: Rng,
@@ -27,6 +30,7 @@ pub fn Outbreak.new(seed: Seed) -> Outbreak {
   Outbreak {
     gutters: Gutters(edition),
     colony: Colony(edition),
+    stops: edition.sheets.map(sheet => courtship.stops_on(sheet)),
     desks: List.filled_by(sheet_count, sheet => Desk(sheet, edition.news[sheet])),
     rng: random.stream(seed, 1),
     edition,
@@ -66,6 +70,8 @@ fn Outbreak.run_errand(edit self, edit swimmer: Swimmer) {
     :nesting(nook) => breeding.nest(edit self, edit swimmer, nook)
     :applying(berth) => lodging.apply(edit self, edit swimmer, berth)
     :lodged(berth) => lodging.stay(edit self, edit swimmer, berth)
+    :courting(stop) => courtship.court(edit self, edit swimmer, stop)
+    :growing_up(stop) => courtship.grow_up(edit swimmer, stop)
     :carried => {}
     :drying | :gone => fade(edit swimmer)
   }
@@ -73,7 +79,9 @@ fn Outbreak.run_errand(edit self, edit swimmer: Swimmer) {
 
 // What, if anything, draws a swimmer out of the gutter on this beat.
 fn Outbreak.temptation(edit self, swimmer: Swimmer) -> Errand? {
-  breeding.urge(edit self, swimmer) else breeding.old_age(edit self, swimmer)
+  courtship.fancy(edit self, swimmer)
+    else breeding.urge(edit self, swimmer)
+    else breeding.old_age(edit self, swimmer)
 }
 
 fn Outbreak.way_back(self, swimmer: Swimmer) -> Course {

@@ -21,6 +21,8 @@ pub type Errand =
   | straying
   | cruising(Course)
   | nesting(nook: Vec2)
+  | courting(stop: Size)
+  | growing_up(stop: Vec2)
   | carried
   | applying(Berth)
   | lodged(Berth)

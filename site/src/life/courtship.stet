@@ -1,0 +1,85 @@
+// A comma dances around a full stop, and they raise a semicolon. The stop stays where it's printed.
+import math { tau }
+import shading { Vec2, direction }
+import ../print/edition { Sheet }
+import ./colony { Birth }
+import ./outbreak { Outbreak }
+import ./swimmer { Errand, Swimmer }
+
+// These count from the start of the dance. The child is born at the first, and leaves at the
+// second.
+pub const wooing_beats = 5
+pub const family_beats = 12
+
+const farthest_sweetheart: F32 = 14
+
+// `promised_until` keeps rivals away. Both times are in seconds.
+pub data Stop { at: Vec2, promised_until: F32 = 0, dance_began: F32 = -99 }
+
+pub fn stops_on(sheet: Sheet) -> List<Stop> {
+  sheet.print.stops.map(at => Stop { at: sheet.placement.to_table(at) })
+}
+
+pub fn Stop.is_courted(self, time: F32) -> Bool { time - @dance_began < family_beats }
+
+pub fn fancy(edit outbreak: Outbreak, swimmer: Swimmer) -> Errand? {
+  crowd = F64(outbreak.colony.census.by_sheet[swimmer.sheet])
+  if swimmer.mark != :comma or crowd < 8 or not outbreak.rng.chance(26 / (crowd + 60)) {
+    return none
+  }
+
+  (time, index) = (outbreak.time(), outbreak.rng.below(outbreak.stops[swimmer.sheet].size))
+  edit stop = outbreak.stops[swimmer.sheet][index]
+  if stop.promised_until > time or (stop.at - swimmer.at()).length() > farthest_sweetheart {
+    return none
+  }
+
+  stop.promised_until = time + family_beats + 8
+  :courting(index)
+}
+
+pub fn court(edit outbreak: Outbreak, edit swimmer: Swimmer, index: Size) {
+  stop = outbreak.stops[swimmer.sheet][index].at
+  if swimmer.beats == 0 {
+    if not swimmer.reach(stop + bearing(swimmer) * 1.1, swimmer.pace()) { return }
+    outbreak.stops[swimmer.sheet][index].dance_began = outbreak.time()
+  }
+
+  swimmer.glide.to.radius = 0.27
+  circle(edit swimmer, stop, if swimmer.beats < wooing_beats { 1.1 } else { 2 })
+  if swimmer.beats == wooing_beats {
+    outbreak.colony.bear(
+      swimmer,
+      :semicolon,
+      Birth { at: stop, time: outbreak.time() },
+      :growing_up(stop),
+    )
+  }
+
+  if swimmer.beats == family_beats { swimmer.begin(:straying) }
+}
+
+// The child swims between its parents until it's grown.
+pub fn grow_up(edit swimmer: Swimmer, stop: Vec2) {
+  childhood = family_beats - wooing_beats
+  circle(edit swimmer, stop, 1.05)
+  swimmer.glide.to.radius = swimmer.grown_radius() * F32(swimmer.beats + 3) / F32(childhood + 4)
+  if swimmer.beats == childhood { swimmer.begin(:straying) }
+}
+
+fn circle(edit swimmer: Swimmer, center: Vec2, radius: F32) {
+  swimmer.beats += 1
+  outward = bearing(swimmer)
+  swimmer.swim_to(center + outward * radius, outward.perpendicular(), radius * tau / 4)
+}
+
+// A dancer goes a quarter of the way round on each beat.
+fn bearing(swimmer: Swimmer) -> Vec2 { direction((swimmer.luck.x + F32(swimmer.beats) / 4) * tau) }
+
+// The dance that began last, which has the most left to see.
+pub fn newest(outbreak: Outbreak) -> Vec2? {
+  stop = try outbreak.stops
+    .filter_map(stops => stops.max_by(one => one.dance_began))
+    .max_by(one => one.dance_began)
+  if stop.is_courted(outbreak.time()) { stop.at } else { none }
+}

@@ -1,0 +1,34 @@
+import ./morning { outbreak_after, run }
+
+test "there's no courtship at dawn" { expect newest(Outbreak(1)) is none }
+
+test "a dance ends in a semicolon, which is the suitor's child and stays home until it's grown" {
+  var outbreak = outbreak_after(40)
+  stop = newest(outbreak) else panic("nobody is courting")
+  run(edit outbreak, 7)
+  swimmers = copy outbreak.colony.swimmers
+  slot = swimmers.find_where(swimmer => swimmer.errand == :growing_up(stop))
+    else panic("there's no child")
+  parent = swimmers.first_where(
+    swimmer => swimmer.id == outbreak.colony.lineage.parents[swimmers[slot].id]
+  ) else panic("there's no parent")
+  expect swimmers[slot].mark == :semicolon and parent.mark == :comma
+  expect (swimmers[slot].at() - stop).length() < (parent.at() - stop).length() < 2.1
+
+  run(edit outbreak, 7)
+  expect outbreak.colony.swimmers[slot].errand is :cruising(_)
+}
+
+test "no stop has two suitors at once" {
+  var outbreak = outbreak_after(40)
+  for _ in 0..30 {
+    run(edit outbreak, 1)
+    courted = outbreak.colony.swimmers.filter_map(swimmer => if swimmer.errand is :courting(stop) {
+      some((swimmer.sheet, stop))
+    } else {
+      none
+    })
+
+    expect Set.of(courted).size == courted.size > 0
+  }
+}

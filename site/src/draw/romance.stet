@@ -13,16 +13,25 @@ const blush_radius: F32 = 3
 
 // The blushes all go first, or one would veil a neighboring stop.
 pub fn draw(edit pass: RenderPass, lens: Lens, outbreak: Outbreak) {
-  courted = gpu.Buffer.of(outbreak.stops.flat_map(stops => stops.filter(stop => stop.is_courted(lens.time))))
+  courted = gpu.Buffer.of(
+    outbreak.stops.flat_map(stops => stops.filter(stop => stop.is_courted(lens.time)))
+  )
   for is_blush in [true, false] {
-    pass.draw_quads(courted, :alpha, stop => Quad.square(stop.at, blush_radius), (pixel, stop) => {
-      (offset, seconds) = (pixel.position_2d() - stop.at, lens.time - stop.dance_began)
-      if is_blush { blush_at(offset, seconds) } else { sweetheart_at(offset, seconds, lens) }
-    })
+    pass.draw_quads(
+      courted,
+      :alpha,
+      stop => Quad.square(stop.at, blush_radius),
+      (pixel, stop) => {
+        (offset, seconds) = (pixel.position_2d() - stop.at, lens.time - stop.dance_began)
+        if is_blush { blush_at(offset, seconds) } else { sweetheart_at(offset, seconds, lens) }
+      },
+    )
   }
 }
 
-fn ardor(seconds: F32) -> F32 { smoothstep(0, 1, seconds) * smoothstep(family_beats, family_beats - 1.5, seconds) }
+fn ardor(seconds: F32) -> F32 {
+  smoothstep(0, 1, seconds) * smoothstep(family_beats, family_beats - 1.5, seconds)
+}
 
 // The blush veils the print around the stop, which gives the dance a clear floor.
 fn blush_at(offset: Vec2, seconds: F32) -> Rgba {
@@ -32,7 +41,9 @@ fn blush_at(offset: Vec2, seconds: F32) -> Rgba {
 fn sweetheart_at(offset: Vec2, seconds: F32, lens: Lens) -> Rgba {
   radius = 0.09 + ardor(seconds) * (0.24 + sin(seconds * 7) * 0.025)
   stop = lens.coverage(offset.length() - radius)
-  if stop > 0 { return printers_ink.mix(crimson, ardor(seconds) * 0.4).with_alpha(stop) }
+  if stop > 0 {
+    return printers_ink.mix(crimson, ardor(seconds) * 0.4).with_alpha(stop)
+  }
 
   wooing = ardor(seconds) * smoothstep(wooing_beats + 1, wooing_beats, seconds)
   crimson.with_alpha(hearts_ink(offset, seconds, lens) * wooing)

@@ -2,6 +2,7 @@
 import math { tau }
 import shading { Vec2, direction }
 import ../print/edition { Sheet }
+import ../rules/headline { Mark }
 import ./colony { Birth }
 import ./outbreak { Outbreak }
 import ./swimmer { Errand, Swimmer }
@@ -48,9 +49,10 @@ pub fn court(edit outbreak: Outbreak, edit swimmer: Swimmer, index: Size) {
   swimmer.glide.to.radius = 0.27
   circle(edit swimmer, stop, if swimmer.beats < wooing_beats { 1.1 } else { 2 })
   if swimmer.beats == wooing_beats {
+    child: Mark = if swimmer.stain > 0.3 { :exclamation } else { :semicolon }
     outbreak.colony.bear(
       swimmer,
-      :semicolon,
+      child,
       Birth { at: stop, time: outbreak.time() },
       :growing_up(stop),
     )

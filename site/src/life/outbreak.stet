@@ -3,8 +3,10 @@ import random { Rng }
 import shading { Vec2 }
 import ../print/edition { Edition, Seed, page_three, sheet_count }
 import ./breeding
+import ./coffee
 import ./colony { Colony }
 import ./courtship { Stop }
+import ./cup { Cup }
 import ./gutters { Course, Gutters }
 import ./lodging { Desk }
 import ./swimmer { Errand, Swimmer, ticks_per_beat }
@@ -21,6 +23,8 @@ pub data Outbreak {
   stops: List<List<Stop>>,
   desks: List<Desk>,
   latest_news: Size = page_three,
+  cup: Cup = Cup(),
+  is_cup_the_viewers: Bool = false,
   rng: Rng,
   ticks: Size = 0,
 }
@@ -48,6 +52,7 @@ pub fn Outbreak.tick(edit self) {
   cohort = @ticks % ticks_per_beat
   if cohort == 0 { @colony.take_census() }
   for sheet in 0..sheet_count { lodging.tend_desk(edit self, sheet) }
+  coffee.tend_cup(edit self)
   for slot in cohort..@colony.swimmers.size by ticks_per_beat {
     var swimmer = @colony.swimmers[slot]
     swimmer.wake(@time())
@@ -72,6 +77,7 @@ fn Outbreak.run_errand(edit self, edit swimmer: Swimmer) {
     :lodged(berth) => lodging.stay(edit self, edit swimmer, berth)
     :courting(stop) => courtship.court(edit self, edit swimmer, stop)
     :growing_up(stop) => courtship.grow_up(edit swimmer, stop)
+    :drinking(ring) => coffee.drink(self, edit swimmer, ring)
     :carried => {}
     :drying | :gone => fade(edit swimmer)
   }
@@ -79,7 +85,8 @@ fn Outbreak.run_errand(edit self, edit swimmer: Swimmer) {
 
 // What, if anything, draws a swimmer out of the gutter on this beat.
 fn Outbreak.temptation(edit self, swimmer: Swimmer) -> Errand? {
-  courtship.fancy(edit self, swimmer)
+  coffee.thirst(edit self, swimmer)
+    else courtship.fancy(edit self, swimmer)
     else breeding.urge(edit self, swimmer)
     else breeding.old_age(edit self, swimmer)
 }

@@ -23,6 +23,7 @@ pub type Errand =
   | nesting(nook: Vec2)
   | courting(stop: Size)
   | growing_up(stop: Vec2)
+  | drinking(ring: Vec2)
   | carried
   | applying(Berth)
   | lodged(Berth)
@@ -31,6 +32,7 @@ pub type Errand =
 
 // `id` is its number in the register of births. `beats` counts how long it has been at the place
 // of its errand, and `luck` is two random numbers that give it a size, a pace and a lane.
+// `stain` is how much coffee it has in it, from 0 to 1.
 pub data Swimmer {
   id: Size,
   mark: Mark,
@@ -39,6 +41,7 @@ pub data Swimmer {
   glide: Glide,
   errand: Errand = :straying,
   beats: Int = 0,
+  stain: F32 = 0,
 }
 
 // About how far a point is from the body, and not from the middle of its head.
@@ -68,7 +71,7 @@ pub fn Swimmer.at(self) -> Vec2 { @glide.to.at }
 pub fn Swimmer.is_alive(self) -> Bool { @errand is not :drying | :gone }
 
 // How far it swims in a beat.
-pub fn Swimmer.pace(self) -> F32 { 4 + @luck.y * 1.2 }
+pub fn Swimmer.pace(self) -> F32 { 4 + @luck.y * 1.2 + @stain * 3 }
 
 // The first to be born have the most ink to feed on, and a few of the rest are giants.
 pub fn Swimmer.grown_radius(self) -> F32 {
@@ -79,6 +82,7 @@ pub fn Swimmer.begin(edit self, errand: Errand) { (@errand, @beats) = (errand, 0
 
 // Starts a new glide. Unless its errand says otherwise, it rests where it is and grows a little.
 pub fn Swimmer.wake(edit self, time: F32) {
+  @stain = max(@stain - 0.012, 0)
   pose = @glide.to
   radius = mix(pose.radius, @grown_radius(), 0.45)
   @glide = Glide { from: pose, to: Pose { ..pose, speed: 0, radius, wag: 1 }, start: time }

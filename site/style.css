@@ -38,7 +38,7 @@ footer {
 .census { display: flex; gap: 0 0.75rem; margin: 0; font-variant-numeric: tabular-nums; }
 .census time { font-weight: bold; }
 .census span { font-style: italic; }
-.latest { display: block; overflow: hidden; text-overflow: ellipsis; text-align: center; font-weight: bold; letter-spacing: 0.04em; }
+.latest { display: block; white-space: nowrap; overflow: hidden; text-overflow: ellipsis; text-align: center; font-weight: bold; letter-spacing: 0.04em; }
 .actions { display: flex; gap: 2px; }
 
 .clipping {

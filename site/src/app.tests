@@ -171,3 +171,35 @@ test "close up, a comma dances around a blushing stop, and they raise a blue sem
   expect colors_around(tab, stop, 1.05 * unit).any(is_blue)
   expect colors_around(tab, stop, 2 * unit).any(is_red)
 }
+
+test "the cup leaves a ring, which commas crowd while others stream down the gutters" {
+  set_time_limit(240s)
+  tab = open_table()
+  tab.click("Coffee")
+  look_after(tab, 3s)
+  (middle, unit) = (viewer.canvas_size / 2, viewer.canvas_size.y / 106)
+  expect is_ink(color_at(tab, middle + vec2(0, 3 * unit)))
+
+  // It's dragged to where its ring will reach the margin, and then sent home.
+  spot = on_page_three(100, 75.8)
+  point_at(tab, middle)
+  tab.pointer_down()
+  point_at(tab, spot)
+  wait(600ms)
+  tab.pointer_up()
+  wait(600ms)
+  tab.click("Coffee")
+  look_after(tab, 1s)
+  stain = color_at(tab, spot + vec2(15 * unit, 0))
+  expect stain.r > stain.b + 50 and is_paper(color_at(tab, spot + vec2(18 * unit, 0)))
+
+  wait(75s)
+  tab.click("Coffee")
+  look_after(tab, 14s)
+
+  // The top half of the ring is over the photograph's pale sky.
+  expect colors_around(tab, middle, 16.6 * unit)[20..].count(color => color.b < 130) >= 8
+  expect colors_along(tab, on_page_three(5, 90.8), on_page_three(115, 90.8), 40)
+      .count(color => not is_paper(color))
+    > 3
+}

@@ -75,6 +75,12 @@ pub view Bar(news: Bulletin) {
     </button>
     <div class="actions">
       <Action
+        label="Coffee"
+        icon={icons.coffee}
+        data-tip="Set the cup down here, or put it back"
+        on.click={send(:move_cup)}
+      />
+      <Action
         label="Courtship"
         icon={icons.heart}
         disabled={not news.has_courtship}

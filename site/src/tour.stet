@@ -7,12 +7,15 @@ import ./life/swimmer { ticks_per_beat }
 import ./print/edition { Sheet, page_three, sheet_count }
 import ./print/layout { page_size }
 
+pub const ring_view = vec2(70, 66)
+
 const opening_seconds = 32
 const round_seconds = 70
 
 pub fn opening(outbreak: Outbreak) -> Shot { story_shot(outbreak.edition.sheets[page_three]) }
 
-// The shot that begins on this tick, if one does. Each round shows the table, a story and a dance.
+// The shot that begins on this tick, if one does. Each round shows the table, any wet ring,
+// a story and a dance.
 pub fn cut(outbreak: Outbreak) -> Shot? {
   seconds = outbreak.ticks / ticks_per_beat - opening_seconds
   if outbreak.ticks % ticks_per_beat != 0 or seconds < 0 { return none }
@@ -20,7 +23,8 @@ pub fn cut(outbreak: Outbreak) -> Shot? {
   sheet = (page_three + 1 + seconds / round_seconds) % sheet_count
   match seconds % round_seconds {
     0 => whole_table
-    36 => story_shot(outbreak.edition.sheets[sheet])
+    18 => ring_shot(outbreak)
+    38 => story_shot(outbreak.edition.sheets[sheet])
     56 => courtship_shot(outbreak)
     else => none
   }
@@ -36,4 +40,9 @@ pub fn story_shot(sheet: Sheet) -> Shot {
 
 pub fn courtship_shot(outbreak: Outbreak) -> Shot? {
   Shot { center: try courtship.newest(outbreak), size: vec2(16, 14) }
+}
+
+fn ring_shot(outbreak: Outbreak) -> Shot? {
+  ring = try outbreak.cup.rings.last()
+  if ring.wetness(outbreak.time()) > 0 { Shot { center: ring.at, size: ring_view } } else { none }
 }

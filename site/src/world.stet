@@ -1,6 +1,7 @@
 // The outbreak, and the viewer's part in it: where they look and what they do.
 import shading { Vec2 }
 import ./camera { Camera, Shot, whole_table }
+import ./life/cup { saucer }
 import ./life/ferry
 import ./life/outbreak { Outbreak }
 import ./life/trail { Trail, subject_at }
@@ -21,13 +22,14 @@ pub type Command =
   | show_courtship
   | show_trail
   | put_out_trail
+  | move_cup
   | toggle_tour
 
 // `ease` grows from nothing, so that the camera sets off gently.
 data Flight { shot: Shot, ease: F32 = 0 }
 
 // What the pointer has hold of. It's only `touching` a mark until it moves.
-pub type Grip = nothing | touching(Trail) | swimmer(slot: Size)
+pub type Grip = nothing | touching(Trail) | swimmer(slot: Size) | cup
 
 pub type World {
   pub readonly outbreak: Outbreak,
@@ -66,7 +68,7 @@ pub fn World.tick(edit self) {
 
 pub fn World.obey(edit self, command: Command) {
   match command {
-    :press(at) => @press(@camera.to_table(at))
+    :press(at) => @press(at)
     :drag(at, shift) => @drag(at, shift)
     :release(is_tap) => @release(is_tap)
     :pan(at, shift, scale) => {
@@ -79,6 +81,7 @@ pub fn World.obey(edit self, command: Command) {
     :show_courtship => if tour.courtship_shot(@outbreak) is some(shot) { @fly_to(shot) }
     :show_trail => if @trail is some(lit) { @fly_to(Shot.around(lit.points(@outbreak))) }
     :put_out_trail => @trail = none
+    :move_cup => @move_cup()
     :toggle_tour => if @is_touring {
       @take_the_wheel()
     } else {
@@ -87,11 +90,16 @@ pub fn World.obey(edit self, command: Command) {
   }
 }
 
-fn World.press(edit self, point: Vec2) {
+fn World.press(edit self, at: Vec2) {
   @release(false)
   @take_the_wheel()
+  @pointer = at
+  point = @camera.to_table(at)
   slack = min(fingertip_pixels / @camera.zoom, 2.5)
-  if subject_at(@outbreak, point, slack) is some(subject) {
+  if @outbreak.cup.covers(point) {
+    @grip = :cup
+    @outbreak.is_cup_the_viewers = true
+  } else if subject_at(@outbreak, point, slack) is some(subject) {
     @grip = :touching(Trail(@outbreak, subject))
   }
 }
@@ -109,9 +117,10 @@ fn World.drag(edit self, at: Vec2, shift: Vec2) {
   if @is_carrying() { @carry() } else { @camera = @camera.dragged(at, shift, 1) }
 }
 
-fn World.is_carrying(self) -> Bool { @grip is :swimmer(_) }
+fn World.is_carrying(self) -> Bool { @grip is :swimmer(_) | :cup }
 
 fn World.carry(edit self) {
+  if @grip is :cup { @outbreak.cup.hold_over(@camera.to_table(@pointer)) }
   if @grip is :swimmer(slot) {
     ferry.carry(edit @outbreak, slot, @camera.to_table(@pointer))
   }
@@ -121,9 +130,22 @@ fn World.release(edit self, is_tap: Bool) {
   match replace(edit @grip, :nothing) {
     :nothing => if is_tap { @trail = none }
     :touching(touched) => if is_tap { @trail = Trail { ..touched, lit_at: @outbreak.time() } }
+    :cup => @outbreak.cup.let_go()
     // The lights come up again, to show the picture changing.
     :swimmer(slot) => if ferry.set_down(edit @outbreak, slot) { @trail = none }
   }
+}
+
+// From its saucer to the middle of the view, or back again.
+fn World.move_cup(edit self) {
+  @outbreak.is_cup_the_viewers = true
+  if not @outbreak.cup.stands_at(saucer) {
+    @outbreak.cup.move_to(saucer)
+    return
+  }
+
+  @outbreak.cup.move_to(@camera.center)
+  @fly_to(Shot { center: @camera.center, size: @camera.shot().size.max(tour.ring_view) })
 }
 
 fn World.take_the_wheel(edit self) { (@is_touring, @flight) = (false, none) }

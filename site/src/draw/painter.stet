@@ -13,6 +13,8 @@ import ../print/edition { Edition, sheet_count }
 import ../rules/headline { Mark }
 import ../world { World }
 import ./annotations
+import ./breakfast { Piece }
+import ./crockery
 import ./feature { Feature }
 import ./lens { Lens }
 import ./lettering { Sort }
@@ -24,6 +26,7 @@ import ./swimmers { Cohorts }
 
 pub type Painter {
   atlas: Texture,
+  breakfast: gpu.Buffer<Piece>,
   piles: Piles,
   standing_type: gpu.Buffer<Sort>,
   features: List<Feature>,
@@ -33,6 +36,7 @@ pub type Painter {
 pub fn Painter.new(outbreak: Outbreak) -> Painter {
   Painter {
     atlas: lettering.make_atlas(),
+    breakfast: gpu.Buffer.of(breakfast.lay_table()),
     piles: Piles(outbreak.edition),
     standing_type: gpu.Buffer.of(standing_type(outbreak.edition)),
     features: List.filled_by(
@@ -61,10 +65,7 @@ pub fn Painter.draw(edit self, world: World, canvas: HTMLCanvasElement) {
   light = room.render_light(edit frame, lens)
   frame.render_to_screen(black, (edit pass) => {
     pass.camera = area
-    room.draw_table(edit pass, lens)
-    @draw_papers(edit pass, lens, world.outbreak)
-    romance.draw(edit pass, lens, world.outbreak)
-    @cohorts.draw(edit pass, lens)
+    @draw_scene(edit pass, lens, world.outbreak)
     pass.fill_with_alpha(:multiply, pixel => light.sample(pixel.uv))
     if world.trail is some(trail) {
       draw_trail(edit pass, lens, world.outbreak, trail)
@@ -83,6 +84,16 @@ fn Painter.catch_up(edit self, world: World) {
 
   // The viewer can move a swimmer between its beats.
   if world.last_carried is some(slot) { @cohorts.refresh(outbreak, slot) }
+}
+
+fn Painter.draw_scene(self, edit pass: RenderPass, lens: Lens, outbreak: Outbreak) {
+  room.draw_table(edit pass, lens)
+  @draw_papers(edit pass, lens, outbreak)
+  breakfast.draw(edit pass, lens, @breakfast)
+  crockery.draw_rings(edit pass, lens, outbreak.cup.rings)
+  romance.draw(edit pass, lens, outbreak)
+  @cohorts.draw(edit pass, lens)
+  crockery.draw_cup(edit pass, lens, outbreak.cup)
 }
 
 fn Painter.draw_papers(self, edit pass: RenderPass, lens: Lens, outbreak: Outbreak) {

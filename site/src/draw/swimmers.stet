@@ -12,6 +12,7 @@ import ./lens { Lens, printers_ink }
 const inks: [Rgb; 3] = [printers_ink, srgb(0x1546c4), srgb(0xd81c2c)]
 
 const thin_ink = srgb(0x505878)
+const coffee_brown = srgb(0x8c4814)
 const flush = srgb(0xa01238)
 
 data Sprite { glide: Glide, mark: Mark, color: Rgb, luck: F32 }
@@ -66,7 +67,9 @@ fn ink_of(swimmer: Swimmer) -> Rgb {
   match swimmer.errand {
     :courting(_) => flush
     :misprinted | :applying(_) | :lodged(_) => inks[Int(swimmer.mark)]
-    else => inks[Int(swimmer.mark)].mix(thin_ink, (1 - swimmer.luck.y).powi(3))
+    _ if swimmer.mark != :comma => inks[Int(swimmer.mark)]
+    else =>
+      printers_ink.mix(thin_ink, (1 - swimmer.luck.y).powi(3)).mix(coffee_brown, swimmer.stain)
   }
 }
 

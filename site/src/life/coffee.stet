@@ -7,7 +7,7 @@ import ./cup { ring_radius, saucer }
 import ./outbreak { Outbreak }
 import ./swimmer { Errand, Swimmer, ticks_per_beat }
 
-const scent_range: F32 = 75
+const scent_range: F32 = 68
 const jostling_beats = 7
 const drinking_beats = 26
 
@@ -16,7 +16,7 @@ pub fn thirst(edit outbreak: Outbreak, swimmer: Swimmer) -> Errand? {
   time = outbreak.time()
   for ring in outbreak.cup.rings {
     nearness = 1 - ((swimmer.at() - ring.at).length() - ring_radius) / scent_range
-    if nearness > 0 and outbreak.rng.chance(F64(nearness.powi(2) * ring.wetness(time)) * 0.4) {
+    if nearness > 0 and outbreak.rng.chance(F64(min(nearness, 0.4) * ring.wetness(time)) * 0.8) {
       return :drinking(ring.at)
     }
   }
@@ -29,9 +29,9 @@ pub fn drink(outbreak: Outbreak, edit swimmer: Swimmer, center: Vec2) {
   offset = swimmer.at() - center
   outward = offset.normalize() else vec2(1, 0)
   side: F32 = if swimmer.id % 3 == 0 and not outbreak.cup.stands_at(center) { -1 } else { 1 }
-  radius = ring_radius + side * (1 + swimmer.luck.y.powi(2) * 7)
+  radius = ring_radius + side * (1 + swimmer.luck.y.powi(3) * 5)
   if (offset.length() - radius).abs() > 1 {
-    _ = swimmer.reach(center + outward * radius, swimmer.pace() * 2)
+    _ = swimmer.reach(center + outward * radius, swimmer.pace() * 2.6)
     return
   }
 

@@ -83,12 +83,10 @@ fn Outbreak.run_errand(edit self, edit swimmer: Swimmer) {
   }
 }
 
-// What, if anything, draws a swimmer out of the gutter on this beat.
+// What, if anything, draws a swimmer out of the gutter on this beat. Breeding comes before coffee, or
+// a cup that was set down at dawn would hold the whole outbreak back.
 fn Outbreak.temptation(edit self, swimmer: Swimmer) -> Errand? {
-  coffee.thirst(edit self, swimmer)
-    else courtship.fancy(edit self, swimmer)
-    else breeding.urge(edit self, swimmer)
-    else breeding.old_age(edit self, swimmer)
+  courtship.fancy(edit self, swimmer) else breeding.urge(edit self, swimmer) else coffee.thirst(edit self, swimmer) else breeding.old_age(edit self, swimmer)
 }
 
 fn Outbreak.way_back(self, swimmer: Swimmer) -> Course {

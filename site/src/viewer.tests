@@ -23,10 +23,10 @@ pub fn open_table(address: Str = "/") -> BrowserTab {
 
 // Lets time pass, and draws the last frame of it.
 pub fn look_after(tab: BrowserTab, time: Duration) {
-  tab.set_gpu_drawing(false)
   wait(time - 200ms)
   tab.set_gpu_drawing(true)
   wait(200ms)
+  tab.set_gpu_drawing(false)
 }
 
 pub fn in_shot(shot: Shot, point: Vec2) -> Vec2 { Camera(shot, canvas_size).to_window(point) }

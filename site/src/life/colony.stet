@@ -84,10 +84,12 @@ pub fn Colony.nearest(self, point: Vec2, time: F32, is_wanted: fn(Swimmer) -> Bo
 
 // Births are counted as they happen. This catches up with those who have moved or gone.
 pub fn Colony.take_census(edit self) {
-  (@census, @vacancies) = (Census {}, [])
+  var census = Census {}, vacancies = List<Size>()
   for slot, swimmer in @swimmers {
-    if swimmer.errand is :gone { @vacancies.push(slot) } else { @census.include(swimmer) }
+    if swimmer.errand is :gone { vacancies.push(slot) } else { census.include(swimmer) }
   }
+
+  (@census, @vacancies) = (census, vacancies)
 }
 
 fn Census.include(edit self, swimmer: Swimmer) {

@@ -53,11 +53,14 @@ pub fn Outbreak.tick(edit self) {
   if cohort == 0 { @colony.take_census() }
   for sheet in 0..sheet_count { lodging.tend_desk(edit self, sheet) }
   coffee.tend_cup(edit self)
+
+  // An errand changes both its swimmer and the rest, so each swimmer is swapped out for its turn.
+  var swimmer = copy @colony.swimmers[0]
   for slot in cohort..@colony.swimmers.size by ticks_per_beat {
-    var swimmer = @colony.swimmers[slot]
+    swap(edit swimmer, edit @colony.swimmers[slot])
     swimmer.wake(@time())
     @run_errand(edit swimmer)
-    @colony.swimmers[slot] = swimmer
+    swap(edit swimmer, edit @colony.swimmers[slot])
   }
 }
 
@@ -83,10 +86,13 @@ fn Outbreak.run_errand(edit self, edit swimmer: Swimmer) {
   }
 }
 
-// What, if anything, draws a swimmer out of the gutter on this beat. Breeding comes before coffee, or
-// a cup that was set down at dawn would hold the whole outbreak back.
+// What, if anything, draws a swimmer out of the gutter on this beat. Breeding comes before coffee,
+// or a cup that was set down at dawn would hold the whole outbreak back.
 fn Outbreak.temptation(edit self, swimmer: Swimmer) -> Errand? {
-  courtship.fancy(edit self, swimmer) else breeding.urge(edit self, swimmer) else coffee.thirst(edit self, swimmer) else breeding.old_age(edit self, swimmer)
+  courtship.fancy(edit self, swimmer)
+    else breeding.urge(edit self, swimmer)
+    else coffee.thirst(edit self, swimmer)
+    else breeding.old_age(edit self, swimmer)
 }
 
 fn Outbreak.way_back(self, swimmer: Swimmer) -> Course {

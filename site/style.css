@@ -45,7 +45,7 @@ footer {
   position: absolute;
   top: 0.75rem;
   left: 0.75rem;
-  max-width: 15rem;
+  max-width: 17rem;
   margin: 0;
   padding: 0.6rem 0.8rem;
   background: var(--newsprint);

@@ -7,7 +7,7 @@ import shading { Vec2, vec2 }
 import extra/zoomable/buttons { Buttons }
 import widgets/tooltips { Tooltips }
 import ./bulletin { Bulletin }
-import ./controls { Bar, Notice, Table }
+import ./controls { Bar, Help, Notice, Table }
 import ./draw/painter { Painter }
 import ./print/edition { Seed }
 import ./world { World }
@@ -42,6 +42,7 @@ task play {
   restart on @seed
 
   var world = World(@seed, size_of(canvas))
+  if Window.matches_media("(prefers-reduced-motion: reduce)") { world.obey(:toggle_tour) }
   loop {
     _ = await Window.next_frame()
     _ = controls.take_commands()
@@ -81,7 +82,11 @@ view Page() {
       <Table/>
       if @has_gpu == false { <p class="clipping">"This page needs WebGPU."</p> }
       if @latest is some(news) {
-        if news.notice is some(notice) { <Notice notice={notice}/> }
+        if controls.shows_help {
+          <Help/>
+        } else if news.notice is some(notice) {
+          <Notice notice={notice}/>
+        }
         <Buttons
           can_zoom_in={news.can_zoom_in}
           can_zoom_out={news.can_zoom_out}

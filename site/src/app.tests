@@ -203,3 +203,18 @@ test "the cup leaves a ring, which commas crowd while others stream down the gut
       .count(color => not is_paper(color))
     > 3
 }
+
+test "the advice makes way for a birth notice, which the keyboard can open and close" {
+  set_time_limit(180s)
+  tab = open_table()
+  expect tab.texts(css(".clipping h2")) == ["Advice to readers"]
+  wait(13s)
+  tab.press_in(css("canvas"), "enter")
+  wait(400ms)
+  expect tab.has_text(css(".clipping h2"), "Comma no.")
+  tab.press("escape")
+  wait(400ms)
+  expect tab.count(css(".clipping")) == 0
+  tab.click("Help")
+  expect tab.is_visible("Advice to readers")
+}

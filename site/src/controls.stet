@@ -10,6 +10,12 @@ import ./world { Command }
 pub var screen: HTMLCanvasElement? = none
 var commands: List<Command> = []
 var pointers = Pointers()
+pub var shows_help = true
+
+task put_help_away {
+  await sleep(25s)
+  @shows_help = false
+}
 
 pub fn send(command: Command) { @commands.push(command) }
 
@@ -24,6 +30,7 @@ fn pan(motion: Motion) {
 
 fn press(event: PointerEvent) {
   if event.button != 0 { return }
+  @shows_help = false
   @pointers.press(event)
 
   // A second finger begins a pinch, so whatever the first one held is let go.
@@ -47,6 +54,12 @@ fn cancel(event: PointerEvent) {
 fn steer(event: KeyEvent) {
   if event.key == "Escape" { send(:put_out_trail) }
   canvas = @screen else return
+  if event.key == "Enter" {
+    send(:press(point(F64(canvas.client_width), F64(canvas.client_height)) / 2))
+    send(:release(true))
+    @shows_help = false
+  }
+
   motion = gestures.key(event, F64(canvas.client_width), F64(canvas.client_height)) else return
   event.prevent_default()
   if motion.scale == 0 { send(:show_table) } else { pan(motion) }
@@ -55,7 +68,7 @@ fn steer(event: KeyEvent) {
 pub view Table() {
   <canvas
     role="img"
-    aria-label="A table of newspapers, overrun by commas. Use the arrow keys to move, and plus or minus to zoom."
+    aria-label="A table of newspapers, overrun by commas. Arrow keys move, plus and minus zoom, and Enter touches the comma in the middle."
     tabindex="0"
     on.mount={@screen = element}
     on.keydown={steer(event)}
@@ -100,8 +113,19 @@ pub view Bar(news: Bulletin) {
         data-tip="Print another morning's papers"
         on.click={router.push("/?seed={2 + Random.below(9998)}")}
       />
+      <Action label="Help" icon={icons.info} aria-pressed={@shows_help} on.click={@shows_help = not @shows_help}/>
     </div>
   </footer>
+}
+
+pub view Help() {
+  <aside class="clipping" aria-label="Help">
+    <h2>"Advice to readers"</h2>
+    <p><b>"Touch"</b>" a comma to trace its family."</p>
+    <p><b>"Drag"</b>" one into a headline, or out."</p>
+    <p><b>"Move"</b>" the coffee cup onto a paper."</p>
+    <p><b>"Scroll"</b>" or pinch to look closer."</p>
+  </aside>
 }
 
 pub view Notice(notice: BirthNotice) {

@@ -136,10 +136,10 @@ fn World.release(edit self, is_tap: Bool) {
   }
 }
 
-// From its saucer to the middle of the view, or back again.
+// Brings the cup to the middle of the view. If the viewer has left it in sight, it goes home.
 fn World.move_cup(edit self) {
-  @outbreak.is_cup_the_viewers = true
-  if not @outbreak.cup.stands_at(saucer) {
+  was_the_viewers = replace(edit @outbreak.is_cup_the_viewers, true)
+  if was_the_viewers and @camera.sees(@outbreak.cup.at) and not @outbreak.cup.stands_at(saucer) {
     @outbreak.cup.move_to(saucer)
     return
   }

@@ -53,7 +53,9 @@ pub fn Camera.toward(self, goal: Camera, share: F32) -> Camera {
   }
 }
 
-pub fn Camera.sees(self, point: Vec2) -> Bool { (@to_window(point) / @window - 0.5).max_abs_component() < 0.5 }
+pub fn Camera.sees(self, point: Vec2) -> Bool {
+  (@to_window(point) / @window - 0.5).max_abs_component() < 0.5
+}
 
 pub fn Camera.shot(self) -> Shot { Shot { center: @center, size: @window / @zoom } }
 

@@ -113,7 +113,12 @@ pub view Bar(news: Bulletin) {
         data-tip="Print another morning's papers"
         on.click={router.push("/?seed={2 + Random.below(9998)}")}
       />
-      <Action label="Help" icon={icons.info} aria-pressed={@shows_help} on.click={@shows_help = not @shows_help}/>
+      <Action
+        label="Help"
+        icon={icons.info}
+        aria-pressed={@shows_help}
+        on.click={@shows_help = not @shows_help}
+      />
     </div>
   </footer>
 }

@@ -87,9 +87,9 @@ fn Exposure.body_of(self, dot: Dot, color: Rgb, lens: Lens) -> Body {
 
 // From afar, tiny dark dots would beat against the screen's pixels, so larger and paler ones are
 // used.
-fn least_tone(lens: Lens) -> F32 { mix(0.04, 0.7, smoothstep(0.08, 0.4, lens.pixel_size)) }
+fn least_tone(lens: Lens) -> F32 { mix(0.04, 0.7, smoothstep(0.12, 0.6, lens.pixel_size)) }
 
-// Dark dots swell until they touch when they're too far away to be told apart.
+// Close up, dark commas draw apart so that each can be seen. From afar, they swell until they touch.
 fn radius_for(tone: F32, lens: Lens) -> F32 {
-  sqrt(tone) * 0.29 + tone * tone * mix(0.045, 0.17, smoothstep(0.04, 0.25, lens.pixel_size))
+  sqrt(tone) * 0.29 + tone * tone * min(lens.pixel_size * 0.95 - 0.06, 0.17)
 }

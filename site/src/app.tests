@@ -1,14 +1,16 @@
 import shading { vec2 }
 import test_tabs { css, open_tab, wait }
 import ./camera { whole_table }
+import ./life/cup
 import ./life/lodging
+import ./life/morning
 import ./life/outbreak { Outbreak }
 import ./life/swimmer { Berth }
 import ./print/edition { Edition, page_three }
 import ./rules/headline { Gap }
 import ./viewer {
   color_at, colors_along, colors_around, colors_near, in_photo, in_shot, is_blue, is_ink, is_orange,
-  is_paper, is_red, is_wood, look_after, on_page_three, on_screen, open_table, point_at,
+  is_paper, is_red, is_wood, is_yellow, look_after, on_page_three, on_screen, open_table, point_at,
 }
 
 with test_tabs
@@ -217,4 +219,43 @@ test "the advice makes way for a birth notice, which the keyboard can open and c
   expect tab.count(css(".clipping")) == 0
   tab.click("Help")
   expect tab.is_visible("Advice to readers")
+}
+
+// Runs a morning with no page, until an exclamation mark has been in a headline for a few seconds.
+fn first_sensation() -> (Outbreak, Berth) {
+  var model = Outbreak(1)
+  for _ in 0..400 {
+    morning.run(edit model, 1)
+    for mark in model.colony.swimmers {
+      :lodged(berth) = mark.errand else continue
+      if berth.gap == 2 and model.desks[berth.sheet].story.unrest == 0 { return (model, berth) }
+    }
+  }
+
+  panic("no exclamation mark has reached a headline")
+}
+
+test "after breakfast the gutters are dark with commas, and an exclamation mark makes a sensation" {
+  set_time_limit(600s)
+  (model, berth) = first_sensation()
+  tab = open_table()
+  tab.click("Show all")
+  look_after(tab, Duration.from_ms(model.ticks * 1000 / 60))
+  expect tab.has_text(css(".census time"), "8:0") and tab.has_text(css(".census span"), "93,")
+
+  sheet = model.edition.sheets[berth.sheet]
+  bar = lodging.place_of(model, berth) + sheet.placement.up() * 6
+  expect is_red(color_at(tab, in_shot(whole_table, bar)))
+  (left, right) = (sheet.photo().to_table(vec2(25, 1.5)), sheet.photo().to_table(vec2(100, 1.5)))
+  expect colors_along(tab, in_shot(whole_table, left), in_shot(whole_table, right)).count(is_yellow)
+    >= 3
+
+  margins = model.edition.sheets.flat_map(
+    page => [20, 60, 100].map(x => page.placement.to_table(vec2(F32(x), 144.5)))
+  )
+  expect margins.count(at => not is_paper(color_at(tab, in_shot(whole_table, at)))) >= 6
+  expect is_ink(color_at(tab, in_shot(whole_table, cup.saucer + vec2(0, 3))))
+
+  // The butter on the toast.
+  expect is_yellow(color_at(tab, in_shot(whole_table, vec2(-240, -78))))
 }

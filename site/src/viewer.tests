@@ -74,3 +74,5 @@ pub fn is_wood(color: TestColor) -> Bool {
 pub fn is_orange(color: TestColor) -> Bool { color.r > 160 and 70 < color.g < 140 and color.b < 80 }
 pub fn is_blue(color: TestColor) -> Bool { color.b > color.r + 40 }
 pub fn is_red(color: TestColor) -> Bool { color.r > color.g + 80 and color.r > color.b + 70 }
+
+pub fn is_yellow(color: TestColor) -> Bool { min(color.r, color.g) > color.b + 80 }

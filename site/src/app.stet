@@ -51,6 +51,9 @@ task play {
 }
 
 fn animate(edit world: World, canvas: HTMLCanvasElement) {
+  // A release may have been missed while there was no GPU.
+  world.obey(:release(false))
+
   var painter = Painter(world.outbreak)
   var now = await Window.next_frame(), unspent = tick_ms / 4
   while @has_gpu == true {

@@ -259,3 +259,20 @@ test "after breakfast the gutters are dark with commas, and an exclamation mark 
   // The butter on the toast.
   expect is_yellow(color_at(tab, in_shot(whole_table, vec2(-240, -78))))
 }
+
+test "the wheel zooms out, and a pinch zooms in without picking anything up" {
+  set_time_limit(180s)
+  tab = open_table()
+  point_at(tab, viewer.canvas_size / 2)
+  for _ in 0..2 { tab.scroll_by(css("canvas"), 0, 500) }
+  look_after(tab, 200ms)
+  expect is_wood(color_at(tab, vec2(360, 40)))
+
+  tab.finger_down(css("canvas"), 340, 226)
+  tab.finger_down(css("canvas"), 380, 226, finger: 2)
+  tab.finger_move(css("canvas"), 440, 226, finger: 2)
+  tab.finger_up()
+  tab.finger_up(finger: 2)
+  look_after(tab, 200ms)
+  expect not is_wood(color_at(tab, vec2(360, 40))) and tab.count(css(".clipping")) == 0
+}

@@ -88,3 +88,12 @@ test "whatever the viewer does, headlines match their marks and none is left in 
   world.obey(:release(false))
   expect world.outbreak.colony.swimmers.all(swimmer => swimmer.errand is not :carried)
 }
+
+test "the tour pulls back to show every paper, unless the viewer has taken over" {
+  var toured = dawn(), steered = dawn()
+  press_at(edit steered, vec2(0, -90))
+  pass_ticks(edit toured, 45 * 60)
+  pass_ticks(edit steered, 45 * 60)
+  expect toured.outbreak.edition.sheets.all(sheet => toured.camera.sees(sheet.center()))
+  expect steered.camera == dawn().camera
+}

@@ -36,8 +36,11 @@ test "at dawn page three lies on the table, with the mayor, a tiger shark tank a
   ring = on_screen(Edition(1).misprint() + vec2(0, 1.7))
   expect colors_along(tab, ring - vec2(0, 2), ring + vec2(0, 2), 5).any(is_red)
   expect is_paper(color_at(tab, gap_on_screen(0)))
-  for y in [26, 103.2] {
-    line = colors_along(tab, on_page_three(10, F32(y)), on_page_three(29, F32(y)), 24)
+
+  // These lines cross the headline, the caption and the small print.
+  for start in [vec2(10, 26), vec2(40, 87), vec2(10, 103.2)] {
+    line =
+      colors_along(tab, on_page_three(start.x, start.y), on_page_three(start.x + 19, start.y), 24)
     expect line.count(color => not is_paper(color)) >= 4 and line.count(is_paper) >= 4
   }
 
@@ -129,7 +132,8 @@ test "touching a comma of the photograph lights its trail, by way of the headlin
     expect color_at(tab, lit).g > 225
   }
 
-  expect color_at(tab, on_page_three(116, 40)).r < 170
+  between = colors_along(tab, on_page_three(36, 70), on_page_three(52, 70), 70)
+  expect between.any(color => color.r > 240) and color_at(tab, on_page_three(116, 40)).r < 170
 
   tab.click("Close")
   look_after(tab, 200ms)

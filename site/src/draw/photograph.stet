@@ -89,7 +89,8 @@ fn Exposure.body_of(self, dot: Dot, color: Rgb, lens: Lens) -> Body {
 // used.
 fn least_tone(lens: Lens) -> F32 { mix(0.04, 0.7, smoothstep(0.12, 0.6, lens.pixel_size)) }
 
-// Close up, dark commas draw apart so that each can be seen. From afar, they swell until they touch.
+// Close up, dark commas draw apart so that each can be seen. From afar, they swell until they
+// touch.
 fn radius_for(tone: F32, lens: Lens) -> F32 {
   sqrt(tone) * 0.29 + tone * tone * min(lens.pixel_size * 0.95 - 0.06, 0.17)
 }

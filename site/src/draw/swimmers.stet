@@ -86,3 +86,9 @@ fn Sprite.body(self, time: F32) -> Body {
     bar: if @mark == :exclamation { 1 } else { 0 },
   }
 }
+
+test "only a semicolon has a dot, and only an exclamation mark has a bar" {
+  glide = Glide.still(Pose { at: Vec2.zero(), facing: vec2(0, -1) }, 0)
+  bodies = Mark.all.map(mark => Sprite { glide, mark, color: printers_ink, luck: 0 }.body(0))
+  expect bodies.map(body => (body.dot, body.bar)) == [(0, 0), (1, 0), (0, 1)]
+}

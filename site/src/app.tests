@@ -157,7 +157,8 @@ test "the misprint is ferried to the headline, and the tiger shark leaves its ta
   look_after(tab, 200ms)
   expect tab.is_visible("MAYOR BUYS TIGER SHARK, TANK") and is_ink(color_at(tab, gap_on_screen(1)))
   look_after(tab, 3s)
-  expect colors_near(tab, in_photo(47, 37)).any(is_orange)
+  flank = colors_along(tab, in_photo(39, 37), in_photo(51, 37), 24)
+  expect flank.count(is_orange) >= 3 and flank.count(is_ink) >= 3
   expect colors_near(tab, in_photo(88, 38)).any(color => color.g > color.b + 40 and color.r < 110)
 }
 

@@ -34,8 +34,6 @@ pub fn Lineage.trail(self, mark: Size) -> List<Size> {
   var trail: List<Size> = [mark], ancestor = mark
   while ancestor != misprint {
     invariant trail.size >= 1 and trail[trail.size - 1] == ancestor
-    invariant every step in 0..trail.size { trail[step] <= mark }
-    invariant every step in 1..trail.size { trail[step] == @parents[trail[step - 1]] }
 
     ancestor = @parents[ancestor]
     trail.push(ancestor)

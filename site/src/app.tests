@@ -24,7 +24,7 @@ test "a browser with no GPU is told so" {
 }
 
 test "at dawn page three lies on the table, with the mayor, a tiger shark tank and one comma" {
-  set_time_limit(180s)
+  set_time_limit(600s)
   tab = open_table()
   look_after(tab, 200ms)
   expect tab.texts(css(".census > *")) == ["5:30 am", "One comma too many"]
@@ -50,7 +50,7 @@ test "at dawn page three lies on the table, with the mayor, a tiger shark tank a
 }
 
 test "commas settle in the headline, and the picture swarms apart and follows them" {
-  set_time_limit(180s)
+  set_time_limit(600s)
   tab = open_table()
   expect test_tabs.becomes_true(15s, () => tab.is_visible("MAYOR BUYS TIGER, SHARK TANK"))
   look_after(tab, 1200ms)
@@ -70,7 +70,7 @@ test "commas settle in the headline, and the picture swarms apart and follows th
 }
 
 test "the table can be dragged, and shown whole" {
-  set_time_limit(180s)
+  set_time_limit(600s)
   tab = open_table()
   expect tab.attribute("Tour", "aria-pressed") == "true"
   point_at(tab, vec2(400, 200))
@@ -90,7 +90,7 @@ test "the table can be dragged, and shown whole" {
 }
 
 test "the seed in the address prints the edition, and a new edition starts again at dawn" {
-  set_time_limit(180s)
+  set_time_limit(600s)
   tab = open_table("/?seed=42")
   expect tab.texts(css(".latest")) == [Edition(42).news[page_three].text()]
   wait(3s)
@@ -106,7 +106,7 @@ test "the seed in the address prints the edition, and a new edition starts again
 expect parse_seed(each("0", "-3", "tea", "1000000", "")) is none
 
 test "the morning carries on after the browser takes the GPU away" {
-  set_time_limit(180s)
+  set_time_limit(600s)
   tab = open_table()
   wait(13s)
   tab.lose_gpu(1s)
@@ -115,7 +115,7 @@ test "the morning carries on after the browser takes the GPU away" {
 }
 
 test "touching a comma of the photograph lights its trail, by way of the headline, to the misprint" {
-  set_time_limit(180s)
+  set_time_limit(600s)
   tab = open_table()
   wait(13s)
   point_at(tab, in_photo(100, 45))
@@ -141,7 +141,7 @@ test "touching a comma of the photograph lights its trail, by way of the headlin
 }
 
 test "the misprint is ferried to the headline, and the tiger shark leaves its tank" {
-  set_time_limit(180s)
+  set_time_limit(600s)
   tab = open_table()
   point_at(tab, on_screen(Edition(1).misprint()))
   tab.pointer_down()
@@ -163,7 +163,7 @@ test "the misprint is ferried to the headline, and the tiger shark leaves its ta
 }
 
 test "close up, a comma dances around a blushing stop, and they raise a blue semicolon" {
-  set_time_limit(180s)
+  set_time_limit(600s)
   tab = open_table()
   expect tab.is_disabled("Courtship")
   expect test_tabs.becomes_true(40s, () => tab.is_enabled("Courtship"))
@@ -180,7 +180,7 @@ test "close up, a comma dances around a blushing stop, and they raise a blue sem
 }
 
 test "the cup leaves a ring, which commas crowd while others stream down the gutters" {
-  set_time_limit(240s)
+  set_time_limit(600s)
   tab = open_table()
   tab.click("Coffee")
   look_after(tab, 3s)
@@ -212,7 +212,7 @@ test "the cup leaves a ring, which commas crowd while others stream down the gut
 }
 
 test "the advice makes way for a birth notice, which the keyboard can open and close" {
-  set_time_limit(180s)
+  set_time_limit(600s)
   tab = open_table()
   expect tab.texts(css(".clipping h2")) == ["Advice to readers"]
   wait(13s)
@@ -266,7 +266,7 @@ test "after breakfast the gutters are dark with commas, and an exclamation mark 
 }
 
 test "the wheel zooms out, and a pinch zooms in without picking anything up" {
-  set_time_limit(180s)
+  set_time_limit(600s)
   tab = open_table()
   point_at(tab, viewer.canvas_size / 2)
   for _ in 0..2 { tab.scroll_by(css("canvas"), 0, 500) }

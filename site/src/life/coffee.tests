@@ -6,6 +6,7 @@ fn crowd_at(outbreak: Outbreak, center: Vec2) -> Int {
 }
 
 test "commas crowd a ring, raise exclamation marks afterward, and leave it once it's dry" {
+  set_time_limit(120s)
   var outbreak = outbreak_after(70)
   outbreak.is_cup_the_viewers = true
   on_photo = outbreak.edition.sheets[1].placement.to_table(vec2(60, 58))

@@ -12,7 +12,11 @@ pub const gap_count = 3
 pub type Gap = Int where 0 <= it < gap_count
 
 // An exclamation mark goes at the end, and the other marks go between nouns.
-pub fn Mark.fits(self, gap: Gap) -> Bool { (self == :exclamation) == (gap == 2) }
+pub fn Mark.fits(self, gap: Gap) -> Bool {
+  claim result == if gap < gap_count - 1 { self is :comma | :semicolon } else { self is :exclamation }
+
+  (self == :exclamation) == (gap == 2)
+}
 
 pub data Headline {
   person: Person,
@@ -20,6 +24,10 @@ pub data Headline {
   pair: Pair,
   holder: Holder,
   marks: [Mark?; 3] = [none, none, none],
+}
+
+pub spec fn Headline.has_words_of(self, other: Headline) -> Bool {
+  Headline { ..self, marks: other.marks } == other
 }
 
 pub const tiger_shark_tank = Headline {
@@ -41,6 +49,9 @@ pub fn Headline.scene(self) -> Scene {
 
   // Someone who saw only the scene could write out the nouns, and each mark between them.
   claim read_aloud(result.sitters) == as_printed(self)
+
+  // The person is never left alone in the first panel.
+  claim result.sitters.size >= 1 and not result.sitters[0].starts_panel
 
   sitters: List<Sitter> = match (@marks[0], @marks[1]) {
     (none, none) => [Sitter { thing: :held_pair(@pair, @holder) }]

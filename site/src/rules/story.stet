@@ -15,7 +15,11 @@ pub type Story {
   // Once a picture settles, it matches its headline as that's now punctuated.
   claim @unrest > 0 or @pictured == @headline.scene()
 
-pub fn Story.new(headline: Headline) -> Story { Story { headline, pictured: headline.scene() } }
+pub fn Story.new(headline: Headline) -> Story {
+  claim result.headline == headline and result.unrest == 0
+
+  Story { headline, pictured: headline.scene() }
+}
 
 pub fn Story.has_room(self, gap: Gap, mark: Mark) -> Bool {
   @headline.marks[gap] is none and mark.fits(gap)
@@ -23,7 +27,8 @@ pub fn Story.has_room(self, gap: Gap, mark: Mark) -> Bool {
 
 // Puts a mark in a gap. Returns false if the gap is taken, or the mark doesn't belong there.
 pub fn Story.punctuate(edit self, gap: Gap, mark: Mark) -> Bool {
-  claim result == old @has_room(gap, mark)
+  claim result == ((old @headline).marks[gap] is none and mark.fits(gap))
+  claim @headline.has_words_of(old @headline)
   claim if result { @headline.marks[gap] == some(mark) } else { identical(self, old self) }
   claim every other in 0..gap_count {
     other == gap or @headline.marks[other] == (old @headline).marks[other]
@@ -37,6 +42,7 @@ pub fn Story.punctuate(edit self, gap: Gap, mark: Mark) -> Bool {
 
 pub fn Story.vacate(edit self, gap: Gap) {
   claim @headline.marks[gap] is none
+  claim @headline.has_words_of(old @headline)
   claim every other in 0..gap_count {
     other == gap or @headline.marks[other] == (old @headline).marks[other]
   }
@@ -56,6 +62,9 @@ pub fn Story.tick(edit self) {
   // A picture that's left alone always settles, and then stays settled.
   claim @ticks_to_settle() == max(old @ticks_to_settle() - 1, 0)
   claim @headline == old @headline
+
+  // Nobody sees one scene turn into another, since that waits for the height of the swarm.
+  claim @pictured == old @pictured or @unrest == full_swarm
 
   if @unrest == 0 { return }
   scene = @headline.scene()

@@ -13,7 +13,8 @@ pub type Gap = Int where 0 <= it < gap_count
 
 // An exclamation mark goes at the end, and the other marks go between nouns.
 pub fn Mark.fits(self, gap: Gap) -> Bool {
-  claim result == if gap < gap_count - 1 { self is :comma | :semicolon } else { self is :exclamation }
+  claim result
+    == if gap < gap_count - 1 { self is :comma | :semicolon } else { self is :exclamation }
 
   (self == :exclamation) == (gap == 2)
 }

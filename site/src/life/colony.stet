@@ -23,8 +23,14 @@ pub type Colony {
   pub readonly census: Census = Census {},
   vacancies: List<Size> = [],
 }
+  claim @births.size == @lineage.parents.size
 
 pub fn Colony.new(edition: Edition) -> Colony {
+  // At dawn there's one comma, which is the misprint.
+  claim result.swimmers.size == 1 and result.births.size == 1
+  claim result.swimmers[0].id == misprint and result.swimmers[0].mark == :comma
+  claim identical(result.births[misprint].at, edition.misprint())
+
   pose = Pose {
     at: edition.misprint(),
     facing: edition.sheets[page_three].placement.up(),
@@ -47,6 +53,10 @@ pub fn Colony.new(edition: Edition) -> Colony {
 }
 
 pub fn Colony.register(edit self, parent: Size, birth: Birth) -> Size {
+  claim result == old @births.size
+  claim identical(@births, old @births + [birth])
+  claim @lineage.parents == old @lineage.parents + [parent]
+
   @births.push(birth)
   @lineage.register(parent)
 }
@@ -59,6 +69,11 @@ pub fn Colony.bear(
   birth: Birth,
   errand: Errand = :straying,
 ) {
+  // The child gets the next number, under which the register has its parent and its birth.
+  claim identical(@births, old @births + [birth])
+  claim @lineage.parents == old @lineage.parents + [parent.id]
+  claim any child in @swimmers { child.id == old @births.size and child.mark == mark }
+
   id = @register(parent.id, birth)
   luck = vec2(random(2 * id), random(2 * id + 1))
   glide = Glide.still(Pose { at: birth.at, facing: direction(luck.x * 99) }, birth.time)

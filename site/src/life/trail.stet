@@ -4,6 +4,7 @@ import shading { Vec2 }
 import ../geometry { box_distance }
 import ../print/layout { photo_size }
 import ../rules/headline { Mark }
+import ../rules/lineage { misprint }
 import ./halftone { Dot }
 import ./outbreak { Outbreak }
 
@@ -13,6 +14,8 @@ pub type Subject = swimmer(slot: Size) | dot(sheet: Size, index: Size)
 pub data Trail { subject: Subject, mark: Mark, ancestry: List<Size>, lit_at: F32 }
 
 pub fn Trail.new(outbreak: Outbreak, subject: Subject) -> Trail {
+  claim result.subject == subject and result.is_true_of(outbreak)
+
   (id, mark) = match subject {
     :swimmer(slot) => (outbreak.colony.swimmers[slot].id, outbreak.colony.swimmers[slot].mark)
     :dot(sheet, index) => (outbreak.desks[sheet].shoal.members[index], Mark.comma)
@@ -29,6 +32,13 @@ pub fn Trail.is_cold(self, outbreak: Outbreak) -> Bool {
 }
 
 pub fn Trail.points(self, outbreak: Outbreak) -> List<Vec2> {
+  // It runs from the mark through each ancestor's birthplace in turn, and through nowhere else.
+  claim result.size == @ancestry.size + 1
+  claim identical(result[0], place_of(outbreak, @subject))
+  claim every step in 0..@ancestry.size {
+    identical(result[step + 1], outbreak.colony.births[@ancestry[step]].at)
+  }
+
   [place_of(outbreak, @subject)] + @ancestry.map(id => outbreak.colony.births[id].at)
 }
 
@@ -69,4 +79,23 @@ fn dot_at(outbreak: Outbreak, point: Vec2, slack: F32) -> Subject? {
   }
 
   nearest
+}
+
+// ## What it means for a trail to be true
+
+// It begins with its subject's own number, goes from child to parent, and ends at the misprint.
+pub spec fn Trail.is_true_of(self, outbreak: Outbreak) -> Bool {
+  @ancestry.size >= 1
+    and identity_of(outbreak, @subject) == some((@ancestry[0], @mark))
+    and @ancestry[@ancestry.size - 1] == misprint
+    and every step in 1..@ancestry.size {
+      outbreak.colony.lineage.parents.get(@ancestry[step - 1]) == some(@ancestry[step])
+    }
+}
+
+spec fn identity_of(outbreak: Outbreak, subject: Subject) -> (Size, Mark)? {
+  match subject {
+    :swimmer(slot) => outbreak.colony.swimmers.get(slot).map(swimmer => (swimmer.id, swimmer.mark))
+    :dot(sheet, index) => (try (try outbreak.desks.get(sheet)).shoal.members.get(index), Mark.comma)
+  }
 }

@@ -1,5 +1,5 @@
 import ../print/edition { page_three }
-import ./morning { outbreak_after }
+import ./morning { outbreak_after, run }
 
 test "a touch on any swimmer, or on a photograph, finds a trail from there to the misprint" {
   outbreak = outbreak_after(28)
@@ -24,4 +24,84 @@ test "at dawn there's nothing to touch but the misprint" {
     outbreak.edition.sheets[page_three].photo().to_table(photo_size / 2),
     1,
   ) is none
+}
+
+// Notes where each new swimmer first appeared, by watching the table and not from the register.
+// It looks once a beat, so a newborn's glide still starts there, and its parent's ends beside it.
+fn witness_births(outbreak: Outbreak, edit birthplaces: Map<Size, Vec2>) {
+  var slots = Map<Size, Size>()
+  for slot, swimmer in outbreak.colony.swimmers { slots[swimmer.id] = slot }
+  expect slots.size == outbreak.colony.swimmers.size
+
+  for child in outbreak.colony.swimmers {
+    if birthplaces.has(child.id) { continue }
+    birthplaces[child.id] = child.glide.from.at
+    slot = slots.get(outbreak.colony.lineage.parents[child.id]) else panic("an orphan")
+    parent = outbreak.colony.swimmers[slot]
+    expect parent.mark == :comma and (parent.at() - child.glide.from.at).length() < 2
+  }
+}
+
+// The top row was born in the headline, and the rest where they stand.
+fn note_dots(outbreak: Outbreak, edit birthplaces: Map<Size, Vec2>) {
+  for sheet, desk in outbreak.desks {
+    for index, id in desk.shoal.members {
+      if birthplaces.has(id) { continue }
+      birthplaces[id] = if index < halftone.columns {
+        parent = outbreak.colony.lineage.parents[id]
+        founder = outbreak.colony.swimmers.first_where(swimmer => swimmer.id == parent)
+          else panic("an orphan")
+        expect founder.mark == :comma and founder.errand is :lodged(berth) and berth.sheet == sheet
+        founder.at()
+      } else {
+        outbreak.edition.sheets[sheet].photo().to_table(Dot(index).home * photo_size)
+      }
+    }
+  }
+}
+
+test "after breakfast, trails run through the places where the ancestors were seen to be born" {
+  set_time_limit(300s)
+  var outbreak = Outbreak(42), birthplaces = Map<Size, Vec2>()
+  birthplaces[misprint] = outbreak.edition.misprint()
+  for _ in 0..170 {
+    run(edit outbreak, 1)
+    witness_births(outbreak, edit birthplaces)
+    note_dots(outbreak, edit birthplaces)
+  }
+
+  // Every photograph has hatched, and newborns have taken the slots of some that dried up.
+  var subjects = List.filled_by(outbreak.colony.swimmers.size, slot => Subject.swimmer(slot))
+  for sheet in 0..outbreak.desks.size {
+    subjects.append(List.filled_by(halftone.dot_count, index => Subject.dot(sheet, index)))
+  }
+
+  expect outbreak.colony.births.size == birthplaces.size > subjects.size > 90_000
+  for subject in subjects {
+    trail = Trail(outbreak, subject)
+    points = trail.points(outbreak)
+    expect points[1..] == trail.ancestry.filter_map(id => birthplaces.get(id))
+    expect points.last() == outbreak.edition.misprint()
+  }
+}
+
+test "in the crowd at breakfast, a touch finds the nearest swimmer, or the dot that's under it" {
+  set_time_limit(300s)
+  outbreak = outbreak_after(120)
+  poses = outbreak.colony.swimmers
+    .filter(swimmer => swimmer.is_alive() and swimmer.glide.to.radius > 0)
+    .map(swimmer => swimmer.glide.pose_at(outbreak.time()))
+  for index in 0..poses.size by 199 {
+    touch = poses[index].at
+    found = subject_at(outbreak, touch, 0.1) else panic("nothing was there")
+    expect place_of(outbreak, found) == poses.min_by(pose => pose.distance(touch))?.at
+  }
+
+  for sheet, desk in outbreak.desks {
+    for index in 0..halftone.dot_count by 1151 {
+      at = Dot(index).place(desk.story.swarm(), outbreak.time())
+      touch = outbreak.edition.sheets[sheet].photo().to_table(at)
+      expect dot_at(outbreak, touch, 0.1) == Subject.dot(sheet, index)
+    }
+  }
 }

@@ -3,6 +3,7 @@ import shading { Vec2 }
 import ./camera { Camera, Shot, whole_table }
 import ./life/cup { saucer }
 import ./life/ferry
+import ./life/order { is_carried, is_in_order }
 import ./life/outbreak { Outbreak }
 import ./life/trail { Trail, subject_at }
 import ./print/edition { Seed }
@@ -41,6 +42,12 @@ pub type World {
   pointer: Vec2 = Vec2.zero(),
   flight: Flight?,
 }
+  // Whatever the viewer does, a headline's marks are just the swimmers that sit in it.
+  claim is_in_order(@outbreak)
+  // No mark is in the air but the one that the viewer holds.
+  claim every slot: Size {
+    is_carried(@outbreak, slot) == (@grip is :swimmer(held) and held == slot)
+  }
 
 pub fn World.new(seed: Seed, window: Vec2) -> World {
   outbreak = Outbreak(seed)

@@ -3,7 +3,7 @@ import shading { Vec2, direction, random, vec2 }
 import ../print/edition { Edition, page_three, sheet_count }
 import ../rules/headline { Mark }
 import ../rules/lineage { Lineage, misprint }
-import ./swimmer { Errand, Glide, Pose, Swimmer }
+import ./swimmer { Berth, Errand, Glide, Pose, Swimmer }
 
 pub const most_commas = 24_000
 
@@ -30,6 +30,7 @@ pub fn Colony.new(edition: Edition) -> Colony {
   claim result.swimmers.size == 1 and result.births.size == 1
   claim result.swimmers[0].id == misprint and result.swimmers[0].mark == :comma
   claim identical(result.births[misprint].at, edition.misprint())
+  claim result.swimmers[0].errand is :misprinted and result.is_sound()
 
   pose = Pose {
     at: edition.misprint(),
@@ -56,6 +57,7 @@ pub fn Colony.register(edit self, parent: Size, birth: Birth) -> Size {
   claim result == old @births.size
   claim identical(@births, old @births + [birth])
   claim @lineage.parents == old @lineage.parents + [parent]
+  claim identical(self, Colony { ..old self, births: @births, lineage: @lineage })
 
   @births.push(birth)
   @lineage.register(parent)
@@ -69,10 +71,20 @@ pub fn Colony.bear(
   birth: Birth,
   errand: Errand = :straying,
 ) {
+  proved require errand is :straying | :growing_up(_)
+
   // The child gets the next number, under which the register has its parent and its birth.
   claim identical(@births, old @births + [birth])
   claim @lineage.parents == old @lineage.parents + [parent.id]
   claim any child in @swimmers { child.id == old @births.size and child.mark == mark }
+
+  // It takes nobody's place.
+  claim if old @is_sound() { @is_sound() and @has_only_bred_since(old self) }
+  claim if old @is_sound() {
+    every berth: Berth {
+      every kind: Mark { @lodgers(berth, kind) == old @lodgers(berth, kind) }
+    }
+  }
 
   id = @register(parent.id, birth)
   luck = vec2(random(2 * id), random(2 * id + 1))
@@ -99,6 +111,9 @@ pub fn Colony.nearest(self, point: Vec2, time: F32, is_wanted: fn(Swimmer) -> Bo
 
 // Births are counted as they happen. This catches up with those who have moved or gone.
 pub fn Colony.take_census(edit self) {
+  claim @has_true_vacancies()
+  claim identical(self, Colony { ..old self, census: @census, vacancies: @vacancies })
+
   var census = Census {}, vacancies = List<Size>()
   for slot, swimmer in @swimmers {
     if swimmer.errand is :gone { vacancies.push(slot) } else { census.include(swimmer) }
@@ -116,4 +131,37 @@ pub fn Census.count(self, mark: Mark) -> Int { @by_mark[Int(mark)] }
 
 pub fn Census.has_room(self, sheet: Size) -> Bool {
   @count(:comma) < most_commas and @by_sheet[sheet] < most_commas / sheet_count
+}
+
+// ## What's claimed of a colony
+
+// Every swimmer is in the register, so it has a birthplace and a parent.
+pub spec fn Colony.is_sound(self) -> Bool {
+  @has_true_vacancies() and every swimmer in @swimmers { swimmer.id < @births.size }
+}
+
+// Only the slots of those that have gone are offered to newborns, and none is offered twice.
+pub spec fn Colony.has_true_vacancies(self) -> Bool {
+  every k, slot in @vacancies {
+    slot < @swimmers.size
+      and @swimmers[slot].errand is :gone
+      and every earlier in 0..k { @vacancies[earlier] < slot }
+  }
+}
+
+// Newborns may have taken vacant slots or new ones, but everyone else is as they were.
+pub spec fn Colony.has_only_bred_since(self, earlier: Colony) -> Bool {
+  @swimmers.size >= earlier.swimmers.size
+    and @births.size >= earlier.births.size
+    and (every slot in @vacancies { earlier.vacancies.has(slot) })
+    and every slot, swimmer in @swimmers {
+      (slot < earlier.swimmers.size and identical(swimmer, earlier.swimmers[slot]))
+        or (swimmer.errand is not :carried
+          and (slot >= earlier.swimmers.size or earlier.vacancies.has(slot)))
+    }
+}
+
+// How many swimmers of this kind sit in this gap.
+pub spec fn Colony.lodgers(self, berth: Berth, mark: Mark) -> Int {
+  @swimmers.count(swimmer => swimmer.sits_in(berth, mark))
 }

@@ -9,6 +9,7 @@ import ./courtship { Stop }
 import ./cup { Cup }
 import ./gutters { Course, Gutters }
 import ./lodging { Desk }
+import ./order { is_carried, is_in_order, is_in_order_with }
 import ./swimmer { Errand, Swimmer, ticks_per_beat }
 
 // For this long, most commas take the same turning at a junction, which gathers them into shoals.
@@ -30,6 +31,9 @@ pub data Outbreak {
 }
 
 pub fn Outbreak.new(seed: Seed) -> Outbreak {
+  claim is_in_order(result)
+  claim every slot: Size { not is_carried(result, slot) }
+
   edition = Edition(seed)
   Outbreak {
     gutters: Gutters(edition),
@@ -48,6 +52,10 @@ pub fn Outbreak.up(self, sheet: Size) -> Vec2 { @edition.sheets[sheet].placement
 
 // The swimmers take turns by their slots, so a sixtieth of them have their beat on each tick.
 pub fn Outbreak.tick(edit self) {
+  proved require is_in_order(self)
+  claim is_in_order(self)
+  claim every slot: Size { is_carried(self, slot) == is_carried(old self, slot) }
+
   @ticks += 1
   cohort = @ticks % ticks_per_beat
   if cohort == 0 { @colony.take_census() }
@@ -55,8 +63,12 @@ pub fn Outbreak.tick(edit self) {
   coffee.tend_cup(edit self)
 
   // An errand changes both its swimmer and the rest, so each swimmer is swapped out for its turn.
-  var swimmer = copy @colony.swimmers[0]
+  // What stands in for it has gone, so that nobody is in the colony twice.
+  var swimmer = Swimmer { ..@colony.swimmers[0], errand: :gone }
   for slot in cohort..@colony.swimmers.size by ticks_per_beat {
+    invariant is_in_order(self) and swimmer.errand is :gone and swimmer.id < @colony.births.size
+    invariant every other: Size { is_carried(self, other) == is_carried(old self, other) }
+
     swap(edit swimmer, edit @colony.swimmers[slot])
     swimmer.wake(@time())
     @run_errand(edit swimmer)
@@ -65,6 +77,13 @@ pub fn Outbreak.tick(edit self) {
 }
 
 fn Outbreak.run_errand(edit self, edit swimmer: Swimmer) {
+  proved require is_in_order_with(self, swimmer)
+  claim is_in_order_with(self, swimmer)
+  claim @colony.has_only_bred_since(old @colony)
+  claim swimmer.id == old swimmer.id and swimmer.mark == old swimmer.mark
+  claim (swimmer.errand is :carried) == (old swimmer.errand is :carried)
+  claim if old swimmer.errand is :gone { swimmer.errand is :gone and identical(self, old self) }
+
   match swimmer.errand {
     :misprinted => {
       swimmer.stand(@up(swimmer.sheet), 0.32)

@@ -70,6 +70,10 @@ pub fn Swimmer.at(self) -> Vec2 { @glide.to.at }
 
 pub fn Swimmer.is_alive(self) -> Bool { @errand is not :drying | :gone }
 
+pub spec fn Swimmer.sits_in(self, berth: Berth, mark: Mark) -> Bool {
+  @mark == mark and @errand is :lodged(own) and own == berth
+}
+
 // How far it swims in a beat.
 pub fn Swimmer.pace(self) -> F32 { 4 + @luck.y * 1.2 + @stain * 3 }
 

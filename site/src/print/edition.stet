@@ -23,6 +23,8 @@ const newsprint = srgb(0xf3ecdc)
 const front_stocks: [Rgb; _] = [srgb(0xf7dcc8), srgb(0xeeeee6), srgb(0xf3e8c6), srgb(0xf5f0e4)]
 
 pub fn Edition.new(seed: Seed) -> Edition {
+  claim result.is_unpunctuated()
+
   var rng = random.new(seed)
   titles = copy_desk.mastheads(edit rng, 1 + front_centers.size)
   stocks = rng.sample(front_stocks, front_centers.size)
@@ -71,6 +73,13 @@ fn gather_news(edit rng: Rng, seed: Seed) -> List<Headline> {
 
   if seed == 1 { news[page_three] = tiger_shark_tank }
   news
+}
+
+// News is printed with no marks, since those would have no parents.
+pub spec fn Edition.is_unpunctuated(self) -> Bool {
+  every headline in @news {
+    every mark in headline.marks { mark is none }
+  }
 }
 
 // Where the first comma is on the table.

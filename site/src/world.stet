@@ -44,6 +44,8 @@ pub type World {
 }
   // Whatever the viewer does, a headline's marks are just the swimmers that sit in it.
   claim is_in_order(@outbreak)
+  // For as long as a trail is lit, it's the family of the mark that it starts from.
+  claim if @trail is some(lit) { lit.is_true_of(@outbreak) }
   // No mark is in the air but the one that the viewer holds.
   claim every slot: Size {
     is_carried(@outbreak, slot) == (@grip is :swimmer(held) and held == slot)
@@ -136,7 +138,9 @@ fn World.carry(edit self) {
 fn World.release(edit self, is_tap: Bool) {
   match replace(edit @grip, :nothing) {
     :nothing => if is_tap { @trail = none }
-    :touching(touched) => if is_tap { @trail = Trail { ..touched, lit_at: @outbreak.time() } }
+    :touching(touched) => if is_tap {
+      @trail = if touched.is_cold(@outbreak) { none } else { Trail(@outbreak, touched.subject) }
+    }
     :cup => @outbreak.cup.let_go()
     // The lights come up again, to show the picture changing.
     :swimmer(slot) => if ferry.set_down(edit @outbreak, slot) { @trail = none }

@@ -61,6 +61,24 @@ test "carrying a comma to the edge of the window moves the camera along" {
   expect world.camera.center.x > start.x + 10 and (world.camera.center.y - start.y).abs() < 0.01
 }
 
+test "a mark that dries up under the finger lights no trail from the stranger who takes its slot" {
+  var world = dawn()
+  pass_ticks(edit world, 75 * 60)
+  swimmers = copy world.outbreak.colony.swimmers
+  var later = copy world.outbreak
+  morning.run(edit later, 10)
+  slot = List
+      .filled_by(swimmers.size, k => k)
+      .first_where(k => swimmers[k].is_alive() and later.colony.swimmers[k].id != swimmers[k].id)
+    else panic("nobody dries up")
+
+  press_at(edit world, swimmers[slot].glide.pose_at(world.outbreak.time()).at)
+  expect world.grip is :touching(touched) and touched.ancestry[0] == swimmers[slot].id
+  pass_ticks(edit world, 10 * 60)
+  world.obey(:release(true))
+  expect world.trail is none
+}
+
 type Meddling = press(spot: u8) | drag(spot: u8) | release(is_tap: Bool) | wait(ticks: u8)
 
 // Mostly the gaps of two headlines, so that steps get in each other's way.

@@ -149,10 +149,23 @@ pub spec fn Colony.has_true_vacancies(self) -> Bool {
   }
 }
 
+// The register has only been added to, and each slot has the same mark as it did, or a newborn.
+pub spec fn Colony.remembers(self, earlier: Colony) -> Bool {
+  @births.size >= earlier.births.size
+    and @swimmers.size >= earlier.swimmers.size
+    and (every id in 0..earlier.births.size {
+      identical(@births[id], earlier.births[id])
+        and @lineage.parents[id] == earlier.lineage.parents[id]
+    })
+    and every slot, was in earlier.swimmers {
+      (@swimmers[slot].id == was.id and @swimmers[slot].mark == was.mark)
+        or @swimmers[slot].id >= earlier.births.size
+    }
+}
+
 // Newborns may have taken vacant slots or new ones, but everyone else is as they were.
 pub spec fn Colony.has_only_bred_since(self, earlier: Colony) -> Bool {
-  @swimmers.size >= earlier.swimmers.size
-    and @births.size >= earlier.births.size
+  @remembers(earlier)
     and (every slot in @vacancies { earlier.vacancies.has(slot) })
     and every slot, swimmer in @swimmers {
       (slot < earlier.swimmers.size and identical(swimmer, earlier.swimmers[slot]))

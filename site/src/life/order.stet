@@ -24,7 +24,9 @@ pub spec fn is_in_order_with(outbreak: Outbreak, swimmer: Swimmer) -> Bool {
 }
 
 spec fn has_sound_parts(outbreak: Outbreak) -> Bool {
-  outbreak.colony.is_sound() and outbreak.edition.is_unpunctuated()
+  outbreak.colony.is_sound()
+    and outbreak.edition.is_unpunctuated()
+    and every desk in outbreak.desks { desk.shoal.is_registered_in(outbreak.colony) }
 }
 
 // How many marks of this kind the headline has in this gap.
@@ -35,4 +37,11 @@ spec fn printed(outbreak: Outbreak, berth: Berth, mark: Mark) -> Int {
 
 pub spec fn is_carried(outbreak: Outbreak, slot: Size) -> Bool {
   slot < outbreak.colony.swimmers.size and outbreak.colony.swimmers[slot].errand is :carried
+}
+
+// Nobody's number, parent or birthplace has changed.
+pub spec fn remembers(outbreak: Outbreak, earlier: Outbreak) -> Bool {
+  outbreak.colony.remembers(earlier.colony)
+    and outbreak.desks.size == earlier.desks.size
+    and every sheet, desk in earlier.desks { outbreak.desks[sheet].shoal.remembers(desk.shoal) }
 }

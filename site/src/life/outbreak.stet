@@ -9,7 +9,7 @@ import ./courtship { Stop }
 import ./cup { Cup }
 import ./gutters { Course, Gutters }
 import ./lodging { Desk }
-import ./order { is_carried, is_in_order, is_in_order_with }
+import ./order { is_carried, is_in_order, is_in_order_with, remembers }
 import ./swimmer { Errand, Swimmer, ticks_per_beat }
 
 // For this long, most commas take the same turning at a junction, which gathers them into shoals.
@@ -54,6 +54,7 @@ pub fn Outbreak.up(self, sheet: Size) -> Vec2 { @edition.sheets[sheet].placement
 pub fn Outbreak.tick(edit self) {
   proved require is_in_order(self)
   claim is_in_order(self)
+  claim remembers(self, old self)
   claim every slot: Size { is_carried(self, slot) == is_carried(old self, slot) }
 
   @ticks += 1
@@ -67,6 +68,7 @@ pub fn Outbreak.tick(edit self) {
   var swimmer = Swimmer { ..@colony.swimmers[0], errand: :gone }
   for slot in cohort..@colony.swimmers.size by ticks_per_beat {
     invariant is_in_order(self) and swimmer.errand is :gone and swimmer.id < @colony.births.size
+    invariant remembers(self, old self)
     invariant every other: Size { is_carried(self, other) == is_carried(old self, other) }
 
     swap(edit swimmer, edit @colony.swimmers[slot])
@@ -79,7 +81,7 @@ pub fn Outbreak.tick(edit self) {
 fn Outbreak.run_errand(edit self, edit swimmer: Swimmer) {
   proved require is_in_order_with(self, swimmer)
   claim is_in_order_with(self, swimmer)
-  claim @colony.has_only_bred_since(old @colony)
+  claim @colony.has_only_bred_since(old @colony) and remembers(self, old self)
   claim swimmer.id == old swimmer.id and swimmer.mark == old swimmer.mark
   claim (swimmer.errand is :carried) == (old swimmer.errand is :carried)
   claim if old swimmer.errand is :gone { swimmer.errand is :gone and identical(self, old self) }

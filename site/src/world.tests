@@ -1,8 +1,10 @@
+import random { Rng }
 import shading { vec2 }
 import ./life/lodging
 import ./life/morning { expect_headlines_match_lodgers }
 import ./life/swimmer { Berth }
-import ./print/edition { page_three }
+import ./print/edition { page_three, sheet_count }
+import ./rules/headline { Mark, gap_count }
 
 fn dawn() -> World { World(1, vec2(800, 500)) }
 
@@ -105,6 +107,71 @@ test "whatever the viewer does, headlines match their marks and none is left in 
 
   world.obey(:release(false))
   expect world.outbreak.colony.swimmers.all(swimmer => swimmer.errand is not :carried)
+}
+
+// A place to press or drag to: mostly a gap in any headline, or a swimmer of any kind.
+fn somewhere(world: World, edit rng: Rng) -> Vec2 {
+  swimmers = world.outbreak.colony.swimmers
+  match rng.below(10) {
+    0 => world.outbreak.cup.at
+    1 => vec2(F32(rng.between(-400, 400)), F32(rng.between(-300, 300)))
+    2..=5 => gap_of(world, rng.below(sheet_count), rng.below(gap_count))
+    else => {
+      (mark, from) = (Mark.all[rng.below(3)], rng.below(swimmers.size))
+      found = swimmers[from..].first_where(swimmer => swimmer.mark == mark) else swimmers[from]
+      found.glide.pose_at(world.outbreak.time()).at
+    }
+  }
+}
+
+const buttons: [Command; _] = [
+  :zoom(0.5), :zoom(2), :show_table, :show_latest_news, :show_courtship, :show_trail,
+  :put_out_trail, :move_cup, :toggle_tour,
+]
+
+fn meddle(edit world: World, edit rng: Rng) {
+  (here, there) = (somewhere(world, edit rng), somewhere(world, edit rng))
+  match rng.below(8) {
+    0 => press_at(edit world, here)
+    1 => drag_to(edit world, there)
+    2 => world.obey(:release(rng.chance(0.5)))
+    3 => world.obey(buttons[rng.below(buttons.size)])
+    else => move_between(edit world, here, there)
+  }
+}
+
+fn punctuation(world: World) -> List<(Size, Mark)> {
+  var marks = List<(Size, Mark)>()
+  for sheet, desk in world.outbreak.desks {
+    marks.append(desk.story.headline.marks.filter_map(mark => some((sheet, try mark))))
+  }
+
+  marks
+}
+
+// A world that ignored its viewer would keep World's claims, and they don't say where marks stand.
+test "in a busy morning, the viewer ferries every kind of mark to every paper, and out again" {
+  set_time_limit(300s)
+  seed = each(2, 42, 999_999)
+  var world = World(seed, vec2(800, 500)), rng = random.new(seed)
+  var brought = Set<(Size, Mark)>(), removed = Set<(Size, Mark)>()
+  for _ in 0..6 {
+    for _ in 0..600 {
+      before = punctuation(world)
+      meddle(edit world, edit rng)
+      after = punctuation(world)
+      for mark in after.filter(one => not before.has(one)) { brought.add(mark) }
+      for mark in before.filter(one => not after.has(one)) { removed.add(mark) }
+      expect_headlines_match_lodgers(world.outbreak)
+      pass_ticks(edit world, rng.below(4))
+    }
+
+    // This lets old stories be replaced, perhaps while the viewer has hold of something.
+    pass_ticks(edit world, 40 * 60)
+  }
+
+  expect brought.size == removed.size == 3 * sheet_count
+  expect world.outbreak.desks.any(desk => desk.reprints > 0)
 }
 
 test "the tour pulls back to show every paper, unless the viewer has taken over" {

@@ -43,3 +43,18 @@ test "a photograph hatches once a comma is in its headline, and all its commas d
     expect trail.has(lodger.id) and trail.last() == misprint
   }
 }
+
+test "on every sheet, a picture has settled within 160 ticks of its headline's last change" {
+  set_time_limit(120s)
+  var outbreak = Outbreak(42), changed_at = [0; sheet_count]
+  for _ in 0..200 * ticks_per_beat {
+    before = outbreak.desks.map(desk => desk.story.headline)
+    outbreak.tick()
+    for sheet, desk in outbreak.desks {
+      if desk.story.headline != before[sheet] { changed_at[sheet] = outbreak.ticks }
+      expect desk.story.unrest == 0 or outbreak.ticks < changed_at[sheet] + 160
+    }
+  }
+
+  expect changed_at.all(tick => tick > 100 * ticks_per_beat)
+}

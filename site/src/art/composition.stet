@@ -15,6 +15,12 @@ const stage_left: F32 = 26
 const horizon: F32 = 11
 const skies: [Paint; _] = [:sky, :cream, :blush]
 
+const hillside: [Bounds; 3] = [
+  Bounds { low: vec2(26.5, 2), high: vec2(59.5, 23.5) },
+  Bounds { low: vec2(45, 27), high: vec2(85, 50) },
+  Bounds { low: vec2(71.5, 2), high: vec2(104.5, 23.5) },
+]
+
 pub fn compose(scene: Scene) -> Figure {
   var picture = backdrop(scene)
   var is_involved = true
@@ -32,17 +38,32 @@ pub fn compose(scene: Scene) -> Figure {
 
 // One of the scene's things, in its place in the picture.
 pub fn pose(scene: Scene, index: Size) -> Figure {
-  thing = things.figure_of(scene.sitters[index].thing)
-  if has_hill(scene) {
-    return if index == 1 {
-      stood(thing, 65, 24, 40, 26)
-    } else {
-      stood(thing, 43 + 22.5 * F32(index), 2, 33, 30)
-    }
-  }
+  (thing, room) = (things.figure_of(scene.sitters[index].thing), stall(scene, index))
+  stood(thing, room.center().x, room.low.y, room.size().x, room.size().y)
+}
 
-  (left, right) = (berth_left(scene, index), berth_left(scene, index + 1))
-  stood(thing, (left + right) / 2, 3, right - left - 3.5, 45)
+// The part of the picture that one of the scene's things has to itself.
+fn stall(scene: Scene, index: Size) -> Bounds {
+  if has_hill(scene) { return hillside[index] }
+  Bounds {
+    low: vec2(berth_left(scene, index) + 1.75, 3),
+    high: vec2(berth_left(scene, index + 1) - 1.75, 48),
+  }
+}
+
+pub proof fn parted_things_have_room(scene: Scene, index: Size, other: Size) {
+  require index < scene.sitters.size <= 3 and other < scene.sitters.size
+
+  // Each stall is inside the frame, and large enough for its thing to be made out.
+  spec own = stall(scene, index)
+  claim 0 < own.low.x and own.low.x + 20 < own.high.x < photo_size.x
+  claim 0 < own.low.y and own.low.y + 20 < own.high.y < photo_size.y
+
+  // There's clear space between any two.
+  spec next = stall(scene, other)
+  claim if index < other {
+    own.high.x + 3 < next.low.x or own.high.y + 3 < next.low.y or next.high.y + 3 < own.low.y
+  }
 }
 
 // Three things in one panel would be small side by side, so the middle one stands behind on a hill.
@@ -62,7 +83,7 @@ fn backdrop(scene: Scene) -> Figure {
   }
 
   if scene.is_sensational { sky.append(sunburst()) }
-  if has_hill(scene) { sky.push(oval(:meadow, 65, 4, 36, 22)) }
+  if has_hill(scene) { sky.push(oval(:meadow, 65, 4, 36, 25)) }
   sky + [block(:meadow, 0, 0, photo_size.x, horizon)] + dividers
 }
 

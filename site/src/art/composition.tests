@@ -1,4 +1,5 @@
 import ../rules/headline { Headline, Mark, tiger_shark_tank }
+import ../rules/words { Holder, Pair }
 
 fn scene_with(verb: Verb, first: Mark?, second: Mark?, last: Mark? = none) -> Scene {
   Headline { ..tiger_shark_tank, verb, marks: [first, second, last] }.scene()
@@ -43,4 +44,43 @@ test "the mayor loves only what comes before a semicolon" {
 
 fn hearts_in(scene: Scene) -> Int {
   compose(scene).count(shape => shape.radii == vec2(1.9, 0.2) and shape.swell == 0) / 2
+}
+
+// The clear space between two figures' boxes, which is negative if they overlap.
+fn space_between(one: Figure, other: Figure) -> F32 {
+  (a, b) = (figure.bounds(one), figure.bounds(other))
+  gap = (a.low - b.high).max(b.low - a.high)
+  outline = (one + other).map(shape => shape.swell).max() else 0
+  max(gap.x, gap.y) - 2 * outline
+}
+
+// A dot is about 0.7 across.
+test "in every headline, things that a mark has parted are drawn at least three dots apart" {
+  set_time_limit(120s)
+  pauses: [Mark?; 3] = [none, :comma, :semicolon]
+  marks = [pauses[each(0..3)], pauses[each(0..3)], none]
+  for pair in Pair.all {
+    for holder in Holder.all {
+      scene = Headline { ..tiger_shark_tank, pair, holder, marks }.scene()
+      posed = List.filled_by(scene.sitters.size, index => pose(scene, index))
+      for index, one in posed {
+        tokens = Verb.all.flat_map(verb => token(verb, figure.bounds(one)))
+        for other in posed[..index] + posed[index + 1..] {
+          expect space_between(one, other) > 2.2 and space_between(tokens, other) > 0
+        }
+      }
+    }
+  }
+}
+
+test "the queen's sword doesn't run into her fish" {
+  marks: [Mark?; 3] = [:comma, :comma, none]
+  scene = Headline { person: :queen, verb: :loves, pair: :sword_fish, holder: :cake, marks }.scene()
+  (sword, fish) = (pose(scene, 0), pose(scene, 1))
+  for x in 0..106 {
+    for y in 0..51 {
+      at = vec2(F32(x), F32(y))
+      expect [sword, fish].any(thing => thing.all(shape => shape.distance(at) > 1))
+    }
+  }
 }

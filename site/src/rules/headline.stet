@@ -52,7 +52,7 @@ pub fn Headline.scene(self) -> Scene {
   claim read_aloud(result.sitters) == as_printed(self)
 
   // The person is never left alone in the first panel.
-  claim result.sitters.size >= 1 and not result.sitters[0].starts_panel
+  claim 1 <= result.sitters.size <= 3 and not result.sitters[0].starts_panel
 
   sitters: List<Sitter> = match (@marks[0], @marks[1]) {
     (none, none) => [Sitter { thing: :held_pair(@pair, @holder) }]

@@ -1,5 +1,6 @@
 import ../rules/headline { Headline, Mark, tiger_shark_tank }
-import ../rules/words { Holder, Pair }
+import ../rules/words { Holder, Pair, Person }
+import ./field_guide { shows, spot }
 
 fn scene_with(verb: Verb, first: Mark?, second: Mark?, last: Mark? = none) -> Scene {
   Headline { ..tiger_shark_tank, verb, marks: [first, second, last] }.scene()
@@ -82,5 +83,75 @@ test "the queen's sword doesn't run into her fish" {
       at = vec2(F32(x), F32(y))
       expect [sword, fish].any(thing => thing.all(shape => shape.distance(at) > 1))
     }
+  }
+}
+
+// Where the person and then each thing can be seen in a picture.
+fn cast_in(picture: Figure, scene: Scene) -> List<Bounds> {
+  cast = [people.portrait(scene.person, scene.verb)]
+    + scene.sitters.map(sitter => things.figure_of(sitter.thing))
+  cast.map(wanted => figure.bounds(spot(picture, wanted) else panic("someone can't be seen")))
+}
+
+test "the picture shows whoever the headline names, doing what it says" {
+  scene = Headline { ..tiger_shark_tank, person: each(Person.all), verb: each(Verb.all) }.scene()
+  picture = compose(scene)
+  for person in Person.all {
+    for verb in Verb.all {
+      // Without its outline, a walker's portrait is a part of a buyer's.
+      portrait = outlined(people.portrait(person, verb))
+      expect (spot(picture, portrait) is not none)
+        == (person == scene.person and verb == scene.verb)
+    }
+  }
+}
+
+test "every thing is in plain view, with a rule at each semicolon and a sunburst for a sensation" (
+  headline: Headline,
+) {
+  scene = headline.scene()
+  picture = compose(scene)
+  cast = cast_in(picture, scene)
+  rules = picture
+    .filter(shape => shape.form == :block and shape.color == shading.srgb(Paint.ink.hex))
+    .map(shape => shape.bounds())
+    .filter(extent => extent.size().y == photo_size.y)
+  expect rules.size == headline.marks[..2].count(mark => mark == some(Mark.semicolon))
+  for index, sitter in scene.sitters {
+    (left, right) = (cast[index], cast[index + 1])
+    expect left.center().x < right.center().x and right.size().max_abs_component() > 20
+    expect rules.any(rule => left.high.x < rule.low.x and rule.high.x < right.low.x)
+      == sitter.starts_panel
+  }
+
+  rays = List.filled_by(100, x => vec2(F32(x), 50.9)).count(at => shows(picture, :lemon, at))
+  expect if headline.marks[2] is none { rays == 0 } else { rays > 30 }
+}
+
+// The paint in the middle of a price tag, a rosette and a heart, and on the stem of a note.
+table token_paint(verb: Verb) -> Paint? {
+  :buys            => :red
+  :wins            => :yellow
+  :loves           => :red
+  :serenades       => :ink
+  :walks or :flees => none
+}
+
+test "each thing before a semicolon wears the verb's token, or is on a lead" {
+  (verb, first, second) =
+    (each(Verb.all), each(Mark.comma, Mark.semicolon), each(Mark.comma, Mark.semicolon))
+  scene = scene_with(verb, first, second)
+  picture = compose(scene)
+
+  // Leaving out all that's there when the mayor flees leaves just his pose, the tokens and the
+  // leads.
+  plain = compose(scene_with(:flees, first, second))
+  added = picture.filter(shape => not plain.has(shape))
+  are_involved = [true, first == :comma, first == :comma and second == :comma]
+  for index, thing in cast_in(picture, scene)[1..] {
+    (corner, is_involved) = (vec2(thing.high.x - 4, thing.low.y + 4), are_involved[index])
+    expect shows(added, if is_involved { token_paint(verb) } else { none }, corner)
+    expect shows(added, :white, corner - vec2(1, 0)) == (is_involved and verb == :buys)
+    expect added.any(shape => shape.b == thing.center()) == (is_involved and verb == :walks)
   }
 }

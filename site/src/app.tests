@@ -6,8 +6,11 @@ import ./life/lodging
 import ./life/morning
 import ./life/outbreak { Outbreak }
 import ./life/swimmer { Berth }
+import ./print/display { caption_letters, headline_letters }
 import ./print/edition { Edition, page_three }
-import ./rules/headline { Gap }
+import ./proofreader { Sighting }
+import ./rules/headline { Gap, Headline }
+import ./tour
 import ./viewer {
   color_at, colors_along, colors_around, colors_near, in_photo, in_shot, is_blue, is_ink, is_orange,
   is_paper, is_red, is_wood, is_yellow, look_after, on_page_three, on_screen, open_table, point_at,
@@ -263,6 +266,46 @@ test "after breakfast the gutters are dark with commas, and an exclamation mark 
 
   // The butter on the toast.
   expect is_yellow(color_at(tab, in_shot(whole_table, vec2(-240, -78))))
+}
+
+test "a later story replaces the first one's headline, picture and caption, on every sheet" {
+  set_time_limit(600s)
+  var model = Outbreak(42)
+  tab = open_table("/?seed=42")
+  tab.click("Tour")
+  morning.run(edit model, 100)
+  look_after(tab, 99600ms)
+  (story, first) = (model.desks[page_three].story, model.edition.news[page_three])
+  expect story.headline.text() == "PIRATE WINS SUN FLOWER HOUSE" and story.unrest == 0
+
+  close = Sighting { tab, shot: tour.opening(model), sheet: model.edition.sheets[page_three] }
+  expect_story(close, story.headline, first)
+  expect close.legibility(caption_letters(:page_three, story.pictured)) > 90
+  expect close.legibility(caption_letters(:page_three, first.scene())) < 70
+
+  // The others take longer, and there's seldom a moment when they've all settled.
+  while model.desks.any(desk => desk.reprints == 0 or desk.story.unrest > 0) {
+    morning.run(edit model, 1)
+  }
+
+  tab.click("Show all")
+  look_after(tab, Duration.from_ms(model.ticks * 1000 / 60) - 100s)
+  for index, sheet in model.edition.sheets {
+    expect_story(
+      Sighting { tab, shot: whole_table, sheet },
+      model.desks[index].story.headline,
+      model.edition.news[index],
+    )
+  }
+}
+
+fn expect_story(seen: Sighting, shown: Headline, replaced: Headline) {
+  expect seen.legibility(headline_letters(seen.sheet.layout, shown)) > 90
+  expect seen.likeness(shown.scene()) > 70
+
+  // Some of another story's strokes and colors will match by chance.
+  expect seen.legibility(headline_letters(seen.sheet.layout, replaced)) < 70
+  expect seen.likeness(replaced.scene()) < 60
 }
 
 test "the wheel zooms out, and a pinch zooms in without picking anything up" {

@@ -24,6 +24,13 @@ const atlas_size = cell * vec2(cells_across, cells_down)
 // A letter on the table. `corner` is where its cell starts in the atlas.
 pub data Sort { quad: Quad, corner: Vec2 }
 
+// Sorts that have been sent to the GPU. A claim can't read a buffer, so it reads `sent`.
+pub type Forme { pub readonly sorts: gpu.Buffer<Sort>, pub readonly sent: ProofOnly<List<Sort>> }
+
+pub fn Forme.new(sorts: List<Sort>) -> Forme {
+  Forme { sorts: gpu.Buffer.of(sorts), sent: proof_only(sorts) }
+}
+
 // One cell of the atlas. Its letter is drawn with `nib`, along the segments from `first` to `end`.
 data Matrix { nib: Nib, first: u32, end: u32 }
 

@@ -75,11 +75,12 @@ pub fn Painter.draw(edit self, world: World, canvas: HTMLCanvasElement) {
 }
 
 fn Painter.catch_up(edit self, world: World) {
-  outbreak = world.outbreak
-  for index, sheet in outbreak.edition.sheets {
-    @features[index].catch_up(sheet, outbreak.desks[index].story)
+  claim every index, desk in world.outbreak.desks {
+    index < @features.size and @features[index].shows(desk.story)
   }
 
+  outbreak = world.outbreak
+  for index, desk in outbreak.desks { @features[index].catch_up(desk.story) }
   @cohorts.catch_up(outbreak)
 
   // The viewer can move a swimmer between its beats.

@@ -1,0 +1,32 @@
+import shading { vec2 }
+import ./life/colony { Birth }
+
+test "a birth notice gives the mark's own parent, time and paper, however full the register is" {
+  var outbreak = Outbreak(1)
+  elsewhere = Birth { at: outbreak.edition.sheets[4].center(), time: 10 }
+  for _ in 1..90_000 { _ = outbreak.colony.register(0, elsewhere) }
+  outbreak.colony.bear(copy outbreak.colony.swimmers[0], :comma, elsewhere)
+  birth = Birth { at: outbreak.edition.sheets[0].center(), time: 60 }
+  outbreak.colony.bear(copy outbreak.colony.swimmers[1], :semicolon, birth)
+  expect BirthNotice(outbreak, Trail(outbreak, :swimmer(2))) == BirthNotice {
+    title: "Semicolon no. 90,002",
+    details: "Born to no. 90,001 at 6:45 am on page two, 2 generations from the misprint.",
+  }
+}
+
+test "the bar shows whichever headline changed last" {
+  set_time_limit(120s)
+  var world = World(42, vec2(800, 500)), changes = 0
+  for _ in 0..150 * 60 {
+    before = world.outbreak.desks.map(desk => desk.story.headline)
+    world.tick()
+    changed = world.outbreak.desks
+      .map(desk => desk.story.headline)
+      .filter(headline => not before.has(headline))
+    if changed.is_empty() { continue }
+    changes += 1
+    expect changed.any(headline => headline.text() == Bulletin(world).headline)
+  }
+
+  expect changes > 30
+}

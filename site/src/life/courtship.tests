@@ -32,3 +32,21 @@ test "no stop has two suitors at once" {
     expect Set.of(courted).size == courted.size > 0
   }
 }
+
+test "the child is an exclamation mark just when the suitor has been at the coffee" {
+  set_time_limit(120s)
+  var outbreak = outbreak_after(100), born = List<Mark>()
+  for _ in 0..60 {
+    known = outbreak.colony.births.size
+    run(edit outbreak, 1)
+    living = outbreak.colony
+    for child in living.swimmers.filter(one => one.id >= known and one.mark != :comma) {
+      parent = living.swimmers.first_where(one => one.id == living.lineage.parents[child.id])
+        else panic("there's no parent")
+      expect parent.errand is :courting(_) and (child.mark == :exclamation) == (parent.stain > 0.3)
+      born.push(child.mark)
+    }
+  }
+
+  expect born.has(:semicolon) and born.has(:exclamation)
+}

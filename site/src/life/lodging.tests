@@ -1,4 +1,6 @@
 import ../rules/lineage { misprint }
+import ./colony { Birth }
+import ./ferry
 import ./halftone { dot_count }
 import ./morning { outbreak_after, run }
 
@@ -57,4 +59,17 @@ test "on every sheet, a picture has settled within 160 ticks of its headline's l
   }
 
   expect changed_at.all(tick => tick > 100 * ticks_per_beat)
+}
+
+test "a mark that isn't a comma neither breeds in a headline nor hatches its photograph" {
+  (mark, gap) = each((Mark.semicolon, 0), (Mark.exclamation, 2))
+  var outbreak = Outbreak(1)
+  birth = Birth { at: place_of(outbreak, Berth { sheet: 5, gap }), time: 0 }
+  outbreak.colony.bear(copy outbreak.colony.swimmers[0], mark, birth)
+  ferry.lift(edit outbreak, 1)
+  expect ferry.set_down(edit outbreak, 1)
+
+  run(edit outbreak, 5)
+  expect outbreak.desks[5].story.headline.marks[gap] == mark
+  expect outbreak.desks[5].shoal.members.is_empty() and outbreak.colony.census.by_sheet[5] == 0
 }

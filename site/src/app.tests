@@ -117,6 +117,17 @@ test "the morning carries on after the browser takes the GPU away" {
   expect is_ink(color_at(tab, gap_on_screen(0))) and is_paper(color_at(tab, gap_on_screen(1)))
 }
 
+test "the morning carries on if the GPU went and came back while the tab was hidden" {
+  set_time_limit(600s)
+  tab = open_table()
+  tab.hide()
+  tab.lose_gpu(1s)
+  wait(8s)
+  tab.show()
+  look_after(tab, 13s)
+  expect is_ink(color_at(tab, gap_on_screen(0))) and is_paper(color_at(tab, gap_on_screen(1)))
+}
+
 test "touching a comma of the photograph lights its trail, by way of the headline, to the misprint" {
   set_time_limit(600s)
   tab = open_table()

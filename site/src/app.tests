@@ -128,6 +128,27 @@ test "the morning carries on if the GPU went and came back while the tab was hid
   expect is_ink(color_at(tab, gap_on_screen(0))) and is_paper(color_at(tab, gap_on_screen(1)))
 }
 
+test "the table is drawn again after any loss of the GPU, whenever the tab was hidden or shown" {
+  set_time_limit(600s)
+  tab = open_table()
+  tab.click("Tour")
+
+  // The bits say whether it's hidden as the GPU goes, while there's none, and as one is found.
+  for hidden in 0..8 {
+    for stage in 0..3 {
+      if (hidden >> stage) % 2 == 1 { tab.hide() } else { tab.show() }
+      if stage == 0 { tab.lose_gpu(3s) }
+      wait(1600ms)
+    }
+
+    tab.show()
+    clock = tab.texts(css(".census time"))
+    look_after(tab, 2s)
+    expect tab.texts(css(".census time")) != clock
+    expect is_wood(color_at(tab, on_page_three(129, 40)))
+  }
+}
+
 test "touching a comma of the photograph lights its trail, by way of the headline, to the misprint" {
   set_time_limit(600s)
   tab = open_table()

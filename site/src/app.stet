@@ -18,6 +18,7 @@ const tick_ms = 1000.0 / 60.0
 const longest_frame_ms = 250.0
 
 var has_gpu: Bool? = none
+var gpus_lost = 0
 var latest: Bulletin? = none
 live seed = parse_seed(router.query("seed")) else 1
 
@@ -30,6 +31,7 @@ task find_gpu {
     if @has_gpu == true {
       await gpu.lost()
       @has_gpu = none
+      @gpus_lost += 1
     }
 
     await sleep(2s)
@@ -50,13 +52,15 @@ task play {
   }
 }
 
+// Runs until its GPU is lost. A hidden tab gets no frames, so it may have another by the next one.
 fn animate(edit world: World, canvas: HTMLCanvasElement) {
   // A release may have been missed while there was no GPU.
   world.obey(:release(false))
 
+  lost_before = @gpus_lost
   var painter = Painter(world.outbreak)
   var now = await Window.next_frame(), unspent = tick_ms / 4
-  while @has_gpu == true {
+  while @gpus_lost == lost_before {
     world.resize(size_of(canvas))
     for command in controls.take_commands() { world.obey(command) }
     while unspent >= tick_ms {

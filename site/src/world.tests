@@ -54,6 +54,23 @@ test "a comma that's let go anywhere else swims off, with its trail still lit" {
   expect 3 < (world.outbreak.colony.swimmers[0].at() - vec2(0, -90)).length() < 20
 }
 
+test "the misprint stays in sight while it jostles at the coffee" {
+  var world = dawn()
+  pass_ticks(edit world, 10 * 60)
+  move_between(edit world, world.outbreak.edition.misprint(), vec2(0, -70))
+  world.obey(:move_cup)
+  for _ in 0..90 {
+    pass_ticks(edit world, 60)
+    misprint = world.outbreak.colony.swimmers[0]
+
+    // A body is drawn along the way that it faces, so one that faces nowhere has no size.
+    expect misprint.glide.pose_at(world.outbreak.time()).facing.length() > 0.99
+    if misprint.stain > 0 { return }
+  }
+
+  panic("it never drank")
+}
+
 test "carrying a comma to the edge of the window moves the camera along" {
   var world = dawn()
   start = world.camera.center

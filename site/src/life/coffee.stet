@@ -41,7 +41,7 @@ pub fn drink(outbreak: Outbreak, edit swimmer: Swimmer, center: Vec2) {
     around = outward.rotate(direction(turn))
     swimmer.swim_to(
       center + around * radius,
-      (around.perpendicular() * turn).normalize_or_zero(),
+      around.perpendicular() * (if turn < 0 { -1 } else { 1 }),
       turn.abs() * radius,
     )
   } else {

@@ -1,6 +1,6 @@
 // A mark that's loose on the table. Once a second, on its own beat, it decides where it will be a
 // second later. The GPU draws the glide in between, and the CPU can work out the same curve.
-import shading { Vec2, direction, mix, saturate, sin }
+import shading { Vec2, direction, mix, saturate, sin, vec2 }
 import ../rules/headline { Gap, Mark }
 import ./gutters { Course }
 
@@ -50,6 +50,7 @@ pub fn Pose.distance(self, point: Vec2) -> F32 { (point - @at).length() - @radiu
 pub fn Glide.still(pose: Pose, time: F32) -> Glide { Glide { from: pose, to: pose, start: time } }
 
 // A cubic curve, which leaves and arrives at the poses' own speeds so that glides join smoothly.
+// Halfway through a turn on the spot the two facings cancel, and it stands upright.
 pub fn Glide.pose_at(self, time: F32) -> Pose {
   t = saturate(time - @start)
   (leaving, arriving, span) =
@@ -58,7 +59,7 @@ pub fn Glide.pose_at(self, time: F32) -> Pose {
   velocity = leaving + (square * 2 + cube * (3 * t)) * t
   Pose {
     at: @from.at + (leaving + (square + cube * t) * t) * t,
-    facing: (velocity + @from.facing.mix(@to.facing, t)).normalize_or_zero(),
+    facing: (velocity + @from.facing.mix(@to.facing, t)).normalize() else vec2(0, -1),
     speed: velocity.length(),
     radius: mix(@from.radius, @to.radius, t),
     wag: mix(@from.wag, @to.wag, t),
@@ -127,7 +128,7 @@ test "a glide starts and ends at its poses, and a swimmer stops exactly on its g
     glide: Glide.still(pose, 0),
   }
 
-  goal = shading.vec2(6, 8)
+  goal = vec2(6, 8)
   for beat in 0..3 {
     before = swimmer.at()
     swimmer.wake(F32(beat))

@@ -1,5 +1,3 @@
-import shading { vec2 }
-
 // These are the same, opposite, square to each other or nothing, which is where sums cancel.
 const ways: [Vec2; _] = [vec2(0, 0), vec2(1, 0), vec2(-1, 0), vec2(0, 1)]
 

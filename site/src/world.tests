@@ -98,6 +98,39 @@ test "a mark that dries up under the finger lights no trail from the stranger wh
   expect world.trail is none
 }
 
+test "a tap on a mark that's drying up lights its trail, for long enough to reach the misprint" {
+  var world = dawn()
+  pass_ticks(edit world, 75 * 60)
+  slot = next_to_dry_up(edit world)
+  (ticks_drying, ticks_pressed) = each((0, 0), (0, 110), (110, 20))
+  pass_ticks(edit world, ticks_drying)
+  drying = copy world.outbreak.colony.swimmers[slot]
+  press_at(edit world, drying.glide.pose_at(world.outbreak.time()).at)
+  pass_ticks(edit world, ticks_pressed)
+  world.obey(:release(true))
+  pass_ticks(edit world, 90)
+  expect world.trail is some(lit) and lit.ancestry[0] == drying.id
+}
+
+// Waits until a swimmer begins to dry up, and returns its slot.
+fn next_to_dry_up(edit world: World) -> Size {
+  loop {
+    world.tick()
+    found = world.outbreak.colony.swimmers.find_where(
+      one => one.errand is :drying
+        and one.glide.start == world.outbreak.time()
+        and one.glide.to.radius > 0
+    )
+    if found is some(slot) { return slot }
+  }
+}
+
+test "the cup can be picked up by its handle" {
+  var world = dawn()
+  press_at(edit world, saucer + vec2(16, -12))
+  expect world.grip is :cup
+}
+
 type Meddling = press(spot: u8) | drag(spot: u8) | release(is_tap: Bool) | wait(ticks: u8)
 
 // Mostly the gaps of two headlines, so that steps get in each other's way.

@@ -1,5 +1,9 @@
 import ../print/edition { page_three }
+import ./colony { Birth }
+import ./ferry
+import ./lodging
 import ./morning { outbreak_after, run }
+import ./swimmer { Berth }
 
 test "a touch on any swimmer, or on a photograph, finds a trail from there to the misprint" {
   outbreak = outbreak_after(28)
@@ -24,6 +28,15 @@ test "at dawn there's nothing to touch but the misprint" {
     outbreak.edition.sheets[page_three].photo().to_table(photo_size / 2),
     1,
   ) is none
+}
+
+test "an exclamation mark in a headline can be touched by its bar" {
+  var outbreak = Outbreak(1)
+  head = lodging.place_of(outbreak, Berth { sheet: page_three, gap: 2 })
+  outbreak.colony.bear(copy outbreak.colony.swimmers[0], :exclamation, Birth { at: head, time: 0 })
+  ferry.lift(edit outbreak, 1)
+  expect ferry.set_down(edit outbreak, 1)
+  expect subject_at(outbreak, head + outbreak.up(page_three) * 6, 2.5) == Subject.swimmer(1)
 }
 
 // Notes where each new swimmer first appeared, by watching the table and not from the register.

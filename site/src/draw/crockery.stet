@@ -2,7 +2,7 @@
 import gpu
 import graphics { RenderPass }
 import shading { Quad, Rgb, Rgba, Vec2, abs, direction, exp, noise, smoothstep, srgb, vec2, white }
-import ../art/figure { moved }
+import ../art/figure { Figure, moved }
 import ../art/shapes { arc, disc, limb }
 import ../life/cup { Cup, Ring, cup_radius, ring_radius }
 import ./breakfast { away_from_window, pieces }
@@ -32,7 +32,7 @@ fn tint_of(ring: Ring, at: Vec2, lens: Lens) -> Rgb {
 // The cup looks larger in the air, and its shadow slides away.
 pub fn draw_cup(edit pass: RenderPass, lens: Lens, cup: Cup) {
   scale = 1 + cup.lift * 0.15
-  china = moved([limb(:white, 8, -6, 2.4, 17, -13, 2), disc(:white, 0, 0, cup_radius)], scale, 0, 0)
+  china = moved(bowl_and_handle(), scale, 0, 0)
   bands = moved([disc(:silver, 0, 0, 12.2), arc(:navy, 0, 0, 12.6, 0.35, 0, 360)], scale, 0, 0)
   breakfast.draw(
     edit pass,
@@ -53,6 +53,10 @@ pub fn draw_cup(edit pass: RenderPass, lens: Lens, cup: Cup) {
   )
 }
 
+fn bowl_and_handle() -> Figure {
+  [limb(:white, 8, -6, 2.4, 17, -13, 2), disc(:white, 0, 0, cup_radius)]
+}
+
 fn coffee_at(offset: Vec2, time: F32) -> Rgb {
   swirl = noise(offset.rotate(direction(offset.length() * 5 - time * 0.4)) * 2.5)
   foam = smoothstep(0.75, 1.3, offset.length() * 0.75 + swirl * 0.55)
@@ -64,4 +68,12 @@ fn steam_at(offset: Vec2, time: F32) -> F32 {
   curl = noise(offset * 0.9 + vec2(0, time * 0.3)) * 2.5
   wisps = smoothstep(0.5, 0.95, noise(vec2(offset.x * 2.2 + curl, offset.y * 0.7 + time * 0.45)))
   wisps * smoothstep(1.6, 0.3, (offset - vec2(0.2, -0.95)).length()) * 0.3
+}
+
+test "the cup can be taken wherever its china is drawn, and hardly anywhere else" {
+  for k in 0..60 * 60 {
+    offset = vec2(F32(k % 60), F32(k / 60)) - 29.5
+    outside = bowl_and_handle().map(shape => shape.distance(offset)).min() else panic("no china")
+    expect if Cup().covers(cup.saucer + offset) { outside < 0.5 } else { outside > 0 }
+  }
 }

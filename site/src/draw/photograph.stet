@@ -7,6 +7,7 @@ import ../art/shapes { Shape }
 import ../geometry
 import ../life/halftone { Dot }
 import ../life/lodging { Desk }
+import ../life/outline { Outline, stroke_at }
 import ../print/edition { Sheet }
 import ../print/layout { Placement, photo_size }
 import ../rules/headline { Scene }
@@ -79,9 +80,11 @@ fn Exposure.body_of(self, dot: Dot, color: Rgb, lens: Lens) -> Body {
       .rotate(@placement.across),
     radius: mix(radius_for(tone, lens), 0.15 + dot.luck.y * 0.08, disguise),
     color: ink.mix(printers_ink, max(disguise, (1 - life) * 0.3)),
-    wag: life * mix(0.25, 1, wildness),
-    stroke: anatomy.stroke_at(lens.time, 1.5, dot.luck.x * 0.3 + dot.home.x * 6),
-    tail: life,
+    outline: Outline {
+      wag: life * mix(0.25, 1, wildness),
+      stroke: stroke_at(lens.time, 1.5, dot.luck.x * 0.3 + dot.home.x * 6),
+      tail: life,
+    },
   }
 }
 

@@ -4,6 +4,7 @@ import gpu
 import graphics { RenderPass }
 import shading { Rgb, Vec2, srgb, vec2 }
 import ../life/outbreak { Outbreak }
+import ../life/outline { Outline }
 import ../life/swimmer { Glide, Pose, Swimmer, ticks_per_beat }
 import ../rules/headline { Mark }
 import ./anatomy { Body }
@@ -80,15 +81,12 @@ fn Sprite.body(self, time: F32) -> Body {
     facing: pose.facing,
     radius: pose.radius,
     color: @color,
-    wag: pose.wag,
-    stroke: anatomy.stroke_at(time, 2.5 + @luck, @luck * 40),
-    dot: if @mark == :semicolon { 1 } else { 0 },
-    bar: if @mark == :exclamation { 1 } else { 0 },
+    outline: Outline.swimming(@mark, pose.wag, @luck, time),
   }
 }
 
 test "only a semicolon has a dot, and only an exclamation mark has a bar" {
   glide = Glide.still(Pose { at: Vec2.zero(), facing: vec2(0, -1) }, 0)
   bodies = Mark.all.map(mark => Sprite { glide, mark, color: printers_ink, luck: 0 }.body(0))
-  expect bodies.map(body => (body.dot, body.bar)) == [(0, 0), (1, 0), (0, 1)]
+  expect bodies.map(body => (body.outline.dot, body.outline.bar)) == [(0, 0), (1, 0), (0, 1)]
 }

@@ -5,7 +5,7 @@ import ./life/cup { saucer }
 import ./life/ferry
 import ./life/order { is_carried, is_in_order }
 import ./life/outbreak { Outbreak }
-import ./life/trail { Trail, subject_at }
+import ./life/trail { Subject, Trail, subject_at }
 import ./print/edition { Seed }
 import ./tour
 
@@ -109,8 +109,13 @@ fn World.press(edit self, at: Vec2) {
     @grip = :cup
     @outbreak.is_cup_the_viewers = true
   } else if subject_at(@outbreak, point, slack) is some(subject) {
-    @grip = :touching(Trail(@outbreak, subject))
+    @grip = :touching(touch(edit @outbreak, subject))
   }
+}
+
+fn touch(edit outbreak: Outbreak, subject: Subject) -> Trail {
+  if subject is :swimmer(slot) { ferry.moisten(edit outbreak, slot) }
+  Trail(outbreak, subject)
 }
 
 fn World.drag(edit self, at: Vec2, shift: Vec2) {
@@ -139,7 +144,11 @@ fn World.release(edit self, is_tap: Bool) {
   match replace(edit @grip, :nothing) {
     :nothing => if is_tap { @trail = none }
     :touching(touched) => if is_tap {
-      @trail = if touched.is_cold(@outbreak) { none } else { Trail(@outbreak, touched.subject) }
+      @trail = if touched.is_cold(@outbreak) {
+        none
+      } else {
+        touch(edit @outbreak, touched.subject)
+      }
     }
     :cup => @outbreak.cup.let_go()
     // The lights come up again, to show the picture changing.

@@ -88,7 +88,10 @@ test "a mark that dries up under the finger lights no trail from the stranger wh
   morning.run(edit later, 10)
   slot = List
       .filled_by(swimmers.size, k => k)
-      .first_where(k => swimmers[k].is_alive() and later.colony.swimmers[k].id != swimmers[k].id)
+      .first_where(
+        k => swimmers[k].errand is not :drying | :gone
+          and later.colony.swimmers[k].id != swimmers[k].id
+      )
     else panic("nobody dries up")
 
   press_at(edit world, swimmers[slot].glide.pose_at(world.outbreak.time()).at)

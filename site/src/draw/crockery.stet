@@ -4,7 +4,7 @@ import graphics { RenderPass }
 import shading { Quad, Rgb, Rgba, Vec2, abs, direction, exp, noise, smoothstep, srgb, vec2, white }
 import ../art/figure { Figure, moved }
 import ../art/shapes { arc, disc, limb }
-import ../life/cup { Cup, Ring, cup_radius, ring_radius }
+import ../life/cup { Cup, Ring, cup_radius, handle_radius, handle_root, handle_tip, ring_radius }
 import ./breakfast { away_from_window, pieces }
 import ./lens { Lens }
 
@@ -54,7 +54,10 @@ pub fn draw_cup(edit pass: RenderPass, lens: Lens, cup: Cup) {
 }
 
 fn bowl_and_handle() -> Figure {
-  [limb(:white, 8, -6, 2.4, 17, -13, 2), disc(:white, 0, 0, cup_radius)]
+  [
+    limb(:white, handle_root.x, handle_root.y, handle_radius, handle_tip.x, handle_tip.y, 2),
+    disc(:white, 0, 0, cup_radius),
+  ]
 }
 
 fn coffee_at(offset: Vec2, time: F32) -> Rgb {

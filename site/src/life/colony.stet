@@ -7,7 +7,8 @@ import ./swimmer { Berth, Errand, Glide, Pose, Swimmer }
 
 pub const most_commas = 24_000
 
-const longest_glide: F32 = 20
+// No part of a swimmer is farther than this from the end of its glide.
+const longest_reach: F32 = 25
 
 pub data Birth { at: Vec2, time: F32 }
 
@@ -94,15 +95,13 @@ pub fn Colony.bear(
   if @vacancies.pop() is some(slot) { @swimmers[slot] = child } else { @swimmers.push(child) }
 }
 
-// The slot of the nearest swimmer that passes the test.
-pub fn Colony.nearest(self, point: Vec2, time: F32, is_wanted: fn(Swimmer) -> Bool) -> Size? {
+// The slot of the swimmer that's nearest to a point. `distance_to` gives none for those that won't
+// do.
+pub fn Colony.nearest(self, point: Vec2, distance_to: fn(Swimmer) -> F32?) -> Size? {
   var nearest: Size? = none, least: F32 = 1e9
   for slot, swimmer in @swimmers {
-    if not is_wanted(swimmer) or (swimmer.at() - point).length() > least + longest_glide {
-      continue
-    }
-
-    distance = swimmer.glide.pose_at(time).distance(point)
+    if (swimmer.at() - point).length() > least + longest_reach { continue }
+    distance = distance_to(swimmer) else continue
     if distance < least { (nearest, least) = (slot, distance) }
   }
 

@@ -1,9 +1,15 @@
 // The coffee cup, and the rings that it leaves wherever it's set down.
 import shading { Vec2, saturate, vec2 }
+import ../geometry { line_distance }
 
 pub const cup_radius: F32 = 14
 pub const ring_radius: F32 = 15
 pub const saucer = vec2(233, 38)
+
+// The ends of the handle, from the middle of the cup.
+pub const handle_root = vec2(8, -6)
+pub const handle_tip = vec2(17, -13)
+pub const handle_radius: F32 = 2.4
 
 const drying_seconds: F32 = 30
 const most_rings = 8
@@ -36,7 +42,10 @@ pub fn Cup.move_to(edit self, point: Vec2) {
   @let_go()
 }
 
-pub fn Cup.covers(self, point: Vec2) -> Bool { (point - @at).length() < cup_radius }
+pub fn Cup.covers(self, point: Vec2) -> Bool {
+  offset = point - @at
+  offset.length() < cup_radius or line_distance(offset, handle_root, handle_tip) < handle_radius
+}
 
 pub fn Cup.stands_at(self, point: Vec2) -> Bool { @lift == 0 and @at == point }
 

@@ -7,6 +7,13 @@ import ./lodging
 import ./outbreak { Outbreak }
 import ./swimmer { Berth, Glide, Pose }
 
+// A fingertip is damp enough to save a mark that's drying up, which gives its trail time to light.
+pub fn moisten(edit outbreak: Outbreak, slot: Size) {
+  if outbreak.colony.swimmers[slot].errand is :drying {
+    outbreak.colony.swimmers[slot].begin(:straying)
+  }
+}
+
 // A mark that's lifted out of a headline stops punctuating it at once.
 pub fn lift(edit outbreak: Outbreak, slot: Size) {
   var swimmer = outbreak.colony.swimmers[slot]

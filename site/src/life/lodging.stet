@@ -83,11 +83,12 @@ fn call_for_mark(edit outbreak: Outbreak, sheet: Size) {
   if not outbreak.desks[sheet].story.has_room(gap, mark) { return }
 
   berth = Berth { sheet, gap }
-  slot = outbreak.colony.nearest(
-    place_of(outbreak, berth),
-    outbreak.time(),
-    swimmer => swimmer.mark == mark and swimmer.errand is :cruising(_),
-  ) else return
+  place = place_of(outbreak, berth)
+  slot = outbreak.colony.nearest(place, swimmer => {
+    if swimmer.mark != mark or swimmer.errand is not :cruising(_) { return none }
+    swimmer.glide.pose_at(outbreak.time()).rough_distance(place)
+  }) else return
+
   outbreak.colony.swimmers[slot].begin(:applying(berth))
 }
 

@@ -3,6 +3,7 @@
 import shading { Vec2, direction, mix, saturate, sin, vec2 }
 import ../rules/headline { Gap, Mark }
 import ./gutters { Course }
+import ./outline { Outline }
 
 pub const ticks_per_beat = 60
 
@@ -45,7 +46,7 @@ pub data Swimmer {
 }
 
 // About how far a point is from the body, and not from the middle of its head.
-pub fn Pose.distance(self, point: Vec2) -> F32 { (point - @at).length() - @radius * 2 }
+pub fn Pose.rough_distance(self, point: Vec2) -> F32 { (point - @at).length() - @radius * 2 }
 
 pub fn Glide.still(pose: Pose, time: F32) -> Glide { Glide { from: pose, to: pose, start: time } }
 
@@ -69,7 +70,15 @@ pub fn Glide.pose_at(self, time: F32) -> Pose {
 // Where it will be at its next beat.
 pub fn Swimmer.at(self) -> Vec2 { @glide.to.at }
 
-pub fn Swimmer.is_alive(self) -> Bool { @errand is not :drying | :gone }
+// How far a point is outside its ink. That's none if it has yet to grow any, or has dried up.
+pub fn Swimmer.distance(self, point: Vec2, time: F32) -> F32? {
+  pose = @glide.pose_at(time)
+  if pose.radius <= 0 { return none }
+
+  offset = (point - pose.at) / pose.radius
+  upright = vec2(offset.dot(pose.facing.perpendicular()), -offset.dot(pose.facing))
+  Outline.swimming(@mark, pose.wag, @luck.x, time).distance(upright) * pose.radius
+}
 
 pub spec fn Swimmer.sits_in(self, berth: Berth, mark: Mark) -> Bool {
   @mark == mark and @errand is :lodged(own) and own == berth

@@ -8,6 +8,9 @@ import ../rules/lineage { misprint }
 import ./halftone { Dot }
 import ./outbreak { Outbreak }
 
+// No part of a photograph's comma is farther than this from its head, or from the photograph.
+const dot_reach: F32 = 1.5
+
 pub type Subject = swimmer(slot: Size) | dot(sheet: Size, index: Size)
 
 // `ancestry` begins with the subject's own number. `lit_at` is the time of the touch.
@@ -52,27 +55,24 @@ fn place_of(outbreak: Outbreak, subject: Subject) -> Vec2 {
   }
 }
 
-// The mark under a finger, which may miss by as much as `slack`.
+// The mark under a finger, which may miss by as much as `slack`. A swimmer comes before the
+// dots that it swims over.
 pub fn subject_at(outbreak: Outbreak, point: Vec2, slack: F32) -> Subject? {
   swimmer_at(outbreak, point, slack) else dot_at(outbreak, point, slack)
 }
 
 fn swimmer_at(outbreak: Outbreak, point: Vec2, slack: F32) -> Subject? {
-  slot = try outbreak.colony.nearest(
-    point,
-    outbreak.time(),
-    swimmer => swimmer.is_alive() and swimmer.glide.to.radius > 0,
-  )
-  pose = outbreak.colony.swimmers[slot].glide.pose_at(outbreak.time())
-  if pose.distance(point) < slack { :swimmer(slot) } else { none }
+  slot = try outbreak.colony.nearest(point, swimmer => swimmer.distance(point, outbreak.time()))
+  distance = try outbreak.colony.swimmers[slot].distance(point, outbreak.time())
+  if distance < slack { :swimmer(slot) } else { none }
 }
 
 fn dot_at(outbreak: Outbreak, point: Vec2, slack: F32) -> Subject? {
   sheet = outbreak.edition.nearest_sheet(point)
   in_photo = outbreak.edition.sheets[sheet].photo().from_table(point)
-  if box_distance(in_photo - photo_size / 2, photo_size / 2) > slack { return none }
+  if box_distance(in_photo - photo_size / 2, photo_size / 2) > slack + dot_reach { return none }
 
-  var nearest: Subject? = none, least = slack + 0.5
+  var nearest: Subject? = none, least = slack + dot_reach
   for index in 0..outbreak.desks[sheet].shoal.members.size {
     distance = (place_of(outbreak, :dot(sheet, index)) - point).length()
     if distance < least { (nearest, least) = (Subject.dot(sheet, index), distance) }

@@ -10,8 +10,7 @@ test "a touch on any swimmer, or on a photograph, finds a trail from there to th
   in_photo = outbreak.edition.sheets[page_three].photo().to_table(photo_size * 0.9)
   expect subject_at(outbreak, in_photo, 0.1) is some(:dot(edition.page_three, _))
 
-  grown =
-    outbreak.colony.swimmers.filter(swimmer => swimmer.is_alive() and swimmer.glide.from.radius > 0)
+  grown = outbreak.colony.swimmers.filter(swimmer => swimmer.glide.from.radius > 0)
   expect grown.size > 100
   for touch in grown.map(swimmer => swimmer.glide.pose_at(outbreak.time()).at) + [in_photo] {
     points = Trail(outbreak, subject_at(outbreak, touch, 0.1) else panic("nothing was there"))
@@ -101,13 +100,13 @@ test "after breakfast, trails run through the places where the ancestors were se
 test "in the crowd at breakfast, a touch finds the nearest swimmer, or the dot that's under it" {
   set_time_limit(300s)
   outbreak = outbreak_after(120)
-  poses = outbreak.colony.swimmers
-    .filter(swimmer => swimmer.is_alive() and swimmer.glide.to.radius > 0)
-    .map(swimmer => swimmer.glide.pose_at(outbreak.time()))
-  for index in 0..poses.size by 199 {
-    touch = poses[index].at
+  time = outbreak.time()
+  seen = outbreak.colony.swimmers.filter(swimmer => swimmer.glide.pose_at(time).radius > 0)
+  for index in 0..seen.size by 199 {
+    touch = seen[index].glide.pose_at(time).at
     found = subject_at(outbreak, touch, 0.1) else panic("nothing was there")
-    expect place_of(outbreak, found) == poses.min_by(pose => pose.distance(touch))?.at
+    nearest = seen.min_by(swimmer => swimmer.distance(touch, time) else panic("it has no ink"))
+    expect place_of(outbreak, found) == nearest.map(swimmer => swimmer.glide.pose_at(time).at)
   }
 
   for sheet, desk in outbreak.desks {

@@ -92,6 +92,25 @@ test "the table can be dragged, and shown whole" {
   }
 }
 
+test "Show all brings back a table that was shown whole and then dragged aside" {
+  set_time_limit(600s)
+  tab = open_table()
+  tab.click("Show all")
+  wait(2s)
+  expect tab.attribute("Show all", "aria-disabled") == "true"
+  point_at(tab, vec2(700, 380))
+  tab.pointer_down()
+  point_at(tab, vec2(100, 10))
+  tab.pointer_up()
+  wait(400ms)
+  expect tab.attribute("Show all", "aria-disabled") != "true"
+
+  tab.click("Show all")
+  look_after(tab, 2s)
+  corner = Edition(1).sheets[page_three].placement.to_table(vec2(116, 40))
+  expect is_paper(color_at(tab, in_shot(whole_table, corner)))
+}
+
 test "the seed in the address prints the edition, and a new edition starts again at dawn" {
   set_time_limit(600s)
   tab = open_table("/?seed=42")

@@ -61,7 +61,12 @@ pub fn Camera.shot(self) -> Shot { Shot { center: @center, size: @window / @zoom
 
 pub fn Camera.can_zoom_in(self) -> Bool { @zoom < closest_zoom * 0.95 }
 
-pub fn Camera.can_zoom_out(self) -> Bool { @zoom > Camera(whole_table, @window).zoom * 1.05 }
+// This also enables Show all, so it's true whenever some of the table is out of sight. A flight
+// never quite arrives, so it leaves a little slack.
+pub fn Camera.can_zoom_out(self) -> Bool {
+  reach = whole_table.size * 0.495
+  not (@sees(whole_table.center - reach) and @sees(whole_table.center + reach))
+}
 
 test "a zoom keeps the same spot under the pointer, and no drag can lose the table" {
   camera = Camera(whole_table, vec2(800, 500))

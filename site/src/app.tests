@@ -125,6 +125,14 @@ test "the seed in the address prints the edition, and a new edition starts again
   expect tab.is_visible("One comma too many")
 }
 
+// A test's random numbers are the same on every run, and the first would choose this edition.
+test "a new edition isn't the one that's already on the table" {
+  set_time_limit(600s)
+  tab = open_table("/?seed=8514")
+  tab.click("New edition")
+  expect tab.address() != "/?seed=8514"
+}
+
 expect parse_seed(each("0", "-3", "tea", "1000000", "")) is none
 
 test "the morning carries on after the browser takes the GPU away" {

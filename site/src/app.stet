@@ -101,7 +101,7 @@ view Page() {
         />
       }
     </div>
-    if @latest is some(news) { <Bar news={news}/> }
+    if @latest is some(news) { <Bar news={news} seed={@seed}/> }
     <Tooltips/>
   </main>
 }

@@ -5,6 +5,7 @@ import router
 import shading { Vec2, vec2 }
 import extra/gestures { Motion, Pointers }
 import ./bulletin { BirthNotice, Bulletin }
+import ./print/edition { Seed, another_seed, roll_count }
 import ./world { Command }
 
 pub var screen: HTMLCanvasElement? = none
@@ -80,7 +81,7 @@ pub view Table() {
   ></canvas>
 }
 
-pub view Bar(news: Bulletin) {
+pub view Bar(news: Bulletin, seed: Seed) {
   <footer>
     <p class="census"><time>{news.clock}</time><span>{news.census}</span></p>
     <button class="plain latest" data-tip="Go to this story" on.click={send(:show_latest_news)}>
@@ -111,7 +112,7 @@ pub view Bar(news: Bulletin) {
         label="New edition"
         icon={icons.newspaper}
         data-tip="Print another morning's papers"
-        on.click={router.push("/?seed={2 + Random.below(9998)}")}
+        on.click={router.push("/?seed={another_seed(seed, Random.below(roll_count))}")}
       />
       <Action
         label="Help"

@@ -9,6 +9,10 @@ import ./layout { Layout, Placement, page_size }
 
 pub type Seed = Int where 1 <= it <= 999_999
 
+// There are few enough of these that a new edition's seed has at most four digits.
+pub const roll_count = 9998
+pub type Roll = Int where 0 <= it < roll_count
+
 pub const sheet_count = 6
 pub const page_three = 1
 
@@ -40,6 +44,13 @@ pub fn Edition.new(seed: Seed) -> Edition {
   }
 
   Edition { seed, sheets, news: gather_news(edit rng, seed) }
+}
+
+// The seed for a new edition, from a random number.
+pub fn another_seed(current: Seed, roll: Roll) -> Seed {
+  claim result != current
+
+  2 + roll
 }
 
 fn print_sheet(

@@ -50,7 +50,7 @@ pub fn Edition.new(seed: Seed) -> Edition {
 pub fn another_seed(current: Seed, roll: Roll) -> Seed {
   claim result != current
 
-  2 + roll
+  if 2 + roll == current { 1 } else { 2 + roll }
 }
 
 fn print_sheet(

@@ -288,6 +288,19 @@ test "the advice makes way for a birth notice, which the keyboard can open and c
   expect tab.is_visible("Advice to readers")
 }
 
+test "the keyboard takes the comma out of a headline, and the tiger shark is whole again" {
+  set_time_limit(600s)
+  tab = open_table()
+  wait(13s)
+  expect tab.is_visible("MAYOR BUYS TIGER, SHARK TANK")
+  for key in ["up", "up", "up", "left", "space", "down", "down", "down", "space"] {
+    tab.press_in(css("canvas"), key)
+  }
+
+  wait(400ms)
+  expect tab.is_visible("MAYOR BUYS TIGER SHARK TANK")
+}
+
 // Runs a morning with no page, until an exclamation mark has been in a headline for a few seconds.
 fn first_sensation() -> (Outbreak, Berth) {
   var model = Outbreak(1)

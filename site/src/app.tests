@@ -1,6 +1,6 @@
 import shading { vec2 }
-import test_tabs { css, open_tab, wait }
-import ./camera { whole_table }
+import test_tabs { BrowserTab, css, open_tab, wait }
+import ./camera { Camera, whole_table }
 import ./life/cup
 import ./life/lodging
 import ./life/morning
@@ -299,6 +299,45 @@ test "the keyboard takes the comma out of a headline, and the tiger shark is who
 
   wait(400ms)
   expect tab.is_visible("MAYOR BUYS TIGER SHARK TANK")
+}
+
+// Presses arrow keys until a place is about in the middle. Each moves a tenth of the window.
+fn steer_to(tab: BrowserTab, edit camera: Camera, place: Vec2) {
+  step = camera.shot().size / 10
+  presses = ((place - camera.center) / step).map(count => count.round())
+  for (count, back, forth) in [(presses.x, "left", "right"), (presses.y, "up", "down")] {
+    for _ in 0..count.abs().to_int_clamped(0, 99) {
+      tab.press(if count < 0 { back } else { forth })
+    }
+  }
+
+  camera.center += presses * step
+}
+
+test "by keys alone, the viewer ferries a comma to every paper, traces it and sets the cup down" {
+  set_time_limit(600s)
+  (tab, model) = (open_table(), Outbreak(1))
+  var view = Camera(tour.opening(model), viewer.canvas_size)
+  tab.press("tab")
+  for sheet, desk in model.desks {
+    tab.press("space")
+    steer_to(tab, edit view, lodging.place_of(model, Berth { sheet, gap: 1 }))
+    tab.press("space")
+    wait(200ms)
+    expect tab.is_visible(Headline { ..desk.story.headline, marks: [none, :comma, none] }.text())
+  }
+
+  // It's set down on bare paper, where it's in the middle to be touched.
+  tab.press("space")
+  steer_to(tab, edit view, model.edition.sheets[5].center())
+  for key in ["space", "escape", "enter"] { tab.press(key) }
+  wait(200ms)
+  expect tab.has_text(css(".clipping h2"), "Comma no.")
+
+  tab.press("escape")
+  tab.press_in("Coffee", "enter")
+  look_after(tab, 3s)
+  expect is_ink(color_at(tab, view.to_window(view.center + vec2(0, 3))))
 }
 
 // Runs a morning with no page, until an exclamation mark has been in a headline for a few seconds.

@@ -24,6 +24,19 @@ main {
 canvas { position: absolute; width: 100%; height: 100%; touch-action: none; cursor: grab; outline-offset: -3px; }
 canvas:active { cursor: grabbing; }
 
+/* The keys act on the middle of the view, so this shows where that is. */
+.stage:has(canvas:focus-visible)::after {
+  content: "";
+  position: absolute;
+  inset: calc(50% - 20px);
+  border: 2px solid var(--ink);
+  border-radius: 50%;
+  outline: 2px solid var(--newsprint);
+  pointer-events: none;
+}
+
+.stage:not(:has(canvas:focus-visible)) .keys { display: none; }
+
 footer {
   display: grid;
   grid-template-columns: 16.5rem minmax(0, 1fr) auto;

@@ -293,7 +293,7 @@ test "the keyboard takes the comma out of a headline, and the tiger shark is who
   tab = open_table()
   wait(13s)
   expect tab.is_visible("MAYOR BUYS TIGER, SHARK TANK")
-  for key in ["up", "up", "up", "left", "space", "down", "down", "down", "space"] {
+  for key in ["up", "up", "left", "space", "down", "down", "down", "space"] {
     tab.press_in(css("canvas"), key)
   }
 

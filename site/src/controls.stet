@@ -61,6 +61,11 @@ fn steer(event: KeyEvent) {
     @shows_help = false
   }
 
+  if event.key == " " and not event.repeat {
+    send(:lift_or_set_down)
+    @shows_help = false
+  }
+
   motion = gestures.key(event, F64(canvas.client_width), F64(canvas.client_height)) else return
   event.prevent_default()
   if motion.scale == 0 { send(:show_table) } else { pan(motion) }
@@ -69,7 +74,7 @@ fn steer(event: KeyEvent) {
 pub view Table() {
   <canvas
     role="img"
-    aria-label="A table of newspapers, overrun by commas. Arrow keys move, plus and minus zoom, and Enter touches the comma in the middle."
+    aria-label="A table of newspapers, overrun by commas. Arrow keys move, plus and minus zoom, Enter touches the comma in the middle, and Space lifts the nearest or sets it down."
     tabindex="0"
     on.mount={@screen = element}
     on.keydown={steer(event)}
@@ -131,6 +136,7 @@ pub view Help() {
     <p><b>"Drag"</b>" one into a headline, or out."</p>
     <p><b>"Move"</b>" the coffee cup onto a paper."</p>
     <p><b>"Scroll"</b>" or pinch to look closer."</p>
+    <p class="keys"><b>"Keys:"</b>" arrows move, Enter touches, and Space lifts or sets down."</p>
   </aside>
 }
 

@@ -16,6 +16,7 @@ pub type Command =
   | press(at: Vec2)
   | drag(at: Vec2, shift: Vec2)
   | release(is_tap: Bool)
+  | lift_or_set_down
   | pan(at: Vec2, shift: Vec2, scale: F32)
   | zoom(scale: F32)
   | show_table
@@ -57,7 +58,11 @@ pub fn World.new(seed: Seed, window: Vec2) -> World {
   World { outbreak, camera: Camera(shot, window), flight: Flight { shot } }
 }
 
-pub fn World.resize(edit self, window: Vec2) { @camera.window = window }
+pub fn World.resize(edit self, window: Vec2) {
+  // A mark that the keys hold has to stay in the middle.
+  @pointer *= window / @camera.window
+  @camera.window = window
+}
 
 pub fn World.tick(edit self) {
   @outbreak.tick()
@@ -80,6 +85,7 @@ pub fn World.obey(edit self, command: Command) {
     :press(at) => @press(at)
     :drag(at, shift) => @drag(at, shift)
     :release(is_tap) => @release(is_tap)
+    :lift_or_set_down => @lift_or_set_down()
     :pan(at, shift, scale) => {
       @take_the_wheel()
       @camera = @camera.dragged(at, shift, scale)
@@ -123,12 +129,38 @@ fn World.drag(edit self, at: Vec2, shift: Vec2) {
   if @grip is :touching(touched)
       and touched.subject is :swimmer(slot)
       and not touched.is_cold(@outbreak) {
-    ferry.lift(edit @outbreak, slot)
-    @last_carried = slot
-    (@grip, @trail) = (:swimmer(slot), Trail(@outbreak, :swimmer(slot)))
+    @lift(slot)
   }
 
   if @is_carrying() { @carry() } else { @camera = @camera.dragged(at, shift, 1) }
+}
+
+// Keys can't aim as a pointer can, so they take whichever swimmer in sight is nearest the middle.
+// It's held there while the view moves.
+fn World.lift_or_set_down(edit self) {
+  was_carrying = @is_carrying()
+  @carry()
+  @release(false)
+  if was_carrying { return }
+
+  slot = @outbreak.colony.nearest(@camera.center, swimmer => {
+    if swimmer.errand is :gone { return none }
+    if not @camera.sees(swimmer.glide.pose_at(@outbreak.time()).at) { return none }
+    swimmer.distance(@camera.center, @outbreak.time())
+  }) else return
+
+  @take_the_wheel()
+  @pointer = @camera.window / 2
+  @lift(slot)
+}
+
+fn World.lift(edit self, slot: Size) {
+  proved require @grip is not :swimmer(_)
+  proved require @outbreak.colony.swimmers.get(slot) is some(one) and one.errand is not :gone
+
+  ferry.lift(edit @outbreak, slot)
+  @last_carried = slot
+  (@grip, @trail) = (:swimmer(slot), Trail(@outbreak, :swimmer(slot)))
 }
 
 fn World.is_carrying(self) -> Bool { @grip is :swimmer(_) | :cup }

@@ -80,6 +80,20 @@ test "carrying a comma to the edge of the window moves the camera along" {
   expect world.camera.center.x > start.x + 10 and (world.camera.center.y - start.y).abs() < 0.01
 }
 
+test "Space lifts only what's in sight, and holds it in the middle even if the window shrinks" {
+  var world = dawn()
+  world.obey(:pan(vec2(400, 250), vec2(0, 200), 1))
+  world.obey(:lift_or_set_down)
+  expect world.grip is :nothing
+
+  world.obey(:pan(vec2(400, 250), vec2(0, -200), 1))
+  world.obey(:lift_or_set_down)
+  middle = world.camera.center
+  world.resize(vec2(300, 200))
+  pass_ticks(edit world, 30)
+  expect (world.outbreak.colony.swimmers[0].at() - middle).length() < 0.01
+}
+
 test "a mark that dries up under the finger lights no trail from the stranger who takes its slot" {
   var world = dawn()
   pass_ticks(edit world, 75 * 60)
@@ -134,7 +148,7 @@ test "the cup can be picked up by its handle" {
   expect world.grip is :cup
 }
 
-type Meddling = press(spot: u8) | drag(spot: u8) | release(is_tap: Bool) | wait(ticks: u8)
+type Meddling = press(spot: u8) | drag(spot: u8) | release(is_tap: Bool) | space | wait(ticks: u8)
 
 // Mostly the gaps of two headlines, so that steps get in each other's way.
 fn spot_of(world: World, spot: u8) -> Vec2 {
@@ -152,6 +166,7 @@ test "whatever the viewer does, headlines match their marks and none is left in 
       :press(spot) => press_at(edit world, spot_of(world, spot))
       :drag(spot) => drag_to(edit world, spot_of(world, spot))
       :release(is_tap) => world.obey(:release(is_tap))
+      :space => world.obey(:lift_or_set_down)
       :wait(ticks) => pass_ticks(edit world, ticks)
     }
 

@@ -29,6 +29,7 @@ pub fn Story.has_room(self, gap: Gap, mark: Mark) -> Bool {
 pub fn Story.punctuate(edit self, gap: Gap, mark: Mark) -> Bool {
   claim result == ((old @headline).marks[gap] is none and mark.fits(gap))
   claim @headline.has_words_of(old @headline)
+  claim @pictured == old @pictured
   claim if result { @headline.marks[gap] == some(mark) } else { identical(self, old self) }
   claim every other in 0..gap_count {
     other == gap or @headline.marks[other] == (old @headline).marks[other]
@@ -42,6 +43,7 @@ pub fn Story.punctuate(edit self, gap: Gap, mark: Mark) -> Bool {
 
 pub fn Story.vacate(edit self, gap: Gap) {
   claim @headline.marks[gap] is none
+  claim @pictured == old @pictured
   claim @headline.has_words_of(old @headline)
   claim every other in 0..gap_count {
     other == gap or @headline.marks[other] == (old @headline).marks[other]
@@ -53,6 +55,7 @@ pub fn Story.vacate(edit self, gap: Gap) {
 
 pub fn Story.reprint(edit self, headline: Headline) {
   claim @headline == headline
+  claim @pictured == old @pictured
 
   @unrest = max(@unrest, 1)
   @headline = headline

@@ -175,17 +175,15 @@ fn World.carry(edit self) {
 fn World.release(edit self, is_tap: Bool) {
   match replace(edit @grip, :nothing) {
     :nothing => if is_tap { @trail = none }
-    :touching(touched) => if is_tap {
-      @trail = if touched.is_cold(@outbreak) {
-        none
-      } else {
-        touch(edit @outbreak, touched.subject)
-      }
-    }
+    :touching(touched) => if is_tap { @light(touched) }
     :cup => @outbreak.cup.let_go()
     // The lights come up again, to show the picture changing.
     :swimmer(slot) => if ferry.set_down(edit @outbreak, slot) { @trail = none }
   }
+}
+
+fn World.light(edit self, touched: Trail) {
+  @trail = if touched.is_cold(@outbreak) { none } else { touch(edit @outbreak, touched.subject) }
 }
 
 // Brings the cup to the middle of the view. If the viewer has left it in sight, it goes home.

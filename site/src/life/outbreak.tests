@@ -44,3 +44,33 @@ test "a swimmer is born beside the comma that the register calls its parent" {
 test "the same seed has the same morning" {
   expect outbreak_after(30).colony == outbreak_after(30).colony
 }
+
+// A link to an edition has to go on showing the morning that it did when it was shared.
+test "left alone, a seed has the news, births and punctuation that it has always had" {
+  set_time_limit(120s)
+  expect digest_of_morning(1) == (93_820, 15475360626951770883)
+  expect digest_of_morning(42) == (93_756, 16486810051782702109)
+  expect digest_of_morning(999_999) == (93_772, 5263751463427792157)
+}
+
+// Sums up who was born to whom, when and where, and what every headline said on every tick.
+fn digest_of_morning(seed: Seed) -> (Int, u64) {
+  var outbreak = Outbreak(seed), digest: u64 = 0
+  for _ in 0..150 * 60 {
+    outbreak.tick()
+    for desk in outbreak.desks { digest = stirred(digest, desk.story.headline.text()) }
+  }
+
+  for id, birth in outbreak.colony.births {
+    place = "{birth.at.x.to_fixed(1)} {birth.at.y.to_fixed(1)}"
+    digest = stirred(digest, "{outbreak.colony.lineage.parents[id]} {birth.time} {place}")
+  }
+
+  (outbreak.colony.births.size, digest)
+}
+
+fn stirred(digest: u64, text: Str) -> u64 {
+  var mixed = digest
+  for byte in text.bytes { mixed = mixed *% 1_000_003 +% u64(byte) }
+  mixed
+}

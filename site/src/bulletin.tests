@@ -1,5 +1,6 @@
 import shading { vec2 }
 import ./life/colony { Birth }
+import ./print/edition { page_three }
 
 test "a birth notice gives the mark's own parent, time and paper, however full the register is" {
   var outbreak = Outbreak(1)
@@ -29,4 +30,21 @@ test "the bar shows whichever headline changed last" {
   }
 
   expect changes > 30
+}
+
+test "the count doesn't leap when page three's photograph hatches" {
+  var world = World(1, vec2(800, 500))
+  expect Bulletin(world).census == "One comma too many"
+  while Bulletin(world).clock != "5:47 am" {
+    expect commas_in(Bulletin(world)) < 100
+    world.tick()
+  }
+
+  expect world.outbreak.desks[page_three].shoal.members.size == 11_520
+}
+
+fn commas_in(bulletin: Bulletin) -> Int {
+  if bulletin.census == "One comma too many" { return 1 }
+  figure = bulletin.census.strip_suffix(" commas too many") else panic("that's no count")
+  figure.replace(",", "").to_int() else panic("that's no number")
 }

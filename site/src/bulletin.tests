@@ -43,6 +43,23 @@ test "the count doesn't leap when page three's photograph hatches" {
   expect world.outbreak.desks[page_three].shoal.members.size == 11_520
 }
 
+test "all morning, the count is of the commas that are swimming, in a headline or being carried" {
+  set_time_limit(120s)
+  var world = World(each(1, 42, 999_999), vec2(800, 500))
+  for second in 0..150 {
+    if second % 20 == 15 { world.obey(:lift_or_set_down) }
+
+    // One that has dried up is struck off at the next census, within a second.
+    drying =
+      world.outbreak.colony.swimmers.count(one => one.mark == :comma and one.errand is :drying)
+    for _ in 0..60 { world.tick() }
+    living =
+      world.outbreak.colony.swimmers.count(one => one.mark == :comma and one.errand is not :gone)
+    expect living <= commas_in(Bulletin(world)) <= living + drying
+    if second == 15 { expect world.grip is :swimmer(_) }
+  }
+}
+
 fn commas_in(bulletin: Bulletin) -> Int {
   if bulletin.census == "One comma too many" { return 1 }
   figure = bulletin.census.strip_suffix(" commas too many") else panic("that's no count")

@@ -360,7 +360,8 @@ test "after breakfast the gutters are dark with commas, and an exclamation mark 
   tab = open_table()
   tab.click("Show all")
   look_after(tab, Duration.from_ms(model.ticks * 1000 / 60))
-  expect tab.has_text(css(".census time"), "8:0") and tab.has_text(css(".census span"), "93,")
+  expect tab.has_text(css(".census time"), "8:0")
+  expect 23_000 < viewer.commas_in(tab.texts(css(".census span"))[0]) <= 24_000
 
   sheet = model.edition.sheets[berth.sheet]
   bar = lodging.place_of(model, berth) + sheet.placement.up() * 6

@@ -23,8 +23,9 @@ pub data Bulletin {
 
 pub fn Bulletin.new(world: World) -> Bulletin {
   outbreak = world.outbreak
-  commas =
-    outbreak.colony.census.count(:comma) + outbreak.desks.sum(desk => desk.shoal.members.size)
+
+  // A photograph's dots aren't counted, since they hatch by the thousand and would hide the rest.
+  commas = outbreak.colony.census.count(:comma)
   Bulletin {
     clock: clock_at(outbreak.time()),
     census: if commas == 1 {

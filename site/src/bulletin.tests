@@ -1,6 +1,7 @@
 import shading { vec2 }
 import ./life/colony { Birth }
 import ./print/edition { page_three }
+import ./viewer { commas_in }
 
 test "a birth notice gives the mark's own parent, time and paper, however full the register is" {
   var outbreak = Outbreak(1)
@@ -36,11 +37,23 @@ test "the count doesn't leap when page three's photograph hatches" {
   var world = World(1, vec2(800, 500))
   expect Bulletin(world).census == "One comma too many"
   while Bulletin(world).clock != "5:47 am" {
-    expect commas_in(Bulletin(world)) < 100
+    expect commas_in(Bulletin(world).census) < 100
     world.tick()
   }
 
   expect world.outbreak.desks[page_three].shoal.members.size == 11_520
+  while Bulletin(world).clock != "8:00 am" { world.tick() }
+  expect 20_000 <= commas_in(Bulletin(world).census) <= 24_000
+}
+
+test "at 5:46 am a dot that isn't counted still has its number, and a trail to the misprint" {
+  var world = World(1, vec2(800, 500))
+  while Bulletin(world).clock != "5:46 am" { world.tick() }
+  corner = world.outbreak.edition.sheets[page_three].photo().to_table(vec2(100, 45))
+  world.obey(:press(world.camera.to_window(corner)))
+  world.obey(:release(true))
+  expect world.trail is some(lit) and lit.subject is :dot(_, _) and lit.ancestry.last() == 0
+  expect Bulletin(world).notice is some(notice) and notice.title.starts_with("Comma no. 10,2")
 }
 
 test "all morning, the count is of the commas that are swimming, in a headline or being carried" {
@@ -55,13 +68,7 @@ test "all morning, the count is of the commas that are swimming, in a headline o
     for _ in 0..60 { world.tick() }
     living =
       world.outbreak.colony.swimmers.count(one => one.mark == :comma and one.errand is not :gone)
-    expect living <= commas_in(Bulletin(world)) <= living + drying
+    expect living <= commas_in(Bulletin(world).census) <= living + drying
     if second == 15 { expect world.grip is :swimmer(_) }
   }
-}
-
-fn commas_in(bulletin: Bulletin) -> Int {
-  if bulletin.census == "One comma too many" { return 1 }
-  figure = bulletin.census.strip_suffix(" commas too many") else panic("that's no count")
-  figure.replace(",", "").to_int() else panic("that's no number")
 }

@@ -64,6 +64,13 @@ pub fn colors_near(tab: BrowserTab, at: Vec2) -> List<TestColor> {
 
 pub fn point_at(tab: BrowserTab, at: Vec2) { tab.point_at(css("canvas"), F64(at.x), F64(at.y)) }
 
+// The number in the bar's count.
+pub fn commas_in(census: Str) -> Int {
+  if census == "One comma too many" { return 1 }
+  figure = census.strip_suffix(" commas too many") else panic("that's no count")
+  figure.replace(",", "").to_int() else panic("that's no number")
+}
+
 pub fn is_ink(color: TestColor) -> Bool { max(color.r, max(color.g, color.b)) < 110 }
 pub fn is_paper(color: TestColor) -> Bool { min(color.r, min(color.g, color.b)) > 165 }
 

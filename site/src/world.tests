@@ -250,3 +250,52 @@ test "the tour pulls back to show every paper, unless the viewer has taken over"
   expect toured.outbreak.edition.sheets.all(sheet => toured.camera.sees(sheet.center()))
   expect steered.camera == dawn().camera
 }
+
+// Seed 42 after 25 seconds, as soon as a comma has made this many quarter turns around its stop.
+// Gives that comma's slot, and where the stop is.
+fn mid_dance(beats: Int) -> (World, Size, Vec2) {
+  var world = World(42, vec2(800, 500))
+  pass_ticks(edit world, 25 * 60)
+  loop {
+    world.tick()
+    for slot, swimmer in world.outbreak.colony.swimmers {
+      if swimmer.errand is :courting(stop)
+          and swimmer.beats == beats
+          and swimmer.glide.start == world.outbreak.time() {
+        return (world, slot, world.outbreak.stops[swimmer.sheet][stop].at)
+      }
+    }
+  }
+}
+
+fn place_of(world: World, slot: Size) -> Vec2 {
+  world.outbreak.colony.swimmers[slot].glide.pose_at(world.outbreak.time()).at
+}
+
+fn carry_off(edit world: World, slot: Size, is_by_key: Bool = false) {
+  if is_by_key {
+    from = world.camera.to_window(place_of(world, slot))
+    world.obey(:pan(world.camera.window / 2, world.camera.window / 2 - from, 1))
+    world.obey(:lift_or_set_down)
+  } else {
+    press_at(edit world, place_of(world, slot))
+    drag_to(edit world, world.camera.center)
+  }
+
+  expect world.grip is :swimmer(held) and held == slot
+}
+
+fn children_of(world: World, stop: Vec2) -> Int {
+  world.outbreak.colony.births.count(birth => birth.at == stop)
+}
+
+test "once its suitor is carried off, a stop isn't shown as a courtship, and has no child" {
+  var (world, slot, stop) = mid_dance(each(1, 2, 4))
+  carry_off(edit world, slot, is_by_key: each(false, true))
+  for _ in 0..7 * 60 {
+    expect tour.courtship_shot(world.outbreak)?.center != some(stop)
+    world.tick()
+  }
+
+  expect children_of(world, stop) == 0
+}

@@ -3,7 +3,7 @@ import shading { Vec2 }
 import ./camera { Camera, Shot, whole_table }
 import ./life/cup { saucer }
 import ./life/ferry
-import ./life/order { is_carried, is_in_order }
+import ./life/order { has_its_suitors, is_carried, is_in_order }
 import ./life/outbreak { Outbreak }
 import ./life/trail { Subject, Trail, subject_at }
 import ./print/edition { Seed }
@@ -45,6 +45,8 @@ pub type World {
 }
   // Whatever the viewer does, a headline's marks are just the swimmers that sit in it.
   claim is_in_order(@outbreak)
+  // Whatever the viewer does, no stop is left courting nobody.
+  claim has_its_suitors(@outbreak)
   // For as long as a trail is lit, it's the family of the mark that it starts from.
   claim if @trail is some(lit) { lit.is_true_of(@outbreak) }
   // No mark is in the air but the one that the viewer holds.

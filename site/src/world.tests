@@ -299,3 +299,40 @@ test "once its suitor is carried off, a stop isn't shown as a courtship, and has
 
   expect children_of(world, stop) == 0
 }
+
+// World's claim doesn't say where a suitor is, or that Courtship finds a dance whenever there is
+// one.
+test "however many suitors are carried off, Courtship goes to the newest dance that's left" {
+  set_time_limit(120s)
+  seed = each(2, 42, 999_999)
+  var world = World(seed, vec2(800, 500)), rng = random.new(seed), lifted = Set<Int>()
+  pass_ticks(edit world, 20 * 60)
+  for _ in 0..400 {
+    swimmers = copy world.outbreak.colony.swimmers
+    suitors = List.filled_by(swimmers.size, k => k).filter(k => swimmers[k].errand is :courting(_))
+    if not suitors.is_empty() and rng.chance(0.4) {
+      slot = suitors[rng.below(suitors.size)]
+      move_between(edit world, place_of(world, slot), place_of(world, slot) + vec2(0, 30))
+      if world.last_carried == slot { lifted.add(swimmers[slot].beats) }
+    }
+
+    expect_newest_dance(world)
+    pass_ticks(edit world, rng.below(20))
+  }
+
+  // They were lifted on their way, and at every beat of the dance.
+  expect lifted.size == 12
+}
+
+fn expect_newest_dance(world: World) {
+  dancers =
+    world.outbreak.colony.swimmers.filter(one => one.errand is :courting(_) and one.beats > 0)
+  shot = tour.courtship_shot(world.outbreak)
+  expect (shot is none) == dancers.is_empty()
+  began = dancers.map(one => one.glide.start - F32(one.beats)).max() else return
+  expect dancers.any(
+    one => one.glide.start - F32(one.beats) > began - 0.01
+      and shot is some(seen)
+      and (one.at() - seen.center).length() < 2.1
+  )
+}

@@ -177,3 +177,8 @@ pub spec fn Colony.has_only_bred_since(self, earlier: Colony) -> Bool {
 pub spec fn Colony.lodgers(self, berth: Berth, mark: Mark) -> Int {
   @swimmers.count(swimmer => swimmer.sits_in(berth, mark))
 }
+
+// How many swimmers are dancing around this stop.
+pub spec fn Colony.dancers(self, sheet: Size, stop: Size) -> Int {
+  @swimmers.count(swimmer => swimmer.dances_around(sheet, stop))
+}

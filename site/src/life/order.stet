@@ -35,6 +35,21 @@ spec fn printed(outbreak: Outbreak, berth: Berth, mark: Mark) -> Int {
   if desk.story.headline.marks[berth.gap] == some(mark) { 1 } else { 0 }
 }
 
+// A stop is only being courted while a suitor is dancing around it.
+pub spec fn has_its_suitors(outbreak: Outbreak) -> Bool {
+  every sheet: Size {
+    every stop: Size {
+      if is_courted(outbreak, sheet, stop) { outbreak.colony.dancers(sheet, stop) > 0 }
+    }
+  }
+}
+
+spec fn is_courted(outbreak: Outbreak, sheet: Size, stop: Size) -> Bool {
+  sheet < outbreak.stops.size
+    and stop < outbreak.stops[sheet].size
+    and outbreak.stops[sheet][stop].is_courted(outbreak.time())
+}
+
 pub spec fn is_carried(outbreak: Outbreak, slot: Size) -> Bool {
   slot < outbreak.colony.swimmers.size and outbreak.colony.swimmers[slot].errand is :carried
 }

@@ -84,6 +84,10 @@ pub spec fn Swimmer.sits_in(self, berth: Berth, mark: Mark) -> Bool {
   @mark == mark and @errand is :lodged(own) and own == berth
 }
 
+pub spec fn Swimmer.dances_around(self, sheet: Size, stop: Size) -> Bool {
+  @sheet == sheet and @errand is :courting(own) and own == stop and @beats > 0
+}
+
 // How far it swims in a beat.
 pub fn Swimmer.pace(self) -> F32 { 4 + @luck.y * 1.2 + @stain * 3 }
 

@@ -1,3 +1,4 @@
+import math
 import shading { vec2 }
 import test_tabs { BrowserTab, css, open_tab, wait }
 import ./camera { Camera, whole_table }
@@ -239,6 +240,35 @@ test "close up, a comma dances around a blushing stop, and they raise a blue sem
   look_after(tab, 6s)
   expect colors_around(tab, stop, 1.05 * unit).any(is_blue)
   expect colors_around(tab, stop, 2 * unit).any(is_red)
+}
+
+test "a second after a dancing comma is dragged away, its stop is plain print" {
+  set_time_limit(600s)
+  tab = open_table("/?seed=42")
+  wait(25s)
+  tab.click("Courtship")
+  look_after(tab, 1400ms)
+  (stop, unit) = (viewer.canvas_size / 2, viewer.canvas_size.y / 14)
+  expect is_red(color_at(tab, stop))
+  expect colors_around(tab, stop, 1.6 * unit).count(is_blushing) > 20
+
+  // The suitor is the one that's flushed.
+  turn = colors_around(tab, stop, 1.1 * unit).find_where(color => is_red(color) and color.r < 180)
+    else panic("nobody is dancing")
+  point_at(tab, stop + shading.direction(F32(turn) * math.tau / 40) * (1.1 * unit))
+  tab.pointer_down()
+  point_at(tab, vec2(600, 100))
+  tab.pointer_up()
+  tab.press("escape")
+  look_after(tab, 1s)
+  expect is_ink(color_at(tab, stop))
+  for radius in [0.25, 0.8, 1.6] {
+    expect not colors_around(tab, stop, F32(radius) * unit).any(is_blushing)
+  }
+}
+
+fn is_blushing(color: test_tabs.TestColor) -> Bool {
+  color.r - color.g > 25 and color.g - color.b < 15
 }
 
 test "the cup leaves a ring, which commas crowd while others stream down the gutters" {

@@ -1,5 +1,6 @@
 import random { Rng }
 import shading { vec2 }
+import ./life/courtship { Stop }
 import ./life/lodging
 import ./life/morning { expect_headlines_match_lodgers }
 import ./life/swimmer { Berth }
@@ -300,6 +301,67 @@ test "once its suitor is carried off, a stop isn't shown as a courtship, and has
   expect children_of(world, stop) == 0
 }
 
+fn stop_at(world: World, at: Vec2) -> Stop {
+  world.outbreak.stops.flat_map(stops => stops).first_where(stop => stop.at == at)
+    else panic("there's no stop there")
+}
+
+test "a jilted stop loses its blush within a second, and can be courted again" {
+  var (world, slot, stop) = mid_dance(each(1, 2, 6, 11))
+  carry_off(edit world, slot)
+  expect stop_at(world, stop).promised_until <= world.outbreak.time()
+  pass_ticks(edit world, 59)
+  expect stop_at(world, stop).blushes_until < world.outbreak.time()
+
+  world.obey(:release(false))
+  for _ in 0..600 {
+    pass_ticks(edit world, 60)
+    if stop_at(world, stop).is_courted { return }
+  }
+
+  panic("nobody came")
+}
+
+test "a suitor that's only touched lights its trail, dances on and has its child" {
+  var (world, slot, stop) = mid_dance(2)
+  press_at(edit world, place_of(world, slot))
+  world.obey(:release(true))
+  expect world.trail is some(lit) and lit.subject == :swimmer(slot)
+  pass_ticks(edit world, 8 * 60)
+  expect stop_at(world, stop).is_courted and children_of(world, stop) == 1
+}
+
+fn child_at(world: World, stop: Vec2) -> Size {
+  world.outbreak.colony.swimmers.find_where(one => one.errand == :growing_up(stop))
+    else panic("there's no child")
+}
+
+test "a child whose parent is carried off grows up as usual, with its trail through that parent" {
+  var (world, slot, stop) = mid_dance(5)
+  var undisturbed = copy world
+  (parent, child) = (world.outbreak.colony.swimmers[slot].id, child_at(world, stop))
+  carry_off(edit world, slot)
+  expect not stop_at(world, stop).is_courted
+  pass_ticks(edit world, 7 * 60)
+  pass_ticks(edit undisturbed, 7 * 60)
+  grown = world.outbreak.colony.swimmers[child]
+  expect grown == undisturbed.outbreak.colony.swimmers[child] and grown.errand is :straying
+
+  trail = Trail(world.outbreak, :swimmer(child))
+  points = trail.points(world.outbreak)
+  expect points[1..3] == [stop, world.outbreak.colony.births[parent].at]
+  expect points.last() == world.outbreak.edition.misprint()
+}
+
+test "lifting the child ends nothing" {
+  var (world, slot, stop) = mid_dance(8)
+  carry_off(edit world, child_at(world, stop))
+  pass_ticks(edit world, 2 * 60)
+  expect stop_at(world, stop).is_courted
+    and stop_at(world, stop).blushes_until > world.outbreak.time() + 1
+  expect world.outbreak.colony.swimmers[slot].errand is :courting(_)
+}
+
 // World's claim doesn't say where a suitor is, or that Courtship finds a dance whenever there is
 // one.
 test "however many suitors are carried off, Courtship goes to the newest dance that's left" {
@@ -307,13 +369,14 @@ test "however many suitors are carried off, Courtship goes to the newest dance t
   seed = each(2, 42, 999_999)
   var world = World(seed, vec2(800, 500)), rng = random.new(seed), lifted = Set<Int>()
   pass_ticks(edit world, 20 * 60)
-  for _ in 0..400 {
-    swimmers = copy world.outbreak.colony.swimmers
-    suitors = List.filled_by(swimmers.size, k => k).filter(k => swimmers[k].errand is :courting(_))
-    if not suitors.is_empty() and rng.chance(0.4) {
-      slot = suitors[rng.below(suitors.size)]
+  for _ in 0..600 {
+    beats = rng.below(12)
+    found = world.outbreak.colony.swimmers.find_where(
+      one => one.errand is :courting(_) and one.beats == beats
+    )
+    if found is some(slot) and rng.chance(0.25) {
       move_between(edit world, place_of(world, slot), place_of(world, slot) + vec2(0, 30))
-      if world.last_carried == slot { lifted.add(swimmers[slot].beats) }
+      if world.last_carried == slot { lifted.add(beats) }
     }
 
     expect_newest_dance(world)

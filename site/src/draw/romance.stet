@@ -3,7 +3,7 @@ import gpu
 import graphics { RenderPass }
 import shading { Quad, Rgba, Vec2, abs, fract, mix, sin, smoothstep, srgb, vec2 }
 import ../geometry { line_distance, share_along }
-import ../life/courtship { Stop, family_beats, wooing_beats }
+import ../life/courtship { Stop, cooling_seconds, family_beats, wooing_beats }
 import ../life/outbreak { Outbreak }
 import ./lens { Lens, printers_ink }
 
@@ -13,39 +13,46 @@ const blush_radius: F32 = 3
 
 // The blushes all go first, or one would veil a neighboring stop.
 pub fn draw(edit pass: RenderPass, lens: Lens, outbreak: Outbreak) {
-  courted = gpu.Buffer.of(
-    outbreak.stops.flat_map(stops => stops.filter(stop => stop.is_courted(lens.time)))
-  )
+  blushing = gpu.Buffer.of(blushing_stops(outbreak))
   for is_blush in [true, false] {
     pass.draw_quads(
-      courted,
+      blushing,
       :alpha,
       stop => Quad.square(stop.at, blush_radius),
       (pixel, stop) => {
         (offset, seconds) = (pixel.position_2d() - stop.at, lens.time - stop.dance_began)
-        if is_blush { blush_at(offset, seconds) } else { sweetheart_at(offset, seconds, lens) }
+        ardor = ardor_of(stop, lens.time)
+        if is_blush { blush_at(offset, ardor) } else { sweetheart_at(offset, ardor, seconds, lens) }
       },
     )
   }
 }
 
-fn ardor(seconds: F32) -> F32 {
-  smoothstep(0, 1, seconds) * smoothstep(family_beats, family_beats - 1.5, seconds)
+fn blushing_stops(outbreak: Outbreak) -> List<Stop> {
+  outbreak.stops.flat_map(stops => stops.filter(stop => outbreak.time() < stop.blushes_until))
+}
+
+// It wanes slowly at the end of a dance, and quickly if that's cut short.
+fn ardor_of(stop: Stop, time: F32) -> F32 {
+  seconds = time - stop.dance_began
+  waning = smoothstep(family_beats, family_beats - 1.5, seconds)
+  cooling = smoothstep(0, cooling_seconds, stop.blushes_until - time)
+  smoothstep(0, 1, seconds) * min(waning, cooling)
 }
 
 // The blush veils the print around the stop, which gives the dance a clear floor.
-fn blush_at(offset: Vec2, seconds: F32) -> Rgba {
-  blush.with_alpha(smoothstep(blush_radius, 1.9, offset.length()) * ardor(seconds) * 0.9)
+fn blush_at(offset: Vec2, ardor: F32) -> Rgba {
+  blush.with_alpha(smoothstep(blush_radius, 1.9, offset.length()) * ardor * 0.9)
 }
 
-fn sweetheart_at(offset: Vec2, seconds: F32, lens: Lens) -> Rgba {
-  radius = 0.09 + ardor(seconds) * (0.24 + sin(seconds * 7) * 0.025)
+fn sweetheart_at(offset: Vec2, ardor: F32, seconds: F32, lens: Lens) -> Rgba {
+  radius = 0.09 + ardor * (0.24 + sin(seconds * 7) * 0.025)
   stop = lens.coverage(offset.length() - radius)
   if stop > 0 {
-    return printers_ink.mix(crimson, ardor(seconds) * 0.4).with_alpha(stop)
+    return printers_ink.mix(crimson, ardor * 0.4).with_alpha(stop)
   }
 
-  wooing = ardor(seconds) * smoothstep(wooing_beats + 1, wooing_beats, seconds)
+  wooing = ardor * smoothstep(wooing_beats + 1, wooing_beats, seconds)
   crimson.with_alpha(hearts_ink(offset, seconds, lens) * wooing)
 }
 

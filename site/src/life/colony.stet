@@ -87,6 +87,12 @@ pub fn Colony.bear(
     }
   }
 
+  claim if old @is_sound() {
+    every sheet: Size {
+      every stop: Size { @dancers(sheet, stop) == old @dancers(sheet, stop) }
+    }
+  }
+
   id = @register(parent.id, birth)
   luck = vec2(random(2 * id), random(2 * id + 1))
   glide = Glide.still(Pose { at: birth.at, facing: direction(luck.x * 99) }, birth.time)

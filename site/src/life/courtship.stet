@@ -12,16 +12,24 @@ import ./swimmer { Errand, Swimmer }
 pub const wooing_beats = 5
 pub const family_beats = 12
 
+// How long a stop takes to lose its blush when its suitor is carried off.
+pub const cooling_seconds: F32 = 0.6
+
 const farthest_sweetheart: F32 = 14
 
-// `promised_until` keeps rivals away. Both times are in seconds.
-pub data Stop { at: Vec2, promised_until: F32 = 0, dance_began: F32 = -99 }
+// `promised_until` keeps rivals away, and a stop `is_courted` while its suitor dances around it.
+// The times are in seconds.
+pub data Stop {
+  at: Vec2,
+  promised_until: F32 = 0,
+  is_courted: Bool = false,
+  dance_began: F32 = -99,
+  blushes_until: F32 = 0,
+}
 
 pub fn stops_on(sheet: Sheet) -> List<Stop> {
   sheet.print.stops.map(at => Stop { at: sheet.placement.to_table(at) })
 }
-
-pub fn Stop.is_courted(self, time: F32) -> Bool { time - @dance_began < family_beats }
 
 pub fn fancy(edit outbreak: Outbreak, swimmer: Swimmer) -> Errand? {
   crowd = F64(outbreak.colony.census.by_sheet[swimmer.sheet])
@@ -43,7 +51,9 @@ pub fn court(edit outbreak: Outbreak, edit swimmer: Swimmer, index: Size) {
   stop = outbreak.stops[swimmer.sheet][index].at
   if swimmer.beats == 0 {
     if not swimmer.reach(stop + bearing(swimmer) * 1.1, swimmer.pace()) { return }
-    outbreak.stops[swimmer.sheet][index].dance_began = outbreak.time()
+    time = outbreak.time()
+    edit wooed = outbreak.stops[swimmer.sheet][index]
+    (wooed.is_courted, wooed.dance_began, wooed.blushes_until) = (true, time, time + family_beats)
   }
 
   swimmer.glide.to.radius = 0.27
@@ -58,7 +68,16 @@ pub fn court(edit outbreak: Outbreak, edit swimmer: Swimmer, index: Size) {
     )
   }
 
-  if swimmer.beats == family_beats { swimmer.begin(:straying) }
+  if swimmer.beats == family_beats {
+    outbreak.stops[swimmer.sheet][index].is_courted = false
+    swimmer.begin(:straying)
+  }
+}
+
+// Its suitor has been taken away, so the stop is free for another.
+pub fn Stop.jilt(edit self, time: F32) {
+  (@is_courted, @promised_until) = (false, time)
+  @blushes_until = min(@blushes_until, time + cooling_seconds)
 }
 
 // The child swims between its parents until it's grown.
@@ -80,8 +99,7 @@ fn bearing(swimmer: Swimmer) -> Vec2 { direction((swimmer.luck.x + F32(swimmer.b
 
 // The dance that began last, which has the most left to see.
 pub fn newest(outbreak: Outbreak) -> Vec2? {
-  stop = try outbreak.stops
-    .filter_map(stops => stops.max_by(one => one.dance_began))
-    .max_by(one => one.dance_began)
-  if stop.is_courted(outbreak.time()) { stop.at } else { none }
+  outbreak.stops
+    .flat_map(stops => stops.filter(stop => stop.is_courted))
+    .max_by(stop => stop.dance_began)?.at
 }

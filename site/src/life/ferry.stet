@@ -14,10 +14,11 @@ pub fn moisten(edit outbreak: Outbreak, slot: Size) {
   }
 }
 
-// A mark that's lifted out of a headline stops punctuating it at once.
+// A mark that's lifted out of a headline stops punctuating it at once, and a suitor stops courting.
 pub fn lift(edit outbreak: Outbreak, slot: Size) {
   var swimmer = outbreak.colony.swimmers[slot]
   if swimmer.errand is :lodged(berth) { lodging.leave(edit outbreak, edit swimmer, berth) }
+  if swimmer.errand is :courting(stop) { outbreak.stops[swimmer.sheet][stop].jilt(outbreak.time()) }
   swimmer.begin(:carried)
   outbreak.colony.swimmers[slot] = swimmer
 }

@@ -5,7 +5,7 @@ import ../print/edition { page_three, sheet_count }
 import ../rules/headline { Gap, Headline, Mark, gap_count }
 import ../rules/story { Story }
 import ./breeding
-import ./order { is_carried, is_in_order, remembers }
+import ./order { has_its_suitors, is_carried, is_in_order, remembers }
 import ./outbreak { Outbreak }
 import ./shoal { Shoal }
 import ./swimmer { Berth, Swimmer, ticks_per_beat }
@@ -40,6 +40,7 @@ pub fn place_of(outbreak: Outbreak, berth: Berth) -> Vec2 {
 pub fn tend_desk(edit outbreak: Outbreak, sheet: Size) {
   proved require is_in_order(outbreak)
   claim is_in_order(outbreak)
+  claim if has_its_suitors(old outbreak) { has_its_suitors(outbreak) }
   claim remembers(outbreak, old outbreak)
   claim every slot: Size { is_carried(outbreak, slot) == is_carried(old outbreak, slot) }
 

@@ -44,10 +44,21 @@ pub spec fn has_its_suitors(outbreak: Outbreak) -> Bool {
   }
 }
 
+// The same, while one swimmer is out of the colony for its turn.
+pub spec fn has_its_suitors_with(outbreak: Outbreak, swimmer: Swimmer) -> Bool {
+  every sheet: Size {
+    every stop: Size {
+      if is_courted(outbreak, sheet, stop) {
+        outbreak.colony.dancers(sheet, stop) > 0 or swimmer.dances_around(sheet, stop)
+      }
+    }
+  }
+}
+
 spec fn is_courted(outbreak: Outbreak, sheet: Size, stop: Size) -> Bool {
   sheet < outbreak.stops.size
     and stop < outbreak.stops[sheet].size
-    and outbreak.stops[sheet][stop].is_courted(outbreak.time())
+    and outbreak.stops[sheet][stop].is_courted
 }
 
 pub spec fn is_carried(outbreak: Outbreak, slot: Size) -> Bool {

@@ -9,7 +9,9 @@ import ./courtship { Stop }
 import ./cup { Cup }
 import ./gutters { Course, Gutters }
 import ./lodging { Desk }
-import ./order { is_carried, is_in_order, is_in_order_with, remembers }
+import ./order {
+  has_its_suitors, has_its_suitors_with, is_carried, is_in_order, is_in_order_with, remembers,
+}
 import ./swimmer { Errand, Swimmer, ticks_per_beat }
 
 // For this long, most commas take the same turning at a junction, which gathers them into shoals.
@@ -31,7 +33,7 @@ pub data Outbreak {
 }
 
 pub fn Outbreak.new(seed: Seed) -> Outbreak {
-  claim is_in_order(result)
+  claim is_in_order(result) and has_its_suitors(result)
   claim every slot: Size { not is_carried(result, slot) }
 
   edition = Edition(seed)
@@ -52,8 +54,8 @@ pub fn Outbreak.up(self, sheet: Size) -> Vec2 { @edition.sheets[sheet].placement
 
 // The swimmers take turns by their slots, so a sixtieth of them have their beat on each tick.
 pub fn Outbreak.tick(edit self) {
-  proved require is_in_order(self)
-  claim is_in_order(self)
+  proved require is_in_order(self) and has_its_suitors(self)
+  claim is_in_order(self) and has_its_suitors(self)
   claim remembers(self, old self)
   claim every slot: Size { is_carried(self, slot) == is_carried(old self, slot) }
 
@@ -68,7 +70,7 @@ pub fn Outbreak.tick(edit self) {
   var swimmer = Swimmer { ..@colony.swimmers[0], errand: :gone }
   for slot in cohort..@colony.swimmers.size by ticks_per_beat {
     invariant is_in_order(self) and swimmer.errand is :gone and swimmer.id < @colony.births.size
-    invariant remembers(self, old self)
+    invariant has_its_suitors(self) and remembers(self, old self)
     invariant every other: Size { is_carried(self, other) == is_carried(old self, other) }
 
     swap(edit swimmer, edit @colony.swimmers[slot])
@@ -81,6 +83,7 @@ pub fn Outbreak.tick(edit self) {
 fn Outbreak.run_errand(edit self, edit swimmer: Swimmer) {
   proved require is_in_order_with(self, swimmer)
   claim is_in_order_with(self, swimmer)
+  claim if has_its_suitors_with(old self, old swimmer) { has_its_suitors_with(self, swimmer) }
   claim @colony.has_only_bred_since(old @colony) and remembers(self, old self)
   claim swimmer.id == old swimmer.id and swimmer.mark == old swimmer.mark
   claim (swimmer.errand is :carried) == (old swimmer.errand is :carried)

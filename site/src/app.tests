@@ -134,6 +134,41 @@ test "a new edition isn't the one that's already on the table" {
   expect tab.address() != "/?seed=8514"
 }
 
+const no_such_edition = "There's no such edition. They run from 1 to 999,999, so here is no. 1."
+
+// What a screen reader announces.
+fn alerts(tab: BrowserTab) -> List<Text> { tab.texts(css("main [role=alert]")) }
+
+test "a bad seed's notice lets the morning go on, and stays until it's closed" {
+  set_time_limit(600s)
+  tab = open_table("/?seed=abc")
+  expect alerts(tab) == [no_such_edition] and tab.is_visible("MAYOR BUYS TIGER SHARK TANK")
+
+  // It outlasts a touch, a birth notice and the help.
+  wait(13s)
+  tab.press_in(css("canvas"), "enter")
+  wait(13s)
+  expect alerts(tab) == [no_such_edition] and tab.has_text(css(".clipping h2"), "Comma no.")
+
+  tab.click("Close this notice")
+  wait(400ms)
+  expect alerts(tab) == [] and tab.texts(css(".census time")) == ["6:02 am"]
+}
+
+test "a new edition takes a bad seed's notice away, and going back to that seed brings it back" {
+  set_time_limit(600s)
+  tab = open_table("/?seed=0")
+  for is_closed in [false, true, false] {
+    expect alerts(tab) == [no_such_edition]
+    if is_closed { tab.click("Close this notice") }
+    tab.click("New edition")
+    wait(600ms)
+    expect alerts(tab) == []
+    tab.back()
+    wait(600ms)
+  }
+}
+
 expect parse_seed(each("0", "-3", "tea", "1000000", "")) is none
 
 test "the morning carries on after the browser takes the GPU away" {

@@ -169,6 +169,38 @@ test "a new edition takes a bad seed's notice away, and going back to that seed 
   }
 }
 
+test "every address prints the edition that it names, or else says that it hasn't" {
+  set_time_limit(600s)
+  tab = open_table()
+  good = [
+    ("", 1), ("?from=a-friend", 1), ("?seed=1", 1), ("?seed=042", 42), ("?seed=999999", 999_999),
+  ]
+  for (query, seed) in good {
+    tab.visit("/{query}")
+    wait(400ms)
+    expect alerts(tab) == [] and tab.is_visible(Edition(seed).news[page_three].text())
+  }
+
+  bad = [
+    "=0",
+    "=1000000",
+    "=-3",
+    "=4.5",
+    "=abc",
+    "=",
+    "",
+    "=42x",
+    "=4,200",
+    "=%20",
+    "={"9".repeat(30)}",
+  ]
+  for seed in bad {
+    tab.visit("/?seed{seed}")
+    wait(400ms)
+    expect alerts(tab) == [no_such_edition] and tab.is_visible("MAYOR BUYS TIGER SHARK TANK")
+  }
+}
+
 expect parse_seed(each("0", "-3", "tea", "1000000", "")) is none
 
 test "the morning carries on after the browser takes the GPU away" {

@@ -54,20 +54,31 @@ footer {
 .latest { display: block; white-space: nowrap; overflow: hidden; text-overflow: ellipsis; text-align: center; font-weight: bold; letter-spacing: 0.04em; }
 .actions { display: flex; gap: 2px; }
 
-.clipping {
+.clippings {
   position: absolute;
-  top: 0.75rem;
-  left: 0.75rem;
+  display: flex;
+  flex-direction: column;
+  align-items: start;
+  gap: 0.5rem;
+  padding: 0.75rem;
+  pointer-events: none;
+}
+
+.clipping {
   max-width: 17rem;
   margin: 0;
   padding: 0.6rem 0.8rem;
   background: var(--newsprint);
   box-shadow: 1px 3px 10px #0007;
   rotate: -1deg;
+  pointer-events: auto;
 }
 
 .clipping h2 { margin: 0; font-size: 1.05rem; border-bottom: 1px solid var(--ink); }
 .clipping p { margin: 0.4rem 0; font-size: 0.9rem; line-height: 1.3; }
+
+.erratum { display: flex; align-items: center; padding: 0 0.2rem 0 0.6rem; border-left: 0.2rem solid #b3202a; }
+.erratum button { flex: none; }
 
 @media (max-width: 1050px) {
   .actions span { display: none; }

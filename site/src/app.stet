@@ -7,7 +7,7 @@ import shading { Vec2, vec2 }
 import extra/zoomable/buttons { Buttons }
 import widgets/tooltips { Tooltips }
 import ./bulletin { Bulletin }
-import ./controls { Bar, Help, Notice, Table }
+import ./controls { Bar, Help, NoSuchEdition, Notice, Table }
 import ./draw/painter { Painter }
 import ./print/edition { Seed }
 import ./world { World }
@@ -20,7 +20,8 @@ const longest_frame_ms = 250.0
 var has_gpu: Bool? = none
 var gpus_lost = 0
 var latest: Bulletin? = none
-live seed = parse_seed(router.query("seed")) else 1
+live asked_seed = router.query("seed")
+live seed = parse_seed(@asked_seed) else 1
 
 fn parse_seed(text: Text?) -> Seed? { Seed.of(try (try text).to_int()) }
 
@@ -87,13 +88,20 @@ view Page() {
     <h1 class="sr-only">"The Comma Outbreak"</h1>
     <div class="stage">
       <Table/>
-      if @has_gpu == false { <p class="clipping">"This page needs WebGPU."</p> }
+      if @has_gpu == false {
+        <div class="clippings"><p class="clipping">"This page needs WebGPU."</p></div>
+      }
       if @latest is some(news) {
-        if controls.shows_help {
-          <Help/>
-        } else if news.notice is some(notice) {
-          <Notice notice={notice}/>
-        }
+        <div class="clippings">
+          if @asked_seed is some(asked) and parse_seed(asked) is none {
+            <NoSuchEdition key={asked}/>
+          }
+          if controls.shows_help {
+            <Help/>
+          } else if news.notice is some(notice) {
+            <Notice notice={notice}/>
+          }
+        </div>
         <Buttons
           can_zoom_in={news.can_zoom_in}
           can_zoom_out={news.can_zoom_out}

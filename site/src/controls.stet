@@ -151,6 +151,19 @@ pub view Notice(notice: BirthNotice) {
   </aside>
 }
 
+pub view NoSuchEdition() {
+  var is_closed = false
+
+  if not @is_closed {
+    <div class="clipping erratum">
+      <p role="alert">"There's no such edition. They run from 1 to 999,999, so here is no. 1."</p>
+      <button class="ghost small icon" aria-label="Close this notice" on.click={@is_closed = true}>
+        <Icon name={icons.x}/>
+      </button>
+    </div>
+  }
+}
+
 view Action(label: Str, icon: icons.Drawing, ...button) {
   <button class="ghost small" aria-label={label} ...>
     <Icon name={icon}/><span>{label}</span>

@@ -487,7 +487,7 @@ test "a later story replaces the first one's headline, picture and caption, on e
   (story, first) = (model.desks[page_three].story, model.edition.news[page_three])
   expect story.headline.text() == "PIRATE WINS SUN FLOWER HOUSE" and story.unrest == 0
 
-  close = Sighting { tab, shot: tour.opening(model), sheet: model.edition.sheets[page_three] }
+  close = Sighting { tab, camera: Camera(tour.opening(model), viewer.canvas_size), sheet: model.edition.sheets[page_three] }
   expect_story(close, story.headline, first)
   expect close.legibility(caption_letters(:page_three, story.pictured)) > 90
   expect close.legibility(caption_letters(:page_three, first.scene())) < 70
@@ -501,7 +501,7 @@ test "a later story replaces the first one's headline, picture and caption, on e
   look_after(tab, Duration.from_ms(model.ticks * 1000 / 60) - 100s)
   for index, sheet in model.edition.sheets {
     expect_story(
-      Sighting { tab, shot: whole_table, sheet },
+      Sighting { tab, camera: Camera(whole_table, viewer.canvas_size), sheet },
       model.desks[index].story.headline,
       model.edition.news[index],
     )

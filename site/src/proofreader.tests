@@ -3,15 +3,15 @@ import shading { Vec2, srgb, vec2 }
 import test_tabs { BrowserTab, TestColor }
 import ./art/composition
 import ./art/shapes { Paint }
-import ./camera { Shot }
+import ./camera { Camera }
 import ./print/edition { Sheet }
 import ./print/layout { photo_size }
 import ./print/typesetting { Letter }
 import ./rules/headline { Scene }
-import ./viewer { color_at, in_shot }
+import ./viewer { color_at }
 
 // One sheet, as a tab shows it.
-pub data Sighting { tab: BrowserTab, shot: Shot, sheet: Sheet }
+pub data Sighting { tab: BrowserTab, camera: Camera, sheet: Sheet }
 
 // The percentage of these letters that have ink on all of their upright strokes. The level ones are
 // too thin to find from afar.
@@ -28,7 +28,7 @@ pub fn Sighting.legibility(self, letters: [Letter]) -> Int {
 }
 
 fn Sighting.has_ink(self, on_page: Vec2) -> Bool {
-  color_at(@tab, in_shot(@shot, @sheet.placement.to_table(on_page))).r < 165
+  color_at(@tab, @camera.to_window(@sheet.placement.to_table(on_page))).r < 165
 }
 
 // Of some places that are well inside this scene's figures, the percentage that have their paint.
@@ -44,7 +44,7 @@ pub fn Sighting.likeness(self, scene: Scene) -> Int {
 
       on_table = @sheet.photo().to_table(vec2(at.x, photo_size.y - at.y))
       tried += 1
-      if looks_like(color_at(@tab, in_shot(@shot, on_table)), paint) { alike += 1 }
+      if looks_like(color_at(@tab, @camera.to_window(on_table)), paint) { alike += 1 }
     }
   }
 

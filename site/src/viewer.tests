@@ -10,15 +10,20 @@ import ./tour
 
 pub const canvas_size = vec2(720, 452)
 
-pub fn open_table(address: Str = "/") -> BrowserTab {
+pub fn open_table(address: Str = "/", width: Int = 720, height: Int = 500) -> BrowserTab {
   tab = open_blank_tab()
   tab.add_gpu()
-  tab.resize(720, 500)
+  tab.resize(width, height)
   tab.set_gpu_drawing(false)
   tab.set_frame_rate(5)
   tab.visit(address)
   wait(400ms)
   tab
+}
+
+pub fn size_of_canvas(tab: BrowserTab) -> Vec2 {
+  box = tab.bounding_box(css("canvas"))
+  vec2(F32(box.width), F32(box.height))
 }
 
 // Lets time pass, and draws the last frame of it.

@@ -48,3 +48,15 @@ test "on a small phone at breakfast, the bar has the whole count and a button fo
   seen = Sighting { tab, camera: Camera(tour.story_shot(sheet), viewer.size_of_canvas(tab)), sheet }
   expect seen.legibility(headline_letters(sheet.layout, headline)) > 90
 }
+
+test "from 320 pixels up, the bar holds the clock, the whole count and all six buttons" {
+  set_time_limit(600s)
+  tab = open_table(has_touch_screen: each(false, true))
+  wait(120s)
+
+  // The layout is tightest just above each width at which it changes.
+  for width in [320, 360, 390, 430, 480, 481, 560, 640, 700, 701, 800, 1050, 1051, 1280, 1920] {
+    tab.resize(width, 600)
+    expect_bar_to_fit(tab)
+  }
+}

@@ -10,8 +10,9 @@ import ./tour
 
 pub const canvas_size = vec2(720, 452)
 
-pub fn open_table(address: Str = "/", width: Int = 720, height: Int = 500) -> BrowserTab {
+pub fn open_table(address: Str = "/", width: Int = 720, height: Int = 500, has_touch_screen: Bool = false) -> BrowserTab {
   tab = open_blank_tab()
+  if has_touch_screen { tab.add_touch_screen() }
   tab.add_gpu()
   tab.resize(width, height)
   tab.set_gpu_drawing(false)

@@ -48,7 +48,7 @@ footer {
   white-space: nowrap;
 }
 
-.census { display: flex; gap: 0 0.75rem; margin: 0; font-variant-numeric: tabular-nums; }
+.census { display: flex; gap: 0 0.75rem; margin: 0; white-space: nowrap; font-variant-numeric: tabular-nums; }
 .census time { font-weight: bold; }
 .census span { font-style: italic; }
 .latest { display: block; white-space: nowrap; overflow: hidden; text-overflow: ellipsis; text-align: center; font-weight: bold; letter-spacing: 0.04em; }
@@ -84,8 +84,20 @@ footer {
   .actions span { display: none; }
 }
 
+@media (width > 700px) {
+  #latest-story { display: none; }
+}
+
 @media (max-width: 700px) {
   footer { grid-template-columns: minmax(0, 1fr) auto; gap: 0; }
   .census { flex-direction: column; font-size: 0.8rem; line-height: 1.2; }
   .latest { display: none; }
+}
+
+/* The buttons get a row of their own. */
+@media (max-width: 480px) {
+  main { grid-template-rows: minmax(0, 1fr) 72px; }
+  footer { grid-template-columns: minmax(0, 1fr); align-content: space-evenly; padding: 0 0.5rem; }
+  .census { flex-direction: row; justify-content: center; font-size: 0.875rem; }
+  .actions { justify-content: space-evenly; }
 }

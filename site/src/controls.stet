@@ -93,6 +93,14 @@ pub view Bar(news: Bulletin, seed: Seed) {
       {news.headline}
     </button>
     <div class="actions">
+      // This stands in for the headline where there's no room for that.
+      <Action
+        label="Latest story"
+        icon={icons.megaphone}
+        id="latest-story"
+        data-tip="Go to the latest story"
+        on.click={send(:show_latest_news)}
+      />
       <Action
         label="Coffee"
         icon={icons.coffee}

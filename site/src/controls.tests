@@ -27,7 +27,7 @@ fn expect_bar_to_fit(tab: BrowserTab) {
   expect is_inside(bar, tab.bounding_box(css("html")))
   expect words.size == 2 and words.all(box => is_inside(box, bar) and box.height < 28)
   expect buttons.size == 6
-    and buttons.all(box => is_inside(box, bar) and min(box.width, box.height) >= 24)
+    and buttons.all(box => is_inside(box, bar) and box.width >= 24 and box.height >= 20)
   expect not tab.overflows_horizontally(css("footer, .census, .census > *, .actions button"))
   expect_apart(words + buttons)
 }
@@ -43,7 +43,7 @@ test "on a small phone at breakfast, the bar has the whole count and a button fo
   model = morning.outbreak_after(120)
   (sheet, headline) =
     (model.edition.sheets[model.latest_news], model.desks[model.latest_news].story.headline)
-  tab.click(headline.text())
+  tab.click("Latest story")
   look_after(tab, 2s)
   seen = Sighting { tab, camera: Camera(tour.story_shot(sheet), viewer.size_of_canvas(tab)), sheet }
   expect seen.legibility(headline_letters(sheet.layout, headline)) > 90

@@ -1,10 +1,13 @@
 // How the controls fit into windows of every size.
+import shading { Vec2, vec2 }
 import test_tabs { BoundingBox, BrowserTab, css, wait }
 import ./life/morning
 import ./proofreader { Sighting }
 import ./camera { Camera }
 import ./print/display { headline_letters }
 import ./tour
+import ./life/outbreak { Outbreak }
+import ./print/edition { page_three }
 import ./viewer { look_after, open_table }
 
 with test_tabs
@@ -59,4 +62,62 @@ test "from 320 pixels up, the bar holds the clock, the whole count and all six b
     tab.resize(width, 600)
     expect_bar_to_fit(tab)
   }
+}
+
+fn opening_view(tab: BrowserTab, model: Outbreak) -> Camera {
+  Camera(tour.opening(model), viewer.size_of_canvas(tab))
+}
+
+fn box_around(camera: Camera, places: [Vec2]) -> BoundingBox {
+  var low = camera.to_window(places[0]), high = low
+  for place in places {
+    (low, high) = (low.min(camera.to_window(place)), high.max(camera.to_window(place)))
+  }
+
+  BoundingBox {
+    x: F64(low.x),
+    y: F64(low.y),
+    width: F64(high.x - low.x),
+    height: F64(high.y - low.y),
+  }
+}
+
+// Nothing lies over page three's headline, photograph and caption, or over the misprint's ring.
+fn expect_story_in_plain_view(tab: BrowserTab, model: Outbreak) {
+  (camera, page) = (opening_view(tab, model), model.edition.sheets[page_three].placement)
+  story = [vec2(7, 13), vec2(113, 13), vec2(7, 88.5), vec2(113, 88.5)].map(at => page.to_table(at))
+  misprint = [model.edition.misprint() - 2, model.edition.misprint() + 2]
+  covers = tab.bounding_boxes(css(".clipping, [aria-label='Zoom in'], [aria-label='Show all']"))
+  canvas = tab.bounding_box(css("canvas"))
+  expect_apart(covers)
+  expect covers.all(cover => is_inside(cover, canvas))
+  for part in [box_around(camera, story), box_around(camera, misprint)] {
+    expect is_inside(part, canvas) and not covers.any(cover => cover.overlaps(part))
+  }
+}
+
+// Checks that the canvas really has the story where the tests take it to be.
+fn expect_story_drawn(tab: BrowserTab, model: Outbreak) {
+  (camera, sheet) = (opening_view(tab, model), model.edition.sheets[page_three])
+  letters = headline_letters(sheet.layout, model.edition.news[page_three])
+  expect Sighting { tab, camera, sheet }.legibility(letters) > 90
+}
+
+test "at 800 by 600, the help leaves the bishop and the misprint in plain view" {
+  set_time_limit(600s)
+  tab = open_table("/?seed=13", 800, 600)
+  look_after(tab, 1600ms)
+  expect tab.is_visible("Advice to readers") and tab.is_visible("BISHOP SERENADES STAR FISH TREE")
+  expect_story_in_plain_view(tab, Outbreak(13))
+  expect_story_drawn(tab, Outbreak(13))
+}
+
+test "the help and a bad seed's notice leave each other and page three's story in plain view" {
+  set_time_limit(600s)
+  (width, height) = each((320, 600), (640, 390), (1000, 700), (1280, 800))
+  tab = open_table("/?seed=abc", width, height)
+  look_after(tab, 1600ms)
+  expect tab.count(css(".clipping")) == 2
+  expect_story_in_plain_view(tab, Outbreak(1))
+  expect_story_drawn(tab, Outbreak(1))
 }

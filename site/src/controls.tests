@@ -121,3 +121,28 @@ test "the help and a bad seed's notice leave each other and page three's story i
   expect_story_in_plain_view(tab, Outbreak(1))
   expect_story_drawn(tab, Outbreak(1))
 }
+
+test "in any window, the help and the notice can be read in full, and so can the opening story" {
+  set_time_limit(600s)
+  (tab, model) = (open_table("/?seed=abc", has_touch_screen: each(false, true)), Outbreak(1))
+
+  // The help is at its longest while the keys have the focus.
+  tab.press("tab")
+  expect tab.is_visible(css(".keys"))
+  for width in [320, 390, 481, 600, 640, 720, 844, 1024, 1920] {
+    for height in [390, 500, 600, 640, 720, 844, 1200] {
+      if width < 640 and height < 600 { continue }
+      tab.resize(width, height)
+      clippings = tab.bounding_boxes(css(".clipping"))
+      expect clippings.size == 2
+      expect tab.bounding_boxes(css(".clipping > *"))
+        .all(line => clippings.any(box => is_inside(line, box)))
+      expect_story_in_plain_view(tab, model)
+    }
+  }
+
+  // The view has followed the window.
+  tab.resize(390, 700)
+  look_after(tab, 400ms)
+  expect_story_drawn(tab, model)
+}

@@ -20,7 +20,15 @@ main {
   background: #86532b;
 }
 
-.stage { position: relative; }
+/* The canvas fills the stage. The clippings keep to one side of it, and the opening view puts its
+   story in the clearing. That stays the same size when they close, so nothing moves under a finger. */
+.stage {
+  position: relative;
+  display: grid;
+  grid-template: "clippings clearing" minmax(0, 1fr) / min(15.5rem, 45%) minmax(0, 1fr);
+}
+
+.clearing { grid-area: clearing; }
 canvas { position: absolute; width: 100%; height: 100%; touch-action: none; cursor: grab; outline-offset: -3px; }
 canvas:active { cursor: grabbing; }
 
@@ -55,17 +63,19 @@ footer {
 .actions { display: flex; gap: 2px; }
 
 .clippings {
-  position: absolute;
+  grid-area: clippings;
+  position: relative;
   display: flex;
   flex-direction: column;
   align-items: start;
   gap: 0.5rem;
-  padding: 0.75rem;
+  padding: 0.75rem 0.25rem 0.25rem 0.75rem;
   pointer-events: none;
 }
 
 .clipping {
-  max-width: 17rem;
+  max-width: 18rem;
+  overflow-y: auto;
   margin: 0;
   padding: 0.6rem 0.8rem;
   background: var(--newsprint);
@@ -77,8 +87,17 @@ footer {
 .clipping h2 { margin: 0; font-size: 1.05rem; border-bottom: 1px solid var(--ink); }
 .clipping p { margin: 0.4rem 0; font-size: 0.9rem; line-height: 1.3; }
 
-.erratum { display: flex; align-items: center; padding: 0 0.2rem 0 0.6rem; border-left: 0.2rem solid #b3202a; }
+.erratum { flex: none; display: flex; align-items: center; padding: 0 0.2rem 0 0.6rem; border-left: 0.2rem solid #b3202a; }
 .erratum button { flex: none; }
+
+/* The last row is for the zoom buttons. */
+@media (orientation: portrait) {
+  .stage { grid-template: "clippings" min(16rem, 50%) "clearing" minmax(0, 1fr) "." 2.5rem / minmax(0, 1fr); }
+}
+
+@media (orientation: portrait), (max-height: 500px) {
+  .clipping p { margin: 0.25rem 0; font-size: 0.85rem; }
+}
 
 @media (max-width: 1050px) {
   .actions span { display: none; }

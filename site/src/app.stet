@@ -7,6 +7,7 @@ import shading { Vec2, vec2 }
 import extra/zoomable/buttons { Buttons }
 import widgets/tooltips { Tooltips }
 import ./bulletin { Bulletin }
+import ./camera { Clearing }
 import ./controls { Bar, Help, NoSuchEdition, Notice, Table }
 import ./draw/painter { Painter }
 import ./print/edition { Seed }
@@ -20,6 +21,7 @@ const longest_frame_ms = 250.0
 var has_gpu: Bool? = none
 var gpus_lost = 0
 var latest: Bulletin? = none
+var clearing: HTMLElement? = none
 live asked_seed = router.query("seed")
 live seed = parse_seed(@asked_seed) else 1
 
@@ -62,7 +64,7 @@ fn animate(edit world: World, canvas: HTMLCanvasElement) {
   var painter = Painter(world.outbreak)
   var now = await Window.next_frame(), unspent = tick_ms / 4
   while @gpus_lost == lost_before {
-    world.resize(size_of(canvas))
+    if @clearing is some(clearing) { world.resize(size_of(canvas), place_of(clearing)) }
     for command in controls.take_commands() { world.obey(command) }
     while unspent >= tick_ms {
       world.tick()
@@ -79,8 +81,13 @@ fn animate(edit world: World, canvas: HTMLCanvasElement) {
   }
 }
 
-fn size_of(canvas: HTMLCanvasElement) -> Vec2 {
-  vec2(F32(max(canvas.client_width, 1)), F32(max(canvas.client_height, 1)))
+fn size_of(element: HTMLElement) -> Vec2 {
+  vec2(F32(max(element.client_width, 1)), F32(max(element.client_height, 1)))
+}
+
+fn place_of(clearing: HTMLElement) -> Clearing {
+  low = vec2(F32(clearing.offset_left), F32(clearing.offset_top))
+  Clearing { low, high: low + size_of(clearing) }
 }
 
 view Page() {
@@ -88,6 +95,7 @@ view Page() {
     <h1 class="sr-only">"The Comma Outbreak"</h1>
     <div class="stage">
       <Table/>
+      <div class="clearing" on.mount={@clearing = element}></div>
       if @has_gpu == false {
         <div class="clippings"><p class="clipping">"This page needs WebGPU."</p></div>
       }

@@ -11,7 +11,6 @@ import ./print/display { caption_letters, headline_letters }
 import ./print/edition { Edition, page_three }
 import ./proofreader { Sighting }
 import ./rules/headline { Gap, Headline }
-import ./tour
 import ./viewer {
   color_at, colors_along, colors_around, colors_near, in_photo, in_shot, is_blue, is_ink, is_orange,
   is_paper, is_red, is_wood, is_yellow, look_after, on_page_three, on_screen, open_table, point_at,
@@ -99,9 +98,9 @@ test "Show all brings back a table that was shown whole and then dragged aside" 
   tab.click("Show all")
   wait(2s)
   expect tab.attribute("Show all", "aria-disabled") == "true"
-  point_at(tab, vec2(700, 380))
+  point_at(tab, vec2(830, 380))
   tab.pointer_down()
-  point_at(tab, vec2(100, 10))
+  point_at(tab, vec2(230, 10))
   tab.pointer_up()
   wait(400ms)
   expect tab.attribute("Show all", "aria-disabled") != "true"
@@ -414,7 +413,7 @@ fn steer_to(tab: BrowserTab, edit camera: Camera, place: Vec2) {
 test "by keys alone, the viewer ferries a comma to every paper, traces it and sets the cup down" {
   set_time_limit(600s)
   (tab, model) = (open_table(), Outbreak(1))
-  var view = Camera(tour.opening(model), viewer.canvas_size)
+  var view = viewer.first_view(model)
   tab.press("tab")
   for sheet, desk in model.desks {
     tab.press("space")
@@ -487,7 +486,12 @@ test "a later story replaces the first one's headline, picture and caption, on e
   (story, first) = (model.desks[page_three].story, model.edition.news[page_three])
   expect story.headline.text() == "PIRATE WINS SUN FLOWER HOUSE" and story.unrest == 0
 
-  close = Sighting { tab, camera: Camera(tour.opening(model), viewer.canvas_size), sheet: model.edition.sheets[page_three] }
+  close = Sighting {
+    tab,
+    camera: viewer.first_view(model),
+    sheet: model.edition.sheets[page_three],
+  }
+
   expect_story(close, story.headline, first)
   expect close.legibility(caption_letters(:page_three, story.pictured)) > 90
   expect close.legibility(caption_letters(:page_three, first.scene())) < 70
@@ -523,13 +527,13 @@ test "the wheel zooms out, and a pinch zooms in without picking anything up" {
   point_at(tab, viewer.canvas_size / 2)
   for _ in 0..2 { tab.scroll_by(css("canvas"), 0, 500) }
   look_after(tab, 200ms)
-  expect is_wood(color_at(tab, vec2(360, 40)))
+  expect is_wood(color_at(tab, vec2(490, 40)))
 
-  tab.finger_down(css("canvas"), 340, 226)
-  tab.finger_down(css("canvas"), 380, 226, finger: 2)
-  tab.finger_move(css("canvas"), 440, 226, finger: 2)
+  tab.finger_down(css("canvas"), 470, 226)
+  tab.finger_down(css("canvas"), 510, 226, finger: 2)
+  tab.finger_move(css("canvas"), 570, 226, finger: 2)
   tab.finger_up()
   tab.finger_up(finger: 2)
   look_after(tab, 200ms)
-  expect not is_wood(color_at(tab, vec2(360, 40))) and tab.count(css(".clipping")) == 0
+  expect not is_wood(color_at(tab, vec2(490, 40))) and tab.count(css(".clipping")) == 0
 }

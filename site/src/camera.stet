@@ -12,14 +12,32 @@ const farthest_center = vec2(260, 165)
 // `window` is in CSS pixels, and `zoom` is how many of those there are to one of the table's units.
 pub data Camera { center: Vec2, zoom: F32, window: Vec2 }
 
+// The part of the window that's never covered by the help or a notice, in CSS pixels.
+pub data Clearing { low: Vec2, high: Vec2 }
+
 pub fn Shot.around(points: [Vec2]) -> Shot {
+  (low, high) = extent_of(points)
+  Shot { center: low.mix(high, 0.5), size: (high - low) * 1.25 + 30 }
+}
+
+fn extent_of(points: [Vec2]) -> (Vec2, Vec2) {
   var low = points[0], high = points[0]
   for point in points { (low, high) = (low.min(point), high.max(point)) }
-  Shot { center: low.mix(high, 0.5), size: (high - low) * 1.25 + 30 }
+  (low, high)
 }
 
 pub fn Camera.new(shot: Shot, window: Vec2) -> Camera {
   Camera { center: shot.center, zoom: min(window.x / shot.size.x, window.y / shot.size.y), window }
+}
+
+// Draws back and moves aside, no more than it must, until all of these points are in the clearing.
+pub fn Camera.fitting(self, points: [Vec2], clearing: Clearing) -> Camera {
+  (low, high) = extent_of(points)
+  room = (clearing.high - clearing.low) / (high - low)
+  zoom = min(@zoom, min(room.x, room.y))
+  center = @center.min(low + (@window / 2 - clearing.low) / zoom)
+    .max(high + (@window / 2 - clearing.high) / zoom)
+  Camera { center, zoom, window: @window }
 }
 
 pub fn Camera.area(self) -> Camera2d {

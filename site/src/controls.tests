@@ -3,7 +3,7 @@ import shading { Vec2, vec2 }
 import test_tabs { BoundingBox, BrowserTab, css, wait }
 import ./life/morning
 import ./proofreader { Sighting }
-import ./camera { Camera }
+import ./camera { Camera, Clearing }
 import ./print/display { headline_letters }
 import ./tour
 import ./life/outbreak { Outbreak }
@@ -65,7 +65,10 @@ test "from 320 pixels up, the bar holds the clock, the whole count and all six b
 }
 
 fn opening_view(tab: BrowserTab, model: Outbreak) -> Camera {
-  Camera(tour.opening(model), viewer.size_of_canvas(tab))
+  box = tab.bounding_box(css(".clearing"))
+  low = vec2(F32(box.x), F32(box.y))
+  clearing = Clearing { low, high: low + vec2(F32(box.width), F32(box.height)) }
+  tour.opening(model, viewer.size_of_canvas(tab), clearing)
 }
 
 fn box_around(camera: Camera, places: [Vec2]) -> BoundingBox {

@@ -8,9 +8,15 @@ import ./life/outbreak { Outbreak }
 import ./print/edition { Edition, page_three }
 import ./tour
 
-pub const canvas_size = vec2(720, 452)
+// This is just wide enough for the help to fit beside the opening story, which stays in the middle.
+pub const canvas_size = vec2(980, 452)
 
-pub fn open_table(address: Str = "/", width: Int = 720, height: Int = 500, has_touch_screen: Bool = false) -> BrowserTab {
+pub fn open_table(
+  address: Str = "/",
+  width: Int = 980,
+  height: Int = 500,
+  has_touch_screen: Bool = false,
+) -> BrowserTab {
   tab = open_blank_tab()
   if has_touch_screen { tab.add_touch_screen() }
   tab.add_gpu()
@@ -37,8 +43,12 @@ pub fn look_after(tab: BrowserTab, time: Duration) {
 
 pub fn in_shot(shot: Shot, point: Vec2) -> Vec2 { Camera(shot, canvas_size).to_window(point) }
 
+pub fn first_view(model: Outbreak) -> Camera {
+  Camera(tour.story_shot(model.edition.sheets[page_three]), canvas_size)
+}
+
 // Where a place on the table is on the first screen.
-pub fn on_screen(point: Vec2) -> Vec2 { in_shot(tour.opening(Outbreak(1)), point) }
+pub fn on_screen(point: Vec2) -> Vec2 { first_view(Outbreak(1)).to_window(point) }
 
 pub fn on_page_three(x: F32, y: F32) -> Vec2 {
   on_screen(Edition(1).sheets[page_three].placement.to_table(vec2(x, y)))

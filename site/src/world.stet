@@ -1,6 +1,6 @@
 // The outbreak, and the viewer's part in it: where they look and what they do.
 import shading { Vec2 }
-import ./camera { Camera, Shot, whole_table }
+import ./camera { Camera, Clearing, Shot, whole_table }
 import ./life/cup { saucer }
 import ./life/ferry
 import ./life/order { has_its_suitors, is_carried, is_in_order }
@@ -41,7 +41,8 @@ pub type World {
   pub readonly grip: Grip = :nothing,
   pub readonly last_carried: Size? = none,
   pointer: Vec2 = Vec2.zero(),
-  flight: Flight?,
+  flight: Flight? = none,
+  opening: Camera,
 }
   // Whatever the viewer does, a headline's marks are just the swimmers that sit in it.
   claim is_in_order(@outbreak)
@@ -56,14 +57,18 @@ pub type World {
 
 pub fn World.new(seed: Seed, window: Vec2) -> World {
   outbreak = Outbreak(seed)
-  shot = tour.opening(outbreak)
-  World { outbreak, camera: Camera(shot, window), flight: Flight { shot } }
+  opening = tour.opening(outbreak, window, Clearing { low: Vec2.zero(), high: window })
+  World { outbreak, camera: opening, opening }
 }
 
-pub fn World.resize(edit self, window: Vec2) {
+pub fn World.resize(edit self, window: Vec2, clearing: Clearing) {
   // A mark that the keys hold has to stay in the middle.
   @pointer *= window / @camera.window
-  @camera.window = window
+
+  // Until the viewer or the tour has moved it, the camera keeps to the opening view.
+  has_moved = @camera != @opening
+  @opening = tour.opening(@outbreak, window, clearing)
+  @camera = if has_moved { Camera { ..@camera, window } } else { @opening }
 }
 
 pub fn World.tick(edit self) {

@@ -90,7 +90,7 @@ test "Space lifts only what's in sight, and holds it in the middle even if the w
   world.obey(:pan(vec2(400, 250), vec2(0, -200), 1))
   world.obey(:lift_or_set_down)
   middle = world.camera.center
-  world.resize(vec2(300, 200))
+  world.resize(vec2(300, 200), Clearing { low: vec2(135, 0), high: vec2(300, 200) })
   pass_ticks(edit world, 30)
   expect (world.outbreak.colony.swimmers[0].at() - middle).length() < 0.01
 }
@@ -398,4 +398,38 @@ fn expect_newest_dance(world: World) {
       and shot is some(seen)
       and (one.at() - seen.center).length() < 2.1
   )
+}
+
+test "on any seed, the opening view has page three's story and the misprint in the clearing" {
+  set_time_limit(120s)
+  var world = World(each(1..=60), vec2(800, 500))
+  (edition, sheet) = (copy world.outbreak.edition, copy world.outbreak.edition.sheets[page_three])
+  story = [vec2(7, 13), vec2(113, 13), vec2(7, 88.5), vec2(113, 88.5)]
+  places = story.map(at => sheet.placement.to_table(at)) + [edition.misprint() + vec2(0, 2)]
+
+  // As it does for a viewer who has asked for less motion.
+  world.obey(:toggle_tour)
+  for width in 320..=2000 by 40 {
+    for height in 340..=1400 by 40 {
+      window = vec2(F32(width), F32(height))
+      clearing = if width > height {
+        Clearing { low: vec2(248, 0), high: window }
+      } else {
+        Clearing { low: vec2(0, 256), high: window - vec2(0, 40) }
+      }
+
+      world.resize(window, clearing)
+      for at in places.map(place => world.camera.to_window(place)) {
+        expect at.max(clearing.low).min(clearing.high) == at
+      }
+    }
+  }
+}
+
+test "once the viewer has moved the camera, a resize doesn't take it back to the opening view" {
+  var world = dawn()
+  world.obey(:pan(vec2(400, 250), vec2(90, 0), 2))
+  steered = copy world.camera
+  world.resize(vec2(640, 342), Clearing { low: vec2(248, 0), high: vec2(640, 342) })
+  expect world.camera == Camera { ..steered, window: vec2(640, 342) }
 }

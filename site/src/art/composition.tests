@@ -1,6 +1,7 @@
 import ../rules/headline { Headline, Mark, tiger_shark_tank }
 import ../rules/words { Holder, Pair, Person }
 import ./field_guide { shows, spot }
+import ./shapes { Shape }
 
 fn scene_with(verb: Verb, first: Mark?, second: Mark?, last: Mark? = none) -> Scene {
   Headline { ..tiger_shark_tank, verb, marks: [first, second, last] }.scene()
@@ -154,4 +155,79 @@ test "each thing before a semicolon wears the verb's token, or is on a lead" {
     expect shows(added, :white, corner - vec2(1, 0)) == (is_involved and verb == :buys)
     expect added.any(shape => shape.b == thing.center()) == (is_involved and verb == :walks)
   }
+}
+
+// What a picture has for its verb, apart from the person. Someone who flees has nothing.
+fn added_for_verb(picture: Figure, scene: Scene) -> Figure {
+  plain = compose(Scene { ..scene, verb: :flees }) + person_in(scene)
+  picture.filter(shape => not plain.has(shape))
+}
+
+fn person_in(scene: Scene) -> Figure {
+  moved(outlined(people.portrait(scene.person, scene.verb)), person_scale, person_at.x, person_at.y)
+}
+
+fn things_in(scene: Scene) -> List<Figure> {
+  List.filled_by(scene.sitters.size, index => pose(scene, index))
+}
+
+fn count_involved(headline: Headline) -> Size {
+  var count: Size = 1
+  for mark in headline.marks[..2] {
+    if mark == some(Mark.semicolon) { break }
+    if mark is not none { count += 1 }
+  }
+
+  count
+}
+
+fn covers(drawn: [Shape], at: Vec2) -> Bool { drawn.any(shape => shape.distance(at) < 0) }
+
+// The middle of each lead, from the hand outward, in steps of a quarter of a unit.
+fn leads_in(picture: Figure, scene: Scene) -> List<List<Vec2>> {
+  var leads = List<List<Vec2>>()
+  for piece in added_for_verb(picture, scene) {
+    if piece.a == hand { leads.push([]) }
+    steps = ((piece.b - piece.a).length() * 4).to_int_clamped(1, 999)
+    for step in 1..=steps {
+      leads[leads.size - 1].push(piece.a.mix(piece.b, F32(step) / F32(steps)))
+    }
+  }
+
+  leads
+}
+
+fn expect_sound_leads(headline: Headline) {
+  scene = headline.scene()
+  (picture, posed) = (compose(scene), things_in(scene))
+  (leads, cast) = (leads_in(picture, scene), posed.flat_map(thing => thing) + person_in(scene))
+  expect leads.size == count_involved(headline)
+  for index, lead in leads {
+    for at in lead {
+      top = picture.last_where(shape => shape.distance(at) < 0) else panic("it leaves the frame")
+      expect if covers(cast, at) { cast.has(top) } else { shows([top], :red, at) }
+    }
+
+    // Its last three dots' worth is in plain view and apart from the other leads, as is most of it.
+    arrival =
+      lead.find_where(at => covers(posed[index], at)) else panic("it doesn't reach its thing")
+    others = (leads[..index] + leads[index + 1..]).flat_map(other => other)
+    expect lead[arrival - 8..arrival].all(at => not covers(cast, at))
+    expect others.all(at => (at - lead[arrival]).length() > 1.5)
+    expect lead[..arrival].count(at => covers(cast, at)) * 2 < arrival
+
+    // It's tied to its thing, and doesn't hang in the air beyond it.
+    expect covers(posed[index], lead[lead.size - 1])
+  }
+}
+
+test "the lead of the queen's flower house doesn't cross the sun's face" {
+  marks: [Mark?; 3] = [:comma, none, none]
+  expect_sound_leads(Headline {
+    person: :queen,
+    verb: :walks,
+    pair: :sun_flower,
+    holder: :house,
+    marks,
+  })
 }

@@ -231,3 +231,25 @@ test "the lead of the queen's flower house doesn't cross the sun's face" {
     marks,
   })
 }
+
+// Every pair and holder with these marks. The people take turns, as do sensations.
+fn readings(verb: Verb, first: Mark?, second: Mark?) -> List<Headline> {
+  var all = List<Headline>()
+  for row, pair in Pair.all {
+    for column, holder in Holder.all {
+      person = Person.all[(row + column) % Person.all.size]
+      last: Mark? = if (row / 2 + column) % 3 == 0 { :exclamation } else { none }
+      all.push(Headline { person, verb, pair, holder, marks: [first, second, last] })
+    }
+  }
+
+  all
+}
+
+test "in every reading, each walked thing has a lead that passes behind all and is seen to reach it" {
+  set_time_limit(300s)
+  pauses: [Mark?; 3] = [none, :comma, :semicolon]
+  for headline in readings(:walks, pauses[each(0..3)], pauses[each(0..3)]) {
+    expect_sound_leads(headline)
+  }
+}

@@ -1,5 +1,5 @@
 // Arranges a scene as a photograph: the person on the left, and then each thing in its order.
-import shading { Vec2, vec2 }
+import shading { Vec2, mix, smoothstep, vec2 }
 import ../print/layout { photo_size }
 import ../rules/headline { Scene }
 import ../rules/words { Verb }
@@ -21,19 +21,22 @@ const hillside: [Bounds; 3] = [
   Bounds { low: vec2(71.5, 2), high: vec2(104.5, 23.5) },
 ]
 
+// Leads go behind all the things, and tokens in front.
 pub fn compose(scene: Scene) -> Figure {
-  var picture = backdrop(scene)
-  var is_involved = true
+  posed = List.filled_by(scene.sitters.size, index => pose(scene, index))
+  var leads = Figure(), tokens = Figure()
   for index, sitter in scene.sitters {
-    if sitter.starts_panel { is_involved = false }
-    posed = pose(scene, index)
-    if is_involved and scene.verb == :walks { picture.append(lead_to(figure.bounds(posed))) }
-    picture.append(posed)
-    if is_involved { picture.append(token(scene.verb, figure.bounds(posed))) }
+    if sitter.starts_panel { break }
+    if scene.verb == :walks { leads.append(lead_to(scene, posed, index)) }
+    tokens.append(token(scene.verb, figure.bounds(posed[index])))
   }
 
   person = outlined(people.portrait(scene.person, scene.verb))
-  picture + moved(person, person_scale, person_at.x, person_at.y)
+  backdrop(scene)
+    + leads
+    + posed.flat_map(thing => thing)
+    + tokens
+    + moved(person, person_scale, person_at.x, person_at.y)
 }
 
 // One of the scene's things, in its place in the picture.
@@ -95,9 +98,47 @@ fn sunburst() -> Figure {
   })
 }
 
-fn lead_to(thing: Bounds) -> Figure {
-  (end, sag) = (thing.center(), hand.mix(thing.center(), 0.5) + vec2(0, 7))
-  path(:red, 0.6, 0.6, [(hand.x, hand.y), (sag.x, sag.y), (end.x, end.y)])
+fn lead_to(scene: Scene, posed: [Figure], index: Size) -> Figure {
+  end = hitch(posed[index])
+  if index == 0 or has_hill(scene) {
+    // The first of three hangs slack, which keeps it apart from the third.
+    bend = hand.mix(end, 0.5) + vec2(0, if index == 0 and has_hill(scene) { -2 } else { 7 })
+    return path(:red, 0.6, 0.6, [(hand.x, hand.y), (bend.x, bend.y), (end.x, end.y)])
+  }
+
+  // It arches over the nearer thing, which would otherwise hide nearly all of it.
+  crest = min(max(figure.bounds(posed[0]).high.y, hand.y + 6) + 7, photo_size.y - 1.5)
+  arch = List.filled_by(17, k => {
+    along = F32(k) / 16
+    at = hand.mix(end, smoothstep(0, 1, along))
+    (at.x, mix(at.y, crest, 4 * along * (1 - along)))
+  })
+
+  path(:red, 0.6, 0.6, arch)
+}
+
+// Where a lead is tied. That's near the thing's middle, but well inside its ink even if it's
+// hollow.
+fn hitch(thing: Figure) -> Vec2 {
+  extent = figure.bounds(thing)
+  best_place(
+    extent,
+    at => (at - extent.center()).length() + max(figure.distance(thing, at) + 1, 0) * 99,
+  )
+}
+
+// The point that costs least, of a grid that covers the box.
+fn best_place(box: Bounds, cost: fn(Vec2) -> F32) -> Vec2 {
+  var best = box.center(), least = cost(best)
+  for row in 0..=16 {
+    for column in 0..=16 {
+      at = box.low + box.size() * vec2(F32(column), F32(row)) / 16
+      price = cost(at)
+      if price < least { (best, least) = (at, price) }
+    }
+  }
+
+  best
 }
 
 // Each thing that the verb applies to gets its own tag, rosette, heart or note, so they can be

@@ -153,7 +153,8 @@ test "each thing before a semicolon wears the verb's token, or is on a lead" {
     (corner, is_involved) = (vec2(thing.high.x - 4, thing.low.y + 4), are_involved[index])
     expect shows(added, if is_involved { token_paint(verb) } else { none }, corner)
     expect shows(added, :white, corner - vec2(1, 0)) == (is_involved and verb == :buys)
-    expect added.any(shape => shape.b == thing.center()) == (is_involved and verb == :walks)
+    expect added.any(shape => shape.radii == vec2(0.6, 0.6) and covers(pose(scene, index), shape.b))
+      == (is_involved and verb == :walks)
   }
 }
 

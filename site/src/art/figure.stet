@@ -14,6 +14,13 @@ pub fn bounds(figure: [Shape]) -> Bounds {
   all
 }
 
+// About how far a point is outside the figure.
+pub fn distance(figure: [Shape], at: Vec2) -> F32 {
+  var least: F32 = 1e9
+  for shape in figure { least = min(least, shape.distance(at)) }
+  least
+}
+
 pub fn moved(figure: [Shape], scale: F32, x: F32, y: F32) -> Figure {
   figure.map(shape => shape.moved(scale, vec2(x, y)))
 }

@@ -254,3 +254,78 @@ test "in every reading, each walked thing has a lead that passes behind all and 
     expect_sound_leads(headline)
   }
 }
+
+// Points about half a dot apart, all over a figure and a little beyond it.
+fn points_around(drawn: [Shape]) -> List<Vec2> {
+  extent = figure.bounds(drawn)
+  (low, size) = (extent.low - 1.5, extent.size() + 3)
+  List.filled_by(26 * 26, k => low + size * vec2(F32(k % 26), F32(k / 26)) / 25)
+}
+
+fn outside_by(drawn: [Shape], at: Vec2) -> F32 {
+  drawn.map(shape => shape.distance(at)).min() else 99
+}
+
+// The shapes that come within a few units of these points.
+fn near(drawn: [Shape], points: [Vec2]) -> Figure {
+  (low, high) = (points[0] - 4, points[points.size - 1] + 4)
+  drawn.filter(
+    shape => (shape.bounds().low - high).max(low - shape.bounds().high).max(Vec2.zero())
+      == Vec2.zero()
+  )
+}
+
+fn brightness(shape: Shape) -> F32 {
+  shape.color.r * 0.21 + shape.color.g * 0.72 + shape.color.b * 0.07
+}
+
+fn expect_sound_tokens(headline: Headline) {
+  scene = headline.scene()
+  (picture, posed) = (compose(scene), things_in(scene))
+  added = added_for_verb(picture, scene)
+  tokens = added.chunks(added.size / count_involved(headline))
+  for index, whole in tokens {
+    // A token's own shape ends at its dark outline.
+    ink = whole[
+      whole.find_where(shape => brightness(shape) < 0.1) else panic("it has no outline")..
+    ]
+    points = points_around(ink)
+    (local, own) = (near(picture, points), near(posed[index], points))
+    others = near(
+      (posed[..index] + posed[index + 1..]).flat_map(thing => thing) + person_in(scene),
+      points,
+    )
+    var to_own: F32 = 99, to_others: F32 = 99
+    for at in points {
+      (beyond, top) = (outside_by(ink, at), local.last_where(shape => shape.distance(at) < 0))
+      if beyond < 0 {
+        expect top is some(seen) and ink.has(seen)
+        expect at.max(Vec2.zero()).min(photo_size) == at
+        (to_own, to_others) =
+          (min(to_own, outside_by(own, at)), min(to_others, outside_by(others, at)))
+      } else if beyond < 0.75 {
+        // For a dot's width all around it, the picture is pale.
+        expect top is none or (top is some(seen) and brightness(seen) > 0.6)
+      }
+    }
+
+    // It's within two dots of its own thing, and at least four from anything else.
+    expect to_own < 1.5 and to_others > 3
+    expect share_hidden(posed[index], whole) < 0.2
+  }
+}
+
+fn share_hidden(thing: Figure, cover: [Shape]) -> F32 {
+  inked = points_around(thing).filter(at => covers(thing, at))
+  F32(inked.count(at => covers(cover, at))) / F32(inked.size)
+}
+
+test "the queen's three hearts and the mayor's three notes can all be made out" {
+  marks: [Mark?; 3] = [:comma, :comma, none]
+  expect_sound_tokens(
+    each(
+      Headline { person: :queen, verb: :loves, pair: :sword_fish, holder: :cake, marks },
+      Headline { person: :mayor, verb: :serenades, pair: :fire_man, holder: :tank, marks },
+    )
+  )
+}

@@ -329,3 +329,12 @@ test "the queen's three hearts and the mayor's three notes can all be made out" 
     )
   )
 }
+
+test "in every reading, each token is whole, stands out, and is beside its own thing and no other" {
+  set_time_limit(600s)
+  pauses: [Mark?; 3] = [none, :comma, :semicolon]
+  verb: Verb = each(:buys, :wins, :loves, :serenades)
+  for headline in readings(verb, pauses[each(0..3)], pauses[each(0..3)]) {
+    expect_sound_tokens(headline)
+  }
+}

@@ -42,13 +42,17 @@ pub fn Sighting.likeness(self, scene: Scene) -> Int {
       paint = Paint.all.first_where(one => srgb(one.hex) == shape.color) else continue
       if shape.distance(at) > -1 or paint is :sky | :cream | :blush | :meadow { continue }
 
-      on_table = @sheet.photo().to_table(vec2(at.x, photo_size.y - at.y))
       tried += 1
-      if looks_like(color_at(@tab, @camera.to_window(on_table)), paint) { alike += 1 }
+      if looks_like(@color_in_photo(at), paint) { alike += 1 }
     }
   }
 
   alike * 100 / tried
+}
+
+// In the art's terms, where y runs up.
+pub fn Sighting.color_in_photo(self, at: Vec2) -> TestColor {
+  color_at(@tab, @camera.to_window(@sheet.photo().to_table(vec2(at.x, photo_size.y - at.y))))
 }
 
 // The halftone and the morning light both change a color a little.

@@ -3,7 +3,7 @@ import shading { Vec2, mix, smoothstep, vec2 }
 import ../print/layout { photo_size }
 import ../rules/headline { Scene }
 import ../rules/words { Verb }
-import ./figure { Figure, both_sides, moved, outlined, path, stood }
+import ./figure { Figure, bordered, both_sides, moved, outlined, path, stood }
 import ./people
 import ./shapes { Bounds, Paint, block, disc, limb, oval, toward, wedge }
 import ./things
@@ -28,7 +28,7 @@ pub fn compose(scene: Scene) -> Figure {
   for index, sitter in scene.sitters {
     if sitter.starts_panel { break }
     if scene.verb == :walks { leads.append(lead_to(scene, posed, index)) }
-    tokens.append(token(scene.verb, figure.bounds(posed[index])))
+    tokens.append(token(scene, posed, index))
   }
 
   person = outlined(people.portrait(scene.person, scene.verb))
@@ -143,12 +143,36 @@ fn best_place(box: Bounds, cost: fn(Vec2) -> F32) -> Vec2 {
 
 // Each thing that the verb applies to gets its own tag, rosette, heart or note, so they can be
 // counted.
-fn token(verb: Verb, thing: Bounds) -> Figure {
-  emblem: Figure = match verb {
+fn token(scene: Scene, posed: [Figure], index: Size) -> Figure {
+  drawn = emblem(scene.verb)
+  if drawn.is_empty() { return [] }
+
+  extent = figure.bounds(drawn)
+  offset = place_beside(posed, index, stall(scene, index), extent.size() / 2) - extent.center()
+  moved(bordered(drawn), 1, offset.x, offset.y)
+}
+
+// Where in a thing's stall to put the middle of a token. Above all it should touch the thing and
+// hide little of it. Then it should keep away from the person and the other things, and out of the
+// thing's own hollows.
+fn place_beside(posed: [Figure], index: Size, room: Bounds, half_size: Vec2) -> Vec2 {
+  middle = figure.bounds(posed[index]).center()
+  others = (posed[..index] + posed[index + 1..]).map(other => figure.bounds(other))
+  best_place(Bounds { low: room.low + half_size + 0.5, high: room.high - half_size - 0.5 }, at => {
+    gap = figure.distance(posed[index], at) - min(half_size.x, half_size.y)
+    var elbow_room = min(at.x - stage_left, 14)
+    for other in others { elbow_room = min(elbow_room, other.distance(at)) }
+    max(gap * 6, gap * -1.5) - elbow_room * 0.4 - (at - middle).length() * 0.12 - at.y * 0.02
+  })
+}
+
+fn emblem(verb: Verb) -> Figure {
+  match verb {
     :buys => [
-      wedge(:white, -3.4, 0, -1.4, 1.7, -1.4, -1.7),
-      block(:white, -1.5, -1.7, 3.2, 1.7),
-      block(:red, -0.6, -0.6, 2.4, 0.6),
+      wedge(:red, -4, 0, -1.6, 2, -1.6, -2),
+      block(:red, -1.7, -2, 3.4, 2),
+      disc(:white, -1.5, 0, 0.8),
+      block(:white, 0.2, -0.6, 2.4, 0.6),
     ]
     :wins => both_sides([limb(:blue, 0, 0, 0.9, 1.8, -5, 0.9)])
       + [disc(:blue, 0, 0, 2.8), disc(:yellow, 0, 0, 1.6)]
@@ -159,6 +183,4 @@ fn token(verb: Verb, thing: Bounds) -> Figure {
     ]
     :walks | :flees => []
   }
-
-  moved(outlined(emblem), 1, thing.high.x - 4, thing.low.y + 4)
 }

@@ -66,7 +66,7 @@ test "in every headline, things that a mark has parted are drawn at least three 
       scene = Headline { ..tiger_shark_tank, pair, holder, marks }.scene()
       posed = List.filled_by(scene.sitters.size, index => pose(scene, index))
       for index, one in posed {
-        tokens = Verb.all.flat_map(verb => token(verb, figure.bounds(one)))
+        tokens = Verb.all.flat_map(verb => token(Scene { ..scene, verb }, posed, index))
         for other in posed[..index] + posed[index + 1..] {
           expect space_between(one, other) > 2.2 and space_between(tokens, other) > 0
         }
@@ -129,7 +129,7 @@ test "every thing is in plain view, with a rule at each semicolon and a sunburst
   expect if headline.marks[2] is none { rays == 0 } else { rays > 30 }
 }
 
-// The paint in the middle of a price tag, a rosette and a heart, and on the stem of a note.
+// The paint just above the middle of a price tag, a rosette and a heart, and on the stem of a note.
 table token_paint(verb: Verb) -> Paint? {
   :buys            => :red
   :wins            => :yellow
@@ -144,17 +144,23 @@ test "each thing before a semicolon wears the verb's token, or is on a lead" {
   scene = scene_with(verb, first, second)
   picture = compose(scene)
 
-  // Leaving out all that's there when the mayor flees leaves just his pose, the tokens and the
-  // leads.
-  plain = compose(scene_with(:flees, first, second))
-  added = picture.filter(shape => not plain.has(shape))
+  added = added_for_verb(picture, scene)
   are_involved = [true, first == :comma, first == :comma and second == :comma]
-  for index, thing in cast_in(picture, scene)[1..] {
-    (corner, is_involved) = (vec2(thing.high.x - 4, thing.low.y + 4), are_involved[index])
-    expect shows(added, if is_involved { token_paint(verb) } else { none }, corner)
-    expect shows(added, :white, corner - vec2(1, 0)) == (is_involved and verb == :buys)
-    expect added.any(shape => shape.radii == vec2(0.6, 0.6) and covers(pose(scene, index), shape.b))
+  posed = things_in(scene)
+  for index, thing in posed {
+    is_involved = are_involved[index]
+    (leads, tokens) = if verb == :walks { (added, Figure()) } else { (Figure(), added) }
+    expect leads.any(piece => covers(thing, piece.b) and not leads.any(next => next.a == piece.b))
       == (is_involved and verb == :walks)
+
+    // This leaves out the token's white border.
+    worn = tokens.filter(
+      shape => shape.swell < 1 and posed.min_by(one => outside_by(one, shape.a)) == thing
+    )
+    middle = if worn.is_empty() { Vec2.zero() } else { figure.bounds(worn).center() }
+    expect worn.is_empty() == (not is_involved or token_paint(verb) is none)
+    expect shows(worn, if is_involved { token_paint(verb) } else { none }, middle + vec2(0, 1.3))
+    expect shows(worn, :white, middle + vec2(1.5, 0)) == (is_involved and verb == :buys)
   }
 }
 

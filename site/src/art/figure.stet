@@ -7,6 +7,7 @@ pub type Figure = List<Shape>
 
 // This is about one dot of a photograph.
 const outline_width: F32 = 0.55
+const border_width: F32 = 1.7
 
 pub fn bounds(figure: [Shape]) -> Bounds {
   var all = figure[0].bounds()
@@ -14,10 +15,15 @@ pub fn bounds(figure: [Shape]) -> Bounds {
   all
 }
 
-// About how far a point is outside the figure.
+// About how far a point is outside the figure. A thin oval's own estimate falls well short beyond
+// its ends, where its box gives a better one.
 pub fn distance(figure: [Shape], at: Vec2) -> F32 {
   var least: F32 = 1e9
-  for shape in figure { least = min(least, shape.distance(at)) }
+  for shape in figure {
+    from_box = shape.bounds().distance(at) - shape.swell
+    if from_box < least { least = min(least, max(shape.distance(at), from_box)) }
+  }
+
   least
 }
 
@@ -48,6 +54,12 @@ pub fn both_sides(half: [Shape]) -> Figure { half.flat_map(shape => [shape, shap
 // A dark line around the whole figure keeps it legible in coarse halftone.
 pub fn outlined(figure: Figure) -> Figure {
   figure.map(shape => Shape { ..shape, color: srgb(Paint.ink.hex), swell: outline_width }) + figure
+}
+
+// Outlined, and then edged in white, which sets it off from anything that it's drawn over.
+pub fn bordered(figure: Figure) -> Figure {
+  figure.map(shape => Shape { ..shape, color: srgb(Paint.white.hex), swell: border_width })
+    + outlined(figure)
 }
 
 // A line through some points, whose radius goes from `first` to `last`.

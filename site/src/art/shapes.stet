@@ -141,6 +141,8 @@ pub fn Bounds.center(self) -> Vec2 { @low.mix(@high, 0.5) }
 
 pub fn Bounds.size(self) -> Vec2 { @high - @low }
 
+pub fn Bounds.distance(self, at: Vec2) -> F32 { box_distance(at - @center(), @size() / 2) }
+
 // About how far a point is outside the shape.
 pub fn Shape.distance(self, at: Vec2) -> F32 {
   distance = match @form {

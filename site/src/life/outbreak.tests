@@ -74,3 +74,21 @@ fn stirred(digest: u64, text: Str) -> u64 {
   for byte in text.bytes { mixed = mixed *% 1_000_003 +% u64(byte) }
   mixed
 }
+
+// The steps that time takes in one second's ticks, as shares of what they should be.
+fn steps_after(hours: Int) -> List<F32> {
+  var outbreak = Outbreak(1)
+  outbreak.ticks = hours * 3600 * 60
+  List.filled_by(60, _ => {
+    before = outbreak.time()
+    outbreak.ticks += 1
+    (outbreak.time() - before) * 60
+  })
+}
+
+// README.md gives these figures.
+test "time runs evenly for 18 hours, and first stands still for a tick after three days" {
+  expect steps_after(each(0, 1, 5, 10, 18)).all(step => 0.8 < step < 1.2)
+  expect steps_after(19).any(step => step > 1.4)
+  expect not steps_after(72).has(0) and steps_after(73).has(0)
+}

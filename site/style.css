@@ -29,6 +29,7 @@ main {
 }
 
 .clearing { grid-area: clearing; }
+
 canvas { position: absolute; width: 100%; height: 100%; touch-action: none; cursor: grab; outline-offset: -3px; }
 canvas:active { cursor: grabbing; }
 

@@ -224,7 +224,7 @@ test "in a busy morning, the viewer ferries every kind of mark to every paper, a
   seed = each(2, 42, 999_999)
   var world = World(seed, vec2(800, 500)), rng = random.new(seed)
   var brought = Set<(Size, Mark)>(), removed = Set<(Size, Mark)>()
-  for _ in 0..6 {
+  for round in 0..6 {
     for _ in 0..600 {
       before = punctuation(world)
       meddle(edit world, edit rng)
@@ -235,8 +235,9 @@ test "in a busy morning, the viewer ferries every kind of mark to every paper, a
       pass_ticks(edit world, rng.below(4))
     }
 
-    // This lets old stories be replaced, perhaps while the viewer has hold of something.
-    pass_ticks(edit world, 40 * 60)
+    // This lets old stories be replaced, perhaps while the viewer has hold of something. One
+    // rest is long enough for the holds to run out first.
+    pass_ticks(edit world, (if round == 3 { 280 } else { 40 }) * 60)
   }
 
   expect brought.size == removed.size == 3 * sheet_count

@@ -3,6 +3,7 @@ import shading { Vec2, vec2 }
 import ../geometry { box_distance }
 import ../print/layout { page_size }
 import ../rules/headline { Mark, gap_count }
+import ./holding
 import ./lodging
 import ./outbreak { Outbreak }
 import ./swimmer { Berth, Glide, Pose }
@@ -17,7 +18,11 @@ pub fn moisten(edit outbreak: Outbreak, slot: Size) {
 // A mark that's lifted out of a headline stops punctuating it at once, and a suitor stops courting.
 pub fn lift(edit outbreak: Outbreak, slot: Size) {
   var swimmer = outbreak.colony.swimmers[slot]
-  if swimmer.errand is :lodged(berth) { lodging.leave(edit outbreak, edit swimmer, berth) }
+  if swimmer.errand is :lodged(berth) {
+    lodging.leave(edit outbreak, edit swimmer, berth)
+    holding.hold(edit outbreak, berth.sheet)
+  }
+
   if swimmer.errand is :courting(stop) { outbreak.stops[swimmer.sheet][stop].jilt(outbreak.time()) }
   swimmer.begin(:carried)
   outbreak.colony.swimmers[slot] = swimmer
@@ -38,6 +43,7 @@ pub fn set_down(edit outbreak: Outbreak, slot: Size) -> Bool {
     swimmer.glide.to.at = lodging.place_of(outbreak, berth)
     lodging.settle(edit outbreak, edit swimmer, berth)
     swimmer.glide = Glide.still(swimmer.glide.to, outbreak.time())
+    holding.hold(edit outbreak, berth.sheet)
   }
 
   outbreak.colony.swimmers[slot] = swimmer

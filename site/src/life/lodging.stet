@@ -1,10 +1,12 @@
 // How marks come to settle in headlines, and leave them again.
+import random { Rng }
 import shading { Vec2 }
 import ../print/display
 import ../print/edition { page_three, sheet_count }
 import ../rules/headline { Gap, Headline, Mark, gap_count }
 import ../rules/story { Story }
 import ./breeding
+import ./holding { is_held }
 import ./order { has_its_suitors, is_carried, is_in_order, remembers }
 import ./outbreak { Outbreak }
 import ./shoal { Shoal }
@@ -15,13 +17,15 @@ const hurry: F32 = 13
 const calls_per_story = 7
 
 // One sheet's news. Now and then a gap calls to the nearest mark that would suit it. `calls` counts
-// those since the story was printed, and `reprints` counts the stories before it.
+// those since the story was printed, and `reprints` counts the stories before it. The viewer holds
+// the story until the tick `held_until`.
 pub data Desk {
   story: Story,
   shoal: Shoal = Shoal(),
   next_call: Int,
   calls: Int = 0,
   reprints: Int = 0,
+  held_until: Int = 0,
 }
 
 // Page three calls first, and the others follow as there get to be commas to spare.
@@ -50,15 +54,17 @@ pub fn tend_desk(edit outbreak: Outbreak, sheet: Size) {
     outbreak.edition.sheets[sheet],
     outbreak.time(),
   )
-  if outbreak.ticks < outbreak.desks[sheet].next_call { return }
+  if is_held(outbreak, sheet) or outbreak.ticks < outbreak.desks[sheet].next_call { return }
 
-  outbreak.desks[sheet].next_call += outbreak.rng.between(10, 15) * ticks_per_beat + 7
+  outbreak.desks[sheet].next_call += ticks_between_calls(edit outbreak.rng)
   if outbreak.desks[sheet].calls < calls_per_story {
     call_for_mark(edit outbreak, sheet)
   } else if outbreak.desks[sheet].story.headline.marks.all(mark => mark is none) {
     reprint(edit outbreak, sheet)
   }
 }
+
+pub fn ticks_between_calls(edit rng: Rng) -> Int { rng.between(10, 15) * ticks_per_beat + 7 }
 
 fn reprint(edit outbreak: Outbreak, sheet: Size) {
   edit desk = outbreak.desks[sheet]
@@ -95,6 +101,11 @@ fn call_for_mark(edit outbreak: Outbreak, sheet: Size) {
 
 // It swells toward the headline's size on the way. If the gap is taken when it arrives, it leaves.
 pub fn apply(edit outbreak: Outbreak, edit swimmer: Swimmer, berth: Berth) {
+  if is_held(outbreak, berth.sheet) {
+    swimmer.begin(:straying)
+    return
+  }
+
   swimmer.glide.to.radius = min(swimmer.glide.from.radius + 0.2, headline_radius)
   if swimmer.reach(place_of(outbreak, berth), hurry) { settle(edit outbreak, edit swimmer, berth) }
 }
@@ -113,6 +124,8 @@ pub fn settle(edit outbreak: Outbreak, edit swimmer: Swimmer, berth: Berth) {
 }
 
 pub fn stay(edit outbreak: Outbreak, edit swimmer: Swimmer, berth: Berth) {
+  // Its stay begins afresh if its story has been held at any time since its last beat.
+  if outbreak.ticks - ticks_per_beat < outbreak.desks[berth.sheet].held_until { swimmer.beats = 0 }
   swimmer.beats += 1
   if F32(swimmer.beats) < 26 + swimmer.luck.x * 10 {
     swimmer.stand(outbreak.up(berth.sheet), headline_radius)

@@ -1,7 +1,9 @@
 // Helpers for the tests of life on the table.
-import ../rules/headline { Mark }
+import ../rules/headline { Gap, Mark }
+import ./ferry
 import ./lodging
 import ./outbreak { Outbreak }
+import ./swimmer { Berth }
 
 pub fn run(edit outbreak: Outbreak, seconds: Int) {
   for _ in 0..seconds * 60 { outbreak.tick() }
@@ -11,6 +13,37 @@ pub fn outbreak_after(seconds: Int) -> Outbreak {
   var outbreak = Outbreak(1)
   run(edit outbreak, seconds)
   outbreak
+}
+
+pub fn headline_on(outbreak: Outbreak, sheet: Size) -> Text {
+  outbreak.desks[sheet].story.headline.text()
+}
+
+// The slot of the mark that's in this gap.
+pub fn lodger(outbreak: Outbreak, sheet: Size, gap: Gap) -> Size {
+  outbreak.colony.swimmers.find_where(one => one.errand == :lodged(Berth { sheet, gap }))
+    else panic("that gap is empty")
+}
+
+// Takes a mark out of a headline, and drops it on the small print.
+pub fn lift_out(edit outbreak: Outbreak, sheet: Size, gap: Gap) {
+  slot = lodger(outbreak, sheet, gap)
+  ferry.lift(edit outbreak, slot)
+  ferry.carry(edit outbreak, slot, outbreak.edition.misprint())
+  expect not ferry.set_down(edit outbreak, slot)
+}
+
+// Drops a mark from the gutters on this gap. Returns false if the headline refuses it.
+pub fn offer(edit outbreak: Outbreak, mark: Mark, sheet: Size, gap: Gap) -> Bool {
+  slot = outbreak.colony.swimmers.find_where(one => one.mark == mark and one.errand is :cruising(_))
+    else panic("there's no such mark in the gutters")
+  ferry.lift(edit outbreak, slot)
+  ferry.carry(edit outbreak, slot, lodging.place_of(outbreak, Berth { sheet, gap }))
+  ferry.set_down(edit outbreak, slot)
+}
+
+pub fn set_in(edit outbreak: Outbreak, mark: Mark, sheet: Size, gap: Gap) {
+  expect offer(edit outbreak, mark, sheet, gap)
 }
 
 pub fn expect_headlines_match_lodgers(outbreak: Outbreak) {

@@ -74,7 +74,7 @@ fn steer(event: KeyEvent) {
 pub view Table() {
   <canvas
     role="img"
-    aria-label="A table of newspapers, overrun by commas. Arrow keys move, plus and minus zoom, Enter touches the comma in the middle, and Space lifts the nearest or sets it down."
+    aria-label="A table of newspapers, overrun by commas. Arrow keys move, plus and minus zoom, Enter touches the comma or pin in the middle, and Space lifts the nearest or sets it down."
     tabindex="0"
     on.mount={@screen = element}
     on.keydown={steer(event)}

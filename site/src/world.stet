@@ -3,6 +3,7 @@ import shading { Vec2 }
 import ./camera { Camera, Clearing, Shot, whole_table }
 import ./life/cup { saucer }
 import ./life/ferry
+import ./life/holding
 import ./life/order { has_its_suitors, is_carried, is_in_order }
 import ./life/outbreak { Outbreak }
 import ./life/trail { Subject, Trail, subject_at }
@@ -30,8 +31,9 @@ pub type Command =
 // `ease` grows from nothing, so that the camera sets off gently.
 data Flight { shot: Shot, ease: F32 = 0 }
 
-// What the pointer has hold of. It's only `touching` a mark until it moves.
-pub type Grip = nothing | touching(Trail) | swimmer(slot: Size) | cup
+// What the pointer has hold of. It's only `touching` a mark until it moves, and a pin can't be
+// moved.
+pub type Grip = nothing | touching(Trail) | swimmer(slot: Size) | cup | pin(sheet: Size)
 
 pub type World {
   pub readonly outbreak: Outbreak,
@@ -113,14 +115,19 @@ pub fn World.obey(edit self, command: Command) {
 }
 
 fn World.press(edit self, at: Vec2) {
+  point = @camera.to_table(at)
+  slack = min(fingertip_pixels / @camera.zoom, 2.5)
+
+  // Setting down what the keys hold may bring a pin, which this press wasn't meant for.
+  pin = holding.pin_at(@outbreak, point, slack)
   @release(false)
   @take_the_wheel()
   @pointer = at
-  point = @camera.to_table(at)
-  slack = min(fingertip_pixels / @camera.zoom, 2.5)
   if @outbreak.cup.covers(point) {
     @grip = :cup
     @outbreak.is_cup_the_viewers = true
+  } else if pin is some(sheet) {
+    @grip = :pin(sheet)
   } else if subject_at(@outbreak, point, slack) is some(subject) {
     @grip = :touching(touch(edit @outbreak, subject))
   }
@@ -184,6 +191,7 @@ fn World.release(edit self, is_tap: Bool) {
     :nothing => if is_tap { @trail = none }
     :touching(touched) => if is_tap { @light(touched) }
     :cup => @outbreak.cup.let_go()
+    :pin(sheet) => if is_tap { holding.unpin(edit @outbreak, sheet) }
     // The lights come up again, to show the picture changing.
     :swimmer(slot) => if ferry.set_down(edit @outbreak, slot) { @trail = none }
   }

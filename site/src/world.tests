@@ -181,10 +181,11 @@ test "whatever the viewer does, headlines match their marks and none is left in 
 // A place to press or drag to: mostly a gap in any headline, or a swimmer of any kind.
 fn somewhere(world: World, edit rng: Rng) -> Vec2 {
   swimmers = world.outbreak.colony.swimmers
-  match rng.below(10) {
+  match rng.below(11) {
     0 => world.outbreak.cup.at
     1 => vec2(F32(rng.between(-400, 400)), F32(rng.between(-300, 300)))
     2..=5 => gap_of(world, rng.below(sheet_count), rng.below(gap_count))
+    6 => holding.pin_place(world.outbreak, rng.below(sheet_count))
     else => {
       (mark, from) = (Mark.all[rng.below(3)], rng.below(swimmers.size))
       found = swimmers[from..].first_where(swimmer => swimmer.mark == mark) else swimmers[from]
@@ -433,4 +434,72 @@ test "once the viewer has moved the camera, a resize doesn't take it back to the
   steered = copy world.camera
   world.resize(vec2(640, 342), Clearing { low: vec2(248, 0), high: vec2(640, 342) })
   expect world.camera == Camera { ..steered, window: vec2(640, 342) }
+}
+
+fn tap_at(edit world: World, point: Vec2) {
+  press_at(edit world, point)
+  world.obey(:release(true))
+}
+
+fn is_held(world: World, sheet: Size = page_three) -> Bool {
+  holding.is_held(world.outbreak, sheet)
+}
+
+// Seed 1 after this many seconds, once this gap's mark has been dropped on page three's small
+// print.
+fn held_at(seconds: Int, gap: Int) -> World {
+  var world = dawn()
+  pass_ticks(edit world, seconds * 60)
+  move_between(edit world, gap_of(world, page_three, gap), world.outbreak.edition.misprint())
+  expect is_held(world)
+  world
+}
+
+test "a touch on a headline's comma holds nothing, and nor does a third that's dropped on it" {
+  var world = dawn()
+  pass_ticks(edit world, 25 * 60)
+  tap_at(edit world, gap_of(world, page_three, each(0, 1)))
+  expect world.trail is not none and not is_held(world)
+
+  move_between(edit world, world.outbreak.edition.misprint(), gap_of(world, page_three, 2))
+  expect world.last_carried == 0 and not is_held(world)
+}
+
+test "a touch on the pin ends its own story's hold, but a drag from it only moves the view" {
+  var world = held_at(25, 0)
+  morning.set_in(edit world.outbreak, :comma, 5, 1)
+  (pin, before) = (holding.pin_place(world.outbreak, page_three), copy world.camera)
+  press_at(edit world, pin)
+  world.obey(:drag(world.camera.to_window(pin) + 30, vec2(30, 30)))
+  world.obey(:release(false))
+  expect is_held(world) and world.camera != before
+
+  tap_at(edit world, pin + vec2(0, 10))
+  expect is_held(world)
+  tap_at(edit world, pin + vec2(each(0, 3, -5), 0))
+  expect not is_held(world) and is_held(world, 5)
+}
+
+test "however brief a hold was, the headline's marks have their whole stay after it" {
+  var world = held_at(40, 1)
+  slot = morning.lodger(world.outbreak, page_three, 0)
+  expect world.outbreak.colony.swimmers[slot].beats > 25
+  pass_ticks(edit world, each(0, 1, 59, 60, 61, 600))
+  tap_at(edit world, holding.pin_place(world.outbreak, page_three))
+  pass_ticks(edit world, 25 * 60)
+  expect morning.lodger(world.outbreak, page_three, 0) == slot
+  pass_ticks(edit world, 11 * 60)
+  expect world.outbreak.colony.swimmers[slot].errand is not :lodged(_)
+}
+
+test "Enter sets down what the keys hold, and doesn't touch the pin that this brings" {
+  var world = dawn()
+  world.obey(:lift_or_set_down)
+  pin = holding.pin_place(world.outbreak, page_three)
+  world.obey(
+    :pan(world.camera.window / 2, world.camera.window / 2 - world.camera.to_window(pin), 1)
+  )
+  world.tick()
+  tap_at(edit world, pin)
+  expect is_held(world)
 }

@@ -20,6 +20,7 @@ import ./lens { Lens }
 import ./lettering { Sort }
 import ./paper { Piles }
 import ./photograph { Exposure }
+import ./pins
 import ./romance
 import ./room
 import ./swimmers { Cohorts }
@@ -94,6 +95,7 @@ fn Painter.draw_scene(self, edit pass: RenderPass, lens: Lens, outbreak: Outbrea
   crockery.draw_rings(edit pass, lens, outbreak.cup.rings)
   romance.draw(edit pass, lens, outbreak)
   @cohorts.draw(edit pass, lens)
+  pins.draw(edit pass, lens, outbreak)
   crockery.draw_cup(edit pass, lens, outbreak.cup)
 }
 

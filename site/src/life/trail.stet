@@ -61,7 +61,7 @@ pub fn subject_at(outbreak: Outbreak, point: Vec2, slack: F32) -> Subject? {
   swimmer_at(outbreak, point, slack) else dot_at(outbreak, point, slack)
 }
 
-fn swimmer_at(outbreak: Outbreak, point: Vec2, slack: F32) -> Subject? {
+pub fn swimmer_at(outbreak: Outbreak, point: Vec2, slack: F32) -> Subject? {
   slot = try outbreak.colony.nearest(point, swimmer => swimmer.distance(point, outbreak.time()))
   distance = try outbreak.colony.swimmers[slot].distance(point, outbreak.time())
   if distance < slack { :swimmer(slot) } else { none }

@@ -56,6 +56,9 @@ pub fn gap_place(page: Layout, headline: Headline, gap: Gap) -> Vec2 {
   noun_end(page, headline, gap) + vec2(1.6, -0.85)
 }
 
+// A pin goes in the bare paper to the left of a headline's first line.
+pub fn pin_place(page: Layout) -> Vec2 { vec2(margin + 6, page.feature_top + 3.6) }
+
 fn noun_style(headline: Headline) -> Style {
   Style { face: :bold, size: 7.8, squeeze: 0.9 }.fitted(
     headline.nouns().join(""),

@@ -67,7 +67,7 @@ fn Sprite.new(swimmer: Swimmer) -> Sprite {
 fn ink_of(swimmer: Swimmer) -> Rgb {
   match swimmer.errand {
     :courting(_) => flush
-    :misprinted | :applying(_) | :lodged(_) => inks[Int(swimmer.mark)]
+    :misprinted | :applying(_) | :lodged(_) | :spare(_) => inks[Int(swimmer.mark)]
     _ if swimmer.mark != :comma => inks[Int(swimmer.mark)]
     else =>
       printers_ink.mix(thin_ink, (1 - swimmer.luck.y).powi(3)).mix(coffee_brown, swimmer.stain)

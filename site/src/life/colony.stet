@@ -7,7 +7,8 @@ import ./swimmer { Berth, Errand, Glide, Pose, Swimmer }
 
 pub const most_commas = 24_000
 
-// No part of a swimmer is farther than this from the end of its glide.
+// No part of a swimmer is farther than this from the end of its glide, unless it's a spare. Those
+// may have the whole table to cross.
 const longest_reach: F32 = 25
 
 pub data Birth { at: Vec2, time: F32 }
@@ -106,7 +107,8 @@ pub fn Colony.bear(
 pub fn Colony.nearest(self, point: Vec2, distance_to: fn(Swimmer) -> F32?) -> Size? {
   var nearest: Size? = none, least: F32 = 1e9
   for slot, swimmer in @swimmers {
-    if (swimmer.at() - point).length() > least + longest_reach { continue }
+    is_far = (swimmer.at() - point).length() > least + longest_reach
+    if is_far and swimmer.errand is not :spare(_) { continue }
     distance = distance_to(swimmer) else continue
     if distance < least { (nearest, least) = (slot, distance) }
   }

@@ -13,7 +13,7 @@ import ./shoal { Shoal }
 import ./swimmer { Berth, Swimmer, ticks_per_beat }
 
 pub const headline_radius: F32 = 1.15
-const hurry: F32 = 13
+pub const hurry: F32 = 13
 const calls_per_story = 7
 
 // One sheet's news. Now and then a gap calls to the nearest mark that would suit it. `calls` counts

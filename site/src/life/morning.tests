@@ -3,6 +3,7 @@ import ../rules/headline { Gap, Mark }
 import ./ferry
 import ./lodging
 import ./outbreak { Outbreak }
+import ./spares
 import ./swimmer { Berth }
 
 pub fn run(edit outbreak: Outbreak, seconds: Int) {
@@ -44,6 +45,17 @@ pub fn offer(edit outbreak: Outbreak, mark: Mark, sheet: Size, gap: Gap) -> Bool
 
 pub fn set_in(edit outbreak: Outbreak, mark: Mark, sheet: Size, gap: Gap) {
   expect offer(edit outbreak, mark, sheet, gap)
+}
+
+// The slot of the mark of this kind that stands in its place beside a headline, if one does.
+pub fn spare_waiting(outbreak: Outbreak, sheet: Size, mark: Mark) -> Size? {
+  place = spares.place_of(outbreak, sheet, mark)
+  outbreak.colony.swimmers.find_where(one => {
+    one.mark == mark
+      and one.errand == :spare(sheet)
+      and (one.glide.from.at - place).length() < 0.02
+      and one.glide.from.radius == lodging.headline_radius
+  })
 }
 
 pub fn expect_headlines_match_lodgers(outbreak: Outbreak) {

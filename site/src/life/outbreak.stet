@@ -12,6 +12,7 @@ import ./lodging { Desk }
 import ./order {
   has_its_suitors, has_its_suitors_with, is_carried, is_in_order, is_in_order_with, remembers,
 }
+import ./spares
 import ./swimmer { Errand, Swimmer, ticks_per_beat }
 
 // For this long, most commas take the same turning at a junction, which gathers them into shoals.
@@ -62,7 +63,11 @@ pub fn Outbreak.tick(edit self) {
   @ticks += 1
   cohort = @ticks % ticks_per_beat
   if cohort == 0 { @colony.take_census() }
-  for sheet in 0..sheet_count { lodging.tend_desk(edit self, sheet) }
+  for sheet in 0..sheet_count {
+    lodging.tend_desk(edit self, sheet)
+    spares.tend(edit self, sheet)
+  }
+
   coffee.tend_cup(edit self)
 
   // An errand changes both its swimmer and the rest, so each swimmer is swapped out for its turn.
@@ -102,6 +107,7 @@ fn Outbreak.run_errand(edit self, edit swimmer: Swimmer) {
     :nesting(nook) => breeding.nest(edit self, edit swimmer, nook)
     :applying(berth) => lodging.apply(edit self, edit swimmer, berth)
     :lodged(berth) => lodging.stay(edit self, edit swimmer, berth)
+    :spare(sheet) => spares.wait(self, edit swimmer, sheet)
     :courting(stop) => courtship.court(edit self, edit swimmer, stop)
     :growing_up(stop) => courtship.grow_up(edit swimmer, stop)
     :drinking(ring) => coffee.drink(self, edit swimmer, ring)

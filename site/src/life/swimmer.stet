@@ -16,7 +16,7 @@ pub data Glide { from: Pose, to: Pose, start: F32 }
 pub data Berth { sheet: Size, gap: Gap }
 
 // A swimmer that's `straying` is about to look for a gutter, and one that's `applying` is on its
-// way to a headline.
+// way to a headline. A `spare` waits beside a held headline, or is on its way to.
 pub type Errand =
   | misprinted
   | straying
@@ -28,6 +28,7 @@ pub type Errand =
   | carried
   | applying(Berth)
   | lodged(Berth)
+  | spare(sheet: Size)
   | drying
   | gone
 
@@ -86,6 +87,10 @@ pub spec fn Swimmer.sits_in(self, berth: Berth, mark: Mark) -> Bool {
 
 pub spec fn Swimmer.dances_around(self, sheet: Size, stop: Size) -> Bool {
   @sheet == sheet and @errand is :courting(own) and own == stop and @beats > 0
+}
+
+pub fn Swimmer.is_spare_of(self, sheet: Size, mark: Mark) -> Bool {
+  @mark == mark and @errand is :spare(own) and own == sheet
 }
 
 // How far it swims in a beat.

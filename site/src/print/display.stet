@@ -1,6 +1,6 @@
 // The large type on a page: its masthead, its headline and the caption that goes with that.
 import shading { Vec2, vec2 }
-import ../rules/headline { Gap, Headline, Scene }
+import ../rules/headline { Gap, Headline, Mark, Scene }
 import ./edition { Seed, Sheet }
 import ./layout { Layout, margin, measure, page_size }
 import ./typesetting { Letter, Style }
@@ -58,6 +58,17 @@ pub fn gap_place(page: Layout, headline: Headline, gap: Gap) -> Vec2 {
 
 // A pin goes in the bare paper to the left of a headline's first line.
 pub fn pin_place(page: Layout) -> Vec2 { vec2(margin + 6, page.feature_top + 3.6) }
+
+// Where a spare's head rests. The three share the bare paper to the right of that line, and an
+// exclamation mark's head is at its foot.
+pub fn spare_place(page: Layout, headline: Headline, mark: Mark) -> Vec2 {
+  line_end = middle + opening.width(headline.opening()) / 2
+  spacing = min((margin + measure - line_end) / 3, 8)
+  vec2(
+    margin + measure - 1.8 - spacing * F32(2 - Int(mark)),
+    page.feature_top + (if mark == :exclamation { 6.7 } else { 4 }),
+  )
+}
 
 fn noun_style(headline: Headline) -> Style {
   Style { face: :bold, size: 7.8, squeeze: 0.9 }.fitted(

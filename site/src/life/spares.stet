@@ -1,0 +1,56 @@
+// The comma, semicolon and exclamation mark that wait beside a held headline.
+import shading { Vec2 }
+import ../print/display
+import ../rules/headline { Mark }
+import ./holding { is_held }
+import ./lodging { headline_radius, hurry }
+import ./outbreak { Outbreak }
+import ./swimmer { Swimmer, ticks_per_beat }
+
+// However far away a spare is, it gets there in this many beats.
+const longest_swim = 8
+
+pub fn place_of(outbreak: Outbreak, sheet: Size, mark: Mark) -> Vec2 {
+  page = outbreak.edition.sheets[sheet]
+  page.placement.to_table(
+    display.spare_place(page.layout, outbreak.desks[sheet].story.headline, mark)
+  )
+}
+
+// A held story calls for the spares that it lacks as soon as it's changed, and then once a beat.
+pub fn tend(edit outbreak: Outbreak, sheet: Size) {
+  ticks_left = outbreak.desks[sheet].held_until - outbreak.ticks
+  if not is_held(outbreak, sheet) or (ticks_left + 1) % ticks_per_beat != 0 { return }
+  for mark in Mark.all { call_for(edit outbreak, sheet, mark) }
+}
+
+fn call_for(edit outbreak: Outbreak, sheet: Size, mark: Mark) {
+  if outbreak.colony.swimmers.any(swimmer => swimmer.is_spare_of(sheet, mark)) { return }
+
+  place = place_of(outbreak, sheet, mark)
+  slot = outbreak.colony.nearest(place, swimmer => {
+    if swimmer.mark != mark or not is_free(swimmer) { return none }
+    swimmer.glide.pose_at(outbreak.time()).rough_distance(place)
+  }) else return
+
+  outbreak.colony.swimmers[slot].begin(:spare(sheet))
+}
+
+fn is_free(swimmer: Swimmer) -> Bool {
+  swimmer.errand is :misprinted | :straying | :cruising(_) | :nesting(_) | :drinking(_) | :drying
+}
+
+// It swells to the headline's size on the way, and stands in its place until the hold ends.
+pub fn wait(outbreak: Outbreak, edit swimmer: Swimmer, sheet: Size) {
+  if not is_held(outbreak, sheet) {
+    swimmer.begin(:straying)
+    return
+  }
+
+  place = place_of(outbreak, sheet, swimmer.mark)
+  beats_left = max(longest_swim - swimmer.beats, 1)
+  swimmer.beats += 1
+  swimmer.glide.to.radius = min(swimmer.glide.from.radius + 0.2, headline_radius)
+  is_there = swimmer.reach(place, max((place - swimmer.at()).length() / F32(beats_left), hurry))
+  if is_there or swimmer.at() == place { swimmer.stand(outbreak.up(sheet), headline_radius) }
+}

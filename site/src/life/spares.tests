@@ -1,0 +1,119 @@
+import shading { vec2 }
+import ../print/edition { page_three, sheet_count }
+import ./colony { Birth }
+import ./ferry
+import ./morning { headline_on, lift_out, outbreak_after, run, set_in, spare_waiting }
+import ./trail { Subject, Trail, subject_at }
+
+// This is in the ticket's words, and isn't to be merged with the code's.
+fn is_taken(swimmer: Swimmer) -> Bool {
+  swimmer.errand is :lodged(_) | :applying(_) | :carried | :courting(_) | :growing_up(_) | :spare(_)
+}
+
+fn free_marks(outbreak: Outbreak, mark: Mark) -> List<Swimmer> {
+  outbreak.colony.swimmers.filter(
+    one => one.mark == mark and one.errand is not :gone and not is_taken(one)
+  )
+}
+
+fn spares_of(outbreak: Outbreak, sheet: Size, mark: Mark) -> List<Swimmer> {
+  outbreak.colony.swimmers.filter(one => one.mark == mark and one.errand == :spare(sheet))
+}
+
+fn waiting(outbreak: Outbreak, sheet: Size) -> List<Mark> {
+  Mark.all.filter(mark => spare_waiting(outbreak, sheet, mark) is not none)
+}
+
+test "each spare is the nearest free mark of its kind, and none is made for the purpose" {
+  set_time_limit(120s)
+  var outbreak = outbreak_after(each(8, 25, 60, 125, 195))
+  sheet = each(0..sheet_count)
+  holding.hold(edit outbreak, sheet)
+  outbreak.ticks += 1
+  before = copy outbreak
+  tend(edit outbreak, sheet)
+  expect outbreak.colony.births.size == before.colony.births.size
+  for mark in Mark.all {
+    place = place_of(before, sheet, mark)
+    nearest =
+      free_marks(before, mark).min_by(one => one.glide.pose_at(before.time()).rough_distance(place))
+    called = spares_of(outbreak, sheet, mark)
+    expect called.size <= 1 and called.first()?.id == nearest?.id
+  }
+}
+
+test "a place stays empty until a mark of its kind is free" {
+  var outbreak = outbreak_after(15)
+  lift_out(edit outbreak, page_three, 0)
+  while free_marks(outbreak, :semicolon).is_empty() {
+    expect spares_of(outbreak, page_three, :semicolon).is_empty()
+    outbreak.tick()
+  }
+
+  run(edit outbreak, 20)
+  expect waiting(outbreak, page_three) == [:comma, :semicolon]
+  expect outbreak.colony.census.count(:exclamation) == 0
+}
+
+test "another spare comes for each that's taken, and they all swim off when the hold ends" {
+  set_time_limit(120s)
+  var outbreak = outbreak_after(195)
+  expect headline_on(outbreak, page_three) == "JUDGE SERENADES SEA; HORSE, TANK"
+  lift_out(edit outbreak, page_three, 1)
+  run(edit outbreak, 20)
+  for mark in Mark.all {
+    taken = spare_waiting(outbreak, page_three, mark) else panic("none came")
+    ferry.lift(edit outbreak, taken)
+    run(edit outbreak, 20)
+    expect spare_waiting(outbreak, page_three, mark) is some(next) and next != taken
+  }
+
+  holding.unpin(edit outbreak, page_three)
+  places = Mark.all.map(mark => place_of(outbreak, page_three, mark))
+  slots = Mark.all.filter_map(mark => spare_waiting(outbreak, page_three, mark))
+  run(edit outbreak, 4)
+  for index, slot in slots {
+    swimmer = outbreak.colony.swimmers[slot]
+    expect not is_taken(swimmer) and (swimmer.at() - places[index]).length() > 2
+  }
+}
+
+test "a spare arrives within 20 seconds from anywhere, and can be touched all the way" {
+  var outbreak = Outbreak(1)
+  birth = Birth { at: each(vec2(-190, 150), vec2(700, 650), vec2(-9000, 0)), time: 0 }
+  outbreak.colony.bear(copy outbreak.colony.swimmers[0], :exclamation, birth)
+  holding.hold(edit outbreak, 2)
+  run(edit outbreak, 2)
+  for _ in 0..18 * 60 {
+    outbreak.tick()
+    head = outbreak.colony.swimmers[1].glide.pose_at(outbreak.time()).at
+    expect subject_at(outbreak, head, 0.1) == Subject.swimmer(1)
+  }
+
+  expect spare_waiting(outbreak, 2, :exclamation) == 1
+}
+
+test "six held stories each have their own spares, stay as they are, and don't stop the outbreak" {
+  set_time_limit(120s)
+  var outbreak = Outbreak(42), ends = List<Int>()
+  run(edit outbreak, 50)
+  for sheet in 0..sheet_count {
+    if not morning.offer(edit outbreak, :comma, sheet, 0) { lift_out(edit outbreak, sheet, 0) }
+    ends.push(outbreak.ticks + 120 * 60)
+    run(edit outbreak, 1)
+  }
+
+  headlines = outbreak.desks.map(desk => desk.story.headline)
+  for second in 56..176 {
+    for sheet, desk in outbreak.desks {
+      if outbreak.ticks >= ends[sheet] { continue }
+      expect desk.story.headline == headlines[sheet]
+      expect Mark.all.all(mark => spares_of(outbreak, sheet, mark).size <= 1)
+      if second == 80 { expect waiting(outbreak, sheet) == [:comma, :semicolon] }
+      if second == 165 { expect waiting(outbreak, sheet) == Mark.all }
+    }
+
+    if second == 120 { expect outbreak.colony.census.count(:comma) >= 20_000 }
+    run(edit outbreak, 1)
+  }
+}

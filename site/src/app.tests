@@ -5,14 +5,16 @@ import ./art/composition
 import ./art/figure
 import ./camera { Camera, Shot, whole_table }
 import ./life/cup
+import ./life/holding
 import ./life/lodging
 import ./life/morning
 import ./life/outbreak { Outbreak }
+import ./life/spares
 import ./life/swimmer { Berth }
 import ./print/display { caption_letters, headline_letters }
 import ./print/edition { Edition, page_three }
 import ./proofreader { Sighting }
-import ./rules/headline { Gap, Headline, Scene }
+import ./rules/headline { Gap, Headline, Mark, Scene }
 import ./tour
 import ./viewer {
   color_at, colors_along, colors_around, colors_near, in_photo, in_shot, is_blue, is_ink, is_orange,
@@ -606,4 +608,60 @@ test "the wheel zooms out, and a pinch zooms in without picking anything up" {
   tab.finger_up(finger: 2)
   look_after(tab, 200ms)
   expect not is_wood(color_at(tab, vec2(490, 40))) and tab.count(css(".clipping")) == 0
+}
+
+fn shows_pin(tab: BrowserTab, camera: Camera) -> Bool {
+  is_red(color_at(tab, camera.to_window(holding.pin_place(Outbreak(1), page_three))))
+}
+
+test "a held story wears a pin until that's touched, by mouse, finger or Enter" {
+  set_time_limit(600s)
+  way = each("mouse", "finger", "keys")
+  tab = open_table(has_touch_screen: way == "finger")
+  var view = viewer.first_view(Outbreak(1))
+  look_after(tab, 13s)
+  expect not shows_pin(tab, view)
+  viewer.drag(tab, gap_on_screen(0), on_page_three(116, 50))
+  tab.press("escape")
+  look_after(tab, 1s)
+  expect shows_pin(tab, view)
+
+  pin = holding.pin_place(Outbreak(1), page_three)
+  if way == "mouse" {
+    viewer.touch(tab, view.to_window(pin))
+  } else if way == "finger" {
+    tab.finger_down(css("canvas"), F64(view.to_window(pin).x), F64(view.to_window(pin).y))
+    tab.finger_up()
+  } else {
+    steer_to(tab, edit view, pin)
+    tab.press("enter")
+  }
+
+  look_after(tab, 400ms)
+  expect is_pale(color_at(tab, view.to_window(pin)))
+}
+
+test "with the whole table shown, each spare has its own ink, and a touch near it finds its trail" {
+  set_time_limit(600s)
+  (tab, model) = (open_table("/", 1280, 800), morning.outbreak_after(195))
+  view = Camera(whole_table, viewer.size_of_canvas(tab))
+  tab.click("Show all")
+  wait(194600ms)
+  comma = lodging.place_of(model, Berth { sheet: page_three, gap: 1 })
+  viewer.drag(tab, view.to_window(comma), vec2(100, 400))
+  tab.press("escape")
+  look_after(tab, 20s)
+  heads = Mark.all.map(mark => view.to_window(spares.place_of(model, page_three, mark)))
+  inks = heads.map(head => color_at(tab, head))
+  expect is_ink(inks[0]) and is_blue(inks[1]) and is_red(inks[2]) and shows_pin(tab, view)
+
+  for index, mark in Mark.all {
+    for miss in [vec2(0, 0), vec2(-5, 0), vec2(5, 0)] {
+      viewer.touch(tab, heads[index] + miss)
+      wait(200ms)
+      expect tab.has_text(css(".clipping h2"), "{mark.title} no.")
+      expect tab.has_text(css(".clipping p"), "generations from the misprint.")
+      tab.press("escape")
+    }
+  }
 }

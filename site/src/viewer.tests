@@ -80,6 +80,19 @@ pub fn colors_near(tab: BrowserTab, at: Vec2) -> List<TestColor> {
 
 pub fn point_at(tab: BrowserTab, at: Vec2) { tab.point_at(css("canvas"), F64(at.x), F64(at.y)) }
 
+pub fn touch(tab: BrowserTab, at: Vec2) {
+  point_at(tab, at)
+  tab.pointer_down()
+  tab.pointer_up()
+}
+
+pub fn drag(tab: BrowserTab, from: Vec2, to: Vec2) {
+  point_at(tab, from)
+  tab.pointer_down()
+  point_at(tab, to)
+  tab.pointer_up()
+}
+
 // The number in the bar's count.
 pub fn commas_in(census: Str) -> Int {
   if census == "One comma too many" { return 1 }

@@ -16,11 +16,11 @@ import ./annotations
 import ./breakfast { Piece }
 import ./crockery
 import ./feature { Feature }
+import ./holds
 import ./lens { Lens }
 import ./lettering { Sort }
 import ./paper { Piles }
 import ./photograph { Exposure }
-import ./pins
 import ./romance
 import ./room
 import ./swimmers { Cohorts }
@@ -94,8 +94,8 @@ fn Painter.draw_scene(self, edit pass: RenderPass, lens: Lens, outbreak: Outbrea
   breakfast.draw(edit pass, lens, @breakfast)
   crockery.draw_rings(edit pass, lens, outbreak.cup.rings)
   romance.draw(edit pass, lens, outbreak)
+  holds.draw(edit pass, lens, outbreak)
   @cohorts.draw(edit pass, lens)
-  pins.draw(edit pass, lens, outbreak)
   crockery.draw_cup(edit pass, lens, outbreak.cup)
 }
 

@@ -54,7 +54,7 @@ test "nothing can be printed with a mark in it, since that would have no parent"
 }
 
 // How far a point is from the nearest of these letters' boxes, which allow for their serifs.
-fn distance_to(letters: [Letter], point: Vec2) -> F32 {
+pub fn distance_to(letters: [Letter], point: Vec2) -> F32 {
   var least: F32 = 1e9
   for letter in letters {
     low = letter.at - vec2(3, alphabet.cap_height + 1) * letter.scale

@@ -3,7 +3,7 @@ import shading { Vec2 }
 import ./camera { Camera, Clearing, Shot, whole_table }
 import ./life/cup { saucer }
 import ./life/ferry
-import ./life/holding
+import ./life/holding { Reading }
 import ./life/order { has_its_suitors, is_carried, is_in_order }
 import ./life/outbreak { Outbreak }
 import ./life/trail { Subject, Trail, subject_at }
@@ -88,6 +88,9 @@ pub fn World.tick(edit self) {
     @camera = @camera.toward(Camera(flight.shot, @camera.window), flight.ease)
   }
 }
+
+// The readings that the viewer has made since this was last called.
+pub fn World.take_readings(edit self) -> List<Reading> { replace(edit @outbreak.readings, []) }
 
 pub fn World.obey(edit self, command: Command) {
   match command {

@@ -1,6 +1,7 @@
 // A story is held for a while once the viewer has changed its headline, and its news waits.
 import shading { Vec2 }
 import ../print/display
+import ../rules/headline { Headline }
 import ./lodging
 import ./outbreak { Outbreak }
 import ./swimmer { ticks_per_beat }
@@ -8,6 +9,9 @@ import ./trail
 
 const hold_ticks = 120 * ticks_per_beat
 pub const pin_radius: F32 = 4
+
+// A headline whose picture settled while it was held. That `is_hatched` if its dots were commas.
+pub data Reading { headline: Headline, is_hatched: Bool }
 
 pub fn is_held(outbreak: Outbreak, sheet: Size) -> Bool {
   outbreak.ticks < outbreak.desks[sheet].held_until

@@ -1,4 +1,5 @@
 import ../print/edition { page_three, sheet_count }
+import ./colony { Birth }
 import ./morning { headline_on, lift_out, outbreak_after, run, set_in }
 import ./swimmer { Berth, Errand }
 
@@ -78,4 +79,54 @@ test "after a hold, the news goes on from where it was, at the usual pace" {
     expect 10 * 60 <= outbreak.ticks - last_call <= 16 * 60
     last_call = outbreak.ticks
   }
+}
+
+fn readings_of(outbreak: Outbreak) -> List<Text> {
+  outbreak.readings.map(reading => reading.headline.text())
+}
+
+test "left alone, no story is held and no reading is made" {
+  set_time_limit(120s)
+  var outbreak = Outbreak(each(1, 42, 999_999))
+  run(edit outbreak, 150)
+  expect outbreak.desks.all(desk => desk.held_until == 0) and outbreak.readings.is_empty()
+}
+
+test "a reading is made as its picture settles, and none after the hold has run out" {
+  set_time_limit(120s)
+  var outbreak = outbreak_after(25)
+  lift_out(edit outbreak, page_three, 0)
+  while outbreak.desks[page_three].story.unrest > 0 {
+    expect outbreak.readings.is_empty()
+    outbreak.tick()
+  }
+
+  expect readings_of(outbreak) == ["MAYOR BUYS TIGER SHARK, TANK"]
+  run(edit outbreak, 170)
+  expect outbreak.readings.size == 1 and outbreak.readings[0].is_hatched
+}
+
+test "a headline makes no reading if it's changed again or let go before its picture settles" {
+  var outbreak = outbreak_after(25)
+  lift_out(edit outbreak, page_three, 0)
+  for _ in 0..30 { outbreak.tick() }
+  lift_out(edit outbreak, page_three, 1)
+  run(edit outbreak, 3)
+  expect readings_of(outbreak) == ["MAYOR BUYS TIGER SHARK TANK"]
+
+  set_in(edit outbreak, :comma, page_three, 1)
+  for _ in 0..50 { outbreak.tick() }
+  unpin(edit outbreak, page_three)
+  run(edit outbreak, 3)
+  expect outbreak.desks[page_three].story.unrest == 0 and outbreak.readings.size == 1
+}
+
+test "a reading's photograph is plain dots if no comma has reached its headline" {
+  var outbreak = Outbreak(1)
+  birth = Birth { at: outbreak.edition.misprint(), time: 0 }
+  outbreak.colony.bear(copy outbreak.colony.swimmers[0], :semicolon, birth)
+  run(edit outbreak, 2)
+  set_in(edit outbreak, :semicolon, 5, 0)
+  run(edit outbreak, 3)
+  expect outbreak.readings.map(reading => reading.is_hatched) == [false]
 }

@@ -6,7 +6,7 @@ import ../print/edition { page_three, sheet_count }
 import ../rules/headline { Gap, Headline, Mark, gap_count }
 import ../rules/story { Story }
 import ./breeding
-import ./holding { is_held }
+import ./holding { Reading, is_held }
 import ./order { has_its_suitors, is_carried, is_in_order, remembers }
 import ./outbreak { Outbreak }
 import ./shoal { Shoal }
@@ -48,7 +48,7 @@ pub fn tend_desk(edit outbreak: Outbreak, sheet: Size) {
   claim remembers(outbreak, old outbreak)
   claim every slot: Size { is_carried(outbreak, slot) == is_carried(old outbreak, slot) }
 
-  outbreak.desks[sheet].story.tick()
+  tend_picture(edit outbreak, sheet)
   outbreak.desks[sheet].shoal.hatch_row(
     edit outbreak.colony,
     outbreak.edition.sheets[sheet],
@@ -61,6 +61,17 @@ pub fn tend_desk(edit outbreak: Outbreak, sheet: Size) {
     call_for_mark(edit outbreak, sheet)
   } else if outbreak.desks[sheet].story.headline.marks.all(mark => mark is none) {
     reprint(edit outbreak, sheet)
+  }
+}
+
+fn tend_picture(edit outbreak: Outbreak, sheet: Size) {
+  was_settled = outbreak.desks[sheet].story.unrest == 0
+  outbreak.desks[sheet].story.tick()
+  desk = outbreak.desks[sheet]
+  if is_held(outbreak, sheet) and not was_settled and desk.story.unrest == 0 {
+    outbreak.readings.push(
+      Reading { headline: desk.story.headline, is_hatched: not desk.shoal.members.is_empty() }
+    )
   }
 }
 

@@ -8,6 +8,7 @@ import ./colony { Colony }
 import ./courtship { Stop }
 import ./cup { Cup }
 import ./gutters { Course, Gutters }
+import ./holding { Reading }
 import ./lodging { Desk }
 import ./order {
   has_its_suitors, has_its_suitors_with, is_carried, is_in_order, is_in_order_with, remembers,
@@ -19,7 +20,7 @@ import ./swimmer { Errand, Swimmer, ticks_per_beat }
 const fashion_ticks = 5 * ticks_per_beat
 
 // `stops` and `desks` have an entry for each sheet. `latest_news` is the sheet whose headline
-// changed last.
+// changed last, and `readings` are those that have yet to be taken for the scrapbook.
 pub data Outbreak {
   edition: Edition,
   gutters: Gutters,
@@ -27,6 +28,7 @@ pub data Outbreak {
   stops: List<List<Stop>>,
   desks: List<Desk>,
   latest_news: Size = page_three,
+  readings: List<Reading> = [],
   cup: Cup = Cup(),
   is_cup_the_viewers: Bool = false,
   rng: Rng,

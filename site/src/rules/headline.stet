@@ -1,4 +1,5 @@
 // A headline, and the scene that it describes as it's punctuated.
+import json { Json }
 import ./words { Holder, Noun, Pair, Person, Thing, Verb }
 
 pub table Mark | symbol: Str | title: Str {
@@ -26,6 +27,8 @@ pub data Headline {
   holder: Holder,
   marks: [Mark?; 3] = [none, none, none],
 }
+
+pub Headline is Json
 
 pub spec fn Headline.has_words_of(self, other: Headline) -> Bool {
   Headline { ..self, marks: other.marks } == other

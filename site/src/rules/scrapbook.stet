@@ -1,0 +1,67 @@
+// The clippings that the viewer has kept, and the pages that they make up.
+import json { Json }
+import ../print/edition { Seed }
+import ./headline { Headline, Mark }
+
+pub const reading_count = 18
+
+// Its picture and its caption are its headline's scene, so they aren't kept. That picture
+// `is_hatched` if its dots were commas.
+pub data Clipping { headline: Headline, is_hatched: Bool, edition: Seed, pasted_at: Moment }
+  where is_a_reading(headline)
+
+pub Clipping is Json
+
+pub data Place { wanted: Headline, clipping: Clipping? }
+
+pub data Page { places: List<Place> }
+
+fn is_a_reading(headline: Headline) -> Bool {
+  headline.marks[0] != some(Mark.exclamation)
+    and headline.marks[1] != some(Mark.exclamation)
+    and headline.marks[2] is none | some(:exclamation)
+}
+
+// The five words, which are the same story in any edition.
+pub fn story_of(headline: Headline) -> Headline {
+  Headline { ..headline, marks: [none, none, none] }
+}
+
+// The plain readings come first, and then the same nine as sensations.
+fn reading(story: Headline, place: Int) -> Headline {
+  pauses: [Mark?; 3] = [none, :comma, :semicolon]
+  end: Mark? = if place < 9 { none } else { :exclamation }
+  Headline { ..story, marks: [pauses[place % 3], pauses[place / 3 % 3], end] }
+}
+
+// Two tabs may each have pasted in a reading before hearing of the other's. The first one counts.
+pub fn Page.new(story: Headline, clippings: [Clipping]) -> Page {
+  Page {
+    places: List.filled_by(reading_count, place => {
+      wanted = reading(story, place)
+      made = clippings.filter(clipping => clipping.headline == wanted)
+      Place { wanted, clipping: made.min_by(clipping => clipping.pasted_at) }
+    }),
+  }
+}
+
+pub fn Page.filled(self) -> Int { @places.count(place => place.clipping is not none) }
+
+// The stories that have pages, from the one that was last added to.
+pub fn stories_in(clippings: [Clipping]) -> List<Headline> {
+  var stories = List<Headline>(), seen = Set<Headline>()
+  for clipping in reverse clippings.sorted_by(one => one.pasted_at) {
+    story = story_of(clipping.headline)
+    if seen.has(story) { continue }
+    seen.add(story)
+    stories.push(story)
+  }
+
+  stories
+}
+
+// The time for a new clipping, which comes after all the rest even if the clock has been put back.
+pub fn time_to_paste(clippings: [Clipping], now: Moment) -> Moment {
+  latest = clippings.map(clipping => clipping.pasted_at).max() else return now
+  max(now, latest + 1ms)
+}

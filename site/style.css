@@ -7,6 +7,7 @@
   --radius: 3px;
   --newsprint: #f3ecdc;
   --ink: #17161d;
+  --bar-height: 48px;
 }
 
 html, body { margin: 0; height: 100%; overflow: hidden; }
@@ -15,7 +16,7 @@ main {
   position: fixed;
   inset: 0;
   display: grid;
-  grid-template: minmax(0, 1fr) 48px / minmax(0, 1fr);
+  grid-template: minmax(0, 1fr) var(--bar-height) / minmax(0, 1fr);
   color: var(--ink);
   background: #86532b;
 }
@@ -91,6 +92,10 @@ footer {
 .erratum { flex: none; display: flex; align-items: center; padding: 0 0.2rem 0 0.6rem; border-left: 0.2rem solid #b3202a; }
 .erratum button { flex: none; }
 
+/* A toast keeps clear of the bar and the zoom buttons. */
+.toasts { --toasts-inset: auto auto calc(var(--bar-height) + 0.25rem) 0.5rem; width: min(14rem, 100vw - 8rem); }
+.toast { padding-block: 0.2rem; color: var(--ink); background: var(--newsprint); }
+
 /* The last row is for the zoom buttons. */
 @media (orientation: portrait) {
   .stage { grid-template: "clippings" min(16rem, 50%) "clearing" minmax(0, 1fr) "." 2.5rem / minmax(0, 1fr); }
@@ -100,7 +105,7 @@ footer {
   .clipping p { margin: 0.25rem 0; font-size: 0.85rem; }
 }
 
-@media (max-width: 1050px) {
+@media (max-width: 1160px) {
   .actions span { display: none; }
 }
 
@@ -116,7 +121,7 @@ footer {
 
 /* The buttons get a row of their own. */
 @media (max-width: 480px) {
-  main { grid-template-rows: minmax(0, 1fr) 72px; }
+  :root { --bar-height: 72px; }
   footer { grid-template-columns: minmax(0, 1fr); align-content: space-evenly; padding: 0 0.5rem; }
   .census { flex-direction: row; justify-content: center; font-size: 0.875rem; }
   .actions { justify-content: space-evenly; }

@@ -5,7 +5,9 @@ import graphics
 import router
 import shading { Vec2, vec2 }
 import extra/zoomable/buttons { Buttons }
+import widgets/toasts { ToastList }
 import widgets/tooltips { Tooltips }
+import ./book { Book }
 import ./bulletin { Bulletin }
 import ./camera { Clearing }
 import ./controls { Bar, Help, NoSuchEdition, Notice, Table }
@@ -71,6 +73,7 @@ fn animate(edit world: World, canvas: HTMLCanvasElement) {
       unspent -= tick_ms
     }
 
+    for reading in world.take_readings() { book.paste(reading, world.outbreak.edition.seed) }
     graphics.resize_to_display(canvas)
     painter.draw(world, canvas)
     @latest = Bulletin(world)
@@ -118,6 +121,8 @@ view Page() {
       }
     </div>
     if @latest is some(news) { <Bar news={news} seed={@seed}/> }
+    <Book/>
+    <ToastList/>
     <Tooltips/>
   </main>
 }

@@ -14,18 +14,14 @@ import ./life/swimmer { Berth }
 import ./print/display { caption_letters, headline_letters }
 import ./print/edition { Edition, page_three }
 import ./proofreader { Sighting }
-import ./rules/headline { Gap, Headline, Mark, Scene }
+import ./rules/headline { Headline, Mark, Scene }
 import ./tour
 import ./viewer {
-  color_at, colors_along, colors_around, colors_near, in_photo, in_shot, is_blue, is_ink, is_orange,
+  color_at, colors_along, colors_around, colors_near, gap_on_screen, in_photo, in_shot, is_blue, is_ink, is_orange,
   is_paper, is_red, is_wood, is_yellow, look_after, on_page_three, on_screen, open_table, point_at,
 }
 
 with test_tabs
-
-fn gap_on_screen(gap: Gap) -> Vec2 {
-  on_screen(lodging.place_of(Outbreak(1), Berth { sheet: page_three, gap }))
-}
 
 test "a browser with no GPU is told so" {
   expect open_tab("/").is_visible("This page needs WebGPU.")

@@ -4,6 +4,7 @@ import icons { Icon }
 import router
 import shading { Vec2, vec2 }
 import extra/gestures { Motion, Pointers }
+import ./book
 import ./bulletin { BirthNotice, Bulletin }
 import ./print/edition { Seed, another_seed, roll_count }
 import ./world { Command }
@@ -120,6 +121,12 @@ pub view Bar(news: Bulletin, seed: Seed) {
         aria-pressed={news.is_touring}
         data-tip="Let the camera wander"
         on.click={send(:toggle_tour)}
+      />
+      <Action
+        label="Scrapbook"
+        icon={icons.book_open}
+        data-tip="See the readings that you've kept"
+        on.click={book.open()}
       />
       <Action
         label="New edition"

@@ -29,7 +29,7 @@ fn expect_bar_to_fit(tab: BrowserTab) {
   buttons = tab.bounding_boxes(css("footer button"))
   expect is_inside(bar, tab.bounding_box(css("html")))
   expect words.size == 2 and words.all(box => is_inside(box, bar) and box.height < 28)
-  expect buttons.size == 6
+  expect buttons.size == 7
     and buttons.all(box => is_inside(box, bar) and box.width >= 24 and box.height >= 20)
   expect not tab.overflows_horizontally(css("footer, .census, .census > *, .actions button"))
   expect_apart(words + buttons)
@@ -52,13 +52,13 @@ test "on a small phone at breakfast, the bar has the whole count and a button fo
   expect seen.legibility(headline_letters(sheet.layout, headline)) > 90
 }
 
-test "from 320 pixels up, the bar holds the clock, the whole count and all six buttons" {
+test "from 320 pixels up, the bar holds the clock, the whole count and all seven buttons" {
   set_time_limit(600s)
   tab = open_table(has_touch_screen: each(false, true))
   wait(120s)
 
   // The layout is tightest just above each width at which it changes.
-  for width in [320, 360, 390, 430, 480, 481, 560, 640, 700, 701, 800, 1050, 1051, 1280, 1920] {
+  for width in [320, 360, 390, 430, 480, 481, 560, 640, 700, 701, 800, 1160, 1161, 1280, 1920] {
     tab.resize(width, 600)
     expect_bar_to_fit(tab)
   }

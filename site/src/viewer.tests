@@ -4,8 +4,11 @@ import math
 import shading { Vec2, vec2 }
 import test_tabs { BrowserTab, TestColor, css, open_blank_tab, wait }
 import ./camera { Camera, Shot }
+import ./life/lodging
 import ./life/outbreak { Outbreak }
+import ./life/swimmer { Berth }
 import ./print/edition { Edition, page_three }
+import ./rules/headline { Gap }
 import ./tour
 
 // This is just wide enough for the help to fit beside the opening story, which stays in the middle.
@@ -49,6 +52,10 @@ pub fn first_view(model: Outbreak) -> Camera {
 
 // Where a place on the table is on the first screen.
 pub fn on_screen(point: Vec2) -> Vec2 { first_view(Outbreak(1)).to_window(point) }
+
+pub fn gap_on_screen(gap: Gap) -> Vec2 {
+  on_screen(lodging.place_of(Outbreak(1), Berth { sheet: page_three, gap }))
+}
 
 pub fn on_page_three(x: F32, y: F32) -> Vec2 {
   on_screen(Edition(1).sheets[page_three].placement.to_table(vec2(x, y)))

@@ -1,0 +1,105 @@
+// The scrapbook, as it's kept in the browser and shown.
+import icons { Icon }
+import storage
+import widgets/dialog
+import widgets/toasts
+import ./life/holding { Reading }
+import ./print/edition { Seed }
+import ./rules/headline { Headline }
+import ./rules/scrapbook { Clipping, Page, reading_count, story_of }
+
+// Each clipping is a record of its own, so no tab's save can overwrite another's.
+live saved = storage.records<Clipping>("scrapbook", shows_notice: false)
+live clippings = @saved.all.values()
+
+var is_open = false
+
+pub fn open() { @is_open = true }
+
+pub fn paste(reading: Reading, edition: Seed) {
+  Reading { headline, is_hatched } = reading
+  if @clippings.any(clipping => clipping.headline == headline) { return }
+
+  pasted_at = scrapbook.time_to_paste(@clippings, Clock.now())
+  @saved.set("{headline.text()} {edition}", Clipping { headline, is_hatched, edition, pasted_at })
+  toasts.show("Pasted in: {tally(Page(story_of(headline), @clippings))}", duration: 4s)
+}
+
+fn tally(page: Page) -> Text { "{page.filled()} of {reading_count}" }
+
+pub view Book() {
+  if @is_open {
+    <dialog.Dialog class="book" aria-label="Scrapbook" on.close={@is_open = false}>
+      <header>
+        <h2>"Scrapbook"</h2>
+        <button class="ghost icon" aria-label="Close the scrapbook" on.click={@is_open = false}>
+          <Icon name={icons.x}/>
+        </button>
+      </header>
+      <Pages/>
+    </dialog.Dialog>
+  }
+}
+
+view Pages() {
+  live stories = scrapbook.stories_in(@clippings)
+
+  <div class="pages" role="region" aria-label="Pages" tabindex="0" autofocus>
+    if @stories.is_empty() and not @saved.is_loading {
+      <p class="blank">
+        "Nothing is pasted in yet. Set a mark in a headline, or lift one out, to hold that story. "
+        "Each time its picture settles, that reading is pasted in here. Every story has 18."
+      </p>
+    }
+    for story in @stories key story.text() row_height 900 { <Leaf story={story}/> }
+  </div>
+}
+
+view Leaf(story: Headline) {
+  live page = Page(story, @clippings)
+  live is_full = @page.filled() == reading_count
+
+  <section class="leaf" class.full={@is_full} aria-label={story.text()}>
+    <header>
+      <h3>{story.text()}</h3>
+      <p class="tally">{tally(@page)}</p>
+    </header>
+    if @is_full {
+      <p class="flourish">
+        <Icon name={icons.sparkles}/>"Read all about it!"<Icon name={icons.sparkles}/>
+      </p>
+    }
+    <ol>
+      for index, place in @page.places key index {
+        if place.clipping is some(clipping) {
+          <li class="filled"><Cutting clipping={clipping}/></li>
+        } else {
+          <li class="wanted"><small>"Wanted"</small><Banner headline={place.wanted}/></li>
+        }
+      }
+    </ol>
+  </section>
+}
+
+view Cutting(clipping: Clipping) {
+  <figure class="cutting">
+    <Banner headline={clipping.headline}/>
+    <figcaption>
+      <p class="caption">{clipping.headline.scene().caption()}</p>
+      <a href="/?seed={clipping.edition}" on.click={@is_open = false}>
+        "Edition {clipping.edition}"
+      </a>
+    </figcaption>
+  </figure>
+}
+
+// Each mark has the ink that it has on the table.
+view Banner(headline: Headline) {
+  <p class="banner">
+    <span class="opening">{headline.opening()}</span>
+    for gap, noun in headline.nouns() key gap {
+      " {noun}"
+      if headline.marks[gap] is some(mark) { <span class="ink-{mark.name}">{mark.symbol}</span> }
+    }
+  </p>
+}

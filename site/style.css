@@ -31,8 +31,8 @@ main {
 
 .clearing { grid-area: clearing; }
 
-canvas { position: absolute; width: 100%; height: 100%; touch-action: none; cursor: grab; outline-offset: -3px; }
-canvas:active { cursor: grabbing; }
+.stage canvas { position: absolute; width: 100%; height: 100%; touch-action: none; cursor: grab; outline-offset: -3px; }
+.stage canvas:active { cursor: grabbing; }
 
 /* The keys act on the middle of the view, so this shows where that is. */
 .stage:has(canvas:focus-visible)::after {

@@ -17,8 +17,9 @@ import ./proofreader { Sighting }
 import ./rules/headline { Headline, Mark, Scene }
 import ./tour
 import ./viewer {
-  color_at, colors_along, colors_around, colors_near, gap_on_screen, in_photo, in_shot, is_blue, is_ink, is_orange,
-  is_paper, is_red, is_wood, is_yellow, look_after, on_page_three, on_screen, open_table, point_at,
+  color_at, colors_along, colors_around, colors_near, gap_on_screen, in_photo, in_shot, is_blue,
+  is_ink, is_orange, is_paper, is_red, is_wood, is_yellow, look_after, on_page_three, on_screen,
+  open_table, point_at, steer_to,
 }
 
 with test_tabs
@@ -396,19 +397,6 @@ test "the keyboard takes the comma out of a headline, and the tiger shark is who
 
   wait(400ms)
   expect tab.is_visible("MAYOR BUYS TIGER SHARK TANK")
-}
-
-// Presses arrow keys until a place is about in the middle. Each moves a tenth of the window.
-fn steer_to(tab: BrowserTab, edit camera: Camera, place: Vec2) {
-  step = camera.shot().size / 10
-  presses = ((place - camera.center) / step).map(count => count.round())
-  for (count, back, forth) in [(presses.x, "left", "right"), (presses.y, "up", "down")] {
-    for _ in 0..count.abs().to_int_clamped(0, 99) {
-      tab.press(if count < 0 { back } else { forth })
-    }
-  }
-
-  camera.center += presses * step
 }
 
 test "by keys alone, the viewer ferries a comma to every paper, traces it and sets the cup down" {

@@ -18,8 +18,8 @@
 header { display: flex; align-items: center; gap: 0.25rem 0.75rem; margin: 0; }
 h2, h3, p { margin: 0; }
 
-.book > header { justify-content: space-between; padding: 0.25rem 0.5rem 0.25rem 1rem; }
-.book > header > * { color: var(--newsprint); }
+.book > header { flex: none; justify-content: space-between; height: 2.75rem; padding: 0 0.5rem 0 1rem; }
+.book > header > * { margin: 0; color: var(--newsprint); }
 .book > header button:hover { background: #fff3; }
 
 .pages { flex: 1; min-height: 0; overflow-y: auto; padding: 0 0.5rem; outline-offset: -2px; outline-color: var(--newsprint); }
@@ -57,6 +57,8 @@ li { margin: 0; text-align: center; }
   background: var(--newsprint);
   clip-path: polygon(0.5% 1.5%, 31% 0, 32% 1.2%, 70% 0.3%, 100% 1.4%, 99% 46%, 100% 47%, 99.2% 99%, 63% 100%, 62% 98.8%, 24% 100%, 0 98.6%, 1% 58%, 0 57%);
 }
+
+canvas { width: 100%; aspect-ratio: 106 / 51; }
 
 figcaption { font-size: 0.9rem; line-height: 1.25; color: inherit; }
 figcaption a { display: inline-block; padding: 0.25rem; font-size: 0.8rem; }

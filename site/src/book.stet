@@ -1,8 +1,10 @@
 // The scrapbook, as it's kept in the browser and shown.
+import browser
 import icons { Icon }
 import storage
 import widgets/dialog
 import widgets/toasts
+import ./draw/offprint
 import ./life/holding { Reading }
 import ./print/edition { Seed }
 import ./rules/headline { Headline }
@@ -22,7 +24,16 @@ pub fn paste(reading: Reading, edition: Seed) {
 
   pasted_at = scrapbook.time_to_paste(@clippings, Clock.now())
   @saved.set("{headline.text()} {edition}", Clipping { headline, is_hatched, edition, pasted_at })
-  toasts.show("Pasted in: {tally(Page(story_of(headline), @clippings))}", duration: 4s)
+  toasts.show("Pasted in: {tally(Page(story_of(headline), @clippings))}", duration: 3s)
+}
+
+// Photographs are printed in turn, skipping any that's no longer wanted.
+action develop(canvas: HTMLCanvasElement, clipping: Clipping) {
+  queue if running
+
+  if canvas.is_connected {
+    await offprint.print(canvas, clipping.headline.scene(), clipping.is_hatched)
+  }
 }
 
 fn tally(page: Page) -> Text { "{page.filled()} of {reading_count}" }
@@ -84,6 +95,12 @@ view Leaf(story: Headline) {
 view Cutting(clipping: Clipping) {
   <figure class="cutting">
     <Banner headline={clipping.headline}/>
+    <canvas
+      key={clipping.is_hatched}
+      role="img"
+      aria-label="Its photograph"
+      on.mount={develop(element, clipping)}
+    ></canvas>
     <figcaption>
       <p class="caption">{clipping.headline.scene().caption()}</p>
       <a href="/?seed={clipping.edition}" on.click={@is_open = false}>

@@ -31,8 +31,10 @@ fn Sighting.has_ink(self, on_page: Vec2) -> Bool {
   color_at(@tab, @camera.to_window(@sheet.placement.to_table(on_page))).r < 165
 }
 
+pub fn Sighting.likeness(self, scene: Scene) -> Int { likeness(scene, at => @color_in_photo(at)) }
+
 // Of some places that are well inside this scene's figures, the percentage that have their paint.
-pub fn Sighting.likeness(self, scene: Scene) -> Int {
+pub fn likeness(scene: Scene, color_of: fn(Vec2) -> TestColor) -> Int {
   picture = composition.compose(scene)
   var tried = 0, alike = 0
   for x in 2..104 by 3 {
@@ -43,7 +45,7 @@ pub fn Sighting.likeness(self, scene: Scene) -> Int {
       if shape.distance(at) > -1 or paint is :sky | :cream | :blush | :meadow { continue }
 
       tried += 1
-      if looks_like(@color_in_photo(at), paint) { alike += 1 }
+      if looks_like(color_of(at), paint) { alike += 1 }
     }
   }
 

@@ -100,6 +100,19 @@ pub fn drag(tab: BrowserTab, from: Vec2, to: Vec2) {
   tab.pointer_up()
 }
 
+// Presses arrow keys until a place is about in the middle. Each moves a tenth of the window.
+pub fn steer_to(tab: BrowserTab, edit camera: Camera, place: Vec2) {
+  step = camera.shot().size / 10
+  presses = ((place - camera.center) / step).map(count => count.round())
+  for (count, back, forth) in [(presses.x, "left", "right"), (presses.y, "up", "down")] {
+    for _ in 0..count.abs().to_int_clamped(0, 99) {
+      tab.press(if count < 0 { back } else { forth })
+    }
+  }
+
+  camera.center += presses * step
+}
+
 // The number in the bar's count.
 pub fn commas_in(census: Str) -> Int {
   if census == "One comma too many" { return 1 }

@@ -1,7 +1,7 @@
 // Draws a photograph. Each comma takes its size and its ink from the scene's color at its home.
 import gpu
 import graphics { RenderPass }
-import shading { Rgb, mix, sin, smoothstep, sqrt, vec2, white }
+import shading { Rgb, Vec2, mix, sin, smoothstep, sqrt, vec2, white }
 import ../art/composition
 import ../art/shapes { Shape }
 import ../geometry
@@ -43,14 +43,41 @@ pub fn Plate.new(scene: Scene) -> Plate {
   Plate { scene, dots }
 }
 
+fn place_in_scene(dot: Dot) -> Vec2 { vec2(dot.home.x, 1 - dot.home.y) * photo_size }
+
 fn color_under(dot: Dot, shapes: [Shape]) -> Rgb {
-  at = vec2(dot.home.x, 1 - dot.home.y) * photo_size
+  at = place_in_scene(dot)
   var color = white
   for shape in shapes {
     color = color.mix(shape.color, geometry.coverage(shape.distance(at), 0.4))
   }
 
   color
+}
+
+// A photograph that lies square at the origin, worked out on the CPU. To be quick about it, each
+// short run of dots only tries the shapes that are near it. The inks are mixed in sRGB, which
+// is how a pen blends them.
+pub fn settled_dots(scene: Scene, is_hatched: Bool, lens: Lens) -> List<Body> {
+  exposure = Exposure {
+    placement: Placement { origin: vec2(0, 0), across: vec2(1, 0) },
+    swarm: 0,
+    swarm_ahead: 0,
+    hatched: if is_hatched { 1 } else { 0 },
+  }
+
+  shapes = composition.compose(scene).map(shape => (shape, shape.bounds()))
+  var bodies = List<Body>()
+  for first in 0..halftone.dot_count by 8 {
+    middle = place_in_scene(Dot(first + 4))
+    near =
+      shapes.filter(((shape, box)) => box.distance(middle) < shape.swell + 4).map(pair => pair.0)
+    for index in first..first + 8 {
+      bodies.push(exposure.body_of(Dot(index), color_under(Dot(index), near).to_srgb(), lens))
+    }
+  }
+
+  bodies
 }
 
 pub fn Plate.draw(self, edit pass: RenderPass, lens: Lens, exposure: Exposure) {

@@ -69,9 +69,10 @@ fn tend_picture(edit outbreak: Outbreak, sheet: Size) {
   outbreak.desks[sheet].story.tick()
   desk = outbreak.desks[sheet]
   if is_held(outbreak, sheet) and not was_settled and desk.story.unrest == 0 {
-    outbreak.readings.push(
-      Reading { headline: desk.story.headline, is_hatched: not desk.shoal.members.is_empty() }
-    )
+    outbreak.readings.push(Reading {
+      headline: desk.story.headline,
+      is_hatched: not desk.shoal.members.is_empty(),
+    })
   }
 }
 

@@ -23,7 +23,7 @@ pub data Sheet { title: Text, layout: Layout, placement: Placement, stock: Rgb, 
 pub data Edition { seed: Seed, sheets: List<Sheet>, news: List<Headline> }
 
 const front_centers: [Vec2; _] = [vec2(136, -77), vec2(-137, 80), vec2(-3, 81), vec2(131, 82)]
-const newsprint = srgb(0xf3ecdc)
+pub const newsprint = srgb(0xf3ecdc)
 const front_stocks: [Rgb; _] = [srgb(0xf7dcc8), srgb(0xeeeee6), srgb(0xf3e8c6), srgb(0xf5f0e4)]
 
 pub fn Edition.new(seed: Seed) -> Edition {

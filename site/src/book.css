@@ -29,6 +29,7 @@ h2, h3, p { margin: 0; }
 
 .leaf header { flex-wrap: wrap; border-bottom: 1px solid var(--ink); padding-bottom: 0.25rem; }
 .leaf h3 { flex: 1 1 16rem; font-size: 1.1rem; letter-spacing: 0.03em; }
+.leaf header button { margin-left: auto; }
 .tally { font-style: italic; }
 
 /* Three across makes a table, with the first gap's marks for columns. */

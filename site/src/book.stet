@@ -27,6 +27,25 @@ pub fn paste(reading: Reading, edition: Seed) {
   toasts.show("Pasted in: {tally(Page(story_of(headline), @clippings))}", duration: 3s)
 }
 
+action ask_to_tear_out(story: Headline) {
+  skip if running
+
+  is_sure = await dialog.confirm(
+    "Tear out this page?",
+    detail: "Its clippings of {story.text()} will be gone for good.",
+    accept: "Tear it out",
+    decline: "Keep it",
+    is_destructive: true,
+  )
+  if is_sure { tear_out(story) }
+}
+
+fn tear_out(story: Headline) {
+  for key, clipping in copy @saved.all {
+    if story_of(clipping.headline) == story { @saved.remove(key) }
+  }
+}
+
 // Photographs are printed in turn, skipping any that's no longer wanted.
 action develop(canvas: HTMLCanvasElement, clipping: Clipping) {
   queue if running
@@ -50,6 +69,7 @@ pub view Book() {
       <Pages/>
     </dialog.Dialog>
   }
+  <dialog.ConfirmDialog/>
 }
 
 view Pages() {
@@ -74,6 +94,13 @@ view Leaf(story: Headline) {
     <header>
       <h3>{story.text()}</h3>
       <p class="tally">{tally(@page)}</p>
+      <button
+        class="ghost small"
+        aria-label="Tear out {story.text()}"
+        on.click={ask_to_tear_out(story)}
+      >
+        <Icon name={icons.scissors}/>"Tear out"
+      </button>
     </header>
     if @is_full {
       <p class="flourish">

@@ -190,3 +190,72 @@ test "the judge's 18 readings are made from spares, by keys and pointer, and fil
 
   expect proofreader.likeness(readings[0].scene(), at => color_in(tab, 4, at)) < 60
 }
+
+// By the keys, from the opening view. Space takes whichever comma is nearest.
+fn set_comma_in(tab: BrowserTab, seed: Seed, sheet: Size) {
+  model = outbreak.Outbreak(seed)
+  var view = viewer.first_view(model)
+  tab.press_in(css("canvas"), "space")
+  viewer.steer_to(tab, edit view, lodging.place_of(model, Berth { sheet, gap: 0 }))
+  tab.press("space")
+}
+
+test "two tabs add to one book, and a page that's torn out is gone from both" {
+  set_time_limit(600s)
+  first = open_table()
+  make_mayors_clipping(first)
+  first.reload()
+  second = open_table("/?seed=2775")
+  wait(14600ms)
+  set_comma_in(second, 2775, 0)
+  wait(200ms)
+  set_comma_in(first, 1, 5)
+  wait(3s)
+  expect toasts_in(second) == ["Pasted in: 2 of 18"] and toasts_in(first) == ["Pasted in: 1 of 18"]
+
+  chefs_page: List<Text> = ["CHEF WALKS SWORD FISH HAT", "1 of 18"]
+  chefs = "CHEF WALKS SWORD, FISH HAT The chef is out walking a sword and a fish hat. Edition 1"
+  for tab in [first, second] {
+    tab.click("Scrapbook")
+    expect pages_in(tab) == chefs_page + ["MAYOR BUYS TIGER SHARK TANK", "2 of 18"]
+    expect cuttings_in(tab) == [
+      chefs,
+      "MAYOR BUYS TIGER, SHARK TANK The mayor now owns a tiger and a shark tank. Edition 2775",
+      mayors_clipping,
+    ]
+  }
+
+  first.click("Tear out MAYOR BUYS TIGER SHARK TANK")
+  first.click("Keep it")
+  first.click("Tear out MAYOR BUYS TIGER SHARK TANK")
+  first.press("escape")
+  wait(1s)
+  expect cuttings_in(first).size == cuttings_in(second).size == 3
+
+  first.press_in("Tear out MAYOR BUYS TIGER SHARK TANK", "enter")
+  first.press_in("Tear it out", "enter")
+  wait(1s)
+  expect first.is_focused(css(".pages"))
+  for tab in [first, second] {
+    expect pages_in(tab) == chefs_page and cuttings_in(tab) == [chefs]
+    tab.reload()
+    wait(1s)
+    tab.click("Scrapbook")
+    expect pages_in(tab) == chefs_page and cuttings_in(tab) == [chefs]
+  }
+}
+
+test "two tabs that paste in at the same moment lose neither clipping" {
+  set_time_limit(600s)
+  tabs = [open_table("/?seed=2775"), open_table()]
+  set_comma_in(tabs[0], 2775, 0)
+  set_comma_in(tabs[1], 1, 5)
+  wait(4s)
+  for tab in tabs {
+    tab.reload()
+    wait(1s)
+    tab.click("Scrapbook")
+    expect tab.texts(css(".cutting .banner")).sorted()
+      == ["CHEF WALKS SWORD, FISH HAT", "MAYOR BUYS TIGER, SHARK TANK"]
+  }
+}

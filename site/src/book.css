@@ -27,6 +27,8 @@ h2, h3, p { margin: 0; }
 .leaf, .blank { margin: 0 0 0.75rem; padding: clamp(0.6rem, 2vw, 1.25rem); background: #d9c49c; }
 .blank { padding-block: 3rem; font-size: 1.1rem; text-align: center; }
 
+.trouble { margin-bottom: 0.75rem; padding: 0.6rem 0.8rem; border-left: 0.2rem solid #b3202a; background: var(--newsprint); }
+
 .leaf header { flex-wrap: wrap; border-bottom: 1px solid var(--ink); padding-bottom: 0.25rem; }
 .leaf h3 { flex: 1 1 16rem; font-size: 1.1rem; letter-spacing: 0.03em; }
 .leaf header button { margin-left: auto; }

@@ -76,6 +76,16 @@ view Pages() {
   live stories = scrapbook.stories_in(@clippings)
 
   <div class="pages" role="region" aria-label="Pages" tabindex="0" autofocus>
+    if @saved.is_unavailable or not @saved.unreadable.is_empty() {
+      <p class="trouble" role="alert">
+        "What this browser had saved couldn't be read, so clippings may be missing."
+      </p>
+    }
+    if @saved.has_failed {
+      <p class="trouble" role="alert">
+        "The scrapbook couldn't be saved in this browser. Its latest changes will last until you leave."
+      </p>
+    }
     if @stories.is_empty() and not @saved.is_loading {
       <p class="blank">
         "Nothing is pasted in yet. Set a mark in a headline, or lift one out, to hold that story. "

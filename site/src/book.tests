@@ -259,3 +259,65 @@ test "two tabs that paste in at the same moment lose neither clipping" {
       == ["CHEF WALKS SWORD, FISH HAT", "MAYOR BUYS TIGER, SHARK TANK"]
   }
 }
+
+const couldnt_save =
+  "The scrapbook couldn't be saved in this browser. Its latest changes will last until you leave."
+
+const couldnt_read = "What this browser had saved couldn't be read, so clippings may be missing."
+
+fn troubles_in(tab: BrowserTab) -> List<Text> { tab.texts(css(".book [role=alert]")) }
+
+test "with storage full, the book says so, and keeps a clipping through any change of edition" {
+  set_time_limit(600s)
+  tab = open_table()
+  tab.set_storage_full(true)
+  make_mayors_clipping(tab)
+  expect toasts_in(tab) == ["Pasted in: 1 of 18"]
+  tab.click("Scrapbook")
+  expect cuttings_in(tab) == [mayors_clipping] and troubles_in(tab) == [couldnt_save]
+
+  tab.press("escape")
+  tab.click("New edition")
+  wait(1s)
+  tab.click("Scrapbook")
+  expect cuttings_in(tab) == [mayors_clipping] and troubles_in(tab) == [couldnt_save]
+
+  tab.click("Edition 1")
+  wait(1s)
+  tab.click("Scrapbook")
+  expect cuttings_in(tab) == [mayors_clipping] and tab.browser_messages() == []
+
+  // Once there's room, it's saved with the next one.
+  tab.press("escape")
+  tab.set_storage_full(false)
+  set_comma_in(tab, 1, 5)
+  wait(3s)
+  tab.click("Scrapbook")
+  expect troubles_in(tab) == []
+  tab.reload()
+  wait(1s)
+  tab.click("Scrapbook")
+  expect cuttings_in(tab).size == 2 and cuttings_in(tab)[1] == mayors_clipping
+}
+
+test "with rubbish in place of a clipping, the morning starts, and the book says so and takes more" {
+  set_time_limit(600s)
+  tab = open_table()
+  set_comma_in(tab, 1, 5)
+  wait(3s)
+  key = "scrapbook/CHEF WALKS SWORD, FISH HAT 1"
+  record = tab.stored_file(key)?.text() else panic("it wasn't saved")
+  rubbish = each("rubbish", record.replace("comma", "exclamation"))
+  tab.store_file(key, rubbish.bytes)
+  tab.reload()
+  wait(400ms)
+  expect tab.texts(css(".census > *")) == ["5:30 am", "One comma too many"]
+  tab.click("Scrapbook")
+  expect cuttings_in(tab) == [] and troubles_in(tab) == [couldnt_read]
+
+  tab.press("escape")
+  make_mayors_clipping(tab)
+  tab.click("Scrapbook")
+  expect cuttings_in(tab) == [mayors_clipping] and troubles_in(tab) == [couldnt_read]
+  expect tab.stored_file(key)?.text() == rubbish
+}

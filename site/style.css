@@ -102,7 +102,8 @@ footer {
 }
 
 @media (orientation: portrait), (max-height: 500px) {
-  .clipping p { margin: 0.25rem 0; font-size: 0.85rem; }
+  .clipping { padding-block: 0.3rem; }
+  .clipping p { margin: 0.2rem 0; font-size: 0.8rem; line-height: 1.2; }
 }
 
 @media (max-width: 1160px) {

@@ -148,8 +148,14 @@ pub view Help() {
   <aside class="clipping" aria-label="Help">
     <h2>"Advice to readers"</h2>
     <p><b>"Touch"</b>" a comma to trace its family."</p>
-    <p><b>"Drag"</b>" one into a headline, or out."</p>
-    <p><b>"Move"</b>" the coffee cup onto a paper."</p>
+    <p>
+      <b>"Drag"</b>" one into a headline, or out, to hold that story until you touch its pin. "
+      "Use its spare marks to fill your Scrapbook."
+    </p>
+    <p>
+      <b>"Move"</b>" the cup onto a paper. "
+      "Commas raise semicolons, or exclamation marks after coffee."
+    </p>
     <p><b>"Scroll"</b>" or pinch to look closer."</p>
     <p class="keys"><b>"Keys:"</b>" arrows move, Enter touches, and Space lifts or sets down."</p>
   </aside>

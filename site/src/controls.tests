@@ -1,4 +1,5 @@
 // How the controls fit into windows of every size.
+import json
 import shading { Vec2, vec2 }
 import test_tabs { BoundingBox, BrowserTab, css, wait }
 import ./life/morning
@@ -8,6 +9,8 @@ import ./print/display { headline_letters }
 import ./tour
 import ./life/outbreak { Outbreak }
 import ./print/edition { page_three }
+import ./rules/headline { Headline, tiger_shark_tank }
+import ./rules/scrapbook { Clipping, Page }
 import ./viewer { look_after, open_table }
 
 with test_tabs
@@ -133,7 +136,7 @@ test "in any window, the help and the notice can be read in full, and so can the
   tab.press("tab")
   expect tab.is_visible(css(".keys"))
   for width in [320, 390, 481, 600, 640, 720, 844, 1024, 1920] {
-    for height in [390, 500, 600, 640, 720, 844, 1200] {
+    for height in [390, 500, 501, 600, 640, 720, 844, 1200] {
       if width < 640 and height < 600 { continue }
       tab.resize(width, height)
       clippings = tab.bounding_boxes(css(".clipping"))
@@ -148,4 +151,70 @@ test "in any window, the help and the notice can be read in full, and so can the
   tab.resize(390, 700)
   look_after(tab, 400ms)
   expect_story_drawn(tab, model)
+}
+
+test "the help tells of holds, the scrapbook and where the other marks come from" {
+  set_time_limit(600s)
+  tab = open_table()
+  for words in ["its pin", "Scrapbook", "raise semicolons, or exclamation marks after coffee"] {
+    expect tab.has_text(css("[aria-label=Help].clipping"), words)
+  }
+}
+
+test "the news of a clipping covers no control, and none of the opening story" {
+  set_time_limit(600s)
+  (width, height) = each((320, 600), (640, 390))
+  (tab, model) = (open_table("/", width, height, has_touch_screen: true), Outbreak(1))
+  (camera, page) = (opening_view(tab, model), model.edition.sheets[page_three].placement)
+  for (finger, place) in [(true, model.edition.misprint()), (false, page.to_table(vec2(60, 25)))] {
+    (x, y) = (F64(camera.to_window(place).x), F64(camera.to_window(place).y))
+    if finger { tab.finger_down(css("canvas"), x, y) } else { tab.finger_move(css("canvas"), x, y) }
+  }
+
+  tab.finger_up()
+  wait(3s)
+  expect tab.has_text(css(".toast"), "Pasted in: 1 of 18")
+  toast = tab.bounding_box(css(".toast"))
+  story = box_around(camera, [vec2(7, 13), vec2(113, 88.5)].map(at => page.to_table(at)))
+  expect is_inside(toast, tab.bounding_box(css("canvas"))) and not toast.overlaps(story)
+  expect not tab.bounding_boxes(css(".stage button")).any(button => button.overlaps(toast))
+}
+
+// Saves all of a story's readings, as another tab would.
+fn store_page(tab: BrowserTab, story: Headline, seconds: Int) {
+  for place in Page(story, []).places {
+    pasted_at = Moment.from_ms(seconds * 1000)
+    clipping = Clipping { headline: place.wanted, is_hatched: true, edition: 999_999, pasted_at }
+    tab.store_file("scrapbook/{place.wanted.text()} 999999", json.encode(clipping).bytes)
+  }
+}
+
+test "on a small phone, every clipping can be reached and read without scrolling sideways" {
+  set_time_limit(600s)
+  (width, height) = each((320, 600), (640, 390))
+  tab = open_table("/", width, height, has_touch_screen: true)
+  longest = Headline { person: :pirate, verb: :serenades, pair: :king_penguin, holder: :balloon }
+  store_page(tab, longest, 2)
+  store_page(tab, tiger_shark_tank, 1)
+  tab.tap("Scrapbook")
+  wait(1s)
+  window = tab.bounding_box(css("html"))
+  expect is_inside(tab.bounding_box("Close the scrapbook"), window)
+
+  // Tab goes to each page's button, and then to each of its links.
+  for story in [longest, tiger_shark_tank] {
+    tab.press("tab")
+    expect tab.is_focused("Tear out {story.text()}")
+    for place in Page(story, []).places {
+      tab.press("tab")
+      expect tab.texts(css(".cutting:has(:focus) .banner")) == [place.wanted.text()]
+      (cutting, pages) =
+        (tab.bounding_box(css(".cutting:has(:focus)")), tab.bounding_box(css(".pages")))
+      expect is_inside(tab.bounding_box(css(":focus")), window)
+      expect pages.x <= cutting.x and cutting.x + cutting.width <= pages.x + pages.width
+      expect cutting.height < pages.height and cutting.width > 240
+    }
+
+    expect not tab.overflows_horizontally(css(".book, .pages, .leaf, .cutting, .banner"))
+  }
 }

@@ -5,6 +5,7 @@ import graphics
 import router
 import shading { Vec2, vec2 }
 import extra/zoomable/buttons { Buttons }
+import widgets/dialog
 import widgets/toasts { ToastList }
 import widgets/tooltips { Tooltips }
 import ./book { Book }
@@ -14,6 +15,9 @@ import ./controls { Bar, Help, NoSuchEdition, Notice, Table }
 import ./draw/painter { Painter }
 import ./print/edition { Seed }
 import ./world { World }
+
+// A page is only torn out of the scrapbook once the viewer has said yes.
+claim before book.tear_out(_) { dialog.confirm returned true }
 
 const tick_ms = 1000.0 / 60.0
 

@@ -40,7 +40,7 @@ action ask_to_tear_out(story: Headline) {
   if is_sure { tear_out(story) }
 }
 
-fn tear_out(story: Headline) {
+pub fn tear_out(story: Headline) {
   for key, clipping in copy @saved.all {
     if story_of(clipping.headline) == story { @saved.remove(key) }
   }

@@ -4,7 +4,9 @@ import ./camera { Camera, Clearing, Shot, whole_table }
 import ./life/cup { saucer }
 import ./life/ferry
 import ./life/holding { Reading }
-import ./life/order { has_its_suitors, is_carried, is_in_order }
+import ./life/order {
+  has_its_suitors, holds_what_changed, is_carried, is_in_order, keeps_holds, reads_what_settled,
+}
 import ./life/outbreak { Outbreak }
 import ./life/trail { Subject, Trail, subject_at }
 import ./print/edition { Seed }
@@ -74,6 +76,10 @@ pub fn World.resize(edit self, window: Vec2, clearing: Clearing) {
 }
 
 pub fn World.tick(edit self) {
+  // A held headline changes only by the viewer's hand, and only the viewer begins a hold.
+  claim @outbreak.ticks == old @outbreak.ticks + 1 and keeps_holds(@outbreak, old @outbreak)
+  claim reads_what_settled(@outbreak, old @outbreak)
+
   @outbreak.tick()
   if @trail is some(lit) and lit.is_cold(@outbreak) { @trail = none }
   if @is_touring and tour.cut(@outbreak) is some(shot) { @flight = Flight { shot } }
@@ -93,6 +99,8 @@ pub fn World.tick(edit self) {
 pub fn World.take_readings(edit self) -> List<Reading> { replace(edit @outbreak.readings, []) }
 
 pub fn World.obey(edit self, command: Command) {
+  claim holds_what_changed(@outbreak, old @outbreak)
+
   match command {
     :press(at) => @press(at)
     :drag(at, shift) => @drag(at, shift)
@@ -155,6 +163,8 @@ fn World.drag(edit self, at: Vec2, shift: Vec2) {
 // Keys can't aim as a pointer can, so they take whichever swimmer in sight is nearest the middle.
 // It's held there while the view moves.
 fn World.lift_or_set_down(edit self) {
+  claim holds_what_changed(@outbreak, old @outbreak)
+
   was_carrying = @is_carrying()
   @carry()
   @release(false)
@@ -174,6 +184,8 @@ fn World.lift_or_set_down(edit self) {
 fn World.lift(edit self, slot: Size) {
   proved require @grip is not :swimmer(_)
   proved require @outbreak.colony.swimmers.get(slot) is some(one) and one.errand is not :gone
+  claim holds_what_changed(@outbreak, old @outbreak)
+  claim @grip is :swimmer(held) and held == slot
 
   ferry.lift(edit @outbreak, slot)
   @last_carried = slot
@@ -190,6 +202,11 @@ fn World.carry(edit self) {
 }
 
 fn World.release(edit self, is_tap: Bool) {
+  claim holds_what_changed(@outbreak, old @outbreak) and @grip is :nothing
+  claim if old @grip is not :swimmer(_) and not is_tap {
+    identical(@outbreak.desks, old @outbreak.desks)
+  }
+
   match replace(edit @grip, :nothing) {
     :nothing => if is_tap { @trail = none }
     :touching(touched) => if is_tap { @light(touched) }

@@ -43,9 +43,9 @@ pub fn set_down(edit outbreak: Outbreak, slot: Size) -> Bool {
     swimmer.glide.to.at = lodging.place_of(outbreak, berth)
     lodging.settle(edit outbreak, edit swimmer, berth)
     swimmer.glide = Glide.still(swimmer.glide.to, outbreak.time())
-    holding.hold(edit outbreak, berth.sheet)
   }
 
+  if swimmer.errand is :lodged(berth) { holding.hold(edit outbreak, berth.sheet) }
   outbreak.colony.swimmers[slot] = swimmer
   swimmer.errand is :lodged(_)
 }

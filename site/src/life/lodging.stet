@@ -7,7 +7,7 @@ import ../rules/headline { Gap, Headline, Mark, gap_count }
 import ../rules/story { Story }
 import ./breeding
 import ./holding { Reading, is_held }
-import ./order { has_its_suitors, is_carried, is_in_order, remembers }
+import ./order { has_its_suitors, has_settled, is_carried, is_in_order, keeps_holds, remembers }
 import ./outbreak { Outbreak }
 import ./shoal { Shoal }
 import ./swimmer { Berth, Swimmer, ticks_per_beat }
@@ -47,6 +47,19 @@ pub fn tend_desk(edit outbreak: Outbreak, sheet: Size) {
   claim if has_its_suitors(old outbreak) { has_its_suitors(outbreak) }
   claim remembers(outbreak, old outbreak)
   claim every slot: Size { is_carried(outbreak, slot) == is_carried(old outbreak, slot) }
+  claim outbreak.ticks == old outbreak.ticks and keeps_holds(outbreak, old outbreak)
+  claim every other, was in old outbreak.desks {
+    other == sheet or identical(outbreak.desks[other], was)
+  }
+
+  claim if has_settled(outbreak, old outbreak, sheet) {
+    outbreak.readings.size == old outbreak.readings.size + 1
+      and outbreak.readings[..old outbreak.readings.size] == old outbreak.readings
+      and outbreak.readings[old outbreak.readings.size].headline
+        == outbreak.desks[sheet].story.headline
+  } else {
+    outbreak.readings == old outbreak.readings
+  }
 
   tend_picture(edit outbreak, sheet)
   outbreak.desks[sheet].shoal.hatch_row(
@@ -137,9 +150,9 @@ pub fn settle(edit outbreak: Outbreak, edit swimmer: Swimmer, berth: Berth) {
 
 pub fn stay(edit outbreak: Outbreak, edit swimmer: Swimmer, berth: Berth) {
   // Its stay begins afresh if its story has been held at any time since its last beat.
-  if outbreak.ticks - ticks_per_beat < outbreak.desks[berth.sheet].held_until { swimmer.beats = 0 }
-  swimmer.beats += 1
-  if F32(swimmer.beats) < 26 + swimmer.luck.x * 10 {
+  was_held = outbreak.ticks - ticks_per_beat < outbreak.desks[berth.sheet].held_until
+  swimmer.beats = if was_held { 1 } else { swimmer.beats + 1 }
+  if was_held or F32(swimmer.beats) < 26 + swimmer.luck.x * 10 {
     swimmer.stand(outbreak.up(berth.sheet), headline_radius)
     breeding.colonize(edit outbreak, swimmer)
   } else {

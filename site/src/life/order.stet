@@ -71,3 +71,65 @@ pub spec fn remembers(outbreak: Outbreak, earlier: Outbreak) -> Bool {
     and outbreak.desks.size == earlier.desks.size
     and every sheet, desk in earlier.desks { outbreak.desks[sheet].shoal.remembers(desk.shoal) }
 }
+
+// ## Holds
+
+// No hold has begun or been cut short, and each story that's still held has the headline it had.
+pub spec fn keeps_holds(outbreak: Outbreak, earlier: Outbreak) -> Bool {
+  outbreak.desks.size == earlier.desks.size and every sheet, was in earlier.desks {
+    outbreak.desks[sheet].held_until == was.held_until
+      and if outbreak.ticks < was.held_until {
+        outbreak.desks[sheet].story.headline == was.story.headline
+      }
+  }
+}
+
+// The new readings are just those of the held stories whose pictures have now settled.
+pub spec fn reads_what_settled(outbreak: Outbreak, earlier: Outbreak) -> Bool {
+  outbreak.readings.size >= earlier.readings.size
+    and (every index, reading in outbreak.readings {
+      if index < earlier.readings.size {
+        reading == earlier.readings[index]
+      } else {
+        any sheet, desk in outbreak.desks {
+          has_settled(outbreak, earlier, sheet) and reading.headline == desk.story.headline
+        }
+      }
+    })
+    and every sheet, desk in outbreak.desks {
+      if has_settled(outbreak, earlier, sheet) {
+        any reading in outbreak.readings { reading.headline == desk.story.headline }
+      }
+    }
+}
+
+pub spec fn has_settled(outbreak: Outbreak, earlier: Outbreak, sheet: Int) -> Bool {
+  0 <= sheet < min(outbreak.desks.size, earlier.desks.size)
+    and outbreak.ticks < outbreak.desks[sheet].held_until
+    and earlier.desks[sheet].story.unrest > 0
+    and outbreak.desks[sheet].story.unrest == 0
+}
+
+// No time has passed and no reading has been made, and held stories are just as they were.
+pub spec fn leaves_holds_alone(outbreak: Outbreak, earlier: Outbreak) -> Bool {
+  outbreak.ticks == earlier.ticks
+    and outbreak.readings == earlier.readings
+    and keeps_holds(outbreak, earlier)
+    and every sheet, was in earlier.desks {
+      if outbreak.ticks < was.held_until { outbreak.desks[sheet].story.unrest == was.story.unrest }
+    }
+}
+
+// Each headline that has changed is held for two minutes, and no other is held any longer.
+pub spec fn holds_what_changed(outbreak: Outbreak, earlier: Outbreak) -> Bool {
+  outbreak.ticks == earlier.ticks
+    and outbreak.readings == earlier.readings
+    and outbreak.desks.size == earlier.desks.size
+    and every sheet, was in earlier.desks {
+      if outbreak.desks[sheet].story.headline == was.story.headline {
+        outbreak.desks[sheet].held_until <= was.held_until
+      } else {
+        outbreak.desks[sheet].held_until == outbreak.ticks + 120 * 60
+      }
+    }
+}

@@ -11,7 +11,8 @@ import ./gutters { Course, Gutters }
 import ./holding { Reading }
 import ./lodging { Desk }
 import ./order {
-  has_its_suitors, has_its_suitors_with, is_carried, is_in_order, is_in_order_with, remembers,
+  has_its_suitors, has_its_suitors_with, is_carried, is_in_order, is_in_order_with, keeps_holds,
+  leaves_holds_alone, reads_what_settled, remembers,
 }
 import ./spares
 import ./swimmer { Errand, Swimmer, ticks_per_beat }
@@ -38,6 +39,7 @@ pub data Outbreak {
 pub fn Outbreak.new(seed: Seed) -> Outbreak {
   claim is_in_order(result) and has_its_suitors(result)
   claim every slot: Size { not is_carried(result, slot) }
+  claim result.readings.is_empty() and every desk in result.desks { desk.held_until == 0 }
 
   edition = Edition(seed)
   Outbreak {
@@ -61,11 +63,17 @@ pub fn Outbreak.tick(edit self) {
   claim is_in_order(self) and has_its_suitors(self)
   claim remembers(self, old self)
   claim every slot: Size { is_carried(self, slot) == is_carried(old self, slot) }
+  claim @ticks == old @ticks + 1
+  claim keeps_holds(self, old self) and reads_what_settled(self, old self)
 
   @ticks += 1
   cohort = @ticks % ticks_per_beat
   if cohort == 0 { @colony.take_census() }
   for sheet in 0..sheet_count {
+    invariant @ticks == old @ticks + 1
+    invariant keeps_holds(self, old self) and reads_what_settled(self, old self)
+    invariant every later in sheet..@desks.size { identical(@desks[later], (old @desks)[later]) }
+
     lodging.tend_desk(edit self, sheet)
     spares.tend(edit self, sheet)
   }
@@ -74,11 +82,13 @@ pub fn Outbreak.tick(edit self) {
 
   // An errand changes both its swimmer and the rest, so each swimmer is swapped out for its turn.
   // What stands in for it has gone, so that nobody is in the colony twice.
+  spec tended = self
   var swimmer = Swimmer { ..@colony.swimmers[0], errand: :gone }
   for slot in cohort..@colony.swimmers.size by ticks_per_beat {
     invariant is_in_order(self) and swimmer.errand is :gone and swimmer.id < @colony.births.size
     invariant has_its_suitors(self) and remembers(self, old self)
     invariant every other: Size { is_carried(self, other) == is_carried(old self, other) }
+    invariant leaves_holds_alone(self, tended)
 
     swap(edit swimmer, edit @colony.swimmers[slot])
     swimmer.wake(@time())
@@ -92,6 +102,7 @@ fn Outbreak.run_errand(edit self, edit swimmer: Swimmer) {
   claim is_in_order_with(self, swimmer)
   claim if has_its_suitors_with(old self, old swimmer) { has_its_suitors_with(self, swimmer) }
   claim @colony.has_only_bred_since(old @colony) and remembers(self, old self)
+  claim leaves_holds_alone(self, old self)
   claim swimmer.id == old swimmer.id and swimmer.mark == old swimmer.mark
   claim (swimmer.errand is :carried) == (old swimmer.errand is :carried)
   claim if old swimmer.errand is :gone { swimmer.errand is :gone and identical(self, old self) }

@@ -4,6 +4,7 @@ import ../print/display
 import ../rules/headline { Mark }
 import ./holding { is_held }
 import ./lodging { headline_radius, hurry }
+import ./order { has_its_suitors, is_carried, is_in_order, remembers }
 import ./outbreak { Outbreak }
 import ./swimmer { Swimmer, ticks_per_beat }
 
@@ -19,12 +20,37 @@ pub fn place_of(outbreak: Outbreak, sheet: Size, mark: Mark) -> Vec2 {
 
 // A held story calls for the spares that it lacks as soon as it's changed, and then once a beat.
 pub fn tend(edit outbreak: Outbreak, sheet: Size) {
+  proved require is_in_order(outbreak) and has_its_suitors(outbreak)
+
   ticks_left = outbreak.desks[sheet].held_until - outbreak.ticks
   if not is_held(outbreak, sheet) or (ticks_left + 1) % ticks_per_beat != 0 { return }
-  for mark in Mark.all { call_for(edit outbreak, sheet, mark) }
+  call_for(edit outbreak, sheet, :comma)
+  call_for(edit outbreak, sheet, :semicolon)
+  call_for(edit outbreak, sheet, :exclamation)
 }
 
 fn call_for(edit outbreak: Outbreak, sheet: Size, mark: Mark) {
+  proved require is_in_order(outbreak) and has_its_suitors(outbreak)
+  claim is_in_order(outbreak) and has_its_suitors(outbreak)
+  claim remembers(outbreak, old outbreak)
+  claim every slot: Size { is_carried(outbreak, slot) == is_carried(old outbreak, slot) }
+  claim identical(outbreak, Outbreak { ..old outbreak, colony: outbreak.colony })
+
+  // No mark is made for the purpose, and none that's busy is called away.
+  claim outbreak.colony.births.size == old outbreak.colony.births.size
+  claim outbreak.colony.swimmers.size == old outbreak.colony.swimmers.size
+  claim every slot, was in old outbreak.colony.swimmers {
+    if was.errand is :lodged(_)
+        | :applying(_)
+        | :carried
+        | :courting(_)
+        | :growing_up(_)
+        | :spare(_)
+        | :gone {
+      identical(outbreak.colony.swimmers[slot], was)
+    }
+  }
+
   if outbreak.colony.swimmers.any(swimmer => swimmer.is_spare_of(sheet, mark)) { return }
 
   place = place_of(outbreak, sheet, mark)

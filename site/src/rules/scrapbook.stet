@@ -36,6 +36,31 @@ fn reading(story: Headline, place: Int) -> Headline {
 
 // Two tabs may each have pasted in a reading before hearing of the other's. The first one counts.
 pub fn Page.new(story: Headline, clippings: [Clipping]) -> Page {
+  claim result.places.size == 18
+  claim every place in result.places {
+    place.wanted.has_words_of(story) and is_a_reading(place.wanted)
+  }
+
+  // A place shows the first clipping of its own reading, and is only empty if there's none.
+  claim every place in result.places {
+    if place.clipping is some(shown) { clippings.has(shown) and shown.headline == place.wanted }
+  }
+
+  claim every place in result.places {
+    every made in clippings {
+      if made.headline == place.wanted {
+        place.clipping is some(shown) and shown.pasted_at <= made.pasted_at
+      }
+    }
+  }
+
+  // No clipping of this story is left without a place.
+  claim every made in clippings {
+    if made.headline.has_words_of(story) {
+      any place in result.places { place.wanted == made.headline }
+    }
+  }
+
   Page {
     places: List.filled_by(reading_count, place => {
       wanted = reading(story, place)
@@ -49,8 +74,16 @@ pub fn Page.filled(self) -> Int { @places.count(place => place.clipping is not n
 
 // The stories that have pages, from the one that was last added to.
 pub fn stories_in(clippings: [Clipping]) -> List<Headline> {
+  claim every clipping in clippings { result.has(story_of(clipping.headline)) }
+
   var stories = List<Headline>(), seen = Set<Headline>()
-  for clipping in reverse clippings.sorted_by(one => one.pasted_at) {
+  in_order = clippings.sorted_by(clipping => clipping.pasted_at)
+  for index, clipping in reverse in_order {
+    invariant every known in seen { stories.has(known) }
+    invariant every later in index + 1..in_order.size {
+      seen.has(story_of(in_order[later].headline))
+    }
+
     story = story_of(clipping.headline)
     if seen.has(story) { continue }
     seen.add(story)

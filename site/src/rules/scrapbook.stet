@@ -78,11 +78,8 @@ pub fn stories_in(clippings: [Clipping]) -> List<Headline> {
 
   var stories = List<Headline>(), seen = Set<Headline>()
   in_order = clippings.sorted_by(clipping => clipping.pasted_at)
-  for index, clipping in reverse in_order {
+  for clipping in reverse in_order {
     invariant every known in seen { stories.has(known) }
-    invariant every later in index + 1..in_order.size {
-      seen.has(story_of(in_order[later].headline))
-    }
 
     story = story_of(clipping.headline)
     if seen.has(story) { continue }

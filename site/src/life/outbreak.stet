@@ -120,7 +120,7 @@ fn Outbreak.run_errand(edit self, edit swimmer: Swimmer) {
     :nesting(nook) => breeding.nest(edit self, edit swimmer, nook)
     :applying(berth) => lodging.apply(edit self, edit swimmer, berth)
     :lodged(berth) => lodging.stay(edit self, edit swimmer, berth)
-    :spare(sheet) => spares.wait(self, edit swimmer, sheet)
+    :spare(sheet) => spares.wait(edit self, edit swimmer, sheet)
     :courting(stop) => courtship.court(edit self, edit swimmer, stop)
     :growing_up(stop) => courtship.grow_up(edit swimmer, stop)
     :drinking(ring) => coffee.drink(self, edit swimmer, ring)

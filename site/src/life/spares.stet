@@ -2,6 +2,7 @@
 import shading { Vec2 }
 import ../print/display
 import ../rules/headline { Mark }
+import ./breeding
 import ./holding { is_held }
 import ./lodging { headline_radius, hurry }
 import ./order { has_its_suitors, is_carried, is_in_order, remembers }
@@ -67,7 +68,7 @@ fn is_free(swimmer: Swimmer) -> Bool {
 }
 
 // It swells to the headline's size on the way, and stands in its place until the hold ends.
-pub fn wait(outbreak: Outbreak, edit swimmer: Swimmer, sheet: Size) {
+pub fn wait(edit outbreak: Outbreak, edit swimmer: Swimmer, sheet: Size) {
   if not is_held(outbreak, sheet) {
     swimmer.begin(:straying)
     return
@@ -78,5 +79,11 @@ pub fn wait(outbreak: Outbreak, edit swimmer: Swimmer, sheet: Size) {
   swimmer.beats += 1
   swimmer.glide.to.radius = min(swimmer.glide.from.radius + 0.2, headline_radius)
   is_there = swimmer.reach(place, max((place - swimmer.at()).length() / F32(beats_left), hurry))
-  if is_there or swimmer.at() == place { swimmer.stand(outbreak.up(sheet), headline_radius) }
+  if not is_there and swimmer.at() != place { return }
+
+  swimmer.sheet = sheet
+  swimmer.stand(outbreak.up(sheet), headline_radius)
+
+  // At dawn it may be the only comma, and the whole outbreak would otherwise wait with it.
+  if is_there { breeding.colonize(edit outbreak, swimmer) }
 }

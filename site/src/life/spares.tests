@@ -104,16 +104,45 @@ test "six held stories each have their own spares, stay as they are, and don't s
   }
 
   headlines = outbreak.desks.map(desk => desk.story.headline)
+  var were_free = List<Size>()
   for second in 56..176 {
     for sheet, desk in outbreak.desks {
       if outbreak.ticks >= ends[sheet] { continue }
       expect desk.story.headline == headlines[sheet]
       expect Mark.all.all(mark => spares_of(outbreak, sheet, mark).size <= 1)
       if second == 80 { expect waiting(outbreak, sheet) == [:comma, :semicolon] }
-      if second == 165 { expect waiting(outbreak, sheet) == Mark.all }
+
+      // Exclamation marks are scarce, so each that's grown up is called within a second.
+      if spares_of(outbreak, sheet, :exclamation).is_empty() {
+        expect free_marks(outbreak, :exclamation).all(one => not were_free.has(one.id))
+      }
+    }
+
+    were_free = free_marks(outbreak, :exclamation).map(one => one.id)
+    if second == 168 {
+      expect outbreak.colony.swimmers.count(
+        one => one.mark == :exclamation and one.errand is :spare(_)
+      ) == 6
     }
 
     if second == 120 { expect outbreak.colony.census.count(:comma) >= 20_000 }
     run(edit outbreak, 1)
   }
+}
+
+test "the outbreak isn't held back when the only comma at dawn becomes a spare" {
+  set_time_limit(120s)
+  var outbreak = Outbreak(each(1, 2, 42))
+  ferry.lift(edit outbreak, 0)
+  ferry.carry(edit outbreak, 0, place_of(outbreak, page_three, :comma))
+  expect ferry.set_down(edit outbreak, 0)
+
+  // It's nearly as quick as if the misprint had been left in the headline.
+  var left_in = copy outbreak
+  lift_out(edit outbreak, page_three, 1)
+  run(edit outbreak, 119)
+  run(edit left_in, 119)
+  expect spare_waiting(outbreak, page_three, :comma) == 0
+  expect outbreak.colony.census.count(:comma) * 10 > left_in.colony.census.count(:comma) * 9
+  expect outbreak.colony.census.count(:comma) > 15_000
 }

@@ -146,3 +146,20 @@ test "the outbreak isn't held back when the only comma at dawn becomes a spare" 
   expect outbreak.colony.census.count(:comma) * 10 > left_in.colony.census.count(:comma) * 9
   expect outbreak.colony.census.count(:comma) > 15_000
 }
+
+test "on every sheet, in the crowd after breakfast, a touch on a spare finds it" {
+  set_time_limit(120s)
+  var outbreak = outbreak_after(195)
+  for sheet in 0..sheet_count { holding.hold(edit outbreak, sheet) }
+  run(edit outbreak, 20)
+  for _ in 0..30 {
+    for sheet in 0..sheet_count {
+      for mark in Mark.all {
+        slot = spare_waiting(outbreak, sheet, mark) else panic("none came")
+        expect subject_at(outbreak, place_of(outbreak, sheet, mark), 2.5) == Subject.swimmer(slot)
+      }
+    }
+
+    run(edit outbreak, 1)
+  }
+}

@@ -293,6 +293,22 @@ test "the misprint is ferried to the headline, and the tiger shark leaves its ta
   expect colors_near(tab, in_photo(88, 38)).any(color => color.g > color.b + 40 and color.r < 110)
 }
 
+test "a comma's trail is lit as it's carried out of a headline, and goes out when it's dropped" {
+  set_time_limit(600s)
+  tab = open_table()
+  wait(24600ms)
+  point_at(tab, gap_on_screen(0))
+  tab.pointer_down()
+  point_at(tab, on_page_three(70, 94))
+  look_after(tab, 1s)
+  expect tab.has_text(css(".clipping h2"), "Comma no.")
+  expect color_at(tab, on_page_three(116, 40)).r < 170
+
+  tab.pointer_up()
+  look_after(tab, 200ms)
+  expect tab.count(css(".clipping")) == 0 and is_paper(color_at(tab, on_page_three(116, 40)))
+}
+
 test "close up, a comma dances around a blushing stop, and they raise a blue semicolon" {
   set_time_limit(600s)
   tab = open_table()

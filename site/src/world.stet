@@ -37,6 +37,7 @@ data Flight { shot: Shot, ease: F32 = 0 }
 // moved.
 pub type Grip = nothing | touching(Trail) | swimmer(slot: Size) | cup | pin(sheet: Size)
 
+// The mark that was `last_carried` `is_from_headline` if it was lifted out of one.
 pub type World {
   pub readonly outbreak: Outbreak,
   pub readonly camera: Camera,
@@ -44,6 +45,7 @@ pub type World {
   pub readonly trail: Trail? = none,
   pub readonly grip: Grip = :nothing,
   pub readonly last_carried: Size? = none,
+  is_from_headline: Bool = false,
   pointer: Vec2 = Vec2.zero(),
   flight: Flight? = none,
   opening: Camera,
@@ -187,6 +189,7 @@ fn World.lift(edit self, slot: Size) {
   claim holds_what_changed(@outbreak, old @outbreak)
   claim @grip is :swimmer(held) and held == slot
 
+  @is_from_headline = @outbreak.colony.swimmers[slot].errand is :lodged(_)
   ferry.lift(edit @outbreak, slot)
   @last_carried = slot
   (@grip, @trail) = (:swimmer(slot), Trail(@outbreak, :swimmer(slot)))
@@ -213,7 +216,7 @@ fn World.release(edit self, is_tap: Bool) {
     :cup => @outbreak.cup.let_go()
     :pin(sheet) => if is_tap { holding.unpin(edit @outbreak, sheet) }
     // The lights come up again, to show the picture changing.
-    :swimmer(slot) => if ferry.set_down(edit @outbreak, slot) { @trail = none }
+    :swimmer(slot) => if ferry.set_down(edit @outbreak, slot) or @is_from_headline { @trail = none }
   }
 }
 

@@ -55,6 +55,25 @@ test "a comma that's let go anywhere else swims off, with its trail still lit" {
   expect 3 < (world.outbreak.colony.swimmers[0].at() - vec2(0, -90)).length() < 20
 }
 
+test "a trail goes out when a headline's mark is dropped, but not when a gutter's is" {
+  var world = dawn()
+  pass_ticks(edit world, 25 * 60)
+  (small_print, is_by_key) = (world.outbreak.edition.misprint() + vec2(0, 8), each(false, true))
+  in_gutter = world.outbreak.colony.swimmers.find_where(one => one.errand is :cruising(_))
+    else panic("the gutters are empty")
+
+  // The second time, the headline's mark is as loose as any other.
+  in_headline = morning.lodger(world.outbreak, page_three, 0)
+  for (slot, stays_lit) in [(in_headline, false), (in_gutter, true), (in_headline, true)] {
+    carry_off(edit world, slot, is_by_key)
+    drag_to(edit world, small_print)
+    expect world.trail is some(lit) and lit.subject == :swimmer(slot)
+    world.obey(if is_by_key { :lift_or_set_down } else { :release(false) })
+    expect (world.trail is not none) == stays_lit
+    pass_ticks(edit world, 3 * 60)
+  }
+}
+
 test "the misprint stays in sight while it jostles at the coffee" {
   var world = dawn()
   pass_ticks(edit world, 10 * 60)

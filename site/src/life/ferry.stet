@@ -6,7 +6,7 @@ import ../rules/headline { Mark, gap_count }
 import ./holding
 import ./lodging
 import ./outbreak { Outbreak }
-import ./swimmer { Berth, Glide, Pose }
+import ./swimmer { Berth, Glide, Pose, Swimmer }
 
 // A fingertip is damp enough to save a mark that's drying up, which gives its trail time to light.
 pub fn moisten(edit outbreak: Outbreak, slot: Size) {
@@ -40,14 +40,19 @@ pub fn set_down(edit outbreak: Outbreak, slot: Size) -> Bool {
   var swimmer = outbreak.colony.swimmers[slot]
   swimmer.begin(:straying)
   if berth_under(outbreak, swimmer.mark, swimmer.at()) is some(berth) {
-    swimmer.glide.to.at = lodging.place_of(outbreak, berth)
-    lodging.settle(edit outbreak, edit swimmer, berth)
-    swimmer.glide = Glide.still(swimmer.glide.to, outbreak.time())
+    set_in(edit outbreak, edit swimmer, berth)
   }
 
   if swimmer.errand is :lodged(berth) { holding.hold(edit outbreak, berth.sheet) }
   outbreak.colony.swimmers[slot] = swimmer
   swimmer.errand is :lodged(_)
+}
+
+// It's in its gap at once, without swimming there.
+pub fn set_in(edit outbreak: Outbreak, edit swimmer: Swimmer, berth: Berth) {
+  swimmer.glide.to.at = lodging.place_of(outbreak, berth)
+  lodging.settle(edit outbreak, edit swimmer, berth)
+  swimmer.glide = Glide.still(swimmer.glide.to, outbreak.time())
 }
 
 // All the gaps on the table that would take this mark.

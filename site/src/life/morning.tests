@@ -1,17 +1,20 @@
 // Helpers for the tests of life on the table.
-import ../rules/headline { Gap, Mark }
+import ../print/edition { Seed }
+import ../rules/headline { Gap, Headline, Mark }
 import ./ferry
 import ./lodging
 import ./outbreak { Outbreak }
 import ./spares
 import ./swimmer { Berth }
 
+pub const judges_story = Headline { person: :judge, verb: :serenades, pair: :sea_horse, holder: :tank }
+
 pub fn run(edit outbreak: Outbreak, seconds: Int) {
   for _ in 0..seconds * 60 { outbreak.tick() }
 }
 
-pub fn outbreak_after(seconds: Int) -> Outbreak {
-  var outbreak = Outbreak(1)
+pub fn outbreak_after(seconds: Int, seed: Seed = 1) -> Outbreak {
+  var outbreak = Outbreak(seed)
   run(edit outbreak, seconds)
   outbreak
 }

@@ -63,7 +63,7 @@ fn call_for(edit outbreak: Outbreak, sheet: Size, mark: Mark) {
   outbreak.colony.swimmers[slot].begin(:spare(sheet))
 }
 
-fn is_free(swimmer: Swimmer) -> Bool {
+pub fn is_free(swimmer: Swimmer) -> Bool {
   swimmer.errand is :misprinted | :straying | :cruising(_) | :nesting(_) | :drinking(_) | :drying
 }
 

@@ -8,8 +8,10 @@ import ./life/order {
   has_its_suitors, holds_what_changed, is_carried, is_in_order, keeps_holds, reads_what_settled,
 }
 import ./life/outbreak { Outbreak }
+import ./life/revival
 import ./life/trail { Subject, Trail, subject_at }
 import ./print/edition { Seed }
+import ./rules/headline { Headline }
 import ./tour
 
 const fingertip_pixels: F32 = 20
@@ -29,6 +31,7 @@ pub type Command =
   | put_out_trail
   | move_cup
   | toggle_tour
+  | put_back(Headline)
 
 // `ease` grows from nothing, so that the camera sets off gently.
 data Flight { shot: Shot, ease: F32 = 0 }
@@ -37,7 +40,8 @@ data Flight { shot: Shot, ease: F32 = 0 }
 // moved.
 pub type Grip = nothing | touching(Trail) | swimmer(slot: Size) | cup | pin(sheet: Size)
 
-// The mark that was `last_carried` `is_from_headline` if it was lifted out of one.
+// The mark that was `last_carried` `is_from_headline` if it was lifted out of one. `revivals`
+// counts the clippings that have changed page three.
 pub type World {
   pub readonly outbreak: Outbreak,
   pub readonly camera: Camera,
@@ -46,6 +50,7 @@ pub type World {
   pub readonly grip: Grip = :nothing,
   pub readonly last_carried: Size? = none,
   is_from_headline: Bool = false,
+  pub readonly revivals: Int = 0,
   pointer: Vec2 = Vec2.zero(),
   flight: Flight? = none,
   opening: Camera,
@@ -124,6 +129,7 @@ pub fn World.obey(edit self, command: Command) {
     } else {
       (@is_touring, @flight) = (true, Flight { shot: whole_table })
     }
+    :put_back(headline) => @put_back(headline)
   }
 }
 
@@ -234,6 +240,16 @@ fn World.move_cup(edit self) {
 
   @outbreak.cup.move_to(@camera.center)
   @fly_to(Shot { center: @camera.center, size: @camera.shot().size.max(tour.ring_view) })
+}
+
+// The keys may be carrying a mark. It stays in hand, since it could fall into another headline.
+fn World.put_back(edit self, headline: Headline) {
+  // In the opening view, neither the help nor a notice covers the story.
+  @fly_to(@opening.shot())
+  if not revival.put_back(edit @outbreak, headline) { return }
+
+  @revivals += 1
+  if @grip is not :swimmer(_) { @trail = none }
 }
 
 fn World.take_the_wheel(edit self) { (@is_touring, @flight) = (false, none) }

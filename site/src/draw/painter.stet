@@ -32,6 +32,7 @@ pub type Painter {
   standing_type: gpu.Buffer<Sort>,
   features: List<Feature>,
   cohorts: Cohorts,
+  revivals_seen: Int = 0,
 }
 
 pub fn Painter.new(outbreak: Outbreak) -> Painter {
@@ -84,8 +85,11 @@ fn Painter.catch_up(edit self, world: World) {
   for index, desk in outbreak.desks { @features[index].catch_up(desk.story) }
   @cohorts.catch_up(outbreak)
 
-  // The viewer can move a swimmer between its beats.
+  // The viewer can move a swimmer between its beats, and a clipping that's put back moves several.
   if world.last_carried is some(slot) { @cohorts.refresh(outbreak, slot) }
+  if @revivals_seen != world.revivals {
+    (@cohorts, @revivals_seen) = (Cohorts(outbreak), world.revivals)
+  }
 }
 
 fn Painter.draw_scene(self, edit pass: RenderPass, lens: Lens, outbreak: Outbreak) {

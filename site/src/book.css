@@ -65,6 +65,8 @@ canvas { width: 100%; aspect-ratio: 106 / 51; }
 
 figcaption { font-size: 0.9rem; line-height: 1.25; color: inherit; }
 figcaption a { display: inline-block; padding: 0.25rem; font-size: 0.8rem; }
+figcaption .row { justify-content: center; margin: 0.25rem 0 0.15rem; }
+figcaption button { border: 1px solid var(--ink); }
 
 .full { border: 0.4rem double #8a6410; background: #ecd590; }
 .flourish { display: flex; justify-content: center; align-items: center; gap: 0.5rem; margin-top: 0.75rem; font-size: 1.4rem; font-style: italic; font-weight: bold; color: #9c1620; }

@@ -4,6 +4,7 @@ import icons { Icon }
 import storage
 import widgets/dialog
 import widgets/toasts
+import ./controls
 import ./draw/offprint
 import ./life/holding { Reading }
 import ./print/edition { Seed }
@@ -44,6 +45,11 @@ pub fn tear_out(story: Headline) {
   for key, clipping in copy @saved.all {
     if story_of(clipping.headline) == story { @saved.remove(key) }
   }
+}
+
+fn put_back(clipping: Clipping) {
+  @is_open = false
+  controls.send(:put_back(clipping.headline))
 }
 
 // Photographs are printed in turn, skipping any that's no longer wanted.
@@ -140,9 +146,18 @@ view Cutting(clipping: Clipping) {
     ></canvas>
     <figcaption>
       <p class="caption">{clipping.headline.scene().caption()}</p>
-      <a href="/?seed={clipping.edition}" on.click={@is_open = false}>
-        "Edition {clipping.edition}"
-      </a>
+      <div class="row">
+        <a href="/?seed={clipping.edition}" on.click={@is_open = false}>
+          "Edition {clipping.edition}"
+        </a>
+        <button
+          class="small"
+          aria-description={clipping.headline.text()}
+          on.click={put_back(clipping)}
+        >
+          "Put it back"
+        </button>
+      </div>
     </figcaption>
   </figure>
 }

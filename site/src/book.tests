@@ -1,15 +1,17 @@
 import shading { Vec2, vec2 }
 import test_tabs { BrowserTab, css, role, TestColor, wait }
+import ./life/holding
 import ./life/lodging
-import ./life/morning
+import ./life/morning { judges_story }
 import ./life/outbreak
 import ./life/spares
 import ./life/swimmer { Berth }
+import ./print/display { caption_letters, headline_letters }
 import ./print/edition { page_three }
 import ./print/layout { photo_size }
-import ./proofreader
-import ./rules/headline { Mark }
-import ./viewer { drag, gap_on_screen, on_page_three, open_table }
+import ./proofreader { Sighting }
+import ./rules/headline { Mark, tiger_shark_tank }
+import ./viewer { drag, gap_on_screen, look_after, on_page_three, open_table }
 
 with test_tabs
 
@@ -20,7 +22,11 @@ fn toasts_in(tab: BrowserTab) -> List<Text> {
   tab.texts(css(".toast")).map(text => text.replace(" ×", ""))
 }
 
-fn cuttings_in(tab: BrowserTab) -> List<Text> { tab.texts(css(".cutting")) }
+// What each clipping says, apart from the button that they all end with.
+fn cuttings_in(tab: BrowserTab) -> List<Text> {
+  tab.texts(css(".cutting"))
+    .map(text => "{text.strip_suffix(" Put it back") else panic("it has no button")}")
+}
 
 fn pages_in(tab: BrowserTab) -> List<Text> { tab.texts(css(".leaf h3, .tally")) }
 
@@ -68,7 +74,7 @@ test "a reading is pasted in once it settles, and outlasts a reload and a new ed
     expect tab.count(css(".leaf canvas")) == 1 and not tab.is_visible("Read all about it!")
     expect tab.texts(css(".leaf li"))[2..5] == [
       "Wanted MAYOR BUYS TIGER; SHARK TANK",
-      mayors_clipping,
+      "{mayors_clipping} Put it back",
       "Wanted MAYOR BUYS TIGER, SHARK, TANK",
     ]
     tab.click("Close the scrapbook")
@@ -320,4 +326,101 @@ test "with rubbish in place of a clipping, the morning starts, and the book says
   tab.click("Scrapbook")
   expect cuttings_in(tab) == [mayors_clipping] and troubles_in(tab) == [couldnt_read]
   expect tab.stored_file(key)?.text() == rubbish
+}
+
+// Opens an edition with only this clipping in the book, which is from edition 1.
+fn open_with(headline: Headline, seed: Seed) -> BrowserTab {
+  tab = open_table("/?seed={seed}")
+  viewer.store_clipping(tab, headline)
+  tab
+}
+
+// This only tells where the gaps and the spares' places are.
+fn model_with(headline: Headline, seed: Seed) -> outbreak.Outbreak {
+  var model = outbreak.Outbreak(seed)
+  model.desks[page_three].story.reprint(story_of(headline))
+  model
+}
+
+fn put_it_back(tab: BrowserTab) {
+  tab.click("Scrapbook")
+  tab.click("Put it back")
+  expect not tab.is_visible(role(:dialog, "Scrapbook"))
+}
+
+fn page_three_in(tab: BrowserTab, model: outbreak.Outbreak) -> Sighting {
+  Sighting { tab, camera: viewer.first_view(model), sheet: model.edition.sheets[page_three] }
+}
+
+fn color_on_table(seen: Sighting, place: Vec2) -> TestColor {
+  viewer.color_at(seen.tab, seen.camera.to_window(place))
+}
+
+test "a clipping goes back in another edition and keeps its own, and the next reading gets the new one" {
+  set_time_limit(600s)
+  mayor = Headline { ..tiger_shark_tank, marks: [none, :comma, none] }
+  (tab, model) = (open_with(mayor, 42), model_with(mayor, 42))
+  seen = page_three_in(tab, model)
+  wait(99600ms)
+  put_it_back(tab)
+  look_after(tab, 3s)
+  expect seen.legibility(headline_letters(:page_three, mayor)) > 90
+  expect seen.legibility(caption_letters(:page_three, mayor.scene())) > 90
+  expect seen.likeness(mayor.scene()) > 70
+  expect viewer.is_red(color_on_table(seen, holding.pin_place(model, page_three)))
+  expect tab.address() == "/?seed=42" and tab.texts(css(".census time")) == ["7:38 am"]
+  expect toasts_in(tab) == []
+
+  tab.click("Scrapbook")
+  expect pages_in(tab) == ["MAYOR BUYS TIGER SHARK TANK", "1 of 18"]
+  expect cuttings_in(tab) == [mayors_clipping] and tab.count("Put it back") == 1
+  tab.press("escape")
+
+  wait(22s)
+  spare = spares.place_of(model, page_three, :semicolon)
+  gap = lodging.place_of(model, Berth { sheet: page_three, gap: 0 })
+  drag(tab, seen.camera.to_window(spare), seen.camera.to_window(gap))
+  wait(3s)
+  expect toasts_in(tab) == ["Pasted in: 2 of 18"]
+  tab.click("Scrapbook")
+  expect cuttings_in(tab) == [
+    mayors_clipping,
+    "MAYOR BUYS TIGER; SHARK, TANK The mayor now owns a tiger. Elsewhere: a shark and a tank. Edition 42",
+  ]
+}
+
+test "a clipping's marks are drawn in its headline at once, and its picture has panels and a sunburst" {
+  set_time_limit(600s)
+  judge = Headline { ..judges_story, marks: [:semicolon, none, :exclamation] }
+  (tab, model) = (open_with(judge, 42), model_with(judge, 42))
+  seen = page_three_in(tab, model)
+  gaps = [0, 2].map(gap => lodging.place_of(model, Berth { sheet: page_three, gap }))
+  tab.click("Tour")
+  wait(224600ms)
+  put_it_back(tab)
+  look_after(tab, 200ms)
+  expect viewer.is_blue(color_on_table(seen, gaps[0]))
+  expect viewer.is_red(color_on_table(seen, gaps[1]))
+
+  look_after(tab, 3s)
+  expect seen.legibility(caption_letters(:page_three, judge.scene())) > 90
+  expect viewer.is_ink(seen.color_in_photo(vec2(66, 40)))
+  expect List
+    .filled_by(20, k => seen.color_in_photo(vec2(26 + F32(k) * 2, 49)))
+    .any(viewer.is_yellow)
+}
+
+test "a clipping that page three already has brings the camera there, with no pin and no news" {
+  set_time_limit(600s)
+  mayor = Headline { ..tiger_shark_tank, marks: [:comma, none, none] }
+  (tab, model) = (open_with(mayor, 1), outbreak.Outbreak(1))
+  seen = page_three_in(tab, model)
+  tab.click("Show all")
+  wait(10600ms)
+  put_it_back(tab)
+  look_after(tab, 2s)
+  expect seen.legibility(headline_letters(:page_three, mayor)) > 90 and toasts_in(tab) == []
+  expect viewer.is_paper(color_on_table(seen, holding.pin_place(model, page_three)))
+  wait(7s)
+  expect tab.texts(css(".latest")) == ["MAYOR BUYS TIGER, SHARK, TANK"]
 }

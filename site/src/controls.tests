@@ -1,5 +1,4 @@
 // How the controls fit into windows of every size.
-import json
 import shading { Vec2, vec2 }
 import test_tabs { BoundingBox, BrowserTab, css, wait }
 import ./life/morning
@@ -10,8 +9,9 @@ import ./tour
 import ./life/outbreak { Outbreak }
 import ./print/edition { page_three }
 import ./rules/headline { Headline, tiger_shark_tank }
-import ./rules/scrapbook { Clipping, Page }
+import ./rules/scrapbook { Page }
 import ./viewer { look_after, open_table }
+import ./life/holding
 
 with test_tabs
 
@@ -182,11 +182,7 @@ test "the news of a clipping covers no control, and none of the opening story" {
 
 // Saves all of a story's readings, as another tab would.
 fn store_page(tab: BrowserTab, story: Headline, seconds: Int) {
-  for place in Page(story, []).places {
-    pasted_at = Moment.from_ms(seconds * 1000)
-    clipping = Clipping { headline: place.wanted, is_hatched: true, edition: 999_999, pasted_at }
-    tab.store_file("scrapbook/{place.wanted.text()} 999999", json.encode(clipping).bytes)
-  }
+  for place in Page(story, []).places { viewer.store_clipping(tab, place.wanted, 999_999, seconds) }
 }
 
 test "on a small phone, every clipping can be reached and read without scrolling sideways" {
@@ -201,7 +197,7 @@ test "on a small phone, every clipping can be reached and read without scrolling
   window = tab.bounding_box(css("html"))
   expect is_inside(tab.bounding_box("Close the scrapbook"), window)
 
-  // Tab goes to each page's button, and then to each of its links.
+  // Tab goes to each page's button, and then to each clipping's link and button.
   for story in [longest, tiger_shark_tank] {
     tab.press("tab")
     expect tab.is_focused("Tear out {story.text()}")
@@ -213,8 +209,47 @@ test "on a small phone, every clipping can be reached and read without scrolling
       expect is_inside(tab.bounding_box(css(":focus")), window)
       expect pages.x <= cutting.x and cutting.x + cutting.width <= pages.x + pages.width
       expect cutting.height < pages.height and cutting.width > 240
+
+      tab.press("tab")
+      expect tab.texts(css(".cutting:has(button:focus) .banner")) == [place.wanted.text()]
+      expect is_inside(tab.bounding_box(css(":focus")), window)
     }
 
     expect not tab.overflows_horizontally(css(".book, .pages, .leaf, .cutting, .banner"))
   }
+}
+
+test "on a small phone, a clipping is put back by touch or by keys, and its story is in plain view" {
+  set_time_limit(600s)
+
+  // After five seconds the help is still open, and after 100 the tour has moved on.
+  (width, height, is_by_touch, time) = each(
+    (320, 600, true, 100s),
+    (320, 600, false, 5s),
+    (640, 390, true, 5s),
+    (640, 390, false, 100s),
+  )
+  (tab, model) = (open_table("/?seed=42", width, height, is_by_touch), Outbreak(42))
+  mayor = Headline { ..tiger_shark_tank, marks: [none, :comma, none] }
+  viewer.store_clipping(tab, mayor)
+  wait(time - 1400ms)
+  if is_by_touch { tab.tap("Scrapbook") } else { tab.press_in("Scrapbook", "enter") }
+  wait(1s)
+  button = tab.bounding_box("Put it back")
+  expect tab.count("Put it back") == 1 and button.height >= 24
+  expect is_inside(button, tab.bounding_box(css(".cutting")))
+  expect not tab.overflows_horizontally(css("html, .book, .pages, .leaf, .cutting"))
+  if is_by_touch {
+    tab.tap("Put it back")
+  } else {
+    for key in ["tab", "tab", "tab", "enter"] { tab.press(key) }
+    expect tab.is_focused("Scrapbook")
+  }
+
+  look_after(tab, 3s)
+  (camera, sheet) = (opening_view(tab, model), model.edition.sheets[page_three])
+  expect tab.count(css(".book")) == 0
+  expect_story_in_plain_view(tab, model)
+  expect Sighting { tab, camera, sheet }.legibility(headline_letters(sheet.layout, mayor)) > 90
+  expect viewer.is_red(viewer.color_at(tab, camera.to_window(holding.pin_place(model, page_three))))
 }

@@ -1,5 +1,6 @@
 // Helpers for the tests that look at the page. Its GPU is drawn in software, which is slow, so they
 // draw only the frames that they look at.
+import json
 import math
 import shading { Vec2, vec2 }
 import test_tabs { BrowserTab, TestColor, css, open_blank_tab, wait }
@@ -7,8 +8,9 @@ import ./camera { Camera, Shot }
 import ./life/lodging
 import ./life/outbreak { Outbreak }
 import ./life/swimmer { Berth }
-import ./print/edition { Edition, page_three }
-import ./rules/headline { Gap }
+import ./print/edition { Edition, Seed, page_three }
+import ./rules/headline { Gap, Headline }
+import ./rules/scrapbook { Clipping }
 import ./tour
 
 // This is just wide enough for the help to fit beside the opening story, which stays in the middle.
@@ -111,6 +113,13 @@ pub fn steer_to(tab: BrowserTab, edit camera: Camera, place: Vec2) {
   }
 
   camera.center += presses * step
+}
+
+// Saves a clipping, as another tab would.
+pub fn store_clipping(tab: BrowserTab, headline: Headline, edition: Seed = 1, seconds: Int = 1) {
+  pasted_at = Moment.from_ms(seconds * 1000)
+  clipping = Clipping { headline, is_hatched: true, edition, pasted_at }
+  tab.store_file("scrapbook/{headline.text()} {edition}", json.encode(clipping).bytes)
 }
 
 // The number in the bar's count.

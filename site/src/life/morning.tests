@@ -7,7 +7,12 @@ import ./outbreak { Outbreak }
 import ./spares
 import ./swimmer { Berth }
 
-pub const judges_story = Headline { person: :judge, verb: :serenades, pair: :sea_horse, holder: :tank }
+pub const judges_story = Headline {
+  person: :judge,
+  verb: :serenades,
+  pair: :sea_horse,
+  holder: :tank,
+}
 
 pub fn run(edit outbreak: Outbreak, seconds: Int) {
   for _ in 0..seconds * 60 { outbreak.tick() }

@@ -13,8 +13,8 @@ import ./bulletin { Bulletin }
 import ./camera { Clearing }
 import ./controls { Bar, Help, NoSuchEdition, Notice, Table }
 import ./draw/painter { Painter }
-import ./print/edition { Seed }
-import ./world { World }
+import ./print/edition { Seed, page_three }
+import ./world { Command, World }
 
 // A page is only torn out of the scrapbook once the viewer has said yes.
 claim before book.tear_out(_) { dialog.confirm returned true }
@@ -56,7 +56,12 @@ task play {
   if Window.matches_media("(prefers-reduced-motion: reduce)") { world.obey(:toggle_tour) }
   loop {
     _ = await Window.next_frame()
-    _ = controls.take_commands()
+
+    // A clipping needs no aim, so it can be put back unseen.
+    for command in controls.take_commands() {
+      if command is :put_back(_) { pass_on(edit world, command) }
+    }
+
     if @has_gpu == true { await animate(edit world, canvas) }
   }
 }
@@ -71,7 +76,7 @@ fn animate(edit world: World, canvas: HTMLCanvasElement) {
   var now = await Window.next_frame(), unspent = tick_ms / 4
   while @gpus_lost == lost_before {
     if @clearing is some(clearing) { world.resize(size_of(canvas), place_of(clearing)) }
-    for command in controls.take_commands() { world.obey(command) }
+    for command in controls.take_commands() { pass_on(edit world, command) }
     while unspent >= tick_ms {
       world.tick()
       unspent -= tick_ms
@@ -85,6 +90,13 @@ fn animate(edit world: World, canvas: HTMLCanvasElement) {
     before = now
     now = await Window.next_frame()
     unspent = min(unspent + now - before, longest_frame_ms)
+  }
+}
+
+fn pass_on(edit world: World, command: Command) {
+  world.obey(command)
+  if command is :put_back(wanted) {
+    book.tell_of_missing_marks(wanted, world.outbreak.desks[page_three].story.headline)
   }
 }
 

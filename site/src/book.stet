@@ -52,6 +52,14 @@ fn put_back(clipping: Clipping) {
   controls.send(:put_back(clipping.headline))
 }
 
+// Says so if page three doesn't read quite as the clipping that was put back.
+pub fn tell_of_missing_marks(wanted: Headline, made: Headline) {
+  names = scrapbook.missing_marks(wanted, made).map(mark => mark.title.lower_ascii())
+  if not names.is_empty() {
+    toasts.show("Put back, but no {names.join(" or ")} was free.")
+  }
+}
+
 // Photographs are printed in turn, skipping any that's no longer wanted.
 action develop(canvas: HTMLCanvasElement, clipping: Clipping) {
   queue if running

@@ -424,3 +424,29 @@ test "a clipping that page three already has brings the camera there, with no pi
   wait(7s)
   expect tab.texts(css(".latest")) == ["MAYOR BUYS TIGER, SHARK, TANK"]
 }
+
+test "at dawn a clipping goes back without the marks that haven't been born, and the page says so" {
+  set_time_limit(600s)
+  tab = open_with(Headline { ..judges_story, marks: [:semicolon, :comma, :exclamation] }, 42)
+  put_it_back(tab)
+  wait(200ms)
+  expect tab.texts(css(".latest")) == ["JUDGE SERENADES SEA HORSE, TANK"]
+  expect toasts_in(tab) == ["Put back, but no semicolon or exclamation mark was free."]
+
+  wait(3s)
+  tab.click("Scrapbook")
+  expect cuttings_in(tab) == [
+    "JUDGE SERENADES SEA HORSE, TANK The judge is playing to a sea horse and a tank. Edition 42",
+    "JUDGE SERENADES SEA; HORSE, TANK! The judge is playing to the sea. Elsewhere: a horse and a tank. The town is agog. Edition 1",
+  ]
+}
+
+test "a clipping that's put back while the GPU is away is on page three when it returns" {
+  set_time_limit(600s)
+  tab = open_with(judges_story, 42)
+  tab.lose_gpu(3s)
+  wait(1s)
+  put_it_back(tab)
+  wait(5s)
+  expect tab.texts(css(".latest")) == ["JUDGE SERENADES SEA HORSE TANK"]
+}

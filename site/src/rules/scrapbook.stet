@@ -90,6 +90,13 @@ pub fn stories_in(clippings: [Clipping]) -> List<Headline> {
   stories
 }
 
+// The kinds of mark that a clipping had to be put back without.
+pub fn missing_marks(wanted: Headline, made: Headline) -> List<Mark> {
+  Mark.all.filter(
+    mark => [0, 1, 2].any(gap => wanted.marks[gap] == mark and made.marks[gap] != mark)
+  )
+}
+
 // The time for a new clipping, which comes after all the rest even if the clock has been put back.
 pub fn time_to_paste(clippings: [Clipping], now: Moment) -> Moment {
   latest = clippings.map(clipping => clipping.pasted_at).max() else return now

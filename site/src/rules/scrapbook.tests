@@ -50,3 +50,11 @@ test "a saved clipping reads back, unless its marks or its edition couldn't be" 
   (good, bad) = each(("comma", "exclamation"), ("exclamation", "comma"), (":42", ":0"))
   expect saved.contains(good) and json.try_decode<Clipping>(saved.replace(good, bad)) is none
 }
+
+test "each kind of mark that a headline lacks is named once" {
+  wanted = Headline { ..tiger_shark_tank, marks: [:comma, :comma, :exclamation] }
+  expect missing_marks(wanted, wanted) == []
+  expect missing_marks(wanted, tiger_shark_tank) == [:comma, :exclamation]
+  expect missing_marks(wanted, Headline { ..wanted, marks: [:comma, none, :exclamation] })
+    == [:comma]
+}

@@ -40,6 +40,9 @@ fn clear(edit outbreak: Outbreak, gap: Gap) {
   var swimmer = outbreak.colony.swimmers[slot]
   lodging.leave(edit outbreak, edit swimmer, berth)
   outbreak.colony.swimmers[slot] = swimmer
+
+  // It shrinks as a lifted one does, or it would read as part of the headline until it swam off.
+  ferry.carry(edit outbreak, slot, swimmer.at())
 }
 
 fn fill(edit outbreak: Outbreak, gap: Gap, mark: Mark) {

@@ -82,6 +82,19 @@ test "a story that's put back in the first seconds takes the place of the first 
   expect next_story(edit outbreak) == "PIRATE WINS SUN FLOWER HOUSE"
 }
 
+test "the old headline's marks shrink at once, and swim off" {
+  var outbreak = outbreak_after(25)
+  slots = [0, 1].map(gap => lodger(outbreak, page_three, gap))
+  expect put_back(edit outbreak, judges_story)
+  left = slots.map(slot => outbreak.colony.swimmers[slot].glide.pose_at(outbreak.time()))
+  expect left.all(pose => 0 < pose.radius < 0.5)
+
+  run(edit outbreak, 3)
+  for gap, slot in slots {
+    expect (outbreak.colony.swimmers[slot].at() - left[gap].at).length() > 3
+  }
+}
+
 test "nothing at all changes if page three already reads just so, or as nearly as it can" {
   var outbreak = outbreak_after(11)
   expect headline_on(outbreak, page_three) == "MAYOR BUYS TIGER, SHARK TANK"

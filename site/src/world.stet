@@ -5,7 +5,8 @@ import ./life/cup { saucer }
 import ./life/ferry
 import ./life/holding { Reading }
 import ./life/order {
-  has_its_suitors, holds_what_changed, is_carried, is_in_order, keeps_holds, reads_what_settled,
+  changes_only_page_three, reads_as_nearly_as_it_can, has_its_suitors, holds_what_changed,
+  is_carried, is_in_order, keeps_holds, reads_what_settled,
 }
 import ./life/outbreak { Outbreak }
 import ./life/revival
@@ -107,6 +108,10 @@ pub fn World.take_readings(edit self) -> List<Reading> { replace(edit @outbreak.
 
 pub fn World.obey(edit self, command: Command) {
   claim holds_what_changed(@outbreak, old @outbreak)
+  claim if command is :put_back(wanted) {
+    changes_only_page_three(@outbreak, old @outbreak)
+      and reads_as_nearly_as_it_can(@outbreak, wanted)
+  }
 
   match command {
     :press(at) => @press(at)

@@ -5,6 +5,7 @@ import ../print/layout { page_size }
 import ../rules/headline { Mark, gap_count }
 import ./holding
 import ./lodging
+import ./order { holds_what_changed }
 import ./outbreak { Outbreak }
 import ./swimmer { Berth, Glide, Pose, Swimmer }
 
@@ -37,6 +38,8 @@ pub fn carry(edit outbreak: Outbreak, slot: Size, to: Vec2) {
 
 // Returns true if it was over a headline that had a gap for it.
 pub fn set_down(edit outbreak: Outbreak, slot: Size) -> Bool {
+  claim holds_what_changed(outbreak, old outbreak)
+
   var swimmer = outbreak.colony.swimmers[slot]
   swimmer.begin(:straying)
   if berth_under(outbreak, swimmer.mark, swimmer.at()) is some(berth) {

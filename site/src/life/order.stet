@@ -1,6 +1,7 @@
 // What stays true on the table all morning. World claims it, so whatever changes an outbreak has to
 // keep it. None of this runs.
-import ../rules/headline { Mark }
+import ../print/edition { page_three }
+import ../rules/headline { Gap, Headline, Mark }
 import ./outbreak { Outbreak }
 import ./swimmer { Berth, Swimmer }
 
@@ -132,4 +133,36 @@ pub spec fn holds_what_changed(outbreak: Outbreak, earlier: Outbreak) -> Bool {
         outbreak.desks[sheet].held_until == outbreak.ticks + 120 * 60
       }
     }
+}
+
+// ## Putting a clipping back
+
+// No other story is touched, and no mark is made. The same story is still due next on page three.
+pub spec fn changes_only_page_three(outbreak: Outbreak, earlier: Outbreak) -> Bool {
+  outbreak.desks.size == earlier.desks.size
+    and outbreak.colony.births.size == earlier.colony.births.size
+    and every sheet, was in earlier.desks {
+      outbreak.desks[sheet].reprints == was.reprints
+        and (sheet == page_three or identical(outbreak.desks[sheet], was))
+    }
+}
+
+// Page three has the clipping's words, and no mark but the clipping's.
+pub spec fn reads_as_nearly_as_it_can(outbreak: Outbreak, wanted: Headline) -> Bool {
+  page_three < outbreak.desks.size
+    and outbreak.desks[page_three].story.headline.has_words_of(wanted)
+    and every gap: Gap { is_set_if_it_can_be(outbreak, wanted, gap) }
+}
+
+// A gap only lacks its mark if all of that kind are in headlines or in the viewer's hand.
+pub spec fn is_set_if_it_can_be(outbreak: Outbreak, wanted: Headline, gap: Gap) -> Bool {
+  made = outbreak.desks[page_three].story.headline.marks[gap]
+  mark = wanted.marks[gap] else return made is none
+  made == some(mark) or (made is none and (not mark.fits(gap) or has_none_loose(outbreak, mark)))
+}
+
+pub spec fn has_none_loose(outbreak: Outbreak, mark: Mark) -> Bool {
+  every swimmer in outbreak.colony.swimmers {
+    swimmer.mark != mark or swimmer.errand is :lodged(_) | :carried | :gone
+  }
 }

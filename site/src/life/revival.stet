@@ -31,14 +31,10 @@ pub fn put_back(edit outbreak: Outbreak, wanted: Headline) -> Bool {
 
   // All the gaps are cleared first, so that a mark can move from one to another.
   for gap in 0..gap_count {
-    invariant has_only_reset_type(outbreak, old outbreak)
-    invariant headline_of(outbreak).has_words_of(before)
     invariant every other: Gap {
       is_kept = other >= gap or (is_same_story and before.marks[other] == wanted.marks[other])
       headline_of(outbreak).marks[other] == (if is_kept { before.marks[other] } else { none })
     }
-
-    invariant if before == wanted { identical(outbreak, old outbreak) }
 
     if not is_same_story or before.marks[gap] != wanted.marks[gap] { clear(edit outbreak, gap) }
   }
@@ -46,14 +42,11 @@ pub fn put_back(edit outbreak: Outbreak, wanted: Headline) -> Bool {
   if not is_same_story { outbreak.desks[page_three].story.reprint(story_of(wanted)) }
   for gap in 0..gap_count {
     invariant has_only_reset_type(outbreak, old outbreak)
-    invariant headline_of(outbreak).has_words_of(wanted)
     invariant every other: Gap {
       made = headline_of(outbreak).marks[other]
       (made is none or made == wanted.marks[other])
         and (other >= gap or is_set_if_it_can_be(outbreak, wanted, other))
     }
-
-    invariant if before == wanted { identical(outbreak, old outbreak) }
 
     if wanted.marks[gap] is some(mark) { fill(edit outbreak, gap, mark) }
   }

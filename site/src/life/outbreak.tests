@@ -1,4 +1,8 @@
-import ./morning { outbreak_after, run }
+import ../print/edition { page_three }
+import ./ferry
+import ./morning { judges_story, outbreak_after, run }
+import ./revival
+import ./swimmer { Berth }
 
 test "at dawn there's one comma, on page three" {
   census = Outbreak(each(1, 2, 77)).colony.census
@@ -18,6 +22,22 @@ test "by breakfast tens of thousands are on every page, and then their number ho
   expect 23_000 < outbreak.colony.census.count(:comma) <= 24_000
   expect outbreak.colony.births.size > born + 50
   expect outbreak.colony.swimmers.all(swimmer => swimmer.at().max_abs_component() < 260)
+}
+
+test "if the misprint is moved at dawn, there are 20,000 commas within half a minute of breakfast" {
+  set_time_limit(120s)
+  var outbreak = Outbreak(each(1, 2, 42))
+  in_headline = lodging.place_of(outbreak, Berth { sheet: page_three, gap: 1 })
+  if each(some(in_headline), some(shading.vec2(-250, 160)), none) is some(place) {
+    ferry.lift(edit outbreak, 0)
+    ferry.carry(edit outbreak, 0, place)
+    _ = ferry.set_down(edit outbreak, 0)
+  } else {
+    expect revival.put_back(edit outbreak, judges_story)
+  }
+
+  run(edit outbreak, 150)
+  expect outbreak.colony.census.count(:comma) >= 20_000
 }
 
 test "every swimmer has its own entry in the register of births" {

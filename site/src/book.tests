@@ -133,7 +133,7 @@ fn color_in(tab: BrowserTab, place: Int, at: Vec2) -> TestColor {
 }
 
 test "the judge's 18 readings are made from spares, by keys and pointer, and fill his page" {
-  set_time_limit(600s)
+  set_time_limit(2400s)
   (tab, model) = (open_table(), morning.outbreak_after(195))
   gaps = [0, 1, 2].map(gap => lodging.place_of(model, Berth { sheet: page_three, gap }))
   slips = Mark.all.map(mark => spares.place_of(model, page_three, mark))

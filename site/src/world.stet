@@ -5,8 +5,8 @@ import ./life/cup { saucer }
 import ./life/ferry
 import ./life/holding { Reading }
 import ./life/order {
-  changes_only_page_three, reads_as_nearly_as_it_can, has_its_suitors, holds_what_changed,
-  is_carried, is_in_order, keeps_holds, reads_what_settled,
+  changes_only_page_three, has_its_suitors, holds_what_changed, is_carried, is_in_order,
+  keeps_holds, reads_as_nearly_as_it_can, reads_what_settled,
 }
 import ./life/outbreak { Outbreak }
 import ./life/revival

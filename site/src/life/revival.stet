@@ -41,7 +41,7 @@ pub fn put_back(edit outbreak: Outbreak, wanted: Headline) -> Bool {
 
   if not is_same_story { outbreak.desks[page_three].story.reprint(story_of(wanted)) }
   for gap in 0..gap_count {
-    invariant has_only_reset_type(outbreak, old outbreak)
+    invariant is_in_order_so_far(outbreak, old outbreak)
     invariant every other: Gap {
       made = headline_of(outbreak).marks[other]
       (made is none or made == wanted.marks[other])
@@ -65,7 +65,7 @@ fn headline_of(outbreak: Outbreak) -> Headline { outbreak.desks[page_three].stor
 fn clear(edit outbreak: Outbreak, gap: Gap) {
   proved require is_in_order(outbreak) and has_its_suitors(outbreak)
   proved require page_three < outbreak.desks.size
-  claim has_only_reset_type(outbreak, old outbreak)
+  claim is_in_order_so_far(outbreak, old outbreak)
   claim has_only_changed_gap(outbreak, old outbreak, gap)
   claim headline_of(outbreak).marks[gap] is none
 
@@ -82,7 +82,7 @@ fn clear(edit outbreak: Outbreak, gap: Gap) {
 fn fill(edit outbreak: Outbreak, gap: Gap, mark: Mark) {
   proved require is_in_order(outbreak) and has_its_suitors(outbreak)
   proved require page_three < outbreak.desks.size
-  claim has_only_reset_type(outbreak, old outbreak)
+  claim is_in_order_so_far(outbreak, old outbreak)
   claim has_only_changed_gap(outbreak, old outbreak, gap)
   claim every kind: Mark {
     if has_none_loose(old outbreak, kind) { has_none_loose(outbreak, kind) }
@@ -137,7 +137,7 @@ fn is_loose(swimmer: Swimmer) -> Bool { swimmer.errand is not :lodged(_) | :carr
 // ## What each step keeps
 
 // All is still in order, and no hold has changed yet.
-spec fn has_only_reset_type(outbreak: Outbreak, earlier: Outbreak) -> Bool {
+spec fn is_in_order_so_far(outbreak: Outbreak, earlier: Outbreak) -> Bool {
   is_in_order(outbreak)
     and has_its_suitors(outbreak)
     and remembers(outbreak, earlier)

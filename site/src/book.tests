@@ -450,3 +450,22 @@ test "a clipping that's put back while the GPU is away is on page three when it 
   wait(5s)
   expect tab.texts(css(".latest")) == ["JUDGE SERENADES SEA HORSE TANK"]
 }
+
+test "each button puts back its own clipping, and the book is left as it was" {
+  set_time_limit(600s)
+  tab = open_with(judges_story, 42)
+  viewer.store_clipping(tab, tiger_shark_tank, 7, seconds: 2)
+  viewer.store_clipping(tab, Headline { ..tiger_shark_tank, marks: [:comma, none, none] }, 8, 3)
+  tab.click("Scrapbook")
+  (pages, cuttings) = (pages_in(tab), cuttings_in(tab))
+  expect cuttings.size == tab.count("Put it back") == 3
+  for headline in ["MAYOR BUYS TIGER, SHARK TANK", judges_story.text(), tiger_shark_tank.text()] {
+    wait(1s)
+    tab.click(css(".cutting button[aria-description='{headline}']"))
+    wait(200ms)
+    expect tab.texts(css(".latest")) == [headline]
+    wait(3s)
+    tab.click("Scrapbook")
+    expect pages_in(tab) == pages and cuttings_in(tab) == cuttings
+  }
+}

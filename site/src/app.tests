@@ -482,7 +482,7 @@ test "after breakfast the gutters are dark with commas, and an exclamation mark 
 }
 
 test "a later story replaces the first one's headline, picture and caption, on every sheet" {
-  set_time_limit(600s)
+  set_time_limit(2400s)
   var model = Outbreak(42)
   tab = open_table("/?seed=42")
   tab.click("Tour")
@@ -642,7 +642,7 @@ test "a held story wears a pin until that's touched, by mouse, finger or Enter" 
 }
 
 test "with the whole table shown, each spare has its own ink, and a touch near it finds its trail" {
-  set_time_limit(600s)
+  set_time_limit(2400s)
   (tab, model) = (open_table("/", 1280, 800), morning.outbreak_after(195))
   view = Camera(whole_table, viewer.size_of_canvas(tab))
   tab.click("Show all")

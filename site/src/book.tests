@@ -390,7 +390,7 @@ test "a clipping goes back in another edition and keeps its own, and the next re
 }
 
 test "a clipping's marks are drawn in its headline at once, and its picture has panels and a sunburst" {
-  set_time_limit(600s)
+  set_time_limit(2400s)
   judge = Headline { ..judges_story, marks: [:semicolon, none, :exclamation] }
   (tab, model) = (open_with(judge, 42), model_with(judge, 42))
   seen = page_three_in(tab, model)

@@ -469,3 +469,38 @@ test "each button puts back its own clipping, and the book is left as it was" {
     expect pages_in(tab) == pages and cuttings_in(tab) == cuttings
   }
 }
+
+// Saves these clippings, from the earliest to the latest, and opens the book by the keys.
+fn open_book_of(headlines: [Headline], width: Int, height: Int) -> BrowserTab {
+  tab = open_table("/", width, height)
+  for index, headline in headlines { viewer.store_clipping(tab, headline, seconds: index + 1) }
+  wait(1s)
+  tab.press_in("Scrapbook", "enter")
+  tab
+}
+
+fn expect_focus_in_view(tab: BrowserTab) {
+  expect viewer.is_inside(tab.bounding_box(css(":focus")), tab.bounding_box(css(".pages")))
+}
+
+test "Tab reaches all five pages' buttons, and Enter on the last puts its clipping back" {
+  set_time_limit(600s)
+  (width, height) = each((320, 600), (640, 390), (1280, 800))
+  headlines = [
+    Headline { person: :queen, verb: :loves, pair: :butter_fly, holder: :balloon },
+    tiger_shark_tank,
+    Headline { person: :judge, verb: :buys, pair: :snow_man, holder: :truck },
+    Headline { person: :bishop, verb: :wins, pair: :spider_crab, holder: :house },
+    Headline { person: :mayor, verb: :serenades, pair: :cat_fish, holder: :tree },
+  ].map(story => Headline { ..story, marks: [:comma, none, none] })
+  tab = open_book_of(headlines, width, height)
+  for headline in reverse headlines {
+    for _ in 0..3 { tab.press("tab") }
+    expect tab.texts(css(".cutting:has(button:focus) .banner")) == [headline.text()]
+    expect_focus_in_view(tab)
+  }
+
+  tab.press("enter")
+  wait(200ms)
+  expect tab.texts(css(".latest")) == ["QUEEN LOVES BUTTER, FLY BALLOON"]
+}

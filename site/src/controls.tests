@@ -10,17 +10,10 @@ import ./life/outbreak { Outbreak }
 import ./print/edition { page_three }
 import ./rules/headline { Headline, tiger_shark_tank }
 import ./rules/scrapbook { Page }
-import ./viewer { look_after, open_table }
+import ./viewer { is_inside, look_after, open_table }
 import ./life/holding
 
 with test_tabs
-
-fn is_inside(part: BoundingBox, whole: BoundingBox) -> Bool {
-  whole.x <= part.x
-    and part.x + part.width <= whole.x + whole.width
-    and whole.y <= part.y
-    and part.y + part.height <= whole.y + whole.height
-}
 
 fn expect_apart(boxes: [BoundingBox]) {
   for index, box in boxes { expect not boxes[..index].any(other => other.overlaps(box)) }

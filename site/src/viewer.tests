@@ -3,7 +3,7 @@
 import json
 import math
 import shading { Vec2, vec2 }
-import test_tabs { BrowserTab, TestColor, css, open_blank_tab, wait }
+import test_tabs { BoundingBox, BrowserTab, TestColor, css, open_blank_tab, wait }
 import ./camera { Camera, Shot }
 import ./life/lodging
 import ./life/outbreak { Outbreak }
@@ -36,6 +36,13 @@ pub fn open_table(
 pub fn size_of_canvas(tab: BrowserTab) -> Vec2 {
   box = tab.bounding_box(css("canvas"))
   vec2(F32(box.width), F32(box.height))
+}
+
+pub fn is_inside(part: BoundingBox, whole: BoundingBox) -> Bool {
+  whole.x <= part.x
+    and part.x + part.width <= whole.x + whole.width
+    and whole.y <= part.y
+    and part.y + part.height <= whole.y + whole.height
 }
 
 // Lets time pass, and draws the last frame of it.

@@ -1,3 +1,4 @@
+import random
 import shading { Vec2, vec2 }
 import test_tabs { BrowserTab, css, role, TestColor, wait }
 import ./life/holding
@@ -11,6 +12,7 @@ import ./print/edition { page_three }
 import ./print/layout { photo_size }
 import ./proofreader { Sighting }
 import ./rules/headline { Mark, tiger_shark_tank }
+import ./rules/words { Holder, Pair, Person, Verb }
 import ./viewer { drag, gap_on_screen, look_after, on_page_three, open_table }
 
 with test_tabs
@@ -503,4 +505,61 @@ test "Tab reaches all five pages' buttons, and Enter on the last puts its clippi
   tab.press("enter")
   wait(200ms)
   expect tab.texts(css(".latest")) == ["QUEEN LOVES BUTTER, FLY BALLOON"]
+}
+
+// Each number has a story of its own.
+fn numbered_story(number: Size) -> Headline {
+  Headline {
+    person: Person.all[number % 6],
+    verb: Verb.all[number / 6 % 6],
+    pair: Pair.all[number / 36],
+    holder: Holder.all[number % 8],
+  }
+}
+
+// The name of the control that has the focus, after the headline of any clipping that it's on.
+fn stop_in(tab: BrowserTab) -> Text {
+  (tab.texts(css(".cutting:has(:focus) .banner")) + [tab.name_of(css(":focus"))]).join(": ")
+}
+
+test "in a book of any shape, Tab visits every control in order and in view, and Shift+Tab goes back" {
+  set_time_limit(1200s)
+
+  // A page has from one clipping to the most, in places that are drawn at random.
+  (page_count, most_clippings, width, height) = each(
+    (40, 1, 320, 600),
+    (1, 3, 320, 600),
+    (6, 18, 320, 600),
+    (9, 4, 640, 390),
+    (14, 3, 1280, 800),
+    (20, 2, 1920, 1200),
+  )
+  var rng = random.new(page_count), headlines = List<Headline>(), stops = List<Text>()
+  for number in 0..page_count {
+    story = numbered_story(number)
+    readings = Page(story, []).places.map(place => place.wanted)
+    var made = copy readings
+    rng.shuffle(edit made)
+    made.truncate(1 + rng.below(most_clippings))
+    headlines = made + headlines
+    stops.push("Tear out {story.text()}")
+    for reading in readings.filter(one => made.has(one)) {
+      stops.append(["{reading.text()}: Edition 1", "{reading.text()}: Put it back"])
+    }
+  }
+
+  tab = open_book_of(headlines, width, height)
+  for (key, route) in [("tab", stops), ("shift+tab", stops[..stops.size - 1].reversed())] {
+    for stop in route {
+      tab.press(key)
+      expect stop_in(tab) == stop
+      expect_focus_in_view(tab)
+
+      // The keys may come faster than the frames, or there may be time for the pages to shift.
+      if rng.chance(0.3) {
+        wait(200ms)
+        expect_focus_in_view(tab)
+      }
+    }
+  }
 }

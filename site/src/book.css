@@ -22,9 +22,10 @@ h2, h3, p { margin: 0; }
 .book > header > * { margin: 0; color: var(--newsprint); }
 .book > header button:hover { background: #fff3; }
 
-.pages { flex: 1; min-height: 0; overflow-y: auto; padding: 0 0.5rem; outline-offset: -2px; outline-color: var(--newsprint); }
+.pages { flex: 1; min-height: 0; overflow-y: auto; padding: 0 0.5rem; scroll-padding-block: 0.5rem; outline-offset: -2px; outline-color: var(--newsprint); }
 
 .leaf, .blank { margin: 0 0 0.75rem; padding: clamp(0.6rem, 2vw, 1.25rem); background: #d9c49c; }
+.leaf:not(:has(ol)) { box-sizing: border-box; content-visibility: auto; }
 .blank { padding-block: 3rem; font-size: 1.1rem; text-align: center; }
 
 .trouble { margin-bottom: 0.75rem; padding: 0.6rem 0.8rem; border-left: 0.2rem solid #b3202a; background: var(--newsprint); }

@@ -11,6 +11,9 @@ import ./print/edition { Seed }
 import ./rules/headline { Headline }
 import ./rules/scrapbook { Clipping, Page, reading_count, story_of }
 
+// In pixels. It stands in for the height of a page that hasn't been seen yet.
+const typical_page_height = 900.0
+
 // Each clipping is a record of its own, so no tab's save can overwrite another's.
 live saved = storage.records<Clipping>("scrapbook", shows_notice: false)
 live clippings = @saved.all.values()
@@ -87,7 +90,16 @@ pub view Book() {
 }
 
 view Pages() {
+  var focused: Headline? = none
   live stories = scrapbook.stories_in(@clippings)
+  live focused_index = if @focused is some(story) { @stories.find(story) } else { none }
+
+  // Tab comes into the book at either end, and goes on from a page to one that's beside it.
+  fn is_in_reach(index: Size) -> Bool {
+    index == 0
+      or index == @stories.size - 1
+      or (@focused_index is some(at) and (index - at).abs() <= 1)
+  }
 
   <div class="pages" role="region" aria-label="Pages" tabindex="0" autofocus>
     if @saved.is_unavailable or not @saved.unreadable.is_empty() {
@@ -106,51 +118,79 @@ view Pages() {
         "Each time its picture settles, that reading is pasted in here. Every story has 18."
       </p>
     }
-    for story in @stories key story.text() row_height 900 { <Leaf story={story}/> }
+    for index, story in @stories key story.text() {
+      <Leaf story={story} is_in_reach={is_in_reach(index)} on.focusin={@focused = story}/>
+    }
   </div>
 }
 
-view Leaf(story: Headline) {
-  live page = Page(story, @clippings)
-  live is_full = @page.filled() == reading_count
+// A book can have thousands of pages, so most are only a heading and a blank of the page's height.
+// One is filled in while it's near the view, or while the next Tab could land on it.
+view Leaf(story: Headline, is_in_reach: Bool, ...section) {
+  var is_near = false
+  var height = typical_page_height
+  live page: Page? = if @is_near or is_in_reach { Page(story, @clippings) } else { none }
+  live is_full = @page?.filled() == reading_count
 
-  <section class="leaf" class.full={@is_full} aria-label={story.text()}>
+  fn notice(sighting: IntersectionObserverEntry) {
+    (@is_near, @height) = (sighting.is_intersecting, sighting.bounding_client_rect.height)
+  }
+
+  <section
+    class="leaf"
+    class.full={@is_full}
+    style.height={if @page is none { "{@height}px" } else { "auto" }}
+    aria-label={story.text()}
+    on.mount={
+      IntersectionObserver(
+        sightings => for sighting in sightings { notice(sighting) },
+        root: element.parent_element,
+        root_margin: "100% 0px",
+      ).observe(element)
+    }
+    ...
+  >
     <header>
       <h3>{story.text()}</h3>
-      <p class="tally">{tally(@page)}</p>
-      <button
-        class="ghost small"
-        aria-label="Tear out {story.text()}"
-        on.click={ask_to_tear_out(story)}
-      >
-        <Icon name={icons.scissors}/>"Tear out"
-      </button>
+      if @page is some(page) {
+        <p class="tally">{tally(page)}</p>
+        <button
+          class="ghost small"
+          aria-label="Tear out {story.text()}"
+          on.click={ask_to_tear_out(story)}
+        >
+          <Icon name={icons.scissors}/>"Tear out"
+        </button>
+      }
     </header>
     if @is_full {
       <p class="flourish">
         <Icon name={icons.sparkles}/>"Read all about it!"<Icon name={icons.sparkles}/>
       </p>
     }
-    <ol>
-      for index, place in @page.places key index {
-        if place.clipping is some(clipping) {
-          <li class="filled"><Cutting clipping={clipping}/></li>
-        } else {
-          <li class="wanted"><small>"Wanted"</small><Banner headline={place.wanted}/></li>
+    if @page is some(page) {
+      <ol>
+        for index, place in page.places key index {
+          if place.clipping is some(clipping) {
+            <li class="filled"><Cutting clipping={clipping} is_near={@is_near}/></li>
+          } else {
+            <li class="wanted"><small>"Wanted"</small><Banner headline={place.wanted}/></li>
+          }
         }
-      }
-    </ol>
+      </ol>
+    }
   </section>
 }
 
-view Cutting(clipping: Clipping) {
+// Its photograph is slow to print, so that waits until its page `is_near` the view.
+view Cutting(clipping: Clipping, is_near: Bool) {
   <figure class="cutting">
     <Banner headline={clipping.headline}/>
     <canvas
-      key={clipping.is_hatched}
+      key={(clipping.is_hatched, is_near)}
       role="img"
       aria-label="Its photograph"
-      on.mount={develop(element, clipping)}
+      on.mount={if is_near { develop(element, clipping) }}
     ></canvas>
     <figcaption>
       <p class="caption">{clipping.headline.scene().caption()}</p>

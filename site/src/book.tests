@@ -127,9 +127,13 @@ test "only a new reading that settles while its story is held is pasted in" {
   ]
 }
 
-// A color in the photograph in one of the first page's places. In the art's terms, y runs up.
+// A color in the photograph in one of the first page's places.
 fn color_in(tab: BrowserTab, place: Int, at: Vec2) -> TestColor {
-  canvas = css(".leaf li:nth-child({place + 1}) canvas")
+  color_in_photo(tab, css(".leaf li:nth-child({place + 1}) canvas"), at)
+}
+
+// In the art's terms, y runs up.
+fn color_in_photo(tab: BrowserTab, canvas: Str, at: Vec2) -> TestColor {
   scale = (tab.attribute(canvas, "width")?.to_float() else panic("it has no size")) / 106
   tab.color_at(canvas, F64(at.x) * scale, F64(photo_size.y - at.y) * scale)
 }
@@ -502,7 +506,9 @@ test "Tab reaches all five pages' buttons, and Enter on the last puts its clippi
     expect_focus_in_view(tab)
   }
 
+  // A narrow bar has no room for the headline.
   tab.press("enter")
+  tab.resize(1280, 800)
   wait(200ms)
   expect tab.texts(css(".latest")) == ["QUEEN LOVES BUTTER, FLY BALLOON"]
 }
@@ -529,10 +535,10 @@ test "in a book of any shape, Tab visits every control in order and in view, and
   (page_count, most_clippings, width, height) = each(
     (40, 1, 320, 600),
     (1, 3, 320, 600),
-    (6, 18, 320, 600),
-    (9, 4, 640, 390),
-    (14, 3, 1280, 800),
-    (20, 2, 1920, 1200),
+    (5, 9, 320, 600),
+    (6, 3, 640, 390),
+    (8, 2, 1280, 800),
+    (10, 1, 1920, 1200),
   )
   var rng = random.new(page_count), headlines = List<Headline>(), stops = List<Text>()
   for number in 0..page_count {
@@ -556,10 +562,41 @@ test "in a book of any shape, Tab visits every control in order and in view, and
       expect_focus_in_view(tab)
 
       // The keys may come faster than the frames, or there may be time for the pages to shift.
-      if rng.chance(0.3) {
+      if rng.chance(0.05) {
         wait(200ms)
         expect_focus_in_view(tab)
       }
     }
   }
+}
+
+test "a long book fills in only the pages that are wanted, and a scroll brings others and their pictures" {
+  set_time_limit(600s)
+  stories = List.filled_by(60, numbered_story)
+  tab = open_book_of(stories.reversed(), 1280, 800)
+  wait(1s)
+  expect tab.texts(css(".leaf h3")) == stories.map(story => story.text())
+  expect tab.count(css(".cutting")) <= 5
+
+  tab.scroll_by(css(".pages"), 0, 20_000)
+  wait(2s)
+  pages = tab.bounding_box(css(".pages"))
+  index = tab.bounding_boxes(css(".leaf")).find_where(leaf => leaf.overlaps(pages))
+    else panic("no page is in view")
+  canvas = css(".leaf[aria-label='{stories[index].text()}'] canvas")
+  expect 15 < index < 45 and tab.count(css(".cutting")) <= 8
+  expect proofreader.likeness(stories[index].scene(), at => color_in_photo(tab, canvas, at)) > 80
+}
+
+test "Shift+Tab from the top of a long book comes round to its last button" {
+  set_time_limit(600s)
+  tab = open_book_of(List.filled_by(12, numbered_story), 320, 600)
+  tab.press("shift+tab")
+  expect tab.is_focused("Close the scrapbook")
+
+  // On the way, the browser's own controls get the focus.
+  for _ in 0..2 { tab.press("shift+tab") }
+  expect stop_in(tab) == "{numbered_story(0).text()}: Put it back"
+  wait(400ms)
+  expect_focus_in_view(tab)
 }

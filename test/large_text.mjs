@@ -41,9 +41,10 @@ function faultsOfBar() {
   return faults;
 }
 
-const sizes = [20, 24];
-const widths = [320, 390, 720, 800, 1280];
-const touchScreens = [false];
+const sizes = [16, 17, 18, 19, 20, 21, 22, 23, 24];
+
+// The layout is tightest just above each width at which it changes.
+const widths = [320, 360, 390, 480, 481, 560, 640, 700, 701, 720, 800, 1000, 1160, 1161, 1280, 1920];
 
 await withTab(async ({ send, run, until, visit, resize }) => {
   await resize(320, 600);
@@ -52,7 +53,7 @@ await withTab(async ({ send, run, until, visit, resize }) => {
   assert.match(await run(() => document.querySelector(".census span").textContent), /^\d\d,\d{3} commas too many$/);
 
   const faults = [];
-  for (const hasTouchScreen of touchScreens) {
+  for (const hasTouchScreen of [false, true]) {
     await send("Emulation.setTouchEmulationEnabled", { enabled: hasTouchScreen });
     for (const size of sizes) {
       await send("Page.setFontSizes", { fontSizes: { standard: size } });

@@ -47,22 +47,32 @@ main {
 
 .stage:not(:has(canvas:focus-visible)) .keys { display: none; }
 
+/* The bar has no room to spare, so it stops growing with the browser's text. Its sizes are all in
+   --bar-rem, including those that the look would give it in rem. */
 footer {
+  --bar-rem: min(1rem, 16px);
   display: grid;
-  grid-template-columns: 16.5rem minmax(0, 1fr) auto;
+  grid-template-columns: calc(16.5 * var(--bar-rem)) minmax(0, 1fr) auto;
   align-items: center;
-  gap: 1rem;
-  padding: 0 0.5rem 0 1rem;
+  gap: var(--bar-rem);
+  padding: 0 calc(0.5 * var(--bar-rem)) 0 var(--bar-rem);
+  font-size: calc(0.875 * var(--bar-rem));
   border-top: 3px double var(--ink);
   background: var(--newsprint);
   white-space: nowrap;
 }
 
-.census { display: flex; gap: 0 0.75rem; margin: 0; white-space: nowrap; font-variant-numeric: tabular-nums; }
+.census { display: flex; gap: 0 calc(0.75 * var(--bar-rem)); margin: 0; white-space: nowrap; font-variant-numeric: tabular-nums; }
 .census time { font-weight: bold; }
 .census span { font-style: italic; }
-.latest { display: block; white-space: nowrap; overflow: hidden; text-overflow: ellipsis; text-align: center; font-weight: bold; letter-spacing: 0.04em; }
+.latest { display: block; font-size: 1em; white-space: nowrap; overflow: hidden; text-overflow: ellipsis; text-align: center; font-weight: bold; letter-spacing: 0.04em; }
 .actions { display: flex; gap: 2px; }
+.actions button { min-height: calc(1.625 * var(--bar-rem)); font-size: 0.93em; }
+
+@media (pointer: coarse) {
+  footer { font-size: var(--bar-rem); }
+  .actions button { min-height: calc(2.25 * var(--bar-rem)); font-size: 0.875em; }
+}
 
 .clippings {
   grid-area: clippings;
@@ -116,14 +126,14 @@ footer {
 
 @media (max-width: 700px) {
   footer { grid-template-columns: minmax(0, 1fr) auto; gap: 0; }
-  .census { flex-direction: column; font-size: 0.8rem; line-height: 1.2; }
+  .census { flex-direction: column; font-size: calc(0.8 * var(--bar-rem)); line-height: 1.2; }
   .latest { display: none; }
 }
 
 /* The buttons get a row of their own. */
 @media (max-width: 480px) {
   :root { --bar-height: 72px; }
-  footer { grid-template-columns: minmax(0, 1fr); align-content: space-evenly; padding: 0 0.5rem; }
-  .census { flex-direction: row; justify-content: center; font-size: 0.875rem; }
+  footer { grid-template-columns: minmax(0, 1fr); align-content: space-evenly; padding: 0 calc(0.5 * var(--bar-rem)); }
+  .census { flex-direction: row; justify-content: center; font-size: calc(0.875 * var(--bar-rem)); }
   .actions { justify-content: space-evenly; }
 }

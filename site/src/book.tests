@@ -312,6 +312,27 @@ test "with storage full, the book says so, and keeps a clipping through any chan
   expect cuttings_in(tab).size == 2 and cuttings_in(tab)[1] == mayors_clipping
 }
 
+const not_saved = "Clipping not saved"
+
+test "with storage full, each new clipping's toast says that it wasn't saved" {
+  set_time_limit(600s)
+  (tab, is_full) = (open_table(), each(true, false))
+  tab.set_storage_full(is_full)
+  wait(24600ms)
+  for gap in 0..2 {
+    // The picture takes under three seconds to settle.
+    lift_out(tab, gap)
+    wait(4600ms)
+    news: Text = if is_full { not_saved } else { "Pasted in: {gap + 1} of 18" }
+    expect toasts_in(tab) == [news] and tab.has_text(css("[aria-live]"), news)
+    wait(5400ms)
+  }
+
+  tab.click("Scrapbook")
+  expect cuttings_in(tab).size == 2
+  expect troubles_in(tab) == if is_full { [couldnt_save] } else { [] }
+}
+
 test "with rubbish in place of a clipping, the morning starts, and the book says so and takes more" {
   set_time_limit(600s)
   tab = open_table()

@@ -333,6 +333,31 @@ test "with storage full, each new clipping's toast says that it wasn't saved" {
   expect troubles_in(tab) == if is_full { [couldnt_save] } else { [] }
 }
 
+test "whenever storage fills or empties, a toast says Pasted in just if that clipping is on disk" {
+  set_time_limit(600s)
+  (tab, misprint) = (open_table(), viewer.on_screen(outbreak.Outbreak(1).edition.misprint()))
+  moves = [
+    (misprint, gap_on_screen(0), "MAYOR BUYS TIGER, SHARK TANK"),
+    (gap_on_screen(0), gap_on_screen(1), "MAYOR BUYS TIGER SHARK, TANK"),
+    (gap_on_screen(1), on_page_three(116, 50), "MAYOR BUYS TIGER SHARK TANK"),
+  ]
+
+  is_full = each([true, true, false], [true, false, true], [false, false, true])
+  for index, (from, to, reading) in moves {
+    tab.set_storage_full(is_full[index])
+    drag(tab, from, to)
+    wait(3s)
+
+    // Starting another morning mustn't lose the last one's news.
+    if index == 2 { tab.click("New edition") }
+    wait(1600ms)
+    is_on_disk = tab.stored_file("scrapbook/{reading} 1") is not none
+    expect is_on_disk != is_full[index]
+    expect toasts_in(tab) == if is_on_disk { ["Pasted in: {index + 1} of 18"] } else { [not_saved] }
+    wait(5s)
+  }
+}
+
 test "with rubbish in place of a clipping, the morning starts, and the book says so and takes more" {
   set_time_limit(600s)
   tab = open_table()

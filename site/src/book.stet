@@ -11,6 +11,9 @@ import ./print/edition { Seed }
 import ./rules/headline { Headline }
 import ./rules/scrapbook { Clipping, Page, reading_count, story_of }
 
+// The viewer has to hear within two seconds of a clipping that isn't saved.
+const longest_save = 1500ms
+
 // In pixels. It stands in for the height of a page that hasn't been seen yet.
 const typical_page_height = 900.0
 
@@ -28,7 +31,27 @@ pub fn paste(reading: Reading, edition: Seed) {
 
   pasted_at = scrapbook.time_to_paste(@clippings, Clock.now())
   @saved.set("{headline.text()} {edition}", Clipping { headline, is_hatched, edition, pasted_at })
-  toasts.show("Pasted in: {tally(Page(story_of(headline), @clippings))}", duration: 3s)
+  tell_of_pasting(Page(story_of(headline), @clippings))
+}
+
+// A save may fail, be slow or never end, so only a clipping that's on disk is called pasted in.
+action tell_of_pasting(page: Page) {
+  overlap if running
+
+  // An earlier save's failure says nothing about this one.
+  had_failed = @saved.has_failed
+  await race(
+    () => await sleep(longest_save),
+    () => {
+      await until @saved.is_saved or (@saved.has_failed and not had_failed)
+    },
+  )
+  if not @saved.is_saved {
+    toasts.show("Clipping not saved", kind: :error)
+    await until @saved.is_saved or @saved.has_failed
+  }
+
+  if @saved.is_saved { toasts.show("Pasted in: {tally(page)}", duration: 3s) }
 }
 
 action ask_to_tear_out(story: Headline) {

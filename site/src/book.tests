@@ -272,6 +272,8 @@ test "two tabs that paste in at the same moment lose neither clipping" {
   }
 }
 
+const not_saved = "Clipping not saved"
+
 const couldnt_save =
   "The scrapbook couldn't be saved in this browser. Its latest changes will last until you leave."
 
@@ -284,7 +286,7 @@ test "with storage full, the book says so, and keeps a clipping through any chan
   tab = open_table()
   tab.set_storage_full(true)
   make_mayors_clipping(tab)
-  expect toasts_in(tab) == ["Pasted in: 1 of 18"]
+  expect toasts_in(tab) == [not_saved]
   tab.click("Scrapbook")
   expect cuttings_in(tab) == [mayors_clipping] and troubles_in(tab) == [couldnt_save]
 
@@ -311,8 +313,6 @@ test "with storage full, the book says so, and keeps a clipping through any chan
   tab.click("Scrapbook")
   expect cuttings_in(tab).size == 2 and cuttings_in(tab)[1] == mayors_clipping
 }
-
-const not_saved = "Clipping not saved"
 
 test "with storage full, each new clipping's toast says that it wasn't saved" {
   set_time_limit(600s)

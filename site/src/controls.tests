@@ -157,7 +157,9 @@ test "the help tells of holds, the scrapbook and where the other marks come from
 test "the news of a clipping covers no control, and none of the opening story" {
   set_time_limit(600s)
   (width, height) = each((320, 600), (640, 390))
+  (is_full, news) = each((false, "Pasted in: 1 of 18"), (true, "Clipping not saved"))
   (tab, model) = (open_table("/", width, height, has_touch_screen: true), Outbreak(1))
+  tab.set_storage_full(is_full)
   (camera, page) = (opening_view(tab, model), model.edition.sheets[page_three].placement)
   for (finger, place) in [(true, model.edition.misprint()), (false, page.to_table(vec2(60, 25)))] {
     (x, y) = (F64(camera.to_window(place).x), F64(camera.to_window(place).y))
@@ -166,7 +168,7 @@ test "the news of a clipping covers no control, and none of the opening story" {
 
   tab.finger_up()
   wait(3s)
-  expect tab.has_text(css(".toast"), "Pasted in: 1 of 18")
+  expect tab.has_text(css(".toast"), news)
   toast = tab.bounding_box(css(".toast"))
   story = box_around(camera, [vec2(7, 13), vec2(113, 88.5)].map(at => page.to_table(at)))
   expect is_inside(toast, tab.bounding_box(css("canvas"))) and not toast.overlaps(story)

@@ -1,6 +1,9 @@
 // Whether "Show its whole trail" shows all of it, going only by what's on the screen.
 import shading { Vec2, vec2 }
 import test_tabs { BoundingBox, BrowserTab, css, wait }
+import ./camera { Camera, whole_table }
+import ./print/edition { Edition, page_three }
+import ./print/layout { page_size, photo_size }
 import ./viewer { color_at, look_after, open_table }
 
 with test_tabs
@@ -54,4 +57,29 @@ test "on a small phone, the trail of comma no. 58,716 is clear of its birth noti
   wait(200ms)
   expect tab.texts(css(".clipping h2")) == ["Comma no. 58,716"]
   expect_whole_trail(tab)
+}
+
+fn show_all(tab: BrowserTab) {
+  tab.press_in(css("canvas"), "escape")
+  tab.press("0")
+  wait(1s)
+}
+
+test "after breakfast, the trail of a mark on any sheet is clear of the notices and the zoom buttons" {
+  set_time_limit(1200s)
+  (tab, sheets) = (open_table(each("/", "/?seed=abc")), Edition(1).sheets)
+  gutters = sheets.map(
+    sheet => sheet.placement.to_table(vec2(page_size.x / 2, sheet.layout.text_bottom - 4))
+  )
+  dot = sheets[page_three].photo().to_table(photo_size / 2)
+  wait(124600ms)
+  for (width, height) in [(320, 600), (640, 390), (800, 600)] {
+    tab.resize(width, height)
+    for place in gutters + [dot] {
+      show_all(tab)
+      viewer.touch(tab, Camera(whole_table, viewer.size_of_canvas(tab)).to_window(place))
+      wait(200ms)
+      expect_whole_trail(tab)
+    }
+  }
 }

@@ -8,6 +8,7 @@
   --newsprint: #f3ecdc;
   --ink: #17161d;
   --bar-height: 48px;
+  --zoom-buttons-height: 2.5rem;
 }
 
 html, body { margin: 0; height: 100%; overflow: hidden; }
@@ -30,6 +31,9 @@ main {
 }
 
 .clearing { grid-area: clearing; }
+
+/* A trail may run into any corner, so its clearing stops short of the zoom buttons. */
+.trail-clearing { grid-area: clearing; margin-bottom: var(--zoom-buttons-height); }
 
 .stage canvas { position: absolute; width: 100%; height: 100%; touch-action: none; cursor: grab; outline-offset: -3px; }
 .stage canvas:active { cursor: grabbing; }
@@ -108,7 +112,8 @@ footer {
 
 /* The last row is for the zoom buttons. */
 @media (orientation: portrait) {
-  .stage { grid-template: "clippings" min(16rem, 50%) "clearing" minmax(0, 1fr) "." 2.5rem / minmax(0, 1fr); }
+  .stage { grid-template: "clippings" min(16rem, 50%) "clearing" minmax(0, 1fr) "." var(--zoom-buttons-height) / minmax(0, 1fr); }
+  .trail-clearing { margin-bottom: 0; }
 }
 
 @media (orientation: portrait), (max-height: 500px) {

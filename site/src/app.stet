@@ -28,6 +28,7 @@ var has_gpu: Bool? = none
 var gpus_lost = 0
 var latest: Bulletin? = none
 var clearing: HTMLElement? = none
+var trail_clearing: HTMLElement? = none
 live asked_seed = router.query("seed")
 live seed = parse_seed(@asked_seed) else 1
 
@@ -109,12 +110,17 @@ fn place_of(clearing: HTMLElement) -> Clearing {
   Clearing { low, high: low + size_of(clearing) }
 }
 
+fn show_trail() {
+  if @trail_clearing is some(room) { controls.send(:show_trail(place_of(room))) }
+}
+
 view Page() {
   <main class="light">
     <h1 class="sr-only">"The Comma Outbreak"</h1>
     <div class="stage">
       <Table/>
       <div class="clearing" on.mount={@clearing = element}></div>
+      <div class="trail-clearing" on.mount={@trail_clearing = element}></div>
       if @has_gpu == false {
         <div class="clippings"><p class="clipping">"This page needs WebGPU."</p></div>
       }
@@ -126,7 +132,7 @@ view Page() {
           if controls.shows_help {
             <Help/>
           } else if news.notice is some(notice) {
-            <Notice notice={notice}/>
+            <Notice notice={notice} on.show_trail={show_trail()}/>
           }
         </div>
         <Buttons

@@ -12,12 +12,19 @@ const farthest_center = vec2(260, 165)
 // `window` is in CSS pixels, and `zoom` is how many of those there are to one of the table's units.
 pub data Camera { center: Vec2, zoom: F32, window: Vec2 }
 
-// The part of the window that's never covered by the help or a notice, in CSS pixels.
+// A part of the window that's never covered by the help or a notice, in CSS pixels.
 pub data Clearing { low: Vec2, high: Vec2 }
 
 pub fn Shot.around(points: [Vec2]) -> Shot {
   (low, high) = extent_of(points)
   Shot { center: low.mix(high, 0.5), size: (high - low) * 1.25 + 30 }
+}
+
+// The shot of the whole window that has this one in the middle of the clearing.
+pub fn Shot.within(self, clearing: Clearing, window: Vec2) -> Shot {
+  zoom = Camera(self, clearing.high - clearing.low).zoom
+  off_center = clearing.low.mix(clearing.high, 0.5) - window / 2
+  Shot { center: @center - off_center / zoom, size: window / zoom }
 }
 
 fn extent_of(points: [Vec2]) -> (Vec2, Vec2) {
@@ -48,11 +55,14 @@ pub fn Camera.to_table(self, point: Vec2) -> Vec2 { @center + (point - @window /
 
 pub fn Camera.to_window(self, point: Vec2) -> Vec2 { (point - @center) * @zoom + @window / 2 }
 
-// What was under the pointer stays under it, as it moves by `shift` to `pointer` and zooms.
+// What was under the pointer stays under it, as it moves by `shift` to `pointer` and zooms. A long
+// trail can take the camera beyond its usual limits, and it isn't jerked back.
 pub fn Camera.dragged(self, pointer: Vec2, shift: Vec2, scale: F32) -> Camera {
-  zoom = max(min(@zoom * scale, closest_zoom), Camera(whole_table, @window).zoom * 0.7)
+  farthest_zoom = min(Camera(whole_table, @window).zoom * 0.7, @zoom)
+  zoom = max(min(@zoom * scale, closest_zoom), farthest_zoom)
   center = @to_table(pointer - shift) - (pointer - @window / 2) / zoom
-  Camera { center: center.min(farthest_center).max(farthest_center * -1), zoom, window: @window }
+  farthest = farthest_center.max(@center.abs())
+  Camera { center: center.min(farthest).max(farthest * -1), zoom, window: @window }
 }
 
 // A pointer that's carrying something near the window's edge pushes the view along.

@@ -42,7 +42,12 @@ fn expect_whole_trail(tab: BrowserTab) {
   edges = (covers + [canvas]).flat_map(edges_of).flat_map(edge => places_in(edge, 3))
   expect edges.filter(at => is_lit(tab, at)) == []
 
-  lit = places_in(canvas, 10).last_where(at => is_lit(tab, at)) else panic("no trail is lit")
+  // Each pixel takes a while to read, so the search begins where the trail is likeliest to be.
+  likeliest = viewer.size_of_canvas(tab) * 0.6
+  lit = places_in(canvas, 10)
+      .sorted_by(at => (at - likeliest).length())
+      .first_where(at => is_lit(tab, at))
+    else panic("no trail is lit")
   spot = BoundingBox { x: F64(lit.x), y: F64(lit.y), width: 1, height: 1 }
   expect not covers.any(cover => cover.overlaps(spot))
 }
@@ -59,10 +64,16 @@ test "on a small phone, the trail of comma no. 58,716 is clear of its birth noti
   expect_whole_trail(tab)
 }
 
-fn show_all(tab: BrowserTab) {
+// From the view of the whole table. A gutter may have nobody in that spot for a moment.
+fn light_mark_at(tab: BrowserTab, place: Vec2) {
   tab.press_in(css("canvas"), "escape")
   tab.press("0")
   wait(1s)
+  for _ in 0..5 {
+    viewer.touch(tab, Camera(whole_table, viewer.size_of_canvas(tab)).to_window(place))
+    wait(200ms)
+    if tab.is_visible("Show its whole trail") { return }
+  }
 }
 
 test "after breakfast, the trail of a mark on any sheet is clear of the notices and the zoom buttons" {
@@ -76,9 +87,7 @@ test "after breakfast, the trail of a mark on any sheet is clear of the notices 
   for (width, height) in [(320, 600), (640, 390), (800, 600)] {
     tab.resize(width, height)
     for place in gutters + [dot] {
-      show_all(tab)
-      viewer.touch(tab, Camera(whole_table, viewer.size_of_canvas(tab)).to_window(place))
-      wait(200ms)
+      light_mark_at(tab, place)
       expect_whole_trail(tab)
     }
   }

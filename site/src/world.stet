@@ -10,7 +10,7 @@ import ./life/order {
 }
 import ./life/outbreak { Outbreak }
 import ./life/revival
-import ./life/trail { Subject, Trail, subject_at }
+import ./life/trail { Subject, Trail, course_through, subject_at }
 import ./print/edition { Seed }
 import ./rules/headline { Headline }
 import ./tour
@@ -28,7 +28,7 @@ pub type Command =
   | show_table
   | show_latest_news
   | show_courtship
-  | show_trail
+  | show_trail(Clearing)
   | put_out_trail
   | move_cup
   | toggle_tour
@@ -126,7 +126,7 @@ pub fn World.obey(edit self, command: Command) {
     :show_table => @fly_to(whole_table)
     :show_latest_news => @fly_to(tour.story_shot(@outbreak.edition.sheets[@outbreak.latest_news]))
     :show_courtship => if tour.courtship_shot(@outbreak) is some(shot) { @fly_to(shot) }
-    :show_trail => if @trail is some(lit) { @fly_to(Shot.around(lit.points(@outbreak))) }
+    :show_trail(clearing) => @show_trail(clearing)
     :put_out_trail => @trail = none
     :move_cup => @move_cup()
     :toggle_tour => if @is_touring {
@@ -233,6 +233,11 @@ fn World.release(edit self, is_tap: Bool) {
 
 fn World.light(edit self, touched: Trail) {
   @trail = if touched.is_cold(@outbreak) { none } else { touch(edit @outbreak, touched.subject) }
+}
+
+fn World.show_trail(edit self, clearing: Clearing) {
+  lit = @trail else return
+  @fly_to(Shot.around(course_through(lit.points(@outbreak))).within(clearing, @camera.window))
 }
 
 // Brings the cup to the middle of the view. If the viewer has left it in sight, it goes home.

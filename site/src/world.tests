@@ -216,8 +216,15 @@ fn somewhere(world: World, edit rng: Rng) -> Vec2 {
 }
 
 const buttons: [Command; _] = [
-  :zoom(0.5), :zoom(2), :show_table, :show_latest_news, :show_courtship, :show_trail,
-  :put_out_trail, :move_cup, :toggle_tour,
+  :zoom(0.5),
+  :zoom(2),
+  :show_table,
+  :show_latest_news,
+  :show_courtship,
+  :show_trail(Clearing { low: vec2(248, 0), high: vec2(800, 460) }),
+  :put_out_trail,
+  :move_cup,
+  :toggle_tour,
 ]
 
 fn meddle(edit world: World, edit rng: Rng) {
@@ -447,6 +454,62 @@ test "on any seed, the opening view has page three's story and the misprint in t
       }
     }
   }
+}
+
+// Two seconds after "Show its whole trail", the trail as it lay and the misprint's ring are in the
+// clearing, with room for their glow. A touch on the table then moves nothing.
+fn expect_whole_trail(edit world: World, clearing: Clearing) {
+  lit = world.trail else panic("no trail is lit")
+  ring = [world.outbreak.edition.misprint() - 2.8, world.outbreak.edition.misprint() + 2.8]
+  places = course_through(lit.points(world.outbreak)) + ring
+  world.obey(:show_trail(clearing))
+  pass_ticks(edit world, 120)
+  for at in places.map(place => world.camera.to_window(place)) {
+    expect at.max(clearing.low + 12).min(clearing.high - 12) == at
+  }
+
+  arrived = copy world.camera
+  world.obey(:pan(clearing.low, Vec2.zero(), 1))
+  expect (world.camera.to_window(places[0]) - arrived.to_window(places[0])).length() < 0.1
+}
+
+// Moves the view by up to this many windows each way.
+fn pan_at_random(edit world: World, edit rng: Rng, reach: F32) {
+  way = vec2(F32(rng.float()), F32(rng.float())) * 2 - 1
+  world.obey(:pan(world.camera.window / 2, way * world.camera.window * reach, 1))
+}
+
+test "in any window, the whole trail is shown of a mark that's swimming, in hand or far from home" {
+  set_time_limit(240s)
+  seed: Seed = each(1, 42)
+  var world = World(seed, vec2(800, 500)), rng = random.new(seed), shown = 0
+  pass_ticks(edit world, 45 * 60)
+  for round in 0..60 {
+    spare = vec2(F32(rng.below(25).pow(2)), F32(rng.below(25).pow(2)))
+    (window, low) = if round % 2 == 0 {
+      (vec2(320, 528) + spare, vec2(0, 256))
+    } else {
+      (vec2(640, 342) + spare, vec2(248, 0))
+    }
+
+    clearing = Clearing { low, high: window - vec2(0, 40) }
+    world.resize(window, clearing)
+    world.obey(:show_table)
+    pass_ticks(edit world, 30)
+    pan_at_random(edit world, edit rng, 0.3)
+    world.obey(:lift_or_set_down)
+    if rng.chance(0.5) { pan_at_random(edit world, edit rng, 1) }
+    pass_ticks(edit world, 1)
+    if rng.chance(0.5) { world.obey(:lift_or_set_down) }
+
+    // A mark that was set in a headline, or taken from one, has put its trail out.
+    if world.trail is none { continue }
+    expect_whole_trail(edit world, clearing)
+    world.obey(:release(false))
+    shown += 1
+  }
+
+  expect shown > 50
 }
 
 test "once the viewer has moved the camera, a resize doesn't take it back to the opening view" {

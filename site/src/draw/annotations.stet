@@ -6,6 +6,7 @@ import shading {
   Quad, Rgb, Rgba, Vec2, abs, exp, fract, saturate, sin, smoothstep, srgb, vec2, white,
 }
 import ../geometry { line_distance }
+import ../life/trail { pieces_per_leg }
 import ./anatomy { Body }
 import ./lens { Lens }
 
@@ -13,7 +14,6 @@ const red_pencil = srgb(0xe0242c)
 const amber = srgb(0xff9a10)
 const candlelight = srgb(0xfff7cf)
 const dusk = srgb(0xa4aad0)
-const pieces_per_leg = 10
 const seconds_to_light: F32 = 1.2
 
 // `age` is how many generations back it is.
@@ -61,21 +61,13 @@ pub fn draw_trail(edit pass: RenderPass, lens: Lens, points: [Vec2], seconds_lit
   }
 }
 
-// Each leg bows to one side, and the next to the other.
 fn threads(points: [Vec2]) -> List<Thread> {
-  List.filled_by((points.size - 1) * pieces_per_leg, k => {
-    (leg, piece) = (k / pieces_per_leg, k % pieces_per_leg)
-    Thread {
-      from: along_leg(points, leg, piece),
-      to: along_leg(points, leg, piece + 1),
-      age: F32(k) / pieces_per_leg,
-    }
+  course = trail.course_through(points)
+  List.filled_by(course.size - 1, k => Thread {
+    from: course[k],
+    to: course[k + 1],
+    age: F32(k) / pieces_per_leg,
   })
-}
-
-fn along_leg(points: [Vec2], leg: Size, piece: Size) -> Vec2 {
-  (along, span) = (F32(piece) / pieces_per_leg, points[leg + 1] - points[leg])
-  points[leg] + span * along + span.perpendicular() * (along * (1 - along) * (F32(leg % 2) - 0.5))
 }
 
 fn Thread.glow(self, distance: F32, time: F32) -> Rgba {

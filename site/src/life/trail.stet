@@ -11,6 +11,8 @@ import ./outbreak { Outbreak }
 // No part of a photograph's comma is farther than this from its head, or from the photograph.
 const dot_reach: F32 = 1.5
 
+pub const pieces_per_leg = 10
+
 pub type Subject = swimmer(slot: Size) | dot(sheet: Size, index: Size)
 
 // `ancestry` begins with the subject's own number. `lit_at` is the time of the touch.
@@ -43,6 +45,18 @@ pub fn Trail.points(self, outbreak: Outbreak) -> List<Vec2> {
   }
 
   [place_of(outbreak, @subject)] + @ancestry.map(id => outbreak.colony.births[id].at)
+}
+
+// The line that's drawn through a trail's points. Each leg bows to one side, and the next to the
+// other.
+pub fn course_through(points: [Vec2]) -> List<Vec2> {
+  bends = List.filled_by((points.size - 1) * pieces_per_leg, k => {
+    (leg, along) = (k / pieces_per_leg, F32(k % pieces_per_leg) / pieces_per_leg)
+    span = points[leg + 1] - points[leg]
+    points[leg] + span * along + span.perpendicular() * (along * (1 - along) * (F32(leg % 2) - 0.5))
+  })
+
+  bends + [points[points.size - 1]]
 }
 
 fn place_of(outbreak: Outbreak, subject: Subject) -> Vec2 {

@@ -3,14 +3,14 @@ import shading { Vec2, vec2 }
 import test_tabs { BoundingBox, BrowserTab, css, wait }
 import ./life/morning
 import ./proofreader { Sighting }
-import ./camera { Camera, Clearing }
+import ./camera { Camera }
 import ./print/display { headline_letters }
 import ./tour
 import ./life/outbreak { Outbreak }
 import ./print/edition { page_three }
 import ./rules/headline { Headline, tiger_shark_tank }
 import ./rules/scrapbook { Page }
-import ./viewer { is_inside, look_after, open_table }
+import ./viewer { is_inside, look_after, open_table, opening_view }
 import ./life/holding
 
 with test_tabs
@@ -58,13 +58,6 @@ test "from 320 pixels up, the bar holds the clock, the whole count and all seven
     tab.resize(width, 600)
     expect_bar_to_fit(tab)
   }
-}
-
-fn opening_view(tab: BrowserTab, model: Outbreak) -> Camera {
-  box = tab.bounding_box(css(".clearing"))
-  low = vec2(F32(box.x), F32(box.y))
-  clearing = Clearing { low, high: low + vec2(F32(box.width), F32(box.height)) }
-  tour.opening(model, viewer.size_of_canvas(tab), clearing)
 }
 
 fn box_around(camera: Camera, places: [Vec2]) -> BoundingBox {

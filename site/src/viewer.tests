@@ -4,7 +4,7 @@ import json
 import math
 import shading { Vec2, vec2 }
 import test_tabs { BoundingBox, BrowserTab, TestColor, css, open_blank_tab, wait }
-import ./camera { Camera, Shot }
+import ./camera { Camera, Clearing, Shot }
 import ./life/lodging
 import ./life/outbreak { Outbreak }
 import ./life/swimmer { Berth }
@@ -57,6 +57,13 @@ pub fn in_shot(shot: Shot, point: Vec2) -> Vec2 { Camera(shot, canvas_size).to_w
 
 pub fn first_view(model: Outbreak) -> Camera {
   Camera(tour.story_shot(model.edition.sheets[page_three]), canvas_size)
+}
+
+pub fn opening_view(tab: BrowserTab, model: Outbreak) -> Camera {
+  box = tab.bounding_box(css(".clearing"))
+  low = vec2(F32(box.x), F32(box.y))
+  clearing = Clearing { low, high: low + vec2(F32(box.width), F32(box.height)) }
+  tour.opening(model, size_of_canvas(tab), clearing)
 }
 
 // Where a place on the table is on the first screen.

@@ -68,3 +68,70 @@ test "a double click on Put it back brings the camera to page three, and the tab
   look_after(tab, 400ms)
   expect viewer.is_red(viewer.color_at(tab, pin + vec2(-30, 20)))
 }
+
+// With the help open and the tour on. A press on the table or on a button would end one of those.
+fn open_book(tab: BrowserTab) {
+  for button in ["Tour", "Help"].map(name => css("footer [aria-label={name}]")) {
+    if tab.attribute(button, "aria-pressed") != "true" { tab.press_in(button, "enter") }
+  }
+
+  wait(600ms)
+  tab.press_in("Scrapbook", "enter")
+}
+
+// What a press on whatever lies under the book could change.
+fn state_of(tab: BrowserTab) -> List<Text> {
+  wait(200ms)
+  tab.texts(css(".clipping h2, .book h2")) + ["Tour", "Help", "Scrapbook"].map(name => {
+    button = css("footer [aria-label={name}]")
+    "{tab.attribute(button, "aria-pressed") else ""} {tab.is_focused(button)}"
+  })
+}
+
+test "however a press closes the book, a second there does nothing, and any other press works" {
+  set_time_limit(1200s)
+  is_by_touch = each(false, true)
+  tab = open_table("/", 1280, 800, is_by_touch)
+  viewer.store_clipping(tab, mayor)
+
+  // By now, the help has put itself away for the only time.
+  wait(25s)
+
+  // Beside the book are the table, the bar and the zoom buttons.
+  beside = [
+    vec2(40, 400),
+    middle_of(tab, css("footer [aria-label=Help]")),
+    middle_of(tab, "Show all"),
+  ]
+  open_book(tab)
+  inside = ["Close the scrapbook", "Edition 1", "Put it back"].map(name => middle_of(tab, name))
+  tab.press("escape")
+  for spot in beside + inside {
+    open_book(tab)
+    press_at(tab, spot, is_by_touch)
+    after_one = state_of(tab)
+    expect not after_one.has("Scrapbook")
+
+    // The pause before the second press, how far off it is, and how long it's held.
+    for (pause, offset, held_for, is_ignored) in [
+      (20ms, vec2(0, 0), 0s, true),
+      (450ms, vec2(-5, 4), 200ms, true),
+      (550ms, vec2(0, 0), 0s, false),
+      (150ms, vec2(640, 400) - spot, 0s, false),
+    ] {
+      open_book(tab)
+      press_at(tab, spot, is_by_touch)
+      wait(pause)
+      press_at(tab, spot + offset, is_by_touch, held_for)
+      expect (state_of(tab) == after_one) == is_ignored
+    }
+  }
+
+  // This click in the book doesn't close it.
+  open_book(tab)
+  blank = middle_of(tab, css(".wanted:first-child"))
+  press_at(tab, blank, is_by_touch)
+  tab.press("escape")
+  press_at(tab, blank, is_by_touch)
+  expect not tab.is_visible("Advice to readers")
+}

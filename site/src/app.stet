@@ -12,6 +12,7 @@ import ./book { Book }
 import ./bulletin { Bulletin }
 import ./camera { Clearing }
 import ./controls { Bar, Help, NoSuchEdition, Notice, Table }
+import ./double_click
 import ./draw/painter { Painter }
 import ./print/edition { Seed, page_three }
 import ./world { Command, World }
@@ -115,7 +116,7 @@ fn show_trail() {
 }
 
 view Page() {
-  <main class="light">
+  <main class="light" on.mount={double_click.listen()}>
     <h1 class="sr-only">"The Comma Outbreak"</h1>
     <div class="stage">
       <Table/>

@@ -21,7 +21,7 @@ const typical_page_height = 900.0
 live saved = storage.records<Clipping>("scrapbook", shows_notice: false)
 live clippings = @saved.all.values()
 
-var is_open = false
+pub var is_open = false
 
 pub fn open() { @is_open = true }
 

@@ -33,6 +33,13 @@ fn press_at(tab: BrowserTab, at: Vec2, is_by_touch: Bool, held_for: Duration = 0
   if is_by_touch { tab.finger_up() } else { tab.pointer_up() }
 }
 
+// Opens the book, and scrolls to its one clipping's button.
+fn open_at_button(tab: BrowserTab) -> Vec2 {
+  tab.click("Scrapbook")
+  tab.focus("Put it back")
+  middle_of(tab, "Put it back")
+}
+
 test "a double click on Put it back brings the camera to page three, and the table then works as usual" {
   set_time_limit(600s)
   (width, is_by_touch) = each((800, false), (320, true))
@@ -41,8 +48,7 @@ test "a double click on Put it back brings the camera to page three, and the tab
   wait(27600ms)
   tab.click(if is_by_touch { "Latest story" } else { css(".latest") })
   wait(2s)
-  tab.click("Scrapbook")
-  button = middle_of(tab, "Put it back")
+  button = open_at_button(tab)
   press_at(tab, button, is_by_touch)
   wait(150ms)
   press_at(tab, button, is_by_touch)
@@ -59,12 +65,11 @@ test "a double click on Put it back brings the camera to page three, and the tab
   wait(200ms)
   expect tab.is_visible("Show its whole trail")
 
-  // A drag from the same spot, a second after a single click, moves the view.
-  tab.click("Scrapbook")
-  press_at(tab, button, is_by_touch)
+  // A drag from the pin, a second after a single click, moves the view.
+  press_at(tab, open_at_button(tab), is_by_touch)
   wait(1s)
   tab.press_in(css("canvas"), "escape")
-  viewer.drag(tab, button, button + vec2(-30, 20))
+  viewer.drag(tab, pin, pin + vec2(-30, 20))
   look_after(tab, 400ms)
   expect viewer.is_red(viewer.color_at(tab, pin + vec2(-30, 20)))
 }

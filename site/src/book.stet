@@ -124,6 +124,19 @@ view Pages() {
       or (@focused_index is some(at) and (index - at).abs() <= 1)
   }
 
+  // Filling in the page above may push the focus out of view, and not every browser makes up for
+  // it.
+  action turn_to(story: Headline) {
+    restart if running
+
+    if @focused == story { return }
+    @focused = story
+    await next_draw()
+    if document.query_selector(".pages :focus-visible") is some(control) {
+      control.scroll_into_view(block: :nearest)
+    }
+  }
+
   <div class="pages" role="region" aria-label="Pages" tabindex="0" autofocus>
     if @saved.is_unavailable or not @saved.unreadable.is_empty() {
       <p class="trouble" role="alert">
@@ -142,7 +155,7 @@ view Pages() {
       </p>
     }
     for index, story in @stories key story.text() {
-      <Leaf story={story} is_in_reach={is_in_reach(index)} on.focusin={@focused = story}/>
+      <Leaf story={story} is_in_reach={is_in_reach(index)} on.focusin={turn_to(story)}/>
     }
   </div>
 }

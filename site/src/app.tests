@@ -17,9 +17,10 @@ import ./proofreader { Sighting }
 import ./rules/headline { Headline, Mark, Scene }
 import ./tour
 import ./viewer {
-  color_at, colors_along, colors_around, colors_near, gap_on_screen, in_photo, in_shot, is_blue,
-  is_ink, is_orange, is_paper, is_red, is_wood, is_yellow, look_after, on_page_three, on_screen,
-  open_table, point_at, steer_to,
+  bare_paper, bare_table, color_at, colors_along, colors_around, colors_near, drop_spot,
+  gap_on_screen, in_photo, in_shot, is_blue, is_ink, is_orange, is_paper, is_red, is_wood,
+  is_yellow, look_after, look_from_dawn, on_page_three, on_screen, open_table, point_at, steer_to,
+  wait_from_dawn,
 }
 
 with test_tabs
@@ -35,8 +36,7 @@ test "at dawn page three lies on the table, with the mayor, a tiger shark tank a
   expect tab.texts(css(".census > *")) == ["5:30 am", "One comma too many"]
   expect tab.texts(css(".latest")) == ["MAYOR BUYS TIGER SHARK TANK"]
 
-  expect is_wood(color_at(tab, on_page_three(129, 40)))
-    and is_paper(color_at(tab, on_page_three(116, 40)))
+  expect is_wood(color_at(tab, bare_table())) and is_paper(color_at(tab, bare_paper()))
   expect is_ink(color_at(tab, on_screen(Edition(1).misprint())))
   ring = on_screen(Edition(1).misprint() + vec2(0, 1.7))
   expect colors_along(tab, ring - vec2(0, 2), ring + vec2(0, 2), 5).any(is_red)
@@ -83,7 +83,7 @@ test "the table can be dragged, and shown whole" {
   point_at(tab, vec2(100, 200))
   tab.pointer_up()
   look_after(tab, 200ms)
-  expect is_wood(color_at(tab, on_page_three(129, 40) - vec2(300, 0)))
+  expect is_wood(color_at(tab, bare_table() - vec2(300, 0)))
   expect tab.attribute("Tour", "aria-pressed") == "false"
 
   tab.click("Show all")
@@ -241,7 +241,7 @@ test "the table is drawn again after any loss of the GPU, whenever the tab was h
     clock = tab.texts(css(".census time"))
     look_after(tab, 2s)
     expect tab.texts(css(".census time")) != clock
-    expect is_wood(color_at(tab, on_page_three(129, 40)))
+    expect is_wood(color_at(tab, bare_table()))
   }
 }
 
@@ -263,8 +263,9 @@ test "touching a comma of the photograph lights its trail, by way of the headlin
     expect color_at(tab, lit).g > 225
   }
 
+  // This line crosses the photograph, between the headline and the misprint.
   between = colors_along(tab, on_page_three(36, 70), on_page_three(52, 70), 70)
-  expect between.any(color => color.r > 240) and color_at(tab, on_page_three(116, 40)).r < 170
+  expect between.any(color => color.r > 240) and color_at(tab, bare_paper()).r < 170
 
   tab.click("Close")
   look_after(tab, 200ms)
@@ -276,11 +277,11 @@ test "the misprint is ferried to the headline, and the tiger shark leaves its ta
   tab = open_table()
   point_at(tab, on_screen(Edition(1).misprint()))
   tab.pointer_down()
-  point_at(tab, on_page_three(116, 50))
+  point_at(tab, drop_spot())
   look_after(tab, 400ms)
   expect tab.texts(css(".clipping h2, .clipping p"))
     == ["Comma no. 1", "The first misprint. All the others descend from it."]
-  expect is_ink(color_at(tab, on_page_three(116, 50)))
+  expect is_ink(color_at(tab, drop_spot()))
   expect colors_along(tab, gap_on_screen(1), gap_on_screen(1) + vec2(0, 15), 16).any(is_red)
 
   point_at(tab, gap_on_screen(1) + vec2(20, -10))
@@ -296,17 +297,18 @@ test "the misprint is ferried to the headline, and the tiger shark leaves its ta
 test "a comma's trail is lit as it's carried out of a headline, and goes out when it's dropped" {
   set_time_limit(600s)
   tab = open_table()
-  wait(24600ms)
+  wait_from_dawn(25s)
   point_at(tab, gap_on_screen(0))
   tab.pointer_down()
-  point_at(tab, on_page_three(70, 94))
+  small_print = on_page_three(70, 94)
+  point_at(tab, small_print)
   look_after(tab, 1s)
   expect tab.has_text(css(".clipping h2"), "Comma no.")
-  expect color_at(tab, on_page_three(116, 40)).r < 170
+  expect color_at(tab, bare_paper()).r < 170
 
   tab.pointer_up()
   look_after(tab, 200ms)
-  expect tab.count(css(".clipping")) == 0 and is_paper(color_at(tab, on_page_three(116, 40)))
+  expect tab.count(css(".clipping")) == 0 and is_paper(color_at(tab, bare_paper()))
 }
 
 test "close up, a comma dances around a blushing stop, and they raise a blue semicolon" {
@@ -382,9 +384,8 @@ test "the cup leaves a ring, which commas crowd while others stream down the gut
 
   // The top half of the ring is over the photograph's pale sky.
   expect colors_around(tab, middle, 16.6 * unit)[20..].count(color => color.b < 130) >= 8
-  expect colors_along(tab, on_page_three(5, 90.8), on_page_three(115, 90.8), 40)
-      .count(color => not is_paper(color))
-    > 3
+  under_caption = colors_along(tab, on_page_three(5, 90.8), on_page_three(115, 90.8), 40)
+  expect under_caption.count(color => not is_paper(color)) > 3
 }
 
 test "the advice makes way for a birth notice, which the keyboard can open and close" {
@@ -487,7 +488,7 @@ test "a later story replaces the first one's headline, picture and caption, on e
   tab = open_table("/?seed=42")
   tab.click("Tour")
   morning.run(edit model, 100)
-  look_after(tab, 99600ms)
+  look_from_dawn(tab, 100s)
   (story, first) = (model.desks[page_three].story, model.edition.news[page_three])
   expect story.headline.text() == "PIRATE WINS SUN FLOWER HOUSE" and story.unrest == 0
 
@@ -539,7 +540,7 @@ fn look_at_story(
   index = model.desks.find_where(
     desk => desk.story.headline.text() == headline and desk.story.unrest == 0
   ) else panic("no paper has that story")
-  look_after(tab, 1s * seconds - 400ms)
+  look_from_dawn(tab, 1s * seconds)
   sheet = model.edition.sheets[index]
   camera = Camera(shot else tour.story_shot(sheet), viewer.size_of_canvas(tab))
   (Sighting { tab, camera, sheet }, model.desks[index].story.pictured)
@@ -621,7 +622,7 @@ test "a held story wears a pin until that's touched, by mouse, finger or Enter" 
   var view = viewer.first_view(Outbreak(1))
   look_after(tab, 13s)
   expect not shows_pin(tab, view)
-  viewer.drag(tab, gap_on_screen(0), on_page_three(116, 50))
+  viewer.drag(tab, gap_on_screen(0), drop_spot())
   tab.press("escape")
   look_after(tab, 1s)
   expect shows_pin(tab, view)
@@ -646,7 +647,7 @@ test "with the whole table shown, each spare has its own ink, and a touch near i
   (tab, model) = (open_table("/", 1280, 800), morning.outbreak_after(195))
   view = Camera(whole_table, viewer.size_of_canvas(tab))
   tab.click("Show all")
-  wait(194600ms)
+  wait_from_dawn(195s)
   comma = lodging.place_of(model, Berth { sheet: page_three, gap: 1 })
   viewer.drag(tab, view.to_window(comma), vec2(100, 400))
   tab.press("escape")

@@ -13,7 +13,7 @@ import ./print/layout { photo_size }
 import ./proofreader { Sighting }
 import ./rules/headline { Mark, tiger_shark_tank }
 import ./rules/words { Holder, Pair, Person, Verb }
-import ./viewer { drag, gap_on_screen, look_after, on_page_three, open_table }
+import ./viewer { drag, drop_spot, gap_on_screen, look_after, open_table, wait_from_dawn }
 
 with test_tabs
 
@@ -32,11 +32,11 @@ fn cuttings_in(tab: BrowserTab) -> List<Text> {
 
 fn pages_in(tab: BrowserTab) -> List<Text> { tab.texts(css(".leaf h3, .tally")) }
 
-fn lift_out(tab: BrowserTab, gap: Int) { drag(tab, gap_on_screen(gap), on_page_three(116, 50)) }
+fn lift_out(tab: BrowserTab, gap: Int) { drag(tab, gap_on_screen(gap), drop_spot()) }
 
 // On seed 1, which has just been opened.
 fn make_mayors_clipping(tab: BrowserTab) {
-  wait(24600ms)
+  wait_from_dawn(25s)
   lift_out(tab, 0)
   wait(3s)
 }
@@ -56,7 +56,7 @@ test "the empty book says how to fill it, and the morning goes on until Escape c
 test "a reading is pasted in once it settles, and outlasts a reload and a new edition" {
   set_time_limit(600s)
   tab = open_table()
-  wait(24600ms)
+  wait_from_dawn(25s)
   lift_out(tab, 0)
   wait(2s)
   expect toasts_in(tab) == []
@@ -94,7 +94,7 @@ test "only a new reading that settles while its story is held is pasted in" {
   set_time_limit(600s)
   (tab, model) = (open_table(), outbreak.Outbreak(1))
   spare = viewer.on_screen(spares.place_of(model, page_three, :comma))
-  wait(24600ms)
+  wait_from_dawn(25s)
   lift_out(tab, 0)
   wait(600ms)
   lift_out(tab, 1)
@@ -145,8 +145,8 @@ test "the judge's 18 readings are made from spares, by keys and pointer, and fil
   slips = Mark.all.map(mark => spares.place_of(model, page_three, mark))
   var view = viewer.first_view(model)
   tab.click("Tour")
-  wait(194600ms)
-  drag(tab, view.to_window(gaps[1]), on_page_three(116, 50))
+  wait_from_dawn(195s)
+  drag(tab, view.to_window(gaps[1]), drop_spot())
   wait(20s)
 
   drag(tab, view.to_window(slips[2]), view.to_window(gaps[2]))
@@ -218,7 +218,7 @@ test "two tabs add to one book, and a page that's torn out is gone from both" {
   make_mayors_clipping(first)
   first.reload()
   second = open_table("/?seed=2775")
-  wait(14600ms)
+  wait_from_dawn(15s)
   set_comma_in(second, 2775, 0)
   wait(200ms)
   set_comma_in(first, 1, 5)
@@ -318,7 +318,7 @@ test "with storage full, each new clipping's toast says that it wasn't saved" {
   set_time_limit(600s)
   (tab, is_full) = (open_table(), each(true, false))
   tab.set_storage_full(is_full)
-  wait(24600ms)
+  wait_from_dawn(25s)
   for gap in 0..2 {
     // The picture takes under three seconds to settle.
     lift_out(tab, gap)
@@ -339,7 +339,7 @@ test "whenever storage fills or empties, a toast says Pasted in just if that cli
   moves = [
     (misprint, gap_on_screen(0), "MAYOR BUYS TIGER, SHARK TANK"),
     (gap_on_screen(0), gap_on_screen(1), "MAYOR BUYS TIGER SHARK, TANK"),
-    (gap_on_screen(1), on_page_three(116, 50), "MAYOR BUYS TIGER SHARK TANK"),
+    (gap_on_screen(1), drop_spot(), "MAYOR BUYS TIGER SHARK TANK"),
   ]
 
   is_full = each([true, true, false], [true, false, true], [false, false, true])
@@ -413,7 +413,7 @@ test "a clipping goes back in another edition and keeps its own, and the next re
   mayor = Headline { ..tiger_shark_tank, marks: [none, :comma, none] }
   (tab, model) = (open_with(mayor, 42), model_with(mayor, 42))
   seen = page_three_in(tab, model)
-  wait(99600ms)
+  wait_from_dawn(100s)
   put_it_back(tab)
   look_after(tab, 3s)
   expect seen.legibility(headline_letters(:page_three, mayor)) > 90
@@ -448,7 +448,7 @@ test "a clipping's marks are drawn in its headline at once, and its picture has 
   seen = page_three_in(tab, model)
   gaps = [0, 2].map(gap => lodging.place_of(model, Berth { sheet: page_three, gap }))
   tab.click("Tour")
-  wait(224600ms)
+  wait_from_dawn(225s)
   put_it_back(tab)
   look_after(tab, 200ms)
   expect viewer.is_blue(color_on_table(seen, gaps[0]))
@@ -468,7 +468,7 @@ test "a clipping that page three already has brings the camera there, with no pi
   (tab, model) = (open_with(mayor, 1), outbreak.Outbreak(1))
   seen = page_three_in(tab, model)
   tab.click("Show all")
-  wait(10600ms)
+  wait_from_dawn(11s)
   put_it_back(tab)
   look_after(tab, 2s)
   expect seen.legibility(headline_letters(:page_three, mayor)) > 90 and toasts_in(tab) == []

@@ -10,7 +10,7 @@ import ./life/outbreak { Outbreak }
 import ./print/edition { page_three }
 import ./rules/headline { Headline, tiger_shark_tank }
 import ./rules/scrapbook { Page }
-import ./viewer { is_inside, look_after, open_table, opening_view }
+import ./viewer { is_inside, look_after, look_from_dawn, open_table, opening_view, wait_from_dawn }
 import ./life/holding
 
 with test_tabs
@@ -98,7 +98,7 @@ fn expect_story_drawn(tab: BrowserTab, model: Outbreak) {
 test "at 800 by 600, the help leaves the bishop and the misprint in plain view" {
   set_time_limit(600s)
   tab = open_table("/?seed=13", 800, 600)
-  look_after(tab, 1600ms)
+  look_from_dawn(tab, 2s)
   expect tab.is_visible("Advice to readers") and tab.is_visible("BISHOP SERENADES STAR FISH TREE")
   expect_story_in_plain_view(tab, Outbreak(13))
   expect_story_drawn(tab, Outbreak(13))
@@ -108,7 +108,7 @@ test "the help and a bad seed's notice leave each other and page three's story i
   set_time_limit(600s)
   (width, height) = each((320, 600), (640, 390), (1000, 700), (1280, 800))
   tab = open_table("/?seed=abc", width, height)
-  look_after(tab, 1600ms)
+  look_from_dawn(tab, 2s)
   expect tab.count(css(".clipping")) == 2
   expect_story_in_plain_view(tab, Outbreak(1))
   expect_story_drawn(tab, Outbreak(1))
@@ -220,7 +220,7 @@ test "on a small phone, a clipping is put back by touch or by keys, and its stor
   (tab, model) = (open_table("/?seed=42", width, height, is_by_touch), Outbreak(42))
   mayor = Headline { ..tiger_shark_tank, marks: [none, :comma, none] }
   viewer.store_clipping(tab, mayor)
-  wait(time - 1400ms)
+  wait_from_dawn(time - 1s)
   if is_by_touch { tab.tap("Scrapbook") } else { tab.press_in("Scrapbook", "enter") }
   wait(1s)
   button = tab.bounding_box("Put it back")

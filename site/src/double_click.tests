@@ -6,7 +6,7 @@ import ./print/display { headline_letters }
 import ./print/edition { page_three }
 import ./proofreader { Sighting }
 import ./rules/headline { Headline, tiger_shark_tank }
-import ./viewer { look_after, open_table, opening_view }
+import ./viewer { look_after, open_table, opening_view, wait_from_dawn }
 
 with test_tabs
 
@@ -45,7 +45,7 @@ test "a double click on Put it back brings the camera to page three, and the tab
   (width, is_by_touch) = each((800, false), (320, true))
   (tab, model) = (open_table("/?seed=42", width, 600, is_by_touch), Outbreak(42))
   viewer.store_clipping(tab, mayor)
-  wait(27600ms)
+  wait_from_dawn(28s)
   tab.click(if is_by_touch { "Latest story" } else { css(".latest") })
   wait(2s)
   button = open_at_button(tab)

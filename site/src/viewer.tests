@@ -16,6 +16,9 @@ import ./tour
 // This is just wide enough for the help to fit beside the opening story, which stays in the middle.
 pub const canvas_size = vec2(980, 452)
 
+// A table that has just been opened is this far into its morning.
+const opening_time = 400ms
+
 pub fn open_table(
   address: Str = "/",
   width: Int = 980,
@@ -29,9 +32,12 @@ pub fn open_table(
   tab.set_gpu_drawing(false)
   tab.set_frame_rate(5)
   tab.visit(address)
-  wait(400ms)
+  wait(opening_time)
   tab
 }
+
+// For a table that has just been opened. Waits until this long after its dawn.
+pub fn wait_from_dawn(time: Duration) { wait(time - opening_time) }
 
 pub fn size_of_canvas(tab: BrowserTab) -> Vec2 {
   box = tab.bounding_box(css("canvas"))
@@ -52,6 +58,9 @@ pub fn look_after(tab: BrowserTab, time: Duration) {
   wait(200ms)
   tab.set_gpu_drawing(false)
 }
+
+// The same, but until this long after the dawn of a table that has just been opened.
+pub fn look_from_dawn(tab: BrowserTab, time: Duration) { look_after(tab, time - opening_time) }
 
 pub fn in_shot(shot: Shot, point: Vec2) -> Vec2 { Camera(shot, canvas_size).to_window(point) }
 
@@ -76,6 +85,15 @@ pub fn gap_on_screen(gap: Gap) -> Vec2 {
 pub fn on_page_three(x: F32, y: F32) -> Vec2 {
   on_screen(Edition(1).sheets[page_three].placement.to_table(vec2(x, y)))
 }
+
+// The wood to the right of page three.
+pub fn bare_table() -> Vec2 { on_page_three(129, 40) }
+
+// In page three's right margin, beside the photograph.
+pub fn bare_paper() -> Vec2 { on_page_three(116, 40) }
+
+// Lower in that margin, where a mark can be dropped without joining the headline.
+pub fn drop_spot() -> Vec2 { on_page_three(116, 50) }
 
 pub fn in_photo(x: F32, y: F32) -> Vec2 {
   on_screen(Edition(1).sheets[page_three].photo().to_table(vec2(x, y)))

@@ -4,7 +4,7 @@ import test_tabs { BoundingBox, BrowserTab, css, wait }
 import ./camera { Camera, whole_table }
 import ./print/edition { Edition, page_three }
 import ./print/layout { page_size, photo_size }
-import ./viewer { color_at, look_after, open_table }
+import ./viewer { color_at, look_after, open_table, wait_from_dawn }
 
 with test_tabs
 
@@ -55,7 +55,7 @@ fn expect_whole_trail(tab: BrowserTab) {
 test "on a small phone, the trail of comma no. 58,716 is clear of its birth notice" {
   set_time_limit(600s)
   tab = open_table(width: 320, height: 600)
-  wait(39600ms)
+  wait_from_dawn(40s)
   tab.click("Show all")
   wait(20s)
   for key in ["down", "down", "space", "space"] { tab.press_in(css("canvas"), key) }
@@ -83,7 +83,7 @@ test "after breakfast, the trail of a mark on any sheet is clear of the notices 
     sheet => sheet.placement.to_table(vec2(page_size.x / 2, sheet.layout.text_bottom - 4))
   )
   dot = sheets[page_three].photo().to_table(photo_size / 2)
-  wait(124600ms)
+  wait_from_dawn(125s)
   for (width, height) in [(320, 600), (640, 390), (800, 600)] {
     tab.resize(width, height)
     for place in gutters + [dot] {

@@ -1,9 +1,9 @@
 import random
 import shading { Vec2, vec2 }
-import test_tabs { BrowserTab, css, role, TestColor, wait }
+import test_tabs { BrowserTab, TestColor, css, role, wait }
 import ./life/holding
 import ./life/lodging
-import ./life/morning { judges_story }
+import ./life/morning
 import ./life/outbreak
 import ./life/spares
 import ./life/swimmer { Berth }
@@ -11,7 +11,8 @@ import ./print/display { caption_letters, headline_letters }
 import ./print/edition { page_three }
 import ./print/layout { photo_size }
 import ./proofreader { Sighting }
-import ./rules/headline { Mark, tiger_shark_tank }
+import ./rules/headline { Mark, judges_headline, judges_story, mayors_headline, tiger_shark_tank }
+import ./rules/scrapbook { all_readings }
 import ./rules/words { Holder, Pair, Person, Verb }
 import ./viewer { drag, drop_spot, gap_on_screen, look_after, open_table, wait_from_dawn }
 
@@ -162,7 +163,7 @@ test "the judge's 18 readings are made from spares, by keys and pointer, and fil
   expect toasts_in(tab) == ["Pasted in: 3 of 18"]
 
   story = scrapbook.story_of(model.desks[page_three].story.headline)
-  readings = Page(story, []).places.map(place => place.wanted)
+  readings = all_readings(story)
   var marks: [Mark?; 3] = [:semicolon, :semicolon, :exclamation]
   for wanted in readings {
     for gap in 0..3 {
@@ -410,7 +411,7 @@ fn color_on_table(seen: Sighting, place: Vec2) -> TestColor {
 
 test "a clipping goes back in another edition and keeps its own, and the next reading gets the new one" {
   set_time_limit(600s)
-  mayor = Headline { ..tiger_shark_tank, marks: [none, :comma, none] }
+  mayor = mayors_headline(none, :comma)
   (tab, model) = (open_with(mayor, 42), model_with(mayor, 42))
   seen = page_three_in(tab, model)
   wait_from_dawn(100s)
@@ -443,7 +444,7 @@ test "a clipping goes back in another edition and keeps its own, and the next re
 
 test "a clipping's marks are drawn in its headline at once, and its picture has panels and a sunburst" {
   set_time_limit(2400s)
-  judge = Headline { ..judges_story, marks: [:semicolon, none, :exclamation] }
+  judge = judges_headline(:semicolon, none, :exclamation)
   (tab, model) = (open_with(judge, 42), model_with(judge, 42))
   seen = page_three_in(tab, model)
   gaps = [0, 2].map(gap => lodging.place_of(model, Berth { sheet: page_three, gap }))
@@ -464,7 +465,7 @@ test "a clipping's marks are drawn in its headline at once, and its picture has 
 
 test "a clipping that page three already has brings the camera there, with no pin and no news" {
   set_time_limit(600s)
-  mayor = Headline { ..tiger_shark_tank, marks: [:comma, none, none] }
+  mayor = mayors_headline(:comma, none)
   (tab, model) = (open_with(mayor, 1), outbreak.Outbreak(1))
   seen = page_three_in(tab, model)
   tab.click("Show all")
@@ -479,7 +480,7 @@ test "a clipping that page three already has brings the camera there, with no pi
 
 test "at dawn a clipping goes back without the marks that haven't been born, and the page says so" {
   set_time_limit(600s)
-  tab = open_with(Headline { ..judges_story, marks: [:semicolon, :comma, :exclamation] }, 42)
+  tab = open_with(judges_headline(:semicolon, :comma, :exclamation), 42)
   put_it_back(tab)
   wait(200ms)
   expect tab.texts(css(".latest")) == ["JUDGE SERENADES SEA HORSE, TANK"]
@@ -507,7 +508,7 @@ test "each button puts back its own clipping, and the book is left as it was" {
   set_time_limit(600s)
   tab = open_with(judges_story, 42)
   viewer.store_clipping(tab, tiger_shark_tank, 7, seconds: 2)
-  viewer.store_clipping(tab, Headline { ..tiger_shark_tank, marks: [:comma, none, none] }, 8, 3)
+  viewer.store_clipping(tab, mayors_headline(:comma, none), 8, 3)
   tab.click("Scrapbook")
   (pages, cuttings) = (pages_in(tab), cuttings_in(tab))
   expect cuttings.size == tab.count("Put it back") == 3
@@ -589,7 +590,7 @@ test "in a book of any shape, Tab visits every control in order and in view, and
   var rng = random.new(page_count), headlines = List<Headline>(), stops = List<Text>()
   for number in 0..page_count {
     story = numbered_story(number)
-    readings = Page(story, []).places.map(place => place.wanted)
+    readings = all_readings(story)
     var made = copy readings
     rng.shuffle(edit made)
     made.truncate(1 + rng.below(most_clippings))

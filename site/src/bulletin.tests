@@ -1,5 +1,6 @@
 import shading { vec2 }
 import ./life/colony { Birth }
+import ./life/morning { add_mark }
 import ./print/edition { page_three }
 import ./viewer { commas_in }
 
@@ -7,10 +8,10 @@ test "a birth notice gives the mark's own parent, time and paper, however full t
   var outbreak = Outbreak(1)
   elsewhere = Birth { at: outbreak.edition.sheets[4].center(), time: 10 }
   for _ in 1..90_000 { _ = outbreak.colony.register(0, elsewhere) }
-  outbreak.colony.bear(copy outbreak.colony.swimmers[0], :comma, elsewhere)
-  birth = Birth { at: outbreak.edition.sheets[0].center(), time: 60 }
-  outbreak.colony.bear(copy outbreak.colony.swimmers[1], :semicolon, birth)
-  expect BirthNotice(outbreak, Trail(outbreak, :swimmer(2))) == BirthNotice {
+  parent = add_mark(edit outbreak, :comma, elsewhere.at, time: elsewhere.time)
+  on_page_two = outbreak.edition.sheets[0].center()
+  child = add_mark(edit outbreak, :semicolon, on_page_two, parent: parent, time: 60)
+  expect BirthNotice(outbreak, Trail(outbreak, :swimmer(child))) == BirthNotice {
     title: "Semicolon no. 90,002",
     details: "Born to no. 90,001 at 6:45 am on page two, 2 generations from the misprint.",
   }

@@ -1,17 +1,19 @@
 // How the controls fit into windows of every size.
 import shading { Vec2, vec2 }
 import test_tabs { BoundingBox, BrowserTab, css, wait }
-import ./life/morning
-import ./proofreader { Sighting }
 import ./camera { Camera }
-import ./print/display { headline_letters }
-import ./tour
-import ./life/outbreak { Outbreak }
-import ./print/edition { page_three }
-import ./rules/headline { Headline, tiger_shark_tank }
-import ./rules/scrapbook { Page }
-import ./viewer { is_inside, look_after, look_from_dawn, open_table, opening_view, wait_from_dawn }
 import ./life/holding
+import ./life/morning
+import ./life/outbreak { Outbreak }
+import ./print/display { headline_letters }
+import ./print/edition { page_three }
+import ./proofreader { Sighting }
+import ./rules/headline { Headline, mayors_headline, tiger_shark_tank }
+import ./rules/scrapbook { all_readings }
+import ./tour
+import ./viewer {
+  is_inside, look_after, look_from_dawn, open_table, opening_view, story_corners, wait_from_dawn,
+}
 
 with test_tabs
 
@@ -76,8 +78,7 @@ fn box_around(camera: Camera, places: [Vec2]) -> BoundingBox {
 
 // Nothing lies over page three's headline, photograph and caption, or over the misprint's ring.
 fn expect_story_in_plain_view(tab: BrowserTab, model: Outbreak) {
-  (camera, page) = (opening_view(tab, model), model.edition.sheets[page_three].placement)
-  story = [vec2(7, 13), vec2(113, 13), vec2(7, 88.5), vec2(113, 88.5)].map(at => page.to_table(at))
+  (camera, story) = (opening_view(tab, model), story_corners(model.edition))
   misprint = [model.edition.misprint() - 2, model.edition.misprint() + 2]
   covers = tab.bounding_boxes(css(".clipping, [aria-label='Zoom in'], [aria-label='Show all']"))
   canvas = tab.bounding_box(css("canvas"))
@@ -163,14 +164,14 @@ test "the news of a clipping covers no control, and none of the opening story" {
   wait(3s)
   expect tab.has_text(css(".toast"), news)
   toast = tab.bounding_box(css(".toast"))
-  story = box_around(camera, [vec2(7, 13), vec2(113, 88.5)].map(at => page.to_table(at)))
+  story = box_around(camera, story_corners(model.edition))
   expect is_inside(toast, tab.bounding_box(css("canvas"))) and not toast.overlaps(story)
   expect not tab.bounding_boxes(css(".stage button")).any(button => button.overlaps(toast))
 }
 
 // Saves all of a story's readings, as another tab would.
 fn store_page(tab: BrowserTab, story: Headline, seconds: Int) {
-  for place in Page(story, []).places { viewer.store_clipping(tab, place.wanted, 999_999, seconds) }
+  for reading in all_readings(story) { viewer.store_clipping(tab, reading, 999_999, seconds) }
 }
 
 test "on a small phone, every clipping can be reached and read without scrolling sideways" {
@@ -189,9 +190,9 @@ test "on a small phone, every clipping can be reached and read without scrolling
   for story in [longest, tiger_shark_tank] {
     tab.press("tab")
     expect tab.is_focused("Tear out {story.text()}")
-    for place in Page(story, []).places {
+    for reading in all_readings(story) {
       tab.press("tab")
-      expect tab.texts(css(".cutting:has(:focus) .banner")) == [place.wanted.text()]
+      expect tab.texts(css(".cutting:has(:focus) .banner")) == [reading.text()]
       (cutting, pages) =
         (tab.bounding_box(css(".cutting:has(:focus)")), tab.bounding_box(css(".pages")))
       expect is_inside(tab.bounding_box(css(":focus")), window)
@@ -199,7 +200,7 @@ test "on a small phone, every clipping can be reached and read without scrolling
       expect cutting.height < pages.height and cutting.width > 240
 
       tab.press("tab")
-      expect tab.texts(css(".cutting:has(button:focus) .banner")) == [place.wanted.text()]
+      expect tab.texts(css(".cutting:has(button:focus) .banner")) == [reading.text()]
       expect is_inside(tab.bounding_box(css(":focus")), window)
     }
 
@@ -218,7 +219,7 @@ test "on a small phone, a clipping is put back by touch or by keys, and its stor
     (640, 390, false, 100s),
   )
   (tab, model) = (open_table("/?seed=42", width, height, is_by_touch), Outbreak(42))
-  mayor = Headline { ..tiger_shark_tank, marks: [none, :comma, none] }
+  mayor = mayors_headline(none, :comma)
   viewer.store_clipping(tab, mayor)
   wait_from_dawn(time - 1s)
   if is_by_touch { tab.tap("Scrapbook") } else { tab.press_in("Scrapbook", "enter") }

@@ -5,12 +5,10 @@ import ./life/outbreak { Outbreak }
 import ./print/display { headline_letters }
 import ./print/edition { page_three }
 import ./proofreader { Sighting }
-import ./rules/headline { Headline, tiger_shark_tank }
+import ./rules/headline { mayors_headline }
 import ./viewer { look_after, open_table, opening_view, wait_from_dawn }
 
 with test_tabs
-
-const mayor = Headline { ..tiger_shark_tank, marks: [none, :comma, none] }
 
 fn middle_of(tab: BrowserTab, target: Str) -> Vec2 {
   box = tab.bounding_box(target)
@@ -44,6 +42,7 @@ test "a double click on Put it back brings the camera to page three, and the tab
   set_time_limit(600s)
   (width, is_by_touch) = each((800, false), (320, true))
   (tab, model) = (open_table("/?seed=42", width, 600, is_by_touch), Outbreak(42))
+  mayor = mayors_headline(none, :comma)
   viewer.store_clipping(tab, mayor)
   wait_from_dawn(28s)
   tab.click(if is_by_touch { "Latest story" } else { css(".latest") })
@@ -97,7 +96,7 @@ test "however a press closes the book, a second there does nothing, and any othe
   set_time_limit(1200s)
   is_by_touch = each(false, true)
   tab = open_table("/", 1280, 800, is_by_touch)
-  viewer.store_clipping(tab, mayor)
+  viewer.store_clipping(tab, mayors_headline(none, :comma))
 
   // By now, the help has put itself away for the only time.
   wait(25s)

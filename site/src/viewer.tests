@@ -95,6 +95,13 @@ pub fn bare_paper() -> Vec2 { on_page_three(116, 40) }
 // Lower in that margin, where a mark can be dropped without joining the headline.
 pub fn drop_spot() -> Vec2 { on_page_three(116, 50) }
 
+// The corners on the table of page three's headline, photograph and caption.
+pub fn story_corners(edition: Edition) -> List<Vec2> {
+  [vec2(7, 13), vec2(113, 13), vec2(7, 88.5), vec2(113, 88.5)].map(
+    at => edition.sheets[page_three].placement.to_table(at)
+  )
+}
+
 pub fn in_photo(x: F32, y: F32) -> Vec2 {
   on_screen(Edition(1).sheets[page_three].photo().to_table(vec2(x, y)))
 }

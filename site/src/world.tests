@@ -2,12 +2,13 @@ import random { Rng }
 import shading { vec2 }
 import ./life/courtship { Stop }
 import ./life/lodging
-import ./life/morning { expect_headlines_match_lodgers, judges_story }
+import ./life/morning { expect_headlines_match_lodgers }
+import ./life/spares
 import ./life/swimmer { Berth }
 import ./print/edition { page_three, sheet_count }
-import ./rules/headline { Mark, gap_count, tiger_shark_tank }
-import ./rules/scrapbook { Page }
-import ./life/spares
+import ./rules/headline { Mark, gap_count, judges_story, mayors_headline, tiger_shark_tank }
+import ./rules/scrapbook { all_readings }
+import ./viewer { story_corners }
 
 fn dawn() -> World { World(1, vec2(800, 500)) }
 
@@ -433,9 +434,7 @@ fn expect_newest_dance(world: World) {
 test "on any seed, the opening view has page three's story and the misprint in the clearing" {
   set_time_limit(120s)
   var world = World(each(1..=60), vec2(800, 500))
-  (edition, sheet) = (copy world.outbreak.edition, copy world.outbreak.edition.sheets[page_three])
-  story = [vec2(7, 13), vec2(113, 13), vec2(7, 88.5), vec2(113, 88.5)]
-  places = story.map(at => sheet.placement.to_table(at)) + [edition.misprint() + vec2(0, 2)]
+  places = story_corners(world.outbreak.edition) + [world.outbreak.edition.misprint() + vec2(0, 2)]
 
   // As it does for a viewer who has asked for less motion.
   world.obey(:toggle_tour)
@@ -599,7 +598,7 @@ test "a clipping that's put back ends the tour at page three, and its spares mak
   set_time_limit(120s)
   var world = World(42, vec2(800, 500))
   pass_ticks(edit world, 100 * 60)
-  world.obey(:put_back(Headline { ..tiger_shark_tank, marks: [none, :comma, none] }))
+  world.obey(:put_back(mayors_headline(none, :comma)))
   expect page_three_of(world) == "MAYOR BUYS TIGER SHARK, TANK" and is_held(world)
   pass_ticks(edit world, 25 * 60)
   expect_opening_view(world)
@@ -617,7 +616,7 @@ test "if page three already reads as a clipping does, only the camera moves" {
   pass_ticks(edit world, 11 * 60)
   tap_at(edit world, gap_of(world, page_three, 0))
   var left_alone = copy world
-  world.obey(:put_back(Headline { ..tiger_shark_tank, marks: [:comma, none, none] }))
+  world.obey(:put_back(mayors_headline(:comma, none)))
   expect not is_held(world) and world.trail is not none
 
   pass_ticks(edit world, 9 * 60)
@@ -636,7 +635,7 @@ test "a clipping that's put back puts a trail out, unless the keys are carrying 
   // It's over another headline, and doesn't fall into it.
   world.obey(:lift_or_set_down)
   drag_to(edit world, gap_of(world, 5, 0))
-  world.obey(:put_back(Headline { ..tiger_shark_tank, marks: [:comma, none, none] }))
+  world.obey(:put_back(mayors_headline(:comma, none)))
   expect page_three_of(world) == "MAYOR BUYS TIGER SHARK TANK" and not is_held(world, 5)
   expect world.grip is :swimmer(0) and world.trail is not none
 }
@@ -648,7 +647,7 @@ test "a busy viewer's clippings go back as nearly as they can, and change no oth
   for _ in 0..500 {
     meddle(edit world, edit rng)
     story = [judges_story, tiger_shark_tank][rng.below(2)]
-    wanted = Page(story, []).places[rng.below(18)].wanted
+    wanted = all_readings(story)[rng.below(18)]
     before = world.outbreak.desks.map(desk => desk.story.headline)
     world.obey(:put_back(wanted))
     expect_headlines_match_lodgers(world.outbreak)

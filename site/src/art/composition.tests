@@ -1,10 +1,10 @@
-import ../rules/headline { Headline, Mark, tiger_shark_tank }
+import ../rules/headline { Headline, Mark, mayors_headline, tiger_shark_tank }
 import ../rules/words { Holder, Pair, Person }
 import ./field_guide { shows, spot }
 import ./shapes { Shape }
 
 fn scene_with(verb: Verb, first: Mark?, second: Mark?, last: Mark? = none) -> Scene {
-  Headline { ..tiger_shark_tank, verb, marks: [first, second, last] }.scene()
+  Headline { ..mayors_headline(first, second, last), verb }.scene()
 }
 
 test "each way to punctuate a headline has a picture of its own" {

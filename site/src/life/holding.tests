@@ -1,6 +1,5 @@
 import ../print/edition { page_three, sheet_count }
-import ./colony { Birth }
-import ./morning { headline_on, lift_out, outbreak_after, run, set_in }
+import ./morning { add_mark, headline_on, lift_out, outbreak_after, run, set_in }
 import ./swimmer { Berth, Errand }
 
 fn held_sheets(outbreak: Outbreak) -> List<Int> {
@@ -123,8 +122,7 @@ test "a headline makes no reading if it's changed again or let go before its pic
 
 test "a reading's photograph is plain dots if no comma has reached its headline" {
   var outbreak = Outbreak(1)
-  birth = Birth { at: outbreak.edition.misprint(), time: 0 }
-  outbreak.colony.bear(copy outbreak.colony.swimmers[0], :semicolon, birth)
+  add_mark(edit outbreak, :semicolon, outbreak.edition.misprint())
   run(edit outbreak, 2)
   set_in(edit outbreak, :semicolon, 5, 0)
   run(edit outbreak, 3)

@@ -1,8 +1,7 @@
 import ../rules/lineage { misprint }
-import ./colony { Birth }
 import ./ferry
 import ./halftone { dot_count }
-import ./morning { outbreak_after, run }
+import ./morning { add_mark, outbreak_after, run }
 
 test "left alone, page three tells the mayor's story a comma at a time" {
   var outbreak = Outbreak(1), told = List<Text>()
@@ -64,10 +63,9 @@ test "on every sheet, a picture has settled within 160 ticks of its headline's l
 test "a mark that isn't a comma neither breeds in a headline nor hatches its photograph" {
   (mark, gap) = each((Mark.semicolon, 0), (Mark.exclamation, 2))
   var outbreak = Outbreak(1)
-  birth = Birth { at: place_of(outbreak, Berth { sheet: 5, gap }), time: 0 }
-  outbreak.colony.bear(copy outbreak.colony.swimmers[0], mark, birth)
-  ferry.lift(edit outbreak, 1)
-  expect ferry.set_down(edit outbreak, 1)
+  slot = add_mark(edit outbreak, mark, place_of(outbreak, Berth { sheet: 5, gap }))
+  ferry.lift(edit outbreak, slot)
+  expect ferry.set_down(edit outbreak, slot)
 
   run(edit outbreak, 5)
   expect outbreak.desks[5].story.headline.marks[gap] == mark

@@ -1,18 +1,13 @@
 // Helpers for the tests of life on the table.
+import shading { Vec2 }
 import ../print/edition { Seed }
-import ../rules/headline { Gap, Headline, Mark }
+import ../rules/headline { Gap, Mark }
+import ./colony { Birth }
 import ./ferry
 import ./lodging
 import ./outbreak { Outbreak }
 import ./spares
 import ./swimmer { Berth }
-
-pub const judges_story = Headline {
-  person: :judge,
-  verb: :serenades,
-  pair: :sea_horse,
-  holder: :tank,
-}
 
 pub fn run(edit outbreak: Outbreak, seconds: Int) {
   for _ in 0..seconds * 60 { outbreak.tick() }
@@ -26,6 +21,19 @@ pub fn outbreak_after(seconds: Int, seed: Seed = 1) -> Outbreak {
 
 pub fn headline_on(outbreak: Outbreak, sheet: Size) -> Text {
   outbreak.desks[sheet].story.headline.text()
+}
+
+// Has a mark born here, and gives its slot. `parent` is a slot too, and 0 is the misprint's.
+pub fn add_mark(
+  edit outbreak: Outbreak,
+  mark: Mark,
+  at: Vec2,
+  parent: Size = 0,
+  time: F32 = 0,
+) -> ignorable Size {
+  id = outbreak.colony.births.size
+  outbreak.colony.bear(copy outbreak.colony.swimmers[parent], mark, Birth { at, time })
+  outbreak.colony.swimmers.find_where(one => one.id == id) else panic("it wasn't born")
 }
 
 // The slot of the mark that's in this gap.

@@ -1,6 +1,7 @@
 import ../print/edition { page_three }
+import ../rules/headline { judges_story }
 import ./ferry
-import ./morning { judges_story, outbreak_after, run }
+import ./morning { outbreak_after, run }
 import ./revival
 import ./swimmer { Berth }
 

@@ -1,14 +1,9 @@
 import shading { vec2 }
-import ../rules/headline { tiger_shark_tank }
-import ../rules/scrapbook { Page }
-import ./colony { Birth }
+import ../rules/headline { judges_headline, judges_story, mayors_headline, tiger_shark_tank }
+import ../rules/scrapbook { all_readings }
 import ./morning {
-  expect_headlines_match_lodgers, headline_on, judges_story, lodger, outbreak_after, run, set_in,
+  add_mark, expect_headlines_match_lodgers, headline_on, lodger, outbreak_after, run, set_in,
 }
-
-fn mayor(marks: [Mark?; 3]) -> Headline { Headline { ..tiger_shark_tank, marks } }
-
-fn judge(marks: [Mark?; 3]) -> Headline { Headline { ..judges_story, marks } }
 
 fn captions_read(outbreak: Outbreak) -> List<Text> {
   outbreak.readings.map(reading => reading.headline.scene().caption())
@@ -29,7 +24,7 @@ test "the mayor takes the pirate's place at once, and is held while his picture 
   set_time_limit(120s)
   var outbreak = outbreak_after(100, seed: 42)
   expect headline_on(outbreak, page_three) == "PIRATE WINS SUN FLOWER HOUSE"
-  expect put_back(edit outbreak, mayor([none, :comma, none]))
+  expect put_back(edit outbreak, mayors_headline(none, :comma))
   expect headline_on(outbreak, page_three) == "MAYOR BUYS TIGER SHARK, TANK"
   expect holding.is_held(outbreak, page_three) and outbreak.latest_news == page_three
 
@@ -43,7 +38,7 @@ test "the judge is held for two minutes, has a new story's calls, and gives way 
   set_time_limit(120s)
   var outbreak = outbreak_after(225, seed: 42)
   expect headline_on(outbreak, page_three) == "CHEF BUYS KING PENGUIN TANK"
-  expect put_back(edit outbreak, judge([:semicolon, none, :exclamation]))
+  expect put_back(edit outbreak, judges_headline(:semicolon, none, :exclamation))
   for _ in 225..345 {
     expect headline_on(outbreak, page_three) == "JUDGE SERENADES SEA; HORSE TANK!"
     expect holding.is_held(outbreak, page_three)
@@ -101,7 +96,10 @@ test "nothing at all changes if page three already reads just so, or as nearly a
   if each(false, true) { holding.hold(edit outbreak, page_three) }
   run(edit outbreak, 1)
   var before = copy outbreak
-  expect not put_back(edit outbreak, mayor([:comma, none, each(none, some(Mark.exclamation))]))
+  expect not put_back(
+    edit outbreak,
+    mayors_headline(:comma, none, each(none, some(Mark.exclamation))),
+  )
   expect outbreak.desks == before.desks and outbreak.colony == before.colony
   expect outbreak.rng.float() == before.rng.float()
 }
@@ -111,9 +109,9 @@ test "any reading can follow any other, with real marks, and no other story is t
   var outbreak = outbreak_after(195)
   (desks, born) = (copy outbreak.desks, outbreak.colony.births.size)
   other_story = each(judges_story, tiger_shark_tank)
-  for first in Page(judges_story, []).places {
-    for second in Page(other_story, []).places {
-      for wanted in [first.wanted, second.wanted] {
+  for first in all_readings(judges_story) {
+    for second in all_readings(other_story) {
+      for wanted in [first, second] {
         _ = put_back(edit outbreak, wanted)
         expect outbreak.desks[page_three].story.headline == wanted
       }
@@ -129,9 +127,11 @@ test "any reading can follow any other, with real marks, and no other story is t
 test "at dawn the words go back, with the misprint for a comma, and the other gaps stay empty" {
   set_time_limit(120s)
   var outbreak = Outbreak(42)
-  (first, made) =
-    each((Mark.comma, judge([:comma, none, none])), (Mark.semicolon, judge([none, :comma, none])))
-  expect put_back(edit outbreak, judge([first, :comma, :exclamation]))
+  (first, made) = each(
+    (Mark.comma, judges_headline(:comma, none)),
+    (Mark.semicolon, judges_headline(none, :comma)),
+  )
+  expect put_back(edit outbreak, judges_headline(first, :comma, :exclamation))
   expect outbreak.desks[page_three].story.headline == made
   expect outbreak.colony.swimmers.size == 1
   expect_headlines_match_lodgers(outbreak)
@@ -144,18 +144,17 @@ test "at dawn the words go back, with the misprint for a comma, and the other ga
 // Adds a semicolon that's this far below page three's first gap, and gives its slot.
 fn add_semicolon(edit outbreak: Outbreak, below: F32) -> Size {
   at = lodging.place_of(outbreak, Berth { sheet: page_three, gap: 0 }) + vec2(0, below)
-  outbreak.colony.bear(copy outbreak.colony.swimmers[0], :semicolon, Birth { at, time: 0 })
-  outbreak.colony.swimmers.size - 1
+  add_mark(edit outbreak, :semicolon, at)
 }
 
 test "the only semicolon stays in a gap where it's wanted, and moves from one where it isn't" {
   var outbreak = Outbreak(1)
   slot = add_semicolon(edit outbreak, 30)
-  expect put_back(edit outbreak, mayor([none, :semicolon, none]))
-  expect not put_back(edit outbreak, mayor([:semicolon, :semicolon, none]))
+  expect put_back(edit outbreak, mayors_headline(none, :semicolon))
+  expect not put_back(edit outbreak, mayors_headline(:semicolon, :semicolon))
   expect lodger(outbreak, page_three, 1) == slot
 
-  expect put_back(edit outbreak, mayor([:semicolon, none, none]))
+  expect put_back(edit outbreak, mayors_headline(:semicolon, none))
   expect lodger(outbreak, page_three, 0) == slot
 }
 
@@ -171,11 +170,11 @@ test "a busy mark is only taken if there's no other" {
     else => :growing_up(vec2(0, 0))
   })
 
-  expect put_back(edit outbreak, mayor([:semicolon, :semicolon, none]))
+  expect put_back(edit outbreak, mayors_headline(:semicolon, :semicolon))
   expect [0, 1].map(gap => lodger(outbreak, page_three, gap)) == [own_spare, far]
 
   ferry.lift(edit outbreak, far)
-  expect put_back(edit outbreak, mayor([:semicolon, :semicolon, none]))
+  expect put_back(edit outbreak, mayors_headline(:semicolon, :semicolon))
   expect lodger(outbreak, page_three, 1) == busy
 }
 
@@ -189,7 +188,7 @@ test "a mark that's in another headline, in the viewer's hand or dried up is nev
   outbreak.colony.swimmers[gone].begin(:gone)
   before = copy outbreak.colony
 
-  expect put_back(edit outbreak, judge([:semicolon, none, none]))
+  expect put_back(edit outbreak, judges_headline(:semicolon, none))
   expect headline_on(outbreak, page_three) == "JUDGE SERENADES SEA HORSE TANK"
   expect outbreak.colony == before and outbreak.desks[4].story.headline.marks[0] == :semicolon
 }

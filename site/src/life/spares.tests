@@ -1,9 +1,8 @@
 import shading { vec2 }
 import ../print/edition { page_three, sheet_count }
-import ./colony { Birth }
 import ./ferry
-import ./morning { headline_on, lift_out, outbreak_after, run, set_in, spare_waiting }
-import ./trail { Subject, Trail, subject_at }
+import ./morning { add_mark, headline_on, lift_out, outbreak_after, run, spare_waiting }
+import ./trail { Subject, subject_at }
 
 // This is in the ticket's words, and isn't to be merged with the code's.
 fn is_taken(swimmer: Swimmer) -> Bool {
@@ -80,17 +79,17 @@ test "another spare comes for each that's taken, and they all swim off when the 
 
 test "a spare arrives within 20 seconds from anywhere, and can be touched all the way" {
   var outbreak = Outbreak(1)
-  birth = Birth { at: each(vec2(-190, 150), vec2(700, 650), vec2(-9000, 0)), time: 0 }
-  outbreak.colony.bear(copy outbreak.colony.swimmers[0], :exclamation, birth)
+  slot =
+    add_mark(edit outbreak, :exclamation, each(vec2(-190, 150), vec2(700, 650), vec2(-9000, 0)))
   holding.hold(edit outbreak, 2)
   run(edit outbreak, 2)
   for _ in 0..18 * 60 {
     outbreak.tick()
-    head = outbreak.colony.swimmers[1].glide.pose_at(outbreak.time()).at
-    expect subject_at(outbreak, head, 0.1) == Subject.swimmer(1)
+    head = outbreak.colony.swimmers[slot].glide.pose_at(outbreak.time()).at
+    expect subject_at(outbreak, head, 0.1) == Subject.swimmer(slot)
   }
 
-  expect spare_waiting(outbreak, 2, :exclamation) == 1
+  expect spare_waiting(outbreak, 2, :exclamation) == slot
 }
 
 test "six held stories each have their own spares, stay as they are, and don't stop the outbreak" {

@@ -1,8 +1,7 @@
 import ../print/edition { page_three }
-import ./colony { Birth }
 import ./ferry
 import ./lodging
-import ./morning { outbreak_after, run }
+import ./morning { add_mark, outbreak_after, run }
 import ./swimmer { Berth }
 
 test "a touch on any swimmer, or on a photograph, finds a trail from there to the misprint" {
@@ -32,10 +31,10 @@ test "at dawn there's nothing to touch but the misprint" {
 test "an exclamation mark in a headline can be touched by its bar" {
   var outbreak = Outbreak(1)
   head = lodging.place_of(outbreak, Berth { sheet: page_three, gap: 2 })
-  outbreak.colony.bear(copy outbreak.colony.swimmers[0], :exclamation, Birth { at: head, time: 0 })
-  ferry.lift(edit outbreak, 1)
-  expect ferry.set_down(edit outbreak, 1)
-  expect subject_at(outbreak, head + outbreak.up(page_three) * 6, 2.5) == Subject.swimmer(1)
+  slot = add_mark(edit outbreak, :exclamation, head)
+  ferry.lift(edit outbreak, slot)
+  expect ferry.set_down(edit outbreak, slot)
+  expect subject_at(outbreak, head + outbreak.up(page_three) * 6, 2.5) == Subject.swimmer(slot)
 }
 
 // Notes where each new swimmer first appeared, by watching the table and not from the register.

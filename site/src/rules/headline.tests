@@ -1,19 +1,32 @@
-fn punctuated(first: Mark?, second: Mark?, last: Mark? = none) -> Headline {
+// MAYOR BUYS TIGER SHARK TANK, with these marks after its nouns.
+pub fn mayors_headline(first: Mark?, second: Mark?, last: Mark? = none) -> Headline {
   Headline { ..tiger_shark_tank, marks: [first, second, last] }
 }
 
+pub const judges_story = Headline {
+  person: :judge,
+  verb: :serenades,
+  pair: :sea_horse,
+  holder: :tank,
+}
+
+// JUDGE SERENADES SEA HORSE TANK, in the same way.
+pub fn judges_headline(first: Mark?, second: Mark?, last: Mark? = none) -> Headline {
+  Headline { ..judges_story, marks: [first, second, last] }
+}
+
 test "each comma changes what the mayor owns" {
-  expect punctuated(none, none).scene().caption() == "The mayor now owns a tiger shark tank."
-  expect punctuated(:comma, none).scene().caption()
+  expect mayors_headline(none, none).scene().caption() == "The mayor now owns a tiger shark tank."
+  expect mayors_headline(:comma, none).scene().caption()
     == "The mayor now owns a tiger and a shark tank."
-  expect punctuated(none, :comma).scene().caption()
+  expect mayors_headline(none, :comma).scene().caption()
     == "The mayor now owns a tiger shark and a tank."
-  expect punctuated(:comma, :comma).scene().caption()
+  expect mayors_headline(:comma, :comma).scene().caption()
     == "The mayor now owns a tiger and a shark and a tank."
 }
 
 test "a semicolon starts other news, and an exclamation mark makes a sensation" {
-  headline = punctuated(:semicolon, :comma, :exclamation)
+  headline = mayors_headline(:semicolon, :comma, :exclamation)
   expect headline.text() == "MAYOR BUYS TIGER; SHARK, TANK!"
   expect headline.scene().caption()
     == "The mayor now owns a tiger. Elsewhere: a shark and a tank. The town is agog."

@@ -1,7 +1,12 @@
-import ./headline { tiger_shark_tank }
+import ./headline { mayors_headline, tiger_shark_tank }
 
 const dawn = Moment.from_ms(1_800_000_000_000)
 const sea_horse_tank = Headline { ..tiger_shark_tank, pair: :sea_horse }
+
+// In the order of their places on its page.
+pub fn all_readings(story: Headline) -> List<Headline> {
+  Page(story, []).places.map(place => place.wanted)
+}
 
 fn clipping_of(story: Headline, place: Int, seconds: Int, edition: Seed = 1) -> Clipping {
   headline = reading(story, place)
@@ -52,9 +57,8 @@ test "a saved clipping reads back, unless its marks or its edition couldn't be" 
 }
 
 test "each kind of mark that a headline lacks is named once" {
-  wanted = Headline { ..tiger_shark_tank, marks: [:comma, :comma, :exclamation] }
+  wanted = mayors_headline(:comma, :comma, :exclamation)
   expect missing_marks(wanted, wanted) == []
   expect missing_marks(wanted, tiger_shark_tank) == [:comma, :exclamation]
-  expect missing_marks(wanted, Headline { ..wanted, marks: [:comma, none, :exclamation] })
-    == [:comma]
+  expect missing_marks(wanted, mayors_headline(:comma, none, :exclamation)) == [:comma]
 }

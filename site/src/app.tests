@@ -13,15 +13,10 @@ import ./life/spares
 import ./life/swimmer { Berth }
 import ./print/display { caption_letters, headline_letters }
 import ./print/edition { Edition, page_three }
-import ./proofreader { Sighting }
 import ./rules/headline { Headline, Mark, Scene }
+import ./tests/helpers/proofreader { Sighting }
+import ./tests/helpers/viewer { bare_paper, bare_table, color_at, colors_along, colors_around, colors_near, drop_spot, gap_on_screen, in_photo, in_shot, is_blue, is_ink, is_orange, is_pale, is_paper, is_red, is_wood, is_yellow, look_after, look_from_dawn, on_page_three, on_screen, open_table, point_at, steer_to, wait_from_dawn }
 import ./tour
-import ./viewer {
-  bare_paper, bare_table, color_at, colors_along, colors_around, colors_near, drop_spot,
-  gap_on_screen, in_photo, in_shot, is_blue, is_ink, is_orange, is_paper, is_red, is_wood,
-  is_yellow, look_after, look_from_dawn, on_page_three, on_screen, open_table, point_at, steer_to,
-  wait_from_dawn,
-}
 
 with test_tabs
 
@@ -572,9 +567,6 @@ test "the queen's three hearts can be seen with the whole table shown" {
     expect [2.8, 3.1, 3.4].any(reach => is_pale(seen.color_in_photo(lobe.a + outward * F32(reach))))
   }
 }
-
-// Bare paper, even in the shade of the window.
-fn is_pale(color: test_tabs.TestColor) -> Bool { min(color.r, min(color.g, color.b)) > 140 }
 
 test "the queen's two leads show, and the sun's face is clear" {
   set_time_limit(600s)

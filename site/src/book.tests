@@ -9,38 +9,14 @@ import ./life/spares
 import ./life/swimmer { Berth }
 import ./print/display { caption_letters, headline_letters }
 import ./print/edition { page_three }
-import ./print/layout { photo_size }
-import ./proofreader { Sighting }
 import ./rules/headline { Mark, judges_headline, judges_story, mayors_headline, tiger_shark_tank }
 import ./rules/scrapbook { all_readings }
 import ./rules/words { Holder, Pair, Person, Verb }
-import ./viewer { drag, drop_spot, gap_on_screen, look_after, open_table, wait_from_dawn }
+import ./tests/helpers/collector { color_in_photo, cuttings_in, lift_out, make_mayors_clipping, mayors_clipping, open_book_of, pages_in, set_comma_in, store_clipping, toasts_in }
+import ./tests/helpers/proofreader { Sighting }
+import ./tests/helpers/viewer { drag, drop_spot, gap_on_screen, look_after, open_table, wait_from_dawn }
 
 with test_tabs
-
-const mayors_clipping =
-  "MAYOR BUYS TIGER SHARK, TANK The mayor now owns a tiger shark and a tank. Edition 1"
-
-fn toasts_in(tab: BrowserTab) -> List<Text> {
-  tab.texts(css(".toast")).map(text => text.replace(" ×", ""))
-}
-
-// What each clipping says, apart from the button that they all end with.
-fn cuttings_in(tab: BrowserTab) -> List<Text> {
-  tab.texts(css(".cutting"))
-    .map(text => "{text.strip_suffix(" Put it back") else panic("it has no button")}")
-}
-
-fn pages_in(tab: BrowserTab) -> List<Text> { tab.texts(css(".leaf h3, .tally")) }
-
-fn lift_out(tab: BrowserTab, gap: Int) { drag(tab, gap_on_screen(gap), drop_spot()) }
-
-// On seed 1, which has just been opened.
-fn make_mayors_clipping(tab: BrowserTab) {
-  wait_from_dawn(25s)
-  lift_out(tab, 0)
-  wait(3s)
-}
 
 test "the empty book says how to fill it, and the morning goes on until Escape closes it" {
   set_time_limit(600s)
@@ -133,12 +109,6 @@ fn color_in(tab: BrowserTab, place: Int, at: Vec2) -> TestColor {
   color_in_photo(tab, css(".leaf li:nth-child({place + 1}) canvas"), at)
 }
 
-// In the art's terms, y runs up.
-fn color_in_photo(tab: BrowserTab, canvas: Str, at: Vec2) -> TestColor {
-  scale = (tab.attribute(canvas, "width")?.to_float() else panic("it has no size")) / 106
-  tab.color_at(canvas, F64(at.x) * scale, F64(photo_size.y - at.y) * scale)
-}
-
 test "the judge's 18 readings are made from spares, by keys and pointer, and fill his page" {
   set_time_limit(2400s)
   (tab, model) = (open_table(), morning.outbreak_after(195))
@@ -202,15 +172,6 @@ test "the judge's 18 readings are made from spares, by keys and pointer, and fil
   }
 
   expect proofreader.likeness(readings[0].scene(), at => color_in(tab, 4, at)) < 60
-}
-
-// By the keys, from the opening view. Space takes whichever comma is nearest.
-fn set_comma_in(tab: BrowserTab, seed: Seed, sheet: Size) {
-  model = outbreak.Outbreak(seed)
-  var view = viewer.first_view(model)
-  tab.press_in(css("canvas"), "space")
-  viewer.steer_to(tab, edit view, lodging.place_of(model, Berth { sheet, gap: 0 }))
-  tab.press("space")
 }
 
 test "two tabs add to one book, and a page that's torn out is gone from both" {
@@ -384,7 +345,7 @@ test "with rubbish in place of a clipping, the morning starts, and the book says
 // Opens an edition with only this clipping in the book, which is from edition 1.
 fn open_with(headline: Headline, seed: Seed) -> BrowserTab {
   tab = open_table("/?seed={seed}")
-  viewer.store_clipping(tab, headline)
+  store_clipping(tab, headline)
   tab
 }
 
@@ -507,8 +468,8 @@ test "a clipping that's put back while the GPU is away is on page three when it 
 test "each button puts back its own clipping, and the book is left as it was" {
   set_time_limit(600s)
   tab = open_with(judges_story, 42)
-  viewer.store_clipping(tab, tiger_shark_tank, 7, seconds: 2)
-  viewer.store_clipping(tab, mayors_headline(:comma, none), 8, 3)
+  store_clipping(tab, tiger_shark_tank, 7, seconds: 2)
+  store_clipping(tab, mayors_headline(:comma, none), 8, 3)
   tab.click("Scrapbook")
   (pages, cuttings) = (pages_in(tab), cuttings_in(tab))
   expect cuttings.size == tab.count("Put it back") == 3
@@ -521,15 +482,6 @@ test "each button puts back its own clipping, and the book is left as it was" {
     tab.click("Scrapbook")
     expect pages_in(tab) == pages and cuttings_in(tab) == cuttings
   }
-}
-
-// Saves these clippings, from the earliest to the latest, and opens the book by the keys.
-fn open_book_of(headlines: [Headline], width: Int, height: Int) -> BrowserTab {
-  tab = open_table("/", width, height)
-  for index, headline in headlines { viewer.store_clipping(tab, headline, seconds: index + 1) }
-  wait(1s)
-  tab.press_in("Scrapbook", "enter")
-  tab
 }
 
 fn expect_focus_in_view(tab: BrowserTab) {

@@ -2,7 +2,7 @@ import shading { vec2 }
 import ./life/colony { Birth }
 import ./life/morning { add_mark }
 import ./print/edition { page_three }
-import ./viewer { commas_in }
+import ./tests/helpers/viewer { commas_in }
 
 test "a birth notice gives the mark's own parent, time and paper, however full the register is" {
   var outbreak = Outbreak(1)

@@ -1,25 +1,21 @@
 // How the controls fit into windows of every size.
-import shading { Vec2, vec2 }
-import test_tabs { BoundingBox, BrowserTab, css, wait }
+import shading { vec2 }
+import test_tabs { BrowserTab, css, wait }
 import ./camera { Camera }
 import ./life/holding
 import ./life/morning
 import ./life/outbreak { Outbreak }
 import ./print/display { headline_letters }
 import ./print/edition { page_three }
-import ./proofreader { Sighting }
 import ./rules/headline { Headline, mayors_headline, tiger_shark_tank }
 import ./rules/scrapbook { all_readings }
+import ./tests/helpers/collector { store_clipping }
+import ./tests/helpers/plain_view { box_around, expect_apart, expect_story_in_plain_view }
+import ./tests/helpers/proofreader { Sighting }
+import ./tests/helpers/viewer { is_inside, look_after, look_from_dawn, open_table, opening_view, story_corners, wait_from_dawn }
 import ./tour
-import ./viewer {
-  is_inside, look_after, look_from_dawn, open_table, opening_view, story_corners, wait_from_dawn,
-}
 
 with test_tabs
-
-fn expect_apart(boxes: [BoundingBox]) {
-  for index, box in boxes { expect not boxes[..index].any(other => other.overlaps(box)) }
-}
 
 fn expect_bar_to_fit(tab: BrowserTab) {
   bar = tab.bounding_box(css("footer"))
@@ -59,33 +55,6 @@ test "from 320 pixels up, the bar holds the clock, the whole count and all seven
   for width in [320, 360, 390, 430, 480, 481, 560, 640, 700, 701, 800, 1160, 1161, 1280, 1920] {
     tab.resize(width, 600)
     expect_bar_to_fit(tab)
-  }
-}
-
-fn box_around(camera: Camera, places: [Vec2]) -> BoundingBox {
-  var low = camera.to_window(places[0]), high = low
-  for place in places {
-    (low, high) = (low.min(camera.to_window(place)), high.max(camera.to_window(place)))
-  }
-
-  BoundingBox {
-    x: F64(low.x),
-    y: F64(low.y),
-    width: F64(high.x - low.x),
-    height: F64(high.y - low.y),
-  }
-}
-
-// Nothing lies over page three's headline, photograph and caption, or over the misprint's ring.
-fn expect_story_in_plain_view(tab: BrowserTab, model: Outbreak) {
-  (camera, story) = (opening_view(tab, model), story_corners(model.edition))
-  misprint = [model.edition.misprint() - 2, model.edition.misprint() + 2]
-  covers = tab.bounding_boxes(css(".clipping, [aria-label='Zoom in'], [aria-label='Show all']"))
-  canvas = tab.bounding_box(css("canvas"))
-  expect_apart(covers)
-  expect covers.all(cover => is_inside(cover, canvas))
-  for part in [box_around(camera, story), box_around(camera, misprint)] {
-    expect is_inside(part, canvas) and not covers.any(cover => cover.overlaps(part))
   }
 }
 
@@ -171,7 +140,7 @@ test "the news of a clipping covers no control, and none of the opening story" {
 
 // Saves all of a story's readings, as another tab would.
 fn store_page(tab: BrowserTab, story: Headline, seconds: Int) {
-  for reading in all_readings(story) { viewer.store_clipping(tab, reading, 999_999, seconds) }
+  for reading in all_readings(story) { store_clipping(tab, reading, 999_999, seconds) }
 }
 
 test "on a small phone, every clipping can be reached and read without scrolling sideways" {
@@ -220,7 +189,7 @@ test "on a small phone, a clipping is put back by touch or by keys, and its stor
   )
   (tab, model) = (open_table("/?seed=42", width, height, is_by_touch), Outbreak(42))
   mayor = mayors_headline(none, :comma)
-  viewer.store_clipping(tab, mayor)
+  store_clipping(tab, mayor)
   wait_from_dawn(time - 1s)
   if is_by_touch { tab.tap("Scrapbook") } else { tab.press_in("Scrapbook", "enter") }
   wait(1s)

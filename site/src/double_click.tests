@@ -4,9 +4,10 @@ import ./life/holding
 import ./life/outbreak { Outbreak }
 import ./print/display { headline_letters }
 import ./print/edition { page_three }
-import ./proofreader { Sighting }
 import ./rules/headline { mayors_headline }
-import ./viewer { look_after, open_table, opening_view, wait_from_dawn }
+import ./tests/helpers/collector { store_clipping }
+import ./tests/helpers/proofreader { Sighting }
+import ./tests/helpers/viewer { look_after, open_table, opening_view, wait_from_dawn }
 
 with test_tabs
 
@@ -43,7 +44,7 @@ test "a double click on Put it back brings the camera to page three, and the tab
   (width, is_by_touch) = each((800, false), (320, true))
   (tab, model) = (open_table("/?seed=42", width, 600, is_by_touch), Outbreak(42))
   mayor = mayors_headline(none, :comma)
-  viewer.store_clipping(tab, mayor)
+  store_clipping(tab, mayor)
   wait_from_dawn(28s)
   tab.click(if is_by_touch { "Latest story" } else { css(".latest") })
   wait(2s)
@@ -96,7 +97,7 @@ test "however a press closes the book, a second there does nothing, and any othe
   set_time_limit(1200s)
   is_by_touch = each(false, true)
   tab = open_table("/", 1280, 800, is_by_touch)
-  viewer.store_clipping(tab, mayors_headline(none, :comma))
+  store_clipping(tab, mayors_headline(none, :comma))
 
   // By now, the help has put itself away for the only time.
   wait(25s)

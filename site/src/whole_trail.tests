@@ -4,7 +4,7 @@ import test_tabs { BoundingBox, BrowserTab, css, wait }
 import ./camera { Camera, whole_table }
 import ./print/edition { Edition, page_three }
 import ./print/layout { page_size, photo_size }
-import ./viewer { color_at, look_after, open_table, wait_from_dawn }
+import ./tests/helpers/viewer { color_at, look_after, open_table, wait_from_dawn }
 
 with test_tabs
 

@@ -1,37 +1,17 @@
 import random { Rng }
 import shading { vec2 }
 import ./life/courtship { Stop }
-import ./life/lodging
 import ./life/morning { expect_headlines_match_lodgers }
 import ./life/spares
-import ./life/swimmer { Berth }
+import ./life/swimmer
 import ./print/edition { page_three, sheet_count }
-import ./rules/headline { Mark, gap_count, judges_story, mayors_headline, tiger_shark_tank }
+import ./rules/headline { Mark, judges_story, mayors_headline, tiger_shark_tank }
 import ./rules/scrapbook { all_readings }
-import ./viewer { story_corners }
-
-fn dawn() -> World { World(1, vec2(800, 500)) }
-
-fn pass_ticks(edit world: World, ticks: Int) {
-  for _ in 0..ticks { world.tick() }
+import ./tests/helpers/player {
+  carry_off, dawn, drag_to, gap_of, is_held, meddle, move_between, pass_ticks, place_of, press_at,
+  tap_at,
 }
-
-// These take places on the table.
-fn press_at(edit world: World, point: Vec2) { world.obey(:press(world.camera.to_window(point))) }
-
-fn drag_to(edit world: World, point: Vec2) {
-  world.obey(:drag(world.camera.to_window(point), Vec2.zero()))
-}
-
-fn move_between(edit world: World, from: Vec2, to: Vec2) {
-  press_at(edit world, from)
-  drag_to(edit world, to)
-  world.obey(:release(false))
-}
-
-fn gap_of(world: World, sheet: Size, gap: Int) -> Vec2 {
-  lodging.place_of(world.outbreak, Berth { sheet, gap })
-}
+import ./tests/helpers/viewer { drag, story_corners }
 
 test "a comma is ferried into a headline, and from there to another paper, which it then infests" {
   var world = dawn()
@@ -200,45 +180,6 @@ test "whatever the viewer does, headlines match their marks and none is left in 
   expect world.outbreak.colony.swimmers.all(swimmer => swimmer.errand is not :carried)
 }
 
-// A place to press or drag to: mostly a gap in any headline, or a swimmer of any kind.
-fn somewhere(world: World, edit rng: Rng) -> Vec2 {
-  swimmers = world.outbreak.colony.swimmers
-  match rng.below(11) {
-    0 => world.outbreak.cup.at
-    1 => vec2(F32(rng.between(-400, 400)), F32(rng.between(-300, 300)))
-    2..=5 => gap_of(world, rng.below(sheet_count), rng.below(gap_count))
-    6 => holding.pin_place(world.outbreak, rng.below(sheet_count))
-    else => {
-      (mark, from) = (Mark.all[rng.below(3)], rng.below(swimmers.size))
-      found = swimmers[from..].first_where(swimmer => swimmer.mark == mark) else swimmers[from]
-      found.glide.pose_at(world.outbreak.time()).at
-    }
-  }
-}
-
-const buttons: [Command; _] = [
-  :zoom(0.5),
-  :zoom(2),
-  :show_table,
-  :show_latest_news,
-  :show_courtship,
-  :show_trail(Clearing { low: vec2(248, 0), high: vec2(800, 460) }),
-  :put_out_trail,
-  :move_cup,
-  :toggle_tour,
-]
-
-fn meddle(edit world: World, edit rng: Rng) {
-  (here, there) = (somewhere(world, edit rng), somewhere(world, edit rng))
-  match rng.below(8) {
-    0 => press_at(edit world, here)
-    1 => drag_to(edit world, there)
-    2 => world.obey(:release(rng.chance(0.5)))
-    3 => world.obey(buttons[rng.below(buttons.size)])
-    else => move_between(edit world, here, there)
-  }
-}
-
 fn punctuation(world: World) -> List<(Size, Mark)> {
   var marks = List<(Size, Mark)>()
   for sheet, desk in world.outbreak.desks {
@@ -252,7 +193,7 @@ fn punctuation(world: World) -> List<(Size, Mark)> {
 test "in a busy morning, the viewer ferries every kind of mark to every paper, and out again" {
   set_time_limit(300s)
   seed = each(2, 42, 999_999)
-  var world = World(seed, vec2(800, 500)), rng = random.new(seed)
+  var world = dawn(seed), rng = random.new(seed)
   var brought = Set<(Size, Mark)>(), removed = Set<(Size, Mark)>()
   for round in 0..6 {
     for _ in 0..600 {
@@ -286,7 +227,7 @@ test "the tour pulls back to show every paper, unless the viewer has taken over"
 // Seed 42 after 25 seconds, as soon as a comma has made this many quarter turns around its stop.
 // Gives that comma's slot, and where the stop is.
 fn mid_dance(beats: Int) -> (World, Size, Vec2) {
-  var world = World(42, vec2(800, 500))
+  var world = dawn(42)
   pass_ticks(edit world, 25 * 60)
   loop {
     world.tick()
@@ -298,23 +239,6 @@ fn mid_dance(beats: Int) -> (World, Size, Vec2) {
       }
     }
   }
-}
-
-fn place_of(world: World, slot: Size) -> Vec2 {
-  world.outbreak.colony.swimmers[slot].glide.pose_at(world.outbreak.time()).at
-}
-
-fn carry_off(edit world: World, slot: Size, is_by_key: Bool = false) {
-  if is_by_key {
-    from = world.camera.to_window(place_of(world, slot))
-    world.obey(:pan(world.camera.window / 2, world.camera.window / 2 - from, 1))
-    world.obey(:lift_or_set_down)
-  } else {
-    press_at(edit world, place_of(world, slot))
-    drag_to(edit world, world.camera.center)
-  }
-
-  expect world.grip is :swimmer(held) and held == slot
 }
 
 fn children_of(world: World, stop: Vec2) -> Int {
@@ -398,7 +322,7 @@ test "lifting the child ends nothing" {
 test "however many suitors are carried off, Courtship goes to the newest dance that's left" {
   set_time_limit(120s)
   seed = each(2, 42, 999_999)
-  var world = World(seed, vec2(800, 500)), rng = random.new(seed), lifted = Set<Int>()
+  var world = dawn(seed), rng = random.new(seed), lifted = Set<Int>()
   pass_ticks(edit world, 20 * 60)
   for _ in 0..600 {
     beats = rng.below(12)
@@ -433,7 +357,7 @@ fn expect_newest_dance(world: World) {
 
 test "on any seed, the opening view has page three's story and the misprint in the clearing" {
   set_time_limit(120s)
-  var world = World(each(1..=60), vec2(800, 500))
+  var world = dawn(each(1..=60))
   places = story_corners(world.outbreak.edition) + [world.outbreak.edition.misprint() + vec2(0, 2)]
 
   // As it does for a viewer who has asked for less motion.
@@ -481,7 +405,7 @@ fn pan_at_random(edit world: World, edit rng: Rng, reach: F32) {
 test "in any window, the whole trail is shown of a mark that's swimming, in hand or far from home" {
   set_time_limit(240s)
   seed: Seed = each(1, 42)
-  var world = World(seed, vec2(800, 500)), rng = random.new(seed), shown = 0
+  var world = dawn(seed), rng = random.new(seed), shown = 0
   pass_ticks(edit world, 45 * 60)
   for round in 0..60 {
     spare = vec2(F32(rng.below(25).pow(2)), F32(rng.below(25).pow(2)))
@@ -517,15 +441,6 @@ test "once the viewer has moved the camera, a resize doesn't take it back to the
   steered = copy world.camera
   world.resize(vec2(640, 342), Clearing { low: vec2(248, 0), high: vec2(640, 342) })
   expect world.camera == Camera { ..steered, window: vec2(640, 342) }
-}
-
-fn tap_at(edit world: World, point: Vec2) {
-  press_at(edit world, point)
-  world.obey(:release(true))
-}
-
-fn is_held(world: World, sheet: Size = page_three) -> Bool {
-  holding.is_held(world.outbreak, sheet)
 }
 
 // Seed 1 after this many seconds, once this gap's mark has been dropped on page three's small
@@ -596,7 +511,7 @@ fn expect_opening_view(world: World) {
 
 test "a clipping that's put back ends the tour at page three, and its spares make the next reading" {
   set_time_limit(120s)
-  var world = World(42, vec2(800, 500))
+  var world = dawn(42)
   pass_ticks(edit world, 100 * 60)
   world.obey(:put_back(mayors_headline(none, :comma)))
   expect page_three_of(world) == "MAYOR BUYS TIGER SHARK, TANK" and is_held(world)
@@ -643,7 +558,7 @@ test "a clipping that's put back puts a trail out, unless the keys are carrying 
 test "a busy viewer's clippings go back as nearly as they can, and change no other headline" {
   set_time_limit(300s)
   seed = each(2, 42, 999_999)
-  var world = World(seed, vec2(800, 500)), rng = random.new(seed), exact = 0, short = 0
+  var world = dawn(seed), rng = random.new(seed), exact = 0, short = 0
   for _ in 0..500 {
     meddle(edit world, edit rng)
     story = [judges_story, tiger_shark_tank][rng.below(2)]

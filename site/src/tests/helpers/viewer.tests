@@ -1,17 +1,15 @@
 // Helpers for the tests that look at the page. Its GPU is drawn in software, which is slow, so they
 // draw only the frames that they look at.
-import json
 import math
 import shading { Vec2, vec2 }
 import test_tabs { BoundingBox, BrowserTab, TestColor, css, open_blank_tab, wait }
-import ./camera { Camera, Clearing, Shot }
-import ./life/lodging
-import ./life/outbreak { Outbreak }
-import ./life/swimmer { Berth }
-import ./print/edition { Edition, Seed, page_three }
-import ./rules/headline { Gap, Headline }
-import ./rules/scrapbook { Clipping }
-import ./tour
+import ../../camera { Camera, Clearing, Shot }
+import ../../life/lodging
+import ../../life/outbreak { Outbreak }
+import ../../life/swimmer { Berth }
+import ../../print/edition { Edition, page_three }
+import ../../rules/headline { Gap }
+import ../../tour
 
 // This is just wide enough for the help to fit beside the opening story, which stays in the middle.
 pub const canvas_size = vec2(980, 452)
@@ -154,13 +152,6 @@ pub fn steer_to(tab: BrowserTab, edit camera: Camera, place: Vec2) {
   camera.center += presses * step
 }
 
-// Saves a clipping, as another tab would.
-pub fn store_clipping(tab: BrowserTab, headline: Headline, edition: Seed = 1, seconds: Int = 1) {
-  pasted_at = Moment.from_ms(seconds * 1000)
-  clipping = Clipping { headline, is_hatched: true, edition, pasted_at }
-  tab.store_file("scrapbook/{headline.text()} {edition}", json.encode(clipping).bytes)
-}
-
 // The number in the bar's count.
 pub fn commas_in(census: Str) -> Int {
   if census == "One comma too many" { return 1 }
@@ -180,3 +171,6 @@ pub fn is_blue(color: TestColor) -> Bool { color.b > color.r + 40 }
 pub fn is_red(color: TestColor) -> Bool { color.r > color.g + 80 and color.r > color.b + 70 }
 
 pub fn is_yellow(color: TestColor) -> Bool { min(color.r, color.g) > color.b + 80 }
+
+// Bare paper, even in the shade of the window.
+pub fn is_pale(color: TestColor) -> Bool { min(color.r, min(color.g, color.b)) > 140 }

@@ -1,13 +1,13 @@
 // Helpers for the tests that compare a story on the screen with the one that should be there.
 import shading { Vec2, srgb, vec2 }
 import test_tabs { BrowserTab, TestColor }
-import ./art/composition
-import ./art/shapes { Paint }
-import ./camera { Camera }
-import ./print/edition { Sheet }
-import ./print/layout { photo_size }
-import ./print/typesetting { Letter }
-import ./rules/headline { Scene }
+import ../../art/composition
+import ../../art/shapes { Paint }
+import ../../camera { Camera }
+import ../../print/edition { Sheet }
+import ../../print/layout { photo_size }
+import ../../print/typesetting { Letter }
+import ../../rules/headline { Scene }
 import ./viewer { color_at }
 
 // One sheet, as a tab shows it.

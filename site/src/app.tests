@@ -15,7 +15,12 @@ import ./print/display { caption_letters, headline_letters }
 import ./print/edition { Edition, page_three }
 import ./rules/headline { Headline, Mark, Scene }
 import ./tests/helpers/proofreader { Sighting }
-import ./tests/helpers/viewer { bare_paper, bare_table, color_at, colors_along, colors_around, colors_near, drop_spot, gap_on_screen, in_photo, in_shot, is_blue, is_ink, is_orange, is_pale, is_paper, is_red, is_wood, is_yellow, look_after, look_from_dawn, on_page_three, on_screen, open_table, point_at, steer_to, wait_from_dawn }
+import ./tests/helpers/viewer {
+  bare_paper, bare_table, color_at, colors_along, colors_around, colors_near, drop_spot,
+  gap_on_screen, in_photo, in_shot, is_blue, is_ink, is_orange, is_pale, is_paper, is_red, is_wood,
+  is_yellow, look_after, look_from_dawn, on_page_three, on_screen, open_table, point_at, steer_to,
+  wait_from_dawn,
+}
 import ./tour
 
 with test_tabs

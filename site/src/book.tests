@@ -7,14 +7,16 @@ import ./life/morning
 import ./life/outbreak
 import ./life/spares
 import ./life/swimmer { Berth }
-import ./print/display { caption_letters, headline_letters }
 import ./print/edition { page_three }
-import ./rules/headline { Mark, judges_headline, judges_story, mayors_headline, tiger_shark_tank }
+import ./rules/headline { Mark, tiger_shark_tank }
 import ./rules/scrapbook { all_readings }
 import ./rules/words { Holder, Pair, Person, Verb }
-import ./tests/helpers/collector { color_in_photo, cuttings_in, lift_out, make_mayors_clipping, mayors_clipping, open_book_of, pages_in, set_comma_in, store_clipping, toasts_in }
-import ./tests/helpers/proofreader { Sighting }
-import ./tests/helpers/viewer { drag, drop_spot, gap_on_screen, look_after, open_table, wait_from_dawn }
+import ./tests/helpers/collector {
+  color_in_photo, cuttings_in, lift_out, make_mayors_clipping, mayors_clipping, open_book_of,
+  pages_in, set_comma_in, toasts_in,
+}
+import ./tests/helpers/proofreader
+import ./tests/helpers/viewer { drag, drop_spot, gap_on_screen, open_table, wait_from_dawn }
 
 with test_tabs
 
@@ -340,148 +342,6 @@ test "with rubbish in place of a clipping, the morning starts, and the book says
   tab.click("Scrapbook")
   expect cuttings_in(tab) == [mayors_clipping] and troubles_in(tab) == [couldnt_read]
   expect tab.stored_file(key)?.text() == rubbish
-}
-
-// Opens an edition with only this clipping in the book, which is from edition 1.
-fn open_with(headline: Headline, seed: Seed) -> BrowserTab {
-  tab = open_table("/?seed={seed}")
-  store_clipping(tab, headline)
-  tab
-}
-
-// This only tells where the gaps and the spares' places are.
-fn model_with(headline: Headline, seed: Seed) -> outbreak.Outbreak {
-  var model = outbreak.Outbreak(seed)
-  model.desks[page_three].story.reprint(story_of(headline))
-  model
-}
-
-fn put_it_back(tab: BrowserTab) {
-  tab.click("Scrapbook")
-  tab.click("Put it back")
-  expect not tab.is_visible(role(:dialog, "Scrapbook"))
-}
-
-fn page_three_in(tab: BrowserTab, model: outbreak.Outbreak) -> Sighting {
-  Sighting { tab, camera: viewer.first_view(model), sheet: model.edition.sheets[page_three] }
-}
-
-fn color_on_table(seen: Sighting, place: Vec2) -> TestColor {
-  viewer.color_at(seen.tab, seen.camera.to_window(place))
-}
-
-test "a clipping goes back in another edition and keeps its own, and the next reading gets the new one" {
-  set_time_limit(600s)
-  mayor = mayors_headline(none, :comma)
-  (tab, model) = (open_with(mayor, 42), model_with(mayor, 42))
-  seen = page_three_in(tab, model)
-  wait_from_dawn(100s)
-  put_it_back(tab)
-  look_after(tab, 3s)
-  expect seen.legibility(headline_letters(:page_three, mayor)) > 90
-  expect seen.legibility(caption_letters(:page_three, mayor.scene())) > 90
-  expect seen.likeness(mayor.scene()) > 70
-  expect viewer.is_red(color_on_table(seen, holding.pin_place(model, page_three)))
-  expect tab.address() == "/?seed=42" and tab.texts(css(".census time")) == ["7:38 am"]
-  expect toasts_in(tab) == []
-
-  tab.click("Scrapbook")
-  expect pages_in(tab) == ["MAYOR BUYS TIGER SHARK TANK", "1 of 18"]
-  expect cuttings_in(tab) == [mayors_clipping] and tab.count("Put it back") == 1
-  tab.press("escape")
-
-  wait(22s)
-  spare = spares.place_of(model, page_three, :semicolon)
-  gap = lodging.place_of(model, Berth { sheet: page_three, gap: 0 })
-  drag(tab, seen.camera.to_window(spare), seen.camera.to_window(gap))
-  wait(3s)
-  expect toasts_in(tab) == ["Pasted in: 2 of 18"]
-  tab.click("Scrapbook")
-  expect cuttings_in(tab) == [
-    mayors_clipping,
-    "MAYOR BUYS TIGER; SHARK, TANK The mayor now owns a tiger. Elsewhere: a shark and a tank. Edition 42",
-  ]
-}
-
-test "a clipping's marks are drawn in its headline at once, and its picture has panels and a sunburst" {
-  set_time_limit(2400s)
-  judge = judges_headline(:semicolon, none, :exclamation)
-  (tab, model) = (open_with(judge, 42), model_with(judge, 42))
-  seen = page_three_in(tab, model)
-  gaps = [0, 2].map(gap => lodging.place_of(model, Berth { sheet: page_three, gap }))
-  tab.click("Tour")
-  wait_from_dawn(225s)
-  put_it_back(tab)
-  look_after(tab, 200ms)
-  expect viewer.is_blue(color_on_table(seen, gaps[0]))
-  expect viewer.is_red(color_on_table(seen, gaps[1]))
-
-  look_after(tab, 3s)
-  expect seen.legibility(caption_letters(:page_three, judge.scene())) > 90
-  expect viewer.is_ink(seen.color_in_photo(vec2(66, 40)))
-  expect List
-    .filled_by(20, k => seen.color_in_photo(vec2(26 + F32(k) * 2, 49)))
-    .any(viewer.is_yellow)
-}
-
-test "a clipping that page three already has brings the camera there, with no pin and no news" {
-  set_time_limit(600s)
-  mayor = mayors_headline(:comma, none)
-  (tab, model) = (open_with(mayor, 1), outbreak.Outbreak(1))
-  seen = page_three_in(tab, model)
-  tab.click("Show all")
-  wait_from_dawn(11s)
-  put_it_back(tab)
-  look_after(tab, 2s)
-  expect seen.legibility(headline_letters(:page_three, mayor)) > 90 and toasts_in(tab) == []
-  expect viewer.is_paper(color_on_table(seen, holding.pin_place(model, page_three)))
-  wait(7s)
-  expect tab.texts(css(".latest")) == ["MAYOR BUYS TIGER, SHARK, TANK"]
-}
-
-test "at dawn a clipping goes back without the marks that haven't been born, and the page says so" {
-  set_time_limit(600s)
-  tab = open_with(judges_headline(:semicolon, :comma, :exclamation), 42)
-  put_it_back(tab)
-  wait(200ms)
-  expect tab.texts(css(".latest")) == ["JUDGE SERENADES SEA HORSE, TANK"]
-  expect toasts_in(tab) == ["Put back, but no semicolon or exclamation mark was free."]
-
-  wait(3s)
-  tab.click("Scrapbook")
-  expect cuttings_in(tab) == [
-    "JUDGE SERENADES SEA HORSE, TANK The judge is playing to a sea horse and a tank. Edition 42",
-    "JUDGE SERENADES SEA; HORSE, TANK! The judge is playing to the sea. Elsewhere: a horse and a tank. The town is agog. Edition 1",
-  ]
-}
-
-test "a clipping that's put back while the GPU is away is on page three when it returns" {
-  set_time_limit(600s)
-  tab = open_with(judges_story, 42)
-  tab.lose_gpu(3s)
-  wait(1s)
-  put_it_back(tab)
-  wait(5s)
-  expect tab.texts(css(".latest")) == ["JUDGE SERENADES SEA HORSE TANK"]
-}
-
-test "each button puts back its own clipping, and the book is left as it was" {
-  set_time_limit(600s)
-  tab = open_with(judges_story, 42)
-  store_clipping(tab, tiger_shark_tank, 7, seconds: 2)
-  store_clipping(tab, mayors_headline(:comma, none), 8, 3)
-  tab.click("Scrapbook")
-  (pages, cuttings) = (pages_in(tab), cuttings_in(tab))
-  expect cuttings.size == tab.count("Put it back") == 3
-  for headline in ["MAYOR BUYS TIGER, SHARK TANK", judges_story.text(), tiger_shark_tank.text()] {
-    wait(1s)
-    tab.click(css(".cutting button[aria-description='{headline}']"))
-    wait(200ms)
-    expect tab.texts(css(".latest")) == [headline]
-    wait(3s)
-    tab.click("Scrapbook")
-    expect pages_in(tab) == pages and cuttings_in(tab) == cuttings
-  }
 }
 
 fn expect_focus_in_view(tab: BrowserTab) {

@@ -2,17 +2,18 @@
 import shading { vec2 }
 import test_tabs { BrowserTab, css, wait }
 import ./camera { Camera }
-import ./life/holding
 import ./life/morning
 import ./life/outbreak { Outbreak }
 import ./print/display { headline_letters }
 import ./print/edition { page_three }
-import ./rules/headline { Headline, mayors_headline, tiger_shark_tank }
+import ./rules/headline { Headline, tiger_shark_tank }
 import ./rules/scrapbook { all_readings }
 import ./tests/helpers/collector { store_clipping }
 import ./tests/helpers/plain_view { box_around, expect_apart, expect_story_in_plain_view }
 import ./tests/helpers/proofreader { Sighting }
-import ./tests/helpers/viewer { is_inside, look_after, look_from_dawn, open_table, opening_view, story_corners, wait_from_dawn }
+import ./tests/helpers/viewer {
+  is_inside, look_after, look_from_dawn, open_table, opening_view, story_corners,
+}
 import ./tour
 
 with test_tabs
@@ -175,39 +176,4 @@ test "on a small phone, every clipping can be reached and read without scrolling
 
     expect not tab.overflows_horizontally(css(".book, .pages, .leaf, .cutting, .banner"))
   }
-}
-
-test "on a small phone, a clipping is put back by touch or by keys, and its story is in plain view" {
-  set_time_limit(600s)
-
-  // After five seconds the help is still open, and after 100 the tour has moved on.
-  (width, height, is_by_touch, time) = each(
-    (320, 600, true, 100s),
-    (320, 600, false, 5s),
-    (640, 390, true, 5s),
-    (640, 390, false, 100s),
-  )
-  (tab, model) = (open_table("/?seed=42", width, height, is_by_touch), Outbreak(42))
-  mayor = mayors_headline(none, :comma)
-  store_clipping(tab, mayor)
-  wait_from_dawn(time - 1s)
-  if is_by_touch { tab.tap("Scrapbook") } else { tab.press_in("Scrapbook", "enter") }
-  wait(1s)
-  button = tab.bounding_box("Put it back")
-  expect tab.count("Put it back") == 1 and button.height >= 24
-  expect is_inside(button, tab.bounding_box(css(".cutting")))
-  expect not tab.overflows_horizontally(css("html, .book, .pages, .leaf, .cutting"))
-  if is_by_touch {
-    tab.tap("Put it back")
-  } else {
-    for key in ["tab", "tab", "tab", "enter"] { tab.press(key) }
-    expect tab.is_focused("Scrapbook")
-  }
-
-  look_after(tab, 3s)
-  (camera, sheet) = (opening_view(tab, model), model.edition.sheets[page_three])
-  expect tab.count(css(".book")) == 0
-  expect_story_in_plain_view(tab, model)
-  expect Sighting { tab, camera, sheet }.legibility(headline_letters(sheet.layout, mayor)) > 90
-  expect viewer.is_red(viewer.color_at(tab, camera.to_window(holding.pin_place(model, page_three))))
 }

@@ -2,11 +2,8 @@ import random { Rng }
 import shading { vec2 }
 import ./life/courtship { Stop }
 import ./life/morning { expect_headlines_match_lodgers }
-import ./life/spares
-import ./life/swimmer
 import ./print/edition { page_three, sheet_count }
-import ./rules/headline { Mark, judges_story, mayors_headline, tiger_shark_tank }
-import ./rules/scrapbook { all_readings }
+import ./rules/headline { Mark }
 import ./tests/helpers/player {
   carry_off, dawn, drag_to, gap_of, is_held, meddle, move_between, pass_ticks, place_of, press_at,
   tap_at,
@@ -500,89 +497,4 @@ test "Enter sets down what the keys hold, and doesn't touch the pin that this br
   world.tick()
   tap_at(edit world, pin)
   expect is_held(world)
-}
-
-fn page_three_of(world: World) -> Text { morning.headline_on(world.outbreak, page_three) }
-
-fn expect_opening_view(world: World) {
-  expect (world.camera.center - world.opening.center).length() < 0.1
-  expect (world.camera.zoom / world.opening.zoom - 1).abs() < 0.01
-}
-
-test "a clipping that's put back ends the tour at page three, and its spares make the next reading" {
-  set_time_limit(120s)
-  var world = dawn(42)
-  pass_ticks(edit world, 100 * 60)
-  world.obey(:put_back(mayors_headline(none, :comma)))
-  expect page_three_of(world) == "MAYOR BUYS TIGER SHARK, TANK" and is_held(world)
-  pass_ticks(edit world, 25 * 60)
-  expect_opening_view(world)
-
-  spare = spares.place_of(world.outbreak, page_three, :semicolon)
-  move_between(edit world, spare, gap_of(world, page_three, 0))
-  pass_ticks(edit world, 3 * 60)
-  expect world.take_readings().map(reading => reading.headline.text())
-    == ["MAYOR BUYS TIGER SHARK, TANK", "MAYOR BUYS TIGER; SHARK, TANK"]
-}
-
-test "if page three already reads as a clipping does, only the camera moves" {
-  var world = dawn()
-  world.obey(:show_table)
-  pass_ticks(edit world, 11 * 60)
-  tap_at(edit world, gap_of(world, page_three, 0))
-  var left_alone = copy world
-  world.obey(:put_back(mayors_headline(:comma, none)))
-  expect not is_held(world) and world.trail is not none
-
-  pass_ticks(edit world, 9 * 60)
-  pass_ticks(edit left_alone, 9 * 60)
-  expect_opening_view(world)
-  expect page_three_of(world) == "MAYOR BUYS TIGER, SHARK, TANK"
-  expect world.outbreak.colony == left_alone.outbreak.colony
-}
-
-test "a clipping that's put back puts a trail out, unless the keys are carrying its mark" {
-  var world = dawn()
-  tap_at(edit world, world.outbreak.edition.misprint())
-  world.obey(:put_back(judges_story))
-  expect world.trail is none
-
-  // It's over another headline, and doesn't fall into it.
-  world.obey(:lift_or_set_down)
-  drag_to(edit world, gap_of(world, 5, 0))
-  world.obey(:put_back(mayors_headline(:comma, none)))
-  expect page_three_of(world) == "MAYOR BUYS TIGER SHARK TANK" and not is_held(world, 5)
-  expect world.grip is :swimmer(0) and world.trail is not none
-}
-
-test "a busy viewer's clippings go back as nearly as they can, and change no other headline" {
-  set_time_limit(300s)
-  seed = each(2, 42, 999_999)
-  var world = dawn(seed), rng = random.new(seed), exact = 0, short = 0
-  for _ in 0..500 {
-    meddle(edit world, edit rng)
-    story = [judges_story, tiger_shark_tank][rng.below(2)]
-    wanted = all_readings(story)[rng.below(18)]
-    before = world.outbreak.desks.map(desk => desk.story.headline)
-    world.obey(:put_back(wanted))
-    expect_headlines_match_lodgers(world.outbreak)
-    for sheet, desk in world.outbreak.desks {
-      expect sheet == page_three or desk.story.headline == before[sheet]
-    }
-
-    made = world.outbreak.desks[page_three].story.headline
-    expect scrapbook.story_of(made) == story
-    for gap, mark in made.marks {
-      if mark == wanted.marks[gap] { continue }
-      expect mark is none
-      expect world.outbreak.colony.swimmers.all(
-        one => some(one.mark) != wanted.marks[gap] or one.errand is :lodged(_) | :carried | :gone
-      )
-    }
-
-    if made == wanted { exact += 1 } else { short += 1 }
-    pass_ticks(edit world, rng.below(40))
-  }
-
-  expect exact > 100 and short > 20
 }

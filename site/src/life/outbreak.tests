@@ -1,8 +1,6 @@
 import ../print/edition { page_three }
-import ../rules/headline { judges_story }
 import ./ferry
 import ./morning { outbreak_after, run }
-import ./revival
 import ./swimmer { Berth }
 
 test "at dawn there's one comma, on page three" {
@@ -29,14 +27,9 @@ test "if the misprint is moved at dawn, there are 20,000 commas within half a mi
   set_time_limit(120s)
   var outbreak = Outbreak(each(1, 2, 42))
   in_headline = lodging.place_of(outbreak, Berth { sheet: page_three, gap: 1 })
-  if each(some(in_headline), some(shading.vec2(-250, 160)), none) is some(place) {
-    ferry.lift(edit outbreak, 0)
-    ferry.carry(edit outbreak, 0, place)
-    _ = ferry.set_down(edit outbreak, 0)
-  } else {
-    expect revival.put_back(edit outbreak, judges_story)
-  }
-
+  ferry.lift(edit outbreak, 0)
+  ferry.carry(edit outbreak, 0, each(in_headline, shading.vec2(-250, 160)))
+  _ = ferry.set_down(edit outbreak, 0)
   run(edit outbreak, 150)
   expect outbreak.colony.census.count(:comma) >= 20_000
 }

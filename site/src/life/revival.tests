@@ -141,6 +141,14 @@ test "at dawn the words go back, with the misprint for a comma, and the other ga
   expect outbreak.desks[page_three].story.headline == made
 }
 
+test "if a story is put back at dawn, there are 20,000 commas within half a minute of breakfast" {
+  set_time_limit(120s)
+  var outbreak = Outbreak(each(1, 2, 42))
+  expect put_back(edit outbreak, judges_story)
+  run(edit outbreak, 150)
+  expect outbreak.colony.census.count(:comma) >= 20_000
+}
+
 // Adds a semicolon that's this far below page three's first gap, and gives its slot.
 fn add_semicolon(edit outbreak: Outbreak, below: F32) -> Size {
   at = lodging.place_of(outbreak, Berth { sheet: page_three, gap: 0 }) + vec2(0, below)

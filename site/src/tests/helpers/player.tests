@@ -16,7 +16,9 @@ pub fn pass_ticks(edit world: World, ticks: Int) {
 }
 
 // These take places on the table.
-pub fn press_at(edit world: World, point: Vec2) { world.obey(:press(world.camera.to_window(point))) }
+pub fn press_at(edit world: World, point: Vec2) {
+  world.obey(:press(world.camera.to_window(point)))
+}
 
 pub fn drag_to(edit world: World, point: Vec2) {
   world.obey(:drag(world.camera.to_window(point), Vec2.zero()))

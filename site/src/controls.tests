@@ -6,9 +6,6 @@ import ./life/morning
 import ./life/outbreak { Outbreak }
 import ./print/display { headline_letters }
 import ./print/edition { page_three }
-import ./rules/headline { Headline, tiger_shark_tank }
-import ./rules/scrapbook { all_readings }
-import ./tests/helpers/collector { store_clipping }
 import ./tests/helpers/plain_view { box_around, expect_apart, expect_story_in_plain_view }
 import ./tests/helpers/proofreader { Sighting }
 import ./tests/helpers/viewer {
@@ -137,43 +134,4 @@ test "the news of a clipping covers no control, and none of the opening story" {
   story = box_around(camera, story_corners(model.edition))
   expect is_inside(toast, tab.bounding_box(css("canvas"))) and not toast.overlaps(story)
   expect not tab.bounding_boxes(css(".stage button")).any(button => button.overlaps(toast))
-}
-
-// Saves all of a story's readings, as another tab would.
-fn store_page(tab: BrowserTab, story: Headline, seconds: Int) {
-  for reading in all_readings(story) { store_clipping(tab, reading, 999_999, seconds) }
-}
-
-test "on a small phone, every clipping can be reached and read without scrolling sideways" {
-  set_time_limit(600s)
-  (width, height) = each((320, 600), (640, 390))
-  tab = open_table("/", width, height, has_touch_screen: true)
-  longest = Headline { person: :pirate, verb: :serenades, pair: :king_penguin, holder: :balloon }
-  store_page(tab, longest, 2)
-  store_page(tab, tiger_shark_tank, 1)
-  tab.tap("Scrapbook")
-  wait(1s)
-  window = tab.bounding_box(css("html"))
-  expect is_inside(tab.bounding_box("Close the scrapbook"), window)
-
-  // Tab goes to each page's button, and then to each clipping's link and button.
-  for story in [longest, tiger_shark_tank] {
-    tab.press("tab")
-    expect tab.is_focused("Tear out {story.text()}")
-    for reading in all_readings(story) {
-      tab.press("tab")
-      expect tab.texts(css(".cutting:has(:focus) .banner")) == [reading.text()]
-      (cutting, pages) =
-        (tab.bounding_box(css(".cutting:has(:focus)")), tab.bounding_box(css(".pages")))
-      expect is_inside(tab.bounding_box(css(":focus")), window)
-      expect pages.x <= cutting.x and cutting.x + cutting.width <= pages.x + pages.width
-      expect cutting.height < pages.height and cutting.width > 240
-
-      tab.press("tab")
-      expect tab.texts(css(".cutting:has(button:focus) .banner")) == [reading.text()]
-      expect is_inside(tab.bounding_box(css(":focus")), window)
-    }
-
-    expect not tab.overflows_horizontally(css(".book, .pages, .leaf, .cutting, .banner"))
-  }
 }

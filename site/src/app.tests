@@ -1,25 +1,21 @@
-import math
 import shading { vec2 }
 import test_tabs { BrowserTab, css, open_tab, wait }
 import ./art/composition
 import ./art/figure
 import ./camera { Camera, Shot, whole_table }
 import ./life/cup
-import ./life/holding
 import ./life/lodging
 import ./life/morning
 import ./life/outbreak { Outbreak }
-import ./life/spares
 import ./life/swimmer { Berth }
 import ./print/display { caption_letters, headline_letters }
 import ./print/edition { Edition, page_three }
-import ./rules/headline { Headline, Mark, Scene }
+import ./rules/headline { Headline, Scene }
 import ./tests/helpers/proofreader { Sighting }
 import ./tests/helpers/viewer {
-  bare_paper, bare_table, color_at, colors_along, colors_around, colors_near, drop_spot,
-  gap_on_screen, in_photo, in_shot, is_blue, is_ink, is_orange, is_pale, is_paper, is_red, is_wood,
-  is_yellow, look_after, look_from_dawn, on_page_three, on_screen, open_table, point_at, steer_to,
-  wait_from_dawn,
+  bare_paper, bare_table, color_at, colors_along, colors_near, drop_spot, gap_on_screen, in_photo,
+  in_shot, is_blue, is_ink, is_orange, is_pale, is_paper, is_red, is_wood, is_yellow, look_after,
+  look_from_dawn, on_page_three, on_screen, open_table, point_at, steer_to, wait_from_dawn,
 }
 import ./tour
 
@@ -311,83 +307,6 @@ test "a comma's trail is lit as it's carried out of a headline, and goes out whe
   expect tab.count(css(".clipping")) == 0 and is_paper(color_at(tab, bare_paper()))
 }
 
-test "close up, a comma dances around a blushing stop, and they raise a blue semicolon" {
-  set_time_limit(600s)
-  tab = open_table()
-  expect tab.is_disabled("Courtship")
-  expect test_tabs.becomes_true(40s, () => tab.is_enabled("Courtship"))
-  tab.click("Courtship")
-  look_after(tab, 3s)
-  (stop, unit) = (viewer.canvas_size / 2, viewer.canvas_size.y / 14)
-  expect is_red(color_at(tab, stop))
-  expect colors_around(tab, stop, 1.1 * unit).any(is_red)
-  expect not colors_around(tab, stop, 1.05 * unit).any(is_blue)
-
-  look_after(tab, 6s)
-  expect colors_around(tab, stop, 1.05 * unit).any(is_blue)
-  expect colors_around(tab, stop, 2 * unit).any(is_red)
-}
-
-test "a second after a dancing comma is dragged away, its stop is plain print" {
-  set_time_limit(600s)
-  tab = open_table("/?seed=42")
-  wait(25s)
-  tab.click("Courtship")
-  look_after(tab, 1400ms)
-  (stop, unit) = (viewer.canvas_size / 2, viewer.canvas_size.y / 14)
-  expect is_red(color_at(tab, stop))
-  expect colors_around(tab, stop, 1.6 * unit).count(is_blushing) > 20
-
-  // The suitor is the one that's flushed.
-  turn = colors_around(tab, stop, 1.1 * unit).find_where(color => is_red(color) and color.r < 180)
-    else panic("nobody is dancing")
-  point_at(tab, stop + shading.direction(F32(turn) * math.tau / 40) * (1.1 * unit))
-  tab.pointer_down()
-  point_at(tab, vec2(600, 100))
-  tab.pointer_up()
-  tab.press("escape")
-  look_after(tab, 1s)
-  expect is_ink(color_at(tab, stop))
-  for radius in [0.25, 0.8, 1.6] {
-    expect not colors_around(tab, stop, F32(radius) * unit).any(is_blushing)
-  }
-}
-
-fn is_blushing(color: test_tabs.TestColor) -> Bool {
-  color.r - color.g > 25 and color.g - color.b < 15
-}
-
-test "the cup leaves a ring, which commas crowd while others stream down the gutters" {
-  set_time_limit(600s)
-  tab = open_table()
-  tab.click("Coffee")
-  look_after(tab, 3s)
-  (middle, unit) = (viewer.canvas_size / 2, viewer.canvas_size.y / 106)
-  expect is_ink(color_at(tab, middle + vec2(0, 3 * unit)))
-
-  // It's dragged to where its ring will reach the margin, and then sent home.
-  spot = on_page_three(100, 75.8)
-  point_at(tab, middle)
-  tab.pointer_down()
-  point_at(tab, spot)
-  wait(600ms)
-  tab.pointer_up()
-  wait(600ms)
-  tab.click("Coffee")
-  look_after(tab, 1s)
-  stain = color_at(tab, spot + vec2(15 * unit, 0))
-  expect stain.r > stain.b + 50 and is_paper(color_at(tab, spot + vec2(18 * unit, 0)))
-
-  wait(75s)
-  tab.click("Coffee")
-  look_after(tab, 14s)
-
-  // The top half of the ring is over the photograph's pale sky.
-  expect colors_around(tab, middle, 16.6 * unit)[20..].count(color => color.b < 130) >= 8
-  under_caption = colors_along(tab, on_page_three(5, 90.8), on_page_three(115, 90.8), 40)
-  expect under_caption.count(color => not is_paper(color)) > 3
-}
-
 test "the advice makes way for a birth notice, which the keyboard can open and close" {
   set_time_limit(600s)
   tab = open_table()
@@ -606,60 +525,4 @@ test "the wheel zooms out, and a pinch zooms in without picking anything up" {
   tab.finger_up(finger: 2)
   look_after(tab, 200ms)
   expect not is_wood(color_at(tab, vec2(490, 40))) and tab.count(css(".clipping")) == 0
-}
-
-fn shows_pin(tab: BrowserTab, camera: Camera) -> Bool {
-  is_red(color_at(tab, camera.to_window(holding.pin_place(Outbreak(1), page_three))))
-}
-
-test "a held story wears a pin until that's touched, by mouse, finger or Enter" {
-  set_time_limit(600s)
-  way = each("mouse", "finger", "keys")
-  tab = open_table(has_touch_screen: way == "finger")
-  var view = viewer.first_view(Outbreak(1))
-  look_after(tab, 13s)
-  expect not shows_pin(tab, view)
-  viewer.drag(tab, gap_on_screen(0), drop_spot())
-  tab.press("escape")
-  look_after(tab, 1s)
-  expect shows_pin(tab, view)
-
-  pin = holding.pin_place(Outbreak(1), page_three)
-  if way == "mouse" {
-    viewer.touch(tab, view.to_window(pin))
-  } else if way == "finger" {
-    tab.finger_down(css("canvas"), F64(view.to_window(pin).x), F64(view.to_window(pin).y))
-    tab.finger_up()
-  } else {
-    steer_to(tab, edit view, pin)
-    tab.press("enter")
-  }
-
-  look_after(tab, 400ms)
-  expect is_pale(color_at(tab, view.to_window(pin)))
-}
-
-test "with the whole table shown, each spare has its own ink, and a touch near it finds its trail" {
-  set_time_limit(2400s)
-  (tab, model) = (open_table("/", 1280, 800), morning.outbreak_after(195))
-  view = Camera(whole_table, viewer.size_of_canvas(tab))
-  tab.click("Show all")
-  wait_from_dawn(195s)
-  comma = lodging.place_of(model, Berth { sheet: page_three, gap: 1 })
-  viewer.drag(tab, view.to_window(comma), vec2(100, 400))
-  tab.press("escape")
-  look_after(tab, 20s)
-  heads = Mark.all.map(mark => view.to_window(spares.place_of(model, page_three, mark)))
-  inks = heads.map(head => color_at(tab, head))
-  expect is_ink(inks[0]) and is_blue(inks[1]) and is_red(inks[2]) and shows_pin(tab, view)
-
-  for index, mark in Mark.all {
-    for miss in [vec2(0, 0), vec2(-5, 0), vec2(5, 0)] {
-      viewer.touch(tab, heads[index] + miss)
-      wait(200ms)
-      expect tab.has_text(css(".clipping h2"), "{mark.title} no.")
-      expect tab.has_text(css(".clipping p"), "generations from the misprint.")
-      tab.press("escape")
-    }
-  }
 }

@@ -1,12 +1,10 @@
 import random { Rng }
 import shading { vec2 }
-import ./life/courtship { Stop }
 import ./life/morning { expect_headlines_match_lodgers }
 import ./print/edition { page_three, sheet_count }
 import ./rules/headline { Mark }
 import ./tests/helpers/player {
-  carry_off, dawn, drag_to, gap_of, is_held, meddle, move_between, pass_ticks, place_of, press_at,
-  tap_at,
+  carry_off, dawn, drag_to, gap_of, in_gutter, meddle, move_between, pass_ticks, press_at,
 }
 import ./tests/helpers/viewer { drag, story_corners }
 
@@ -39,12 +37,10 @@ test "a trail goes out when a headline's mark is dropped, but not when a gutter'
   var world = dawn()
   pass_ticks(edit world, 25 * 60)
   (small_print, is_by_key) = (world.outbreak.edition.misprint() + vec2(0, 8), each(false, true))
-  in_gutter = world.outbreak.colony.swimmers.find_where(one => one.errand is :cruising(_))
-    else panic("the gutters are empty")
 
   // The second time, the headline's mark is as loose as any other.
   in_headline = morning.lodger(world.outbreak, page_three, 0)
-  for (slot, stays_lit) in [(in_headline, false), (in_gutter, true), (in_headline, true)] {
+  for (slot, stays_lit) in [(in_headline, false), (in_gutter(world), true), (in_headline, true)] {
     carry_off(edit world, slot, is_by_key)
     drag_to(edit world, small_print)
     expect world.trail is some(lit) and lit.subject == :swimmer(slot)
@@ -52,23 +48,6 @@ test "a trail goes out when a headline's mark is dropped, but not when a gutter'
     expect (world.trail is not none) == stays_lit
     pass_ticks(edit world, 3 * 60)
   }
-}
-
-test "the misprint stays in sight while it jostles at the coffee" {
-  var world = dawn()
-  pass_ticks(edit world, 10 * 60)
-  move_between(edit world, world.outbreak.edition.misprint(), vec2(0, -70))
-  world.obey(:move_cup)
-  for _ in 0..90 {
-    pass_ticks(edit world, 60)
-    misprint = world.outbreak.colony.swimmers[0]
-
-    // A body is drawn along the way that it faces, so one that faces nowhere has no size.
-    expect misprint.glide.pose_at(world.outbreak.time()).facing.length() > 0.99
-    if misprint.stain > 0 { return }
-  }
-
-  panic("it never drank")
 }
 
 test "carrying a comma to the edge of the window moves the camera along" {
@@ -142,12 +121,6 @@ fn next_to_dry_up(edit world: World) -> Size {
   }
 }
 
-test "the cup can be picked up by its handle" {
-  var world = dawn()
-  press_at(edit world, saucer + vec2(16, -12))
-  expect world.grip is :cup
-}
-
 type Meddling = press(spot: u8) | drag(spot: u8) | release(is_tap: Bool) | space | wait(ticks: u8)
 
 // Mostly the gaps of two headlines, so that steps get in each other's way.
@@ -219,137 +192,6 @@ test "the tour pulls back to show every paper, unless the viewer has taken over"
   pass_ticks(edit steered, 45 * 60)
   expect toured.outbreak.edition.sheets.all(sheet => toured.camera.sees(sheet.center()))
   expect steered.camera == dawn().camera
-}
-
-// Seed 42 after 25 seconds, as soon as a comma has made this many quarter turns around its stop.
-// Gives that comma's slot, and where the stop is.
-fn mid_dance(beats: Int) -> (World, Size, Vec2) {
-  var world = dawn(42)
-  pass_ticks(edit world, 25 * 60)
-  loop {
-    world.tick()
-    for slot, swimmer in world.outbreak.colony.swimmers {
-      if swimmer.errand is :courting(stop)
-          and swimmer.beats == beats
-          and swimmer.glide.start == world.outbreak.time() {
-        return (world, slot, world.outbreak.stops[swimmer.sheet][stop].at)
-      }
-    }
-  }
-}
-
-fn children_of(world: World, stop: Vec2) -> Int {
-  world.outbreak.colony.births.count(birth => birth.at == stop)
-}
-
-test "once its suitor is carried off, a stop isn't shown as a courtship, and has no child" {
-  var (world, slot, stop) = mid_dance(each(1, 2, 4))
-  carry_off(edit world, slot, is_by_key: each(false, true))
-  for _ in 0..7 * 60 {
-    expect tour.courtship_shot(world.outbreak)?.center != some(stop)
-    world.tick()
-  }
-
-  expect children_of(world, stop) == 0
-}
-
-fn stop_at(world: World, at: Vec2) -> Stop {
-  world.outbreak.stops.flat_map(stops => stops).first_where(stop => stop.at == at)
-    else panic("there's no stop there")
-}
-
-test "a jilted stop loses its blush within a second, and can be courted again" {
-  var (world, slot, stop) = mid_dance(each(1, 2, 6, 11))
-  carry_off(edit world, slot)
-  expect stop_at(world, stop).promised_until <= world.outbreak.time()
-  pass_ticks(edit world, 59)
-  expect stop_at(world, stop).blushes_until < world.outbreak.time()
-
-  world.obey(:release(false))
-  for _ in 0..600 {
-    pass_ticks(edit world, 60)
-    if stop_at(world, stop).is_courted { return }
-  }
-
-  panic("nobody came")
-}
-
-test "a suitor that's only touched lights its trail, dances on and has its child" {
-  var (world, slot, stop) = mid_dance(2)
-  press_at(edit world, place_of(world, slot))
-  world.obey(:release(true))
-  expect world.trail is some(lit) and lit.subject == :swimmer(slot)
-  pass_ticks(edit world, 8 * 60)
-  expect stop_at(world, stop).is_courted and children_of(world, stop) == 1
-}
-
-fn child_at(world: World, stop: Vec2) -> Size {
-  world.outbreak.colony.swimmers.find_where(one => one.errand == :growing_up(stop))
-    else panic("there's no child")
-}
-
-test "a child whose parent is carried off grows up as usual, with its trail through that parent" {
-  var (world, slot, stop) = mid_dance(5)
-  var undisturbed = copy world
-  (parent, child) = (world.outbreak.colony.swimmers[slot].id, child_at(world, stop))
-  carry_off(edit world, slot)
-  expect not stop_at(world, stop).is_courted
-  pass_ticks(edit world, 7 * 60)
-  pass_ticks(edit undisturbed, 7 * 60)
-  grown = world.outbreak.colony.swimmers[child]
-  expect grown == undisturbed.outbreak.colony.swimmers[child] and grown.errand is :straying
-
-  trail = Trail(world.outbreak, :swimmer(child))
-  points = trail.points(world.outbreak)
-  expect points[1..3] == [stop, world.outbreak.colony.births[parent].at]
-  expect points.last() == world.outbreak.edition.misprint()
-}
-
-test "lifting the child ends nothing" {
-  var (world, slot, stop) = mid_dance(8)
-  carry_off(edit world, child_at(world, stop))
-  pass_ticks(edit world, 2 * 60)
-  expect stop_at(world, stop).is_courted
-    and stop_at(world, stop).blushes_until > world.outbreak.time() + 1
-  expect world.outbreak.colony.swimmers[slot].errand is :courting(_)
-}
-
-// World's claim doesn't say where a suitor is, or that Courtship finds a dance whenever there is
-// one.
-test "however many suitors are carried off, Courtship goes to the newest dance that's left" {
-  set_time_limit(120s)
-  seed = each(2, 42, 999_999)
-  var world = dawn(seed), rng = random.new(seed), lifted = Set<Int>()
-  pass_ticks(edit world, 20 * 60)
-  for _ in 0..600 {
-    beats = rng.below(12)
-    found = world.outbreak.colony.swimmers.find_where(
-      one => one.errand is :courting(_) and one.beats == beats
-    )
-    if found is some(slot) and rng.chance(0.25) {
-      move_between(edit world, place_of(world, slot), place_of(world, slot) + vec2(0, 30))
-      if world.last_carried == slot { lifted.add(beats) }
-    }
-
-    expect_newest_dance(world)
-    pass_ticks(edit world, rng.below(20))
-  }
-
-  // They were lifted on their way, and at every beat of the dance.
-  expect lifted.size == 12
-}
-
-fn expect_newest_dance(world: World) {
-  dancers =
-    world.outbreak.colony.swimmers.filter(one => one.errand is :courting(_) and one.beats > 0)
-  shot = tour.courtship_shot(world.outbreak)
-  expect (shot is none) == dancers.is_empty()
-  began = dancers.map(one => one.glide.start - F32(one.beats)).max() else return
-  expect dancers.any(
-    one => one.glide.start - F32(one.beats) > began - 0.01
-      and shot is some(seen)
-      and (one.at() - seen.center).length() < 2.1
-  )
 }
 
 test "on any seed, the opening view has page three's story and the misprint in the clearing" {
@@ -438,63 +280,4 @@ test "once the viewer has moved the camera, a resize doesn't take it back to the
   steered = copy world.camera
   world.resize(vec2(640, 342), Clearing { low: vec2(248, 0), high: vec2(640, 342) })
   expect world.camera == Camera { ..steered, window: vec2(640, 342) }
-}
-
-// Seed 1 after this many seconds, once this gap's mark has been dropped on page three's small
-// print.
-fn held_at(seconds: Int, gap: Int) -> World {
-  var world = dawn()
-  pass_ticks(edit world, seconds * 60)
-  move_between(edit world, gap_of(world, page_three, gap), world.outbreak.edition.misprint())
-  expect is_held(world)
-  world
-}
-
-test "a touch on a headline's comma holds nothing, and nor does a third that's dropped on it" {
-  var world = dawn()
-  pass_ticks(edit world, 25 * 60)
-  tap_at(edit world, gap_of(world, page_three, each(0, 1)))
-  expect world.trail is not none and not is_held(world)
-
-  move_between(edit world, world.outbreak.edition.misprint(), gap_of(world, page_three, 2))
-  expect world.last_carried == 0 and not is_held(world)
-}
-
-test "a touch on the pin ends its own story's hold, but a drag from it only moves the view" {
-  var world = held_at(25, 0)
-  morning.set_in(edit world.outbreak, :comma, 5, 1)
-  (pin, before) = (holding.pin_place(world.outbreak, page_three), copy world.camera)
-  press_at(edit world, pin)
-  world.obey(:drag(world.camera.to_window(pin) + 30, vec2(30, 30)))
-  world.obey(:release(false))
-  expect is_held(world) and world.camera != before
-
-  tap_at(edit world, pin + vec2(0, 10))
-  expect is_held(world)
-  tap_at(edit world, pin + vec2(each(0, 3, -5), 0))
-  expect not is_held(world) and is_held(world, 5)
-}
-
-test "however brief a hold was, the headline's marks have their whole stay after it" {
-  var world = held_at(40, 1)
-  slot = morning.lodger(world.outbreak, page_three, 0)
-  expect world.outbreak.colony.swimmers[slot].beats > 25
-  pass_ticks(edit world, each(0, 1, 59, 60, 61, 600))
-  tap_at(edit world, holding.pin_place(world.outbreak, page_three))
-  pass_ticks(edit world, 25 * 60)
-  expect morning.lodger(world.outbreak, page_three, 0) == slot
-  pass_ticks(edit world, 11 * 60)
-  expect world.outbreak.colony.swimmers[slot].errand is not :lodged(_)
-}
-
-test "Enter sets down what the keys hold, and doesn't touch the pin that this brings" {
-  var world = dawn()
-  world.obey(:lift_or_set_down)
-  pin = holding.pin_place(world.outbreak, page_three)
-  world.obey(
-    :pan(world.camera.window / 2, world.camera.window / 2 - world.camera.to_window(pin), 1)
-  )
-  world.tick()
-  tap_at(edit world, pin)
-  expect is_held(world)
 }

@@ -56,6 +56,13 @@ pub fn place_of(world: World, slot: Size) -> Vec2 {
   world.outbreak.colony.swimmers[slot].glide.pose_at(world.outbreak.time()).at
 }
 
+// The slot of a comma that's swimming down a gutter.
+pub fn in_gutter(world: World) -> Size {
+  world.outbreak.colony.swimmers.find_where(
+    one => one.mark == :comma and one.errand is :cruising(_)
+  ) else panic("the gutters are empty")
+}
+
 pub fn is_held(world: World, sheet: Size = page_three) -> Bool {
   holding.is_held(world.outbreak, sheet)
 }

@@ -4,6 +4,7 @@ import math
 import shading { Vec2, vec2 }
 import test_tabs { BoundingBox, BrowserTab, TestColor, css, open_blank_tab, wait }
 import ../../camera { Camera, Clearing, Shot }
+import ../../life/holding
 import ../../life/lodging
 import ../../life/outbreak { Outbreak }
 import ../../life/swimmer { Berth }
@@ -174,3 +175,8 @@ pub fn is_yellow(color: TestColor) -> Bool { min(color.r, color.g) > color.b + 8
 
 // Bare paper, even in the shade of the window.
 pub fn is_pale(color: TestColor) -> Bool { min(color.r, min(color.g, color.b)) > 140 }
+
+// On seed 1.
+pub fn shows_pin(tab: BrowserTab, camera: Camera) -> Bool {
+  is_red(color_at(tab, camera.to_window(holding.pin_place(Outbreak(1), page_three))))
+}

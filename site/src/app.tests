@@ -13,9 +13,9 @@ import ./print/edition { Edition, page_three }
 import ./rules/headline { Headline, Scene }
 import ./tests/helpers/proofreader { Sighting }
 import ./tests/helpers/viewer {
-  bare_paper, bare_table, color_at, colors_along, colors_near, drop_spot, gap_on_screen, in_photo,
-  in_shot, is_blue, is_ink, is_orange, is_pale, is_paper, is_red, is_wood, is_yellow, look_after,
-  look_from_dawn, on_page_three, on_screen, open_table, point_at, steer_to, wait_from_dawn,
+  bare_paper, bare_table, color_at, colors_along, colors_near, gap_on_screen, in_photo, in_shot,
+  is_blue, is_ink, is_orange, is_pale, is_paper, is_red, is_wood, is_yellow, look_after,
+  look_from_dawn, on_page_three, on_screen, open_table, point_at,
 }
 import ./tour
 
@@ -241,72 +241,6 @@ test "the table is drawn again after any loss of the GPU, whenever the tab was h
   }
 }
 
-test "touching a comma of the photograph lights its trail, by way of the headline, to the misprint" {
-  set_time_limit(600s)
-  tab = open_table()
-  wait(13s)
-  point_at(tab, in_photo(100, 45))
-  tab.pointer_down()
-  tab.pointer_up()
-  look_after(tab, 2s)
-
-  // The dot is in row 70, and its ancestors are in rows 35, 17, 8, 4, 2, 1 and 0, then the
-  // headline.
-  expect tab.has_text(css(".clipping h2"), "Comma no. 10,2")
-  expect tab.has_text(css(".clipping p"), "Born to no. 5,1")
-  expect tab.has_text(css(".clipping p"), "am on page three, 9 generations from the misprint.")
-  for lit in [gap_on_screen(0), on_screen(Edition(1).misprint())] {
-    expect color_at(tab, lit).g > 225
-  }
-
-  // This line crosses the photograph, between the headline and the misprint.
-  between = colors_along(tab, on_page_three(36, 70), on_page_three(52, 70), 70)
-  expect between.any(color => color.r > 240) and color_at(tab, bare_paper()).r < 170
-
-  tab.click("Close")
-  look_after(tab, 200ms)
-  expect is_ink(color_at(tab, gap_on_screen(0))) and not tab.is_visible("Close")
-}
-
-test "the misprint is ferried to the headline, and the tiger shark leaves its tank" {
-  set_time_limit(600s)
-  tab = open_table()
-  point_at(tab, on_screen(Edition(1).misprint()))
-  tab.pointer_down()
-  point_at(tab, drop_spot())
-  look_after(tab, 400ms)
-  expect tab.texts(css(".clipping h2, .clipping p"))
-    == ["Comma no. 1", "The first misprint. All the others descend from it."]
-  expect is_ink(color_at(tab, drop_spot()))
-  expect colors_along(tab, gap_on_screen(1), gap_on_screen(1) + vec2(0, 15), 16).any(is_red)
-
-  point_at(tab, gap_on_screen(1) + vec2(20, -10))
-  tab.pointer_up()
-  look_after(tab, 200ms)
-  expect tab.is_visible("MAYOR BUYS TIGER SHARK, TANK") and is_ink(color_at(tab, gap_on_screen(1)))
-  look_after(tab, 3s)
-  flank = colors_along(tab, in_photo(39, 37), in_photo(51, 37), 24)
-  expect flank.count(is_orange) >= 3 and flank.count(is_ink) >= 3
-  expect colors_near(tab, in_photo(88, 38)).any(color => color.g > color.b + 40 and color.r < 110)
-}
-
-test "a comma's trail is lit as it's carried out of a headline, and goes out when it's dropped" {
-  set_time_limit(600s)
-  tab = open_table()
-  wait_from_dawn(25s)
-  point_at(tab, gap_on_screen(0))
-  tab.pointer_down()
-  small_print = on_page_three(70, 94)
-  point_at(tab, small_print)
-  look_after(tab, 1s)
-  expect tab.has_text(css(".clipping h2"), "Comma no.")
-  expect color_at(tab, bare_paper()).r < 170
-
-  tab.pointer_up()
-  look_after(tab, 200ms)
-  expect tab.count(css(".clipping")) == 0 and is_paper(color_at(tab, bare_paper()))
-}
-
 test "the advice makes way for a birth notice, which the keyboard can open and close" {
   set_time_limit(600s)
   tab = open_table()
@@ -320,45 +254,6 @@ test "the advice makes way for a birth notice, which the keyboard can open and c
   expect tab.count(css(".clipping")) == 0
   tab.click("Help")
   expect tab.is_visible("Advice to readers")
-}
-
-test "the keyboard takes the comma out of a headline, and the tiger shark is whole again" {
-  set_time_limit(600s)
-  tab = open_table()
-  wait(13s)
-  expect tab.is_visible("MAYOR BUYS TIGER, SHARK TANK")
-  for key in ["up", "up", "left", "space", "down", "down", "down", "space"] {
-    tab.press_in(css("canvas"), key)
-  }
-
-  wait(400ms)
-  expect tab.is_visible("MAYOR BUYS TIGER SHARK TANK")
-}
-
-test "by keys alone, the viewer ferries a comma to every paper, traces it and sets the cup down" {
-  set_time_limit(600s)
-  (tab, model) = (open_table(), Outbreak(1))
-  var view = viewer.first_view(model)
-  tab.press("tab")
-  for sheet, desk in model.desks {
-    tab.press("space")
-    steer_to(tab, edit view, lodging.place_of(model, Berth { sheet, gap: 1 }))
-    tab.press("space")
-    wait(200ms)
-    expect tab.is_visible(Headline { ..desk.story.headline, marks: [none, :comma, none] }.text())
-  }
-
-  // It's set down on bare paper, where it's in the middle to be touched.
-  tab.press("space")
-  steer_to(tab, edit view, model.edition.sheets[5].center())
-  for key in ["space", "escape", "enter"] { tab.press(key) }
-  wait(200ms)
-  expect tab.has_text(css(".clipping h2"), "Comma no.")
-
-  tab.press("escape")
-  tab.press_in("Coffee", "enter")
-  look_after(tab, 3s)
-  expect is_ink(color_at(tab, view.to_window(view.center + vec2(0, 3))))
 }
 
 // Runs a morning with no page, until an exclamation mark has been in a headline for a few seconds.

@@ -1,12 +1,73 @@
-// Whether "Show its whole trail" shows all of it, going only by what's on the screen.
+// "Show its whole trail" brings all of a trail into view, clear of the notices and the zoom
+// buttons.
+import random { Rng }
 import shading { Vec2, vec2 }
 import test_tabs { BoundingBox, BrowserTab, css, wait }
-import ./camera { Camera, whole_table }
-import ./print/edition { Edition, page_three }
-import ./print/layout { page_size, photo_size }
-import ./tests/helpers/viewer { color_at, look_after, open_table, wait_from_dawn }
+import ../camera { Camera, Clearing, whole_table }
+import ../life/trail { course_through }
+import ../print/edition { Edition, Seed, page_three }
+import ../print/layout { page_size, photo_size }
+import ../world { World }
+import ./helpers/player { dawn, pass_ticks }
+import ./helpers/viewer { color_at, look_after, open_table, wait_from_dawn }
 
-with test_tabs
+// Two seconds after "Show its whole trail", the trail as it lay and the misprint's ring are in the
+// clearing, with room for their glow. A touch on the table then moves nothing.
+fn expect_trail_in_clearing(edit world: World, clearing: Clearing) {
+  lit = world.trail else panic("no trail is lit")
+  ring = [world.outbreak.edition.misprint() - 2.8, world.outbreak.edition.misprint() + 2.8]
+  places = course_through(lit.points(world.outbreak)) + ring
+  world.obey(:show_trail(clearing))
+  pass_ticks(edit world, 120)
+  for at in places.map(place => world.camera.to_window(place)) {
+    expect at.max(clearing.low + 12).min(clearing.high - 12) == at
+  }
+
+  arrived = copy world.camera
+  world.obey(:pan(clearing.low, Vec2.zero(), 1))
+  expect (world.camera.to_window(places[0]) - arrived.to_window(places[0])).length() < 0.1
+}
+
+// Moves the view by up to this many windows each way.
+fn pan_at_random(edit world: World, edit rng: Rng, reach: F32) {
+  way = vec2(F32(rng.float()), F32(rng.float())) * 2 - 1
+  world.obey(:pan(world.camera.window / 2, way * world.camera.window * reach, 1))
+}
+
+test "in any window, the whole trail is shown of a mark that's swimming, in hand or far from home" {
+  set_time_limit(240s)
+  seed: Seed = each(1, 42)
+  var world = dawn(seed), rng = random.new(seed), shown = 0
+  pass_ticks(edit world, 45 * 60)
+  for round in 0..60 {
+    spare = vec2(F32(rng.below(25).pow(2)), F32(rng.below(25).pow(2)))
+    (window, low) = if round % 2 == 0 {
+      (vec2(320, 528) + spare, vec2(0, 256))
+    } else {
+      (vec2(640, 342) + spare, vec2(248, 0))
+    }
+
+    clearing = Clearing { low, high: window - vec2(0, 40) }
+    world.resize(window, clearing)
+    world.obey(:show_table)
+    pass_ticks(edit world, 30)
+    pan_at_random(edit world, edit rng, 0.3)
+    world.obey(:lift_or_set_down)
+    if rng.chance(0.5) { pan_at_random(edit world, edit rng, 1) }
+    pass_ticks(edit world, 1)
+    if rng.chance(0.5) { world.obey(:lift_or_set_down) }
+
+    // A mark that was set in a headline, or taken from one, has put its trail out.
+    if world.trail is none { continue }
+    expect_trail_in_clearing(edit world, clearing)
+    world.obey(:release(false))
+    shown += 1
+  }
+
+  expect shown > 50
+}
+
+// ## Going only by what's on the screen
 
 // The room is dim around a trail that has just been lit, so nothing else is this bright.
 fn is_lit(tab: BrowserTab, at: Vec2) -> Bool { color_at(tab, at).r > 200 }
@@ -52,7 +113,7 @@ fn expect_whole_trail(tab: BrowserTab) {
   expect not covers.any(cover => cover.overlaps(spot))
 }
 
-test "on a small phone, the trail of comma no. 58,716 is clear of its birth notice" {
+test "on a small phone, the trail of comma no. 58,716 is clear of its birth notice" with test_tabs {
   set_time_limit(600s)
   tab = open_table(width: 320, height: 600)
   wait_from_dawn(40s)
@@ -76,7 +137,8 @@ fn light_mark_at(tab: BrowserTab, place: Vec2) {
   }
 }
 
-test "after breakfast, the trail of a mark on any sheet is clear of the notices and the zoom buttons" {
+test "after breakfast, the trail of a mark on any sheet is clear of the notices and the zoom buttons"
+    with test_tabs {
   set_time_limit(1200s)
   (tab, sheets) = (open_table(each("/", "/?seed=abc")), Edition(1).sheets)
   gutters = sheets.map(

@@ -14,7 +14,7 @@ import ./camera { Clearing }
 import ./controls { Bar, Help, NoSuchEdition, Notice, Table }
 import ./double_click
 import ./draw/painter { Painter }
-import ./print/edition { Seed, page_three }
+import ./print/edition { page_three, parse_seed }
 import ./world { Command, World }
 
 // A page is only torn out of the scrapbook once the viewer has said yes.
@@ -32,8 +32,6 @@ var clearing: HTMLElement? = none
 var trail_clearing: HTMLElement? = none
 live asked_seed = router.query("seed")
 live seed = parse_seed(@asked_seed) else 1
-
-fn parse_seed(text: Text?) -> Seed? { Seed.of(try (try text).to_int()) }
 
 // A browser may take its GPU away, as after a long sleep, and then have none for a while.
 task find_gpu {

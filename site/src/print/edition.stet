@@ -46,6 +46,8 @@ pub fn Edition.new(seed: Seed) -> Edition {
   Edition { seed, sheets, news: gather_news(edit rng, seed) }
 }
 
+pub fn parse_seed(text: Text?) -> Seed? { Seed.of(try (try text).to_int()) }
+
 // The seed for a new edition, from a random number.
 pub fn another_seed(current: Seed, roll: Roll) -> Seed {
   claim result != current

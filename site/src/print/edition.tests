@@ -17,3 +17,5 @@ test "every sheet has room to breed and stops to court, and its print keeps insi
     expect sheet.print.letters.all(letter => 7 <= letter.at.x <= 113 and letter.at.y < 142)
   }
 }
+
+expect parse_seed(each("0", "-3", "tea", "1000000", "")) is none

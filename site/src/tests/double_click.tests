@@ -1,13 +1,14 @@
+// A double click only closes the book, and its second half doesn't reach what lies under it.
 import shading { Vec2, vec2 }
 import test_tabs { BrowserTab, css, wait }
-import ./life/holding
-import ./life/outbreak { Outbreak }
-import ./print/display { headline_letters }
-import ./print/edition { page_three }
-import ./rules/headline { mayors_headline }
-import ./tests/helpers/collector { store_clipping }
-import ./tests/helpers/proofreader { Sighting }
-import ./tests/helpers/viewer { look_after, open_table, opening_view, wait_from_dawn }
+import ../life/holding
+import ../life/outbreak { Outbreak }
+import ../print/display { headline_letters }
+import ../print/edition { page_three }
+import ../rules/headline { mayors_headline }
+import ./helpers/collector { store_clipping }
+import ./helpers/proofreader { Sighting }
+import ./helpers/viewer { look_after, open_table, opening_view, wait_from_dawn }
 
 with test_tabs
 

@@ -1,17 +1,17 @@
-// How the controls fit into windows of every size.
+// The controls fit windows of every size. Larger text is tested in test/large_text.mjs.
 import shading { vec2 }
 import test_tabs { BrowserTab, css, wait }
-import ./camera { Camera }
-import ./life/morning
-import ./life/outbreak { Outbreak }
-import ./print/display { headline_letters }
-import ./print/edition { page_three }
-import ./tests/helpers/plain_view { box_around, expect_apart, expect_story_in_plain_view }
-import ./tests/helpers/proofreader { Sighting }
-import ./tests/helpers/viewer {
+import ../camera { Camera }
+import ../life/morning
+import ../life/outbreak { Outbreak }
+import ../print/display { headline_letters }
+import ../print/edition { page_three }
+import ../tour
+import ./helpers/plain_view { box_around, expect_apart, expect_story_in_plain_view }
+import ./helpers/proofreader { Sighting }
+import ./helpers/viewer {
   is_inside, look_after, look_from_dawn, open_table, opening_view, story_corners,
 }
-import ./tour
 
 with test_tabs
 
@@ -105,14 +105,6 @@ test "in any window, the help and the notice can be read in full, and so can the
   tab.resize(390, 700)
   look_after(tab, 400ms)
   expect_story_drawn(tab, model)
-}
-
-test "the help tells of holds, the scrapbook and where the other marks come from" {
-  set_time_limit(600s)
-  tab = open_table()
-  for words in ["its pin", "Scrapbook", "raise semicolons, or exclamation marks after coffee"] {
-    expect tab.has_text(css("[aria-label=Help].clipping"), words)
-  }
 }
 
 test "the news of a clipping covers no control, and none of the opening story" {

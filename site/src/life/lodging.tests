@@ -1,7 +1,7 @@
 import ../rules/lineage { misprint }
 import ./ferry
 import ./halftone { dot_count }
-import ./morning { add_mark, outbreak_after, run }
+import ./morning { add_mark, headline_on, outbreak_after, run }
 
 test "left alone, page three tells the mayor's story a comma at a time" {
   var outbreak = Outbreak(1), told = List<Text>()
@@ -58,6 +58,29 @@ test "on every sheet, a picture has settled within 160 ticks of its headline's l
   }
 
   expect changed_at.all(tick => tick > 100 * ticks_per_beat)
+}
+
+test "as the next story is printed, its picture swarms, changes at the height, and settles" {
+  var outbreak = outbreak_after(95, seed: 42)
+  while headline_on(outbreak, page_three) != "PIRATE WINS SUN FLOWER HOUSE" {
+    expect outbreak.desks[page_three].story.unrest == 0 and outbreak.time() < 96
+    outbreak.tick()
+  }
+
+  expect outbreak.time() > 95
+  for ticks in 0..=160 {
+    story = outbreak.desks[page_three].story
+    expect (story.swarm() > 0) == (ticks < 160)
+    if ticks == 80 { expect story.swarm() == 1 }
+    expect story.pictured.caption()
+      == if ticks < 80 {
+        "The chef is out walking a cat fish balloon."
+      } else {
+        "The pirate has won a sun flower house."
+      }
+
+    outbreak.tick()
+  }
 }
 
 test "a mark that isn't a comma neither breeds in a headline nor hatches its photograph" {

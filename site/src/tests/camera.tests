@@ -2,11 +2,15 @@
 import shading { Vec2, vec2 }
 import test_tabs { css, wait }
 import ../camera { Camera, Clearing, whole_table }
+import ../life/morning
+import ../print/display { headline_letters }
 import ../print/edition { Edition, page_three }
 import ../world
 import ./helpers/player { dawn, pass_ticks, press_at }
+import ./helpers/proofreader { Sighting }
 import ./helpers/viewer {
-  bare_table, color_at, in_shot, is_paper, is_wood, look_after, open_table, point_at, story_corners,
+  bare_table, color_at, in_shot, is_paper, is_wood, look_after, look_from_dawn, open_table,
+  opening_view, point_at, story_corners,
 }
 
 test "on any seed, the opening view has page three's story and the misprint in the clearing" {
@@ -115,4 +119,20 @@ test "the wheel zooms out, and a pinch zooms in without picking anything up" wit
   tab.finger_up(finger: 2)
   look_after(tab, 200ms)
   expect not is_wood(color_at(tab, vec2(490, 40))) and tab.count(css(".clipping")) == 0
+}
+
+test "in a browser that asks for reduced motion, there's no tour until Tour is pressed"
+    with test_tabs {
+  set_time_limit(600s)
+  (tab, model) = (open_table(has_reduced_motion: true), morning.outbreak_after(45))
+  expect tab.attribute("Tour", "aria-pressed") == "false"
+  look_from_dawn(tab, 45s)
+  (sheet, headline) = (model.edition.sheets[page_three], model.desks[page_three].story.headline)
+  seen = Sighting { tab, camera: opening_view(tab, model), sheet }
+  expect seen.legibility(headline_letters(sheet.layout, headline)) > 90
+  expect is_wood(color_at(tab, bare_table())) and tab.attribute("Tour", "aria-pressed") == "false"
+
+  tab.click("Tour")
+  wait(200ms)
+  expect tab.attribute("Tour", "aria-pressed") == "true"
 }

@@ -2,8 +2,9 @@
 import shading { vec2 }
 import test_tabs { wait }
 import ../life/cup { saucer }
-import ../world
-import ./helpers/player { dawn, move_between, pass_ticks, press_at }
+import ../print/layout { page_size }
+import ../world { World }
+import ./helpers/player { dawn, move_between, pass_ticks, press_at, tap_at }
 import ./helpers/viewer {
   color_at, colors_along, colors_around, is_ink, is_paper, look_after, on_page_three, open_table,
   point_at,
@@ -13,6 +14,42 @@ test "the cup can be picked up by its handle" {
   var world = dawn()
   press_at(edit world, saucer + vec2(16, -12))
   expect world.grip is :cup
+}
+
+// What the cup is standing on at this time since dawn.
+fn under_cup_at(edit world: World, seconds: Int) -> Text {
+  pass_ticks(edit world, seconds * 60 - world.outbreak.ticks)
+  (cup, edition) = (world.outbreak.cup, world.outbreak.edition)
+  if cup.stands_at(saucer) { return "its saucer" }
+
+  sheet = edition.sheets[edition.nearest_sheet(cup.at)]
+  on_sheet = sheet.placement.from_table(cup.at)
+  expect cup.lift == 0 and 0 < on_sheet.x < page_size.x and 0 < on_sheet.y < page_size.y
+  sheet.name()
+}
+
+const cup_rounds = [
+  (99, "its saucer"),
+  (105, "The Early Colon"),
+  (129, "The Early Colon"),
+  (135, "its saucer"),
+  (239, "its saucer"),
+  (245, "The Royal Proof"),
+]
+
+test "left alone, an unseen reader leaves the cup on a paper for a while, and later on another" {
+  set_time_limit(120s)
+  var world = dawn()
+  for (seconds, place) in cup_rounds { expect under_cup_at(edit world, seconds) == place }
+}
+
+test "once the viewer has tapped the cup, it stays on its saucer and leaves no ring" {
+  set_time_limit(120s)
+  var world = dawn()
+  pass_ticks(edit world, 60 * 60)
+  tap_at(edit world, saucer)
+  for (seconds, _) in cup_rounds { expect under_cup_at(edit world, seconds) == "its saucer" }
+  expect world.outbreak.cup.rings.is_empty()
 }
 
 test "the misprint stays in sight while it jostles at the coffee" {

@@ -1,6 +1,6 @@
 // What the help says, and when it's shown.
 import test_tabs { css, wait }
-import ./helpers/viewer { open_table }
+import ./helpers/viewer { open_table, wait_from_dawn }
 
 with test_tabs
 
@@ -25,4 +25,13 @@ test "the advice makes way for a birth notice, which the keyboard can open and c
   expect tab.count(css(".clipping")) == 0
   tab.click("Help")
   expect tab.is_visible("Advice to readers")
+}
+
+test "left alone, the help is open at 24 seconds, and gone at 26" {
+  set_time_limit(600s)
+  tab = open_table()
+  wait_from_dawn(24s)
+  expect tab.is_visible("Advice to readers")
+  wait(2s)
+  expect not tab.is_visible("Advice to readers")
 }

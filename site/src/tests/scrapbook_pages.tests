@@ -164,3 +164,32 @@ test "on a small phone, every clipping can be reached and read without scrolling
     expect not tab.overflows_horizontally(css(".book, .pages, .leaf, .cutting, .banner"))
   }
 }
+
+test "the last of five pages is scrolled to and torn out, and the other four stay in their order" {
+  set_time_limit(600s)
+  stories = [
+    tiger_shark_tank,
+    Headline { ..tiger_shark_tank, person: :queen },
+    Headline { ..tiger_shark_tank, verb: :wins },
+    Headline { ..tiger_shark_tank, pair: :cat_fish },
+    Headline { ..tiger_shark_tank, holder: :hat },
+  ]
+  tab = open_book_of(stories, 980, 500)
+  tab.scroll_by(css(".pages"), 0, 20_000)
+  wait(2s)
+  tab.click("Tear out MAYOR BUYS TIGER SHARK TANK")
+  tab.click("Tear it out")
+  wait(1s)
+  others: List<Text> = [
+    "MAYOR BUYS TIGER SHARK HAT",
+    "MAYOR BUYS CAT FISH TANK",
+    "MAYOR WINS TIGER SHARK TANK",
+    "QUEEN BUYS TIGER SHARK TANK",
+  ]
+  expect tab.texts(css(".leaf h3")) == others
+
+  tab.reload()
+  wait(1s)
+  tab.click("Scrapbook")
+  expect tab.texts(css(".leaf h3")) == others
+}

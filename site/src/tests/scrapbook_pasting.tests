@@ -8,10 +8,11 @@ import ../life/outbreak
 import ../life/spares
 import ../life/swimmer { Berth }
 import ../print/edition { page_three }
-import ../rules/headline { Mark }
+import ../rules/headline { Mark, mayors_headline }
 import ../rules/scrapbook { all_readings }
 import ./helpers/collector {
-  color_in_photo, cuttings_in, lift_out, mayors_clipping, pages_in, toasts_in,
+  color_in_photo, cuttings_in, lift_out, make_mayors_clipping, mayors_clipping, pages_in,
+  store_clipping, toasts_in,
 }
 import ./helpers/proofreader
 import ./helpers/viewer { drag, drop_spot, gap_on_screen, open_table, wait_from_dawn }
@@ -102,6 +103,35 @@ test "only a new reading that settles while its story is held is pasted in" {
     "MAYOR BUYS TIGER SHARK TANK The mayor now owns a tiger shark tank. Edition 1",
     "MAYOR BUYS TIGER, SHARK TANK The mayor now owns a tiger and a shark tank. Edition 1",
   ]
+}
+
+test "a reading whose page was torn out is pasted in again, with the edition where it's made now" {
+  set_time_limit(600s)
+  tab = open_table()
+  store_clipping(tab, mayors_headline(none, :comma), 42)
+  tab.click("Scrapbook")
+  tab.click("Tear out MAYOR BUYS TIGER SHARK TANK")
+  tab.click("Tear it out")
+  expect cuttings_in(tab) == []
+  tab.click("Close the scrapbook")
+
+  make_mayors_clipping(tab)
+  expect toasts_in(tab) == ["Pasted in: 1 of 18"]
+  tab.click("Scrapbook")
+  expect cuttings_in(tab) == [mayors_clipping]
+}
+
+test "a clipping's link to the edition that's on the table closes the book, and the morning goes on" {
+  set_time_limit(600s)
+  tab = open_table("/?seed=42")
+  store_clipping(tab, mayors_headline(none, :comma), 42)
+  wait_from_dawn(60s)
+  expect tab.texts(css(".census time")) == ["6:45 am"]
+  tab.click("Scrapbook")
+  tab.click("Edition 42")
+  expect not tab.is_visible(role(:dialog, "Scrapbook"))
+  wait(4s)
+  expect tab.texts(css(".census time")) == ["6:50 am"]
 }
 
 // A color in the photograph in one of the first page's places.

@@ -176,3 +176,22 @@ test "with rubbish in place of a clipping, the morning starts, and the book says
   expect cuttings_in(tab) == [mayors_clipping] and troubles_in(tab) == [couldnt_read]
   expect tab.stored_file(key)?.text() == rubbish
 }
+
+test "making a reading again in the same edition replaces its rubbish, and the warning goes" {
+  set_time_limit(600s)
+  tab = open_table()
+  tab.store_file("scrapbook/MAYOR BUYS TIGER SHARK, TANK 1", "rubbish".bytes)
+  tab.click("Scrapbook")
+  expect troubles_in(tab) == [couldnt_read]
+  tab.press("escape")
+
+  make_mayors_clipping(tab)
+  expect toasts_in(tab) == ["Pasted in: 1 of 18"]
+  tab.click("Scrapbook")
+  expect cuttings_in(tab) == [mayors_clipping] and troubles_in(tab) == []
+
+  tab.reload()
+  wait(1s)
+  tab.click("Scrapbook")
+  expect cuttings_in(tab) == [mayors_clipping] and troubles_in(tab) == []
+}

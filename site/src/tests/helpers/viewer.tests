@@ -23,9 +23,11 @@ pub fn open_table(
   width: Int = 980,
   height: Int = 500,
   has_touch_screen: Bool = false,
+  has_reduced_motion: Bool = false,
 ) -> BrowserTab {
   tab = open_blank_tab()
   if has_touch_screen { tab.add_touch_screen() }
+  if has_reduced_motion { tab.set_reduced_motion(true) }
   tab.add_gpu()
   tab.resize(width, height)
   tab.set_gpu_drawing(false)

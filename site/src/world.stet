@@ -9,7 +9,7 @@ import ./life/order {
   keeps_holds, reads_as_nearly_as_it_can, reads_what_settled,
 }
 import ./life/outbreak { Outbreak }
-import ./life/revival
+import ./life/putting_back
 import ./life/trail { Subject, Trail, course_through, subject_at }
 import ./print/edition { Seed }
 import ./rules/headline { Headline }
@@ -256,7 +256,7 @@ fn World.move_cup(edit self) {
 fn World.put_back(edit self, headline: Headline) {
   // In the opening view, neither the help nor a notice covers the story.
   @fly_to(@opening.shot())
-  if not revival.put_back(edit @outbreak, headline) { return }
+  if not putting_back.put_back(edit @outbreak, headline) { return }
 
   @revivals += 1
   if @grip is not :swimmer(_) { @trail = none }

@@ -74,10 +74,13 @@ pub fn court(edit outbreak: Outbreak, edit swimmer: Swimmer, index: Size) {
   }
 }
 
-// Its suitor has been taken away, so the stop is free for another.
-pub fn Stop.jilt(edit self, time: F32) {
-  (@is_courted, @promised_until) = (false, time)
-  @blushes_until = min(@blushes_until, time + cooling_seconds)
+// This swimmer is being taken away, so any stop that it was courting is free for another.
+pub fn break_off(edit outbreak: Outbreak, swimmer: Swimmer) {
+  :courting(index) = swimmer.errand else return
+  time = outbreak.time()
+  edit stop = outbreak.stops[swimmer.sheet][index]
+  (stop.is_courted, stop.promised_until) = (false, time)
+  stop.blushes_until = min(stop.blushes_until, time + cooling_seconds)
 }
 
 // The child swims between its parents until it's grown.

@@ -3,11 +3,12 @@ import shading { Vec2, vec2 }
 import ../geometry { box_distance }
 import ../print/layout { page_size }
 import ../rules/headline { Mark, gap_count }
+import ./courtship
 import ./holding
 import ./lodging
 import ./order { holds_what_changed }
 import ./outbreak { Outbreak }
-import ./swimmer { Berth, Glide, Pose, Swimmer }
+import ./swimmer { Berth }
 
 // A fingertip is damp enough to save a mark that's drying up, which gives its trail time to light.
 pub fn moisten(edit outbreak: Outbreak, slot: Size) {
@@ -24,16 +25,14 @@ pub fn lift(edit outbreak: Outbreak, slot: Size) {
     holding.hold(edit outbreak, berth.sheet)
   }
 
-  if swimmer.errand is :courting(stop) { outbreak.stops[swimmer.sheet][stop].jilt(outbreak.time()) }
+  courtship.break_off(edit outbreak, swimmer)
   swimmer.begin(:carried)
   outbreak.colony.swimmers[slot] = swimmer
 }
 
 pub fn carry(edit outbreak: Outbreak, slot: Size, to: Vec2) {
   time = outbreak.time()
-  edit swimmer = outbreak.colony.swimmers[slot]
-  swimmer.glide =
-    Glide.still(Pose { at: to, facing: vec2(0, -1), radius: swimmer.grown_radius() }, time)
+  outbreak.colony.swimmers[slot].put_at(to, time)
 }
 
 // Returns true if it was over a headline that had a gap for it.
@@ -43,19 +42,12 @@ pub fn set_down(edit outbreak: Outbreak, slot: Size) -> Bool {
   var swimmer = outbreak.colony.swimmers[slot]
   swimmer.begin(:straying)
   if berth_under(outbreak, swimmer.mark, swimmer.at()) is some(berth) {
-    set_in(edit outbreak, edit swimmer, berth)
+    lodging.set_in(edit outbreak, edit swimmer, berth)
   }
 
   if swimmer.errand is :lodged(berth) { holding.hold(edit outbreak, berth.sheet) }
   outbreak.colony.swimmers[slot] = swimmer
   swimmer.errand is :lodged(_)
-}
-
-// It's in its gap at once, without swimming there.
-pub fn set_in(edit outbreak: Outbreak, edit swimmer: Swimmer, berth: Berth) {
-  swimmer.glide.to.at = lodging.place_of(outbreak, berth)
-  lodging.settle(edit outbreak, edit swimmer, berth)
-  swimmer.glide = Glide.still(swimmer.glide.to, outbreak.time())
 }
 
 // All the gaps on the table that would take this mark.

@@ -10,7 +10,7 @@ import ./holding { Reading, is_held }
 import ./order { has_its_suitors, has_settled, is_carried, is_in_order, keeps_holds, remembers }
 import ./outbreak { Outbreak }
 import ./shoal { Shoal }
-import ./swimmer { Berth, Swimmer, ticks_per_beat }
+import ./swimmer { Berth, Glide, Swimmer, ticks_per_beat }
 
 pub const headline_radius: F32 = 1.15
 pub const hurry: F32 = 13
@@ -135,7 +135,14 @@ pub fn apply(edit outbreak: Outbreak, edit swimmer: Swimmer, berth: Berth) {
   if swimmer.reach(place_of(outbreak, berth), hurry) { settle(edit outbreak, edit swimmer, berth) }
 }
 
-pub fn settle(edit outbreak: Outbreak, edit swimmer: Swimmer, berth: Berth) {
+// It's in its gap at once, without swimming there.
+pub fn set_in(edit outbreak: Outbreak, edit swimmer: Swimmer, berth: Berth) {
+  swimmer.glide.to.at = place_of(outbreak, berth)
+  settle(edit outbreak, edit swimmer, berth)
+  swimmer.glide = Glide.still(swimmer.glide.to, outbreak.time())
+}
+
+fn settle(edit outbreak: Outbreak, edit swimmer: Swimmer, berth: Berth) {
   if not outbreak.desks[berth.sheet].story.punctuate(berth.gap, swimmer.mark) {
     swimmer.begin(:straying)
     return

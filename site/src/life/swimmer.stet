@@ -131,6 +131,11 @@ pub fn Swimmer.swim_to(edit self, at: Vec2, facing: Vec2, speed: F32) {
   @glide.to = Pose { ..@glide.to, at, facing, speed }
 }
 
+// It's there at once, without swimming, and at its own size.
+pub fn Swimmer.put_at(edit self, at: Vec2, time: F32) {
+  @glide = Glide.still(Pose { at, facing: vec2(0, -1), radius: @grown_radius() }, time)
+}
+
 // Passes itself off as printed type.
 pub fn Swimmer.stand(edit self, up: Vec2, radius: F32) {
   @glide.to = Pose { ..@glide.to, facing: up, radius, wag: 0.14 }

@@ -1,5 +1,5 @@
 // A clipping goes back on page three, and changes no other headline. Which marks it takes, and what
-// follows it, are tested in life/revival.tests.
+// follows it, are tested in life/putting_back.tests.
 import random
 import shading { Vec2, vec2 }
 import test_tabs { BrowserTab, TestColor, css, role, wait }

@@ -3,7 +3,7 @@
 import ../print/edition { page_three }
 import ../rules/headline { Gap, Headline, Mark, gap_count }
 import ../rules/scrapbook { story_of }
-import ./ferry
+import ./courtship
 import ./holding
 import ./lodging
 import ./order {
@@ -73,10 +73,10 @@ fn clear(edit outbreak: Outbreak, gap: Gap) {
   slot = outbreak.colony.swimmers.find_where(one => one.errand == :lodged(berth)) else return
   var swimmer = outbreak.colony.swimmers[slot]
   lodging.leave(edit outbreak, edit swimmer, berth)
-  outbreak.colony.swimmers[slot] = swimmer
 
-  // It shrinks as a lifted one does, or it would read as part of the headline until it swam off.
-  ferry.carry(edit outbreak, slot, swimmer.at())
+  // It shrinks at once, or it would read as part of the headline until it swam off.
+  swimmer.put_at(swimmer.at(), outbreak.time())
+  outbreak.colony.swimmers[slot] = swimmer
 }
 
 fn fill(edit outbreak: Outbreak, gap: Gap, mark: Mark) {
@@ -99,12 +99,9 @@ fn fill(edit outbreak: Outbreak, gap: Gap, mark: Mark) {
 
   berth = Berth { sheet: page_three, gap }
   slot = choose(outbreak, berth, mark) else return
-  ferry.lift(edit outbreak, slot)
-  prove has_its_suitors(outbreak)
-    and is_in_order(outbreak)
-    and identical(outbreak.desks, old outbreak.desks)
   var swimmer = outbreak.colony.swimmers[slot]
-  ferry.set_in(edit outbreak, edit swimmer, berth)
+  courtship.break_off(edit outbreak, swimmer)
+  lodging.set_in(edit outbreak, edit swimmer, berth)
   prove swimmer.sits_in(berth, mark)
   outbreak.colony.swimmers[slot] = swimmer
 }

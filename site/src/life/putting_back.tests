@@ -1,6 +1,7 @@
 import shading { vec2 }
 import ../rules/headline { judges_headline, judges_story, mayors_headline, tiger_shark_tank }
 import ../rules/scrapbook { all_readings }
+import ./ferry
 import ./morning {
   add_mark, expect_headlines_match_lodgers, headline_on, lodger, outbreak_after, run, set_in,
 }

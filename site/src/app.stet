@@ -84,7 +84,8 @@ fn animate(edit world: World, canvas: HTMLCanvasElement) {
 
     for reading in world.take_readings() { book.paste(reading, world.outbreak.edition.seed) }
     graphics.resize_to_display(canvas)
-    painter.draw(world, canvas)
+    moved = world.take_moved()
+    painter.draw(world, moved, canvas)
     @latest = Bulletin(world)
 
     before = now

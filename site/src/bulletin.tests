@@ -70,6 +70,6 @@ test "all morning, the count is of the commas that are swimming, in a headline o
     living =
       world.outbreak.colony.swimmers.count(one => one.mark == :comma and one.errand is not :gone)
     expect living <= commas_in(Bulletin(world).census) <= living + drying
-    if second == 15 { expect world.grip is :swimmer(_) }
+    if second == 15 { expect world.grip is :swimmer(_, _) }
   }
 }

@@ -39,19 +39,23 @@ data Flight { shot: Shot, ease: F32 = 0 }
 
 // What the pointer has hold of. It's only `touching` a mark until it moves, and a pin can't be
 // moved.
-pub type Grip = nothing | touching(Trail) | swimmer(slot: Size) | cup | pin(sheet: Size)
+pub type Grip =
+  | nothing
+  | touching(Trail)
+  | swimmer(slot: Size, is_from_headline: Bool)
+  | cup
+  | pin(sheet: Size)
 
-// The mark that was `last_carried` `is_from_headline` if it was lifted out of one. `revivals`
-// counts the clippings that have changed page three.
+// Which swimmers the viewer has moved between their beats, when the painter wouldn't look for it.
+pub type Moved = nobody | one(slot: Size) | several
+
 pub type World {
   pub readonly outbreak: Outbreak,
   pub readonly camera: Camera,
   pub readonly is_touring: Bool = true,
   pub readonly trail: Trail? = none,
   pub readonly grip: Grip = :nothing,
-  pub readonly last_carried: Size? = none,
-  is_from_headline: Bool = false,
-  pub readonly revivals: Int = 0,
+  moved: Moved = :nobody,
   pointer: Vec2 = Vec2.zero(),
   flight: Flight? = none,
   opening: Camera,
@@ -64,7 +68,7 @@ pub type World {
   claim if @trail is some(lit) { lit.is_true_of(@outbreak) }
   // No mark is in the air but the one that the viewer holds.
   claim every slot: Size {
-    is_carried(@outbreak, slot) == (@grip is :swimmer(held) and held == slot)
+    is_carried(@outbreak, slot) == (@grip is :swimmer(held, _) and held == slot)
   }
 
 pub fn World.new(seed: Seed, window: Vec2) -> World {
@@ -105,6 +109,9 @@ pub fn World.tick(edit self) {
 
 // The readings that the viewer has made since this was last called.
 pub fn World.take_readings(edit self) -> List<Reading> { replace(edit @outbreak.readings, []) }
+
+// Who has been moved since this was last called.
+pub fn World.take_moved(edit self) -> Moved { replace(edit @moved, :nobody) }
 
 pub fn World.obey(edit self, command: Command) {
   claim holds_what_changed(@outbreak, old @outbreak)
@@ -195,29 +202,34 @@ fn World.lift_or_set_down(edit self) {
 }
 
 fn World.lift(edit self, slot: Size) {
-  proved require @grip is not :swimmer(_)
+  proved require @grip is not :swimmer(_, _)
   proved require @outbreak.colony.swimmers.get(slot) is some(one) and one.errand is not :gone
   claim holds_what_changed(@outbreak, old @outbreak)
-  claim @grip is :swimmer(held) and held == slot
+  claim @grip is :swimmer(held, _) and held == slot
 
-  @is_from_headline = @outbreak.colony.swimmers[slot].errand is :lodged(_)
+  is_from_headline = @outbreak.colony.swimmers[slot].errand is :lodged(_)
   ferry.lift(edit @outbreak, slot)
-  @last_carried = slot
-  (@grip, @trail) = (:swimmer(slot), Trail(@outbreak, :swimmer(slot)))
+  @note_moved(slot)
+  (@grip, @trail) = (:swimmer(slot, is_from_headline), Trail(@outbreak, :swimmer(slot)))
 }
 
-fn World.is_carrying(self) -> Bool { @grip is :swimmer(_) | :cup }
+fn World.is_carrying(self) -> Bool { @grip is :swimmer(_, _) | :cup }
 
 fn World.carry(edit self) {
   if @grip is :cup { @outbreak.cup.hold_over(@camera.to_table(@pointer)) }
-  if @grip is :swimmer(slot) {
+  if @grip is :swimmer(slot, _) {
     ferry.carry(edit @outbreak, slot, @camera.to_table(@pointer))
+    @note_moved(slot)
   }
+}
+
+fn World.note_moved(edit self, slot: Size) {
+  @moved = if @moved is :nobody or @moved == :one(slot) { :one(slot) } else { :several }
 }
 
 fn World.release(edit self, is_tap: Bool) {
   claim holds_what_changed(@outbreak, old @outbreak) and @grip is :nothing
-  claim if old @grip is not :swimmer(_) and not is_tap {
+  claim if old @grip is not :swimmer(_, _) and not is_tap {
     identical(@outbreak.desks, old @outbreak.desks)
   }
 
@@ -226,8 +238,11 @@ fn World.release(edit self, is_tap: Bool) {
     :touching(touched) => if is_tap { @light(touched) }
     :cup => @outbreak.cup.let_go()
     :pin(sheet) => if is_tap { holding.unpin(edit @outbreak, sheet) }
-    // The lights come up again, to show the picture changing.
-    :swimmer(slot) => if ferry.set_down(edit @outbreak, slot) or @is_from_headline { @trail = none }
+    :swimmer(slot, is_from_headline) => {
+      // The lights come up again, to show the picture changing.
+      if ferry.set_down(edit @outbreak, slot) or is_from_headline { @trail = none }
+      @note_moved(slot)
+    }
   }
 }
 
@@ -258,8 +273,8 @@ fn World.put_back(edit self, headline: Headline) {
   @fly_to(@opening.shot())
   if not putting_back.put_back(edit @outbreak, headline) { return }
 
-  @revivals += 1
-  if @grip is not :swimmer(_) { @trail = none }
+  @moved = :several
+  if @grip is not :swimmer(_, _) { @trail = none }
 }
 
 fn World.take_the_wheel(edit self) { (@is_touring, @flight) = (false, none) }

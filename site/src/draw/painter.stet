@@ -11,7 +11,7 @@ import ../life/trail { Trail }
 import ../print/display
 import ../print/edition { Edition, sheet_count }
 import ../rules/headline { Mark }
-import ../world { World }
+import ../world { Moved, World }
 import ./annotations
 import ./breakfast { Piece }
 import ./crockery
@@ -32,7 +32,6 @@ pub type Painter {
   standing_type: gpu.Buffer<Sort>,
   features: List<Feature>,
   cohorts: Cohorts,
-  revivals_seen: Int = 0,
 }
 
 pub fn Painter.new(outbreak: Outbreak) -> Painter {
@@ -59,8 +58,8 @@ fn standing_type(edition: Edition) -> List<Sort> {
   )
 }
 
-pub fn Painter.draw(edit self, world: World, canvas: HTMLCanvasElement) {
-  @catch_up(world)
+pub fn Painter.draw(edit self, world: World, moved: Moved, canvas: HTMLCanvasElement) {
+  @catch_up(world, moved)
   var frame = Frame.new(canvas)
   area = world.camera.area()
   lens = Lens { area, pixel_size: area.size.y / F32(frame.height), time: world.outbreak.time() }
@@ -71,12 +70,14 @@ pub fn Painter.draw(edit self, world: World, canvas: HTMLCanvasElement) {
     pass.fill_with_alpha(:multiply, pixel => light.sample(pixel.uv))
     if world.trail is some(trail) {
       draw_trail(edit pass, lens, world.outbreak, trail)
-      if world.grip is :swimmer(_) { ring_vacancies(edit pass, lens, world.outbreak, trail.mark) }
+      if world.grip is :swimmer(_, _) {
+        ring_vacancies(edit pass, lens, world.outbreak, trail.mark)
+      }
     }
   })
 }
 
-fn Painter.catch_up(edit self, world: World) {
+fn Painter.catch_up(edit self, world: World, moved: Moved) {
   claim every index, desk in world.outbreak.desks {
     index < @features.size and @features[index].shows(desk.story)
   }
@@ -84,11 +85,10 @@ fn Painter.catch_up(edit self, world: World) {
   outbreak = world.outbreak
   for index, desk in outbreak.desks { @features[index].catch_up(desk.story) }
   @cohorts.catch_up(outbreak)
-
-  // The viewer can move a swimmer between its beats, and a clipping that's put back moves several.
-  if world.last_carried is some(slot) { @cohorts.refresh(outbreak, slot) }
-  if @revivals_seen != world.revivals {
-    (@cohorts, @revivals_seen) = (Cohorts(outbreak), world.revivals)
+  match moved {
+    :nobody => {}
+    :one(slot) => @cohorts.refresh(outbreak, slot)
+    :several => @cohorts = Cohorts(outbreak)
   }
 }
 

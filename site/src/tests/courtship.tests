@@ -121,7 +121,7 @@ test "however many suitors are carried off, Courtship goes to the newest dance t
     )
     if found is some(slot) and rng.chance(0.25) {
       move_between(edit world, place_of(world, slot), place_of(world, slot) + vec2(0, 30))
-      if world.last_carried == slot { lifted.add(beats) }
+      if world.take_moved() == :one(slot) { lifted.add(beats) }
     }
 
     expect_newest_dance(world)

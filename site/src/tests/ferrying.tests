@@ -5,7 +5,8 @@ import test_tabs { css, wait }
 import ../life/morning { expect_headlines_match_lodgers }
 import ../life/swimmer
 import ../print/edition { Edition, page_three, sheet_count }
-import ../rules/headline { Mark }
+import ../rules/headline { Mark, tiger_shark_tank }
+import ../rules/scrapbook { all_readings }
 import ../world { World }
 import ./helpers/player { dawn, drag_to, gap_of, meddle, move_between, pass_ticks, press_at }
 import ./helpers/viewer {
@@ -100,6 +101,31 @@ test "in a busy morning, the viewer ferries every kind of mark to every paper, a
 
   expect brought.size == removed.size == 3 * sheet_count
   expect world.outbreak.desks.any(desk => desk.reprints > 0)
+}
+
+test "the painter is told of every swimmer that the viewer moves between its beats" {
+  set_time_limit(120s)
+  var world = dawn(), rng = random.new(1), singly = 0, together = 0
+  pass_ticks(edit world, 30 * 60)
+  for _ in 0..400 {
+    _ = world.take_moved()
+    before = world.outbreak.colony.swimmers.map(one => one.glide)
+    for _ in 0..=rng.below(2) { meddle(edit world, edit rng) }
+    if rng.chance(0.1) {
+      world.obey(:put_back(all_readings(tiger_shark_tank)[rng.below(18)]))
+    }
+
+    moved = world.take_moved()
+    for slot, swimmer in world.outbreak.colony.swimmers {
+      if swimmer.glide == before[slot] { continue }
+      expect moved == :one(slot) or moved is :several
+      if moved is :several { together += 1 } else { singly += 1 }
+    }
+
+    pass_ticks(edit world, rng.below(4))
+  }
+
+  expect singly > 50 and together > 50
 }
 
 // ## On the screen

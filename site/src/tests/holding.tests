@@ -31,7 +31,7 @@ test "a touch on a headline's comma holds nothing, and nor does a third that's d
   expect world.trail is not none and not is_held(world)
 
   move_between(edit world, world.outbreak.edition.misprint(), gap_of(world, page_three, 2))
-  expect world.last_carried == 0 and not is_held(world)
+  expect world.take_moved() == :one(0) and not is_held(world)
 }
 
 test "a touch on the pin ends its own story's hold, but a drag from it only moves the view" {

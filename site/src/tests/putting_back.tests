@@ -74,7 +74,7 @@ test "a clipping that's put back puts a trail out, unless the keys are carrying 
   drag_to(edit world, gap_of(world, 5, 0))
   world.obey(:put_back(mayors_headline(:comma, none)))
   expect page_three_of(world) == "MAYOR BUYS TIGER SHARK TANK" and not is_held(world, 5)
-  expect world.grip is :swimmer(0) and world.trail is not none
+  expect world.grip is :swimmer(0, _) and world.trail is not none
 }
 
 test "a busy viewer's clippings go back as nearly as they can, and change no other headline" {

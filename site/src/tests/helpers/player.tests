@@ -45,7 +45,7 @@ pub fn carry_off(edit world: World, slot: Size, is_by_key: Bool = false) {
     drag_to(edit world, world.camera.center)
   }
 
-  expect world.grip is :swimmer(held) and held == slot
+  expect world.grip is :swimmer(held, _) and held == slot
 }
 
 pub fn gap_of(world: World, sheet: Size, gap: Int) -> Vec2 {

@@ -14,7 +14,7 @@ import ./camera { Clearing }
 import ./controls { Bar, Help, NoSuchEdition, Notice, Table }
 import ./double_click
 import ./draw/painter { Painter }
-import ./print/edition { page_three, parse_seed }
+import ./print/edition { parse_seed }
 import ./world { Command, World }
 
 // A page is only torn out of the scrapbook once the viewer has said yes.
@@ -57,11 +57,8 @@ task play {
   loop {
     _ = await Window.next_frame()
 
-    // A clipping needs no aim, so it can be put back unseen.
-    for command in controls.take_commands() {
-      if command is :put_back(_) { pass_on(edit world, command) }
-    }
-
+    // Nothing is being drawn, so the viewer can't have seen what most commands would act on.
+    pass_on(edit world, controls.take_commands().filter(command => command.works_unseen()))
     if @has_gpu == true { await animate(edit world, canvas) }
   }
 }
@@ -76,7 +73,7 @@ fn animate(edit world: World, canvas: HTMLCanvasElement) {
   var now = await Window.next_frame(), unspent = tick_ms / 4
   while @gpus_lost == lost_before {
     if @clearing is some(clearing) { world.resize(size_of(canvas), place_of(clearing)) }
-    for command in controls.take_commands() { pass_on(edit world, command) }
+    pass_on(edit world, controls.take_commands())
     while unspent >= tick_ms {
       world.tick()
       unspent -= tick_ms
@@ -94,11 +91,9 @@ fn animate(edit world: World, canvas: HTMLCanvasElement) {
   }
 }
 
-fn pass_on(edit world: World, command: Command) {
-  world.obey(command)
-  if command is :put_back(wanted) {
-    book.tell_of_missing_marks(wanted, world.outbreak.desks[page_three].story.headline)
-  }
+fn pass_on(edit world: World, asked: [Command]) {
+  for command in asked { world.obey(command) }
+  for shortfall in world.take_shortfalls() { book.tell_of_shortfall(shortfall) }
 }
 
 fn size_of(element: HTMLElement) -> Vec2 {

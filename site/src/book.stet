@@ -10,6 +10,7 @@ import ./life/holding { Reading }
 import ./print/edition { Seed }
 import ./rules/headline { Headline }
 import ./rules/scrapbook { Clipping, Page, reading_count, story_of }
+import ./world { Shortfall }
 
 // The viewer has to hear within two seconds of a clipping that isn't saved.
 const longest_save = 1500ms
@@ -78,12 +79,9 @@ fn put_back(clipping: Clipping) {
   controls.send(:put_back(clipping.headline))
 }
 
-// Says so if page three doesn't read quite as the clipping that was put back.
-pub fn tell_of_missing_marks(wanted: Headline, made: Headline) {
-  names = scrapbook.missing_marks(wanted, made).map(mark => mark.title.lower_ascii())
-  if not names.is_empty() {
-    toasts.show("Put back, but no {names.join(" or ")} was free.")
-  }
+pub fn tell_of_shortfall(shortfall: Shortfall) {
+  names = shortfall.marks.map(mark => mark.title.lower_ascii())
+  toasts.show("Put back, but no {names.join(" or ")} was free.")
 }
 
 // Photographs are printed in turn, skipping any that's no longer wanted.

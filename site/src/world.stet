@@ -11,8 +11,9 @@ import ./life/order {
 import ./life/outbreak { Outbreak }
 import ./life/putting_back
 import ./life/trail { Subject, Trail, course_through, subject_at }
-import ./print/edition { Seed }
-import ./rules/headline { Headline }
+import ./print/edition { Seed, page_three }
+import ./rules/headline { Headline, Mark }
+import ./rules/scrapbook
 import ./tour
 
 const fingertip_pixels: F32 = 20
@@ -33,6 +34,12 @@ pub type Command =
   | move_cup
   | toggle_tour
   | put_back(Headline)
+
+// The rest are aimed at what's on the screen, or only change the view.
+pub fn Command.works_unseen(self) -> Bool { self is :put_back(_) }
+
+// The kinds of mark that a clipping had to be put back without.
+pub data Shortfall { marks: List<Mark> }
 
 // `ease` grows from nothing, so that the camera sets off gently.
 data Flight { shot: Shot, ease: F32 = 0 }
@@ -56,6 +63,7 @@ pub type World {
   pub readonly trail: Trail? = none,
   pub readonly grip: Grip = :nothing,
   moved: Moved = :nobody,
+  shortfalls: List<Shortfall> = [],
   pointer: Vec2 = Vec2.zero(),
   flight: Flight? = none,
   opening: Camera,
@@ -110,6 +118,9 @@ pub fn World.tick(edit self) {
 // The readings that the viewer has made since this was last called.
 pub fn World.take_readings(edit self) -> List<Reading> { replace(edit @outbreak.readings, []) }
 
+// The same, for the clippings that have gone back short of a mark.
+pub fn World.take_shortfalls(edit self) -> List<Shortfall> { replace(edit @shortfalls, []) }
+
 // Who has been moved since this was last called.
 pub fn World.take_moved(edit self) -> Moved { replace(edit @moved, :nobody) }
 
@@ -141,7 +152,7 @@ pub fn World.obey(edit self, command: Command) {
     } else {
       (@is_touring, @flight) = (true, Flight { shot: whole_table })
     }
-    :put_back(headline) => @put_back(headline)
+    :put_back(wanted) => @put_back(wanted)
   }
 }
 
@@ -268,13 +279,16 @@ fn World.move_cup(edit self) {
 }
 
 // The keys may be carrying a mark. It stays in hand, since it could fall into another headline.
-fn World.put_back(edit self, headline: Headline) {
+fn World.put_back(edit self, wanted: Headline) {
   // In the opening view, neither the help nor a notice covers the story.
   @fly_to(@opening.shot())
-  if not putting_back.put_back(edit @outbreak, headline) { return }
+  if putting_back.put_back(edit @outbreak, wanted) {
+    @moved = :several
+    if @grip is not :swimmer(_, _) { @trail = none }
+  }
 
-  @moved = :several
-  if @grip is not :swimmer(_, _) { @trail = none }
+  marks = scrapbook.missing_marks(wanted, @outbreak.desks[page_three].story.headline)
+  if not marks.is_empty() { @shortfalls.push(Shortfall { marks }) }
 }
 
 fn World.take_the_wheel(edit self) { (@is_touring, @flight) = (false, none) }

@@ -90,7 +90,7 @@ pub fn stories_in(clippings: [Clipping]) -> List<Headline> {
   stories
 }
 
-// The kinds of mark that a clipping had to be put back without.
+// The kinds of mark that one headline has in a gap where the other hasn't.
 pub fn missing_marks(wanted: Headline, made: Headline) -> List<Mark> {
   Mark.all.filter(
     mark => [0, 1, 2].any(gap => wanted.marks[gap] == mark and made.marks[gap] != mark)

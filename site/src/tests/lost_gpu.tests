@@ -50,3 +50,17 @@ test "the table is drawn again after any loss of the GPU, whenever the tab was h
     expect is_wood(color_at(tab, bare_table()))
   }
 }
+
+test "a button that's pressed while the GPU is away does nothing when it returns" {
+  set_time_limit(600s)
+  tab = open_table()
+  tab.lose_gpu(3s)
+  wait(1s)
+  tab.click("Tour")
+  wait(5s)
+  expect tab.attribute("Tour", "aria-pressed") == "true"
+
+  tab.click("Tour")
+  wait(200ms)
+  expect tab.attribute("Tour", "aria-pressed") == "false"
+}

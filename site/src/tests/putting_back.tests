@@ -16,7 +16,7 @@ import ../rules/headline {
   Headline, judges_headline, judges_story, mayors_headline, tiger_shark_tank,
 }
 import ../rules/scrapbook { all_readings, story_of }
-import ../world { World }
+import ../world { Shortfall, World }
 import ./helpers/collector { cuttings_in, mayors_clipping, pages_in, store_clipping, toasts_in }
 import ./helpers/plain_view { expect_story_in_plain_view }
 import ./helpers/player { dawn, drag_to, gap_of, is_held, meddle, move_between, pass_ticks, tap_at }
@@ -75,6 +75,15 @@ test "a clipping that's put back puts a trail out, unless the keys are carrying 
   world.obey(:put_back(mayors_headline(:comma, none)))
   expect page_three_of(world) == "MAYOR BUYS TIGER SHARK TANK" and not is_held(world, 5)
   expect world.grip is :swimmer(0, _) and world.trail is not none
+}
+
+test "each clipping that goes back short of a mark is reported once, even if nothing changes" {
+  var world = dawn()
+  short = mayors_headline(:comma, :semicolon, :exclamation)
+  for wanted in [short, short, mayors_headline(:comma, none)] { world.obey(:put_back(wanted)) }
+  missing = Shortfall { marks: [:semicolon, :exclamation] }
+  expect world.take_shortfalls() == [missing, missing]
+  expect world.take_shortfalls() == []
 }
 
 test "a busy viewer's clippings go back as nearly as they can, and change no other headline" {

@@ -9,16 +9,20 @@ import widgets/dialog
 import widgets/toasts { ToastList }
 import widgets/tooltips { Tooltips }
 import ./book { Book }
+import ./book/clippings
+import ./book/messages
 import ./bulletin { Bulletin }
 import ./camera { Clearing }
+import ./commands
 import ./controls { Bar, Help, NoSuchEdition, Notice, Table }
 import ./double_click
 import ./draw/painter { Painter }
-import ./print/edition { parse_seed }
+import ./life/holding { Reading }
+import ./print/edition { Seed, parse_seed }
 import ./world { Command, World }
 
 // A page is only torn out of the scrapbook once the viewer has said yes.
-claim before book.tear_out(_) { dialog.confirm returned true }
+claim before clippings.tear_out(_) { dialog.confirm returned true }
 
 const tick_ms = 1000.0 / 60.0
 
@@ -58,7 +62,7 @@ task play {
     _ = await Window.next_frame()
 
     // Nothing is being drawn, so the viewer can't have seen what most commands would act on.
-    pass_on(edit world, controls.take_commands().filter(command => command.works_unseen()))
+    pass_on(edit world, commands.take_all().filter(command => command.works_unseen()))
     if @has_gpu == true { await animate(edit world, canvas) }
   }
 }
@@ -73,13 +77,13 @@ fn animate(edit world: World, canvas: HTMLCanvasElement) {
   var now = await Window.next_frame(), unspent = tick_ms / 4
   while @gpus_lost == lost_before {
     if @clearing is some(clearing) { world.resize(size_of(canvas), place_of(clearing)) }
-    pass_on(edit world, controls.take_commands())
+    pass_on(edit world, commands.take_all())
     while unspent >= tick_ms {
       world.tick()
       unspent -= tick_ms
     }
 
-    for reading in world.take_readings() { book.paste(reading, world.outbreak.edition.seed) }
+    for reading in world.take_readings() { keep(reading, world.outbreak.edition.seed) }
     graphics.resize_to_display(canvas)
     moved = world.take_moved()
     painter.draw(world, moved, canvas)
@@ -93,7 +97,11 @@ fn animate(edit world: World, canvas: HTMLCanvasElement) {
 
 fn pass_on(edit world: World, asked: [Command]) {
   for command in asked { world.obey(command) }
-  for shortfall in world.take_shortfalls() { book.tell_of_shortfall(shortfall) }
+  for shortfall in world.take_shortfalls() { messages.tell_of_shortfall(shortfall) }
+}
+
+fn keep(reading: Reading, edition: Seed) {
+  if clippings.paste(reading, edition) { messages.tell_of_pasting(reading.headline) }
 }
 
 fn size_of(element: HTMLElement) -> Vec2 {
@@ -106,7 +114,7 @@ fn place_of(clearing: HTMLElement) -> Clearing {
 }
 
 fn show_trail() {
-  if @trail_clearing is some(room) { controls.send(:show_trail(place_of(room))) }
+  if @trail_clearing is some(room) { commands.send(:show_trail(place_of(room))) }
 }
 
 view Page() {
@@ -133,7 +141,7 @@ view Page() {
         <Buttons
           can_zoom_in={news.can_zoom_in}
           can_zoom_out={news.can_zoom_out}
-          on.zoom={controls.send(if value == 0 { :show_table } else { :zoom(F32(value)) })}
+          on.zoom={commands.send(if value == 0 { :show_table } else { :zoom(F32(value)) })}
         />
       }
     </div>

@@ -1,59 +1,16 @@
-// The scrapbook, as it's kept in the browser and shown.
+// The scrapbook, as it's shown.
 import browser
 import icons { Icon }
-import storage
 import widgets/dialog
-import widgets/toasts
-import ./controls
+import ./book/clippings
+import ./book/cover
+import ./commands
 import ./draw/offprint
-import ./life/holding { Reading }
-import ./print/edition { Seed }
 import ./rules/headline { Headline }
-import ./rules/scrapbook { Clipping, Page, reading_count, story_of }
-import ./world { Shortfall }
-
-// The viewer has to hear within two seconds of a clipping that isn't saved.
-const longest_save = 1500ms
+import ./rules/scrapbook { Clipping, Page, reading_count }
 
 // In pixels. It stands in for the height of a page that hasn't been seen yet.
 const typical_page_height = 900.0
-
-// Each clipping is a record of its own, so no tab's save can overwrite another's.
-live saved = storage.records<Clipping>("scrapbook", shows_notice: false)
-live clippings = @saved.all.values()
-
-pub var is_open = false
-
-pub fn open() { @is_open = true }
-
-pub fn paste(reading: Reading, edition: Seed) {
-  Reading { headline, is_hatched } = reading
-  if @clippings.any(clipping => clipping.headline == headline) { return }
-
-  pasted_at = scrapbook.time_to_paste(@clippings, Clock.now())
-  @saved.set("{headline.text()} {edition}", Clipping { headline, is_hatched, edition, pasted_at })
-  tell_of_pasting(Page(story_of(headline), @clippings))
-}
-
-// A save may fail, be slow or never end, so only a clipping that's on disk is called pasted in.
-action tell_of_pasting(page: Page) {
-  overlap if running
-
-  // An earlier save's failure says nothing about this one.
-  had_failed = @saved.has_failed
-  await race(
-    () => await sleep(longest_save),
-    () => {
-      await until @saved.is_saved or (@saved.has_failed and not had_failed)
-    },
-  )
-  if not @saved.is_saved {
-    toasts.show("Clipping not saved", kind: :error)
-    await until @saved.is_saved or @saved.has_failed
-  }
-
-  if @saved.is_saved { toasts.show("Pasted in: {tally(page)}", duration: 3s) }
-}
 
 action ask_to_tear_out(story: Headline) {
   skip if running
@@ -65,23 +22,12 @@ action ask_to_tear_out(story: Headline) {
     decline: "Keep it",
     is_destructive: true,
   )
-  if is_sure { tear_out(story) }
-}
-
-pub fn tear_out(story: Headline) {
-  for key, clipping in copy @saved.all {
-    if story_of(clipping.headline) == story { @saved.remove(key) }
-  }
+  if is_sure { clippings.tear_out(story) }
 }
 
 fn put_back(clipping: Clipping) {
-  @is_open = false
-  controls.send(:put_back(clipping.headline))
-}
-
-pub fn tell_of_shortfall(shortfall: Shortfall) {
-  names = shortfall.marks.map(mark => mark.title.lower_ascii())
-  toasts.show("Put back, but no {names.join(" or ")} was free.")
+  cover.close()
+  commands.send(:put_back(clipping.headline))
 }
 
 // Photographs are printed in turn, skipping any that's no longer wanted.
@@ -93,14 +39,12 @@ action develop(canvas: HTMLCanvasElement, clipping: Clipping) {
   }
 }
 
-fn tally(page: Page) -> Text { "{page.filled()} of {reading_count}" }
-
 pub view Book() {
-  if @is_open {
-    <dialog.Dialog class="book" aria-label="Scrapbook" on.close={@is_open = false}>
+  if cover.is_open {
+    <dialog.Dialog class="book" aria-label="Scrapbook" on.close={cover.close()}>
       <header>
         <h2>"Scrapbook"</h2>
-        <button class="ghost icon" aria-label="Close the scrapbook" on.click={@is_open = false}>
+        <button class="ghost icon" aria-label="Close the scrapbook" on.click={cover.close()}>
           <Icon name={icons.x}/>
         </button>
       </header>
@@ -112,7 +56,7 @@ pub view Book() {
 
 view Pages() {
   var focused: Headline? = none
-  live stories = scrapbook.stories_in(@clippings)
+  live stories = scrapbook.stories_in(clippings.all)
   live focused_index = if @focused is some(story) { @stories.find(story) } else { none }
 
   // Tab comes into the book at either end, and goes on from a page to one that's beside it.
@@ -136,17 +80,17 @@ view Pages() {
   }
 
   <div class="pages" role="region" aria-label="Pages" tabindex="0" autofocus>
-    if @saved.is_unavailable or not @saved.unreadable.is_empty() {
+    if clippings.has_failed_to_read {
       <p class="trouble" role="alert">
         "What this browser had saved couldn't be read, so clippings may be missing."
       </p>
     }
-    if @saved.has_failed {
+    if clippings.has_failed_to_save {
       <p class="trouble" role="alert">
         "The scrapbook couldn't be saved in this browser. Its latest changes will last until you leave."
       </p>
     }
-    if @stories.is_empty() and not @saved.is_loading {
+    if @stories.is_empty() and not clippings.is_loading {
       <p class="blank">
         "Nothing is pasted in yet. Set a mark in a headline, or lift one out, to hold that story. "
         "Each time its picture settles, that reading is pasted in here. Every story has 18."
@@ -163,7 +107,7 @@ view Pages() {
 view Leaf(story: Headline, is_in_reach: Bool, ...section) {
   var is_near = false
   var height = typical_page_height
-  live page: Page? = if @is_near or is_in_reach { Page(story, @clippings) } else { none }
+  live page: Page? = if @is_near or is_in_reach { Page(story, clippings.all) } else { none }
   live is_full = @page?.filled() == reading_count
 
   fn notice(sighting: IntersectionObserverEntry) {
@@ -187,7 +131,7 @@ view Leaf(story: Headline, is_in_reach: Bool, ...section) {
     <header>
       <h3>{story.text()}</h3>
       if @page is some(page) {
-        <p class="tally">{tally(page)}</p>
+        <p class="tally">{page.tally()}</p>
         <button
           class="ghost small"
           aria-label="Tear out {story.text()}"
@@ -229,7 +173,7 @@ view Cutting(clipping: Clipping, is_near: Bool) {
     <figcaption>
       <p class="caption">{clipping.headline.scene().caption()}</p>
       <div class="row">
-        <a href="/?seed={clipping.edition}" on.click={@is_open = false}>
+        <a href="/?seed={clipping.edition}" on.click={cover.close()}>
           "Edition {clipping.edition}"
         </a>
         <button

@@ -4,13 +4,12 @@ import icons { Icon }
 import router
 import shading { Vec2, vec2 }
 import extra/gestures { Motion, Pointers }
-import ./book
+import ./book/cover
 import ./bulletin { BirthNotice, Bulletin }
+import ./commands { send }
 import ./print/edition { Seed, another_seed, roll_count }
-import ./world { Command }
 
 pub var screen: HTMLCanvasElement? = none
-var commands: List<Command> = []
 var pointers = Pointers()
 pub var shows_help = true
 
@@ -18,11 +17,6 @@ task put_help_away {
   await sleep(25s)
   @shows_help = false
 }
-
-pub fn send(command: Command) { @commands.push(command) }
-
-// What has been asked for since the last frame.
-pub fn take_commands() -> List<Command> { replace(edit @commands, []) }
 
 fn point(x: F64, y: F64) -> Vec2 { vec2(F32(x), F32(y)) }
 
@@ -126,7 +120,7 @@ pub view Bar(news: Bulletin, seed: Seed) {
         label="Scrapbook"
         icon={icons.book_open}
         data-tip="See the readings that you've kept"
-        on.click={book.open()}
+        on.click={cover.open()}
       />
       <Action
         label="New edition"

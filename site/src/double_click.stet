@@ -2,7 +2,7 @@
 // whatever lay under it. Stet would keep it from a button, but not from the table. So that press is
 // stopped here, before anything hears it.
 import browser
-import ./book
+import ./book/cover
 
 const longest_pause = 500ms
 const same_spot_pixels = 20.0
@@ -33,7 +33,7 @@ fn Click.repeats(self, first: Click) -> Bool {
 }
 
 fn begin(event: MouseEvent) {
-  @press = if book.is_open {
+  @press = if cover.is_open {
     :in_book
   } else if @last_in_book is some(first) and Click(event).repeats(first) {
     :repeated
@@ -57,7 +57,7 @@ fn finish(event: MouseEvent) {
 // A key can click a button, or close the book.
 fn hear_key() {
   @press = :ordinary
-  if book.is_open { @last_in_book = none }
+  if cover.is_open { @last_in_book = none }
 }
 
 fn stop_if_repeated(event: MouseEvent) {

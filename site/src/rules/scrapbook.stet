@@ -72,6 +72,8 @@ pub fn Page.new(story: Headline, clippings: [Clipping]) -> Page {
 
 pub fn Page.filled(self) -> Int { @places.count(place => place.clipping is not none) }
 
+pub fn Page.tally(self) -> Text { "{@filled()} of {reading_count}" }
+
 // The stories that have pages, from the one that was last added to.
 pub fn stories_in(clippings: [Clipping]) -> List<Headline> {
   claim every clipping in clippings { result.has(story_of(clipping.headline)) }

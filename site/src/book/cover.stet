@@ -1,0 +1,7 @@
+// Whether the scrapbook is open.
+
+pub var is_open = false
+
+pub fn open() { @is_open = true }
+
+pub fn close() { @is_open = false }

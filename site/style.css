@@ -22,12 +22,13 @@ main {
   background: #86532b;
 }
 
-/* The canvas fills the stage. The clippings keep to one side of it, and the opening view puts its
-   story in the clearing. That stays the same size when they close, so nothing moves under a finger. */
+/* The canvas fills the stage. The help and the other notices keep to one side of it, and the
+   opening view puts its story in the clearing. That stays the same size when they close, so nothing
+   moves under a finger. */
 .stage {
   position: relative;
   display: grid;
-  grid-template: "clippings clearing" minmax(0, 1fr) / min(15.5rem, 45%) minmax(0, 1fr);
+  grid-template: "notices clearing" minmax(0, 1fr) / min(15.5rem, 45%) minmax(0, 1fr);
 }
 
 .clearing { grid-area: clearing; }
@@ -78,8 +79,8 @@ footer {
   .actions button { min-height: calc(2.25 * var(--bar-rem)); font-size: 0.875em; }
 }
 
-.clippings {
-  grid-area: clippings;
+.notices {
+  grid-area: notices;
   position: relative;
   display: flex;
   flex-direction: column;
@@ -89,7 +90,7 @@ footer {
   pointer-events: none;
 }
 
-.clipping {
+.notice {
   max-width: 18rem;
   overflow-y: auto;
   margin: 0;
@@ -100,8 +101,8 @@ footer {
   pointer-events: auto;
 }
 
-.clipping h2 { margin: 0; font-size: 1.05rem; border-bottom: 1px solid var(--ink); }
-.clipping p { margin: 0.4rem 0; font-size: 0.9rem; line-height: 1.3; }
+.notice h2 { margin: 0; font-size: 1.05rem; border-bottom: 1px solid var(--ink); }
+.notice p { margin: 0.4rem 0; font-size: 0.9rem; line-height: 1.3; }
 
 .erratum { flex: none; display: flex; align-items: center; padding: 0 0.2rem 0 0.6rem; border-left: 0.2rem solid #b3202a; }
 .erratum button { flex: none; }
@@ -112,13 +113,13 @@ footer {
 
 /* The last row is for the zoom buttons. */
 @media (orientation: portrait) {
-  .stage { grid-template: "clippings" min(16rem, 50%) "clearing" minmax(0, 1fr) "." var(--zoom-buttons-height) / minmax(0, 1fr); }
+  .stage { grid-template: "notices" min(16rem, 50%) "clearing" minmax(0, 1fr) "." var(--zoom-buttons-height) / minmax(0, 1fr); }
   .trail-clearing { margin-bottom: 0; }
 }
 
 @media (orientation: portrait), (max-height: 500px) {
-  .clipping { padding-block: 0.3rem; }
-  .clipping p { margin: 0.2rem 0; font-size: 0.8rem; line-height: 1.2; }
+  .notice { padding-block: 0.3rem; }
+  .notice p { margin: 0.2rem 0; font-size: 0.8rem; line-height: 1.2; }
 }
 
 @media (max-width: 1160px) {

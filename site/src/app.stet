@@ -14,7 +14,7 @@ import ./book/messages
 import ./bulletin { Bulletin }
 import ./camera { Clearing }
 import ./commands
-import ./controls { Bar, Help, NoSuchEdition, Notice, Table }
+import ./controls { Bar, BirthNoticeView, Help, NoSuchEdition, Table }
 import ./double_click
 import ./draw/painter { Painter }
 import ./life/holding { Reading }
@@ -125,17 +125,17 @@ view Page() {
       <div class="clearing" on.mount={@clearing = element}></div>
       <div class="trail-clearing" on.mount={@trail_clearing = element}></div>
       if @has_gpu == false {
-        <div class="clippings"><p class="clipping">"This page needs WebGPU."</p></div>
+        <div class="notices"><p class="notice">"This page needs WebGPU."</p></div>
       }
       if @latest is some(news) {
-        <div class="clippings">
+        <div class="notices">
           if @asked_seed is some(asked) and parse_seed(asked) is none {
             <NoSuchEdition key={asked}/>
           }
           if controls.shows_help {
             <Help/>
           } else if news.notice is some(notice) {
-            <Notice notice={notice} on.show_trail={show_trail()}/>
+            <BirthNoticeView notice={notice} on.show_trail={show_trail()}/>
           }
         </div>
         <Buttons

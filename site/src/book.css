@@ -24,15 +24,15 @@ h2, h3, p { margin: 0; }
 
 .pages { flex: 1; min-height: 0; overflow-y: auto; padding: 0 0.5rem; scroll-padding-block: 0.5rem; outline-offset: -2px; outline-color: var(--newsprint); }
 
-.leaf, .blank { margin: 0 0 0.75rem; padding: clamp(0.6rem, 2vw, 1.25rem); background: #d9c49c; }
-.leaf:not(:has(ol)) { box-sizing: border-box; content-visibility: auto; }
+.page, .blank { margin: 0 0 0.75rem; padding: clamp(0.6rem, 2vw, 1.25rem); background: #d9c49c; }
+.page:not(:has(ol)) { box-sizing: border-box; content-visibility: auto; }
 .blank { padding-block: 3rem; font-size: 1.1rem; text-align: center; }
 
 .trouble { margin-bottom: 0.75rem; padding: 0.6rem 0.8rem; border-left: 0.2rem solid #b3202a; background: var(--newsprint); }
 
-.leaf header { flex-wrap: wrap; border-bottom: 1px solid var(--ink); padding-bottom: 0.25rem; }
-.leaf h3 { flex: 1 1 16rem; font-size: 1.1rem; letter-spacing: 0.03em; }
-.leaf header button { margin-left: auto; }
+.page header { flex-wrap: wrap; border-bottom: 1px solid var(--ink); padding-bottom: 0.25rem; }
+.page h3 { flex: 1 1 16rem; font-size: 1.1rem; letter-spacing: 0.03em; }
+.page header button { margin-left: auto; }
 .tally { font-style: italic; }
 
 /* Three across makes a table, with the first gap's marks for columns. */
@@ -53,7 +53,7 @@ li { margin: 0; text-align: center; }
 .filled:nth-child(even) { rotate: 0.7deg; }
 .filled::after { content: ""; position: absolute; top: -0.4rem; left: calc(50% - 2rem); width: 4rem; height: 0.9rem; rotate: -2deg; background: #fff6c999; }
 
-.cutting {
+.clipping {
   display: grid;
   gap: 0.35rem;
   margin: 0;

@@ -97,14 +97,14 @@ view Pages() {
       </p>
     }
     for index, story in @stories key story.text() {
-      <Leaf story={story} is_in_reach={is_in_reach(index)} on.focusin={turn_to(story)}/>
+      <PageView story={story} is_in_reach={is_in_reach(index)} on.focusin={turn_to(story)}/>
     }
   </div>
 }
 
 // A book can have thousands of pages, so most are only a heading and a blank of the page's height.
 // One is filled in while it's near the view, or while the next Tab could land on it.
-view Leaf(story: Headline, is_in_reach: Bool, ...section) {
+view PageView(story: Headline, is_in_reach: Bool, ...section) {
   var is_near = false
   var height = typical_page_height
   live page: Page? = if @is_near or is_in_reach { Page(story, clippings.all) } else { none }
@@ -115,7 +115,7 @@ view Leaf(story: Headline, is_in_reach: Bool, ...section) {
   }
 
   <section
-    class="leaf"
+    class="page"
     class.full={@is_full}
     style.height={if @page is none { "{@height}px" } else { "auto" }}
     aria-label={story.text()}
@@ -150,7 +150,7 @@ view Leaf(story: Headline, is_in_reach: Bool, ...section) {
       <ol>
         for index, place in page.places key index {
           if place.clipping is some(clipping) {
-            <li class="filled"><Cutting clipping={clipping} is_near={@is_near}/></li>
+            <li class="filled"><ClippingView clipping={clipping} is_near={@is_near}/></li>
           } else {
             <li class="wanted"><small>"Wanted"</small><Banner headline={place.wanted}/></li>
           }
@@ -161,8 +161,8 @@ view Leaf(story: Headline, is_in_reach: Bool, ...section) {
 }
 
 // Its photograph is slow to print, so that waits until its page `is_near` the view.
-view Cutting(clipping: Clipping, is_near: Bool) {
-  <figure class="cutting">
+view ClippingView(clipping: Clipping, is_near: Bool) {
+  <figure class="clipping">
     <Banner headline={clipping.headline}/>
     <canvas
       key={(clipping.is_hatched, is_near)}

@@ -139,7 +139,7 @@ pub view Bar(news: Bulletin, seed: Seed) {
 }
 
 pub view Help() {
-  <aside class="clipping" aria-label="Help">
+  <aside class="notice" aria-label="Help">
     <h2>"Advice to readers"</h2>
     <p><b>"Touch"</b>" a comma to trace its family."</p>
     <p>
@@ -155,8 +155,8 @@ pub view Help() {
   </aside>
 }
 
-pub view Notice(notice: BirthNotice, on.show_trail) {
-  <aside class="clipping" aria-label="Birth notice">
+pub view BirthNoticeView(notice: BirthNotice, on.show_trail) {
+  <aside class="notice" aria-label="Birth notice">
     <h2>{notice.title}</h2>
     <p>{notice.details}</p>
     <div class="row">
@@ -170,7 +170,7 @@ pub view NoSuchEdition() {
   var is_closed = false
 
   if not @is_closed {
-    <div class="clipping erratum">
+    <div class="notice erratum">
       <p role="alert">"There's no such edition. They run from 1 to 999,999, so here is no. 1."</p>
       <button class="ghost small icon" aria-label="Close this notice" on.click={@is_closed = true}>
         <Icon name={icons.x}/>

@@ -118,7 +118,7 @@ test "the wheel zooms out, and a pinch zooms in without picking anything up" wit
   tab.finger_up()
   tab.finger_up(finger: 2)
   look_after(tab, 200ms)
-  expect not is_wood(color_at(tab, vec2(490, 40))) and tab.count(css(".clipping")) == 0
+  expect not is_wood(color_at(tab, vec2(490, 40))) and tab.count(css(".notice")) == 0
 }
 
 test "in a browser that asks for reduced motion, there's no tour until Tour is pressed"

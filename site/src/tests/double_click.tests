@@ -88,7 +88,7 @@ fn open_book(tab: BrowserTab) {
 // What a press on whatever lies under the book could change.
 fn state_of(tab: BrowserTab) -> List<Text> {
   wait(200ms)
-  tab.texts(css(".clipping h2, .book h2")) + ["Tour", "Help", "Scrapbook"].map(name => {
+  tab.texts(css(".notice h2, .book h2")) + ["Tour", "Help", "Scrapbook"].map(name => {
     button = css("footer [aria-label={name}]")
     "{tab.attribute(button, "aria-pressed") else ""} {tab.is_focused(button)}"
   })

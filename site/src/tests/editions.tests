@@ -41,7 +41,7 @@ test "a bad seed's notice lets the morning go on, and stays until it's closed" {
   wait(13s)
   tab.press_in(css("canvas"), "enter")
   wait(13s)
-  expect alerts(tab) == [no_such_edition] and tab.has_text(css(".clipping h2"), "Comma no.")
+  expect alerts(tab) == [no_such_edition] and tab.has_text(css(".notice h2"), "Comma no.")
 
   tab.click("Close this notice")
   wait(400ms)

@@ -137,7 +137,7 @@ test "the misprint is ferried to the headline, and the tiger shark leaves its ta
   tab.pointer_down()
   point_at(tab, drop_spot())
   look_after(tab, 400ms)
-  expect tab.texts(css(".clipping h2, .clipping p"))
+  expect tab.texts(css(".notice h2, .notice p"))
     == ["Comma no. 1", "The first misprint. All the others descend from it."]
   expect is_ink(color_at(tab, drop_spot()))
   expect colors_along(tab, gap_on_screen(1), gap_on_screen(1) + vec2(0, 15), 16).any(is_red)

@@ -8,21 +8,21 @@ test "the help tells of holds, the scrapbook and where the other marks come from
   set_time_limit(600s)
   tab = open_table()
   for words in ["its pin", "Scrapbook", "raise semicolons, or exclamation marks after coffee"] {
-    expect tab.has_text(css("[aria-label=Help].clipping"), words)
+    expect tab.has_text(css("[aria-label=Help].notice"), words)
   }
 }
 
 test "the advice makes way for a birth notice, which the keyboard can open and close" {
   set_time_limit(600s)
   tab = open_table()
-  expect tab.texts(css(".clipping h2")) == ["Advice to readers"]
+  expect tab.texts(css(".notice h2")) == ["Advice to readers"]
   wait(13s)
   tab.press_in(css("canvas"), "enter")
   wait(400ms)
-  expect tab.has_text(css(".clipping h2"), "Comma no.")
+  expect tab.has_text(css(".notice h2"), "Comma no.")
   tab.press("escape")
   wait(400ms)
-  expect tab.count(css(".clipping")) == 0
+  expect tab.count(css(".notice")) == 0
   tab.click("Help")
   expect tab.is_visible("Advice to readers")
 }

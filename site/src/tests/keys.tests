@@ -57,7 +57,7 @@ test "by keys alone, the viewer ferries a comma to every paper, traces it and se
   steer_to(tab, edit view, model.edition.sheets[5].center())
   for key in ["space", "escape", "enter"] { tab.press(key) }
   wait(200ms)
-  expect tab.has_text(css(".clipping h2"), "Comma no.")
+  expect tab.has_text(css(".notice h2"), "Comma no.")
 
   tab.press("escape")
   tab.press_in("Coffee", "enter")

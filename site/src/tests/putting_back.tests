@@ -17,7 +17,7 @@ import ../rules/headline {
 }
 import ../rules/scrapbook { all_readings, story_of }
 import ../world { Shortfall, World }
-import ./helpers/collector { cuttings_in, mayors_clipping, pages_in, store_clipping, toasts_in }
+import ./helpers/collector { clippings_in, mayors_clipping, pages_in, store_clipping, toasts_in }
 import ./helpers/plain_view { expect_story_in_plain_view }
 import ./helpers/player { dawn, drag_to, gap_of, is_held, meddle, move_between, pass_ticks, tap_at }
 import ./helpers/proofreader { Sighting }
@@ -166,7 +166,7 @@ test "a clipping goes back in another edition and keeps its own, and the next re
 
   tab.click("Scrapbook")
   expect pages_in(tab) == ["MAYOR BUYS TIGER SHARK TANK", "1 of 18"]
-  expect cuttings_in(tab) == [mayors_clipping] and tab.count("Put it back") == 1
+  expect clippings_in(tab) == [mayors_clipping] and tab.count("Put it back") == 1
   tab.press("escape")
 
   wait(22s)
@@ -176,7 +176,7 @@ test "a clipping goes back in another edition and keeps its own, and the next re
   wait(3s)
   expect toasts_in(tab) == ["Pasted in: 2 of 18"]
   tab.click("Scrapbook")
-  expect cuttings_in(tab) == [
+  expect clippings_in(tab) == [
     mayors_clipping,
     "MAYOR BUYS TIGER; SHARK, TANK The mayor now owns a tiger. Elsewhere: a shark and a tank. Edition 42",
   ]
@@ -231,7 +231,7 @@ test "at dawn a clipping goes back without the marks that haven't been born, and
 
   wait(3s)
   tab.click("Scrapbook")
-  expect cuttings_in(tab) == [
+  expect clippings_in(tab) == [
     "JUDGE SERENADES SEA HORSE, TANK The judge is playing to a sea horse and a tank. Edition 42",
     "JUDGE SERENADES SEA; HORSE, TANK! The judge is playing to the sea. Elsewhere: a horse and a tank. The town is agog. Edition 1",
   ]
@@ -254,16 +254,16 @@ test "each button puts back its own clipping, and the book is left as it was" wi
   store_clipping(tab, tiger_shark_tank, 7, seconds: 2)
   store_clipping(tab, mayors_headline(:comma, none), 8, 3)
   tab.click("Scrapbook")
-  (pages, cuttings) = (pages_in(tab), cuttings_in(tab))
-  expect cuttings.size == tab.count("Put it back") == 3
+  (pages, clippings) = (pages_in(tab), clippings_in(tab))
+  expect clippings.size == tab.count("Put it back") == 3
   for headline in ["MAYOR BUYS TIGER, SHARK TANK", judges_story.text(), tiger_shark_tank.text()] {
     wait(1s)
-    tab.click(css(".cutting button[aria-description='{headline}']"))
+    tab.click(css(".clipping button[aria-description='{headline}']"))
     wait(200ms)
     expect tab.texts(css(".latest")) == [headline]
     wait(3s)
     tab.click("Scrapbook")
-    expect pages_in(tab) == pages and cuttings_in(tab) == cuttings
+    expect pages_in(tab) == pages and clippings_in(tab) == clippings
   }
 }
 
@@ -286,8 +286,8 @@ test "on a small phone, a clipping is put back by touch or by keys, and its stor
   wait(1s)
   button = tab.bounding_box("Put it back")
   expect tab.count("Put it back") == 1 and button.height >= 24
-  expect is_inside(button, tab.bounding_box(css(".cutting")))
-  expect not tab.overflows_horizontally(css("html, .book, .pages, .leaf, .cutting"))
+  expect is_inside(button, tab.bounding_box(css(".clipping")))
+  expect not tab.overflows_horizontally(css("html, .book, .pages, .page, .clipping"))
   if is_by_touch {
     tab.tap("Put it back")
   } else {

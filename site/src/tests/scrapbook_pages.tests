@@ -27,7 +27,7 @@ test "Tab reaches all five pages' buttons, and Enter on the last puts its clippi
   tab = open_book_of(headlines, width, height)
   for headline in reverse headlines {
     for _ in 0..3 { tab.press("tab") }
-    expect tab.texts(css(".cutting:has(button:focus) .banner")) == [headline.text()]
+    expect tab.texts(css(".clipping:has(button:focus) .banner")) == [headline.text()]
     expect_focus_in_view(tab)
   }
 
@@ -50,7 +50,7 @@ fn numbered_story(number: Size) -> Headline {
 
 // The name of the control that has the focus, after the headline of any clipping that it's on.
 fn stop_in(tab: BrowserTab) -> Text {
-  (tab.texts(css(".cutting:has(:focus) .banner")) + [tab.name_of(css(":focus"))]).join(": ")
+  (tab.texts(css(".clipping:has(:focus) .banner")) + [tab.name_of(css(":focus"))]).join(": ")
 }
 
 test "in a book of any shape, Tab visits every control in order and in view, and Shift+Tab goes back" {
@@ -113,16 +113,16 @@ test "a long book fills in only the pages that are wanted, and a scroll brings o
   stories = List.filled_by(60, numbered_story)
   tab = open_book_of(stories.reversed(), 1280, 800)
   wait(1s)
-  expect tab.texts(css(".leaf h3")) == stories.map(story => story.text())
-  expect tab.count(css(".cutting")) <= 5
+  expect tab.texts(css(".page h3")) == stories.map(story => story.text())
+  expect tab.count(css(".clipping")) <= 5
 
   tab.scroll_by(css(".pages"), 0, 20_000)
   wait(2s)
   pages = tab.bounding_box(css(".pages"))
-  index = tab.bounding_boxes(css(".leaf")).find_where(leaf => leaf.overlaps(pages))
+  index = tab.bounding_boxes(css(".page")).find_where(page => page.overlaps(pages))
     else panic("no page is in view")
-  canvas = css(".leaf[aria-label='{stories[index].text()}'] canvas")
-  expect 15 < index < 45 and tab.count(css(".cutting")) <= 8
+  canvas = css(".page[aria-label='{stories[index].text()}'] canvas")
+  expect 15 < index < 45 and tab.count(css(".clipping")) <= 8
   expect proofreader.likeness(stories[index].scene(), at => color_in_photo(tab, canvas, at)) > 80
 }
 
@@ -149,19 +149,19 @@ test "on a small phone, every clipping can be reached and read without scrolling
     expect tab.is_focused("Tear out {story.text()}")
     for reading in all_readings(story) {
       tab.press("tab")
-      expect tab.texts(css(".cutting:has(:focus) .banner")) == [reading.text()]
-      (cutting, pages) =
-        (tab.bounding_box(css(".cutting:has(:focus)")), tab.bounding_box(css(".pages")))
+      expect tab.texts(css(".clipping:has(:focus) .banner")) == [reading.text()]
+      (clipping, pages) =
+        (tab.bounding_box(css(".clipping:has(:focus)")), tab.bounding_box(css(".pages")))
       expect is_inside(tab.bounding_box(css(":focus")), window)
-      expect pages.x <= cutting.x and cutting.x + cutting.width <= pages.x + pages.width
-      expect cutting.height < pages.height and cutting.width > 240
+      expect pages.x <= clipping.x and clipping.x + clipping.width <= pages.x + pages.width
+      expect clipping.height < pages.height and clipping.width > 240
 
       tab.press("tab")
-      expect tab.texts(css(".cutting:has(button:focus) .banner")) == [reading.text()]
+      expect tab.texts(css(".clipping:has(button:focus) .banner")) == [reading.text()]
       expect is_inside(tab.bounding_box(css(":focus")), window)
     }
 
-    expect not tab.overflows_horizontally(css(".book, .pages, .leaf, .cutting, .banner"))
+    expect not tab.overflows_horizontally(css(".book, .pages, .page, .clipping, .banner"))
   }
 }
 
@@ -186,10 +186,10 @@ test "the last of five pages is scrolled to and torn out, and the other four sta
     "MAYOR WINS TIGER SHARK TANK",
     "QUEEN BUYS TIGER SHARK TANK",
   ]
-  expect tab.texts(css(".leaf h3")) == others
+  expect tab.texts(css(".page h3")) == others
 
   tab.reload()
   wait(1s)
   tab.click("Scrapbook")
-  expect tab.texts(css(".leaf h3")) == others
+  expect tab.texts(css(".page h3")) == others
 }

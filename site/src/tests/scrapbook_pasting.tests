@@ -11,7 +11,7 @@ import ../print/edition { page_three }
 import ../rules/headline { Mark, mayors_headline }
 import ../rules/scrapbook { all_readings }
 import ./helpers/collector {
-  color_in_photo, cuttings_in, lift_out, make_mayors_clipping, mayors_clipping, pages_in,
+  color_in_photo, clippings_in, lift_out, make_mayors_clipping, mayors_clipping, pages_in,
   store_clipping, toasts_in,
 }
 import ./helpers/proofreader
@@ -50,9 +50,9 @@ test "a reading is pasted in once it settles, and outlasts a reload and a new ed
     wait(1s)
     tab.click("Scrapbook")
     expect pages_in(tab) == ["MAYOR BUYS TIGER SHARK TANK", "1 of 18"]
-    expect cuttings_in(tab) == [mayors_clipping] and tab.count(css(".wanted")) == 17
-    expect tab.count(css(".leaf canvas")) == 1 and not tab.is_visible("Read all about it!")
-    expect tab.texts(css(".leaf li"))[2..5] == [
+    expect clippings_in(tab) == [mayors_clipping] and tab.count(css(".wanted")) == 17
+    expect tab.count(css(".page canvas")) == 1 and not tab.is_visible("Read all about it!")
+    expect tab.texts(css(".page li"))[2..5] == [
       "Wanted MAYOR BUYS TIGER; SHARK TANK",
       "{mayors_clipping} Put it back",
       "Wanted MAYOR BUYS TIGER, SHARK, TANK",
@@ -99,7 +99,7 @@ test "only a new reading that settles while its story is held is pasted in" {
   viewer.touch(tab, viewer.on_screen(holding.pin_place(model, page_three)))
   wait(5s)
   tab.click("Scrapbook")
-  expect cuttings_in(tab) == [
+  expect clippings_in(tab) == [
     "MAYOR BUYS TIGER SHARK TANK The mayor now owns a tiger shark tank. Edition 1",
     "MAYOR BUYS TIGER, SHARK TANK The mayor now owns a tiger and a shark tank. Edition 1",
   ]
@@ -112,13 +112,13 @@ test "a reading whose page was torn out is pasted in again, with the edition whe
   tab.click("Scrapbook")
   tab.click("Tear out MAYOR BUYS TIGER SHARK TANK")
   tab.click("Tear it out")
-  expect cuttings_in(tab) == []
+  expect clippings_in(tab) == []
   tab.click("Close the scrapbook")
 
   make_mayors_clipping(tab)
   expect toasts_in(tab) == ["Pasted in: 1 of 18"]
   tab.click("Scrapbook")
-  expect cuttings_in(tab) == [mayors_clipping]
+  expect clippings_in(tab) == [mayors_clipping]
 }
 
 test "a clipping's link to the edition that's on the table closes the book, and the morning goes on" {
@@ -136,7 +136,7 @@ test "a clipping's link to the edition that's on the table closes the book, and 
 
 // A color in the photograph in one of the first page's places.
 fn color_in(tab: BrowserTab, place: Int, at: Vec2) -> TestColor {
-  color_in_photo(tab, css(".leaf li:nth-child({place + 1}) canvas"), at)
+  color_in_photo(tab, css(".page li:nth-child({place + 1}) canvas"), at)
 }
 
 test "the judge's 18 readings are made from spares, by keys and pointer, and fill his page" {
@@ -186,8 +186,8 @@ test "the judge's 18 readings are made from spares, by keys and pointer, and fil
   wait(1s)
   expect pages_in(tab) == ["JUDGE SERENADES SEA HORSE TANK", "18 of 18"]
   expect tab.is_visible("Read all about it!") and tab.count(css(".wanted")) == 0
-  expect cuttings_in(tab) == readings.map(one => "{one.text()} {one.scene().caption()} Edition 1")
-  expect cuttings_in(tab)[11]
+  expect clippings_in(tab) == readings.map(one => "{one.text()} {one.scene().caption()} Edition 1")
+  expect clippings_in(tab)[11]
     == "JUDGE SERENADES SEA; HORSE TANK! The judge is playing to the sea. Elsewhere: a horse tank. The town is agog. Edition 1"
 
   // That one has a rule between its two panels, and a sunburst.

@@ -3,7 +3,7 @@
 import test_tabs { BrowserTab, css, wait }
 import ../life/outbreak
 import ./helpers/collector {
-  cuttings_in, lift_out, make_mayors_clipping, mayors_clipping, pages_in, set_comma_in, toasts_in,
+  clippings_in, lift_out, make_mayors_clipping, mayors_clipping, pages_in, set_comma_in, toasts_in,
 }
 import ./helpers/viewer { drag, drop_spot, gap_on_screen, open_table, wait_from_dawn }
 
@@ -27,7 +27,7 @@ test "two tabs add to one book, and a page that's torn out is gone from both" {
   for tab in [first, second] {
     tab.click("Scrapbook")
     expect pages_in(tab) == chefs_page + ["MAYOR BUYS TIGER SHARK TANK", "2 of 18"]
-    expect cuttings_in(tab) == [
+    expect clippings_in(tab) == [
       chefs,
       "MAYOR BUYS TIGER, SHARK TANK The mayor now owns a tiger and a shark tank. Edition 2775",
       mayors_clipping,
@@ -39,18 +39,18 @@ test "two tabs add to one book, and a page that's torn out is gone from both" {
   first.click("Tear out MAYOR BUYS TIGER SHARK TANK")
   first.press("escape")
   wait(1s)
-  expect cuttings_in(first).size == cuttings_in(second).size == 3
+  expect clippings_in(first).size == clippings_in(second).size == 3
 
   first.press_in("Tear out MAYOR BUYS TIGER SHARK TANK", "enter")
   first.press_in("Tear it out", "enter")
   wait(1s)
   expect first.is_focused(css(".pages"))
   for tab in [first, second] {
-    expect pages_in(tab) == chefs_page and cuttings_in(tab) == [chefs]
+    expect pages_in(tab) == chefs_page and clippings_in(tab) == [chefs]
     tab.reload()
     wait(1s)
     tab.click("Scrapbook")
-    expect pages_in(tab) == chefs_page and cuttings_in(tab) == [chefs]
+    expect pages_in(tab) == chefs_page and clippings_in(tab) == [chefs]
   }
 }
 
@@ -64,7 +64,7 @@ test "two tabs that paste in at the same moment lose neither clipping" {
     tab.reload()
     wait(1s)
     tab.click("Scrapbook")
-    expect tab.texts(css(".cutting .banner")).sorted()
+    expect tab.texts(css(".clipping .banner")).sorted()
       == ["CHEF WALKS SWORD, FISH HAT", "MAYOR BUYS TIGER, SHARK TANK"]
   }
 }
@@ -85,18 +85,18 @@ test "with storage full, the book says so, and keeps a clipping through any chan
   make_mayors_clipping(tab)
   expect toasts_in(tab) == [not_saved]
   tab.click("Scrapbook")
-  expect cuttings_in(tab) == [mayors_clipping] and troubles_in(tab) == [couldnt_save]
+  expect clippings_in(tab) == [mayors_clipping] and troubles_in(tab) == [couldnt_save]
 
   tab.press("escape")
   tab.click("New edition")
   wait(1s)
   tab.click("Scrapbook")
-  expect cuttings_in(tab) == [mayors_clipping] and troubles_in(tab) == [couldnt_save]
+  expect clippings_in(tab) == [mayors_clipping] and troubles_in(tab) == [couldnt_save]
 
   tab.click("Edition 1")
   wait(1s)
   tab.click("Scrapbook")
-  expect cuttings_in(tab) == [mayors_clipping] and tab.browser_messages() == []
+  expect clippings_in(tab) == [mayors_clipping] and tab.browser_messages() == []
 
   // Once there's room, it's saved with the next one.
   tab.press("escape")
@@ -108,7 +108,7 @@ test "with storage full, the book says so, and keeps a clipping through any chan
   tab.reload()
   wait(1s)
   tab.click("Scrapbook")
-  expect cuttings_in(tab).size == 2 and cuttings_in(tab)[1] == mayors_clipping
+  expect clippings_in(tab).size == 2 and clippings_in(tab)[1] == mayors_clipping
 }
 
 test "with storage full, each new clipping's toast says that it wasn't saved" {
@@ -126,7 +126,7 @@ test "with storage full, each new clipping's toast says that it wasn't saved" {
   }
 
   tab.click("Scrapbook")
-  expect cuttings_in(tab).size == 2
+  expect clippings_in(tab).size == 2
   expect troubles_in(tab) == if is_full { [couldnt_save] } else { [] }
 }
 
@@ -168,12 +168,12 @@ test "with rubbish in place of a clipping, the morning starts, and the book says
   wait(400ms)
   expect tab.texts(css(".census > *")) == ["5:30 am", "One comma too many"]
   tab.click("Scrapbook")
-  expect cuttings_in(tab) == [] and troubles_in(tab) == [couldnt_read]
+  expect clippings_in(tab) == [] and troubles_in(tab) == [couldnt_read]
 
   tab.press("escape")
   make_mayors_clipping(tab)
   tab.click("Scrapbook")
-  expect cuttings_in(tab) == [mayors_clipping] and troubles_in(tab) == [couldnt_read]
+  expect clippings_in(tab) == [mayors_clipping] and troubles_in(tab) == [couldnt_read]
   expect tab.stored_file(key)?.text() == rubbish
 }
 
@@ -188,10 +188,10 @@ test "making a reading again in the same edition replaces its rubbish, and the w
   make_mayors_clipping(tab)
   expect toasts_in(tab) == ["Pasted in: 1 of 18"]
   tab.click("Scrapbook")
-  expect cuttings_in(tab) == [mayors_clipping] and troubles_in(tab) == []
+  expect clippings_in(tab) == [mayors_clipping] and troubles_in(tab) == []
 
   tab.reload()
   wait(1s)
   tab.click("Scrapbook")
-  expect cuttings_in(tab) == [mayors_clipping] and troubles_in(tab) == []
+  expect clippings_in(tab) == [mayors_clipping] and troubles_in(tab) == []
 }

@@ -32,8 +32,8 @@ test "with the whole table shown, each spare has its own ink, and a touch near i
     for miss in [vec2(0, 0), vec2(-5, 0), vec2(5, 0)] {
       viewer.touch(tab, heads[index] + miss)
       wait(200ms)
-      expect tab.has_text(css(".clipping h2"), "{mark.title} no.")
-      expect tab.has_text(css(".clipping p"), "generations from the misprint.")
+      expect tab.has_text(css(".notice h2"), "{mark.title} no.")
+      expect tab.has_text(css(".notice p"), "generations from the misprint.")
       tab.press("escape")
     }
   }

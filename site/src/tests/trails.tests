@@ -90,9 +90,9 @@ test "touching a comma of the photograph lights its trail, by way of the headlin
 
   // The dot is in row 70, and its ancestors are in rows 35, 17, 8, 4, 2, 1 and 0, then the
   // headline.
-  expect tab.has_text(css(".clipping h2"), "Comma no. 10,2")
-  expect tab.has_text(css(".clipping p"), "Born to no. 5,1")
-  expect tab.has_text(css(".clipping p"), "am on page three, 9 generations from the misprint.")
+  expect tab.has_text(css(".notice h2"), "Comma no. 10,2")
+  expect tab.has_text(css(".notice p"), "Born to no. 5,1")
+  expect tab.has_text(css(".notice p"), "am on page three, 9 generations from the misprint.")
   for lit in [gap_on_screen(0), on_screen(Edition(1).misprint())] {
     expect color_at(tab, lit).g > 225
   }
@@ -116,10 +116,10 @@ test "a comma's trail is lit as it's carried out of a headline, and goes out whe
   small_print = on_page_three(70, 94)
   point_at(tab, small_print)
   look_after(tab, 1s)
-  expect tab.has_text(css(".clipping h2"), "Comma no.")
+  expect tab.has_text(css(".notice h2"), "Comma no.")
   expect color_at(tab, bare_paper()).r < 170
 
   tab.pointer_up()
   look_after(tab, 200ms)
-  expect tab.count(css(".clipping")) == 0 and is_paper(color_at(tab, bare_paper()))
+  expect tab.count(css(".notice")) == 0 and is_paper(color_at(tab, bare_paper()))
 }

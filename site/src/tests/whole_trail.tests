@@ -99,7 +99,7 @@ fn expect_whole_trail(tab: BrowserTab) {
   expect tab.is_visible(css("[aria-label='Birth notice']"))
 
   canvas = tab.bounding_box(css("canvas"))
-  covers = tab.bounding_boxes(css(".clipping, .zoomable-buttons"))
+  covers = tab.bounding_boxes(css(".notice, .zoomable-buttons"))
   edges = (covers + [canvas]).flat_map(edges_of).flat_map(edge => places_in(edge, 3))
   expect edges.filter(at => is_lit(tab, at)) == []
 
@@ -121,7 +121,7 @@ test "on a small phone, the trail of comma no. 58,716 is clear of its birth noti
   wait(20s)
   for key in ["down", "down", "space", "space"] { tab.press_in(css("canvas"), key) }
   wait(200ms)
-  expect tab.texts(css(".clipping h2")) == ["Comma no. 58,716"]
+  expect tab.texts(css(".notice h2")) == ["Comma no. 58,716"]
   expect_whole_trail(tab)
 }
 

@@ -77,7 +77,7 @@ test "the help and a bad seed's notice leave each other and page three's story i
   (width, height) = each((320, 600), (640, 390), (1000, 700), (1280, 800))
   tab = open_table("/?seed=abc", width, height)
   look_from_dawn(tab, 2s)
-  expect tab.count(css(".clipping")) == 2
+  expect tab.count(css(".notice")) == 2
   expect_story_in_plain_view(tab, Outbreak(1))
   expect_story_drawn(tab, Outbreak(1))
 }
@@ -93,10 +93,10 @@ test "in any window, the help and the notice can be read in full, and so can the
     for height in [390, 500, 501, 600, 640, 720, 844, 1200] {
       if width < 640 and height < 600 { continue }
       tab.resize(width, height)
-      clippings = tab.bounding_boxes(css(".clipping"))
-      expect clippings.size == 2
-      expect tab.bounding_boxes(css(".clipping > *"))
-        .all(line => clippings.any(box => is_inside(line, box)))
+      notices = tab.bounding_boxes(css(".notice"))
+      expect notices.size == 2
+      expect tab.bounding_boxes(css(".notice > *"))
+        .all(line => notices.any(box => is_inside(line, box)))
       expect_story_in_plain_view(tab, model)
     }
   }

@@ -19,12 +19,12 @@ pub fn toasts_in(tab: BrowserTab) -> List<Text> {
 }
 
 // What each clipping says, apart from the button that they all end with.
-pub fn cuttings_in(tab: BrowserTab) -> List<Text> {
-  tab.texts(css(".cutting"))
+pub fn clippings_in(tab: BrowserTab) -> List<Text> {
+  tab.texts(css(".clipping"))
     .map(text => "{text.strip_suffix(" Put it back") else panic("it has no button")}")
 }
 
-pub fn pages_in(tab: BrowserTab) -> List<Text> { tab.texts(css(".leaf h3, .tally")) }
+pub fn pages_in(tab: BrowserTab) -> List<Text> { tab.texts(css(".page h3, .tally")) }
 
 pub fn lift_out(tab: BrowserTab, gap: Int) { drag(tab, gap_on_screen(gap), drop_spot()) }
 

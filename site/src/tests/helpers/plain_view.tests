@@ -27,7 +27,7 @@ pub fn box_around(camera: Camera, places: [Vec2]) -> BoundingBox {
 pub fn expect_story_in_plain_view(tab: BrowserTab, model: Outbreak) {
   (camera, story) = (opening_view(tab, model), story_corners(model.edition))
   misprint = [model.edition.misprint() - 2, model.edition.misprint() + 2]
-  covers = tab.bounding_boxes(css(".clipping, [aria-label='Zoom in'], [aria-label='Show all']"))
+  covers = tab.bounding_boxes(css(".notice, [aria-label='Zoom in'], [aria-label='Show all']"))
   canvas = tab.bounding_box(css("canvas"))
   expect_apart(covers)
   expect covers.all(cover => is_inside(cover, canvas))

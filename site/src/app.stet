@@ -8,7 +8,7 @@ import extra/zoomable/buttons { Buttons }
 import widgets/dialog
 import widgets/toasts { ToastList }
 import widgets/tooltips { Tooltips }
-import ./book { Book }
+import ./book/book { Book }
 import ./book/clippings
 import ./book/messages
 import ./bulletin { Bulletin }

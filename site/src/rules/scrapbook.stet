@@ -3,7 +3,7 @@ import json { Json }
 import ../print/edition { Seed }
 import ./headline { Headline, Mark }
 
-pub const reading_count = 18
+const reading_count = 18
 
 // Its picture and its caption are its headline's scene, so they aren't kept. That picture
 // `is_hatched` if its dots were commas.
@@ -71,6 +71,8 @@ pub fn Page.new(story: Headline, clippings: [Clipping]) -> Page {
 }
 
 pub fn Page.filled(self) -> Int { @places.count(place => place.clipping is not none) }
+
+pub fn Page.is_full(self) -> Bool { @filled() == reading_count }
 
 pub fn Page.tally(self) -> Text { "{@filled()} of {reading_count}" }
 

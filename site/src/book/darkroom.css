@@ -1,0 +1,1 @@
+canvas { width: 100%; aspect-ratio: 106 / 51; }

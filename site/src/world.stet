@@ -10,7 +10,7 @@ import ./life/order {
 }
 import ./life/outbreak { Outbreak }
 import ./life/putting_back
-import ./life/trail { Subject, Trail, course_through, subject_at }
+import ./life/trail { Subject, Trail, curve_through, subject_at }
 import ./print/edition { Seed, page_three }
 import ./rules/headline { Headline, Mark }
 import ./rules/scrapbook
@@ -263,7 +263,7 @@ fn World.light(edit self, touched: Trail) {
 
 fn World.show_trail(edit self, clearing: Clearing) {
   lit = @trail else return
-  @fly_to(Shot.around(course_through(lit.points(@outbreak))).within(clearing, @camera.window))
+  @fly_to(Shot.around(curve_through(lit.points(@outbreak))).within(clearing, @camera.window))
 }
 
 // Brings the cup to the middle of the view. If the viewer has left it in sight, it goes home.

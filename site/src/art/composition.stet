@@ -49,8 +49,8 @@ pub fn pose(scene: Scene, index: Size) -> Figure {
 fn stall(scene: Scene, index: Size) -> Bounds {
   if has_hill(scene) { return hillside[index] }
   Bounds {
-    low: vec2(berth_left(scene, index) + 1.75, 3),
-    high: vec2(berth_left(scene, index + 1) - 1.75, 48),
+    low: vec2(strip_left(scene, index) + 1.75, 3),
+    high: vec2(strip_left(scene, index + 1) - 1.75, 48),
   }
 }
 
@@ -72,7 +72,8 @@ pub proof fn parted_things_have_room(scene: Scene, index: Size, other: Size) {
 // Three things in one panel would be small side by side, so the middle one stands behind on a hill.
 fn has_hill(scene: Scene) -> Bool { scene.sitters.count(sitter => not sitter.starts_panel) == 3 }
 
-fn berth_left(scene: Scene, index: Int) -> F32 {
+// The stage is cut into an upright strip for each thing, and this is where one begins.
+fn strip_left(scene: Scene, index: Int) -> F32 {
   stage_left + (photo_size.x - stage_left) * F32(index) / F32(scene.sitters.size)
 }
 
@@ -80,7 +81,7 @@ fn backdrop(scene: Scene) -> Figure {
   var sky: Figure = [block(skies[0], 0, 0, photo_size.x, photo_size.y)], dividers = Figure()
   for index, sitter in scene.sitters {
     if not sitter.starts_panel { continue }
-    left = berth_left(scene, index)
+    left = strip_left(scene, index)
     sky.push(block(skies[sky.size], left, 0, photo_size.x, photo_size.y))
     dividers.push(block(:ink, left - 0.7, 0, left + 0.7, photo_size.y))
   }

@@ -62,10 +62,10 @@ pub fn draw_trail(edit pass: RenderPass, lens: Lens, points: [Vec2], seconds_lit
 }
 
 fn threads(points: [Vec2]) -> List<Thread> {
-  course = trail.course_through(points)
-  List.filled_by(course.size - 1, k => Thread {
-    from: course[k],
-    to: course[k + 1],
+  curve = trail.curve_through(points)
+  List.filled_by(curve.size - 1, k => Thread {
+    from: curve[k],
+    to: curve[k + 1],
     age: F32(k) / pieces_per_leg,
   })
 }

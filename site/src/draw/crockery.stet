@@ -5,8 +5,8 @@ import shading { Quad, Rgb, Rgba, Vec2, abs, direction, exp, noise, smoothstep, 
 import ../art/figure { Figure, moved }
 import ../art/shapes { arc, disc, limb }
 import ../life/cup { Cup, Ring, cup_radius, handle_radius, handle_root, handle_tip, ring_radius }
-import ./breakfast { away_from_window, pieces }
 import ./lens { Lens }
+import ./relief { away_from_window, pieces }
 
 const black_coffee = srgb(0x38190a)
 const crema = srgb(0xc08a4a)
@@ -34,7 +34,7 @@ pub fn draw_cup(edit pass: RenderPass, lens: Lens, cup: Cup) {
   scale = 1 + cup.lift * 0.15
   china = moved(bowl_and_handle(), scale, 0, 0)
   bands = moved([disc(:silver, 0, 0, 12.2), arc(:navy, 0, 0, 12.6, 0.35, 0, 360)], scale, 0, 0)
-  breakfast.draw(
+  relief.draw(
     edit pass,
     lens,
     gpu.Buffer.of(pieces(china, cup.at, 4 + cup.lift * 7) + pieces(bands, cup.at, 0)),

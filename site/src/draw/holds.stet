@@ -9,8 +9,8 @@ import ../life/outbreak { Outbreak }
 import ../print/display
 import ../print/edition { Sheet }
 import ../rules/headline { Headline, Mark }
-import ./breakfast { Piece, pieces }
 import ./lens { Lens }
+import ./relief { Piece, pieces }
 
 // It leans to the left, with its point in the paper.
 fn pushpin() -> Figure {
@@ -41,5 +41,5 @@ pub fn draw(edit pass: RenderPass, lens: Lens, outbreak: Outbreak) {
     all.append(pieces(slips(sheet, outbreak.desks[index].story.headline), vec2(0, 0), 0.2))
   }
 
-  if not all.is_empty() { breakfast.draw(edit pass, lens, gpu.Buffer.of(all)) }
+  if not all.is_empty() { relief.draw(edit pass, lens, gpu.Buffer.of(all)) }
 }

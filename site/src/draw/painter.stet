@@ -13,7 +13,7 @@ import ../print/edition { Edition, sheet_count }
 import ../rules/headline { Mark }
 import ../world { Moved, World }
 import ./annotations
-import ./breakfast { Piece }
+import ./breakfast
 import ./crockery
 import ./feature { Feature }
 import ./holds
@@ -21,6 +21,7 @@ import ./lens { Lens }
 import ./lettering { Sort }
 import ./paper { Piles }
 import ./photograph { Exposure }
+import ./relief { Piece }
 import ./romance
 import ./room
 import ./swimmers { Cohorts }
@@ -71,7 +72,7 @@ pub fn Painter.draw(edit self, world: World, moved: Moved, canvas: HTMLCanvasEle
     if world.trail is some(trail) {
       draw_trail(edit pass, lens, world.outbreak, trail)
       if world.grip is :swimmer(_, _) {
-        ring_vacancies(edit pass, lens, world.outbreak, trail.mark)
+        ring_free_gaps(edit pass, lens, world.outbreak, trail.mark)
       }
     }
   })
@@ -95,7 +96,7 @@ fn Painter.catch_up(edit self, world: World, moved: Moved) {
 fn Painter.draw_scene(self, edit pass: RenderPass, lens: Lens, outbreak: Outbreak) {
   room.draw_table(edit pass, lens)
   @draw_papers(edit pass, lens, outbreak)
-  breakfast.draw(edit pass, lens, @breakfast)
+  relief.draw(edit pass, lens, @breakfast)
   crockery.draw_rings(edit pass, lens, outbreak.cup.rings)
   romance.draw(edit pass, lens, outbreak)
   holds.draw(edit pass, lens, outbreak)
@@ -125,7 +126,7 @@ fn draw_trail(edit pass: RenderPass, lens: Lens, outbreak: Outbreak, trail: Trai
 }
 
 // Shows where the mark that's being carried could go.
-fn ring_vacancies(edit pass: RenderPass, lens: Lens, outbreak: Outbreak, mark: Mark) {
-  gaps = ferry.vacancies(outbreak, mark).map(berth => lodging.place_of(outbreak, berth))
+fn ring_free_gaps(edit pass: RenderPass, lens: Lens, outbreak: Outbreak, mark: Mark) {
+  gaps = ferry.free_gaps(outbreak, mark).map(berth => lodging.place_of(outbreak, berth))
   annotations.draw_rings(edit pass, lens, gaps, 2.6 + sin(lens.time * 5) * 0.2)
 }

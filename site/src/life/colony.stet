@@ -16,14 +16,14 @@ pub data Birth { at: Vec2, time: F32 }
 // `by_sheet` counts only commas.
 pub data Census { by_mark: [Int; 3] = [0; 3], by_sheet: [Int; sheet_count] = [0; sheet_count] }
 
-// A swimmer keeps its slot in `swimmers` for life, and `vacancies` has the slots of those that have
-// gone. `births` is in the order of the lineage.
+// A swimmer keeps its slot in `swimmers` for life, and `free_slots` has the slots of those that
+// have gone. `births` is in the order of the lineage.
 pub type Colony {
   pub swimmers: List<Swimmer>,
   pub readonly lineage: Lineage = Lineage(),
   pub readonly births: List<Birth>,
   pub readonly census: Census = Census {},
-  vacancies: List<Size> = [],
+  free_slots: List<Size> = [],
 }
   claim @births.size == @lineage.parents.size
 
@@ -99,7 +99,7 @@ pub fn Colony.bear(
   glide = Glide.still(Pose { at: birth.at, facing: direction(luck.x * 99) }, birth.time)
   child = Swimmer { id, mark, sheet: parent.sheet, luck, glide, errand }
   @census.include(child)
-  if @vacancies.pop() is some(slot) { @swimmers[slot] = child } else { @swimmers.push(child) }
+  if @free_slots.pop() is some(slot) { @swimmers[slot] = child } else { @swimmers.push(child) }
 }
 
 // The slot of the swimmer that's nearest to a point. `distance_to` gives none for those that won't
@@ -118,15 +118,15 @@ pub fn Colony.nearest(self, point: Vec2, distance_to: fn(Swimmer) -> F32?) -> Si
 
 // Births are counted as they happen. This catches up with those who have moved or gone.
 pub fn Colony.take_census(edit self) {
-  claim @has_true_vacancies()
-  claim identical(self, Colony { ..old self, census: @census, vacancies: @vacancies })
+  claim @has_true_free_slots()
+  claim identical(self, Colony { ..old self, census: @census, free_slots: @free_slots })
 
-  var census = Census {}, vacancies = List<Size>()
+  var census = Census {}, free_slots = List<Size>()
   for slot, swimmer in @swimmers {
-    if swimmer.errand is :gone { vacancies.push(slot) } else { census.include(swimmer) }
+    if swimmer.errand is :gone { free_slots.push(slot) } else { census.include(swimmer) }
   }
 
-  (@census, @vacancies) = (census, vacancies)
+  (@census, @free_slots) = (census, free_slots)
 }
 
 fn Census.include(edit self, swimmer: Swimmer) {
@@ -144,15 +144,15 @@ pub fn Census.has_room(self, sheet: Size) -> Bool {
 
 // Every swimmer is in the register, so it has a birthplace and a parent.
 pub spec fn Colony.is_sound(self) -> Bool {
-  @has_true_vacancies() and every swimmer in @swimmers { swimmer.id < @births.size }
+  @has_true_free_slots() and every swimmer in @swimmers { swimmer.id < @births.size }
 }
 
 // Only the slots of those that have gone are offered to newborns, and none is offered twice.
-pub spec fn Colony.has_true_vacancies(self) -> Bool {
-  every k, slot in @vacancies {
+pub spec fn Colony.has_true_free_slots(self) -> Bool {
+  every k, slot in @free_slots {
     slot < @swimmers.size
       and @swimmers[slot].errand is :gone
-      and every earlier in 0..k { @vacancies[earlier] < slot }
+      and every earlier in 0..k { @free_slots[earlier] < slot }
   }
 }
 
@@ -170,14 +170,14 @@ pub spec fn Colony.remembers(self, earlier: Colony) -> Bool {
     }
 }
 
-// Newborns may have taken vacant slots or new ones, but everyone else is as they were.
+// Newborns may have taken free slots or new ones, but everyone else is as they were.
 pub spec fn Colony.has_only_bred_since(self, earlier: Colony) -> Bool {
   @remembers(earlier)
-    and (every slot in @vacancies { earlier.vacancies.has(slot) })
+    and (every slot in @free_slots { earlier.free_slots.has(slot) })
     and every slot, swimmer in @swimmers {
       (slot < earlier.swimmers.size and identical(swimmer, earlier.swimmers[slot]))
         or (swimmer.errand is not :carried
-          and (slot >= earlier.swimmers.size or earlier.vacancies.has(slot)))
+          and (slot >= earlier.swimmers.size or earlier.free_slots.has(slot)))
     }
 }
 

@@ -51,7 +51,7 @@ pub fn set_down(edit outbreak: Outbreak, slot: Size) -> Bool {
 }
 
 // All the gaps on the table that would take this mark.
-pub fn vacancies(outbreak: Outbreak, mark: Mark) -> List<Berth> {
+pub fn free_gaps(outbreak: Outbreak, mark: Mark) -> List<Berth> {
   var berths = List<Berth>()
   for sheet, desk in outbreak.desks {
     for gap in 0..gap_count {
@@ -69,7 +69,7 @@ fn berth_under(outbreak: Outbreak, mark: Mark, point: Vec2) -> Berth? {
   offset = sheet.placement.from_table(point) - vec2(page_size.x / 2, sheet.layout.feature_top + 12)
   if box_distance(offset, vec2(page_size.x / 2 - 2, 12)) > 0 { return none }
 
-  vacancies(outbreak, mark)
+  free_gaps(outbreak, mark)
     .filter(berth => berth.sheet == index)
     .min_by(berth => (lodging.place_of(outbreak, berth) - point).length())
 }

@@ -4,7 +4,7 @@ import ./ferry
 import ./morning { add_mark, headline_on, lift_out, outbreak_after, run, spare_waiting }
 import ./trail { Subject, subject_at }
 
-// This is in the ticket's words, and isn't to be merged with the code's.
+// The marks that README.md says aren't free. This checks is_free, so the two mustn't be merged.
 fn is_taken(swimmer: Swimmer) -> Bool {
   swimmer.errand is :lodged(_) | :applying(_) | :carried | :courting(_) | :growing_up(_) | :spare(_)
 }

@@ -49,7 +49,7 @@ pub fn Trail.points(self, outbreak: Outbreak) -> List<Vec2> {
 
 // The line that's drawn through a trail's points. Each leg bows to one side, and the next to the
 // other.
-pub fn course_through(points: [Vec2]) -> List<Vec2> {
+pub fn curve_through(points: [Vec2]) -> List<Vec2> {
   bends = List.filled_by((points.size - 1) * pieces_per_leg, k => {
     (leg, along) = (k / pieces_per_leg, F32(k % pieces_per_leg) / pieces_per_leg)
     span = points[leg + 1] - points[leg]

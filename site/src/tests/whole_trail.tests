@@ -4,7 +4,7 @@ import random { Rng }
 import shading { Vec2, vec2 }
 import test_tabs { BoundingBox, BrowserTab, css, wait }
 import ../camera { Camera, Clearing, whole_table }
-import ../life/trail { course_through }
+import ../life/trail { curve_through }
 import ../print/edition { Edition, Seed, page_three }
 import ../print/layout { page_size, photo_size }
 import ../world { World }
@@ -16,7 +16,7 @@ import ./helpers/viewer { color_at, look_after, open_table, wait_from_dawn }
 fn expect_trail_in_clearing(edit world: World, clearing: Clearing) {
   lit = world.trail else panic("no trail is lit")
   ring = [world.outbreak.edition.misprint() - 2.8, world.outbreak.edition.misprint() + 2.8]
-  places = course_through(lit.points(world.outbreak)) + ring
+  places = curve_through(lit.points(world.outbreak)) + ring
   world.obey(:show_trail(clearing))
   pass_ticks(edit world, 120)
   for at in places.map(place => world.camera.to_window(place)) {

@@ -203,7 +203,7 @@ fn World.lift_or_set_down(edit self) {
 
   slot = @outbreak.colony.nearest(@camera.center, swimmer => {
     if swimmer.errand is :gone { return none }
-    if not @camera.sees(swimmer.glide.pose_at(@outbreak.time()).at) { return none }
+    if not @camera.sees(swimmer.at(@outbreak.time())) { return none }
     swimmer.distance(@camera.center, @outbreak.time())
   }) else return
 

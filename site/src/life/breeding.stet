@@ -18,13 +18,13 @@ pub fn urge(edit outbreak: Outbreak, swimmer: Swimmer) -> Errand? {
 
   if swimmer.mark != :comma or not outbreak.rng.chance(keenness + 0.006) { return none }
   nook = nearby_nook(edit outbreak, swimmer)
-  if (nook - swimmer.at()).length() < farthest_nest { :nesting(nook) } else { none }
+  if (nook - swimmer.at_next_beat()).length() < farthest_nest { :nesting(nook) } else { none }
 }
 
 // The nearest of a few that are picked at random, so that neighbors don't all choose the same one.
 fn nearby_nook(edit outbreak: Outbreak, swimmer: Swimmer) -> Vec2 {
   sheet = outbreak.edition.sheets[swimmer.sheet]
-  here = sheet.placement.from_table(swimmer.at())
+  here = sheet.placement.from_table(swimmer.at_next_beat())
   var best = sheet.print.nooks[outbreak.rng.below(sheet.print.nooks.size)]
   for _ in 0..14 {
     nook = sheet.print.nooks[outbreak.rng.below(sheet.print.nooks.size)]
@@ -54,7 +54,7 @@ pub fn colonize(edit outbreak: Outbreak, swimmer: Swimmer) {
 
 fn spawn(edit outbreak: Outbreak, parent: Swimmer) {
   if not outbreak.colony.census.has_room(parent.sheet) { return }
-  at = parent.at() + direction(F32(outbreak.rng.float()) * 99) * 0.4
+  at = parent.at_next_beat() + direction(F32(outbreak.rng.float()) * 99) * 0.4
   outbreak.colony.bear(parent, :comma, Birth { at, time: outbreak.time() })
 }
 

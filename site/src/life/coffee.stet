@@ -15,7 +15,7 @@ pub fn thirst(edit outbreak: Outbreak, swimmer: Swimmer) -> Errand? {
   if swimmer.stain > 0.3 { return none }
   time = outbreak.time()
   for ring in outbreak.cup.rings {
-    nearness = 1 - ((swimmer.at() - ring.at).length() - ring_radius) / scent_range
+    nearness = 1 - ((swimmer.at_next_beat() - ring.at).length() - ring_radius) / scent_range
     if nearness > 0 and outbreak.rng.chance(F64(min(nearness, 0.4) * ring.wetness(time)) * 0.8) {
       return :drinking(ring.at)
     }
@@ -26,7 +26,7 @@ pub fn thirst(edit outbreak: Outbreak, swimmer: Swimmer) -> Errand? {
 
 // A newcomer circles the ring to find a place, and then turns to face it.
 pub fn drink(outbreak: Outbreak, edit swimmer: Swimmer, center: Vec2) {
-  offset = swimmer.at() - center
+  offset = swimmer.at_next_beat() - center
   outward = offset.normalize() else vec2(1, 0)
   side: F32 = if swimmer.id % 3 == 0 and not outbreak.cup.stands_at(center) { -1 } else { 1 }
   radius = ring_radius + side * (1 + swimmer.luck.y.powi(3) * 5)

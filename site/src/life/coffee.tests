@@ -2,7 +2,7 @@ import ./cup { Cup }
 import ./morning { outbreak_after, run }
 
 fn crowd_at(outbreak: Outbreak, center: Vec2) -> Int {
-  outbreak.colony.swimmers.count(swimmer => 15 < (swimmer.at() - center).length() < 24)
+  outbreak.colony.swimmers.count(swimmer => 15 < (swimmer.at_next_beat() - center).length() < 24)
 }
 
 test "commas crowd a ring, raise exclamation marks afterward, and leave it once it's dry" {

@@ -107,7 +107,7 @@ pub fn Colony.bear(
 pub fn Colony.nearest(self, point: Vec2, distance_to: fn(Swimmer) -> F32?) -> Size? {
   var nearest: Size? = none, least: F32 = 1e9
   for slot, swimmer in @swimmers {
-    is_far = (swimmer.at() - point).length() > least + longest_reach
+    is_far = (swimmer.at_next_beat() - point).length() > least + longest_reach
     if is_far and swimmer.errand is not :spare(_) { continue }
     distance = distance_to(swimmer) else continue
     if distance < least { (nearest, least) = (slot, distance) }

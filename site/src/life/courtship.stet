@@ -39,7 +39,8 @@ pub fn fancy(edit outbreak: Outbreak, swimmer: Swimmer) -> Errand? {
 
   (time, index) = (outbreak.time(), outbreak.rng.below(outbreak.stops[swimmer.sheet].size))
   edit stop = outbreak.stops[swimmer.sheet][index]
-  if stop.promised_until > time or (stop.at - swimmer.at()).length() > farthest_sweetheart {
+  if stop.promised_until > time
+      or (stop.at - swimmer.at_next_beat()).length() > farthest_sweetheart {
     return none
   }
 

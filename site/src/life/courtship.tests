@@ -13,7 +13,9 @@ test "a dance ends in a semicolon, which is the suitor's child and stays home un
     swimmer => swimmer.id == outbreak.colony.lineage.parents[swimmers[slot].id]
   ) else panic("there's no parent")
   expect swimmers[slot].mark == :semicolon and parent.mark == :comma
-  expect (swimmers[slot].at() - stop).length() < (parent.at() - stop).length() < 2.1
+  expect (swimmers[slot].at_next_beat() - stop).length()
+    < (parent.at_next_beat() - stop).length()
+    < 2.1
 
   run(edit outbreak, 7)
   expect outbreak.colony.swimmers[slot].errand is :cruising(_)

@@ -41,7 +41,7 @@ pub fn set_down(edit outbreak: Outbreak, slot: Size) -> Bool {
 
   var swimmer = outbreak.colony.swimmers[slot]
   swimmer.begin(:straying)
-  if berth_under(outbreak, swimmer.mark, swimmer.at()) is some(berth) {
+  if berth_under(outbreak, swimmer.mark, swimmer.at_next_beat()) is some(berth) {
     lodging.set_in(edit outbreak, edit swimmer, berth)
   }
 

@@ -118,7 +118,7 @@ fn call_for_mark(edit outbreak: Outbreak, sheet: Size) {
   place = place_of(outbreak, berth)
   slot = outbreak.colony.nearest(place, swimmer => {
     if swimmer.mark != mark or swimmer.errand is not :cruising(_) { return none }
-    swimmer.glide.pose_at(outbreak.time()).rough_distance(place)
+    swimmer.pose_at(outbreak.time()).rough_distance(place)
   }) else return
 
   outbreak.colony.swimmers[slot].begin(:applying(berth))
@@ -165,7 +165,7 @@ pub fn stay(edit outbreak: Outbreak, edit swimmer: Swimmer, berth: Berth) {
   } else {
     leave(edit outbreak, edit swimmer, berth)
     down = outbreak.up(berth.sheet) * -1
-    swimmer.swim_to(swimmer.at() + down * 5, down, swimmer.pace())
+    swimmer.swim_to(swimmer.at_next_beat() + down * 5, down, swimmer.pace())
   }
 }
 

@@ -79,7 +79,7 @@ pub fn expect_headlines_match_lodgers(outbreak: Outbreak) {
   for swimmer in outbreak.colony.swimmers {
     :lodged(berth) = swimmer.errand else continue
     expect seated[berth.sheet][berth.gap] is none
-    expect (swimmer.at() - lodging.place_of(outbreak, berth)).length() < 0.02
+    expect (swimmer.at_next_beat() - lodging.place_of(outbreak, berth)).length() < 0.02
     seated[berth.sheet][berth.gap] = swimmer.mark
   }
 

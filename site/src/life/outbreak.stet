@@ -139,7 +139,11 @@ fn Outbreak.temptation(edit self, swimmer: Swimmer) -> Errand? {
 }
 
 fn Outbreak.way_back(self, swimmer: Swimmer) -> Course {
-  @gutters.nearest(@edition.nearest_sheet(swimmer.at()), swimmer.at(), swimmer.glide.to.facing)
+  @gutters.nearest(
+    @edition.nearest_sheet(swimmer.at_next_beat()),
+    swimmer.at_next_beat(),
+    swimmer.glide.to.facing,
+  )
 }
 
 fn Outbreak.cruise(self, edit swimmer: Swimmer, course: Course) {
@@ -150,7 +154,7 @@ fn Outbreak.cruise(self, edit swimmer: Swimmer, course: Course) {
   swimmer.sheet = @gutters.all[next.gutter].sheet
 
   // One that's still far from its gutter has to get there before it can move along it.
-  if (goal - swimmer.at()).length() > swimmer.pace() * 2 {
+  if (goal - swimmer.at_next_beat()).length() > swimmer.pace() * 2 {
     _ = swimmer.reach(goal, swimmer.pace() * 1.3)
     swimmer.errand = :cruising(course)
   } else {

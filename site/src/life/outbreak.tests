@@ -20,7 +20,7 @@ test "by breakfast tens of thousands are on every page, and then their number ho
   run(edit outbreak, 10)
   expect 23_000 < outbreak.colony.census.count(:comma) <= 24_000
   expect outbreak.colony.births.size > born + 50
-  expect outbreak.colony.swimmers.all(swimmer => swimmer.at().max_abs_component() < 260)
+  expect outbreak.colony.swimmers.all(swimmer => swimmer.at_next_beat().max_abs_component() < 260)
 }
 
 test "if the misprint is moved at dawn, there are 20,000 commas within half a minute of breakfast" {
@@ -50,7 +50,8 @@ test "a swimmer is born beside the comma that the register calls its parent" {
     for child in living.swimmers.filter(swimmer => swimmer.id >= known) {
       parent = living.swimmers.first_where(other => other.id == living.lineage.parents[child.id])
         else panic("an orphan")
-      expect parent.mark == :comma and (parent.at() - living.births[child.id].at).length() < 2
+      expect parent.mark == :comma
+        and (parent.at_next_beat() - living.births[child.id].at).length() < 2
     }
   }
 }

@@ -75,7 +75,7 @@ fn clear(edit outbreak: Outbreak, gap: Gap) {
   lodging.leave(edit outbreak, edit swimmer, berth)
 
   // It shrinks at once, or it would read as part of the headline until it swam off.
-  swimmer.put_at(swimmer.at(), outbreak.time())
+  swimmer.put_at(swimmer.at_next_beat(), outbreak.time())
   outbreak.colony.swimmers[slot] = swimmer
 }
 
@@ -116,7 +116,7 @@ fn choose(outbreak: Outbreak, berth: Berth, mark: Mark) -> Size? {
   place = lodging.place_of(outbreak, berth)
   outbreak.colony.nearest(place, swimmer => {
     if swimmer.mark != mark or not is_idle(swimmer) { return none }
-    swimmer.glide.pose_at(outbreak.time()).rough_distance(place)
+    swimmer.pose_at(outbreak.time()).rough_distance(place)
   }) else outbreak.colony.swimmers.find_where(one => one.mark == mark and is_loose(one))
 }
 

@@ -82,12 +82,12 @@ test "the old headline's marks shrink at once, and swim off" {
   var outbreak = outbreak_after(25)
   slots = [0, 1].map(gap => lodger(outbreak, page_three, gap))
   expect put_back(edit outbreak, judges_story)
-  left = slots.map(slot => outbreak.colony.swimmers[slot].glide.pose_at(outbreak.time()))
+  left = slots.map(slot => outbreak.colony.swimmers[slot].pose_at(outbreak.time()))
   expect left.all(pose => 0 < pose.radius < 0.5)
 
   run(edit outbreak, 3)
   for gap, slot in slots {
-    expect (outbreak.colony.swimmers[slot].at() - left[gap].at).length() > 3
+    expect (outbreak.colony.swimmers[slot].at_next_beat() - left[gap].at).length() > 3
   }
 }
 

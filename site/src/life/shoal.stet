@@ -15,7 +15,7 @@ pub type Shoal { founder: Founder? = none, pub readonly members: List<Size> = []
 pub fn Shoal.new() -> Shoal { Shoal {} }
 
 pub fn Shoal.infect(edit self, comma: Swimmer) {
-  @founder = @founder else Founder { id: comma.id, at: comma.at() }
+  @founder = @founder else Founder { id: comma.id, at: comma.at_next_beat() }
 }
 
 pub fn Shoal.share_hatched(self) -> F32 { F32(@members.size) / dot_count }

@@ -57,7 +57,7 @@ fn call_for(edit outbreak: Outbreak, sheet: Size, mark: Mark) {
   place = place_of(outbreak, sheet, mark)
   slot = outbreak.colony.nearest(place, swimmer => {
     if swimmer.mark != mark or not is_free(swimmer) { return none }
-    swimmer.glide.pose_at(outbreak.time()).rough_distance(place)
+    swimmer.pose_at(outbreak.time()).rough_distance(place)
   }) else return
 
   outbreak.colony.swimmers[slot].begin(:spare(sheet))
@@ -78,8 +78,9 @@ pub fn wait(edit outbreak: Outbreak, edit swimmer: Swimmer, sheet: Size) {
   beats_left = max(longest_swim - swimmer.beats, 1)
   swimmer.beats += 1
   swimmer.glide.to.radius = min(swimmer.glide.from.radius + 0.2, headline_radius)
-  is_there = swimmer.reach(place, max((place - swimmer.at()).length() / F32(beats_left), hurry))
-  if not is_there and swimmer.at() != place { return }
+  is_there =
+    swimmer.reach(place, max((place - swimmer.at_next_beat()).length() / F32(beats_left), hurry))
+  if not is_there and swimmer.at_next_beat() != place { return }
 
   swimmer.sheet = sheet
   swimmer.stand(outbreak.up(sheet), headline_radius)

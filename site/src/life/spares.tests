@@ -35,7 +35,7 @@ test "each spare is the nearest free mark of its kind, and none is made for the 
   for mark in Mark.all {
     place = place_of(before, sheet, mark)
     nearest =
-      free_marks(before, mark).min_by(one => one.glide.pose_at(before.time()).rough_distance(place))
+      free_marks(before, mark).min_by(one => one.pose_at(before.time()).rough_distance(place))
     called = spares_of(outbreak, sheet, mark)
     expect called.size <= 1 and called.first()?.id == nearest?.id
   }
@@ -73,7 +73,7 @@ test "another spare comes for each that's taken, and they all swim off when the 
   run(edit outbreak, 4)
   for index, slot in slots {
     swimmer = outbreak.colony.swimmers[slot]
-    expect not is_taken(swimmer) and (swimmer.at() - places[index]).length() > 2
+    expect not is_taken(swimmer) and (swimmer.at_next_beat() - places[index]).length() > 2
   }
 }
 
@@ -85,7 +85,7 @@ test "a spare arrives within 20 seconds from anywhere, and can be touched all th
   run(edit outbreak, 2)
   for _ in 0..18 * 60 {
     outbreak.tick()
-    head = outbreak.colony.swimmers[slot].glide.pose_at(outbreak.time()).at
+    head = outbreak.colony.swimmers[slot].at(outbreak.time())
     expect subject_at(outbreak, head, 0.1) == Subject.swimmer(slot)
   }
 

@@ -68,12 +68,16 @@ pub fn Glide.pose_at(self, time: F32) -> Pose {
   }
 }
 
-// Where it will be at its next beat.
-pub fn Swimmer.at(self) -> Vec2 { @glide.to.at }
+pub fn Swimmer.pose_at(self, time: F32) -> Pose { @glide.pose_at(time) }
+
+pub fn Swimmer.at(self, time: F32) -> Vec2 { @pose_at(time).at }
+
+// Where its glide ends. During its own beat, that's where it is until its errand sends it on.
+pub fn Swimmer.at_next_beat(self) -> Vec2 { @glide.to.at }
 
 // How far a point is outside its ink. That's none if it has yet to grow any, or has dried up.
 pub fn Swimmer.distance(self, point: Vec2, time: F32) -> F32? {
-  pose = @glide.pose_at(time)
+  pose = @pose_at(time)
   if pose.radius <= 0 { return none }
 
   offset = (point - pose.at) / pose.radius
@@ -113,7 +117,7 @@ pub fn Swimmer.wake(edit self, time: F32) {
 
 // Swims a beat's way toward a goal, weaving a little. Returns true if it was already there.
 pub fn Swimmer.reach(edit self, goal: Vec2, pace: F32) -> Bool {
-  offset = goal - @at()
+  offset = goal - @at_next_beat()
   if offset.length() < 0.01 { return true }
 
   beats_left = (offset.length() / pace).ceil()
@@ -121,7 +125,7 @@ pub fn Swimmer.reach(edit self, goal: Vec2, pace: F32) -> Bool {
     @swim_to(goal, offset.normalize_or_zero(), 0)
   } else {
     step = offset.rotate(direction(sin(@glide.start * 1.9 + @luck.x * 40) * 0.35)) / beats_left
-    @swim_to(@at() + step, offset.normalize_or_zero(), step.length())
+    @swim_to(@at_next_beat() + step, offset.normalize_or_zero(), step.length())
   }
 
   false
@@ -153,12 +157,12 @@ test "a glide starts and ends at its poses, and a swimmer stops exactly on its g
 
   goal = vec2(6, 8)
   for beat in 0..3 {
-    before = swimmer.at()
+    before = swimmer.at_next_beat()
     swimmer.wake(F32(beat))
     expect not swimmer.reach(goal, 4)
-    expect swimmer.glide.pose_at(F32(beat)).at == before
-    expect (swimmer.glide.pose_at(F32(beat + 1)).at - swimmer.at()).length() < 0.001
+    expect swimmer.at(F32(beat)) == before
+    expect (swimmer.at(F32(beat + 1)) - swimmer.at_next_beat()).length() < 0.001
   }
 
-  expect swimmer.reach(goal, 4) and swimmer.at() == goal
+  expect swimmer.reach(goal, 4) and swimmer.at_next_beat() == goal
 }

@@ -61,7 +61,7 @@ pub fn curve_through(points: [Vec2]) -> List<Vec2> {
 
 fn place_of(outbreak: Outbreak, subject: Subject) -> Vec2 {
   match subject {
-    :swimmer(slot) => outbreak.colony.swimmers[slot].glide.pose_at(outbreak.time()).at
+    :swimmer(slot) => outbreak.colony.swimmers[slot].at(outbreak.time())
     :dot(sheet, index) => {
       at = Dot(index).place(outbreak.desks[sheet].story.swarm(), outbreak.time())
       outbreak.edition.sheets[sheet].photo().to_table(at)

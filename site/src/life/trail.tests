@@ -11,7 +11,7 @@ test "a touch on any swimmer, or on a photograph, finds a trail from there to th
 
   grown = outbreak.colony.swimmers.filter(swimmer => swimmer.glide.from.radius > 0)
   expect grown.size > 100
-  for touch in grown.map(swimmer => swimmer.glide.pose_at(outbreak.time()).at) + [in_photo] {
+  for touch in grown.map(swimmer => swimmer.at(outbreak.time())) + [in_photo] {
     points = Trail(outbreak, subject_at(outbreak, touch, 0.1) else panic("nothing was there"))
       .points(outbreak)
     expect (points[0] - touch).length() < 2.5 and points.last() == outbreak.edition.misprint()
@@ -49,7 +49,7 @@ fn witness_births(outbreak: Outbreak, edit birthplaces: Map<Size, Vec2>) {
     birthplaces[child.id] = child.glide.from.at
     slot = slots.get(outbreak.colony.lineage.parents[child.id]) else panic("an orphan")
     parent = outbreak.colony.swimmers[slot]
-    expect parent.mark == :comma and (parent.at() - child.glide.from.at).length() < 2
+    expect parent.mark == :comma and (parent.at_next_beat() - child.glide.from.at).length() < 2
   }
 }
 
@@ -63,7 +63,7 @@ fn note_dots(outbreak: Outbreak, edit birthplaces: Map<Size, Vec2>) {
         founder = outbreak.colony.swimmers.first_where(swimmer => swimmer.id == parent)
           else panic("an orphan")
         expect founder.mark == :comma and founder.errand is :lodged(berth) and berth.sheet == sheet
-        founder.at()
+        founder.at_next_beat()
       } else {
         outbreak.edition.sheets[sheet].photo().to_table(Dot(index).home * photo_size)
       }
@@ -100,12 +100,12 @@ test "in the crowd at breakfast, a touch finds the nearest swimmer, or the dot t
   set_time_limit(300s)
   outbreak = outbreak_after(120)
   time = outbreak.time()
-  seen = outbreak.colony.swimmers.filter(swimmer => swimmer.glide.pose_at(time).radius > 0)
+  seen = outbreak.colony.swimmers.filter(swimmer => swimmer.pose_at(time).radius > 0)
   for index in 0..seen.size by 199 {
-    touch = seen[index].glide.pose_at(time).at
+    touch = seen[index].at(time)
     found = subject_at(outbreak, touch, 0.1) else panic("nothing was there")
     nearest = seen.min_by(swimmer => swimmer.distance(touch, time) else panic("it has no ink"))
-    expect place_of(outbreak, found) == nearest.map(swimmer => swimmer.glide.pose_at(time).at)
+    expect place_of(outbreak, found) == nearest.map(swimmer => swimmer.at(time))
   }
 
   for sheet, desk in outbreak.desks {

@@ -62,7 +62,7 @@ test "the misprint stays in sight while it jostles at the coffee" {
     misprint = world.outbreak.colony.swimmers[0]
 
     // A body is drawn along the way that it faces, so one that faces nowhere has no size.
-    expect misprint.glide.pose_at(world.outbreak.time()).facing.length() > 0.99
+    expect misprint.pose_at(world.outbreak.time()).facing.length() > 0.99
     if misprint.stain > 0 { return }
   }
 

@@ -141,7 +141,7 @@ fn expect_newest_dance(world: World) {
   expect dancers.any(
     one => one.glide.start - F32(one.beats) > began - 0.01
       and shot is some(seen)
-      and (one.at() - seen.center).length() < 2.1
+      and (one.at_next_beat() - seen.center).length() < 2.1
   )
 }
 

@@ -36,7 +36,7 @@ test "a comma that's let go anywhere else swims off, with its trail still lit" {
   move_between(edit world, world.outbreak.edition.misprint(), vec2(0, -90))
   expect world.outbreak.colony.swimmers[0].errand is :straying and world.trail is not none
   pass_ticks(edit world, 120)
-  expect 3 < (world.outbreak.colony.swimmers[0].at() - vec2(0, -90)).length() < 20
+  expect 3 < (world.outbreak.colony.swimmers[0].at_next_beat() - vec2(0, -90)).length() < 20
 }
 
 type Meddling = press(spot: u8) | drag(spot: u8) | release(is_tap: Bool) | space | wait(ticks: u8)

@@ -21,7 +21,7 @@ test "Space lifts only what's in sight, and holds it in the middle even if the w
   middle = world.camera.center
   world.resize(vec2(300, 200), Clearing { low: vec2(135, 0), high: vec2(300, 200) })
   pass_ticks(edit world, 30)
-  expect (world.outbreak.colony.swimmers[0].at() - middle).length() < 0.01
+  expect (world.outbreak.colony.swimmers[0].at_next_beat() - middle).length() < 0.01
 }
 
 test "the keyboard takes the comma out of a headline, and the tiger shark is whole again"

@@ -42,7 +42,7 @@ test "a mark that dries up under the finger lights no trail from the stranger wh
       )
     else panic("nobody dries up")
 
-  press_at(edit world, swimmers[slot].glide.pose_at(world.outbreak.time()).at)
+  press_at(edit world, swimmers[slot].at(world.outbreak.time()))
   expect world.grip is :touching(touched) and touched.ancestry[0] == swimmers[slot].id
   pass_ticks(edit world, 10 * 60)
   world.obey(:release(true))
@@ -56,7 +56,7 @@ test "a tap on a mark that's drying up lights its trail, for long enough to reac
   (ticks_drying, ticks_pressed) = each((0, 0), (0, 110), (110, 20))
   pass_ticks(edit world, ticks_drying)
   drying = copy world.outbreak.colony.swimmers[slot]
-  press_at(edit world, drying.glide.pose_at(world.outbreak.time()).at)
+  press_at(edit world, drying.at(world.outbreak.time()))
   pass_ticks(edit world, ticks_pressed)
   world.obey(:release(true))
   pass_ticks(edit world, 90)

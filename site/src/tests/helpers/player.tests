@@ -53,7 +53,7 @@ pub fn gap_of(world: World, sheet: Size, gap: Int) -> Vec2 {
 }
 
 pub fn place_of(world: World, slot: Size) -> Vec2 {
-  world.outbreak.colony.swimmers[slot].glide.pose_at(world.outbreak.time()).at
+  world.outbreak.colony.swimmers[slot].at(world.outbreak.time())
 }
 
 // The slot of a comma that's swimming down a gutter.
@@ -91,7 +91,7 @@ fn somewhere(world: World, edit rng: Rng) -> Vec2 {
     else => {
       (mark, from) = (Mark.all[rng.below(3)], rng.below(swimmers.size))
       found = swimmers[from..].first_where(swimmer => swimmer.mark == mark) else swimmers[from]
-      found.glide.pose_at(world.outbreak.time()).at
+      found.at(world.outbreak.time())
     }
   }
 }

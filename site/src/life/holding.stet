@@ -17,6 +17,11 @@ pub fn is_held(outbreak: Outbreak, sheet: Size) -> Bool {
   outbreak.ticks < outbreak.desks[sheet].held_until
 }
 
+// How long ago a held story's hold began, or began afresh.
+pub fn ticks_held(outbreak: Outbreak, sheet: Size) -> Int {
+  hold_ticks - (outbreak.desks[sheet].held_until - outbreak.ticks)
+}
+
 // Holds a story, or begins its hold afresh.
 pub fn hold(edit outbreak: Outbreak, sheet: Size) {
   end_hold_at(edit outbreak, sheet, outbreak.ticks + hold_ticks)

@@ -116,10 +116,7 @@ fn call_for_mark(edit outbreak: Outbreak, sheet: Size) {
 
   berth = Berth { sheet, gap }
   place = place_of(outbreak, berth)
-  slot = outbreak.colony.nearest(place, swimmer => {
-    if swimmer.mark != mark or swimmer.errand is not :cruising(_) { return none }
-    swimmer.pose_at(outbreak.time()).rough_distance(place)
-  }) else return
+  slot = outbreak.nearest_mark(mark, place, one => one.errand is :cruising(_)) else return
 
   outbreak.colony.swimmers[slot].begin(:applying(berth))
 }
@@ -131,8 +128,13 @@ pub fn apply(edit outbreak: Outbreak, edit swimmer: Swimmer, berth: Berth) {
     return
   }
 
-  swimmer.glide.to.radius = min(swimmer.glide.from.radius + 0.2, headline_radius)
+  swell(edit swimmer)
   if swimmer.reach(place_of(outbreak, berth), hurry) { settle(edit outbreak, edit swimmer, berth) }
+}
+
+// Grows a beat's worth toward the size of a headline's type.
+pub fn swell(edit swimmer: Swimmer) {
+  swimmer.glide.to.radius = min(swimmer.glide.from.radius + 0.2, headline_radius)
 }
 
 // It's in its gap at once, without swimming there.

@@ -2,6 +2,7 @@
 import random { Rng }
 import shading { Vec2 }
 import ../print/edition { Edition, Seed, page_three, sheet_count }
+import ../rules/headline { Mark }
 import ./breeding
 import ./coffee
 import ./colony { Colony }
@@ -56,6 +57,19 @@ pub fn Outbreak.new(seed: Seed) -> Outbreak {
 pub fn Outbreak.time(self) -> F32 { F32(@ticks) / ticks_per_beat }
 
 pub fn Outbreak.up(self, sheet: Size) -> Vec2 { @edition.sheets[sheet].placement.up() }
+
+// The slot of the nearest mark of this kind, of those that the caller `may_take`.
+pub fn Outbreak.nearest_mark(
+  self,
+  mark: Mark,
+  place: Vec2,
+  may_take: fn(Swimmer) -> Bool,
+) -> Size? {
+  @colony.nearest(place, swimmer => {
+    if swimmer.mark != mark or not may_take(swimmer) { return none }
+    swimmer.pose_at(@time()).rough_distance(place)
+  })
+}
 
 // The swimmers take turns by their slots, so a sixtieth of them have their beat on each tick.
 pub fn Outbreak.tick(edit self) {

@@ -114,10 +114,8 @@ fn choose(outbreak: Outbreak, berth: Berth, mark: Mark) -> Size? {
   }
 
   place = lodging.place_of(outbreak, berth)
-  outbreak.colony.nearest(place, swimmer => {
-    if swimmer.mark != mark or not is_idle(swimmer) { return none }
-    swimmer.pose_at(outbreak.time()).rough_distance(place)
-  }) else outbreak.colony.swimmers.find_where(one => one.mark == mark and is_loose(one))
+  outbreak.nearest_mark(mark, place, is_idle)
+    else outbreak.colony.swimmers.find_where(one => one.mark == mark and is_loose(one))
 }
 
 // It can be taken without upsetting a courtship, a childhood or another story.

@@ -23,8 +23,10 @@ pub fn place_of(outbreak: Outbreak, sheet: Size, mark: Mark) -> Vec2 {
 pub fn tend(edit outbreak: Outbreak, sheet: Size) {
   proved require is_in_order(outbreak) and has_its_suitors(outbreak)
 
-  ticks_left = outbreak.desks[sheet].held_until - outbreak.ticks
-  if not is_held(outbreak, sheet) or (ticks_left + 1) % ticks_per_beat != 0 { return }
+  if not is_held(outbreak, sheet) { return }
+
+  // The viewer acts between ticks, so a hold is one tick old when it's first seen here.
+  if holding.ticks_held(outbreak, sheet) % ticks_per_beat != 1 { return }
   call_for(edit outbreak, sheet, :comma)
   call_for(edit outbreak, sheet, :semicolon)
   call_for(edit outbreak, sheet, :exclamation)
@@ -55,10 +57,7 @@ fn call_for(edit outbreak: Outbreak, sheet: Size, mark: Mark) {
   if outbreak.colony.swimmers.any(swimmer => swimmer.is_spare_of(sheet, mark)) { return }
 
   place = place_of(outbreak, sheet, mark)
-  slot = outbreak.colony.nearest(place, swimmer => {
-    if swimmer.mark != mark or not is_free(swimmer) { return none }
-    swimmer.pose_at(outbreak.time()).rough_distance(place)
-  }) else return
+  slot = outbreak.nearest_mark(mark, place, is_free) else return
 
   outbreak.colony.swimmers[slot].begin(:spare(sheet))
 }
@@ -77,7 +76,7 @@ pub fn wait(edit outbreak: Outbreak, edit swimmer: Swimmer, sheet: Size) {
   place = place_of(outbreak, sheet, swimmer.mark)
   beats_left = max(longest_swim - swimmer.beats, 1)
   swimmer.beats += 1
-  swimmer.glide.to.radius = min(swimmer.glide.from.radius + 0.2, headline_radius)
+  lodging.swell(edit swimmer)
   is_there =
     swimmer.reach(place, max((place - swimmer.at_next_beat()).length() / F32(beats_left), hurry))
   if not is_there and swimmer.at_next_beat() != place { return }

@@ -31,7 +31,7 @@ main {
   grid-template: "notices clearing" minmax(0, 1fr) / min(15.5rem, 45%) minmax(0, 1fr);
 }
 
-.clearing { grid-area: clearing; }
+.story-clearing { grid-area: clearing; }
 
 /* A trail may run into any corner, so its clearing stops short of the zoom buttons. */
 .trail-clearing { grid-area: clearing; margin-bottom: var(--zoom-buttons-height); }

@@ -3,7 +3,6 @@ import browser
 import gpu
 import graphics
 import router
-import shading { Vec2, vec2 }
 import extra/zoomable/buttons { Buttons }
 import widgets/dialog
 import widgets/toasts { ToastList }
@@ -12,7 +11,7 @@ import ./book/book { Book }
 import ./book/clippings
 import ./book/messages
 import ./bulletin { Bulletin }
-import ./camera { Clearing }
+import ./clearings { Clearings }
 import ./commands
 import ./controls { Bar, BirthNoticeView, Help, NoSuchEdition, Table }
 import ./double_click
@@ -32,8 +31,6 @@ const longest_frame_ms = 250.0
 var has_gpu: Bool? = none
 var gpus_lost = 0
 var latest: Bulletin? = none
-var clearing: HTMLElement? = none
-var trail_clearing: HTMLElement? = none
 live asked_seed = router.query("seed")
 live seed = parse_seed(@asked_seed) else 1
 
@@ -56,7 +53,7 @@ task play {
   run while controls.screen is some(canvas)
   restart on @seed
 
-  var world = World(@seed, size_of(canvas))
+  var world = World(@seed, clearings.size_of(canvas))
   if Window.matches_media("(prefers-reduced-motion: reduce)") { world.obey(:toggle_tour) }
   loop {
     _ = await Window.next_frame()
@@ -76,7 +73,7 @@ fn animate(edit world: World, canvas: HTMLCanvasElement) {
   var painter = Painter(world.outbreak)
   var now = await Window.next_frame(), unspent = tick_ms / 4
   while @gpus_lost == lost_before {
-    if @clearing is some(clearing) { world.resize(size_of(canvas), place_of(clearing)) }
+    if clearings.measure(canvas) is some(viewport) { world.resize(viewport) }
     pass_on(edit world, commands.take_all())
     while unspent >= tick_ms {
       world.tick()
@@ -104,26 +101,12 @@ fn keep(reading: Reading, edition: Seed) {
   if clippings.paste(reading, edition) { messages.tell_of_pasting(reading.headline) }
 }
 
-fn size_of(element: HTMLElement) -> Vec2 {
-  vec2(F32(max(element.client_width, 1)), F32(max(element.client_height, 1)))
-}
-
-fn place_of(clearing: HTMLElement) -> Clearing {
-  low = vec2(F32(clearing.offset_left), F32(clearing.offset_top))
-  Clearing { low, high: low + size_of(clearing) }
-}
-
-fn show_trail() {
-  if @trail_clearing is some(room) { commands.send(:show_trail(place_of(room))) }
-}
-
 view Page() {
   <main class="light" on.mount={double_click.listen()}>
     <h1 class="sr-only">"The Comma Outbreak"</h1>
     <div class="stage">
       <Table/>
-      <div class="clearing" on.mount={@clearing = element}></div>
-      <div class="trail-clearing" on.mount={@trail_clearing = element}></div>
+      <Clearings/>
       if @has_gpu == false {
         <div class="notices"><p class="notice">"This page needs WebGPU."</p></div>
       }
@@ -135,7 +118,7 @@ view Page() {
           if controls.shows_help {
             <Help/>
           } else if news.notice is some(notice) {
-            <BirthNoticeView notice={notice} on.show_trail={show_trail()}/>
+            <BirthNoticeView notice={notice}/>
           }
         </div>
         <Buttons

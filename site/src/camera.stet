@@ -15,16 +15,19 @@ pub data Camera { center: Vec2, zoom: F32, window: Vec2 }
 // A part of the window that's never covered by the help or a notice, in CSS pixels.
 pub data Clearing { low: Vec2, high: Vec2 }
 
+// The window's size, and its clearings. A trail may run into any corner of its own, so that one is
+// clear of the zoom buttons too.
+pub data Viewport { size: Vec2, story_clearing: Clearing, trail_clearing: Clearing }
+
+// One that nothing covers.
+pub fn Viewport.new(size: Vec2) -> Viewport {
+  whole = Clearing { low: Vec2.zero(), high: size }
+  Viewport { size, story_clearing: whole, trail_clearing: whole }
+}
+
 pub fn Shot.around(points: [Vec2]) -> Shot {
   (low, high) = extent_of(points)
   Shot { center: low.mix(high, 0.5), size: (high - low) * 1.25 + 30 }
-}
-
-// The shot of the whole window that has this one in the middle of the clearing.
-pub fn Shot.within(self, clearing: Clearing, window: Vec2) -> Shot {
-  zoom = Camera(self, clearing.high - clearing.low).zoom
-  off_center = clearing.low.mix(clearing.high, 0.5) - window / 2
-  Shot { center: @center - off_center / zoom, size: window / zoom }
 }
 
 fn extent_of(points: [Vec2]) -> (Vec2, Vec2) {
@@ -35,16 +38,6 @@ fn extent_of(points: [Vec2]) -> (Vec2, Vec2) {
 
 pub fn Camera.new(shot: Shot, window: Vec2) -> Camera {
   Camera { center: shot.center, zoom: min(window.x / shot.size.x, window.y / shot.size.y), window }
-}
-
-// Draws back and moves aside, no more than it must, until all of these points are in the clearing.
-pub fn Camera.fitting(self, points: [Vec2], clearing: Clearing) -> Camera {
-  (low, high) = extent_of(points)
-  room = (clearing.high - clearing.low) / (high - low)
-  zoom = min(@zoom, min(room.x, room.y))
-  center = @center.min(low + (@window / 2 - clearing.low) / zoom)
-    .max(high + (@window / 2 - clearing.high) / zoom)
-  Camera { center, zoom, window: @window }
 }
 
 pub fn Camera.area(self) -> Camera2d {
@@ -94,6 +87,27 @@ pub fn Camera.can_zoom_in(self) -> Bool { @zoom < closest_zoom * 0.95 }
 pub fn Camera.can_zoom_out(self) -> Bool {
   reach = whole_table.size * 0.495
   not (@sees(whole_table.center - reach) and @sees(whole_table.center + reach))
+}
+
+// ## Two ways to frame something in a clearing
+
+// For a view that's already well composed, such as the opening one. It draws back and moves aside
+// no more than it must to get these points in the clearing, so in a roomy window it doesn't move.
+pub fn Camera.adjusted_for(self, points: [Vec2], clearing: Clearing) -> Camera {
+  (low, high) = extent_of(points)
+  room = (clearing.high - clearing.low) / (high - low)
+  zoom = min(@zoom, min(room.x, room.y))
+  center = @center.min(low + (@window / 2 - clearing.low) / zoom)
+    .max(high + (@window / 2 - clearing.high) / zoom)
+  Camera { center, zoom, window: @window }
+}
+
+// For a subject that could be anywhere and of any size, such as a trail. Wherever the camera was,
+// it zooms in or out until the shot fills the middle of the clearing.
+pub fn Camera.centered_on(self, shot: Shot, clearing: Clearing) -> Camera {
+  zoom = Camera(shot, clearing.high - clearing.low).zoom
+  off_center = clearing.low.mix(clearing.high, 0.5) - @window / 2
+  Camera { center: shot.center - off_center / zoom, zoom, window: @window }
 }
 
 test "a zoom keeps the same spot under the pointer, and no drag can lose the table" {

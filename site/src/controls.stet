@@ -155,12 +155,12 @@ pub view Help() {
   </aside>
 }
 
-pub view BirthNoticeView(notice: BirthNotice, on.show_trail) {
+pub view BirthNoticeView(notice: BirthNotice) {
   <aside class="notice" aria-label="Birth notice">
     <h2>{notice.title}</h2>
     <p>{notice.details}</p>
     <div class="row">
-      <button class="link" on.click={on.show_trail()}>"Show its whole trail"</button>
+      <button class="link" on.click={send(:show_trail)}>"Show its whole trail"</button>
       <button class="link end" on.click={send(:put_out_trail)}>"Close"</button>
     </div>
   </aside>

@@ -1,6 +1,6 @@
 // Where the camera goes while nobody is steering it.
-import shading { Vec2, vec2 }
-import ./camera { Camera, Clearing, Shot, whole_table }
+import shading { vec2 }
+import ./camera { Camera, Shot, Viewport, whole_table }
 import ./life/courtship
 import ./life/outbreak { Outbreak }
 import ./life/swimmer { ticks_per_beat }
@@ -13,14 +13,14 @@ const opening_seconds = 32
 const round_seconds = 70
 
 // Page three's story, with all from its headline down to the misprint in the clearing.
-pub fn opening(outbreak: Outbreak, window: Vec2, clearing: Clearing) -> Camera {
+pub fn opening(outbreak: Outbreak, viewport: Viewport) -> Camera {
   sheet = outbreak.edition.sheets[page_three]
   (left, right) = (margin - 1, page_size.x - margin + 1)
   top = sheet.layout.feature_top - 1
   bottom = sheet.placement.from_table(outbreak.edition.misprint()).y + 3
   corners = [vec2(left, top), vec2(right, top), vec2(left, bottom), vec2(right, bottom)]
-  Camera(story_shot(sheet), window)
-    .fitting(corners.map(at => sheet.placement.to_table(at)), clearing)
+  Camera(story_shot(sheet), viewport.size)
+    .adjusted_for(corners.map(at => sheet.placement.to_table(at)), viewport.story_clearing)
 }
 
 // The shot that begins on this tick, if one does. Each round shows the table, any wet ring,

@@ -1,6 +1,6 @@
 // The outbreak, and the viewer's part in it: where they look and what they do.
 import shading { Vec2 }
-import ./camera { Camera, Clearing, Shot, whole_table }
+import ./camera { Camera, Shot, Viewport, whole_table }
 import ./life/cup { saucer }
 import ./life/ferry
 import ./life/holding { Reading }
@@ -29,7 +29,7 @@ pub type Command =
   | show_table
   | show_latest_news
   | show_courtship
-  | show_trail(Clearing)
+  | show_trail
   | put_out_trail
   | move_cup
   | toggle_tour
@@ -66,6 +66,7 @@ pub type World {
   shortfalls: List<Shortfall> = [],
   pointer: Vec2 = Vec2.zero(),
   flight: Flight? = none,
+  viewport: Viewport,
   opening: Camera,
 }
   // Whatever the viewer does, a headline's marks are just the swimmers that sit in it.
@@ -80,19 +81,21 @@ pub type World {
   }
 
 pub fn World.new(seed: Seed, window: Vec2) -> World {
-  outbreak = Outbreak(seed)
-  opening = tour.opening(outbreak, window, Clearing { low: Vec2.zero(), high: window })
-  World { outbreak, camera: opening, opening }
+  (outbreak, viewport) = (Outbreak(seed), Viewport(window))
+  opening = tour.opening(outbreak, viewport)
+  World { outbreak, camera: opening, viewport, opening }
 }
 
-pub fn World.resize(edit self, window: Vec2, clearing: Clearing) {
+pub fn World.resize(edit self, viewport: Viewport) {
+  @viewport = viewport
+
   // A mark that the keys hold has to stay in the middle.
-  @pointer *= window / @camera.window
+  @pointer *= viewport.size / @camera.window
 
   // Until the viewer or the tour has moved it, the camera keeps to the opening view.
   has_moved = @camera != @opening
-  @opening = tour.opening(@outbreak, window, clearing)
-  @camera = if has_moved { Camera { ..@camera, window } } else { @opening }
+  @opening = tour.opening(@outbreak, viewport)
+  @camera = if has_moved { Camera { ..@camera, window: viewport.size } } else { @opening }
 }
 
 pub fn World.tick(edit self) {
@@ -144,7 +147,7 @@ pub fn World.obey(edit self, command: Command) {
     :show_table => @fly_to(whole_table)
     :show_latest_news => @fly_to(tour.story_shot(@outbreak.edition.sheets[@outbreak.latest_news]))
     :show_courtship => if tour.courtship_shot(@outbreak) is some(shot) { @fly_to(shot) }
-    :show_trail(clearing) => @show_trail(clearing)
+    :show_trail => @show_trail()
     :put_out_trail => @trail = none
     :move_cup => @move_cup()
     :toggle_tour => if @is_touring {
@@ -261,9 +264,10 @@ fn World.light(edit self, touched: Trail) {
   @trail = if touched.is_cold(@outbreak) { none } else { touch(edit @outbreak, touched.subject) }
 }
 
-fn World.show_trail(edit self, clearing: Clearing) {
+fn World.show_trail(edit self) {
   lit = @trail else return
-  @fly_to(Shot.around(curve_through(lit.points(@outbreak))).within(clearing, @camera.window))
+  whole = Shot.around(curve_through(lit.points(@outbreak)))
+  @fly_to(@camera.centered_on(whole, @viewport.trail_clearing).shot())
 }
 
 // Brings the cup to the middle of the view. If the viewer has left it in sight, it goes home.

@@ -6,7 +6,7 @@ import ../life/morning
 import ../print/display { headline_letters }
 import ../print/edition { Edition, page_three }
 import ../world
-import ./helpers/player { dawn, pass_ticks, press_at }
+import ./helpers/player { dawn, pass_ticks, press_at, resize }
 import ./helpers/proofreader { Sighting }
 import ./helpers/viewer {
   bare_table, color_at, in_shot, is_paper, is_wood, look_after, look_from_dawn, open_table,
@@ -29,7 +29,7 @@ test "on any seed, the opening view has page three's story and the misprint in t
         Clearing { low: vec2(0, 256), high: window - vec2(0, 40) }
       }
 
-      world.resize(window, clearing)
+      resize(edit world, window, clearing)
       for at in places.map(place => world.camera.to_window(place)) {
         expect at.max(clearing.low).min(clearing.high) == at
       }
@@ -41,7 +41,7 @@ test "once the viewer has moved the camera, a resize doesn't take it back to the
   var world = dawn()
   world.obey(:pan(vec2(400, 250), vec2(90, 0), 2))
   steered = copy world.camera
-  world.resize(vec2(640, 342), Clearing { low: vec2(248, 0), high: vec2(640, 342) })
+  resize(edit world, vec2(640, 342), Clearing { low: vec2(248, 0), high: vec2(640, 342) })
   expect world.camera == Camera { ..steered, window: vec2(640, 342) }
 }
 

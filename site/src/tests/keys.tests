@@ -7,7 +7,7 @@ import ../life/outbreak { Outbreak }
 import ../life/swimmer { Berth }
 import ../rules/headline { Headline }
 import ../world
-import ./helpers/player { dawn, pass_ticks }
+import ./helpers/player { dawn, pass_ticks, resize }
 import ./helpers/viewer { color_at, is_ink, look_after, open_table, steer_to }
 
 test "Space lifts only what's in sight, and holds it in the middle even if the window shrinks" {
@@ -19,7 +19,7 @@ test "Space lifts only what's in sight, and holds it in the middle even if the w
   world.obey(:pan(vec2(400, 250), vec2(0, -200), 1))
   world.obey(:lift_or_set_down)
   middle = world.camera.center
-  world.resize(vec2(300, 200), Clearing { low: vec2(135, 0), high: vec2(300, 200) })
+  resize(edit world, vec2(300, 200), Clearing { low: vec2(135, 0), high: vec2(300, 200) })
   pass_ticks(edit world, 30)
   expect (world.outbreak.colony.swimmers[0].at_next_beat() - middle).length() < 0.01
 }

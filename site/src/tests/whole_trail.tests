@@ -8,7 +8,7 @@ import ../life/trail { curve_through }
 import ../print/edition { Edition, Seed, page_three }
 import ../print/layout { page_size, photo_size }
 import ../world { World }
-import ./helpers/player { dawn, pass_ticks }
+import ./helpers/player { dawn, pass_ticks, resize }
 import ./helpers/viewer { color_at, look_after, open_table, wait_from_dawn }
 
 // Two seconds after "Show its whole trail", the trail as it lay and the misprint's ring are in the
@@ -17,7 +17,7 @@ fn expect_trail_in_clearing(edit world: World, clearing: Clearing) {
   lit = world.trail else panic("no trail is lit")
   ring = [world.outbreak.edition.misprint() - 2.8, world.outbreak.edition.misprint() + 2.8]
   places = curve_through(lit.points(world.outbreak)) + ring
-  world.obey(:show_trail(clearing))
+  world.obey(:show_trail)
   pass_ticks(edit world, 120)
   for at in places.map(place => world.camera.to_window(place)) {
     expect at.max(clearing.low + 12).min(clearing.high - 12) == at
@@ -48,7 +48,7 @@ test "in any window, the whole trail is shown of a mark that's swimming, in hand
     }
 
     clearing = Clearing { low, high: window - vec2(0, 40) }
-    world.resize(window, clearing)
+    resize(edit world, window, clearing)
     world.obey(:show_table)
     pass_ticks(edit world, 30)
     pan_at_random(edit world, edit rng, 0.3)

@@ -1,7 +1,7 @@
 // Helpers for the tests that play a World with no page, which is much quicker.
 import random { Rng }
 import shading { Vec2, vec2 }
-import ../../camera { Clearing }
+import ../../camera { Clearing, Viewport }
 import ../../life/holding
 import ../../life/lodging
 import ../../life/swimmer { Berth }
@@ -9,7 +9,17 @@ import ../../print/edition { Seed, page_three, sheet_count }
 import ../../rules/headline { Mark, gap_count }
 import ../../world { Command, World }
 
-pub fn dawn(seed: Seed = 1) -> World { World(seed, vec2(800, 500)) }
+pub fn dawn(seed: Seed = 1) -> World {
+  var world = World(seed, vec2(800, 500))
+  trail_clearing = Clearing { low: vec2(248, 0), high: vec2(800, 460) }
+  world.resize(Viewport { ..Viewport(world.camera.window), trail_clearing })
+  world
+}
+
+// To a window that has the same clearing for a story and for a trail.
+pub fn resize(edit world: World, size: Vec2, clearing: Clearing) {
+  world.resize(Viewport { size, story_clearing: clearing, trail_clearing: clearing })
+}
 
 pub fn pass_ticks(edit world: World, ticks: Int) {
   for _ in 0..ticks { world.tick() }
@@ -102,7 +112,7 @@ const buttons: [Command; _] = [
   :show_table,
   :show_latest_news,
   :show_courtship,
-  :show_trail(Clearing { low: vec2(248, 0), high: vec2(800, 460) }),
+  :show_trail,
   :put_out_trail,
   :move_cup,
   :toggle_tour,

@@ -3,7 +3,7 @@
 import math
 import shading { Vec2, vec2 }
 import test_tabs { BoundingBox, BrowserTab, TestColor, css, open_blank_tab, wait }
-import ../../camera { Camera, Clearing, Shot }
+import ../../camera { Camera, Clearing, Shot, Viewport }
 import ../../life/holding
 import ../../life/lodging
 import ../../life/outbreak { Outbreak }
@@ -70,10 +70,10 @@ pub fn first_view(model: Outbreak) -> Camera {
 }
 
 pub fn opening_view(tab: BrowserTab, model: Outbreak) -> Camera {
-  box = tab.bounding_box(css(".clearing"))
+  box = tab.bounding_box(css(".story-clearing"))
   low = vec2(F32(box.x), F32(box.y))
   clearing = Clearing { low, high: low + vec2(F32(box.width), F32(box.height)) }
-  tour.opening(model, size_of_canvas(tab), clearing)
+  tour.opening(model, Viewport { ..Viewport(size_of_canvas(tab)), story_clearing: clearing })
 }
 
 // Where a place on the table is on the first screen.

@@ -56,6 +56,10 @@ pub type Grip =
 // Which swimmers the viewer has moved between their beats, when the painter wouldn't look for it.
 pub type Moved = nobody | one(slot: Size) | several
 
+fn Moved.include(edit self, slot: Size) {
+  self = if self is :nobody or self == :one(slot) { :one(slot) } else { :several }
+}
+
 pub type World {
   pub readonly outbreak: Outbreak,
   pub readonly camera: Camera,
@@ -223,7 +227,7 @@ fn World.lift(edit self, slot: Size) {
 
   is_from_headline = @outbreak.colony.swimmers[slot].errand is :lodged(_)
   ferry.lift(edit @outbreak, slot)
-  @note_moved(slot)
+  @moved.include(slot)
   (@grip, @trail) = (:swimmer(slot, is_from_headline), Trail(@outbreak, :swimmer(slot)))
 }
 
@@ -233,12 +237,8 @@ fn World.carry(edit self) {
   if @grip is :cup { @outbreak.cup.hold_over(@camera.to_table(@pointer)) }
   if @grip is :swimmer(slot, _) {
     ferry.carry(edit @outbreak, slot, @camera.to_table(@pointer))
-    @note_moved(slot)
+    @moved.include(slot)
   }
-}
-
-fn World.note_moved(edit self, slot: Size) {
-  @moved = if @moved is :nobody or @moved == :one(slot) { :one(slot) } else { :several }
 }
 
 fn World.release(edit self, is_tap: Bool) {
@@ -255,7 +255,7 @@ fn World.release(edit self, is_tap: Bool) {
     :swimmer(slot, is_from_headline) => {
       // The lights come up again, to show the picture changing.
       if ferry.set_down(edit @outbreak, slot) or is_from_headline { @trail = none }
-      @note_moved(slot)
+      @moved.include(slot)
     }
   }
 }
